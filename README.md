@@ -1,0 +1,2 @@
+# fbcon
+A Stet package that turns a grid of character cells into pixels, for a terminal on a framebuffer.
