@@ -1,0 +1,76 @@
+// One cell of a grid. A cell's pixels depend on nothing but its value, even if it's half of a wide
+// character, so cells can be compared, moved and drawn without looking at their neighbors.
+
+// Colors are pixel values. They're stored as they are, so any 32-bit pixel format will do.
+pub data Pen {
+  foreground: u32 = 0xffff_ffff,
+  background: u32 = 0xff00_0000,
+  style: Style = Style {},
+}
+
+pub data Style {
+  bold: Bool = false,
+  italic: Bool = false,
+  underline: Bool = false,
+  strikethrough: Bool = false,
+  inverse: Bool = false,
+}
+
+// How much of its character a cell shows.
+pub type Part = whole | left_half | right_half
+
+// Every update compares every cell, which is three times as fast with two words as with a field for
+// each property. From its lowest bit, `shape` has the part (2 bits), the style (5 bits) and the
+// character. `colors` has the foreground above the background.
+pub type Cell { pub readonly shape: u64, pub readonly colors: u64 }
+
+pub Cell is Equal
+
+pub fn Cell.new(char: Char, pen: Pen, part: Part = :whole) -> Cell {
+  Cell {
+    shape: u64(Int(char) * 128 + pen.style.bits() * 4 + Int(part)),
+    colors: u64(pen.foreground) * (1 << 32) + u64(pen.background),
+  }
+}
+
+pub fn Cell.char(self) -> Char {
+  Char.of(u32(@shape / 128)) else panic("a cell is only ever made from a Char")
+}
+
+pub fn Cell.pen(self) -> Pen {
+  Pen {
+    foreground: u32(@colors / (1 << 32)),
+    background: u32(@colors % (1 << 32)),
+    style: Style.from_bits(Int(@shape / 4 % 32)),
+  }
+}
+
+pub fn Cell.part(self) -> Part {
+  match @shape % 4 {
+    0 => :whole
+    1 => :left_half
+    else => :right_half
+  }
+}
+
+// A space in this cell's colors and style.
+pub fn Cell.blanked(self) -> Cell { Cell { ..self, shape: ' ' * 128 + @shape / 4 % 32 * 4 } }
+
+// Whether these are the two halves of one wide character.
+pub spec fn are_halves(left: Cell, right: Cell) -> Bool {
+  left.part() is :left_half and right.shape == left.shape + 1 and right.colors == left.colors
+}
+
+fn Style.bits(self) -> Int {
+  Int(@bold) + 2 * Int(@italic) + 4 * Int(@underline) + 8 * Int(@strikethrough) + 16 * Int(@inverse)
+}
+
+fn Style.from_bits(bits: Int) -> Style {
+  Style {
+    bold: bits % 2 == 1,
+    italic: bits / 2 % 2 == 1,
+    underline: bits / 4 % 2 == 1,
+    strikethrough: bits / 8 % 2 == 1,
+    inverse: bits / 16 % 2 == 1,
+  }
+}
