@@ -1,0 +1,103 @@
+// What a terminal wants on its screen. Columns and rows count from 0, at the top left.
+import unicode
+import ./cells { Cell, Pen }
+import ./lines { Line, keeps_the_rest }
+
+pub type Grid { pub readonly columns: Size, lines: List<Line> }
+  claim every line in @lines { line.cells.size == @columns }
+
+// A grid of spaces.
+pub fn Grid.new(columns: Size, rows: Size, pen: Pen = Pen {}) -> Grid {
+  claim result.columns == columns and result.rows() == rows
+
+  Grid { columns, lines: List.filled(rows, Line.new(columns, pen)) }
+}
+
+pub fn Grid.rows(self) -> Size { @lines.size }
+
+// The cells of one row, from left to right.
+pub fn Grid.row(self, row: Size) -> [Cell] {
+  require row < @rows()
+  claim result.size == @columns
+
+  @lines[row].cells
+}
+
+// Puts a character in one cell. Whenever half of a wide character is overwritten, by this method or
+// another, its other half becomes a space.
+pub fn Grid.put(edit self, column: Size, row: Size, char: Char, pen: Pen = Pen {}) {
+  require column < @columns, row < @rows()
+  claim @row(row)[column] == Cell.new(char, pen)
+  claim @differs_only_in(old self, row, column, column + 1)
+
+  @lines[row].fill(column, column + 1, char, pen)
+}
+
+// Puts a character in this cell and the next.
+pub fn Grid.put_wide(edit self, column: Size, row: Size, char: Char, pen: Pen = Pen {}) {
+  require column + 2 <= @columns, row < @rows()
+  claim @row(row)[column] == Cell.new(char, pen, :left_half)
+  claim @row(row)[column + 1] == Cell.new(char, pen, :right_half)
+  claim @differs_only_in(old self, row, column, column + 2)
+
+  @lines[row].put_wide(column, char, pen)
+}
+
+// Puts a narrow character in `count` cells, from this one rightward. A space erases them.
+pub fn Grid.fill(edit self, column: Size, row: Size, count: Size, char: Char, pen: Pen = Pen {}) {
+  require column + count <= @columns, row < @rows()
+  claim every at in column..column + count { @row(row)[at] == Cell.new(char, pen) }
+  claim if count == 0 {
+    identical(self, old self)
+  } else {
+    @differs_only_in(old self, row, column, column + count)
+  }
+
+  if count > 0 { @lines[row].fill(column, column + count, char, pen) }
+}
+
+// Writes as much of `text` as fits in the row, giving each character the width that Unicode does.
+// Returns the column after the last character, and the text that didn't fit. Characters with no
+// width, such as controls and combining marks, have no cell to go in and are passed over.
+pub fn Grid.write(edit self, column: Size, row: Size, text: Str, pen: Pen = Pen {}) -> (Size, Str) {
+  require column <= @columns, row < @rows()
+
+  var end: Size = column
+  for (offset, char) in unicode.char_indices(text) {
+    width = unicode.char_width(char)
+    if end + width > @columns { return (end, text[offset..]) }
+    if width == 1 { @put(end, row, char, pen) }
+    if width == 2 { @put_wide(end, row, char, pen) }
+    end += width
+  }
+
+  (end, "")
+}
+
+// Moves the rows from `top` up to `bottom` upward by `distance`, or downward if that's negative,
+// and blanks the rows that this leaves empty. A Screen isn't told, and finds the rows by itself.
+pub fn Grid.scroll(edit self, top: Size, bottom: Size, distance: Int, pen: Pen = Pen {}) {
+  require top <= bottom <= @rows()
+
+  height = bottom - top
+  count = distance.clamp(-height, height).abs()
+  blank = Line.new(@columns, pen)
+  if distance > 0 {
+    @lines[top..bottom].rotate_left(count)
+    @lines[bottom - count..bottom].fill(blank)
+  } else {
+    @lines[top..bottom].rotate_right(count)
+    @lines[top..top + count].fill(blank)
+  }
+}
+
+// Only one range of one row has changed, along with any wide character that it cut in two.
+pub spec fn Grid.differs_only_in(self, before: Grid, row: Int, start: Int, end: Int) -> Bool {
+  @columns == before.columns and @lines.size == before.lines.size and every at, line in @lines {
+    if at == row {
+      keeps_the_rest(before.lines[at].cells, line.cells, start, end)
+    } else {
+      line.cells == before.lines[at].cells
+    }
+  }
+}
