@@ -3,10 +3,16 @@
 pub module
 
 import ./src/cells
+import ./src/fonts
 import ./src/grids
 
-pub type Cell = cells.Cell
 pub type Grid = grids.Grid
+pub type Cell = cells.Cell
 pub type Part = cells.Part
 pub type Pen = cells.Pen
 pub type Style = cells.Style
+
+pub type Font = fonts.Font
+pub type CellSide = fonts.CellSide
+pub type WrongGlyphSize = fonts.WrongGlyphSize
+pub type BadHexLine = fonts.BadHexLine
