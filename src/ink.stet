@@ -1,0 +1,78 @@
+// Decides which pixels of a cell get its foreground color. The answers are kept as masks, so this
+// runs once for each character and style, and needn't be fast.
+import ./boxes { CellSize, Figure, figure_of }
+import ./cells { Part, Style }
+import ./fonts { Font, Glyph }
+
+const replacement = '\u{fffd}'
+
+// Where a character's pixels come from.
+type Source = glyph(read Glyph) | box(Figure) | blank | hollow_box
+
+// Returns the character that's drawn for this one. All that the font lacks are drawn alike.
+pub fn drawn_as(font: Font, char: Char) -> Char {
+  if source_of(font, char) is :hollow_box { replacement } else { char }
+}
+
+fn source_of(font: Font, char: Char) -> Source {
+  if figure_of(char) is some(figure) { return :box(figure) }
+  if font.glyph(char) is some(glyph) { return :glyph(glyph) }
+  if char == ' ' { :blank } else { :hollow_box }
+}
+
+// Returns whether each pixel has ink, line by line from the top.
+pub fn ink_of(font: Font, char: Char, style: Style, part: Part) -> List<Bool> {
+  letter = Letter {
+    source: source_of(font, drawn_as(font, char)),
+    cell: CellSize { width: font.width, height: font.height },
+    columns: if part is :whole { 1 } else { 2 },
+  }
+
+  left = if part is :right_half { font.width } else { 0 }
+  var ink = List<Bool>()
+  for y in 0..font.height {
+    for x in left..left + font.width { ink.push(letter.has_styled_ink(style, x, y)) }
+  }
+
+  ink
+}
+
+// A whole character. A wide one is styled as one picture, so that there's no seam between its
+// cells.
+type Letter { source: Source, cell: CellSize, columns: Int }
+
+fn Letter.has_styled_ink(self, style: Style, x: Int, y: Size) -> Bool {
+  stroke = @cell.stroke()
+  is_ruled = (style.underline and y >= @cell.height - stroke)
+    or (style.strikethrough and 0 <= y - (@cell.height - stroke) / 2 < stroke)
+
+  // A slanted or thickened border wouldn't meet its neighbors.
+  is_text = @source is not :box(_)
+  upright_x = if style.italic and is_text { x - slant(@cell, y) } else { x }
+  smear = if style.bold and is_text { stroke } else { 0 }
+  var has_ink = is_ruled
+  for shift in 0..=smear { has_ink = has_ink or @has_fitted_ink(upright_x - shift, y) }
+  has_ink != style.inverse
+}
+
+// How far italics push a line to the right: a sixth of a cell at the top, and as far left at the
+// bottom.
+fn slant(cell: CellSize, y: Size) -> Int {
+  ((cell.height - 1 - 2 * y) * cell.width + 3 * cell.height).floor_div(6 * cell.height)
+}
+
+// Stretches or squeezes a glyph if the grid gave it another number of cells than the font did.
+fn Letter.has_fitted_ink(self, x: Int, y: Size) -> Bool {
+  if not 0 <= x < @columns * @cell.width { return false }
+  match @source {
+    :blank => false
+    :hollow_box => on_hollow_box(@columns * @cell.width, @cell.height, x, y)
+    :box(figure) => figure.has_ink(@cell, x / @columns, y)
+    :glyph(glyph) if glyph.columns <= @columns => glyph.has_ink(x * glyph.columns / @columns, y)
+    :glyph(glyph) => glyph.has_ink(2 * x, y) or glyph.has_ink(2 * x + 1, y)
+  }
+}
+
+fn on_hollow_box(width: Int, height: Int, x: Int, y: Int) -> Bool {
+  min(min(x, width - 1 - x) - width / 8, min(y, height - 1 - y) - height / 8) == 0
+}
