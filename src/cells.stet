@@ -39,11 +39,14 @@ pub fn Cell.char(self) -> Char {
 
 pub fn Cell.pen(self) -> Pen {
   Pen {
-    foreground: u32(@colors / (1 << 32)),
-    background: u32(@colors % (1 << 32)),
+    foreground: @foreground(),
+    background: @background(),
     style: Style.from_bits(Int(@shape / 4 % 32)),
   }
 }
+
+internal fn Cell.foreground(self) -> u32 { u32(@colors / (1 << 32)) }
+internal fn Cell.background(self) -> u32 { u32(@colors % (1 << 32)) }
 
 pub fn Cell.part(self) -> Part {
   match @shape % 4 {
@@ -54,7 +57,7 @@ pub fn Cell.part(self) -> Part {
 }
 
 // A space in this cell's colors and style.
-pub fn Cell.blanked(self) -> Cell { Cell { ..self, shape: ' ' * 128 + @shape / 4 % 32 * 4 } }
+internal fn Cell.blanked(self) -> Cell { Cell { ..self, shape: ' ' * 128 + @shape / 4 % 32 * 4 } }
 
 // Whether these are the two halves of one wide character.
 pub spec fn are_halves(left: Cell, right: Cell) -> Bool {
