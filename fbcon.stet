@@ -5,6 +5,11 @@ pub module
 import ./src/cells
 import ./src/fonts
 import ./src/grids
+import ./src/screens
+
+pub type Screen = screens.Screen
+pub type Work = screens.Work
+pub type DoesNotFit = screens.DoesNotFit
 
 pub type Grid = grids.Grid
 pub type Cell = cells.Cell

@@ -1,8 +1,10 @@
 // The slow and obvious way to draw, a pixel at a time and with no caches, for tests to compare
 // with.
 import random
+import unicode
 import ./cells { Cell }
 import ./fonts { CellSide, Font }
+import ./grids { Grid }
 import ./ink
 
 // A pixel that no test's pen has, for telling which pixels were written.
@@ -30,4 +32,21 @@ pub fn noise_font(width: CellSide, height: CellSide) -> Font {
   }
 
   font
+}
+
+// A full redraw, into pixels that nothing has written.
+pub fn redrawn(font: Font, grid: Grid, pixel_count: Size, stride: Size) -> List<u32> {
+  var pixels = List.filled(pixel_count, unwritten)
+  for row in 0..grid.rows() {
+    draw_plainly(font, grid.row(row), edit pixels[row * font.height * stride..], stride)
+  }
+
+  pixels
+}
+
+// A grid with these rows of text.
+pub fn grid_of(rows: [Str]) -> Grid {
+  var grid = Grid.new(rows.map(text => unicode.display_width(text)).max() else 0, rows.size)
+  for row, text in rows { _ = grid.write(0, row, text) }
+  grid
 }
