@@ -5,9 +5,11 @@ pub module
 import ./src/cells
 import ./src/fonts
 import ./src/grids
+import ./src/moves
 import ./src/screens
 
 pub type Screen = screens.Screen
+pub type Costs = moves.Costs
 pub type Work = screens.Work
 pub type DoesNotFit = screens.DoesNotFit
 

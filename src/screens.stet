@@ -1,18 +1,27 @@
 // Brings a framebuffer up to date with each new grid.
+//
+// Whatever is done to the pixels is also done to `shown`, and an update ends by drawing every cell
+// that's still wrong there. So the choice of moves affects how long that takes, but not the
+// picture.
 import ./cells { Cell }
 import ./fonts { Font }
 import ./grids { Grid }
+import ./matching { Signature, likely_source, signature_of }
+import ./moves { Costs, best_span }
+import ./ordering { Move, safe_order }
 import ./painters { Painter }
 
 pub type Screen {
   painter: Painter,
+  costs: Costs,
   // The cells that the framebuffer shows, row by row. It's empty if that's unknown.
   shown: List<List<Cell>> = [],
+  signatures: List<Signature> = [],
   stride: Size = 0,
 }
 
-// The work that an update did.
-pub data Work { cells_drawn: Int = 0 }
+// The work that an update did. A cell that's moved and then corrected counts as both.
+pub data Work { cells_drawn: Int = 0, cells_moved: Int = 0, rows_moved: Int = 0 }
 
 // The grid is wider than the stride, or runs past the end of the pixels.
 pub data DoesNotFit {}
@@ -21,7 +30,9 @@ DoesNotFit is Shown {
   fn text(self) -> Text { "the grid doesn't fit in the framebuffer" }
 }
 
-pub fn Screen.new(take font: Font) -> Screen { Screen { painter: Painter.new(font) } }
+pub fn Screen.new(take font: Font, costs: Costs = Costs {}) -> Screen {
+  Screen { painter: Painter.new(font), costs }
+}
 
 // Makes `pixels` show the grid, with its top left corner at `pixels[0]`. `stride` is the number of
 // pixels from one line to the next.
@@ -38,9 +49,19 @@ pub fn Screen.update(edit self, grid: Grid, edit pixels: [u32], stride: Size) ->
 
   if not @has_layout(grid, stride) { return @redraw(grid, edit pixels, stride) }
 
+  changes = @find_changes(grid)
+  if changes.is_empty() { return Work {} }
+
   var work = Work {}
-  for row in 0..grid.rows() {
-    work.cells_drawn += @draw_changes(row, grid.row(row), edit pixels)
+  for move in safe_order(@find_moves(grid, changes), grid.rows()) {
+    @copy_span(move, edit pixels)
+    work.rows_moved += 1
+    work.cells_moved += move.span.end - move.span.start
+  }
+
+  for change in changes {
+    work.cells_drawn += @draw_changes(change.row, grid.row(change.row), edit pixels)
+    @signatures[change.row] = change.signature
   }
 
   work
@@ -65,11 +86,52 @@ fn Screen.has_layout(self, grid: Grid, stride: Size) -> Bool {
 fn Screen.redraw(edit self, grid: Grid, edit pixels: [u32], stride: Size) -> Work {
   @stride = stride
   @shown = List.filled_by(grid.rows(), row => copy grid.row(row))
+  @signatures = @shown.map(row => signature_of(row))
   for row in 0..grid.rows() {
     @painter.draw(grid.row(row), edit pixels[@offset_of(0, row)..], stride)
   }
 
   Work { cells_drawn: grid.columns * grid.rows() }
+}
+
+// A row that differs from what's shown, with its new signature.
+data Change { row: Size, signature: Signature }
+
+fn Screen.find_changes(self, grid: Grid) -> List<Change> {
+  var changes = List<Change>()
+  for row, cells in @shown {
+    if cells != grid.row(row) {
+      changes.push(Change { row, signature: signature_of(grid.row(row)) })
+    }
+  }
+
+  changes
+}
+
+// Returns a move for each changed row that's cheaper to move than to draw.
+fn Screen.find_moves(self, grid: Grid, changes: [Change]) -> List<Move> {
+  var moves = List<Move>(), last_distance = 0
+  for Change { row, signature } in changes {
+    from = likely_source(@signatures, row, signature, row + last_distance) else continue
+    span = best_span(@shown[from], @shown[row], grid.row(row), @costs) else continue
+    moves.push(Move { from, to: row, span })
+    last_distance = from - row
+  }
+
+  moves
+}
+
+fn Screen.copy_span(edit self, move: Move, edit pixels: [u32]) {
+  (start, end) = (move.span.start, move.span.end)
+  (from, to) = (@offset_of(start, move.from), @offset_of(start, move.to))
+  width = (end - start) * @painter.font.width
+  for y in 0..@painter.font.height {
+    pixels.copy_items(from + y * @stride, to + y * @stride, width)
+  }
+
+  @shown.edit_two(move.from, move.to, (edit source, edit target) => {
+    target[start..end].copy_from(source[start..end])
+  })
 }
 
 // Draws each run of cells that differs from what the row shows, and returns how many cells that

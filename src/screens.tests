@@ -2,14 +2,18 @@ import ./cells { Pen, Style }
 import ./fonts { CellSide }
 import ./plain { grid_of, noise_font, redrawn, unwritten }
 
+// These make moves common even in the tests' short rows.
+const cheap_moves = Costs { draw_cell: 4, move_cell: 1, move_row: 2 }
+
 // A screen and its framebuffer, which has a margin to the right of the grid and below it.
 type Rig { font: Font, screen: Screen, pixels: List<u32>, stride: Size }
 
-fn Rig.new(grid: Grid, width: CellSide = 5, height: CellSide = 2) -> Rig {
+fn Rig.new(grid: Grid, costs: Costs = cheap_moves, width: CellSide = 5) -> Rig {
+  height = 2
   font = noise_font(width, height)
   stride = grid.columns * width + 3
   pixels = List.filled(stride * (grid.rows() * height + 1), unwritten)
-  var rig = Rig { font, screen: Screen.new(font), pixels, stride }
+  var rig = Rig { font, screen: Screen.new(font, costs), pixels, stride }
   expect rig.show(grid).cells_drawn == grid.columns * grid.rows()
   rig
 }
@@ -75,6 +79,66 @@ test "an empty grid needs no pixels" {
   expect screen.update(grid, edit pixels, each(0, 7)) == Work {}
 }
 
+// The work of going from one screen to another. Rows are separated by slashes.
+fn work_between(before: Str, after: Str) -> (Int, Int, Int) {
+  var rig = Rig.new(grid_of(before.split('/').list()))
+  work = rig.show(grid_of(after.split('/').list()))
+  (work.rows_moved, work.cells_moved, work.cells_drawn)
+}
+
+test work_between {
+  "abc/def/ghi/jkl", "def/ghi/jkl/mno" => (3, 9, 3)  // Up.
+  "abc/def/ghi/jkl", "mno/pqr/abc/def" => (2, 6, 6)  // Down.
+  "abc/def/ghi/jkl", "def/mno/pqr/ghi" => (2, 6, 6)  // Both ways at once.
+  "abc/def/ghi/jkl", "abc/abc/abc/abc" => (3, 9, 0)  // One row to many.
+  "abc/def/ghi/jkl", "jkl/def/ghi/abc" => (1, 3, 3)  // A swap.
+  "abcde/fghij", "fgxij/klmno"         => (1, 5, 6)  // A row that was edited as it moved.
+  "abc│uv/def│wx", "def│uv/ghi│wx"     => (1, 3, 3)  // One pane.
+  "abcd/日本", "日本/efgh"             => (1, 4, 4)
+  "a/b/c", "b/c/d"                     => (2, 2, 1)
+  "abc/def", "ghi/jkl"                 => (0, 0, 6)
+}
+
+test "the costs decide whether a scroll is moved or drawn" {
+  (before, after) = (grid_of(["abcdef", "ghijkl"]), grid_of(["ghijkl", "mnopqr"]))
+  var quick = Rig.new(before, Costs { draw_cell: 4, move_cell: 3, move_row: 5 })
+  var slow = Rig.new(before, Costs { draw_cell: 4, move_cell: 3, move_row: 6 })
+  expect quick.show(after) == Work { cells_drawn: 6, cells_moved: 6, rows_moved: 1 }
+  expect slow.show(after) == Work { cells_drawn: 12 }
+}
+
+test "a moved row's pixels are copied, and not drawn again" {
+  var rig = Rig.new(grid_of(["abc", "def"]))
+  rig.pixels[2 * rig.stride] = 77
+  _ = rig.screen.update(grid_of(["def", "ghi"]), edit rig.pixels, rig.stride)
+  expect rig.pixels[0] == 77
+}
+
+test "a long scroll is found on every frame, with the default costs" {
+  var grid = Grid.new(70, 8)
+  var rig = Rig.new(grid, Costs {}, 1)
+  for frame in 0..20 {
+    grid.scroll(0, 8, 1)
+
+    // No two lines have the same letter in a column, so whole rows are worth moving.
+    for column in 0..70 {
+      grid.put(column, 7, Char(u8('a' + (frame + column * column) % 26)))
+    }
+
+    work = rig.show(grid)
+    if frame >= 8 {
+      expect work == Work { cells_drawn: 70, cells_moved: 490, rows_moved: 7 }
+    }
+  }
+}
+
+test "signatures that mislead cost time, but don't spoil the picture" {
+  var rig = Rig.new(grid_of(["abcd", "efgh", "efgz"]))
+  rig.screen.signatures.swap(1, 2)
+  expect rig.show(grid_of(["efgh", "efgh", "efgz"]))
+    == Work { cells_drawn: 1, cells_moved: 3, rows_moved: 1 }
+}
+
 const columns = 9
 const rows = 6
 const letters = ['a', 'b', ' ', '日', '本', '┼', '?']
@@ -132,15 +196,49 @@ fn Edit.apply(self, edit grid: Grid) {
 type Width = Int where 1 <= it <= 12
 type Frames = List<List<Edit>> where it.size <= 12
 
-test "any run of frames matches full redraws, and repeating one writes nothing" (
-  frames: Frames,
-  width: Width,
-) {
+type Price = u16 where it <= 5
+
+fn count_differences(a: Grid, b: Grid) -> Int {
+  var count = 0
+  for row in 0..rows {
+    for column in 0..columns { count += Int(a.row(row)[column] != b.row(row)[column]) }
+  }
+
+  count
+}
+
+// Expects each frame to match a full redraw, to cost no more than drawing its changes would, and to
+// write nothing if it's repeated.
+fn play(frames: Frames, costs: Costs, width: Width) {
   var grid = grid_of(["abcdefghi", "日本jklmn", "o日pq本rs", "tuvwxyzab", "cd", "e日本日本"])
-  var rig = Rig.new(grid, width)
+  var rig = Rig.new(grid, costs, width)
   for edits in frames {
+    before = copy grid
     for change in edits { change.apply(edit grid) }
-    _ = rig.show(grid)
+    work = rig.show(grid)
+    changed = count_differences(before, grid)
+    if work.rows_moved == 0 {
+      expect work == Work { cells_drawn: changed }
+    } else {
+      spent = work.cells_drawn * costs.draw_cell
+        + work.cells_moved * costs.move_cell
+        + work.rows_moved * costs.move_row
+      expect spent < changed * costs.draw_cell
+    }
+
     expect rig.count_writes(grid) == 0
   }
+}
+
+test "any run of frames keeps the rules" (frames: Frames, width: Width) {
+  play(frames, cheap_moves, width)
+}
+
+test "any costs keep the rules" (
+  frames: Frames,
+  draw_cell: Price,
+  move_cell: Price,
+  move_row: Price,
+) {
+  play(frames, Costs { draw_cell, move_cell, move_row }, 2)
 }
