@@ -27,6 +27,8 @@ pub type Cell { pub readonly shape: u64, pub readonly colors: u64 }
 pub Cell is Equal
 
 pub fn Cell.new(char: Char, pen: Pen, part: Part = :whole) -> Cell {
+  claim result.char() == char and result.pen() == pen and result.part() == part
+
   Cell {
     shape: u64(Int(char) * 128 + pen.style.bits() * 4 + Int(part)),
     colors: u64(pen.foreground) * (1 << 32) + u64(pen.background),
@@ -57,7 +59,11 @@ pub fn Cell.part(self) -> Part {
 }
 
 // A space in this cell's colors and style.
-internal fn Cell.blanked(self) -> Cell { Cell { ..self, shape: ' ' * 128 + @shape / 4 % 32 * 4 } }
+internal fn Cell.blanked(self) -> Cell {
+  claim result == Cell.new(' ', @pen())
+
+  Cell { ..self, shape: ' ' * 128 + @shape / 4 % 32 * 4 }
+}
 
 // Whether these are the two halves of one wide character.
 pub spec fn are_halves(left: Cell, right: Cell) -> Bool {

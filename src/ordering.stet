@@ -70,6 +70,8 @@ fn Queue.new(moves: [Move], rows: Size) -> Queue {
 fn Queue.release_chain(edit self, first_row: Size) {
   var row = first_row
   while @readers[row] == 0 and @waiting[row] is not none {
+    decreases @waiting.count(slot => slot is not none)
+
     move = @remove(row)
     @order.push(move)
     row = move.from
@@ -86,7 +88,8 @@ fn Queue.remove(edit self, row: Size) -> Move {
 fn least_in_cycle(waiting: [Move?], first_row: Size) -> Size {
   var least = waiting[first_row] else panic("the row is in a cycle")
   var row = least.from
-  while row != first_row {
+  for _ in waiting {
+    if row == first_row { break }
     move = waiting[row] else panic("a cycle has no end")
     if move.span.saving < least.span.saving { least = move }
     row = move.from

@@ -41,6 +41,15 @@ pub fn Screen.new(take font: Font, costs: Costs = Costs {}) -> Screen {
 // drawn the first time, and whenever the grid's size or the stride has changed.
 pub fn Screen.update(edit self, grid: Grid, edit pixels: [u32], stride: Size) -> Work
     fails DoesNotFit {
+  claim fails == not fits(grid, old @painter.font, pixels.size, stride)
+  claim if fails { pixels == old pixels and identical(self, old self) }
+
+  // Together, these say that the same grid twice in a row causes no writes.
+  claim if succeeds { @is_showing(grid, stride) }
+  claim if (old self).is_showing(grid, stride) {
+    pixels == old pixels and if succeeds { result == Work {} }
+  }
+
   if not fits(grid, @painter.font, pixels.size, stride) { fail DoesNotFit {} }
   if grid.columns == 0 or grid.rows() == 0 {
     @invalidate()
@@ -54,12 +63,16 @@ pub fn Screen.update(edit self, grid: Grid, edit pixels: [u32], stride: Size) ->
 
   var work = Work {}
   for move in safe_order(@find_moves(grid, changes), grid.rows()) {
+    invariant @is_showing_except(grid, changes)
+
     @copy_span(move, edit pixels)
     work.rows_moved += 1
     work.cells_moved += move.span.end - move.span.start
   }
 
-  for change in changes {
+  for done, change in changes {
+    invariant @is_showing_except(grid, changes[done..])
+
     work.cells_drawn += @draw_changes(change.row, grid.row(change.row), edit pixels)
     @signatures[change.row] = change.signature
   }
@@ -69,6 +82,15 @@ pub fn Screen.update(edit self, grid: Grid, edit pixels: [u32], stride: Size) ->
 
 // Makes the next update draw everything, for when something else has written to the framebuffer.
 pub fn Screen.invalidate(edit self) { @shown.clear() }
+
+// Whether the screen's record of the framebuffer is this grid.
+pub spec fn Screen.is_showing(self, grid: Grid, stride: Size) -> Bool {
+  grid.columns == 0
+    or grid.rows() == 0
+    or (stride == @stride
+      and @shown.size == grid.rows()
+      and every row, cells in @shown { cells == grid.row(row) })
+}
 
 // The last line needn't have the padding that the stride gives the others.
 fn fits(grid: Grid, font: Font, pixel_count: Size, stride: Size) -> Bool {
@@ -98,8 +120,24 @@ fn Screen.redraw(edit self, grid: Grid, edit pixels: [u32], stride: Size) -> Wor
 data Change { row: Size, signature: Signature }
 
 fn Screen.find_changes(self, grid: Grid) -> List<Change> {
+  claim every change in result {
+    change.row < @shown.size and @shown[change.row] != grid.row(change.row)
+  }
+
+  claim every row, cells in @shown {
+    cells == grid.row(row) or result.any(change => change.row == row)
+  }
+
   var changes = List<Change>()
   for row, cells in @shown {
+    invariant every change in changes {
+      change.row < row and @shown[change.row] != grid.row(change.row)
+    }
+
+    invariant every done in 0..row {
+      @shown[done] == grid.row(done) or changes.any(change => change.row == done)
+    }
+
     if cells != grid.row(row) {
       changes.push(Change { row, signature: signature_of(grid.row(row)) })
     }
@@ -110,8 +148,12 @@ fn Screen.find_changes(self, grid: Grid) -> List<Change> {
 
 // Returns a move for each changed row that's cheaper to move than to draw.
 fn Screen.find_moves(self, grid: Grid, changes: [Change]) -> List<Move> {
+  claim every move in result { changes.any(change => change.row == move.to) }
+
   var moves = List<Move>(), last_distance = 0
   for Change { row, signature } in changes {
+    invariant every move in moves { changes.any(change => change.row == move.to) }
+
     from = likely_source(@signatures, row, signature, row + last_distance) else continue
     span = best_span(@shown[from], @shown[row], grid.row(row), @costs) else continue
     moves.push(Move { from, to: row, span })
@@ -122,6 +164,8 @@ fn Screen.find_moves(self, grid: Grid, changes: [Change]) -> List<Move> {
 }
 
 fn Screen.copy_span(edit self, move: Move, edit pixels: [u32]) {
+  claim only_row_differs(old @shown, @shown, move.to)
+
   (start, end) = (move.span.start, move.span.end)
   (from, to) = (@offset_of(start, move.from), @offset_of(start, move.to))
   width = (end - start) * @painter.font.width
@@ -137,8 +181,14 @@ fn Screen.copy_span(edit self, move: Move, edit pixels: [u32]) {
 // Draws each run of cells that differs from what the row shows, and returns how many cells that
 // was.
 fn Screen.draw_changes(edit self, row: Size, wanted: [Cell], edit pixels: [u32]) -> Int {
+  claim @shown[row] == wanted and only_row_differs(old @shown, @shown, row)
+
   var drawn = 0, from: Size = 0
   while next_difference(@shown[row], wanted, from) is some((start, end)) {
+    invariant only_row_differs(old @shown, @shown, row)
+    invariant every at in 0..from { @shown[row].get(at) == wanted.get(at) }
+    decreases wanted.size - from
+
     @painter.draw(wanted[start..end], edit pixels[@offset_of(start, row)..], @stride)
     @shown[row][start..end].copy_from(wanted[start..end])
     drawn += end - start
@@ -151,6 +201,13 @@ fn Screen.draw_changes(edit self, row: Size, wanted: [Cell], edit pixels: [u32])
 // Returns the start and end of the first run of cells that differ, at `from` or later.
 fn next_difference(shown: [Cell], wanted: [Cell], from: Size) -> (Size, Size)? {
   require shown.size == wanted.size, from <= wanted.size
+  claim if result is some((start, end)) {
+    from <= start < end <= wanted.size
+      and (every at in from..start { shown[at] == wanted[at] })
+      and every at in start..end { shown[at] != wanted[at] }
+  } else {
+    every at in from..wanted.size { shown[at] == wanted[at] }
+  }
 
   var start = from
   while start < wanted.size and shown[start] == wanted[start] { start += 1 }
@@ -163,4 +220,15 @@ fn next_difference(shown: [Cell], wanted: [Cell], from: Size) -> (Size, Size)? {
 // Where a cell's top left pixel is.
 fn Screen.offset_of(self, column: Size, row: Size) -> Int {
   row * @painter.font.height * @stride + column * @painter.font.width
+}
+
+spec fn Screen.is_showing_except(self, grid: Grid, changes: [Change]) -> Bool {
+  @shown.size == grid.rows() and every row, cells in @shown {
+    cells == grid.row(row) or changes.any(change => change.row == row)
+  }
+}
+
+spec fn only_row_differs(before: [List<Cell>], after: [List<Cell>], row: Int) -> Bool {
+  after.size == before.size
+    and every other, cells in after { other == row or cells == before[other] }
 }
