@@ -1,5 +1,10 @@
 # Notes
 
+## Open questions
+- The spec doesn't say how cost is measured. It's a model, `Costs`, which the caller can set. With
+  the defaults on a large screen, a move that wins by the model can take a little longer by the clock.
+- The spec doesn't give a pixel format. Only 32-bit pixels are supported.
+
 ## Rules that must always hold
 1. After every update, the screen shows exactly what a full redraw of that grid would.
 2. Handing over the same grid again writes no pixel, and a cell that's already right isn't drawn again.
@@ -8,3 +13,18 @@
 5. Half of a wide character is never left behind.
 6. Box borders join their neighbors at any cell size.
 7. Nothing is written outside the grid's rectangle, and an update that's refused writes nothing.
+
+## Other rules
+- The half of a wide character that's cut off becomes a space with that character's pen.
+- `write` passes over characters with no width, such as controls and combining marks.
+- A character that the font lacks is drawn as its U+FFFD, or else as a hollow box. A space that it lacks is blank.
+- A glyph is stretched or squeezed if the grid gives it another number of cells than the font does.
+- Bold and italics are made from the plain glyph, and are cut off at the edge of the character's cells.
+- Borders ignore the font's own glyphs, bold and italics. Block elements come from the font.
+- A light line is an eighth of the cell's shorter side, and at least a pixel. A heavy one is three times that.
+- A double line is drawn as a single one if a side of the cell is under 3 pixels, and a dashed line is solid if its gaps don't fit.
+- A cell's sides can be from 1 to 65,535 pixels.
+- Each row takes at most one span of columns from one other row, and nothing moves sideways.
+- If moving and drawing cost the same, the row is drawn.
+- When rows trade places in a cycle, the one whose move saves least is drawn.
+- A change of the grid's size or the stride redraws the whole grid. Pixels that a smaller grid no longer covers are left for the caller to clear.

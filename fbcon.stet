@@ -1,4 +1,7 @@
-// Turns a grid of character cells into pixels.
+// Turns successive grids of character cells into pixels, moving the rows that scrolled and drawing
+// only the cells that are left.
+//
+// Write to a Grid, and hand it to `Screen.update` along with the framebuffer, once for each frame.
 
 pub module
 
