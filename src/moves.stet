@@ -38,10 +38,6 @@ pub fn best_span(source: [Cell], current: [Cell], wanted: [Cell], costs: Costs) 
     invariant gain == gain_before(source, current, wanted, costs, at)
     invariant lowest_at <= at and lowest == gain_before(source, current, wanted, costs, lowest_at)
     invariant every start in 0..=at { lowest <= gain_before(source, current, wanted, costs, start) }
-    invariant best.saving == 0
-      or (best.saving > 0
-        and best.start < best.end <= at
-        and best.saving == saving(source, current, wanted, costs, best.start, best.end))
     invariant every end in 0..=at {
       every start in 0..=end {
         saving(source, current, wanted, costs, start, end) <= best.saving

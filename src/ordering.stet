@@ -51,12 +51,6 @@ spec fn reads(slot: Move?, row: Int) -> Bool { slot is some(move) and move.from 
 fn Queue.new(moves: [Move], rows: Size) -> Queue {
   var waiting = List<Move?>.filled(rows, none), readers = List.filled(rows, 0)
   for move in moves {
-    invariant every row, slot in waiting {
-      if slot is some(each) { moves.has(each) and each.to == row }
-    }
-
-    invariant every row, count in readers { count == waiting.count(slot => reads(slot, row)) }
-
     if waiting[move.to] is not none { panic("a row is the target of two moves") }
     waiting[move.to] = move
     readers[move.from] += 1

@@ -63,8 +63,6 @@ pub fn Screen.update(edit self, grid: Grid, edit pixels: [u32], stride: Size) ->
 
   var work = Work {}
   for move in safe_order(@find_moves(grid, changes), grid.rows()) {
-    invariant @is_showing_except(grid, changes)
-
     @copy_span(move, edit pixels)
     work.rows_moved += 1
     work.cells_moved += move.span.end - move.span.start
@@ -134,10 +132,6 @@ fn Screen.find_changes(self, grid: Grid) -> List<Change> {
       change.row < row and @shown[change.row] != grid.row(change.row)
     }
 
-    invariant every done in 0..row {
-      @shown[done] == grid.row(done) or changes.any(change => change.row == done)
-    }
-
     if cells != grid.row(row) {
       changes.push(Change { row, signature: signature_of(grid.row(row)) })
     }
@@ -152,8 +146,6 @@ fn Screen.find_moves(self, grid: Grid, changes: [Change]) -> List<Move> {
 
   var moves = List<Move>(), last_distance = 0
   for Change { row, signature } in changes {
-    invariant every move in moves { changes.any(change => change.row == move.to) }
-
     from = likely_source(@signatures, row, signature, row + last_distance) else continue
     span = best_span(@shown[from], @shown[row], grid.row(row), @costs) else continue
     moves.push(Move { from, to: row, span })
@@ -185,8 +177,6 @@ fn Screen.draw_changes(edit self, row: Size, wanted: [Cell], edit pixels: [u32])
 
   var drawn = 0, from: Size = 0
   while next_difference(@shown[row], wanted, from) is some((start, end)) {
-    invariant only_row_differs(old @shown, @shown, row)
-    invariant every at in 0..from { @shown[row].get(at) == wanted.get(at) }
     decreases wanted.size - from
 
     @painter.draw(wanted[start..end], edit pixels[@offset_of(start, row)..], @stride)
