@@ -25,6 +25,7 @@
 - A double line is drawn as a single one if a side of the cell is under 3 pixels, and a dashed line is solid if its gaps don't fit.
 - A cell's sides can be from 1 to 65,535 pixels.
 - Each row takes at most one span of columns from one other row, and nothing moves sideways.
+- A moved row is looked for within 1,024 rows of where it now is.
 - If moving and drawing cost the same, the row is drawn.
 - When rows trade places in a cycle, the one whose move saves least is drawn.
 - A change of the grid's size or the stride redraws the whole grid. Pixels that a smaller grid no longer covers are left for the caller to clear.

@@ -7,6 +7,10 @@ import ./cells { Cell }
 
 const bands = 32
 
+// How many rows up and down a search looks. That's all of any real screen, and it keeps the time
+// for a very tall grid from growing with the square of its height.
+const reach = 1024
+
 pub type Signature = [u32; bands]
 
 pub fn signature_of(row: [Cell]) -> Signature {
@@ -49,9 +53,9 @@ pub simd fn likely_source(
     (best, best_score) = (expected, score(shown[expected], wanted, weights))
   }
 
-  for candidate, signature in shown {
+  for candidate in max(0, row - reach)..min(shown.size, row + reach + 1) {
     if best_score == perfect { break }
-    points = score(signature, wanted, weights)
+    points = score(shown[candidate], wanted, weights)
     if points > best_score { (best, best_score) = (candidate, points) }
   }
 

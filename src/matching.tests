@@ -33,3 +33,13 @@ test "a signature covers every column, and the colors" {
   pen = each(Pen { foreground: 0x7fff_ffff }, Pen { background: 0xff00_0001 })
   expect signature_of_text(plain, pen) != signature_of_text(plain)
 }
+
+test "a search looks as far as its reach, both ways" {
+  wanted = signature_of_text("x")
+  var shown = List.filled(2 * reach + 3, signature_of_text("a"))
+  distance = each(-reach - 1, -reach, reach, reach + 1)
+  row = reach + 1
+  shown[row + distance] = wanted
+  expect likely_source(shown, row, wanted, row)
+    == if distance.abs() <= reach { row + distance } else { none }
+}
