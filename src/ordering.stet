@@ -63,9 +63,8 @@ fn Queue.new(moves: [Move], rows: Size) -> Queue {
 // that it copies from, and so on.
 fn Queue.release_chain(edit self, first_row: Size) {
   var row = first_row
-  while @readers[row] == 0 and @waiting[row] is not none {
-    decreases @waiting.count(slot => slot is not none)
-
+  for _ in 0..@waiting.size {
+    if @readers[row] != 0 or @waiting[row] is none { break }
     move = @remove(row)
     @order.push(move)
     row = move.from
