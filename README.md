@@ -68,15 +68,15 @@ raise `move_cell` there. Once it reaches `draw_cell`, nothing is moved and no pi
 - The part of a row that's chosen for moving costs less to move and touch up than to draw, and no
   other part would save more from the same source row.
 - In the order that's chosen, no move reads or writes a row that an earlier one has written.
-- At every cell size, each arm of a solid, square border covers the same pixels of its edge as a
-  straight line of its weight must.
+- At every cell size, each arm of a solid, square border has ink wherever a straight line of its
+  weight meets that edge of the cell.
 
 ## What's only tested
 - That the pixels match the screen's record, and so a full redraw, and that none outside the grid is
   written. Generated runs of edits are compared with a plain version that draws a pixel at a time.
 - That moved rows are found, and that a whole update with moves costs less than drawing its changes.
-- Which arms each border character has (against Unicode's names), that whole frames have no gaps, and
-  arcs, dashes and diagonals.
+- Which arms each border character has (against Unicode's names), that it has no stray ink at its
+  edges, that whole frames have no gaps, and arcs, dashes and diagonals.
 - Styles, fonts, `write`, `scroll`, and which grids fit.
 
 A column or row outside the grid is checked at run time, and panics.
