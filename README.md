@@ -46,6 +46,7 @@ them, so call `invalidate` if anything else draws there, and give each of two bu
 
 ## Speed
 These are median times of an update with 8 by 16 cells, on one core of a Xeon, from bench/main.stet.
+A busy machine can take twice as long.
 
 | | 640 by 400 | 1920 by 1080 | 3840 by 2160 |
 |-|-:|-:|-:|

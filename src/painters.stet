@@ -3,7 +3,6 @@
 // A mask is stored as vertical strips, with one byte for each line of a strip, and a byte becomes
 // one vector store. If the cell isn't a whole number of strips wide, its last strip overlaps the
 // one before, so that no store is partial and none leaves the cell.
-import hint
 import ./cells { Cell }
 import ./fonts { CellSide, Font }
 import ./ink
@@ -75,7 +74,6 @@ inline fn Painter.mask_start(edit self, cell: Cell) -> Size {
   // Neighboring characters of one style get neighboring slots.
   slot = Int((cell.shape / 128 + cell.shape % 128 * 1237) % recent_size)
   if @recent[slot].shape != cell.shape {
-    hint.cold_path()
     @recent[slot] = Recent { shape: cell.shape, start: @find_or_make_mask(cell) }
   }
 
@@ -83,7 +81,6 @@ inline fn Painter.mask_start(edit self, cell: Cell) -> Size {
 }
 
 fn Painter.find_or_make_mask(edit self, cell: Cell) -> Size {
-  hint.no_inline()
   if @starts.get(cell.shape) is some(start) { return start }
   char = ink.drawn_as(@font, cell.char())
   shape = Cell.new(char, cell.pen(), cell.part()).shape
