@@ -1,6 +1,9 @@
+import random { Rng }
+import unicode
 import ./cells { Pen, Style }
 import ./fonts { CellSide }
 import ./plain { grid_of, noise_font, redrawn, unwritten }
+import ./plain_screens { plain_work }
 
 // These make moves common even in the tests' short rows.
 const cheap_moves = Costs { draw_cell: 4, move_cell: 1, move_row: 2 }
@@ -207,8 +210,8 @@ fn count_differences(a: Grid, b: Grid) -> Int {
   count
 }
 
-// Expects each frame to match a full redraw, to cost no more than drawing its changes would, and to
-// write nothing if it's repeated.
+// Expects each frame to match a full redraw, to take the plain version's work, to cost no more than
+// drawing its changes would, and to write nothing if it's repeated.
 fn play(frames: Frames, costs: Costs, width: Width) {
   var grid = grid_of(["abcdefghi", "日本jklmn", "o日pq本rs", "tuvwxyzab", "cd", "e日本日本"])
   var rig = Rig.new(grid, costs, width)
@@ -216,6 +219,7 @@ fn play(frames: Frames, costs: Costs, width: Width) {
     before = copy grid
     for change in edits { change.apply(edit grid) }
     work = rig.show(grid)
+    expect work == plain_work(before, grid, costs)
     changed = count_differences(before, grid)
     if work.rows_moved == 0 {
       expect work == Work { cells_drawn: changed }
@@ -241,4 +245,63 @@ test "any costs keep the rules" (
   move_row: Price,
 ) {
   play(frames, Costs { draw_cell, move_cell, move_row }, 2)
+}
+
+// A terminal that shows a log. Its few letters and pens make cells, bands and lines repeat.
+type Terminal { grid: Grid, rng: Rng, top: Int = 0 }
+
+fn Terminal.write_line(edit self, row: Size, width: Size, number: Int) {
+  var rng = random.new(u64(number.floor_mod(50))), end: Size = 0
+  @grid.fill(0, row, width, ' ', pens[if rng.below(8) == 0 { 2 } else { 0 }])
+  for _ in 0..rng.between(0, 4) {
+    piece = ["a", "abc ", "the quick fox ", "  ", "日本", "x本y", "─"][rng.below(7)]
+    text = piece.repeat(rng.below(width / 3 + 2) / piece.size + 1)
+    if end + unicode.display_width(text) > width { break }
+    end = @grid.write(end, row, text, pens[rng.below(pens.size)]).0
+  }
+}
+
+// Floods the screen, pages it, scrolls a left pane, or types.
+fn Terminal.advance(edit self) {
+  (width, height) = (@grid.columns, @grid.rows())
+  match @rng.below(4) {
+    0 => for _ in 0..@rng.between(1, height + 1) {
+      @grid.scroll(0, height, 1)
+      @top += 1
+      @write_line(height - 1, width, @top + height - 1)
+    }
+    1 | 2 => {
+      @top += @rng.between(-3, 3)
+      pane = if @rng.below(2) == 0 { width } else { width / 2 }
+      for row in 0..height { @write_line(row, pane, @top + row) }
+    }
+    else => @grid.put(@rng.below(width), @rng.below(height), 'z', pens[@rng.below(pens.size)])
+  }
+}
+
+fn play_session(width: Size, height: Size, frames: Int, seed: u64, costs: Costs) {
+  var terminal = Terminal { grid: Grid.new(width, height), rng: random.new(seed) }
+  var rig = Rig.new(terminal.grid, costs, 1)
+  for _ in 0..frames {
+    before = copy terminal.grid
+    terminal.advance()
+    expect rig.show(terminal.grid) == plain_work(before, terminal.grid, costs)
+  }
+}
+
+test "a session on a wide terminal takes the plain version's work" {
+  set_time_limit(120s)
+  play_session(each(240, 320), 20, 12, 5, Costs {})
+}
+
+type Columns = Int where 1 <= it <= 140
+type Rows = Int where 1 <= it <= 6
+
+test "a session on any terminal takes the plain version's work" (
+  width: Columns,
+  height: Rows,
+  seed: u64,
+  is_cheap: Bool,
+) {
+  play_session(width, height, 5, seed, if is_cheap { cheap_moves } else { Costs {} })
 }

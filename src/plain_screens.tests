@@ -1,0 +1,80 @@
+// The slow and obvious way to choose what to move and what to draw, for tests to compare with. It
+// compares cells one at a time, and has no hashes and no pixels.
+import ./cells { Cell }
+import ./grids { Grid }
+import ./moves { Costs, Span }
+import ./ordering { Move, safe_order }
+import ./screens { Work }
+
+const bands = 32
+const reach = 1024
+
+// The work of going from one grid to another of the same size.
+pub fn plain_work(shown: Grid, wanted: Grid, costs: Costs) -> Work {
+  var moves = List<Move>(), last_distance = 0
+  for row in 0..wanted.rows() {
+    if shown.row(row) == wanted.row(row) { continue }
+    from = plain_source(shown, row, wanted.row(row), row + last_distance) else continue
+    span = plain_span(shown.row(from), shown.row(row), wanted.row(row), costs) else continue
+    moves.push(Move { from, to: row, span })
+    last_distance = from - row
+  }
+
+  var work = Work {}, cells = List.filled_by(shown.rows(), row => copy shown.row(row))
+  for Move { from, to, span } in safe_order(moves, wanted.rows()) {
+    for at in span.start..span.end { cells[to][at] = cells[from][at] }
+    work.rows_moved += 1
+    work.cells_moved += span.end - span.start
+  }
+
+  for row in 0..wanted.rows() {
+    for at, cell in wanted.row(row) { work.cells_drawn += Int(cells[row][at] != cell) }
+  }
+
+  work
+}
+
+fn plain_source(shown: Grid, row: Size, wanted: [Cell], expected: Int) -> Size? {
+  var candidates = List<Size>()
+  if 0 <= expected < shown.rows() { candidates.push(expected) }
+  for other in max(0, row - reach)..min(shown.rows(), row + reach + 1) { candidates.push(other) }
+
+  var best: Size? = none, best_score = bands
+  for candidate in candidates {
+    points = plain_score(shown.row(candidate), shown.row(row), wanted)
+    if points > best_score { (best, best_score) = (candidate, points) }
+  }
+
+  best
+}
+
+// A band that the row lacks counts for more than all of those that it has.
+fn plain_score(candidate: [Cell], current: [Cell], wanted: [Cell]) -> Int {
+  size = wanted.size.ceil_div(bands)
+  var points = 0
+  for start in 0..wanted.size by size {
+    end = min(start + size, wanted.size)
+    if candidate[start..end] != wanted[start..end] { continue }
+    points += if current[start..end] == wanted[start..end] { 1 } else { bands + 1 }
+  }
+
+  points
+}
+
+// `gain` is what moving the columns so far would save. The best span that ends at a column starts
+// wherever that was lowest.
+pub fn plain_span(source: [Cell], current: [Cell], wanted: [Cell], costs: Costs) -> Span? {
+  var gain = 0, lowest = 0, lowest_at: Size = 0
+  var best = Span { start: 0, end: 0, saving: 0 }
+  for at in 0..wanted.size {
+    if current[at] != wanted[at] { gain += costs.draw_cell }
+    if source[at] != wanted[at] { gain -= costs.draw_cell }
+    gain -= costs.move_cell
+    if gain <= lowest { (lowest, lowest_at) = (gain, at + 1) }
+    if gain - lowest - costs.move_row > best.saving {
+      best = Span { start: lowest_at, end: at + 1, saving: gain - lowest - costs.move_row }
+    }
+  }
+
+  if best.saving > 0 { best } else { none }
+}
