@@ -65,6 +65,12 @@ internal fn Cell.blanked(self) -> Cell {
   Cell { ..self, shape: ' ' * 128 + @shape / 4 % 32 * 4 }
 }
 
+// Another character in this cell's colors and style. The cell has to be a whole U+0000, so that
+// a run of text only packs its pen once.
+internal inline fn Cell.with_code(self, code: u32, part: Part = :whole) -> Cell {
+  Cell { ..self, shape: @shape | (u64(code) << 7) | u64(Int(part)) }
+}
+
 // Whether these are the two halves of one wide character.
 pub spec fn are_halves(left: Cell, right: Cell) -> Bool {
   left.part() is :left_half and right.shape == left.shape + 1 and right.colors == left.colors

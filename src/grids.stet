@@ -1,14 +1,13 @@
 // What a terminal wants on its screen. Columns and rows count from 0, at the top left.
-import unicode
 import ./cells { Cell, Pen }
 import ./lines { Line, keeps_the_rest }
 
 pub type Grid { pub readonly columns: Size, lines: List<Line> }
-  claim every line in @lines { line.cells.size == @columns }
+  tested claim every line in @lines { line.cells.size == @columns }
 
 // A grid of spaces.
 pub fn Grid.new(columns: Size, rows: Size, pen: Pen = Pen {}) -> Grid {
-  claim result.columns == columns and result.rows() == rows
+  tested claim result.columns == columns and result.rows() == rows
 
   Grid { columns, lines: List.filled(rows, Line.new(columns, pen)) }
 }
@@ -18,7 +17,7 @@ pub fn Grid.rows(self) -> Size { @lines.size }
 // The cells of one row, from left to right.
 pub fn Grid.row(self, row: Size) -> [Cell] {
   require row < @rows()
-  claim result.size == @columns
+  tested claim result.size == @columns
 
   @lines[row].cells
 }
@@ -27,8 +26,8 @@ pub fn Grid.row(self, row: Size) -> [Cell] {
 // another, its other half becomes a space.
 pub fn Grid.put(edit self, column: Size, row: Size, char: Char, pen: Pen = Pen {}) {
   require column < @columns, row < @rows()
-  claim @row(row)[column] == Cell.new(char, pen)
-  claim @differs_only_in(old self, row, column, column + 1)
+  tested claim @row(row)[column] == Cell.new(char, pen)
+  tested claim @differs_only_in(old self, row, column, column + 1)
 
   @lines[row].fill(column, column + 1, char, pen)
 }
@@ -36,9 +35,9 @@ pub fn Grid.put(edit self, column: Size, row: Size, char: Char, pen: Pen = Pen {
 // Puts a character in this cell and the next.
 pub fn Grid.put_wide(edit self, column: Size, row: Size, char: Char, pen: Pen = Pen {}) {
   require column + 2 <= @columns, row < @rows()
-  claim @row(row)[column] == Cell.new(char, pen, :left_half)
-  claim @row(row)[column + 1] == Cell.new(char, pen, :right_half)
-  claim @differs_only_in(old self, row, column, column + 2)
+  tested claim @row(row)[column] == Cell.new(char, pen, :left_half)
+  tested claim @row(row)[column + 1] == Cell.new(char, pen, :right_half)
+  tested claim @differs_only_in(old self, row, column, column + 2)
 
   @lines[row].put_wide(column, char, pen)
 }
@@ -46,8 +45,8 @@ pub fn Grid.put_wide(edit self, column: Size, row: Size, char: Char, pen: Pen = 
 // Puts a narrow character in `count` cells, from this one rightward. A space erases them.
 pub fn Grid.fill(edit self, column: Size, row: Size, count: Size, char: Char, pen: Pen = Pen {}) {
   require column + count <= @columns, row < @rows()
-  claim every at in column..column + count { @row(row)[at] == Cell.new(char, pen) }
-  claim if count == 0 {
+  tested claim every at in column..column + count { @row(row)[at] == Cell.new(char, pen) }
+  tested claim if count == 0 {
     identical(self, old self)
   } else {
     @differs_only_in(old self, row, column, column + count)
@@ -62,16 +61,8 @@ pub fn Grid.fill(edit self, column: Size, row: Size, count: Size, char: Char, pe
 pub fn Grid.write(edit self, column: Size, row: Size, text: Str, pen: Pen = Pen {}) -> (Size, Str) {
   require column <= @columns, row < @rows()
 
-  var end: Size = column
-  for (offset, char) in unicode.char_indices(text) {
-    width = unicode.char_width(char)
-    if end + width > @columns { return (end, text[offset..]) }
-    if width == 1 { @put(end, row, char, pen) }
-    if width == 2 { @put_wide(end, row, char, pen) }
-    end += width
-  }
-
-  (end, "")
+  (end, size) = @lines[row].write(column, text, pen)
+  (end, text[size..])
 }
 
 // Moves the rows from `top` up to `bottom` upward by `distance`, or downward if that's negative,
@@ -81,14 +72,15 @@ pub fn Grid.scroll(edit self, top: Size, bottom: Size, distance: Int, pen: Pen =
 
   height = bottom - top
   count = distance.clamp(-height, height).abs()
-  blank = Line.new(@columns, pen)
   if distance > 0 {
     @lines[top..bottom].rotate_left(count)
-    @lines[bottom - count..bottom].fill(blank)
   } else {
     @lines[top..bottom].rotate_right(count)
-    @lines[top..top + count].fill(blank)
   }
+
+  if @columns == 0 { return }
+  first_blank = if distance > 0 { bottom - count } else { top }
+  for row in first_blank..first_blank + count { @lines[row].fill(0, @columns, ' ', pen) }
 }
 
 // Only one range of one row has changed, along with any wide character that it cut in two.

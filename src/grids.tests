@@ -1,3 +1,5 @@
+import unicode
+
 // Shows each row, with > for the right half of a wide character.
 fn Grid.picture(self) -> Text {
   rows = @lines.map(line => {
@@ -45,4 +47,59 @@ test scrolled {
   2, 2, 1               => "a|b|c|d|e"
   1, 4, 9               => "a| | | |e"
   1, 4, Int.min_value() => "a| | | |e"
+}
+
+// The slow and obvious way to write, a character at a time.
+fn Grid.write_plainly(edit self, column: Size, row: Size, text: Str, pen: Pen) -> (Size, Str) {
+  var end: Size = column
+  for (offset, char) in unicode.char_indices(text) {
+    width = unicode.char_width(char)
+    if end + width > @columns { return (end, text[offset..]) }
+    if width == 1 { @put(end, row, char, pen) }
+    if width == 2 { @put_wide(end, row, char, pen) }
+    end += width
+  }
+
+  (end, "")
+}
+
+fn expect_plain_writing(column: Size, text: Str, pen: Pen) {
+  var grid = Grid.new(27, 1)
+  _ = grid.write_plainly(0, 0, "日本語日本語x日本語日本", Pen { background: 5 })
+  var expected = copy grid
+  expect grid.write(column, 0, text, pen) == expected.write_plainly(column, 0, text, pen)
+  expect grid.row(0) == expected.row(0)
+}
+
+test "a run of ASCII of any length is written as the plain version writes it" {
+  expect_plain_writing(
+    each(0, 1, 12, 20, 27),
+    "The quick brown fox ~ jumps over"[..each(0..=32)],
+    Pen {},
+  )
+}
+
+test "a run of ASCII can be broken anywhere" {
+  odd = each("\0", "\u{1f}", "\u{7f}", "\u{80}", "é", "日", "\u{301}", "😀")
+  expect_plain_writing(each(0, 9), "a".repeat(each(0..20)) + odd + "bcd", Pen {})
+}
+
+type Column = Int where 0 <= it <= 27
+
+test "any text is written as the plain version writes it" (column: Column, text: Text, pen: Pen) {
+  expect_plain_writing(column, text, pen)
+}
+
+test "the rows that a scroll leaves empty are spaces in its pen" {
+  (first, second) = (Pen { background: each(1, 2) }, Pen { background: each(1, 2) })
+  var grid = Grid.new(20, 1, first)
+  _ = grid.write(each(0, 9, 18), 0, "日abcdefghi")
+  grid.scroll(0, 1, each(1, -1), second)
+  expect grid.row(0) == Grid.new(20, 1, second).row(0)
+}
+
+test "a grid with no columns scrolls" {
+  var grid = Grid.new(0, 2)
+  grid.scroll(0, 2, 1)
+  expect grid.picture() == "|"
 }

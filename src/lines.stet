@@ -1,10 +1,17 @@
 // One row of a grid. Nothing else changes a row's cells, so this is where wide characters are kept
 // in one piece.
+import unicode
 import ./cells { Cell, Pen, are_halves }
 
-pub type Line { pub readonly cells: List<Cell> }
+// Most lines end in a long run of spaces. `used` says where it starts, at the latest, so that
+// nothing has to erase it again or compare it.
+pub type Line { pub readonly cells: List<Cell>, pub readonly used: Size, pub readonly tail: Cell }
   // Each half of a wide character has its other half beside it.
-  claim every at in 0..@cells.size { is_complete(@cells, at) }
+  tested claim every at in 0..@cells.size { is_complete(@cells, at) }
+  tested claim @used <= @cells.size and every at in @used..@cells.size { @cells[at] == @tail }
+
+// How many cells are stored at once.
+const block = 8
 
 pub spec fn is_complete(row: [Cell], at: Int) -> Bool {
   if not 0 <= at < row.size { return false }
@@ -16,30 +23,114 @@ pub spec fn is_complete(row: [Cell], at: Int) -> Bool {
 }
 
 pub fn Line.new(size: Size, pen: Pen) -> Line {
-  claim result.cells.size == size
+  tested claim result.cells.size == size
 
-  Line { cells: List.filled(size, Cell.new(' ', pen)) }
+  tail = Cell.new(' ', pen)
+  Line { cells: List.filled(size, tail), used: 0, tail }
 }
 
 // Sets the cells from `start` up to `end` to a narrow character.
 pub fn Line.fill(edit self, start: Size, end: Size, char: Char, pen: Pen) {
   require start < end <= @cells.size
-  claim every at in start..end { @cells[at] == Cell.new(char, pen) }
-  claim keeps_the_rest(old @cells, @cells, start, end)
+  tested claim every at in start..end { @cells[at] == Cell.new(char, pen) }
+  tested claim keeps_the_rest(old @cells, @cells, start, end)
 
+  cell = Cell.new(char, pen)
   blank_cut_halves(edit @cells, start, end)
-  @cells[start..end].fill(Cell.new(char, pen))
+  if cell == @tail and end >= @used {
+    if start < @used {
+      fill_cells(edit @cells[start..@used], cell)
+      @used = start
+    }
+  } else {
+    fill_cells(edit @cells[start..end], cell)
+    if end == @cells.size { (@used, @tail) = (start, cell) } else { @used = max(@used, end) }
+  }
+}
+
+simd fn fill_cells(edit row: [Cell], cell: Cell) {
+  if row.size < block {
+    for edit other in row { other = cell }
+    return
+  }
+
+  // The last block overlaps the one before it.
+  for at in 0..row.size by block {
+    start = min(at, row.size - block)
+    edit part = row[start..start + block]
+    for k in 0..block { part[k] = cell }
+  }
 }
 
 pub fn Line.put_wide(edit self, at: Size, char: Char, pen: Pen) {
   require at + 2 <= @cells.size
-  claim @cells[at] == Cell.new(char, pen, :left_half)
-  claim @cells[at + 1] == Cell.new(char, pen, :right_half)
-  claim keeps_the_rest(old @cells, @cells, at, at + 2)
+  tested claim @cells[at] == Cell.new(char, pen, :left_half)
+  tested claim @cells[at + 1] == Cell.new(char, pen, :right_half)
+  tested claim keeps_the_rest(old @cells, @cells, at, at + 2)
 
   blank_cut_halves(edit @cells, at, at + 2)
   @cells[at] = Cell.new(char, pen, :left_half)
   @cells[at + 1] = Cell.new(char, pen, :right_half)
+  @used = max(@used, at + 2)
+}
+
+// Writes as much of `text` as fits, and returns the column after it and how many bytes that was.
+pub fn Line.write(edit self, start: Size, text: Str, pen: Pen) -> (Size, Size) {
+  require start <= @cells.size
+
+  (count, size) = write_cells(edit @cells[start..], text, Cell.new('\0', pen))
+  if count > 0 {
+    blank_cut_halves(edit @cells, start, start + count)
+    @used = max(@used, start + count)
+  }
+
+  (start + count, size)
+}
+
+// Returns how many cells and how many bytes were written.
+simd fn write_cells(edit row: [Cell], text: [u8], empty: Cell) -> (Size, Size) {
+  var column: Size = 0, at: Size = 0
+
+  // Printable ASCII takes a cell for each byte. The last block overlaps the one before it.
+  fitting = min(text.size, row.size)
+  while at < fitting and fitting >= block {
+    start = min(at, fitting - block)
+    bytes = text[start..start + block]
+    if not is_printable(bytes.load_le64(0)) { break }
+    edit part = row[start..start + block]
+    for k in 0..block { part[k] = empty.with_code(bytes[k]) }
+    at = start + block
+  }
+
+  column = at
+  while at < text.size {
+    if ' ' <= text[at] <= '~' {
+      if column == row.size { break }
+      row[column] = empty.with_code(text[at])
+      (column, at) = (column + 1, at + 1)
+      continue
+    }
+
+    (char, size) = text.decode_char(at) else panic("the text is UTF-8")
+    width = unicode.char_width(char)
+    if column + width > row.size { break }
+    if width == 1 { row[column] = empty.with_code(u32(Int(char))) }
+    if width == 2 {
+      row[column] = empty.with_code(u32(Int(char)), :left_half)
+      row[column + 1] = empty.with_code(u32(Int(char)), :right_half)
+    }
+
+    (column, at) = (column + width, at + size)
+  }
+
+  (column, at)
+}
+
+// Whether each of eight bytes is from 0x20 to 0x7e. Below that the subtraction sets a byte's top
+// bit, and above it the addition or the byte itself has it.
+inline fn is_printable(bytes: u64) -> Bool {
+  ones: u64 = 0x0101_0101_0101_0101
+  ((bytes | (bytes +% ones) | (bytes -% 0x20 * ones)) & (0x80 * ones)) == 0
 }
 
 // Blanks the outer half of a wide character that straddles either end of the range.
