@@ -71,6 +71,11 @@ internal inline fn Cell.with_code(self, code: u32, part: Part = :whole) -> Cell 
   Cell { ..self, shape: @shape | (u64(code) << 7) | u64(Int(part)) }
 }
 
+// Zero if two cells are equal. Unlike `==` it has no branch, so a loop of these is vectorized.
+internal inline fn Cell.difference(self, other: Cell) -> u64 {
+  (@shape ^ other.shape) | (@colors ^ other.colors)
+}
+
 // Whether these are the two halves of one wide character.
 pub spec fn are_halves(left: Cell, right: Cell) -> Bool {
   left.part() is :left_half and right.shape == left.shape + 1 and right.colors == left.colors

@@ -22,6 +22,8 @@ pub fn Grid.row(self, row: Size) -> [Cell] {
   @lines[row].cells
 }
 
+internal fn Grid.line(self, row: Size) -> read Line { @lines[row] }
+
 // Puts a character in one cell. Whenever half of a wide character is overwritten, by this method or
 // another, its other half becomes a space.
 pub fn Grid.put(edit self, column: Size, row: Size, char: Char, pen: Pen = Pen {}) {

@@ -3,7 +3,9 @@
 //
 // Rows are hashed in bands of columns and not as a whole, so that a row is still recognized if it
 // was edited as it moved, or if only one pane of a split screen scrolled.
+import masks
 import ./cells { Cell }
+import ./lines { Line }
 
 const bands = 32
 
@@ -13,20 +15,62 @@ const reach = 1024
 
 pub type Signature = [u32; bands]
 
-pub fn signature_of(row: [Cell]) -> Signature {
+pub fn signature_of(line: Line) -> Signature {
   var signature = [u32(0); bands]
-  band_size = row.size.ceil_div(bands)
-  for band in 0..bands {
-    var hash: u64 = 0
-    for cell in row[min(band * band_size, row.size)..min((band + 1) * band_size, row.size)] {
-      word = cell.shape +% cell.colors *% 0xd6e8_feb8_6659_fd93
-      hash = (hash.rotate_left(29) ^ word) *% 0x9e37_79b9_7f4a_7c15
-    }
+  rehash(edit signature, line, 0, line.cells.size)
+  signature
+}
 
-    signature[band] = u32(hash >> 32)
+// Hashes again each band that has any of the columns from `start` up to `end`.
+pub fn rehash(edit signature: Signature, line: Line, start: Size, end: Size) {
+  (first, last) = bands_of(line.cells.size, start, end)
+  size = band_size(line.cells.size)
+  for band in first..last {
+    (left, right) = (band * size, min((band + 1) * size, line.cells.size))
+    repeats = band > first and left - size >= line.used and right - left == size
+    signature[band] = if repeats { signature[band - 1] } else { hash_of(line.cells[left..right]) }
+  }
+}
+
+// Takes from another row's signature each band that has any of the columns from `start` up to
+// `end`.
+pub inline fn borrow_bands(
+  edit signature: Signature,
+  other: Signature,
+  columns: Size,
+  start: Size,
+  end: Size,
+) {
+  (first, last) = bands_of(columns, start, end)
+  for band in 0..bands {
+    signature[band] = if (u32(band) >= u32(first)) & (u32(band) < u32(last)) {
+      other[band]
+    } else {
+      signature[band]
+    }
+  }
+}
+
+// Widens a range of columns to whole bands.
+pub inline fn whole_bands(columns: Size, start: Size, end: Size) -> (Size, Size) {
+  (first, last) = bands_of(columns, start, end)
+  (first * band_size(columns), min(last * band_size(columns), columns))
+}
+
+inline fn band_size(columns: Size) -> Size { max(1, columns.ceil_div(bands)) }
+
+inline fn bands_of(columns: Size, start: Size, end: Size) -> (Size, Size) {
+  (start / band_size(columns), end.ceil_div(band_size(columns)))
+}
+
+inline fn hash_of(cells: [Cell]) -> u32 {
+  var hash: u64 = 0
+  for cell in cells {
+    word = cell.shape +% cell.colors *% 0xd6e8_feb8_6659_fd93
+    hash = (hash.rotate_left(29) ^ word) *% 0x9e37_79b9_7f4a_7c15
   }
 
-  signature
+  u32(hash >> 32)
 }
 
 // Returns the row of `shown` that has the most of the bands that `row` lacks, or none if no row has
@@ -40,33 +84,43 @@ pub simd fn likely_source(
 ) -> Size? {
   require row < shown.size
 
-  // One band that the row lacks counts for more than all of the others.
-  var weights = [u32(0); bands]
-  for band in 0..bands {
-    weights[band] = if shown[row][band] != wanted[band] { bands + 1 } else { 1 }
+  lacking = ~matches(shown[row], wanted)
+  if lacking == 0 { return none }
+
+  var best: Size? = none, best_score = bands, best_bands: u32 = 0
+  if 0 <= expected < shown.size and (matches(shown[expected], wanted) & lacking) != 0 {
+    best_bands = matches(shown[expected], wanted)
+    (best, best_score) = (expected, score(best_bands, lacking))
   }
 
-  perfect = score(wanted, wanted, weights)
+  if best_bands == u32.max_value() { return best }
+  first = max(0, row - reach)
+  nearby = shown[first..min(shown.size, row + reach + 1)]
 
-  var best: Size? = none, best_score: u32 = bands
-  if 0 <= expected < shown.size and score(shown[expected], wanted, weights) > best_score {
-    (best, best_score) = (expected, score(shown[expected], wanted, weights))
+  // If that row has every band that's lacking, so must a better one, and one band rules out most.
+  if (best_bands & lacking) == lacking {
+    band = lacking.trailing_zeros()
+    if nearby.count(other => other[band] == wanted[band]) == Int((expected - row).abs() <= reach) {
+      return best
+    }
   }
 
-  for candidate in max(0, row - reach)..min(shown.size, row + reach + 1) {
-    if best_score == perfect { break }
-    points = score(shown[candidate], wanted, weights)
-    if points > best_score { (best, best_score) = (candidate, points) }
+  for at, candidate in nearby {
+    found = matches(candidate, wanted)
+    if score(found, lacking) <= best_score { continue }
+    (best, best_score) = (first + at, score(found, lacking))
+    if found == u32.max_value() { break }
   }
 
   best
 }
 
-inline fn score(candidate: Signature, wanted: Signature, weights: [u32; bands]) -> u32 {
-  var points: u32 = 0
-  for band in 0..bands {
-    points = points +% if candidate[band] == wanted[band] { weights[band] } else { 0 }
-  }
+// A bit for each band in which two signatures agree.
+inline fn matches(a: Signature, b: Signature) -> u32 {
+  masks.bitmask_x32(band => a[band] == b[band])
+}
 
-  points
+// One band that the row lacks counts for more than all of the others.
+inline fn score(found: u32, lacking: u32) -> Int {
+  found.count_ones() + bands * (found & lacking).count_ones()
 }

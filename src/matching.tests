@@ -1,7 +1,9 @@
 import ./cells { Pen }
 
 fn signature_of_text(text: Str, pen: Pen = Pen {}) -> Signature {
-  signature_of(text.char_list().map(char => Cell.new(char, pen)))
+  var line = Line.new(text.size, pen)
+  _ = line.write(0, text, pen)
+  signature_of(line)
 }
 
 // Where the top row of a screen came from, if it should now show `wanted`.
@@ -42,4 +44,11 @@ test "a search looks as far as its reach, both ways" {
   shown[row + distance] = wanted
   expect likely_source(shown, row, wanted, row)
     == if distance.abs() <= reach { row + distance } else { none }
+}
+
+test "a line's tail is hashed like the same cells written out" {
+  size = each(1, 31, 64, 65, 100)
+  var line = Line.new(size, Pen {})
+  _ = line.write(0, "a", Pen {})
+  expect signature_of(line) == signature_of_text("a".pad_end(size))
 }

@@ -1,21 +1,23 @@
 // Brings a framebuffer up to date with each new grid.
 //
-// Whatever is done to the pixels is also done to `shown`, and an update ends by drawing every cell
-// that's still wrong there. So the choice of moves affects how long that takes, but not the
-// picture.
+// Each row is compared cell by cell with what it shows, and with the row that it's moved from, and
+// every cell that the move leaves wrong is drawn. So the choice of moves affects how long an update
+// takes, but not the picture.
 import ./cells { Cell }
+import ./column_sets { bounds_of, each_run, range_bits, words_for }
 import ./fonts { Font }
 import ./grids { Grid }
-import ./matching { Signature, likely_source, signature_of }
+import ./matching { Signature, borrow_bands, likely_source, rehash, signature_of, whole_bands }
 import ./moves { Costs, best_span }
 import ./ordering { Move, safe_order }
 import ./painters { Painter }
+import ./shown_rows { ShownRow }
 
 pub type Screen {
   painter: Painter,
   costs: Costs,
   // The cells that the framebuffer shows, row by row. It's empty if that's unknown.
-  shown: List<List<Cell>> = [],
+  shown: List<ShownRow> = [],
   signatures: List<Signature> = [],
   stride: Size = 0,
 }
@@ -41,12 +43,12 @@ pub fn Screen.new(take font: Font, costs: Costs = Costs {}) -> Screen {
 // drawn the first time, and whenever the grid's size or the stride has changed.
 pub fn Screen.update(edit self, grid: Grid, edit pixels: [u32], stride: Size) -> Work
     fails DoesNotFit {
-  claim fails == not fits(grid, old @painter.font, pixels.size, stride)
-  claim if fails { pixels == old pixels and identical(self, old self) }
+  tested claim fails == not fits(grid, old @painter.font, pixels.size, stride)
+  tested claim if fails { pixels == old pixels and identical(self, old self) }
 
   // Together, these say that the same grid twice in a row causes no writes.
-  claim if succeeds { @is_showing(grid, stride) }
-  claim if (old self).is_showing(grid, stride) {
+  tested claim if succeeds { @is_showing(grid, stride) }
+  tested claim if (old self).is_showing(grid, stride) {
     pixels == old pixels and if succeeds { result == Work {} }
   }
 
@@ -58,21 +60,26 @@ pub fn Screen.update(edit self, grid: Grid, edit pixels: [u32], stride: Size) ->
 
   if not @has_layout(grid, stride) { return @redraw(grid, edit pixels, stride) }
 
-  changes = @find_changes(grid)
-  if changes.is_empty() { return Work {} }
-
+  var plan = @plan_for(grid)
   var work = Work {}
-  for move in safe_order(@find_moves(grid, changes), grid.rows()) {
-    @copy_span(move, edit pixels)
-    work.rows_moved += 1
-    work.cells_moved += move.span.end - move.span.start
+  if not plan.moves.is_empty() {
+    for move in safe_order(plan.moves, grid.rows()) {
+      @copy_span(move, edit pixels)
+      plan.note_move(move)
+      work.rows_moved += 1
+      work.cells_moved += move.span.end - move.span.start
+    }
   }
 
-  for done, change in changes {
-    invariant @is_showing_except(grid, changes[done..])
-
-    work.cells_drawn += @draw_changes(change.row, grid.row(change.row), edit pixels)
-    @signatures[change.row] = change.signature
+  for Change { row, start, end, signature } in plan.changes {
+    work.cells_drawn += @draw_columns(
+      row,
+      grid.row(row),
+      plan.wrong.chunk(row, plan.words),
+      edit pixels,
+    )
+    @shown[row].catch_up(grid.line(row), start, end)
+    @signatures[row] = signature
   }
 
   work
@@ -87,7 +94,7 @@ pub spec fn Screen.is_showing(self, grid: Grid, stride: Size) -> Bool {
     or grid.rows() == 0
     or (stride == @stride
       and @shown.size == grid.rows()
-      and every row, cells in @shown { cells == grid.row(row) })
+      and every row, shown in @shown { shown.cells == grid.row(row) })
 }
 
 // The last line needn't have the padding that the stride gives the others.
@@ -100,13 +107,13 @@ fn fits(grid: Grid, font: Font, pixel_count: Size, stride: Size) -> Bool {
 }
 
 fn Screen.has_layout(self, grid: Grid, stride: Size) -> Bool {
-  stride == @stride and @shown.size == grid.rows() and @shown.first()?.size == grid.columns
+  stride == @stride and @shown.size == grid.rows() and @shown.first()?.cells.size == grid.columns
 }
 
 fn Screen.redraw(edit self, grid: Grid, edit pixels: [u32], stride: Size) -> Work {
   @stride = stride
-  @shown = List.filled_by(grid.rows(), row => copy grid.row(row))
-  @signatures = @shown.map(row => signature_of(row))
+  @shown = List.filled_by(grid.rows(), row => ShownRow.of(grid.line(row)))
+  @signatures = List.filled_by(grid.rows(), row => signature_of(grid.line(row)))
   for row in 0..grid.rows() {
     @painter.draw(grid.row(row), edit pixels[@offset_of(0, row)..], stride)
   }
@@ -114,111 +121,100 @@ fn Screen.redraw(edit self, grid: Grid, edit pixels: [u32], stride: Size) -> Wor
   Work { cells_drawn: grid.columns * grid.rows() }
 }
 
-// A row that differs from what's shown, with its new signature.
-data Change { row: Size, signature: Signature }
+// A row that differs from what's shown, though only from `start` up to `end`, with its new
+// signature.
+data Change { row: Size, start: Size, end: Size, signature: Signature }
 
-fn Screen.find_changes(self, grid: Grid) -> List<Change> {
-  claim every change in result {
-    change.row < @shown.size and @shown[change.row] != grid.row(change.row)
-  }
-
-  claim every row, cells in @shown {
-    cells == grid.row(row) or result.any(change => change.row == row)
-  }
-
-  var changes = List<Change>()
-  for row, cells in @shown {
-    invariant every change in changes {
-      change.row < row and @shown[change.row] != grid.row(change.row)
-    }
-
-    if cells != grid.row(row) {
-      changes.push(Change { row, signature: signature_of(grid.row(row)) })
-    }
-  }
-
-  changes
+// The rows that have changed, and a move for each that's cheaper to move than to draw. `wrong` has
+// a set of columns for each row, in which it differs from the grid. `wrong_there` has those in
+// which its move's source does.
+type Plan {
+  words: Size,
+  wrong: List<u64>,
+  wrong_there: List<u64>,
+  changes: List<Change> = [],
+  moves: List<Move> = [],
 }
 
-// Returns a move for each changed row that's cheaper to move than to draw.
-fn Screen.find_moves(self, grid: Grid, changes: [Change]) -> List<Move> {
-  claim every move in result { changes.any(change => change.row == move.to) }
+simd fn Screen.plan_for(self, grid: Grid) -> Plan {
+  (columns, rows, words) = (grid.columns, grid.rows(), words_for(grid.columns))
+  var plan = Plan {
+    words,
+    wrong: List.filled(rows * words, 0),
+    wrong_there: List.filled(rows * words, 0),
+  }
 
-  var moves = List<Move>(), last_distance = 0
-  for Change { row, signature } in changes {
-    from = likely_source(@signatures, row, signature, row + last_distance) else continue
-    span = best_span(@shown[from], @shown[row], grid.row(row), @costs) else continue
-    moves.push(Move { from, to: row, span })
+  var last_distance = 0
+  for row in 0..rows {
+    wanted = grid.line(row)
+    edit wrong = plan.wrong.chunk(row, words)
+    @shown[row].mark_differences(wanted, 0, columns, edit wrong)
+    (start, end) = bounds_of(wrong) else continue
+
+    // A row has most likely moved as far as the one before it. Wherever it has, its signature is
+    // already known.
+    edit wrong_there = plan.wrong_there.chunk(row, words)
+    expected = row + last_distance
+    var signature = @signatures[row]
+    if expected != row and 0 <= expected < rows {
+      (left, right) = whole_bands(columns, start, end)
+      @shown[expected].mark_differences(wanted, left, right, edit wrong_there)
+      borrow_bands(edit signature, @signatures[expected], columns, start, end)
+      for word in 0..words { wrong_there[word] &= range_bits(word, left, right) }
+      if bounds_of(wrong_there) is some((first, last)) {
+        rehash(edit signature, wanted, first, last)
+      }
+    } else {
+      rehash(edit signature, wanted, start, end)
+    }
+
+    plan.changes.push(Change { row, start, end, signature })
+    from = likely_source(@signatures, row, signature, expected) else continue
+    if from != expected {
+      @shown[from].mark_differences(wanted, start, end, edit wrong_there)
+    }
+
+    span = best_span(wrong_there, wrong, @costs) else continue
+    plan.moves.push(Move { from, to: row, span })
     last_distance = from - row
   }
 
-  moves
+  plan
 }
 
-fn Screen.copy_span(edit self, move: Move, edit pixels: [u32]) {
-  claim only_row_differs(old @shown, @shown, move.to)
+// Once a span is copied, it's wrong where its source was.
+fn Plan.note_move(edit self, move: Move) {
+  edit wrong = @wrong.chunk(move.to, @words)
+  for word, wrong_there in @wrong_there.chunk(move.to, @words) {
+    moved = range_bits(word, move.span.start, move.span.end)
+    wrong[word] = (wrong[word] & ~moved) | (wrong_there & moved)
+  }
+}
 
+fn Screen.copy_span(self, move: Move, edit pixels: [u32]) {
   (start, end) = (move.span.start, move.span.end)
   (from, to) = (@offset_of(start, move.from), @offset_of(start, move.to))
   width = (end - start) * @painter.font.width
   for y in 0..@painter.font.height {
     pixels.copy_items(from + y * @stride, to + y * @stride, width)
   }
-
-  @shown.edit_two(move.from, move.to, (edit source, edit target) => {
-    target[start..end].copy_from(source[start..end])
-  })
 }
 
-// Draws each run of cells that differs from what the row shows, and returns how many cells that
-// was.
-fn Screen.draw_changes(edit self, row: Size, wanted: [Cell], edit pixels: [u32]) -> Int {
-  claim @shown[row] == wanted and only_row_differs(old @shown, @shown, row)
-
-  var drawn = 0, from: Size = 0
-  while next_difference(@shown[row], wanted, from) is some((start, end)) {
-    decreases wanted.size - from
-
-    @painter.draw(wanted[start..end], edit pixels[@offset_of(start, row)..], @stride)
-    @shown[row][start..end].copy_from(wanted[start..end])
-    drawn += end - start
-    from = end
+// Draws a set of a row's columns, and returns how many there were.
+fn Screen.draw_columns(edit self, row: Size, cells: [Cell], set: [u64], edit pixels: [u32]) -> Int {
+  var drawn = 0
+  for word, bits in set {
+    each_run(bits, (first, last) => {
+      (start, end) = (64 * word + first, 64 * word + last)
+      @painter.draw(cells[start..end], edit pixels[@offset_of(start, row)..], @stride)
+      drawn += end - start
+    })
   }
 
   drawn
 }
 
-// Returns the start and end of the first run of cells that differ, at `from` or later.
-fn next_difference(shown: [Cell], wanted: [Cell], from: Size) -> (Size, Size)? {
-  require shown.size == wanted.size, from <= wanted.size
-  claim if result is some((start, end)) {
-    from <= start < end <= wanted.size
-      and (every at in from..start { shown[at] == wanted[at] })
-      and every at in start..end { shown[at] != wanted[at] }
-  } else {
-    every at in from..wanted.size { shown[at] == wanted[at] }
-  }
-
-  var start = from
-  while start < wanted.size and shown[start] == wanted[start] { start += 1 }
-  if start == wanted.size { return none }
-  var end = start + 1
-  while end < wanted.size and shown[end] != wanted[end] { end += 1 }
-  (start, end)
-}
-
 // Where a cell's top left pixel is.
 fn Screen.offset_of(self, column: Size, row: Size) -> Int {
   row * @painter.font.height * @stride + column * @painter.font.width
-}
-
-spec fn Screen.is_showing_except(self, grid: Grid, changes: [Change]) -> Bool {
-  @shown.size == grid.rows() and every row, cells in @shown {
-    cells == grid.row(row) or changes.any(change => change.row == row)
-  }
-}
-
-spec fn only_row_differs(before: [List<Cell>], after: [List<Cell>], row: Int) -> Bool {
-  after.size == before.size
-    and every other, cells in after { other == row or cells == before[other] }
 }

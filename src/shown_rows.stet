@@ -1,0 +1,48 @@
+// A screen's record of what one row of its framebuffer shows.
+import masks
+import ./cells { Cell }
+import ./column_sets { words_for }
+import ./lines { Line }
+
+// How many cells are compared at once.
+const block = 16
+
+// As in a Line, every cell from `used` on is `tail`.
+pub type ShownRow { pub readonly cells: List<Cell>, pub readonly used: Size, tail: Cell }
+
+pub fn ShownRow.of(line: Line) -> ShownRow {
+  ShownRow { cells: copy line.cells, used: line.used, tail: line.tail }
+}
+
+// Becomes a record of this line, which only differs from `start` up to `end`.
+pub fn ShownRow.catch_up(edit self, line: Line, start: Size, end: Size) {
+  @cells[start..end].copy_from(line.cells[start..end])
+  (@used, @tail) = (line.used, line.tail)
+}
+
+// Sets `set` to the columns from `start` up to `end` in which a line differs from this row. It may
+// also get some of those that differ just outside that range.
+pub inline fn ShownRow.mark_differences(self, line: Line, start: Size, end: Size, edit set: [u64]) {
+  require @cells.size == line.cells.size, end <= @cells.size, set.size == words_for(@cells.size)
+
+  used = if @tail == line.tail { min(end, max(@used, line.used)) } else { end }
+  size = min(used.round_up(block), @cells.size)
+  mark_cells(@cells[..size], line.cells[..size], start, edit set)
+}
+
+simd fn mark_cells(a: [Cell], b: [Cell], start: Size, edit set: [u64]) {
+  require a.size == b.size
+
+  for edit word in set { word = 0 }
+  var at: Size = start - start % block
+  while at + block <= a.size {
+    (left, right) = (a[at..at + block], b[at..at + block])
+    bits = masks.bitmask_x16(k => left[k].difference(right[k]) != 0)
+    set[at / 64] |= u64(bits) << (at % 64)
+    at += block
+  }
+
+  for column in at..a.size {
+    set[column / 64] |= u64(Int(a[column] != b[column])) << (column % 64)
+  }
+}
