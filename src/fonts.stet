@@ -8,10 +8,25 @@ pub type CellSide = Int where 1 <= it <= 65_535
 pub type Font {
   pub readonly width: CellSide,
   pub readonly height: CellSide,
-  glyphs: Map<Char, Glyph>,
+  // Every glyph's bytes, and then some padding, so that any line can be read as a whole u32.
+  bits: List<u8> = List.filled(padding, 0),
+  // Where each page of characters starts in `slots`. Those with no glyph share the first page.
+  pages: List<u32> = [],
+  slots: List<Slot> = List.filled(page_size, Slot { packed: 0 }),
 }
 
-internal type Glyph { pub readonly columns: Int, bytes_per_line: Size, bits: List<u8> }
+const padding = 3
+const page_size = 64
+
+// Where a glyph is in its font's bits. From its lowest bit, `packed` has the glyph's columns, which
+// are 0 if there's no glyph, how many columns there's room for, and its start.
+internal type Slot { packed: u64 }
+
+internal inline fn Slot.columns(self) -> Int { Int(@packed % 4) }
+inline fn Slot.room(self) -> Int { Int(@packed / 4 % 4) }
+internal inline fn Slot.start(self) -> Int { Int(@packed / 16) }
+
+internal type Glyph { pub readonly columns: Int, bytes_per_line: Size, bits: [u8] }
 
 pub data WrongGlyphSize { char: Char, expected: Int, actual: Int }
 pub data BadHexLine { line_number: Int }
@@ -29,7 +44,7 @@ BadHexLine is Shown {
 }
 
 // A font with no glyphs yet, for cells of this size.
-pub fn Font.new(width: CellSide, height: CellSide) -> Font { Font { width, height, glyphs: Map() } }
+pub fn Font.new(width: CellSide, height: CellSide) -> Font { Font { width, height } }
 
 // Adds or replaces a glyph that's one cell wide. As in PSF and BDF files, `bits` has its lines from
 // the top, each padded to whole bytes, with the leftmost pixel in the highest bit.
@@ -76,13 +91,43 @@ fn Font.columns_of(self, char: Char, bits: [u8]) -> Int {
 fn Font.insert(edit self, char: Char, columns: Int, bits: [u8]) fails WrongGlyphSize {
   require 1 <= columns <= 2
 
-  bytes_per_line = (columns * @width).ceil_div(8)
-  expected = bytes_per_line * @height
+  expected = @bytes_per_line(columns) * @height
   if bits.size != expected { fail WrongGlyphSize { char, expected, actual: bits.size } }
-  @glyphs[char] = Glyph { columns, bytes_per_line, bits }
+
+  page = Int(char) / page_size
+  @pages.grow_to(page + 1, 0)
+  if @pages[page] == 0 {
+    @pages[page] = u32(@slots.size)
+    @slots.grow_by(page_size, Slot { packed: 0 })
+  }
+
+  edit slot = @slots[Int(@pages[page]) + Int(char) % page_size]
+  start = if columns <= slot.room() { slot.start() } else { @bits.size - padding }
+  if columns > slot.room() { @bits.grow_by(bits.size, 0) }
+  @bits[start..start + bits.size].copy_from(bits)
+  slot = Slot { packed: u64(start * 16 + max(columns, slot.room()) * 4 + columns) }
 }
 
-internal fn Font.glyph(self, char: Char) -> read Glyph? { @glyphs.get(char) }
+internal inline fn Font.bytes_per_line(self, columns: Int) -> Size {
+  (columns * @width).ceil_div(8)
+}
+
+internal inline fn Font.slot(self, code: u32) -> Slot {
+  @slots[Int(@pages.get(Int(code) / page_size) else 0) + Int(code) % page_size]
+}
+
+internal fn Font.all_bits(self) -> [u8] { @bits }
+
+internal fn Font.glyph(self, char: Char) -> Glyph? {
+  slot = @slot(u32(Int(char)))
+  if slot.columns() == 0 { return none }
+  bytes_per_line = @bytes_per_line(slot.columns())
+  Glyph {
+    columns: slot.columns(),
+    bytes_per_line,
+    bits: @bits[slot.start()..][..bytes_per_line * @height],
+  }
+}
 
 pub fn Glyph.has_ink(self, x: Size, y: Size) -> Bool {
   (@bits[y * @bytes_per_line + x / 8] & (u8(0x80) >> (x % 8))) != 0

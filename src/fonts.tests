@@ -42,3 +42,18 @@ test "a glyph of the wrong size is refused, and the old one stays" {
   expect font.add_wide('a', [0, 0]) fails WrongGlyphSize { char: 'a', expected: 3, actual: 2 }
   expect font.picture('a') == "#.......#"
 }
+
+test "a glyph can be replaced by one of either width, again and again, in the same room" {
+  var font = Font.new(8, 1)
+  font.add('a', [0x80])
+  font.add('\u{10ffff}', [0x18])
+  for _ in 0..3 {
+    font.add_wide('a', [0x01, 0x80])
+    expect font.picture('a') == ".......##......."
+    font.add('a', [0x03])
+    expect font.picture('a') == "......##"
+  }
+
+  expect font.picture('\u{10ffff}') == "...##..." and font.picture('\u{10fffe}') == "missing"
+  expect font.bits.size == 4 + padding
+}

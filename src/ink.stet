@@ -7,7 +7,7 @@ import ./fonts { Font, Glyph }
 const replacement = '\u{fffd}'
 
 // Where a character's pixels come from.
-type Source = glyph(read Glyph) | box(Figure) | blank | hollow_box
+type Source = glyph(Glyph) | box(Figure) | blank | hollow_box
 
 // Returns the character that's drawn for this one. All that the font lacks are drawn alike.
 pub fn drawn_as(font: Font, char: Char) -> Char {
