@@ -50,6 +50,15 @@ pub fn Cell.pen(self) -> Pen {
 internal fn Cell.foreground(self) -> u32 { u32(@colors / (1 << 32)) }
 internal fn Cell.background(self) -> u32 { u32(@colors % (1 << 32)) }
 
+internal inline fn Cell.code(self) -> u32 { u32.wrap(@shape / 128) }
+internal inline fn Cell.is_border(self) -> Bool { @shape / 128 / 128 == 0x2500 / 128 }
+
+// Like `colors`, but swapped if the style is `inverse`.
+internal inline fn Cell.shown_colors(self) -> u64 { @colors.rotate_left(Int(@shape & 64) / 2) }
+
+// A number for the part and the style, apart from `inverse`.
+internal inline fn Cell.form(self) -> Int { Int(@shape % 64) }
+
 pub fn Cell.part(self) -> Part {
   match @shape % 4 {
     0 => :whole

@@ -28,6 +28,8 @@ inline fn bits_below(count: Int) -> u64 {
 pub inline fn each_run(word: u64, f: fn(Size, Size)) {
   var left = word
   while left != 0 {
+    decreases left
+
     // Adding a run's lowest bit clears the run, and sets the bit above it.
     carried = left +% (left & (0 -% left))
     f(left.trailing_zeros(), carried.trailing_zeros())

@@ -8,14 +8,14 @@ pub type CellSide = Int where 1 <= it <= 65_535
 pub type Font {
   pub readonly width: CellSide,
   pub readonly height: CellSide,
-  // Every glyph's bytes, and then some padding, so that any line can be read as a whole u32.
+  // Every glyph's bytes, and then some padding, so that 16 can be read from the start of any line.
   bits: List<u8> = List.filled(padding, 0),
   // Where each page of characters starts in `slots`. Those with no glyph share the first page.
   pages: List<u32> = [],
   slots: List<Slot> = List.filled(page_size, Slot { packed: 0 }),
 }
 
-const padding = 3
+internal const padding = 16
 const page_size = 64
 
 // Where a glyph is in its font's bits. From its lowest bit, `packed` has the glyph's columns, which
@@ -132,3 +132,5 @@ internal fn Font.glyph(self, char: Char) -> Glyph? {
 pub fn Glyph.has_ink(self, x: Size, y: Size) -> Bool {
   (@bits[y * @bytes_per_line + x / 8] & (u8(0x80) >> (x % 8))) != 0
 }
+
+internal fn Glyph.is_blank(self) -> Bool { @bits.all(byte => byte == 0) }

@@ -42,22 +42,25 @@ pub fn ink_of(font: Font, char: Char, style: Style, part: Part) -> List<Bool> {
 type Letter { source: Source, cell: CellSize, columns: Int }
 
 fn Letter.has_styled_ink(self, style: Style, x: Int, y: Size) -> Bool {
-  stroke = @cell.stroke()
-  is_ruled = (style.underline and y >= @cell.height - stroke)
-    or (style.strikethrough and 0 <= y - (@cell.height - stroke) / 2 < stroke)
-
   // A slanted or thickened border wouldn't meet its neighbors.
   is_text = @source is not :box(_)
   upright_x = if style.italic and is_text { x - slant(@cell, y) } else { x }
-  smear = if style.bold and is_text { stroke } else { 0 }
-  var has_ink = is_ruled
+  smear = if style.bold and is_text { @cell.stroke() } else { 0 }
+  var has_ink = is_ruled(@cell, style, y)
   for shift in 0..=smear { has_ink = has_ink or @has_fitted_ink(upright_x - shift, y) }
   has_ink != style.inverse
 }
 
+// Whether an underline or a strikethrough covers this line.
+pub fn is_ruled(cell: CellSize, style: Style, y: Size) -> Bool {
+  stroke = cell.stroke()
+  (style.underline and y >= cell.height - stroke)
+    or (style.strikethrough and 0 <= y - (cell.height - stroke) / 2 < stroke)
+}
+
 // How far italics push a line to the right: a sixth of a cell at the top, and as far left at the
 // bottom.
-fn slant(cell: CellSize, y: Size) -> Int {
+pub fn slant(cell: CellSize, y: Size) -> Int {
   ((cell.height - 1 - 2 * y) * cell.width + 3 * cell.height).floor_div(6 * cell.height)
 }
 

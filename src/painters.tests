@@ -1,5 +1,15 @@
-import ./cells { Part, Pen }
+import ./cells { Part, Pen, Style }
 import ./plain { draw_plainly, noise_font, unwritten }
+
+fn Painter.draw(edit self, cells: [Cell], edit pixels: [u32], stride: Size) {
+  @queue(cells, 0)
+  @flush(edit pixels, stride)
+}
+
+fn Painter.flush(edit self, edit pixels: [u32], stride: Size) {
+  for group in 0..@groups() { @paint(group, edit pixels, 0, stride) }
+  @clear_queue()
+}
 
 fn expect_plain_pixels(font: Font, row: [Cell]) {
   stride = row.size * font.width + 3
@@ -26,19 +36,27 @@ test "any pen is drawn as the plain version draws it" (cells: List<(Pen, Part)>)
   expect_plain_pixels(noise_font(9, 3), row)
 }
 
-test "characters that share a slot of the cache keep their own masks" {
-  var font = noise_font(8, 1)
-  rival = Char.of('a' + recent_size) else panic("it's a Char")
-  font.add(rival, [0x5a])
-  expect_plain_pixels(font, ['a', rival, 'a', rival].map(char => Cell.new(char, Pen {})))
+// Seventeen lines give a cell of 16 pixels a thicker stroke, and a short last group.
+test "every look is drawn as the plain version draws it" {
+  style = Style { bold: each(false, true), italic: each(false, true), underline: each(false, true) }
+  pen = Pen { style: Style { ..style, strikethrough: style.underline, inverse: style.bold } }
+  row = Part.all.flat_map(part => "a日 ".char_list().map(char => Cell.new(char, pen, part)))
+  (width, height) = each((4, 4), (7, 3), (8, 16), (12, 24), (13, 6), (16, 17))
+  expect_plain_pixels(noise_font(width, height), row)
 }
 
-test "a flood of missing characters makes one mask" {
-  var painter = Painter.new(noise_font(8, 1)), pixels = [u32(0); 8]
-  for code in 0x3000..0x3400 {
-    char = Char.of(u32(code)) else panic("it's a Char")
-    painter.draw([Cell.new(char, Pen {})], edit pixels, 8)
-  }
-
-  expect painter.starts.size == 1 and painter.masks.size == 1
+test "equal cells are drawn as the plain version draws them" (
+  pen: Pen,
+  is_space: Bool,
+  has_ink: Bool,
+) {
+  var font = noise_font(each(3, 8), 5)
+  if has_ink { font.add(' ', [0, 0, 0, 0, 0x40]) }
+  row = List.filled(3, Cell.new(if is_space { ' ' } else { 'a' }, pen))
+  var pixels = List.filled(30 * 5, unwritten)
+  var expected = copy pixels, painter = Painter.new(font)
+  painter.queue_equal(row, 0)
+  painter.flush(edit pixels, 30)
+  draw_plainly(font, row, edit expected, 30)
+  expect pixels == expected
 }

@@ -3,10 +3,10 @@
 // Each row is compared cell by cell with what it shows, and with the row that it's moved from, and
 // every cell that the move leaves wrong is drawn. So the choice of moves affects how long an update
 // takes, but not the picture.
-import ./cells { Cell }
 import ./column_sets { bounds_of, each_run, range_bits, words_for }
 import ./fonts { Font }
 import ./grids { Grid }
+import ./lines { Line }
 import ./matching { Signature, borrow_bands, likely_source, rehash, signature_of, whole_bands }
 import ./moves { Costs, best_span }
 import ./ordering { Move, safe_order }
@@ -72,16 +72,12 @@ pub fn Screen.update(edit self, grid: Grid, edit pixels: [u32], stride: Size) ->
   }
 
   for Change { row, start, end, signature } in plan.changes {
-    work.cells_drawn += @draw_columns(
-      row,
-      grid.row(row),
-      plan.wrong.chunk(row, plan.words),
-      edit pixels,
-    )
+    work.cells_drawn += @queue_columns(row, grid.line(row), plan.wrong.chunk(row, plan.words))
     @shown[row].catch_up(grid.line(row), start, end)
     @signatures[row] = signature
   }
 
+  @paint(edit pixels)
   work
 }
 
@@ -114,10 +110,8 @@ fn Screen.redraw(edit self, grid: Grid, edit pixels: [u32], stride: Size) -> Wor
   @stride = stride
   @shown = List.filled_by(grid.rows(), row => ShownRow.of(grid.line(row)))
   @signatures = List.filled_by(grid.rows(), row => signature_of(grid.line(row)))
-  for row in 0..grid.rows() {
-    @painter.draw(grid.row(row), edit pixels[@offset_of(0, row)..], stride)
-  }
-
+  for row in 0..grid.rows() { @queue(row, grid.line(row), 0, grid.columns) }
+  @paint(edit pixels)
   Work { cells_drawn: grid.columns * grid.rows() }
 }
 
@@ -200,18 +194,31 @@ fn Screen.copy_span(self, move: Move, edit pixels: [u32]) {
   }
 }
 
-// Draws a set of a row's columns, and returns how many there were.
-fn Screen.draw_columns(edit self, row: Size, cells: [Cell], set: [u64], edit pixels: [u32]) -> Int {
-  var drawn = 0
+// Queues a set of a row's columns to be drawn, and returns how many there were.
+fn Screen.queue_columns(edit self, row: Size, line: Line, set: [u64]) -> Int {
+  var count = 0
   for word, bits in set {
     each_run(bits, (first, last) => {
-      (start, end) = (64 * word + first, 64 * word + last)
-      @painter.draw(cells[start..end], edit pixels[@offset_of(start, row)..], @stride)
-      drawn += end - start
+      @queue(row, line, 64 * word + first, 64 * word + last)
+      count += last - first
     })
   }
 
-  drawn
+  count
+}
+
+fn Screen.queue(edit self, row: Size, line: Line, start: Size, end: Size) {
+  tail = line.used.clamp(start, end)
+  if start < tail {
+    @painter.queue(line.cells[start..tail], @offset_of(start, row))
+  }
+
+  @painter.queue_equal(line.cells[tail..end], @offset_of(tail, row))
+}
+
+fn Screen.paint(edit self, edit pixels: [u32]) {
+  for group in 0..@painter.groups() { @painter.paint(group, edit pixels, 0, @stride) }
+  @painter.clear_queue()
 }
 
 // Where a cell's top left pixel is.

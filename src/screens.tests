@@ -1,6 +1,6 @@
 import random { Rng }
 import unicode
-import ./cells { Pen, Style }
+import ./cells { Cell, Pen, Style }
 import ./fonts { CellSide }
 import ./plain { grid_of, noise_font, redrawn, unwritten }
 import ./plain_screens { plain_work }
