@@ -86,6 +86,9 @@ pub fn Painter.queue_equal(edit self, cells: [Cell], at: Size) {
   @strokes.push(Stroke { at, count: cells.size, paint: :solid(u32.wrap(cell.shown_colors())) })
 }
 
+// How many pixels are queued for each line of a row, in all the rows together.
+pub fn Painter.queued_width(self) -> Int { @strokes.sum(stroke => stroke.count) * @font.width }
+
 pub fn Painter.clear_queue(edit self) {
   @strokes.clear()
   @stamps.clear()

@@ -3,12 +3,13 @@
 // Each row is compared cell by cell with what it shows, and with the row that it's moved from, and
 // every cell that the move leaves wrong is drawn. So the choice of moves affects how long an update
 // takes, but not the picture.
+import ./bands { Bands, Shift }
 import ./column_sets { bounds_of, each_run, range_bits, words_for }
 import ./fonts { Font }
 import ./grids { Grid }
 import ./lines { Line }
 import ./matching { Signature, borrow_bands, likely_source, rehash, signature_of, whole_bands }
-import ./moves { Costs, best_span }
+import ./moves { Costs, Span, best_span }
 import ./ordering { Move, safe_order }
 import ./painters { Painter }
 import ./shown_rows { ShownRow }
@@ -20,6 +21,7 @@ pub type Screen {
   shown: List<ShownRow> = [],
   signatures: List<Signature> = [],
   stride: Size = 0,
+  bands: Bands = Bands.new(),
 }
 
 // The work that an update did. A cell that's moved and then corrected counts as both.
@@ -61,13 +63,25 @@ pub fn Screen.update(edit self, grid: Grid, edit pixels: [u32], stride: Size) ->
   if not @has_layout(grid, stride) { return @redraw(grid, edit pixels, stride) }
 
   var plan = @plan_for(grid)
-  var work = Work {}
+  if plan.changes.is_empty() { return Work {} }
+
+  var work = Work {}, shifts = List<Shift>()
+  var top = plan.changes[0].row, bottom = plan.changes[plan.changes.size - 1].row + 1
   if not plan.moves.is_empty() {
     for move in safe_order(plan.moves, grid.rows()) {
-      @copy_span(move, edit pixels)
-      plan.note_move(move)
+      Span { start, end, saving: _ } = move.span
       work.rows_moved += 1
-      work.cells_moved += move.span.end - move.span.start
+      work.cells_moved += end - start
+      plan.note_move(move)
+      width = @painter.font.width
+      shifts.push(Shift {
+        from: move.from,
+        to: move.to,
+        left: start * width,
+        width: (end - start) * width,
+      })
+
+      (top, bottom) = (min(top, move.from), max(bottom, move.from + 1))
     }
   }
 
@@ -77,7 +91,7 @@ pub fn Screen.update(edit self, grid: Grid, edit pixels: [u32], stride: Size) ->
     @signatures[row] = signature
   }
 
-  @paint(edit pixels)
+  @paint(shifts, top, bottom, edit pixels)
   work
 }
 
@@ -111,7 +125,7 @@ fn Screen.redraw(edit self, grid: Grid, edit pixels: [u32], stride: Size) -> Wor
   @shown = List.filled_by(grid.rows(), row => ShownRow.of(grid.line(row)))
   @signatures = List.filled_by(grid.rows(), row => signature_of(grid.line(row)))
   for row in 0..grid.rows() { @queue(row, grid.line(row), 0, grid.columns) }
-  @paint(edit pixels)
+  @paint([], 0, grid.rows(), edit pixels)
   Work { cells_drawn: grid.columns * grid.rows() }
 }
 
@@ -185,15 +199,6 @@ fn Plan.note_move(edit self, move: Move) {
   }
 }
 
-fn Screen.copy_span(self, move: Move, edit pixels: [u32]) {
-  (start, end) = (move.span.start, move.span.end)
-  (from, to) = (@offset_of(start, move.from), @offset_of(start, move.to))
-  width = (end - start) * @painter.font.width
-  for y in 0..@painter.font.height {
-    pixels.copy_items(from + y * @stride, to + y * @stride, width)
-  }
-}
-
 // Queues a set of a row's columns to be drawn, and returns how many there were.
 fn Screen.queue_columns(edit self, row: Size, line: Line, set: [u64]) -> Int {
   var count = 0
@@ -216,8 +221,8 @@ fn Screen.queue(edit self, row: Size, line: Line, start: Size, end: Size) {
   @painter.queue_equal(line.cells[tail..end], @offset_of(tail, row))
 }
 
-fn Screen.paint(edit self, edit pixels: [u32]) {
-  for group in 0..@painter.groups() { @painter.paint(group, edit pixels, 0, @stride) }
+fn Screen.paint(edit self, shifts: [Shift], top: Size, bottom: Size, edit pixels: [u32]) {
+  @bands.run(shifts, @painter, top, bottom, edit pixels, @stride)
   @painter.clear_queue()
 }
 

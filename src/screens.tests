@@ -282,6 +282,9 @@ fn Terminal.advance(edit self) {
 fn play_session(width: Size, height: Size, frames: Int, seed: u64, costs: Costs) {
   var terminal = Terminal { grid: Grid.new(width, height), rng: random.new(seed) }
   var rig = Rig.new(terminal.grid, costs, 1)
+
+  // Half of the sessions are shared among bands, as those on a large screen are.
+  if seed % 2 == 1 { rig.screen.bands = Bands.with_sizes(0, 1) }
   for _ in 0..frames {
     before = copy terminal.grid
     terminal.advance()
