@@ -4,14 +4,15 @@
 // every cell that the move leaves wrong is drawn. So the choice of moves affects how long an update
 // takes, but not the picture.
 import ./bands { Bands, Shift }
-import ./column_sets { bounds_of, each_run, range_bits, words_for }
+import ./column_sets { each_run }
 import ./fonts { Font }
 import ./grids { Grid }
 import ./lines { Line }
-import ./matching { Signature, borrow_bands, likely_source, rehash, signature_of, whole_bands }
-import ./moves { Costs, Span, best_span }
+import ./matching { Signature, signature_of }
+import ./moves { Costs }
 import ./ordering { Move, safe_order }
 import ./painters { Painter }
+import ./plans { Change, Plan }
 import ./shown_rows { ShownRow }
 
 pub type Screen {
@@ -62,31 +63,27 @@ pub fn Screen.update(edit self, grid: Grid, edit pixels: [u32], stride: Size) ->
 
   if not @has_layout(grid, stride) { return @redraw(grid, edit pixels, stride) }
 
-  var plan = @plan_for(grid)
+  var plan = Plan.of(@shown, @signatures, grid, @costs)
   if plan.changes.is_empty() { return Work {} }
 
-  var work = Work {}, shifts = List<Shift>()
+  moves = if plan.moves.is_empty() { [] } else { safe_order(plan.moves, grid.rows()) }
+  var work = Work { cells_drawn: plan.wrong_count, rows_moved: moves.size }, shifts = List<Shift>()
   var top = plan.changes[0].row, bottom = plan.changes[plan.changes.size - 1].row + 1
-  if not plan.moves.is_empty() {
-    for move in safe_order(plan.moves, grid.rows()) {
-      Span { start, end, saving: _ } = move.span
-      work.rows_moved += 1
-      work.cells_moved += end - start
-      plan.note_move(move)
-      width = @painter.font.width
-      shifts.push(Shift {
-        from: move.from,
-        to: move.to,
-        left: start * width,
-        width: (end - start) * width,
-      })
+  for Move { from, to, span } in moves {
+    work.cells_moved += span.end - span.start
+    work.cells_drawn -= plan.mended_by(to, span)
 
-      (top, bottom) = (min(top, move.from), max(bottom, move.from + 1))
-    }
+    // The spaces at the end of a row are quicker to fill in than to read from somewhere else.
+    end = min(span.end, @shown[from].text_end())
+    if end <= span.start { continue }
+    plan.note_copy(to, span.start, end)
+    width = @painter.font.width
+    shifts.push(Shift { from, to, left: span.start * width, width: (end - span.start) * width })
+    (top, bottom) = (min(top, from), max(bottom, from + 1))
   }
 
   for Change { row, start, end, signature } in plan.changes {
-    work.cells_drawn += @queue_columns(row, grid.line(row), plan.wrong.chunk(row, plan.words))
+    @queue_columns(row, grid.line(row), plan.wrong_in(row))
     @shown[row].catch_up(grid.line(row), start, end)
     @signatures[row] = signature
   }
@@ -129,87 +126,11 @@ fn Screen.redraw(edit self, grid: Grid, edit pixels: [u32], stride: Size) -> Wor
   Work { cells_drawn: grid.columns * grid.rows() }
 }
 
-// A row that differs from what's shown, though only from `start` up to `end`, with its new
-// signature.
-data Change { row: Size, start: Size, end: Size, signature: Signature }
-
-// The rows that have changed, and a move for each that's cheaper to move than to draw. `wrong` has
-// a set of columns for each row, in which it differs from the grid. `wrong_there` has those in
-// which its move's source does.
-type Plan {
-  words: Size,
-  wrong: List<u64>,
-  wrong_there: List<u64>,
-  changes: List<Change> = [],
-  moves: List<Move> = [],
-}
-
-simd fn Screen.plan_for(self, grid: Grid) -> Plan {
-  (columns, rows, words) = (grid.columns, grid.rows(), words_for(grid.columns))
-  var plan = Plan {
-    words,
-    wrong: List.filled(rows * words, 0),
-    wrong_there: List.filled(rows * words, 0),
-  }
-
-  var last_distance = 0
-  for row in 0..rows {
-    wanted = grid.line(row)
-    edit wrong = plan.wrong.chunk(row, words)
-    @shown[row].mark_differences(wanted, 0, columns, edit wrong)
-    (start, end) = bounds_of(wrong) else continue
-
-    // A row has most likely moved as far as the one before it. Wherever it has, its signature is
-    // already known.
-    edit wrong_there = plan.wrong_there.chunk(row, words)
-    expected = row + last_distance
-    var signature = @signatures[row]
-    if expected != row and 0 <= expected < rows {
-      (left, right) = whole_bands(columns, start, end)
-      @shown[expected].mark_differences(wanted, left, right, edit wrong_there)
-      borrow_bands(edit signature, @signatures[expected], columns, start, end)
-      for word in 0..words { wrong_there[word] &= range_bits(word, left, right) }
-      if bounds_of(wrong_there) is some((first, last)) {
-        rehash(edit signature, wanted, first, last)
-      }
-    } else {
-      rehash(edit signature, wanted, start, end)
-    }
-
-    plan.changes.push(Change { row, start, end, signature })
-    from = likely_source(@signatures, row, signature, expected) else continue
-    if from != expected {
-      @shown[from].mark_differences(wanted, start, end, edit wrong_there)
-    }
-
-    span = best_span(wrong_there, wrong, @costs) else continue
-    plan.moves.push(Move { from, to: row, span })
-    last_distance = from - row
-  }
-
-  plan
-}
-
-// Once a span is copied, it's wrong where its source was.
-fn Plan.note_move(edit self, move: Move) {
-  edit wrong = @wrong.chunk(move.to, @words)
-  for word, wrong_there in @wrong_there.chunk(move.to, @words) {
-    moved = range_bits(word, move.span.start, move.span.end)
-    wrong[word] = (wrong[word] & ~moved) | (wrong_there & moved)
-  }
-}
-
-// Queues a set of a row's columns to be drawn, and returns how many there were.
-fn Screen.queue_columns(edit self, row: Size, line: Line, set: [u64]) -> Int {
-  var count = 0
+// Queues a set of a row's columns to be drawn.
+fn Screen.queue_columns(edit self, row: Size, line: Line, set: [u64]) {
   for word, bits in set {
-    each_run(bits, (first, last) => {
-      @queue(row, line, 64 * word + first, 64 * word + last)
-      count += last - first
-    })
+    each_run(bits, (first, last) => @queue(row, line, 64 * word + first, 64 * word + last))
   }
-
-  count
 }
 
 fn Screen.queue(edit self, row: Size, line: Line, start: Size, end: Size) {

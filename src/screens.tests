@@ -117,6 +117,14 @@ test "a moved row's pixels are copied, and not drawn again" {
   expect rig.pixels[0] == 77
 }
 
+test "the spaces at the end of a moved row are filled in, and count as moved" {
+  var rig = Rig.new(grid_of(["abcdef", "ghi"]))
+  rig.pixels[2 * rig.stride + 5 * 5] = 77
+  work = rig.screen.update(grid_of(["ghi", "jklmno"]), edit rig.pixels, rig.stride)
+  expect work == Work { cells_drawn: 6, cells_moved: 6, rows_moved: 1 }
+  expect not rig.pixels.has(77)
+}
+
 test "a long scroll is found on every frame, with the default costs" {
   var grid = Grid.new(70, 8)
   var rig = Rig.new(grid, Costs {}, 1)

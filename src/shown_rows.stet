@@ -14,6 +14,11 @@ pub fn ShownRow.of(line: Line) -> ShownRow {
   ShownRow { cells: copy line.cells, used: line.used, tail: line.tail }
 }
 
+// A column from which the row has only spaces, or else its end.
+pub fn ShownRow.text_end(self) -> Size {
+  if @tail.code() == ' ' { @used } else { @cells.size }
+}
+
 // Becomes a record of this line, which only differs from `start` up to `end`.
 pub fn ShownRow.catch_up(edit self, line: Line, start: Size, end: Size) {
   @cells[start..end].copy_from(line.cells[start..end])

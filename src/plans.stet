@@ -1,0 +1,92 @@
+// Finds which rows of a grid have changed, and where they can be moved from.
+import ./column_sets { bounds_of, range_bits, words_for }
+import ./grids { Grid }
+import ./matching { Signature, borrow_bands, likely_source, rehash, whole_bands }
+import ./moves { Costs, Span, best_span }
+import ./ordering { Move }
+import ./shown_rows { ShownRow }
+
+// A row that differs from what's shown, though only from `start` up to `end`, with its new
+// signature.
+pub data Change { row: Size, start: Size, end: Size, signature: Signature }
+
+// The rows that have changed, and a move for each that's cheaper to move than to draw. `wrong` has
+// a set of columns for each row, in which it differs from the grid. `wrong_there` has those in
+// which its move's source does.
+pub type Plan {
+  words: Size,
+  wrong: List<u64>,
+  wrong_there: List<u64>,
+  pub readonly wrong_count: Int = 0,
+  pub readonly changes: List<Change> = [],
+  pub readonly moves: List<Move> = [],
+}
+
+pub simd fn Plan.of(shown: [ShownRow], signatures: [Signature], grid: Grid, costs: Costs) -> Plan {
+  (columns, rows, words) = (grid.columns, grid.rows(), words_for(grid.columns))
+  var plan = Plan {
+    words,
+    wrong: List.filled(rows * words, 0),
+    wrong_there: List.filled(rows * words, 0),
+  }
+
+  var last_distance = 0
+  for row in 0..rows {
+    wanted = grid.line(row)
+    edit wrong = plan.wrong.chunk(row, words)
+    shown[row].mark_differences(wanted, 0, columns, edit wrong)
+    (start, end) = bounds_of(wrong) else continue
+    plan.wrong_count += wrong.sum(bits => bits.count_ones())
+
+    // A row has most likely moved as far as the one before it. Wherever it has, its signature is
+    // already known.
+    edit wrong_there = plan.wrong_there.chunk(row, words)
+    expected = row + last_distance
+    var signature = signatures[row]
+    if expected != row and 0 <= expected < rows {
+      (left, right) = whole_bands(columns, start, end)
+      shown[expected].mark_differences(wanted, left, right, edit wrong_there)
+      borrow_bands(edit signature, signatures[expected], columns, start, end)
+      for word in 0..words { wrong_there[word] &= range_bits(word, left, right) }
+      if bounds_of(wrong_there) is some((first, last)) {
+        rehash(edit signature, wanted, first, last)
+      }
+    } else {
+      rehash(edit signature, wanted, start, end)
+    }
+
+    plan.changes.push(Change { row, start, end, signature })
+    from = likely_source(signatures, row, signature, expected) else continue
+    if from != expected {
+      shown[from].mark_differences(wanted, start, end, edit wrong_there)
+    }
+
+    span = best_span(wrong_there, wrong, costs) else continue
+    plan.moves.push(Move { from, to: row, span })
+    last_distance = from - row
+  }
+
+  plan
+}
+
+pub fn Plan.wrong_in(self, row: Size) -> [u64] { @wrong.chunk(row, @words) }
+
+// How many fewer of a row's cells would be wrong once a span had been moved to it.
+pub inline fn Plan.mended_by(self, row: Size, span: Span) -> Int {
+  var count = 0
+  for word, wrong_there in @wrong_there.chunk(row, @words) {
+    moved = range_bits(word, span.start, span.end)
+    count += (@wrong_in(row)[word] & moved).count_ones() - (wrong_there & moved).count_ones()
+  }
+
+  count
+}
+
+// Once some columns are copied to a row, it's wrong there just where its source was.
+pub fn Plan.note_copy(edit self, row: Size, start: Size, end: Size) {
+  edit wrong = @wrong.chunk(row, @words)
+  for word, wrong_there in @wrong_there.chunk(row, @words) {
+    copied = range_bits(word, start, end)
+    wrong[word] = (wrong[word] & ~copied) | (wrong_there & copied)
+  }
+}
