@@ -6,14 +6,13 @@
 // other update takes the rounds backward, and so starts with the lines that were used last.
 //
 // A band can't read another's pixels, so it's sent them through the other's outbox, a round ahead.
+// That's slow, so a long scroll, most of whose rows would have to be sent, is copied in waves.
 import parallel
 import ./looks { group_size }
 import ./painters { Painter }
+import ./shifting { Shift, Waves, copy_line, copy_within, main_distance }
 
 const band_count = 4
-
-// Copies `width` pixels from each line of one row to another, from the pixel `left` of each line.
-pub data Shift { from: Size, to: Size, left: Size, width: Size }
 
 pub type RoundSize = Size where it > 0
 
@@ -65,7 +64,14 @@ pub fn Bands.run(
 
   band_rows = (bottom - top).ceil_div(band_count)
   layout = Layout { top, band_rows, height, stride }
-  routes = Routes.of(shifts, layout)
+  far: Int? = if main_distance(shifts) is some(distance) and 3 * distance.abs() > band_rows {
+    distance
+  } else {
+    none
+  }
+
+  waves = far.map(distance => Waves.of(shifts, distance))
+  routes = Routes.of(shifts, far, layout)
   rounds = size.ceil_div(@round_size).clamp(1, painter.groups())
   most_lines = painter.groups().ceil_div(rounds) * group_size
   @outboxes.grow_to(band_count, [])
@@ -76,12 +82,22 @@ pub fn Bands.run(
   }
 
   @is_backward = not @is_backward
-  edit rows = pixels[layout.start_of(top)..min(layout.start_of(bottom), pixels.size)]
   band_size = band_rows * height * stride
   has_mail = routes.mail_widths.any(width => width > 0)
   for round in (if has_mail { -1 } else { 0 })..rounds {
     now = groups_in(round, rounds, painter.groups(), @is_backward)
     next = groups_in(round + 1, rounds, painter.groups(), @is_backward)
+    if waves is some(copies) and now.first < now.last {
+      copies.run(
+        now.first * group_size,
+        min(now.last * group_size, height),
+        height,
+        edit pixels,
+        stride,
+      )
+    }
+
+    edit rows = pixels[layout.start_of(top)..min(layout.start_of(bottom), pixels.size)]
     edit outboxes = @outboxes[..]
     sent = @sent[..]
     parallel.each_index(rows.size.ceil_div(band_size), band => {
@@ -107,28 +123,41 @@ data Layout { top: Size, band_rows: Size, height: Size, stride: Size }
 fn Layout.start_of(self, row: Size) -> Size { row * @height * @stride }
 fn Layout.lines_in(self, group: Size) -> Size { min(group_size, @height - group * group_size) }
 
-// A shift, with `from` and `to` as pixels of their own bands. If the bands differ, `mail_at` is how
-// many pixels of each line the first one sends ahead of these.
-data Route { from_band: Size, from: Size, to_band: Size, to: Size, width: Size, mail_at: Size }
+// A shift, with `from` and `to` as pixels of their own bands. If it's mailed, `mail_at` is how
+// many pixels of each line the first band sends ahead of these.
+data Route {
+  from_band: Size,
+  from: Size,
+  to_band: Size,
+  to: Size,
+  width: Size,
+  is_mailed: Bool,
+  mail_at: Size,
+}
 
 // `mail_widths` has how many pixels of each line each band sends.
 type Routes { all: List<Route>, mail_widths: [Size; band_count] }
 
-fn Routes.of(shifts: [Shift], layout: Layout) -> Routes {
+// Leaves out the shifts that go as far as the waves do. If there are waves, the rest are all
+// mailed, since a wave may overwrite their sources.
+fn Routes.of(shifts: [Shift], far: Int?, layout: Layout) -> Routes {
   var routes = Routes { all: [], mail_widths: [0; band_count] }
   for Shift { from, to, left, width } in shifts {
+    if from - to == far { continue }
     (from_band, to_band) =
       ((from - layout.top) / layout.band_rows, (to - layout.top) / layout.band_rows)
+    is_mailed = from_band != to_band or far is not none
     routes.all.push(Route {
       from_band,
       from: layout.start_of((from - layout.top) % layout.band_rows) + left,
       to_band,
       to: layout.start_of((to - layout.top) % layout.band_rows) + left,
       width,
+      is_mailed,
       mail_at: routes.mail_widths[from_band],
     })
 
-    if from_band != to_band { routes.mail_widths[from_band] += width }
+    if is_mailed { routes.mail_widths[from_band] += width }
   }
 
   routes
@@ -158,10 +187,10 @@ fn send_group(
   edit outbox: [u32],
 ) {
   for route in routes.all {
-    if route.from_band != band or route.to_band == band { continue }
+    if route.from_band != band or not route.is_mailed { continue }
     for y in 0..layout.lines_in(group) {
       line = pixels[route.from + (group * group_size + y) * layout.stride..][..route.width]
-      outbox[routes.mail_start(route, nth) + y * route.width..][..route.width].copy_from(line)
+      copy_line(line, edit outbox[routes.mail_start(route, nth) + y * route.width..][..route.width])
     }
   }
 }
@@ -179,28 +208,13 @@ fn shift_group(
     if route.to_band != band { continue }
     for y in 0..layout.lines_in(group) {
       down = (group * group_size + y) * layout.stride
-      if route.from_band == band {
+      if not route.is_mailed {
         copy_within(edit pixels, route.from + down, route.to + down, route.width)
       } else {
         line =
           sent[route.from_band][routes.mail_start(route, nth) + y * route.width..][..route.width]
-        pixels[route.to + down..][..route.width].copy_from(line)
+        copy_line(line, edit pixels[route.to + down..][..route.width])
       }
     }
-  }
-}
-
-// A line is copied in whole vectors, of which the last overlaps the one before.
-const lanes = 16
-
-simd fn copy_within(edit pixels: [u32], from: Size, to: Size, width: Size) {
-  require from + width <= pixels.size, to + width <= pixels.size
-
-  if width < lanes { return pixels.copy_items(from, to, width) }
-  for x in 0..width by lanes {
-    at = min(x, width - lanes)
-    var vector = [u32(0); lanes]
-    for k in 0..lanes { vector[k] = pixels[from + at + k] }
-    for k in 0..lanes { pixels[to + at + k] = vector[k] }
   }
 }

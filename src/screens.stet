@@ -3,7 +3,7 @@
 // Each row is compared cell by cell with what it shows, and with the row that it's moved from, and
 // every cell that the move leaves wrong is drawn. So the choice of moves affects how long an update
 // takes, but not the picture.
-import ./bands { Bands, Shift }
+import ./bands { Bands }
 import ./column_sets { each_run }
 import ./fonts { Font }
 import ./grids { Grid }
@@ -13,6 +13,7 @@ import ./moves { Costs }
 import ./ordering { Move, safe_order }
 import ./painters { Painter }
 import ./plans { Change, Plan }
+import ./shifting { Shift }
 import ./shown_rows { ShownRow }
 
 pub type Screen {
