@@ -8,14 +8,14 @@ pub type CellSide = Int where 1 <= it <= 65_535
 pub type Font {
   pub readonly width: CellSide,
   pub readonly height: CellSide,
-  // Every glyph's bytes, and then some padding, so that 16 can be read from the start of any line.
+  // Every glyph's bytes, and then some padding, so that 8 can be read from the start of any line.
   bits: List<u8> = List.filled(padding, 0),
   // Where each page of characters starts in `slots`. Those with no glyph share the first page.
   pages: List<u32> = [],
   slots: List<Slot> = List.filled(page_size, Slot { packed: 0 }),
 }
 
-internal const padding = 16
+internal const padding = 8
 const page_size = 64
 
 // Where a glyph is in its font's bits. From its lowest bit, `packed` has the glyph's columns, which

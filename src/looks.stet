@@ -9,44 +9,34 @@ import ./ink { is_ruled, slant }
 
 pub const widest_cell = 16
 
-// Cells are painted a group of lines at a time. A cell's last group may be short.
-pub const group_size = 4
+// The probes for one line of a cell. The `rule` is ORed into the glyph's line, to underline it or
+// strike it through.
+pub data Probes { bits: [u32; widest_cell], rule: u32 }
 
-// The probes for a group of lines. A rule is ORed into the glyph's line, to underline it or strike
-// it through.
-pub data Probes { bits: [[u32; widest_cell]; group_size], rules: [u32; group_size] }
-
-// Returns the probes for each group from the top. They leave out `inverse`, which swaps the colors.
+// Returns the probes for each line from the top. They leave out `inverse`, which swaps the colors.
 pub fn look_of(cell: CellSize, style: Style, part: Part, glyph_columns: Int) -> List<Probes> {
   require cell.width <= widest_cell, 1 <= glyph_columns <= 2
 
   columns = if part is :whole { 1 } else { 2 }
   left = if part is :right_half { cell.width } else { 0 }
   smear = if style.bold { cell.stroke() } else { 0 }
-  no_ink = Probes { bits: [[0; widest_cell]; group_size], rules: [0; group_size] }
-  var look = List.filled(cell.height.ceil_div(group_size), no_ink)
-  for y in 0..cell.height {
-    edit probes = look[y / group_size]
-    if is_ruled(cell, style, y) {
-      probes.bits[y % group_size] = [1; widest_cell]
-      probes.rules[y % group_size] = 1
-      continue
-    }
-
+  List.filled_by(cell.height, y => {
+    if is_ruled(cell, style, y) { return Probes { bits: [1; widest_cell], rule: 1 } }
+    var bits = [u32(0); widest_cell]
     lean = if style.italic { slant(cell, y) } else { 0 }
     for x in 0..cell.width {
       upright = left + x - lean
       for at in max(0, upright - smear)..min(upright + 1, columns * cell.width) {
-        probes.bits[y % group_size][x] |= if glyph_columns <= columns {
+        bits[x] |= if glyph_columns <= columns {
           bit_of(at * glyph_columns / columns)
         } else {
           bit_of(2 * at) | bit_of(2 * at + 1)
         }
       }
     }
-  }
 
-  look
+    Probes { bits, rule: 0 }
+  })
 }
 
 // Sets the pixels of one line of a cell.

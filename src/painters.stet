@@ -6,7 +6,7 @@
 import ./boxes { CellSize }
 import ./cells { Cell }
 import ./fonts { Font, padding }
-import ./looks { Probes, draw_line, group_size, look_of, widest_cell }
+import ./looks { Probes, draw_line, look_of, widest_cell }
 import ./strips { Masks, strip_width }
 
 // How to draw one cell. For a mask, `place` is where it starts. For a glyph, from its lowest bit,
@@ -17,8 +17,8 @@ data Stamp { foreground: u32, background: u32, place: u64 }
 // Cells side by side are all one color, or else have a stamp each, from this one on.
 type Paint = solid(u32) | glyphs(Size) | masks(Size)
 
-// `at` is the first cell's top left pixel.
-data Stroke { at: Size, count: Size, paint: Paint }
+// Some cells of a row, from `column` on.
+data Stroke { column: Size, count: Size, paint: Paint }
 
 const no_look = u16.max_value()
 
@@ -30,7 +30,6 @@ pub type Painter {
   probes: List<Probes> = [],
   // For each style, part and width of glyph, the low 9 bits of a stamp's `place`.
   looks: [u16; 128] = [no_look; 128],
-  // These are in the order of their rows.
   strokes: List<Stroke> = [],
   stamps: List<Stamp> = [],
 }
@@ -49,19 +48,18 @@ pub fn Painter.new(take font: Font) -> Painter {
 
 inline fn has_looks(font: Font) -> Bool { 4 <= font.width <= widest_cell }
 
-// Queues cells side by side, with the first one's top left corner at pixel `at`. No row can be
-// queued after a lower one.
-pub fn Painter.queue(edit self, cells: [Cell], at: Size) {
+// Queues cells side by side, from this column of a row.
+pub fn Painter.queue(edit self, cells: [Cell], column: Size) {
   var done: Size = 0
   while done < cells.size {
     decreases cells.size - done
 
-    (first, corner) = (@stamps.size, at + done * @font.width)
+    first = @stamps.size
     is_glyph = is_from_font(@font, cells[done])
     if is_glyph { @stamp_glyphs(cells[done..]) } else { @stamp_masks(cells[done..]) }
     count = @stamps.size - first
     @strokes.push(Stroke {
-      at: corner,
+      column: column + done,
       count,
       paint: if is_glyph { :glyphs(first) } else { :masks(first) },
     })
@@ -76,18 +74,18 @@ inline fn is_from_font(font: Font, cell: Cell) -> Bool {
 }
 
 // The same for cells that are all equal.
-pub fn Painter.queue_equal(edit self, cells: [Cell], at: Size) {
+pub fn Painter.queue_equal(edit self, cells: [Cell], column: Size) {
   cell = cells.first() else return
   style = cell.pen().style
   if cell.char() != ' ' or not @has_blank_space or style.underline or style.strikethrough {
-    return @queue(cells, at)
+    return @queue(cells, column)
   }
 
-  @strokes.push(Stroke { at, count: cells.size, paint: :solid(u32.wrap(cell.shown_colors())) })
+  @strokes.push(Stroke { column, count: cells.size, paint: :solid(u32.wrap(cell.shown_colors())) })
 }
 
-// How many pixels are queued for each line of a row, in all the rows together.
-pub fn Painter.queued_width(self) -> Int { @strokes.sum(stroke => stroke.count) * @font.width }
+// How many strokes have been queued.
+pub fn Painter.queued(self) -> Size { @strokes.size }
 
 pub fn Painter.clear_queue(edit self) {
   @strokes.clear()
@@ -120,54 +118,76 @@ fn Painter.stamp_masks(edit self, cells: [Cell]) {
 }
 
 fn Painter.add_look(edit self, cell: Cell, glyph_columns: Int) -> u16 {
-  number = @probes.size / @groups()
+  number = @probes.size / @font.height
   size = CellSize { width: @font.width, height: @font.height }
   @probes.append(look_of(size, cell.pen().style, cell.part(), glyph_columns))
   u16(number * 4 + @font.bytes_per_line(glyph_columns) - 1)
 }
 
-// How many groups of lines a cell has.
-pub fn Painter.groups(self) -> Size { @font.height.ceil_div(group_size) }
+// A cell's lines from `first` up to `last`.
+pub data Lines { first: LineNumber, last: LineNumber }
 
-// Paints one group of lines of each queued cell that starts in `pixels`, which is the part of the
-// framebuffer from pixel `origin` on.
-pub fn Painter.paint(self, group: Size, edit pixels: [u32], origin: Size, stride: Size) {
-  first = @strokes.partition_point(stroke => stroke.at < origin)
-  last = @strokes.partition_point(stroke => stroke.at < origin + pixels.size)
-  lines = Lines { group, count: min(group_size, @font.height - group * group_size), stride }
-  for Stroke { at, count, paint } in @strokes[first..last] {
-    edit corner = pixels[at - origin + group * group_size * stride..]
+pub type LineNumber = Int where 0 <= it <= 65_535
+
+// Paints some lines of the strokes from `first` up to `last`, which are all in one row. `pixels`
+// starts with the first of those lines.
+pub fn Painter.paint(
+  self,
+  first: Size,
+  last: Size,
+  lines: Lines,
+  edit pixels: [u32],
+  stride: Size,
+) {
+  for Stroke { column, count, paint } in @strokes[first..last] {
+    edit corner = pixels[column * @font.width..]
     match paint {
-      :solid(color) => fill_lines(lines, count * @font.width, color, edit corner)
-      :glyphs(start) => @paint_glyphs(lines, @stamps[start..start + count], edit corner)
-      :masks(start) => @paint_masks(lines, @stamps[start..start + count], edit corner)
+      :solid(color) => fill_lines(lines, count * @font.width, color, edit corner, stride)
+      :glyphs(start) => @paint_glyphs(lines, @stamps[start..start + count], edit corner, stride)
+      :masks(start) => @paint_masks(lines, @stamps[start..start + count], edit corner, stride)
     }
   }
 }
 
-// A group of lines, and how many it has.
-data Lines { group: Size where it < 1 << 16, count: Size where it <= group_size, stride: Size }
+simd fn fill_lines(lines: Lines, width: Size, color: u32, edit pixels: [u32], stride: Size) {
+  for y in 0..lines.last - lines.first {
+    edit line = pixels[y * stride..][..width]
+    if width < 16 {
+      line.fill(color)
+      continue
+    }
 
-simd fn fill_lines(lines: Lines, width: Size, color: u32, edit pixels: [u32]) {
-  for y in 0..lines.count { pixels[y * lines.stride..][..width].fill(color) }
+    // The last vector overlaps the one before it.
+    vector = [color; 16]
+    for x in 0..width by 16 {
+      at = min(x, width - 16)
+      for k in 0..16 { line[at + k] = vector[k] }
+    }
+  }
 }
 
 // With its width a constant, a line of a cell takes one or two stores.
-simd fn Painter.paint_glyphs(self, lines: Lines, stamps: [Stamp], edit pixels: [u32]) {
+simd fn Painter.paint_glyphs(
+  self,
+  lines: Lines,
+  stamps: [Stamp],
+  edit pixels: [u32],
+  stride: Size,
+) {
   match @font.width {
-    4 => paint_at_width<4>(self, lines, stamps, edit pixels)
-    5 => paint_at_width<5>(self, lines, stamps, edit pixels)
-    6 => paint_at_width<6>(self, lines, stamps, edit pixels)
-    7 => paint_at_width<7>(self, lines, stamps, edit pixels)
-    8 => paint_at_width<8>(self, lines, stamps, edit pixels)
-    9 => paint_at_width<9>(self, lines, stamps, edit pixels)
-    10 => paint_at_width<10>(self, lines, stamps, edit pixels)
-    11 => paint_at_width<11>(self, lines, stamps, edit pixels)
-    12 => paint_at_width<12>(self, lines, stamps, edit pixels)
-    13 => paint_at_width<13>(self, lines, stamps, edit pixels)
-    14 => paint_at_width<14>(self, lines, stamps, edit pixels)
-    15 => paint_at_width<15>(self, lines, stamps, edit pixels)
-    else => paint_at_width<16>(self, lines, stamps, edit pixels)
+    4 => paint_at_width<4>(self, lines, stamps, edit pixels, stride)
+    5 => paint_at_width<5>(self, lines, stamps, edit pixels, stride)
+    6 => paint_at_width<6>(self, lines, stamps, edit pixels, stride)
+    7 => paint_at_width<7>(self, lines, stamps, edit pixels, stride)
+    8 => paint_at_width<8>(self, lines, stamps, edit pixels, stride)
+    9 => paint_at_width<9>(self, lines, stamps, edit pixels, stride)
+    10 => paint_at_width<10>(self, lines, stamps, edit pixels, stride)
+    11 => paint_at_width<11>(self, lines, stamps, edit pixels, stride)
+    12 => paint_at_width<12>(self, lines, stamps, edit pixels, stride)
+    13 => paint_at_width<13>(self, lines, stamps, edit pixels, stride)
+    14 => paint_at_width<14>(self, lines, stamps, edit pixels, stride)
+    15 => paint_at_width<15>(self, lines, stamps, edit pixels, stride)
+    else => paint_at_width<16>(self, lines, stamps, edit pixels, stride)
   }
 }
 
@@ -176,67 +196,68 @@ inline fn paint_at_width<width>(
   lines: Lines,
   stamps: [Stamp],
   edit pixels: [u32],
+  stride: Size,
 ) {
-  if lines.count == group_size {
-    paint_lines<width, group_size>(painter, lines, 0, stamps, edit pixels)
-  } else {
-    for y in 0..lines.count {
-      paint_lines<width, 1>(painter, lines, y, stamps, edit pixels[y * lines.stride..])
+  for y in lines.first..lines.last by 2 {
+    edit corner = pixels[(y - lines.first) * stride..]
+    if y + 2 <= lines.last {
+      paint_lines<width, 2>(painter, y, stamps, edit corner, stride)
+    } else {
+      paint_lines<width, 1>(painter, y, stamps, edit corner, stride)
     }
   }
 }
 
-// Paints `count` of a group's lines, from its `first`.
+// Paints `count` lines, from the cell's line `top`.
 inline fn paint_lines<width, count>(
   painter: Painter,
-  lines: Lines,
-  first: Size,
+  top: LineNumber,
   stamps: [Stamp],
   edit pixels: [u32],
+  stride: Size,
 ) {
-  require 1 <= width <= widest_cell, 1 <= count, first + count <= group_size
-  require (count - 1) * lines.stride + stamps.size * width <= pixels.size
+  require 1 <= width <= widest_cell, 1 <= count <= 2
+  require (count - 1) * stride + stamps.size * width <= pixels.size
 
-  (bits, looks, groups) = (painter.font.all_bits(), painter.probes[lines.group..], painter.groups())
+  (bits, looks, height) = (painter.font.all_bits(), painter.probes[top..], painter.font.height)
   for column, Stamp { foreground, background, place } in stamps {
-    probes = looks[Int(place / 4 % 128) * groups]
+    probes = looks[Int(place / 4 % 128) * height..][..count]
     line_size = Int(place % 4) + 1
-    start = Int(place >> 9) + lines.group * group_size * line_size
+    start = Int(place >> 9) + top * line_size
     glyph = bits[start..start + padding]
     for y in 0..count {
-      at = y * lines.stride + column * width
+      at = y * stride + column * width
       pixels.prefetch(at + 64)
-      line = glyph.load_le32((first + y) * line_size) | probes.rules[first + y]
-      draw_line<width>(
-        line,
-        probes.bits[first + y],
-        foreground,
-        background,
-        edit pixels[at..at + width],
-      )
+      line = glyph.load_le32(y * line_size) | probes[y].rule
+      draw_line<width>(line, probes[y].bits, foreground, background, edit pixels[at..at + width])
     }
   }
 }
 
-fn Painter.paint_masks(self, lines: Lines, stamps: [Stamp], edit pixels: [u32]) {
+fn Painter.paint_masks(self, lines: Lines, stamps: [Stamp], edit pixels: [u32], stride: Size) {
   match strip_width(@font.width) {
-    8 => paint_strips<8>(self, lines, stamps, edit pixels)
-    4 => paint_strips<4>(self, lines, stamps, edit pixels)
-    else => paint_strips<1>(self, lines, stamps, edit pixels)
+    8 => paint_strips<8>(self, lines, stamps, edit pixels, stride)
+    4 => paint_strips<4>(self, lines, stamps, edit pixels, stride)
+    else => paint_strips<1>(self, lines, stamps, edit pixels, stride)
   }
 }
 
-simd fn paint_strips<lanes>(painter: Painter, lines: Lines, stamps: [Stamp], edit pixels: [u32]) {
+simd fn paint_strips<lanes>(
+  painter: Painter,
+  lines: Lines,
+  stamps: [Stamp],
+  edit pixels: [u32],
+  stride: Size,
+) {
   for column, Stamp { foreground, background, place } in stamps {
-    start = Int(place) + lines.group * group_size
     painter.masks.draw<lanes>(
       painter.font,
-      start,
-      lines.count,
+      Int(place) + lines.first,
+      lines.last - lines.first,
       foreground,
       background,
       edit pixels[column * painter.font.width..],
-      lines.stride,
+      stride,
     )
   }
 }

@@ -7,7 +7,7 @@ fn Painter.draw(edit self, cells: [Cell], edit pixels: [u32], stride: Size) {
 }
 
 fn Painter.flush(edit self, edit pixels: [u32], stride: Size) {
-  for group in 0..@groups() { @paint(group, edit pixels, 0, stride) }
+  @paint(0, @queued(), Lines { first: 0, last: @font.height }, edit pixels, stride)
   @clear_queue()
 }
 
@@ -36,7 +36,7 @@ test "any pen is drawn as the plain version draws it" (cells: List<(Pen, Part)>)
   expect_plain_pixels(noise_font(9, 3), row)
 }
 
-// Seventeen lines give a cell of 16 pixels a thicker stroke, and a short last group.
+// Seventeen lines give a cell of 16 pixels a thicker stroke, and a last line with no pair.
 test "every look is drawn as the plain version draws it" {
   style = Style { bold: each(false, true), italic: each(false, true), underline: each(false, true) }
   pen = Pen { style: Style { ..style, strikethrough: style.underline, inverse: style.bold } }

@@ -3,17 +3,17 @@
 // Each row is compared cell by cell with what it shows, and with the row that it's moved from, and
 // every cell that the move leaves wrong is drawn. So the choice of moves affects how long an update
 // takes, but not the picture.
-import ./bands { Bands }
-import ./column_sets { each_run }
+import ./column_sets { each_run, range_bits, words_for }
+import ./crews { Sharing }
 import ./fonts { Font }
 import ./grids { Grid }
+import ./jobs { Job, Shift, in_sweeps }
 import ./lines { Line }
 import ./matching { Signature, signature_of }
 import ./moves { Costs }
 import ./ordering { Move, safe_order }
 import ./painters { Painter }
 import ./plans { Change, Plan }
-import ./shifting { Shift }
 import ./shown_rows { ShownRow }
 
 pub type Screen {
@@ -23,7 +23,9 @@ pub type Screen {
   shown: List<ShownRow> = [],
   signatures: List<Signature> = [],
   stride: Size = 0,
-  bands: Bands = Bands.new(),
+  sharing: Sharing = Sharing {},
+  // Whether the last update ended in the lower half, whose pixels may still be in the cache.
+  ended_low: Bool = false,
 }
 
 // The work that an update did. A cell that's moved and then corrected counts as both.
@@ -69,7 +71,7 @@ pub fn Screen.update(edit self, grid: Grid, edit pixels: [u32], stride: Size) ->
 
   moves = if plan.moves.is_empty() { [] } else { safe_order(plan.moves, grid.rows()) }
   var work = Work { cells_drawn: plan.wrong_count, rows_moved: moves.size }, shifts = List<Shift>()
-  var top = plan.changes[0].row, bottom = plan.changes[plan.changes.size - 1].row + 1
+  var shift_into = List<Shift?>.filled(if moves.is_empty() { 0 } else { grid.rows() }, none)
   for Move { from, to, span } in moves {
     work.cells_moved += span.end - span.start
     work.cells_drawn -= plan.mended_by(to, span)
@@ -79,17 +81,20 @@ pub fn Screen.update(edit self, grid: Grid, edit pixels: [u32], stride: Size) ->
     if end <= span.start { continue }
     plan.note_copy(to, span.start, end)
     width = @painter.font.width
-    shifts.push(Shift { from, to, left: span.start * width, width: (end - span.start) * width })
-    (top, bottom) = (min(top, from), max(bottom, from + 1))
+    shift = Shift { from, to, left: span.start * width, width: (end - span.start) * width }
+    shifts.push(shift)
+    shift_into[to] = shift
   }
 
+  var todo = List<Job>()
+  todo.reserve(plan.changes.size)
   for Change { row, start, end, signature } in plan.changes {
-    @queue_columns(row, grid.line(row), plan.wrong_in(row))
+    todo.push(@job_for(row, grid.line(row), shift_into.get(row) else none, plan.wrong_in(row)))
     @shown[row].catch_up(grid.line(row), start, end)
     @signatures[row] = signature
   }
 
-  @paint(shifts, top, bottom, edit pixels)
+  @run(todo, shifts, edit pixels)
   work
 }
 
@@ -122,33 +127,44 @@ fn Screen.redraw(edit self, grid: Grid, edit pixels: [u32], stride: Size) -> Wor
   @stride = stride
   @shown = List.filled_by(grid.rows(), row => ShownRow.of(grid.line(row)))
   @signatures = List.filled_by(grid.rows(), row => signature_of(grid.line(row)))
-  for row in 0..grid.rows() { @queue(row, grid.line(row), 0, grid.columns) }
-  @paint([], 0, grid.rows(), edit pixels)
+  every_column = List.filled_by(words_for(grid.columns), word => range_bits(word, 0, grid.columns))
+  var todo = List<Job>()
+  for row in 0..grid.rows() { todo.push(@job_for(row, grid.line(row), none, every_column)) }
+  @run(todo, [], edit pixels)
   Work { cells_drawn: grid.columns * grid.rows() }
 }
 
-// Queues a set of a row's columns to be drawn.
-fn Screen.queue_columns(edit self, row: Size, line: Line, set: [u64]) {
+// Queues a set of a row's columns to be drawn, after a shift into that row.
+fn Screen.job_for(edit self, row: Size, line: Line, shift: Shift?, set: [u64]) -> Job {
+  first_stroke = @painter.queued()
+  var count = 0, start: Size = 0, end: Size = 0
   for word, bits in set {
-    each_run(bits, (first, last) => @queue(row, line, 64 * word + first, 64 * word + last))
+    each_run(bits, (first, last) => {
+      // A run can go on from one word to the next.
+      if 64 * word + first > end {
+        @queue(line, start, end)
+        start = 64 * word + first
+      }
+
+      end = 64 * word + last
+      count += last - first
+    })
   }
+
+  @queue(line, start, end)
+  width = count * @painter.font.width + (shift?.width else 0)
+  Job { row, shift, first_stroke, last_stroke: @painter.queued(), width }
 }
 
-fn Screen.queue(edit self, row: Size, line: Line, start: Size, end: Size) {
+inline fn Screen.queue(edit self, line: Line, start: Size, end: Size) {
   tail = line.used.clamp(start, end)
-  if start < tail {
-    @painter.queue(line.cells[start..tail], @offset_of(start, row))
-  }
-
-  @painter.queue_equal(line.cells[tail..end], @offset_of(tail, row))
+  if start < tail { @painter.queue(line.cells[start..tail], start) }
+  if tail < end { @painter.queue_equal(line.cells[tail..end], tail) }
 }
 
-fn Screen.paint(edit self, shifts: [Shift], top: Size, bottom: Size, edit pixels: [u32]) {
-  @bands.run(shifts, @painter, top, bottom, edit pixels, @stride)
+fn Screen.run(edit self, todo: [Job], shifts: [Shift], edit pixels: [u32]) {
+  order = in_sweeps(todo, shifts, @shown.size, @ended_low)
+  crews.run(order, @painter, @shown.size, @sharing, edit pixels, @stride)
+  @ended_low = 2 * (order.last()?.row else 0) > @shown.size
   @painter.clear_queue()
-}
-
-// Where a cell's top left pixel is.
-fn Screen.offset_of(self, column: Size, row: Size) -> Int {
-  row * @painter.font.height * @stride + column * @painter.font.width
 }

@@ -291,8 +291,11 @@ fn play_session(width: Size, height: Size, frames: Int, seed: u64, costs: Costs)
   var terminal = Terminal { grid: Grid.new(width, height), rng: random.new(seed) }
   var rig = Rig.new(terminal.grid, costs, 1)
 
-  // Half of the sessions are shared among bands, as those on a large screen are.
-  if seed % 2 == 1 { rig.screen.bands = Bands.with_sizes(0, 1) }
+  // Half of the sessions are shared among cores, as those on a large screen are.
+  if seed % 2 == 1 {
+    rig.screen.sharing = Sharing { least_update: 0, least_window: 0 }
+  }
+
   for _ in 0..frames {
     before = copy terminal.grid
     terminal.advance()
@@ -306,7 +309,7 @@ test "a session on a wide terminal takes the plain version's work" {
 }
 
 type Columns = Int where 1 <= it <= 140
-type Rows = Int where 1 <= it <= 6
+type Rows = Int where 1 <= it <= 10
 
 test "a session on any terminal takes the plain version's work" (
   width: Columns,

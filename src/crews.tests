@@ -1,0 +1,89 @@
+import ./cells { Cell, Pen }
+import ./jobs { in_sweeps }
+import ./moves { Span }
+import ./ordering { Move, safe_order }
+import ./plain { draw_plainly, noise_font }
+
+const columns = 7
+
+// Where a row comes from, which columns are copied, and which column is painted afterward, if any.
+data Task { from: u8, a: u8, b: u8, painted: u8 }
+
+type Tasks = List<Task> where 1 <= it.size <= 24
+type Height = Int where 1 <= it <= 14
+
+// Expects the pixels that copying and drawing one at a time would leave.
+fn expect_plain_pixels(tasks: [Task], height: Height, least_window: Size) {
+  font = noise_font(5, height)
+  (rows, stride) = (tasks.size, columns * font.width + 2)
+  var moves = List<Move>()
+  for to, Task { from, a, b, painted: _ } in tasks {
+    span = Span {
+      start: min(a % columns, b % columns),
+      end: max(a % columns, b % columns) + 1,
+      saving: 1,
+    }
+
+    if from % rows != to { moves.push(Move { from: from % rows, to, span }) }
+  }
+
+  shifts = safe_order(moves, rows).map(move => Shift {
+    from: move.from,
+    to: move.to,
+    left: move.span.start * font.width,
+    width: (move.span.end - move.span.start) * font.width,
+  })
+
+  // The last line has no padding.
+  var pixels = List.filled_by(rows * height * stride - 2, at => u32(at))
+  var expected = copy pixels
+  for Shift { from, to, left, width } in shifts {
+    for y in 0..height {
+      for x in left..left + width {
+        expected[(to * height + y) * stride + x] = expected[(from * height + y) * stride + x]
+      }
+    }
+  }
+
+  letter = [Cell.new('a', Pen {})]
+  var painter = Painter.new(font), all = List<Job>()
+  for row, task in tasks {
+    first_stroke = painter.queued()
+    if task.painted < columns {
+      painter.queue(letter, task.painted)
+      draw_plainly(
+        font,
+        letter,
+        edit expected[row * height * stride + task.painted * font.width..],
+        stride,
+      )
+    }
+
+    shift = shifts.find_where(other => other.to == row).map(at => shifts[at])
+    all.push(Job { row, shift, first_stroke, last_stroke: painter.queued(), width: 1 })
+  }
+
+  sharing = Sharing { least_update: 0, least_window }
+  run(in_sweeps(all, shifts, rows, false), painter, rows, sharing, edit pixels, stride)
+  expect pixels == expected
+}
+
+test "a scroll of any distance is copied as the plain version copies it" {
+  (rows, distance) = (each(7, 8, 19), each(-9, -3, -1, 1, 2, 7, 8, 12))
+  tasks = List.filled_by(rows, row => Task {
+    from: u8(if 0 <= row + distance < rows { row + distance } else { row }),
+    a: u8(row % 2),
+    b: u8(6 - row % 5),
+    painted: u8(row % 9),
+  })
+
+  expect_plain_pixels(tasks, each(1, 5, 10), 0)
+}
+
+test "any shifts are copied as the plain version copies them" (
+  tasks: Tasks,
+  height: Height,
+  least_window: u8,
+) {
+  expect_plain_pixels(tasks + tasks.reversed(), height, least_window % 32)
+}
