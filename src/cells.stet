@@ -80,6 +80,12 @@ internal inline fn Cell.with_code(self, code: u32, part: Part = :whole) -> Cell 
   Cell { ..self, shape: @shape | (u64(code) << 7) | u64(Int(part)) }
 }
 
+// Whether this is a printable ASCII character in the same pen as a space. It has no branch. If the
+// part or the style differs, rotating moves that to the top bits.
+internal inline fn Cell.is_printable_like(self, space: Cell) -> Bool {
+  (@colors == space.colors) & ((@shape -% space.shape).rotate_right(7) <= '~' - ' ')
+}
+
 // Zero if two cells are equal. Unlike `==` it has no branch, so a loop of these is vectorized.
 internal inline fn Cell.difference(self, other: Cell) -> u64 {
   (@shape ^ other.shape) | (@colors ^ other.colors)

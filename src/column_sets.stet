@@ -1,5 +1,6 @@
 // Sets of a row's columns, with a bit for each. Rows are compared once to make them, and the rest
 // of an update's choices are made from the bits.
+import masks
 
 // How many words a set of this many columns has.
 pub fn words_for(columns: Size) -> Size { columns.ceil_div(64) }
@@ -26,13 +27,9 @@ inline fn bits_below(count: Int) -> u64 {
 
 // Calls `f` with the start and end of each run of bits in a word.
 pub inline fn each_run(word: u64, f: fn(Size, Size)) {
-  var left = word
-  while left != 0 {
-    decreases left
-
-    // Adding a run's lowest bit clears the run, and sets the bit above it.
-    carried = left +% (left & (0 -% left))
-    f(left.trailing_zeros(), carried.trailing_zeros())
-    left &= carried
+  var firsts = word & ~(word <<% 1), lasts = word & ~(word >> 1)
+  for _ in 0..firsts.count_ones() {
+    f(masks.first_set_bit(firsts), masks.first_set_bit(lasts) + 1)
+    (firsts, lasts) = (masks.clear_first_set_bit(firsts), masks.clear_first_set_bit(lasts))
   }
 }

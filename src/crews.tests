@@ -45,15 +45,15 @@ fn expect_plain_pixels(tasks: [Task], height: Height, least_window: Size) {
     }
   }
 
-  letter = [Cell.new('a', Pen {})]
+  letters = List.filled(columns, Cell.new('a', Pen {}))
   var painter = Painter.new(font), all = List<Job>()
   for row, task in tasks {
     first_stroke = painter.queued()
     if task.painted < columns {
-      painter.queue(letter, task.painted)
+      painter.queue(letters, task.painted, task.painted + 1)
       draw_plainly(
         font,
-        letter,
+        letters[..1],
         edit expected[row * height * stride + task.painted * font.width..],
         stride,
       )

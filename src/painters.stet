@@ -1,11 +1,13 @@
 // Expands bit masks into pixels. Cells are first queued, which looks up their bits, and then
 // painted, which only reads the painter.
 //
-// Most cells are drawn straight from the font, through the probes of a look. Borders, missing
-// characters and very wide or narrow cells are drawn from masks, which are made once and kept.
+// Most cells are drawn straight from the font, through the probes of a look, and most of those in
+// runs of ASCII. Borders, missing characters and very wide or narrow cells are drawn from masks,
+// which are made once and kept.
 import ./boxes { CellSize }
 import ./cells { Cell }
 import ./fonts { Font, padding }
+import ./letters { AsciiLine, append_run, ascii_lines_of, draw_letters, shortest_run }
 import ./looks { Probes, draw_line, look_of, widest_cell }
 import ./strips { Masks, strip_width }
 
@@ -14,17 +16,24 @@ import ./strips { Masks, strip_width }
 // the glyph starts.
 data Stamp { foreground: u32, background: u32, place: u64 }
 
-// Cells side by side are all one color, or else have a stamp each, from this one on.
-type Paint = solid(u32) | glyphs(Size) | masks(Size)
+// ASCII in one pen, whose letters are queued from `first` on.
+data Run { foreground: u32, background: u32, look: u32, first: Size }
+
+// Cells side by side are all one color, or a run, or else have a stamp each, from this one on.
+type Paint = solid(u32) | ascii(Run) | glyphs(Size) | masks(Size)
 
 // Some cells of a row, from `column` on.
 data Stroke { column: Size, count: Size, paint: Paint }
 
 const no_look = u16.max_value()
 
+// How many cells get stamps before a run is looked for again.
+const stamps_at_once = 8
+
 pub type Painter {
   pub readonly font: Font,
   has_blank_space: Bool,
+  ascii_lines: List<AsciiLine>,
   masks: Masks = Masks.new(),
   // The looks that have been needed so far, one after another.
   probes: List<Probes> = [],
@@ -32,6 +41,7 @@ pub type Painter {
   looks: [u16; 128] = [no_look; 128],
   strokes: List<Stroke> = [],
   stamps: List<Stamp> = [],
+  letters: List<u8> = [],
 }
 
 pub fn Painter.new(take font: Font) -> Painter {
@@ -43,45 +53,38 @@ pub fn Painter.new(take font: Font) -> Painter {
   }
 
   has_blank_space = font.glyph(' ')?.is_blank() else true
-  Painter { font, has_blank_space }
+  ascii_lines = if has_looks(font) { ascii_lines_of(font) } else { [] }
+  Painter { font, has_blank_space, ascii_lines }
 }
 
 inline fn has_looks(font: Font) -> Bool { 4 <= font.width <= widest_cell }
 
-// Queues cells side by side, from this column of a row.
-pub fn Painter.queue(edit self, cells: [Cell], column: Size) {
-  var done: Size = 0
-  while done < cells.size {
-    decreases cells.size - done
+// Queues a row's cells from `start` up to `end`.
+pub fn Painter.queue(edit self, cells: [Cell], start: Size, end: Size) {
+  require start <= end <= cells.size
 
-    first = @stamps.size
-    is_glyph = is_from_font(@font, cells[done])
-    if is_glyph { @stamp_glyphs(cells[done..]) } else { @stamp_masks(cells[done..]) }
-    count = @stamps.size - first
-    @strokes.push(Stroke {
-      column: column + done,
-      count,
-      paint: if is_glyph { :glyphs(first) } else { :masks(first) },
-    })
-
-    if count <= 0 { panic("a stroke has at least its first cell") }
-    done += count
+  first_stroke = @strokes.size
+  var at = start
+  while at < end {
+    count = @queue_run(cells[at..], at, end - at)
+    next = if count > 0 { at + count } else { min(at + stamps_at_once, end) }
+    if count == 0 { @queue_stamps(cells[at..next], at, first_stroke) }
+    at = next
   }
-}
-
-inline fn is_from_font(font: Font, cell: Cell) -> Bool {
-  has_looks(font) and not cell.is_border() and font.slot(cell.code()).columns() != 0
 }
 
 // The same for cells that are all equal.
-pub fn Painter.queue_equal(edit self, cells: [Cell], column: Size) {
-  cell = cells.first() else return
+pub fn Painter.queue_equal(edit self, cells: [Cell], start: Size, end: Size) {
+  require start < end <= cells.size
+
+  cell = cells[start]
   style = cell.pen().style
-  if cell.char() != ' ' or not @has_blank_space or style.underline or style.strikethrough {
-    return @queue(cells, column)
+  if cell.code() != ' ' or not @has_blank_space or style.underline or style.strikethrough {
+    return @queue(cells, start, end)
   }
 
-  @strokes.push(Stroke { column, count: cells.size, paint: :solid(u32.wrap(cell.shown_colors())) })
+  color = u32.wrap(cell.shown_colors())
+  @strokes.push(Stroke { column: start, count: end - start, paint: :solid(color) })
 }
 
 // How many strokes have been queued.
@@ -90,31 +93,55 @@ pub fn Painter.queued(self) -> Size { @strokes.size }
 pub fn Painter.clear_queue(edit self) {
   @strokes.clear()
   @stamps.clear()
+  @letters.clear()
 }
 
-// Stamps cells until one needs a mask.
-fn Painter.stamp_glyphs(edit self, cells: [Cell]) {
-  for cell in cells {
+// Queues the first cells if they're a run, up to `most` of them, and returns how many that was.
+inline fn Painter.queue_run(edit self, cells: [Cell], column: Size, most: Size) -> Size {
+  if @ascii_lines.is_empty() or most < shortest_run { return 0 }
+  first = @letters.size
+  count = append_run(edit @letters, cells, most)
+  if count == 0 { return 0 }
+
+  colors = cells[0].shown_colors()
+  look = u32(@look_for(cells[0], 1) / 4)
+  run = Run { foreground: u32(colors >> 32), background: u32.wrap(colors), look, first }
+  @strokes.push(Stroke { column, count, paint: :ascii(run) })
+  count
+}
+
+// The cells join the last stroke if it's of their kind, unless it came before `first_stroke`.
+fn Painter.queue_stamps(edit self, cells: [Cell], column: Size, first_stroke: Size) {
+  for at, cell in cells {
     slot = @font.slot(cell.code())
-    if slot.columns() == 0 or cell.is_border() { return }
-    kind = cell.form() * 2 + (slot.columns() - 1) % 2
-    if @looks[kind] == no_look { @looks[kind] = @add_look(cell, slot.columns()) }
-    colors = cell.shown_colors()
-    @stamps.push(Stamp {
-      foreground: u32(colors >> 32),
-      background: u32.wrap(colors),
-      place: (u64(slot.start()) << 9) | u64(@looks[kind]),
-    })
+    is_glyph = has_looks(@font) and slot.columns() != 0 and not cell.is_border()
+    joins = @strokes.size > first_stroke and match @strokes[@strokes.size - 1].paint {
+      :glyphs(_) => is_glyph
+      :masks(_) => not is_glyph
+      else => false
+    }
+
+    if joins {
+      @strokes[@strokes.size - 1].count += 1
+    } else {
+      paint: Paint = if is_glyph { :glyphs(@stamps.size) } else { :masks(@stamps.size) }
+      @strokes.push(Stroke { column: column + at, count: 1, paint })
+    }
+
+    (colors, place) = if is_glyph {
+      (cell.shown_colors(), (u64(slot.start()) << 9) | u64(@look_for(cell, slot.columns())))
+    } else {
+      (cell.colors, u64(@masks.start_of(@font, cell)))
+    }
+
+    @stamps.push(Stamp { foreground: u32(colors >> 32), background: u32.wrap(colors), place })
   }
 }
 
-// Stamps cells until one needs no mask.
-fn Painter.stamp_masks(edit self, cells: [Cell]) {
-  for cell in cells {
-    if is_from_font(@font, cell) { return }
-    place = u64(@masks.start_of(@font, cell))
-    @stamps.push(Stamp { foreground: cell.foreground(), background: cell.background(), place })
-  }
+inline fn Painter.look_for(edit self, cell: Cell, glyph_columns: Int) -> u16 {
+  kind = cell.form() * 2 + Int(glyph_columns == 2)
+  if @looks[kind] == no_look { @looks[kind] = @add_look(cell, glyph_columns) }
+  @looks[kind]
 }
 
 fn Painter.add_look(edit self, cell: Cell, glyph_columns: Int) -> u16 {
@@ -143,6 +170,7 @@ pub fn Painter.paint(
     edit corner = pixels[column * @font.width..]
     match paint {
       :solid(color) => fill_lines(lines, count * @font.width, color, edit corner, stride)
+      :ascii(run) => @paint_run(lines, run, count, edit corner, stride)
       :glyphs(start) => @paint_glyphs(lines, @stamps[start..start + count], edit corner, stride)
       :masks(start) => @paint_masks(lines, @stamps[start..start + count], edit corner, stride)
     }
@@ -167,6 +195,37 @@ simd fn fill_lines(lines: Lines, width: Size, color: u32, edit pixels: [u32], st
 }
 
 // With its width a constant, a line of a cell takes one or two stores.
+simd fn Painter.paint_run(
+  self,
+  lines: Lines,
+  run: Run,
+  count: Size,
+  edit pixels: [u32],
+  stride: Size,
+) {
+  letters = @letters[run.first..run.first + count]
+  for y in lines.first..lines.last {
+    line = @ascii_lines[y]
+    probes = @probes[Int(run.look) * @font.height + y]
+    edit out = pixels[(y - lines.first) * stride..][..count * @font.width]
+    match @font.width {
+      4 => draw_letters<4>(letters, line, probes, run.foreground, run.background, edit out)
+      5 => draw_letters<5>(letters, line, probes, run.foreground, run.background, edit out)
+      6 => draw_letters<6>(letters, line, probes, run.foreground, run.background, edit out)
+      7 => draw_letters<7>(letters, line, probes, run.foreground, run.background, edit out)
+      8 => draw_letters<8>(letters, line, probes, run.foreground, run.background, edit out)
+      9 => draw_letters<9>(letters, line, probes, run.foreground, run.background, edit out)
+      10 => draw_letters<10>(letters, line, probes, run.foreground, run.background, edit out)
+      11 => draw_letters<11>(letters, line, probes, run.foreground, run.background, edit out)
+      12 => draw_letters<12>(letters, line, probes, run.foreground, run.background, edit out)
+      13 => draw_letters<13>(letters, line, probes, run.foreground, run.background, edit out)
+      14 => draw_letters<14>(letters, line, probes, run.foreground, run.background, edit out)
+      15 => draw_letters<15>(letters, line, probes, run.foreground, run.background, edit out)
+      else => draw_letters<16>(letters, line, probes, run.foreground, run.background, edit out)
+    }
+  }
+}
+
 simd fn Painter.paint_glyphs(
   self,
   lines: Lines,

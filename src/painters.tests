@@ -1,8 +1,9 @@
+import random
 import ./cells { Part, Pen, Style }
 import ./plain { draw_plainly, noise_font, unwritten }
 
 fn Painter.draw(edit self, cells: [Cell], edit pixels: [u32], stride: Size) {
-  @queue(cells, 0)
+  @queue(cells, 0, cells.size)
   @flush(edit pixels, stride)
 }
 
@@ -55,8 +56,50 @@ test "equal cells are drawn as the plain version draws them" (
   row = List.filled(3, Cell.new(if is_space { ' ' } else { 'a' }, pen))
   var pixels = List.filled(30 * 5, unwritten)
   var expected = copy pixels, painter = Painter.new(font)
-  painter.queue_equal(row, 0)
+  painter.queue_equal(row, 0, 3)
   painter.flush(edit pixels, 30)
   draw_plainly(font, row, edit expected, 30)
+  expect pixels == expected
+}
+
+// The noise font, with the rest of printable ASCII.
+fn ascii_font(width: Int, height: Int) -> Font {
+  var rng = random.new(3), font = noise_font(width, height)
+  for code in u8('!')..='~' { font.add(Char(code), rng.bytes(width.ceil_div(8) * height)) }
+  font
+}
+
+test "a run of ASCII is drawn as the plain version draws it, at every width" {
+  style = Style { bold: true, italic: true, underline: true, inverse: each(false, true) }
+  row = "A ~!z".char_list().map(char => Cell.new(char, Pen { style }))
+  expect_plain_pixels(ascii_font(each(3..=17), 5), row)
+}
+
+test "a run of ASCII ends at anything else" {
+  other = each(
+    Cell.new('\u{1f}', Pen {}),
+    Cell.new('\u{7f}', Pen {}),
+    Cell.new('\u{141}', Pen {}),
+    Cell.new('┼', Pen {}),
+    Cell.new('a', Pen {}, :left_half),
+    Cell.new('a', Pen { foreground: 1 }),
+    Cell.new('a', Pen { background: 1 }),
+    Cell.new('a', Pen { style: Style { inverse: true } }),
+  )
+  var row =
+    "The quick brown fox jumps over the lazy dog".char_list().map(char => Cell.new(char, Pen {}))
+  row[each(0, 3, 4, 15, 16, 17, 32, 42)] = other
+  expect_plain_pixels(ascii_font(4, 2), row)
+}
+
+test "only the cells that are asked for are drawn, though their run goes on" {
+  font = ascii_font(4, 1)
+  row = List.filled(40, Cell.new('x', Pen {}))
+  (start, end) = (each(0, 5), each(6, 16, 21, 39))
+  var pixels = List.filled(40 * 4, unwritten)
+  var expected = copy pixels, painter = Painter.new(font)
+  painter.queue(row, start, end)
+  painter.flush(edit pixels, 160)
+  draw_plainly(font, row[start..end], edit expected[start * 4..], 160)
   expect pixels == expected
 }

@@ -158,8 +158,8 @@ fn Screen.job_for(edit self, row: Size, line: Line, shift: Shift?, set: [u64]) -
 
 inline fn Screen.queue(edit self, line: Line, start: Size, end: Size) {
   tail = line.used.clamp(start, end)
-  if start < tail { @painter.queue(line.cells[start..tail], start) }
-  if tail < end { @painter.queue_equal(line.cells[tail..end], tail) }
+  if start < tail { @painter.queue(line.cells, start, tail) }
+  if tail < end { @painter.queue_equal(line.cells, tail, end) }
 }
 
 fn Screen.run(edit self, todo: [Job], shifts: [Shift], edit pixels: [u32]) {
