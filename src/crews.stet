@@ -10,7 +10,7 @@ import parallel
 import ./jobs { Job, Shift }
 import ./painters { Lines, Painter }
 
-const crew_size = 4
+const crew_size = 8
 const window = 8
 
 // How many pixels an update and a window have to write, to be worth waking other cores for.

@@ -64,7 +64,7 @@ fn expect_plain_pixels(tasks: [Task], height: Height, least_window: Size) {
   }
 
   sharing = Sharing { least_update: 0, least_window }
-  run(in_sweeps(all, shifts, rows, false), painter, rows, sharing, edit pixels, stride)
+  run(in_sweeps(all, shifts, rows), painter, rows, sharing, edit pixels, stride)
   expect pixels == expected
 }
 

@@ -13,15 +13,12 @@ pub inline fn Job.source(self) -> Size { @shift?.from else @row }
 // Puts jobs in an order in which no row is written until it has been read, and which mostly goes
 // from row to row, so that neighbors can be done together. `jobs` are in the order of their rows,
 // and `shifts` are theirs, in a safe order.
-pub fn in_sweeps(jobs: [Job], shifts: [Shift], rows: Size, starts_at_bottom: Bool) -> List<Job> {
+pub fn in_sweeps(jobs: [Job], shifts: [Shift], rows: Size) -> List<Job> {
   var sweep = Sweep { readers: List.filled(rows, 0), is_done: List.filled(rows, false), order: [] }
   sweep.order.reserve(jobs.size)
   for shift in shifts { sweep.readers[shift.from] += 1 }
-  for is_upward in [starts_at_bottom, not starts_at_bottom] {
-    for at in 0..jobs.size {
-      sweep.take_if_ready(jobs[if is_upward { jobs.size - 1 - at } else { at }])
-    }
-  }
+  for job in jobs { sweep.take_if_ready(job) }
+  for job in reverse jobs { sweep.take_if_ready(job) }
 
   // Only shifts that zigzag leave any jobs.
   if sweep.order.size < jobs.size {

@@ -3,7 +3,7 @@ import ./ordering { Move, safe_order }
 
 // The order of the jobs that give each row the contents of `sources[row]`, or paint it if that's
 // the row itself.
-fn swept(sources: [Size], starts_at_bottom: Bool) -> List<Job> {
+fn swept(sources: [Size]) -> List<Job> {
   span = Span { start: 0, end: 1, saving: 1 }
   moves = List.filled_by(sources.size, to => Move { from: sources[to], to, span })
   shifts = safe_order(moves.filter(move => move.from != move.to), sources.size)
@@ -16,26 +16,21 @@ fn swept(sources: [Size], starts_at_bottom: Bool) -> List<Job> {
     width: 1,
   })
 
-  in_sweeps(all, shifts, sources.size, starts_at_bottom)
+  in_sweeps(all, shifts, sources.size)
 }
 
-fn rows_in_order(sources: [Size], starts_at_bottom: Bool) -> List<Size> {
-  swept(sources, starts_at_bottom).map(job => job.row)
-}
+fn rows_in_order(sources: [Size]) -> List<Size> { swept(sources).map(job => job.row) }
 
 test rows_in_order {
-  [2, 3, 4, 3, 4], false => [0, 1, 2, 3, 4]
-  [2, 3, 4, 3, 4], true  => [1, 0, 2, 3, 4]
-  [0, 0, 1, 2, 3], false => [4, 3, 2, 1, 0]
-  [0, 1, 2], true        => [2, 1, 0]
-  [4, 3, 2, 2, 1], true  => [0, 4, 1, 3, 2]  // A zigzag.
+  [2, 3, 4, 3, 4] => [0, 1, 2, 3, 4]
+  [0, 0, 1, 2, 3] => [4, 3, 2, 1, 0]
+  [4, 3, 2, 2, 1] => [0, 4, 1, 3, 2]  // A zigzag.
 }
 
 test "every way to rearrange five rows does each job once, and reads no row that's been written" {
-  starts_at_bottom = each(false, true)
   for number in 0..5.pow(5) {
     var is_written = [false; 5]
-    for job in swept(List.filled_by(5, row => Size(number / 5.pow(row) % 5)), starts_at_bottom) {
+    for job in swept(List.filled_by(5, row => Size(number / 5.pow(row) % 5))) {
       expect not is_written[job.row] and not is_written[job.source()]
       is_written[job.row] = true
     }

@@ -24,8 +24,6 @@ pub type Screen {
   signatures: List<Signature> = [],
   stride: Size = 0,
   sharing: Sharing = Sharing {},
-  // Whether the last update ended in the lower half, whose pixels may still be in the cache.
-  ended_low: Bool = false,
 }
 
 // The work that an update did. A cell that's moved and then corrected counts as both.
@@ -163,8 +161,7 @@ inline fn Screen.queue(edit self, line: Line, start: Size, end: Size) {
 }
 
 fn Screen.run(edit self, todo: [Job], shifts: [Shift], edit pixels: [u32]) {
-  order = in_sweeps(todo, shifts, @shown.size, @ended_low)
+  order = in_sweeps(todo, shifts, @shown.size)
   crews.run(order, @painter, @shown.size, @sharing, edit pixels, @stride)
-  @ended_low = 2 * (order.last()?.row else 0) > @shown.size
   @painter.clear_queue()
 }
