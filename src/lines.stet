@@ -10,7 +10,7 @@ pub type Line { pub readonly cells: List<Cell>, pub readonly used: Size, pub rea
   tested claim every at in 0..@cells.size { is_complete(@cells, at) }
   tested claim @used <= @cells.size and every at in @used..@cells.size { @cells[at] == @tail }
 
-// How many cells are stored at once.
+// How many cells are filled at once.
 const block = 8
 
 pub spec fn is_complete(row: [Cell], at: Int) -> Bool {
@@ -89,20 +89,16 @@ pub fn Line.write(edit self, start: Size, text: Str, pen: Pen) -> (Size, Size) {
 
 // Returns how many cells and how many bytes were written.
 simd fn write_cells(edit row: [Cell], text: [u8], empty: Cell) -> (Size, Size) {
-  var column: Size = 0, at: Size = 0
-
-  // Printable ASCII takes a cell for each byte. The last block overlaps the one before it.
   fitting = min(text.size, row.size)
-  while at < fitting and fitting >= block {
-    start = min(at, fitting - block)
-    bytes = text[start..start + block]
-    if not is_printable(bytes.load_le64(0)) { break }
-    edit part = row[start..start + block]
-    for k in 0..block { part[k] = empty.with_code(bytes[k]) }
-    at = start + block
+  var at = if fitting >= 16 {
+    write_ascii<16>(edit row[..fitting], text[..fitting], empty)
+  } else if fitting >= 8 {
+    write_ascii<8>(edit row[..fitting], text[..fitting], empty)
+  } else {
+    0
   }
 
-  column = at
+  var column = at
   while at < text.size {
     if ' ' <= text[at] <= '~' {
       if column == row.size { break }
@@ -124,6 +120,25 @@ simd fn write_cells(edit row: [Cell], text: [u8], empty: Cell) -> (Size, Size) {
   }
 
   (column, at)
+}
+
+// Printable ASCII takes a cell for each byte. Writes it `size` bytes at a time, until a block has
+// anything else, and returns how far that was. The last block overlaps the one before it.
+inline fn write_ascii<size>(edit row: [Cell], text: [u8], empty: Cell) -> Size {
+  require row.size == text.size, size == 8 or size == 16, size <= text.size
+
+  for at in 0..text.size by size {
+    start = min(at, text.size - size)
+    bytes = text[start..start + size]
+    if not (is_printable(bytes.load_le64(0)) & is_printable(bytes.load_le64(size - 8))) {
+      return at
+    }
+
+    edit part = row[start..start + size]
+    for k in 0..size { part[k] = empty.with_code(bytes[k]) }
+  }
+
+  text.size
 }
 
 // Whether each of eight bytes is from 0x20 to 0x7e. Below that the subtraction sets a byte's top

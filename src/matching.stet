@@ -13,6 +13,9 @@ const bands = 32
 // for a very tall grid from growing with the square of its height.
 const reach = 1024
 
+// More than the rows that are within reach.
+const places = 4 * reach
+
 pub type Signature = [u32; bands]
 
 pub fn signature_of(line: Line) -> Signature {
@@ -105,14 +108,15 @@ pub simd fn likely_source(
     }
   }
 
+  // A rank is a score and then how early the row comes, so that finding the best takes no branch.
+  var best_rank = 0
   for at, candidate in nearby {
     found = matches(candidate, wanted)
-    if score(found, lacking) <= best_score { continue }
-    (best, best_score) = (first + at, score(found, lacking))
-    if found == u32.max_value() { break }
+    if found == u32.max_value() { return first + at }
+    best_rank = max(best_rank, score(found, lacking) * places + places - 1 - at)
   }
 
-  best
+  if best_rank / places > best_score { first + places - 1 - best_rank % places } else { best }
 }
 
 // A bit for each band in which two signatures agree.

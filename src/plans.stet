@@ -11,9 +11,10 @@ import ./shown_rows { ShownRow }
 pub data Change { row: Size, start: Size, end: Size, signature: Signature }
 
 // The rows that have changed, and a move for each that's cheaper to move than to draw. `wrong` has
-// a set of columns for each row, in which it differs from the grid. `wrong_there` has those in
-// which its move's source does.
+// a set of columns for each row from `top` on, in which it differs from the grid. `wrong_there` has
+// those in which its move's source does.
 pub type Plan {
+  top: Size,
   words: Size,
   wrong: List<u64>,
   wrong_there: List<u64>,
@@ -22,25 +23,36 @@ pub type Plan {
   pub readonly moves: List<Move> = [],
 }
 
-pub simd fn Plan.of(shown: [ShownRow], signatures: [Signature], grid: Grid, costs: Costs) -> Plan {
+// Only the rows from `top` up to `bottom` can have changed.
+pub simd fn Plan.of(
+  shown: [ShownRow],
+  signatures: [Signature],
+  grid: Grid,
+  top: Size,
+  bottom: Size,
+  costs: Costs,
+) -> Plan {
   (columns, rows, words) = (grid.columns, grid.rows(), words_for(grid.columns))
   var plan = Plan {
+    top,
     words,
-    wrong: List.filled(rows * words, 0),
-    wrong_there: List.filled(rows * words, 0),
+    wrong: List.filled((bottom - top) * words, 0),
+    wrong_there: List.filled((bottom - top) * words, 0),
   }
 
+  plan.changes.reserve(bottom - top)
+  plan.moves.reserve(bottom - top)
   var last_distance = 0
-  for row in 0..rows {
+  for row in top..bottom {
     wanted = grid.line(row)
-    edit wrong = plan.wrong.chunk(row, words)
+    edit wrong = plan.wrong.chunk(row - top, words)
     shown[row].mark_differences(wanted, 0, columns, edit wrong)
     (start, end) = bounds_of(wrong) else continue
     plan.wrong_count += wrong.sum(bits => bits.count_ones())
 
     // A row has most likely moved as far as the one before it. Wherever it has, its signature is
     // already known.
-    edit wrong_there = plan.wrong_there.chunk(row, words)
+    edit wrong_there = plan.wrong_there.chunk(row - top, words)
     expected = row + last_distance
     var signature = signatures[row]
     if expected != row and 0 <= expected < rows {
@@ -69,12 +81,12 @@ pub simd fn Plan.of(shown: [ShownRow], signatures: [Signature], grid: Grid, cost
   plan
 }
 
-pub fn Plan.wrong_in(self, row: Size) -> [u64] { @wrong.chunk(row, @words) }
+pub fn Plan.wrong_in(self, row: Size) -> [u64] { @wrong.chunk(row - @top, @words) }
 
 // How many fewer of a row's cells would be wrong once a span had been moved to it.
 pub inline fn Plan.mended_by(self, row: Size, span: Span) -> Int {
   var count = 0
-  for word, wrong_there in @wrong_there.chunk(row, @words) {
+  for word, wrong_there in @wrong_there.chunk(row - @top, @words) {
     moved = range_bits(word, span.start, span.end)
     count += (@wrong_in(row)[word] & moved).count_ones() - (wrong_there & moved).count_ones()
   }
@@ -84,8 +96,8 @@ pub inline fn Plan.mended_by(self, row: Size, span: Span) -> Int {
 
 // Once some columns are copied to a row, it's wrong there just where its source was.
 pub fn Plan.note_copy(edit self, row: Size, start: Size, end: Size) {
-  edit wrong = @wrong.chunk(row, @words)
-  for word, wrong_there in @wrong_there.chunk(row, @words) {
+  edit wrong = @wrong.chunk(row - @top, @words)
+  for word, wrong_there in @wrong_there.chunk(row - @top, @words) {
     copied = range_bits(word, start, end)
     wrong[word] = (wrong[word] & ~copied) | (wrong_there & copied)
   }

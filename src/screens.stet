@@ -64,9 +64,8 @@ pub fn Screen.update(edit self, grid: Grid, edit pixels: [u32], stride: Size) ->
 
   if not @has_layout(grid, stride) { return @redraw(grid, edit pixels, stride) }
 
-  var plan = Plan.of(@shown, @signatures, grid, @costs)
-  if plan.changes.is_empty() { return Work {} }
-
+  (top, bottom) = @changed_rows(grid) else return Work {}
+  var plan = Plan.of(@shown, @signatures, grid, top, bottom, @costs)
   moves = if plan.moves.is_empty() { [] } else { safe_order(plan.moves, grid.rows()) }
   var work = Work { cells_drawn: plan.wrong_count, rows_moved: moves.size }, shifts = List<Shift>()
   var shift_into = List<Shift?>.filled(if moves.is_empty() { 0 } else { grid.rows() }, none)
@@ -121,6 +120,20 @@ fn Screen.has_layout(self, grid: Grid, stride: Size) -> Bool {
   stride == @stride and @shown.size == grid.rows() and @shown.first()?.cells.size == grid.columns
 }
 
+// Returns the first row that differs from what's shown, and the one after the last that does.
+fn Screen.changed_rows(self, grid: Grid) -> (Size, Size)? {
+  for top in 0..@shown.size {
+    if @shown[top].shows(grid.line(top)) { continue }
+    for last in reverse top + 1..@shown.size {
+      if not @shown[last].shows(grid.line(last)) { return (top, last + 1) }
+    }
+
+    return (top, top + 1)
+  }
+
+  none
+}
+
 fn Screen.redraw(edit self, grid: Grid, edit pixels: [u32], stride: Size) -> Work {
   @stride = stride
   @shown = List.filled_by(grid.rows(), row => ShownRow.of(grid.line(row)))
@@ -160,8 +173,8 @@ inline fn Screen.queue(edit self, line: Line, start: Size, end: Size) {
   if tail < end { @painter.queue_equal(line.cells, tail, end) }
 }
 
-fn Screen.run(edit self, todo: [Job], shifts: [Shift], edit pixels: [u32]) {
-  order = in_sweeps(todo, shifts, @shown.size)
+fn Screen.run(edit self, take todo: List<Job>, shifts: [Shift], edit pixels: [u32]) {
+  order = if shifts.is_empty() { todo } else { in_sweeps(todo, shifts, @shown.size) }
   crews.run(order, @painter, @shown.size, @sharing, edit pixels, @stride)
   @painter.clear_queue()
 }

@@ -19,6 +19,16 @@ pub fn ShownRow.text_end(self) -> Size {
   if @tail.code() == ' ' { @used } else { @cells.size }
 }
 
+pub inline fn ShownRow.shows(self, line: Line) -> Bool {
+  used = @extent_with(line)
+  @cells[..used] == line.cells[..used]
+}
+
+// A column from which this row and a line are sure to be equal.
+inline fn ShownRow.extent_with(self, line: Line) -> Size {
+  if @tail == line.tail { max(@used, line.used) } else { @cells.size }
+}
+
 // Becomes a record of this line, which only differs from `start` up to `end`.
 pub fn ShownRow.catch_up(edit self, line: Line, start: Size, end: Size) {
   @cells[start..end].copy_from(line.cells[start..end])
@@ -30,7 +40,7 @@ pub fn ShownRow.catch_up(edit self, line: Line, start: Size, end: Size) {
 pub inline fn ShownRow.mark_differences(self, line: Line, start: Size, end: Size, edit set: [u64]) {
   require @cells.size == line.cells.size, end <= @cells.size, set.size == words_for(@cells.size)
 
-  used = if @tail == line.tail { min(end, max(@used, line.used)) } else { end }
+  used = min(end, @extent_with(line))
   size = min(used.round_up(block), @cells.size)
   mark_cells(@cells[..size], line.cells[..size], start, edit set)
 }
