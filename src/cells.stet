@@ -86,11 +86,6 @@ internal inline fn Cell.is_printable_like(self, space: Cell) -> Bool {
   (@colors == space.colors) & ((@shape -% space.shape).rotate_right(7) <= '~' - ' ')
 }
 
-// Zero if two cells are equal. Unlike `==` it has no branch, so a loop of these is vectorized.
-internal inline fn Cell.difference(self, other: Cell) -> u64 {
-  (@shape ^ other.shape) | (@colors ^ other.colors)
-}
-
 // Whether these are the two halves of one wide character.
 pub spec fn are_halves(left: Cell, right: Cell) -> Bool {
   left.part() is :left_half and right.shape == left.shape + 1 and right.colors == left.colors

@@ -20,8 +20,8 @@ pub fn ShownRow.text_end(self) -> Size {
 }
 
 pub inline fn ShownRow.shows(self, line: Line) -> Bool {
-  used = @extent_with(line)
-  @cells[..used] == line.cells[..used]
+  size = min(@extent_with(line).round_up(block), @cells.size)
+  are_equal(@cells[..size], line.cells[..size])
 }
 
 // A column from which this row and a line are sure to be equal.
@@ -51,8 +51,8 @@ simd fn mark_cells(a: [Cell], b: [Cell], start: Size, edit set: [u64]) {
   for edit word in set { word = 0 }
   var at: Size = start - start % block
   while at + block <= a.size {
-    (left, right) = (a[at..at + block], b[at..at + block])
-    bits = masks.bitmask_x16(k => left[k].difference(right[k]) != 0)
+    words = differing_bits(a[at..at + block], b[at..at + block])
+    bits = masks.bitmask_x16(k => (words[2 * k] | words[2 * k + 1]) != 0)
     set[at / 64] |= u64(bits) << (at % 64)
     at += block
   }
@@ -60,4 +60,30 @@ simd fn mark_cells(a: [Cell], b: [Cell], start: Size, edit set: [u64]) {
   for column in at..a.size {
     set[column / 64] |= u64(Int(a[column] != b[column])) << (column % 64)
   }
+}
+
+simd fn are_equal(a: [Cell], b: [Cell]) -> Bool {
+  require a.size == b.size
+
+  var seen = [u64(0); 2 * block], at: Size = 0
+  while at + block <= a.size {
+    words = differing_bits(a[at..at + block], b[at..at + block])
+    for k in 0..2 * block { seen[k] |= words[k] }
+    at += block
+  }
+
+  var any_bits: u64 = 0
+  for k in 0..2 * block { any_bits |= seen[k] }
+  any_bits == 0 and (at == a.size or a[at..] == b[at..])
+}
+
+// Two words for each cell, in the order that they have in memory, so that no vector is shuffled.
+inline fn differing_bits(a: [Cell], b: [Cell]) -> [u64; 2 * block] {
+  require a.size == block, b.size == block
+
+  var left = [u64(0); 2 * block], right = [u64(0); 2 * block]
+  for k in 0..block { (left[2 * k], left[2 * k + 1]) = (a[k].shape, a[k].colors) }
+  for k in 0..block { (right[2 * k], right[2 * k + 1]) = (b[k].shape, b[k].colors) }
+  for k in 0..2 * block { left[k] ^= right[k] }
+  left
 }
