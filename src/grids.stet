@@ -31,7 +31,7 @@ pub fn Grid.put(edit self, column: Size, row: Size, char: Char, pen: Pen = Pen {
   tested claim @row(row)[column] == Cell.new(char, pen)
   tested claim @differs_only_in(old self, row, column, column + 1)
 
-  @lines[row].fill(column, column + 1, char, pen)
+  @lines[row].put(column, char, pen)
 }
 
 // Puts a character in this cell and the next.

@@ -29,6 +29,16 @@ pub fn Line.new(size: Size, pen: Pen) -> Line {
   Line { cells: List.filled(size, tail), used: 0, tail }
 }
 
+pub fn Line.put(edit self, at: Size, char: Char, pen: Pen) {
+  require at < @cells.size
+  tested claim @cells[at] == Cell.new(char, pen)
+  tested claim keeps_the_rest(old @cells, @cells, at, at + 1)
+
+  blank_cut_halves(edit @cells, at, at + 1)
+  @cells[at] = Cell.new(char, pen)
+  @used = max(@used, at + 1)
+}
+
 // Sets the cells from `start` up to `end` to a narrow character.
 pub fn Line.fill(edit self, start: Size, end: Size, char: Char, pen: Pen) {
   require start < end <= @cells.size

@@ -2,14 +2,14 @@
 // painted, which only reads the painter.
 //
 // Most cells are drawn straight from the font, through the probes of a look, and most of those in
-// runs of ASCII. Borders, missing characters and very wide or narrow cells are drawn from masks,
+// runs of ASCII. Borders, missing characters and very wide cells are drawn from masks,
 // which are made once and kept.
 import ./boxes { CellSize }
 import ./cells { Cell }
 import ./fonts { Font, padding }
 import ./letters { AsciiLine, append_run, ascii_lines_of, draw_letters, shortest_run }
 import ./looks { Probes, draw_line, look_of, widest_cell }
-import ./strips { Masks, strip_width }
+import ./strips { Masks, draw_strip, strip_width }
 
 // How to draw one cell. For a mask, `place` is where it starts. For a glyph, from its lowest bit,
 // it has one less than the bytes in each line (2 bits), the number of a look (7 bits), and where
@@ -57,19 +57,17 @@ pub fn Painter.new(take font: Font) -> Painter {
   Painter { font, has_blank_space, ascii_lines }
 }
 
-inline fn has_looks(font: Font) -> Bool { 4 <= font.width <= widest_cell }
+inline fn has_looks(font: Font) -> Bool { font.width <= widest_cell }
 
 // Queues a row's cells from `start` up to `end`.
 pub fn Painter.queue(edit self, cells: [Cell], start: Size, end: Size) {
   require start <= end <= cells.size
 
-  first_stroke = @strokes.size
   var at = start
   while at < end {
-    count = @queue_run(cells[at..], at, end - at)
-    next = if count > 0 { at + count } else { min(at + stamps_at_once, end) }
-    if count == 0 { @queue_stamps(cells[at..next], at, first_stroke) }
-    at = next
+    count = if @may_start_run(cells[at..end]) { @queue_run(cells[at..], at, end - at) } else { 0 }
+
+    at += if count > 0 { count } else { @queue_stamps(cells[at..end], at) }
   }
 }
 
@@ -96,9 +94,17 @@ pub fn Painter.clear_queue(edit self) {
   @letters.clear()
 }
 
+// A quick test that most cells fail if they don't start a run.
+inline fn Painter.may_start_run(self, cells: [Cell]) -> Bool {
+  if @ascii_lines.is_empty() or cells.size < shortest_run { return false }
+  space = cells[0].blanked()
+  cells[0].is_printable_like(space)
+    & cells[shortest_run / 2].is_printable_like(space)
+    & cells[shortest_run - 1].is_printable_like(space)
+}
+
 // Queues the first cells if they're a run, up to `most` of them, and returns how many that was.
 inline fn Painter.queue_run(edit self, cells: [Cell], column: Size, most: Size) -> Size {
-  if @ascii_lines.is_empty() or most < shortest_run { return 0 }
   first = @letters.size
   count = append_run(edit @letters, cells, most)
   if count == 0 { return 0 }
@@ -110,32 +116,48 @@ inline fn Painter.queue_run(edit self, cells: [Cell], column: Size, most: Size) 
   count
 }
 
-// The cells join the last stroke if it's of their kind, unless it came before `first_stroke`.
-fn Painter.queue_stamps(edit self, cells: [Cell], column: Size, first_stroke: Size) {
+// Queues the first cell, and those after it that are drawn the same way, unless it comes to a run.
+// Returns how many that was.
+inline fn Painter.queue_stamps(edit self, cells: [Cell], column: Size) -> Size {
+  require cells.size > 0
+  claim result > 0
+
+  first = @stamps.size
+  are_glyphs = is_from_font(@font, cells[0])
+  var count = cells.size
   for at, cell in cells {
-    slot = @font.slot(cell.code())
-    is_glyph = has_looks(@font) and slot.columns() != 0 and not cell.is_border()
-    joins = @strokes.size > first_stroke and match @strokes[@strokes.size - 1].paint {
-      :glyphs(_) => is_glyph
-      :masks(_) => not is_glyph
-      else => false
+    if at > 0
+        and (is_from_font(@font, cell) != are_glyphs
+          or (at % stamps_at_once == 0 and @may_start_run(cells[at..]))) {
+      count = at
+      break
     }
 
-    if joins {
-      @strokes[@strokes.size - 1].count += 1
-    } else {
-      paint: Paint = if is_glyph { :glyphs(@stamps.size) } else { :masks(@stamps.size) }
-      @strokes.push(Stroke { column: column + at, count: 1, paint })
-    }
-
-    (colors, place) = if is_glyph {
-      (cell.shown_colors(), (u64(slot.start()) << 9) | u64(@look_for(cell, slot.columns())))
-    } else {
-      (cell.colors, u64(@masks.start_of(@font, cell)))
-    }
-
-    @stamps.push(Stamp { foreground: u32(colors >> 32), background: u32.wrap(colors), place })
+    @stamps.push(if are_glyphs { @glyph_stamp(cell) } else { @mask_stamp(cell) })
   }
+
+  @strokes.push(Stroke {
+    column,
+    count,
+    paint: if are_glyphs { :glyphs(first) } else { :masks(first) },
+  })
+
+  count
+}
+
+inline fn is_from_font(font: Font, cell: Cell) -> Bool {
+  has_looks(font) and not cell.is_border() and font.slot(cell.code()).columns() != 0
+}
+
+inline fn Painter.glyph_stamp(edit self, cell: Cell) -> Stamp {
+  (slot, colors) = (@font.slot(cell.code()), cell.shown_colors())
+  place = (u64(slot.start()) << 9) | u64(@look_for(cell, slot.columns()))
+  Stamp { foreground: u32(colors >> 32), background: u32.wrap(colors), place }
+}
+
+inline fn Painter.mask_stamp(edit self, cell: Cell) -> Stamp {
+  place = u64(@masks.start_of(@font, cell))
+  Stamp { foreground: cell.foreground(), background: cell.background(), place }
 }
 
 inline fn Painter.look_for(edit self, cell: Cell, glyph_columns: Int) -> u16 {
@@ -209,6 +231,9 @@ simd fn Painter.paint_run(
     probes = @probes[Int(run.look) * @font.height + y]
     edit out = pixels[(y - lines.first) * stride..][..count * @font.width]
     match @font.width {
+      1 => draw_letters<1>(letters, line, probes, run.foreground, run.background, edit out)
+      2 => draw_letters<2>(letters, line, probes, run.foreground, run.background, edit out)
+      3 => draw_letters<3>(letters, line, probes, run.foreground, run.background, edit out)
       4 => draw_letters<4>(letters, line, probes, run.foreground, run.background, edit out)
       5 => draw_letters<5>(letters, line, probes, run.foreground, run.background, edit out)
       6 => draw_letters<6>(letters, line, probes, run.foreground, run.background, edit out)
@@ -234,6 +259,9 @@ simd fn Painter.paint_glyphs(
   stride: Size,
 ) {
   match @font.width {
+    1 => paint_at_width<1>(self, lines, stamps, edit pixels, stride)
+    2 => paint_at_width<2>(self, lines, stamps, edit pixels, stride)
+    3 => paint_at_width<3>(self, lines, stamps, edit pixels, stride)
     4 => paint_at_width<4>(self, lines, stamps, edit pixels, stride)
     5 => paint_at_width<5>(self, lines, stamps, edit pixels, stride)
     6 => paint_at_width<6>(self, lines, stamps, edit pixels, stride)
@@ -308,15 +336,17 @@ simd fn paint_strips<lanes>(
   edit pixels: [u32],
   stride: Size,
 ) {
+  (width, height, bytes) = (painter.font.width, painter.font.height, painter.masks.bytes[..])
   for column, Stamp { foreground, background, place } in stamps {
-    painter.masks.draw<lanes>(
-      painter.font,
-      Int(place) + lines.first,
-      lines.last - lines.first,
-      foreground,
-      background,
-      edit pixels[column * painter.font.width..],
-      stride,
-    )
+    var start = Int(place)
+    for x in 0..width by lanes {
+      var at = column * width + min(x, width - lanes)
+      for byte in bytes[start + lines.first..start + lines.last] {
+        draw_strip<lanes>(byte, foreground, background, edit pixels[at..at + lanes])
+        at += stride
+      }
+
+      start += height
+    }
   }
 }

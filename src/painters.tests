@@ -42,7 +42,7 @@ test "every look is drawn as the plain version draws it" {
   style = Style { bold: each(false, true), italic: each(false, true), underline: each(false, true) }
   pen = Pen { style: Style { ..style, strikethrough: style.underline, inverse: style.bold } }
   row = Part.all.flat_map(part => "a日 ".char_list().map(char => Cell.new(char, pen, part)))
-  (width, height) = each((4, 4), (7, 3), (8, 16), (12, 24), (13, 6), (16, 17))
+  (width, height) = each((1, 2), (3, 5), (4, 4), (7, 3), (8, 16), (12, 24), (13, 6), (16, 17))
   expect_plain_pixels(noise_font(width, height), row)
 }
 
@@ -51,14 +51,14 @@ test "equal cells are drawn as the plain version draws them" (
   is_space: Bool,
   has_ink: Bool,
 ) {
-  var font = noise_font(each(3, 8), 5)
-  if has_ink { font.add(' ', [0, 0, 0, 0, 0x40]) }
+  var font = noise_font(each(8, 17), 5)
+  if has_ink { font.add(' ', List.filled(font.bytes_per_line(1) * 5, 0x40)) }
   row = List.filled(3, Cell.new(if is_space { ' ' } else { 'a' }, pen))
-  var pixels = List.filled(30 * 5, unwritten)
+  var pixels = List.filled(60 * 5, unwritten)
   var expected = copy pixels, painter = Painter.new(font)
   painter.queue_equal(row, 0, 3)
-  painter.flush(edit pixels, 30)
-  draw_plainly(font, row, edit expected, 30)
+  painter.flush(edit pixels, 60)
+  draw_plainly(font, row, edit expected, 60)
   expect pixels == expected
 }
 
@@ -72,7 +72,7 @@ fn ascii_font(width: Int, height: Int) -> Font {
 test "a run of ASCII is drawn as the plain version draws it, at every width" {
   style = Style { bold: true, italic: true, underline: true, inverse: each(false, true) }
   row = "A ~!z".char_list().map(char => Cell.new(char, Pen { style }))
-  expect_plain_pixels(ascii_font(each(3..=17), 5), row)
+  expect_plain_pixels(ascii_font(each(1..=17), 5), row)
 }
 
 test "a run of ASCII ends at anything else" {

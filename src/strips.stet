@@ -19,7 +19,7 @@ data Recent { shape: u64, start: Size }
 const unused = Recent { shape: u64.max_value(), start: 0 }
 
 pub type Masks {
-  bytes: List<u8> = [],
+  pub readonly bytes: List<u8> = [],
   // Missing characters share an entry, so the font's size limits this and `bytes`.
   starts: Map<u64, Size> = Map(),
   // A direct-mapped cache in front of `starts`. It's empty until there's a mask.
@@ -53,31 +53,12 @@ fn Masks.find_or_make(edit self, font: Font, cell: Cell) -> Size {
   start
 }
 
-// Draws `count` lines of a cell, with the first one's leftmost pixel at `pixels[0]`. `start` is
-// where that line is in the mask's first strip.
-pub inline fn Masks.draw<lanes>(
-  self,
-  font: Font,
-  start: Size,
-  count: Size,
-  foreground: u32,
-  background: u32,
-  edit pixels: [u32],
-  stride: Size,
-) {
-  var from = start
-  for x in 0..font.width by lanes {
-    var at = min(x, font.width - lanes)
-    for byte in @bytes[from..from + count] {
-      edit strip = pixels[at..at + lanes]
-      for lane in 0..lanes {
-        strip[lane] = if (u32(byte) & lane_bits[lane]) != 0 { foreground } else { background }
-      }
+// Sets the pixels of one line of a strip.
+pub inline fn draw_strip<lanes>(byte: u8, foreground: u32, background: u32, edit pixels: [u32]) {
+  require pixels.size == lanes, lanes <= 8
 
-      at += stride
-    }
-
-    from += font.height
+  for lane in 0..lanes {
+    pixels[lane] = if (u32(byte) & lane_bits[lane]) != 0 { foreground } else { background }
   }
 }
 
