@@ -74,9 +74,14 @@ internal fn Cell.blanked(self) -> Cell {
   Cell { ..self, shape: ' ' * 128 + @shape / 4 % 32 * 4 }
 }
 
-// Another character in this cell's colors and style. The cell has to be a whole U+0000, so that
-// a run of text only packs its pen once.
+// Whether this is a whole U+0000.
+internal spec fn Cell.is_empty(self) -> Bool { @shape < 128 and @shape % 4 == 0 }
+
+// Another character in an empty cell's colors and style, so that a run of text only packs its pen
+// once.
 internal inline fn Cell.with_code(self, code: u32, part: Part = :whole) -> Cell {
+  claim if @is_empty() { result.shape == @shape + u64(code) * 128 + u64(Int(part)) }
+
   Cell { ..self, shape: @shape | (u64(code) << 7) | u64(Int(part)) }
 }
 

@@ -3,11 +3,11 @@ import ./cells { Cell, Pen }
 import ./lines { Line, keeps_the_rest }
 
 pub type Grid { pub readonly columns: Size, lines: List<Line> }
-  tested claim every line in @lines { line.cells.size == @columns }
+  claim every line in @lines { line.cells.size == @columns }
 
 // A grid of spaces.
 pub fn Grid.new(columns: Size, rows: Size, pen: Pen = Pen {}) -> Grid {
-  tested claim result.columns == columns and result.rows() == rows
+  claim result.columns == columns and result.rows() == rows
 
   Grid { columns, lines: List.filled(rows, Line.new(columns, pen)) }
 }
@@ -17,7 +17,7 @@ pub fn Grid.rows(self) -> Size { @lines.size }
 // The cells of one row, from left to right.
 pub fn Grid.row(self, row: Size) -> [Cell] {
   require row < @rows()
-  tested claim result.size == @columns
+  claim result.size == @columns
 
   @lines[row].cells
 }
@@ -28,8 +28,8 @@ internal fn Grid.line(self, row: Size) -> read Line { @lines[row] }
 // another, its other half becomes a space.
 pub fn Grid.put(edit self, column: Size, row: Size, char: Char, pen: Pen = Pen {}) {
   require column < @columns, row < @rows()
-  tested claim @row(row)[column] == Cell.new(char, pen)
-  tested claim @differs_only_in(old self, row, column, column + 1)
+  claim @row(row)[column] == Cell.new(char, pen)
+  claim @differs_only_in(old self, row, column, column + 1)
 
   @lines[row].put(column, char, pen)
 }
@@ -37,9 +37,9 @@ pub fn Grid.put(edit self, column: Size, row: Size, char: Char, pen: Pen = Pen {
 // Puts a character in this cell and the next.
 pub fn Grid.put_wide(edit self, column: Size, row: Size, char: Char, pen: Pen = Pen {}) {
   require column + 2 <= @columns, row < @rows()
-  tested claim @row(row)[column] == Cell.new(char, pen, :left_half)
-  tested claim @row(row)[column + 1] == Cell.new(char, pen, :right_half)
-  tested claim @differs_only_in(old self, row, column, column + 2)
+  claim @row(row)[column] == Cell.new(char, pen, :left_half)
+  claim @row(row)[column + 1] == Cell.new(char, pen, :right_half)
+  claim @differs_only_in(old self, row, column, column + 2)
 
   @lines[row].put_wide(column, char, pen)
 }
@@ -47,8 +47,8 @@ pub fn Grid.put_wide(edit self, column: Size, row: Size, char: Char, pen: Pen = 
 // Puts a narrow character in `count` cells, from this one rightward. A space erases them.
 pub fn Grid.fill(edit self, column: Size, row: Size, count: Size, char: Char, pen: Pen = Pen {}) {
   require column + count <= @columns, row < @rows()
-  tested claim every at in column..column + count { @row(row)[at] == Cell.new(char, pen) }
-  tested claim if count == 0 {
+  claim every at in column..column + count { @row(row)[at] == Cell.new(char, pen) }
+  claim if count == 0 {
     identical(self, old self)
   } else {
     @differs_only_in(old self, row, column, column + count)

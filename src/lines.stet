@@ -7,8 +7,9 @@ import ./cells { Cell, Pen, are_halves }
 // nothing has to erase it again or compare it.
 pub type Line { pub readonly cells: List<Cell>, pub readonly used: Size, pub readonly tail: Cell }
   // Each half of a wide character has its other half beside it.
-  tested claim every at in 0..@cells.size { is_complete(@cells, at) }
-  tested claim @used <= @cells.size and every at in @used..@cells.size { @cells[at] == @tail }
+  claim every at in 0..@cells.size { is_complete(@cells, at) }
+  claim @used <= @cells.size and every at in @used..@cells.size { @cells[at] == @tail }
+  claim @tail.part() is :whole
 
 // How many cells are filled at once.
 const block = 8
@@ -23,7 +24,7 @@ pub spec fn is_complete(row: [Cell], at: Int) -> Bool {
 }
 
 pub fn Line.new(size: Size, pen: Pen) -> Line {
-  tested claim result.cells.size == size
+  claim result.cells.size == size
 
   tail = Cell.new(' ', pen)
   Line { cells: List.filled(size, tail), used: 0, tail }
@@ -31,8 +32,8 @@ pub fn Line.new(size: Size, pen: Pen) -> Line {
 
 pub fn Line.put(edit self, at: Size, char: Char, pen: Pen) {
   require at < @cells.size
-  tested claim @cells[at] == Cell.new(char, pen)
-  tested claim keeps_the_rest(old @cells, @cells, at, at + 1)
+  claim @cells[at] == Cell.new(char, pen)
+  claim keeps_the_rest(old @cells, @cells, at, at + 1)
 
   blank_cut_halves(edit @cells, at, at + 1)
   @cells[at] = Cell.new(char, pen)
@@ -42,8 +43,8 @@ pub fn Line.put(edit self, at: Size, char: Char, pen: Pen) {
 // Sets the cells from `start` up to `end` to a narrow character.
 pub fn Line.fill(edit self, start: Size, end: Size, char: Char, pen: Pen) {
   require start < end <= @cells.size
-  tested claim every at in start..end { @cells[at] == Cell.new(char, pen) }
-  tested claim keeps_the_rest(old @cells, @cells, start, end)
+  claim every at in start..end { @cells[at] == Cell.new(char, pen) }
+  claim keeps_the_rest(old @cells, @cells, start, end)
 
   cell = Cell.new(char, pen)
   blank_cut_halves(edit @cells, start, end)
@@ -59,6 +60,8 @@ pub fn Line.fill(edit self, start: Size, end: Size, char: Char, pen: Pen) {
 }
 
 simd fn fill_cells(edit row: [Cell], cell: Cell) {
+  claim every at in 0..row.size { row[at] == cell }
+
   if row.size < block {
     for edit other in row { other = cell }
     return
@@ -66,6 +69,8 @@ simd fn fill_cells(edit row: [Cell], cell: Cell) {
 
   // The last block overlaps the one before it.
   for at in 0..row.size by block {
+    invariant every done in 0..min(at, row.size) { row[done] == cell }
+
     start = min(at, row.size - block)
     edit part = row[start..start + block]
     for k in 0..block { part[k] = cell }
@@ -74,9 +79,9 @@ simd fn fill_cells(edit row: [Cell], cell: Cell) {
 
 pub fn Line.put_wide(edit self, at: Size, char: Char, pen: Pen) {
   require at + 2 <= @cells.size
-  tested claim @cells[at] == Cell.new(char, pen, :left_half)
-  tested claim @cells[at + 1] == Cell.new(char, pen, :right_half)
-  tested claim keeps_the_rest(old @cells, @cells, at, at + 2)
+  claim @cells[at] == Cell.new(char, pen, :left_half)
+  claim @cells[at + 1] == Cell.new(char, pen, :right_half)
+  claim keeps_the_rest(old @cells, @cells, at, at + 2)
 
   blank_cut_halves(edit @cells, at, at + 2)
   @cells[at] = Cell.new(char, pen, :left_half)
@@ -99,6 +104,9 @@ pub fn Line.write(edit self, start: Size, text: Str, pen: Pen) -> (Size, Size) {
 
 // Returns how many cells and how many bytes were written.
 simd fn write_cells(edit row: [Cell], text: [u8], empty: Cell) -> (Size, Size) {
+  proved require empty.is_empty()
+  claim is_written_up_to(old row, row, result.0)
+
   fitting = min(text.size, row.size)
   var at = if fitting >= 16 {
     write_ascii<16>(edit row[..fitting], text[..fitting], empty)
@@ -110,6 +118,8 @@ simd fn write_cells(edit row: [Cell], text: [u8], empty: Cell) -> (Size, Size) {
 
   var column = at
   while at < text.size {
+    invariant is_written_up_to(old row, row, column)
+
     if ' ' <= text[at] <= '~' {
       if column == row.size { break }
       row[column] = empty.with_code(text[at])
@@ -132,12 +142,30 @@ simd fn write_cells(edit row: [Cell], text: [u8], empty: Cell) -> (Size, Size) {
   (column, at)
 }
 
+// Only the first `count` cells have changed, and they hold whole characters.
+spec fn is_written_up_to(before: [Cell], after: [Cell], count: Int) -> Bool {
+  0 <= count <= after.size
+    and after.size == before.size
+    and (every at in 0..count { is_complete(after, at) })
+    and (count == 0 or after[count - 1].part() is not :left_half)
+    and every at in count..after.size { after[at] == before[at] }
+}
+
 // Printable ASCII takes a cell for each byte. Writes it `size` bytes at a time, until a block has
 // anything else, and returns how far that was. The last block overlaps the one before it.
 inline fn write_ascii<size>(edit row: [Cell], text: [u8], empty: Cell) -> Size {
   require row.size == text.size, size == 8 or size == 16, size <= text.size
+  claim result <= row.size and every at in result..row.size { row[at] == (old row)[at] }
+  claim if empty.is_empty() {
+    every at in 0..result { row[at].part() is :whole }
+  }
 
   for at in 0..text.size by size {
+    invariant every later in at..row.size { row[later] == (old row)[later] }
+    invariant if empty.is_empty() {
+      every done in 0..min(at, row.size) { row[done].part() is :whole }
+    }
+
     start = min(at, text.size - size)
     bytes = text[start..start + size]
     if not (is_printable(bytes.load_le64(0)) & is_printable(bytes.load_le64(size - 8))) {

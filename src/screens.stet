@@ -47,12 +47,12 @@ pub fn Screen.new(take font: Font, costs: Costs = Costs {}) -> Screen {
 // drawn the first time, and whenever the grid's size or the stride has changed.
 pub fn Screen.update(edit self, grid: Grid, edit pixels: [u32], stride: Size) -> Work
     fails DoesNotFit {
-  tested claim fails == not fits(grid, old @painter.font, pixels.size, stride)
-  tested claim if fails { pixels == old pixels and identical(self, old self) }
+  claim fails == not fits(grid, old @painter.font, pixels.size, stride)
+  claim if fails { pixels == old pixels and identical(self, old self) }
 
   // Together, these say that the same grid twice in a row causes no writes.
   tested claim if succeeds { @is_showing(grid, stride) }
-  tested claim if (old self).is_showing(grid, stride) {
+  claim if (old self).is_showing(grid, stride) {
     pixels == old pixels and if succeeds { result == Work {} }
   }
 
@@ -122,6 +122,9 @@ fn Screen.has_layout(self, grid: Grid, stride: Size) -> Bool {
 
 // Returns the first row that differs from what's shown, and the one after the last that does.
 fn Screen.changed_rows(self, grid: Grid) -> (Size, Size)? {
+  require @shown.size == grid.rows()
+  claim if every row, shown in @shown { shown.cells == grid.row(row) } { result is none }
+
   for top in 0..@shown.size {
     if @shown[top].shows(grid.line(top)) { continue }
     for last in reverse top + 1..@shown.size {

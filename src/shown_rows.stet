@@ -20,6 +20,8 @@ pub fn ShownRow.text_end(self) -> Size {
 }
 
 pub inline fn ShownRow.shows(self, line: Line) -> Bool {
+  claim if @cells == line.cells { result }
+
   size = min(@extent_with(line).round_up(block), @cells.size)
   are_equal(@cells[..size], line.cells[..size])
 }
@@ -64,9 +66,14 @@ simd fn mark_cells(a: [Cell], b: [Cell], start: Size, edit set: [u64]) {
 
 simd fn are_equal(a: [Cell], b: [Cell]) -> Bool {
   require a.size == b.size
+  claim if a == b { result }
 
   var seen = [u64(0); 2 * block], at: Size = 0
   while at + block <= a.size {
+    invariant if a == b {
+      every k in 0..2 * block { seen[k] == 0 }
+    }
+
     words = differing_bits(a[at..at + block], b[at..at + block])
     for k in 0..2 * block { seen[k] |= words[k] }
     at += block
@@ -80,6 +87,9 @@ simd fn are_equal(a: [Cell], b: [Cell]) -> Bool {
 // Two words for each cell, in the order that they have in memory, so that no vector is shuffled.
 inline fn differing_bits(a: [Cell], b: [Cell]) -> [u64; 2 * block] {
   require a.size == block, b.size == block
+  claim if a == b {
+    every k in 0..2 * block { result[k] == 0 }
+  }
 
   var left = [u64(0); 2 * block], right = [u64(0); 2 * block]
   for k in 0..block { (left[2 * k], left[2 * k + 1]) = (a[k].shape, a[k].colors) }
