@@ -69,8 +69,6 @@ simd fn fill_cells(edit row: [Cell], cell: Cell) {
 
   // The last block overlaps the one before it.
   for at in 0..row.size by block {
-    invariant every done in 0..min(at, row.size) { row[done] == cell }
-
     start = min(at, row.size - block)
     edit part = row[start..start + block]
     for k in 0..block { part[k] = cell }
@@ -118,6 +116,7 @@ simd fn write_cells(edit row: [Cell], text: [u8], empty: Cell) -> (Size, Size) {
 
   var column = at
   while at < text.size {
+    // The prover finds this by itself, but it's why no wide character is left in half.
     invariant is_written_up_to(old row, row, column)
 
     if ' ' <= text[at] <= '~' {
@@ -161,7 +160,6 @@ inline fn write_ascii<size>(edit row: [Cell], text: [u8], empty: Cell) -> Size {
   }
 
   for at in 0..text.size by size {
-    invariant every later in at..row.size { row[later] == (old row)[later] }
     invariant if empty.is_empty() {
       every done in 0..min(at, row.size) { row[done].part() is :whole }
     }
