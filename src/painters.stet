@@ -211,6 +211,7 @@ simd fn fill_lines(lines: Lines, width: Size, color: u32, edit pixels: [u32], st
     vector = [color; 16]
     for x in 0..width by 16 {
       at = min(x, width - 16)
+      line.prefetch(min(at + 256, width - 16))
       for k in 0..16 { line[at + k] = vector[k] }
     }
   }
