@@ -3,6 +3,9 @@
 ## Open questions
 - The spec doesn't say how cost is measured. It's a model, `Costs`, which the caller can set. With
   the defaults on a large screen, a move that wins by the model can take a little longer by the clock.
+- The spec says that a moved row's pixels are copied. The spaces at the end of one are filled in
+  instead, which gives the same pixels and is faster. `Work` still counts them as moved.
+- The spec doesn't say whether the package may use threads. A large update does.
 - The spec doesn't give a pixel format. Only 32-bit pixels are supported.
 
 ## Rules that must always hold

@@ -45,37 +45,45 @@ Pixels are 32 bits, in whatever format your colors are. The screen relies on fin
 them, so call `invalidate` if anything else draws there, and give each of two buffers its own screen.
 
 ## Speed
-These are median times of an update with 8 by 16 cells, on one core of a Xeon, from bench/main.stet.
-A busy machine can take twice as long.
+bench/session.stet plays a busy terminal's session: a log with colors, styles and wide characters.
+These are the mean times of a frame, from writing the text to the end of the update, on a shared
+Xeon with four cores. They vary by half with the machine's other work.
 
-| | 640 by 400 | 1920 by 1080 | 3840 by 2160 |
-|-|-:|-:|-:|
-| Nothing changed, or one cell | 2 µs | 9 µs | 40 µs |
-| Scrolling lines of up to 80 characters | 35 µs | 220 µs | 650 µs |
-| Scrolling full lines | 40 µs | 600 µs | 2,300 µs |
-| A full redraw | 45 µs | 480 µs | 2,000 µs |
+| | 1920 by 1080, 8 by 16 cells | 3840 by 2160, 12 by 24 cells |
+|-|-:|-:|
+| A flood of 1 to 100 new lines | 300 µs | 700 µs |
+| A pager that moves 1 to 3 lines | 170 µs | 450 µs |
+| One of two panes scrolling | 200 µs | 550 µs |
+| Typing | 6 µs | 10 µs |
 
-Drawing runs at about the speed of memory, so moving gains up to 40% on small screens and on cells
-such as 6 by 10, and about breaks even on large screens of 8 by 16 cells. "Cheaper" is judged by
-`Costs`, and not by a clock. Its defaults suit ordinary memory. Video memory is slow to read, so
-raise `move_cell` there. Once it reaches `draw_cell`, nothing is moved and no pixel is ever read.
+Scrolling runs at the speed of memory, so an update that writes more than 300,000 pixels is shared
+among up to eight cores, which have finished when it returns. On one core those frames take two to
+three times as long, though less processor time in all. `STET_CORES=1` asks for that.
+
+bench/main.stet times other screens, and moving against drawing. "Cheaper" is judged by `Costs`, and
+not by a clock. Its defaults suit ordinary memory. Video memory is slow to read, so raise `move_cell`
+there. Once it reaches `draw_cell`, nothing is moved and no pixel is ever read.
 
 ## What's proved
 - Half of a wide character is always beside its other half, in every grid. `put`, `put_wide` and
   `fill` turn a half that they cut off into a space, and change no other cell outside their range.
-- Updating with the same grid and stride twice in a row leaves every pixel as it was, and reports no
-  work. A refused update changes nothing.
-- After an update, the screen's record of what it shows equals the grid.
-- The part of a row that's chosen for moving costs less to move and touch up than to draw, and no
-  other part would save more from the same source row.
-- In the order that's chosen, no move reads or writes a row that an earlier one has written.
+- If the screen's record of what it shows equals the grid, and the stride is the same, an update
+  leaves every pixel as it was, and reports no work. A refused update changes nothing.
+- The moves that are kept have an order in which none reads or writes a row that an earlier one has
+  written. They're then rearranged for speed, which is only tested.
 - At every cell size, each arm of a solid, square border has ink wherever a straight line of its
   weight meets that edge of the cell.
 
 ## What's only tested
-- That the pixels match the screen's record, and so a full redraw, and that none outside the grid is
-  written. Generated runs of edits are compared with a plain version that draws a pixel at a time.
+- That after an update the screen's record equals the grid, and so that repeating it writes nothing.
+- That the pixels match a full redraw, and that none outside the grid is written. Generated runs of
+  edits are compared with a plain version that draws a pixel at a time. test/session.sh checks the
+  benchmark's session on several cores.
 - That moved rows are found, and that a whole update with moves costs less than drawing its changes.
+  What's moved and drawn is compared with a plain version that has no hashes.
+- That the part of a row that's chosen for moving costs less to move and touch up than to draw, and
+  that no other part would save more from the same source row.
+- That the order in which rows are really copied and painted is safe.
 - Which arms each border character has (against Unicode's names), that it has no stray ink at its
   edges, that whole frames have no gaps, and arcs, dashes and diagonals.
 - Styles, fonts, `write`, `scroll`, and which grids fit.

@@ -1,5 +1,6 @@
 // Decides which pixels of a cell get its foreground color. The answers are kept as masks, so this
-// runs once for each character and style, and needn't be fast.
+// runs once for each character and style, and needn't be fast. Most glyphs get the same ink from
+// a look (looks.stet), and tests compare the two.
 import ./boxes { CellSize, Figure, figure_of }
 import ./cells { Part, Style }
 import ./fonts { Font, Glyph }

@@ -2,8 +2,8 @@
 // painted, which only reads the painter.
 //
 // Most cells are drawn straight from the font, through the probes of a look, and most of those in
-// runs of ASCII. Borders, missing characters and very wide cells are drawn from masks,
-// which are made once and kept.
+// runs of ASCII. Borders, missing characters and very wide cells are drawn from masks, which are
+// made once and kept.
 import ./boxes { CellSize }
 import ./cells { Cell }
 import ./fonts { Font, padding }
@@ -66,7 +66,6 @@ pub fn Painter.queue(edit self, cells: [Cell], start: Size, end: Size) {
   var at = start
   while at < end {
     count = if @may_start_run(cells[at..end]) { @queue_run(cells[at..], at, end - at) } else { 0 }
-
     at += if count > 0 { count } else { @queue_stamps(cells[at..end], at) }
   }
 }

@@ -26,7 +26,8 @@ pub type Screen {
   sharing: Sharing = Sharing {},
 }
 
-// The work that an update did. A cell that's moved and then corrected counts as both.
+// The work that an update did. A cell that's moved and then corrected counts as both. The spaces at
+// the end of a moved row count as moved, though they're filled in and not copied.
 pub data Work { cells_drawn: Int = 0, cells_moved: Int = 0, rows_moved: Int = 0 }
 
 // The grid is wider than the stride, or runs past the end of the pixels.
