@@ -1,6 +1,5 @@
-import random
 import ./cells { Part, Pen, Style }
-import ./plain { draw_plainly, noise_font, unwritten }
+import ./plain { ascii_font, draw_plainly, noise_font, unwritten }
 
 fn Painter.draw(edit self, cells: [Cell], edit pixels: [u32], stride: Size) {
   @queue(cells, 0, cells.size)
@@ -60,13 +59,6 @@ test "equal cells are drawn as the plain version draws them" (
   painter.flush(edit pixels, 60)
   draw_plainly(font, row, edit expected, 60)
   expect pixels == expected
-}
-
-// The noise font, with the rest of printable ASCII.
-fn ascii_font(width: Int, height: Int) -> Font {
-  var rng = random.new(3), font = noise_font(width, height)
-  for code in u8('!')..='~' { font.add(Char(code), rng.bytes(width.ceil_div(8) * height)) }
-  font
 }
 
 test "a run of ASCII is drawn as the plain version draws it, at every width" {

@@ -34,6 +34,13 @@ pub fn noise_font(width: CellSide, height: CellSide) -> Font {
   font
 }
 
+// The noise font, with the rest of printable ASCII. Only such a font has its text drawn in runs.
+pub fn ascii_font(width: CellSide, height: CellSide) -> Font {
+  var rng = random.new(3), font = noise_font(width, height)
+  for code in u8('!')..='~' { font.add(Char(code), rng.bytes(width.ceil_div(8) * height)) }
+  font
+}
+
 // A full redraw, into pixels that nothing has written.
 pub fn redrawn(font: Font, grid: Grid, pixel_count: Size, stride: Size) -> List<u32> {
   var pixels = List.filled(pixel_count, unwritten)

@@ -1,22 +1,33 @@
 import random { Rng }
 import unicode
 import ./cells { Cell, Pen, Style }
-import ./fonts { CellSide }
-import ./plain { grid_of, noise_font, redrawn, unwritten }
+import ./plain { ascii_font, grid_of, noise_font, redrawn, unwritten }
 import ./plain_screens { plain_work }
 
 // These make moves common even in the tests' short rows.
 const cheap_moves = Costs { draw_cell: 4, move_cell: 1, move_row: 2 }
 
+// Cells over 16 pixels wide are drawn from masks, and most of these heights don't divide evenly
+// among cores.
+type Side = Int where 1 <= it <= 19
+
+// The cells' size, whether the font has all of ASCII, and whether even a small update is shared
+// among cores, as those on a large screen are.
+data Setup { width: Side = 5, height: Side = 2, has_ascii: Bool = false, is_shared: Bool = false }
+
 // A screen and its framebuffer, which has a margin to the right of the grid and below it.
 type Rig { font: Font, screen: Screen, pixels: List<u32>, stride: Size }
 
-fn Rig.new(grid: Grid, costs: Costs = cheap_moves, width: CellSide = 5) -> Rig {
-  height = 2
-  font = noise_font(width, height)
+fn Rig.new(grid: Grid, costs: Costs = cheap_moves, setup: Setup = Setup {}) -> Rig {
+  Setup { width, height, has_ascii, is_shared } = setup
+  font = if has_ascii { ascii_font(width, height) } else { noise_font(width, height) }
   stride = grid.columns * width + 3
   pixels = List.filled(stride * (grid.rows() * height + 1), unwritten)
   var rig = Rig { font, screen: Screen.new(font, costs), pixels, stride }
+  if is_shared {
+    rig.screen.sharing = Sharing { least_update: 0, least_window: 0 }
+  }
+
   expect rig.show(grid).cells_drawn == grid.columns * grid.rows()
   rig
 }
@@ -127,7 +138,7 @@ test "the spaces at the end of a moved row are filled in, and count as moved" {
 
 test "a long scroll is found on every frame, with the default costs" {
   var grid = Grid.new(70, 8)
-  var rig = Rig.new(grid, Costs {}, 1)
+  var rig = Rig.new(grid, Costs {}, Setup { width: 1 })
   for frame in 0..20 {
     grid.scroll(0, 8, 1)
 
@@ -151,7 +162,7 @@ test "signatures that mislead cost time, but don't spoil the picture" {
 }
 
 const columns = 9
-const rows = 6
+const rows = 9  // A grid needs eight to be shared among cores.
 const letters = ['a', 'b', ' ', '日', '本', '┼', '?']
 
 const pens = [
@@ -204,7 +215,6 @@ fn Edit.apply(self, edit grid: Grid) {
   }
 }
 
-type Width = Int where 1 <= it <= 12
 type Frames = List<List<Edit>> where it.size <= 12
 
 type Price = u16 where it <= 5
@@ -220,9 +230,10 @@ fn count_differences(a: Grid, b: Grid) -> Int {
 
 // Expects each frame to match a full redraw, to take the plain version's work, to cost no more than
 // drawing its changes would, and to write nothing if it's repeated.
-fn play(frames: Frames, costs: Costs, width: Width) {
-  var grid = grid_of(["abcdefghi", "日本jklmn", "o日pq本rs", "tuvwxyzab", "cd", "e日本日本"])
-  var rig = Rig.new(grid, costs, width)
+fn play(frames: Frames, costs: Costs, setup: Setup) {
+  text = "abcdefghi/日本jklmn/o日pq本rs/tuvwxyzab/cd/e日本日本/A ~! 123//┼─ Zero"
+  var grid = grid_of(text.split('/').list())
+  var rig = Rig.new(grid, costs, setup)
   for edits in frames {
     before = copy grid
     for change in edits { change.apply(edit grid) }
@@ -242,8 +253,9 @@ fn play(frames: Frames, costs: Costs, width: Width) {
   }
 }
 
-test "any run of frames keeps the rules" (frames: Frames, width: Width) {
-  play(frames, cheap_moves, width)
+test "any run of frames keeps the rules" (frames: Frames, setup: Setup) {
+  set_time_limit(120s)
+  play(frames, cheap_moves, setup)
 }
 
 test "any costs keep the rules" (
@@ -252,7 +264,7 @@ test "any costs keep the rules" (
   move_cell: Price,
   move_row: Price,
 ) {
-  play(frames, Costs { draw_cell, move_cell, move_row }, 2)
+  play(frames, Costs { draw_cell, move_cell, move_row }, Setup { width: 2 })
 }
 
 // A terminal that shows a log. Its few letters and pens make cells, bands and lines repeat.
@@ -287,15 +299,9 @@ fn Terminal.advance(edit self) {
   }
 }
 
-fn play_session(width: Size, height: Size, frames: Int, seed: u64, costs: Costs) {
+fn play_session(width: Size, height: Size, frames: Int, seed: u64, costs: Costs, setup: Setup) {
   var terminal = Terminal { grid: Grid.new(width, height), rng: random.new(seed) }
-  var rig = Rig.new(terminal.grid, costs, 1)
-
-  // Half of the sessions are shared among cores, as those on a large screen are.
-  if seed % 2 == 1 {
-    rig.screen.sharing = Sharing { least_update: 0, least_window: 0 }
-  }
-
+  var rig = Rig.new(terminal.grid, costs, setup)
   for _ in 0..frames {
     before = copy terminal.grid
     terminal.advance()
@@ -305,7 +311,13 @@ fn play_session(width: Size, height: Size, frames: Int, seed: u64, costs: Costs)
 
 test "a session on a wide terminal takes the plain version's work" {
   set_time_limit(120s)
-  play_session(each(240, 320), 20, 12, 5, Costs {})
+  play_session(each(240, 320), 20, 12, 5, Costs {}, Setup { width: 1, is_shared: true })
+}
+
+test "runs of letters are shared among cores at heights that don't divide evenly" {
+  set_time_limit(120s)
+  setup = Setup { width: 2, height: each(1, 3, 7, 9, 13, 17, 19), has_ascii: true, is_shared: true }
+  play_session(24, 11, 6, 5, cheap_moves, setup)
 }
 
 type Columns = Int where 1 <= it <= 140
@@ -316,6 +328,14 @@ test "a session on any terminal takes the plain version's work" (
   height: Rows,
   seed: u64,
   is_cheap: Bool,
+  has_ascii: Bool,
+  is_shared: Bool,
 ) {
-  play_session(width, height, 5, seed, if is_cheap { cheap_moves } else { Costs {} })
+  costs = if is_cheap { cheap_moves } else { Costs {} }
+  play_session(width, height, 5, seed, costs, Setup { width: 1, has_ascii, is_shared })
+}
+
+test "a session with cells of any size takes the plain version's work" (seed: u64, setup: Setup) {
+  set_time_limit(120s)
+  play_session(18, 9, 3, seed, cheap_moves, setup)
 }
