@@ -1,16 +1,28 @@
 // Sets of a row's columns, with a bit for each. Rows are compared once to make them, and the rest
 // of an update's choices are made from the bits.
-import masks
+
+part proofs/column_sets
 
 // How many words a set of this many columns has.
 pub fn words_for(columns: Size) -> Size { columns.ceil_div(64) }
 
 pub spec fn has(set: [u64], column: Int) -> Bool {
-  0 <= column < 64 * set.size and ((set[column / 64] >> (column % 64)) & 1) == 1
+  0 <= column < 64 * set.size and has_bit(set[column / 64], column % 64)
+}
+
+// How many of the columns before `end` are in a set.
+pub spec fn count_before(set: [u64], end: Int) -> Int {
+  if end <= 0 { 0 } else { count_before(set, end - 1) + Int(has(set, end - 1)) }
 }
 
 // The first column of a set and the one after its last, or none if it's empty.
 pub inline fn bounds_of(set: [u64]) -> (Size, Size)? {
+  claim every column in 0..64 * set.size {
+    if has(set, column) { result is some((start, end)) and start <= column < end }
+  }
+
+  claim if result is some((start, end)) { has(set, start) and has(set, end - 1) }
+
   first = try set.find_where(word => word != 0)
   last = try set.find_last_where(word => word != 0)
   (first * 64 + set[first].trailing_zeros(), last * 64 + 64 - set[last].leading_zeros())
@@ -18,18 +30,55 @@ pub inline fn bounds_of(set: [u64]) -> (Size, Size)? {
 
 // The bits of one word that stand for the columns from `start` up to `end`.
 pub inline fn range_bits(word: Size, start: Int, end: Int) -> u64 {
+  claim every k in 0..64 { has_bit(result, k) == (start <= 64 * word + k < end) }
+
   bits_below(end - 64 * word) & ~bits_below(start - 64 * word)
 }
 
 inline fn bits_below(count: Int) -> u64 {
+  claim every k in 0..64 { has_bit(result, k) == (k < count) }
+
   if count >= 64 { u64.max_value() } else { (u64(1) << max(count, 0)) - 1 }
 }
 
-// Calls `f` with the start and end of each run of bits in a word.
-pub inline fn each_run(word: u64, f: fn(Size, Size)) {
-  var firsts = word & ~(word <<% 1), lasts = word & ~(word >> 1)
-  for _ in 0..firsts.count_ones() {
-    f(masks.first_set_bit(firsts), masks.first_set_bit(lasts) + 1)
-    (firsts, lasts) = (masks.clear_first_set_bit(firsts), masks.clear_first_set_bit(lasts))
+// The runs of bits in a word, from the lowest. `done` is where the last one that was taken ends.
+pub type Runs { pub readonly word: u64, pub readonly done: Size, rest: u64 }
+  claim @done <= 64
+  claim every k in 0..64 { has_bit(@rest, k) == (k >= @done and has_bit(@word, k)) }
+
+pub inline fn Runs.of(word: u64) -> Runs {
+  claim result.word == word and result.done == 0
+
+  Runs { word, done: 0, rest: word }
+}
+
+// Returns the start and end of the next run.
+pub inline fn Runs.next(edit self) -> (Size, Size)? {
+  claim @word == old @word
+  claim if result is some((start, end)) {
+    old @done <= start < end
+      and end == @done
+      and every k in old @done..end { has_bit(@word, k) == (k >= start) }
+  } else {
+    @done == old @done and every k in @done..64 { not has_bit(@word, k) }
   }
+
+  if @rest == 0 { return none }
+  proof first_run(@rest)
+  start = @rest.trailing_zeros()
+  carried = carry_first_run(@rest)
+  (@done, @rest) = (carried.trailing_zeros(), @rest & carried)
+  (start, @done)
+}
+
+// Adding its lowest bit to a word clears its first run, and sets the bit after that.
+inline fn carry_first_run(word: u64) -> u64 { word +% (word & (0 -% word)) }
+
+// How many of a word's bits before `end` are set.
+pub spec fn ones_before(word: u64, end: Int) -> Int {
+  opaque
+
+  require 0 <= end <= 64
+
+  (word & bits_below(end)).count_ones()
 }

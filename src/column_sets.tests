@@ -1,7 +1,7 @@
 fn runs_of(word: u64) -> List<(Size, Size)> {
-  var runs = List<(Size, Size)>()
-  each_run(word, (start, end) => runs.push((start, end)))
-  runs
+  var runs = Runs.of(word), found = List<(Size, Size)>()
+  while runs.next() is some(run) { found.push(run) }
+  found
 }
 
 test runs_of {

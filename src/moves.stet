@@ -1,5 +1,8 @@
 // Decides whether a row is worth moving, and how much of it.
-import ./column_sets { each_run, has, range_bits }
+
+part proofs/moves
+
+import ./column_sets { Runs, count_before, has, ones_before, range_bits }
 
 // What each kind of work costs, in any unit. The defaults were measured with 8 by 16 cells in
 // ordinary memory, where copying is only a little quicker than drawing. Reading video memory can be
@@ -19,56 +22,136 @@ pub data Span { start: Size, end: Size, saving: Int }
 // if drawing is at least as cheap.
 pub simd fn best_span(wrong_there: [u64], wrong: [u64], costs: Costs) -> Span? {
   require wrong_there.size == wrong.size
-  tested claim if result is some(span) {
-    span.start < span.end <= 64 * wrong.size
-      and span.saving == saving(wrong_there, wrong, costs, span.start, span.end)
-      and span.saving > 0
-  }
+  spec choice = Choice { wrong_there, wrong, costs }
+  claim if result is some(span) { choice.offers(span) }
+  claim choice.saves_at_most(result?.saving else 0, 64 * wrong.size)
 
-  tested claim every end in 0..=64 * wrong.size {
-    every start in 0..=end {
-      saving(wrong_there, wrong, costs, start, end) <= (result?.saving else 0)
-    }
+  if costs.move_cell >= costs.draw_cell {
+    proof nothing_to_save(choice, 64 * wrong.size)
+    return none
   }
-
-  if costs.move_cell >= costs.draw_cell { return none }
 
   // Only the cells that a move would put right save anything, so the best span starts and ends with
-  // a run of those. `gain` is what moving the columns before a run would save, and the best span
-  // that ends with a run starts wherever that was lowest.
-  (draw, move) = (Int(costs.draw_cell), Int(costs.move_cell))
-  var mended = 0, spoiled = 0, lowest = 0, lowest_at: Size = 0
-  var best = Span { start: 0, end: 0, saving: 0 }
+  // a run of those.
+  var mended = 0, spoiled = 0, search = Search {}
   for word in 0..wrong.size {
+    invariant search.has_reached(choice, 64 * word)
+    invariant mended - spoiled == choice.mended_before(64 * word)
+
     spoils = wrong_there[word] & ~wrong[word]
-    each_run(wrong[word] & ~wrong_there[word], (first, last) => {
+    var runs = Runs.of(wrong[word] & ~wrong_there[word])
+    spec var done = 0
+    while runs.next() is some((first, last)) {
+      invariant runs.word == wrong[word] & ~wrong_there[word] and done == runs.done
+      invariant search.has_reached(choice, 64 * word + done)
+      invariant mended - spoiled == choice.mended_before(64 * word) + ones_before(runs.word, done)
+
       (start, end) = (64 * word + first, 64 * word + last)
       spoiled_here = (spoils & range_bits(0, 0, first)).count_ones()
-      gain = (mended - spoiled - spoiled_here) * draw - start * move
-      if gain <= lowest { (lowest, lowest_at) = (gain, start) }
-      saved = gain + (end - start) * (draw - move) - lowest - costs.move_row
-      if saved > best.saving { best = Span { start: lowest_at, end, saving: saved } }
-      mended += end - start
-    })
+      prove spoiled_here == ones_before(spoils, first) by { unfold ones_before(spoils, first) }
+      proof {
+        mended_in_word(choice, word, first)
+        column_sets.count_run(runs.word, done, first, first)
+        column_sets.count_run(runs.word, done, first, last)
+        pass_gap(search, choice, 64 * word + done, start)
+      }
 
+      prove mended - spoiled - spoiled_here == choice.mended_before(start)
+      gain = (mended - spoiled - spoiled_here) * costs.draw_cell - start * costs.move_cell
+      search.pass_run(start, end, gain, costs, proof_only(choice))
+      mended += end - start
+      spec done = last
+    }
+
+    proof {
+      mended_in_word(choice, word, 64)
+      column_sets.count_run(runs.word, done, 64, 64)
+      pass_gap(search, choice, 64 * word + done, 64 * word + 64)
+    }
+
+    prove spoils.count_ones() == ones_before(spoils, 64) by { unfold ones_before(spoils, 64) }
     spoiled += spoils.count_ones()
   }
 
-  if best.saving > 0 { best } else { none }
+  if search.best.saving > 0 { search.best } else { none }
+}
+
+// A column's gain is what moving all of those before it would save. The best span that ends with a
+// run starts wherever that was lowest.
+type Search {
+  lowest: Int = 0,
+  lowest_at: Size = 0,
+  best: Span = Span { start: 0, end: 0, saving: 0 },
+}
+
+// Goes past a run of columns that a move would put right. `gain` is that of the first.
+inline fn Search.pass_run(
+  edit self,
+  start: Size,
+  end: Size,
+  gain: Int,
+  costs: Costs,
+  choice: ProofOnly<Choice>,
+) {
+  proved require costs == choice.costs and costs.move_cell < costs.draw_cell
+  proved require start < end and every at in start..end { choice.mends(at) }
+  proved require @has_reached(choice, start) and gain == choice.gain_before(start)
+  claim @has_reached(choice, end)
+
+  proof gain_rises(choice, start, end)
+  if gain <= @lowest { (@lowest, @lowest_at) = (gain, start) }
+  saving =
+    gain + (end - start) * (Int(costs.draw_cell) - costs.move_cell) - @lowest - costs.move_row
+  prove saving == choice.saving(@lowest_at, end)
+  if saving > @best.saving { @best = Span { start: @lowest_at, end, saving } }
+}
+
+// Whether the search has the best span before `end`, and the best start for one that goes further.
+spec fn Search.has_reached(self, choice: Choice, end: Int) -> Bool {
+  @lowest_at <= end
+    and @lowest == choice.gain_before(@lowest_at)
+    and (has(choice.wrong, @lowest_at) or choice.gain_before(end) <= @lowest)
+    and (every at in 0..end + 1 {
+      choice.gain_before(at) >= min(@lowest, choice.gain_before(end))
+    })
+    and (@best.saving == 0 or choice.offers(@best))
+    and choice.saves_at_most(@best.saving, end)
+}
+
+// What `best_span` chooses from.
+pub spec data Choice { wrong_there: List<u64>, wrong: List<u64>, costs: Costs }
+
+// Whether a span saves what it says, and more than nothing, and has a wrong cell at each end.
+pub spec fn Choice.offers(self, span: Span) -> Bool {
+  span.start < span.end
+    and has(@wrong, span.start)
+    and has(@wrong, span.end - 1)
+    and span.saving == @saving(span.start, span.end)
+    and span.saving > 0
+}
+
+// Whether no span within this many columns saves more than `most`.
+pub spec fn Choice.saves_at_most(self, most: Int, columns: Int) -> Bool {
+  every end in 0..columns + 1 {
+    every start in 0..end + 1 { @saving(start, end) <= most }
+  }
 }
 
 // The cost of drawing a span's wrong cells, less the cost of copying the span and then drawing the
 // cells that are still wrong.
-spec fn saving(wrong_there: [u64], wrong: [u64], costs: Costs, start: Int, end: Int) -> Int {
-  gain_before(wrong_there, wrong, costs, end)
-    - gain_before(wrong_there, wrong, costs, start)
-    - costs.move_row
+pub spec fn Choice.saving(self, start: Int, end: Int) -> Int {
+  @gain_before(end) - @gain_before(start) - @costs.move_row
 }
 
-spec fn gain_before(wrong_there: [u64], wrong: [u64], costs: Costs, end: Int) -> Int {
-  if end <= 0 { return 0 }
-  at = end - 1
-  by_drawing = if has(wrong, at) { Int(costs.draw_cell) } else { 0 }
-  by_moving = Int(costs.move_cell) + if has(wrong_there, at) { Int(costs.draw_cell) } else { 0 }
-  gain_before(wrong_there, wrong, costs, at) + by_drawing - by_moving
+pub spec fn Choice.gain_before(self, end: Int) -> Int {
+  opaque
+  @mended_before(end) * @costs.draw_cell - end * @costs.move_cell
+}
+
+spec fn Choice.mended_before(self, end: Int) -> Int {
+  count_before(@wrong, end) - count_before(@wrong_there, end)
+}
+
+spec fn Choice.mends(self, column: Int) -> Bool {
+  has(@wrong, column) and not has(@wrong_there, column)
 }

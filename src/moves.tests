@@ -33,10 +33,10 @@ test span_of {
 }
 
 type Price = u16 where it <= 6
-type Runs = List<(u8, Bool, Bool)> where it.size <= 8
+type Stretches = List<(u8, Bool, Bool)> where it.size <= 8
 
 test "any runs of right and wrong cells give the plain version's span" (
-  runs: Runs,
+  runs: Stretches,
   draw_cell: Price,
   move_cell: Price,
   move_row: Price,
@@ -51,9 +51,7 @@ test "any runs of right and wrong cells give the plain version's span" (
   _ = span_between(row_of(source), row_of(current), row_of("a".repeat(source.size)), costs)
 }
 
-// This leaves room to check the claim that no other span saves more.
 test "the span in one word is the best" {
-  set_max_claim_steps(20_000_000)
   expect best_span([0x0100], [0xf0ff_7e0f], Costs { draw_cell: 4, move_cell: 1, move_row: 2 })
     == Span { start: 0, end: 32, saving: 50 }
 }

@@ -3,7 +3,7 @@
 // Each row is compared cell by cell with what it shows, and with the row that it's moved from, and
 // every cell that the move leaves wrong is drawn. So the choice of moves affects how long an update
 // takes, but not the picture.
-import ./column_sets { each_run, range_bits, words_for }
+import ./column_sets { Runs, range_bits, words_for }
 import ./crews { Sharing }
 import ./fonts { Font }
 import ./grids { Grid }
@@ -154,7 +154,8 @@ fn Screen.job_for(edit self, row: Size, line: Line, shift: Shift?, set: [u64]) -
   first_stroke = @painter.queued()
   var count = 0, start: Size = 0, end: Size = 0
   for word, bits in set {
-    each_run(bits, (first, last) => {
+    var runs = Runs.of(bits)
+    while runs.next() is some((first, last)) {
       // A run can go on from one word to the next.
       if 64 * word + first > end {
         @queue(line, start, end)
@@ -163,7 +164,7 @@ fn Screen.job_for(edit self, row: Size, line: Line, shift: Shift?, set: [u64]) -
 
       end = 64 * word + last
       count += last - first
-    })
+    }
   }
 
   @queue(line, start, end)
