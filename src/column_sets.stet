@@ -15,6 +15,25 @@ pub spec fn count_before(set: [u64], end: Int) -> Int {
   if end <= 0 { 0 } else { count_before(set, end - 1) + Int(has(set, end - 1)) }
 }
 
+pub inline fn add_if(edit set: [u64], column: Size, is_wanted: Bool) {
+  claim every other in 0..64 * set.size {
+    has(set, other) == (has(old set, other) or (is_wanted and other == column))
+  }
+
+  set[column / 64] |= u64(Int(is_wanted)) << (column % 64)
+}
+
+// Adds some of the 16 columns from `start` on.
+pub inline fn add_block(edit set: [u64], start: Size, bits: u16) {
+  proved require start % 16 == 0
+  claim every column in 0..64 * set.size {
+    has(set, column)
+      == (has(old set, column) or (column < start + 16 and has_bit(bits, column - start)))
+  }
+
+  set[start / 64] |= u64(bits) << (start % 64)
+}
+
 // The first column of a set and the one after its last, or none if it's empty.
 pub inline fn bounds_of(set: [u64]) -> (Size, Size)? {
   claim every column in 0..64 * set.size {

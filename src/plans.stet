@@ -1,10 +1,10 @@
 // Finds which rows of a grid have changed, and where they can be moved from.
-import ./column_sets { bounds_of, range_bits, words_for }
+import ./column_sets { bounds_of, has, range_bits, words_for }
 import ./grids { Grid }
 import ./matching { Signature, borrow_bands, likely_source, rehash, whole_bands }
 import ./moves { Costs, Span, best_span }
 import ./ordering { Move }
-import ./shown_rows { ShownRow }
+import ./shown_rows { ShownRow, differ_only_in }
 
 // A row that differs from what's shown, though only from `start` up to `end`, with its new
 // signature.
@@ -32,6 +32,8 @@ pub simd fn Plan.of(
   bottom: Size,
   costs: Costs,
 ) -> Plan {
+  claim lists_changes(result.changes, shown, grid, top, bottom)
+
   (columns, rows, words) = (grid.columns, grid.rows(), words_for(grid.columns))
   var plan = Plan {
     top,
@@ -44,10 +46,21 @@ pub simd fn Plan.of(
   plan.moves.reserve(bottom - top)
   var last_distance = 0
   for row in top..bottom {
+    invariant lists_changes(plan.changes, shown, grid, top, row)
+
     wanted = grid.line(row)
     edit wrong = plan.wrong.chunk(row - top, words)
     shown[row].mark_differences(wanted, 0, columns, edit wrong)
-    (start, end) = bounds_of(wrong) else continue
+    prove every column in 0..columns {
+      has(wrong, column) or shown[row].cells[column] == wanted.cells[column]
+    }
+
+    (start, end) = bounds_of(wrong) else {
+      prove shown[row].cells == wanted.cells
+      continue
+    }
+
+    prove differ_only_in(shown[row].cells, wanted.cells, start, end)
     plan.wrong_count += wrong.sum(bits => bits.count_ones())
 
     // A row has most likely moved as far as the one before it. Wherever it has, its signature is
@@ -79,6 +92,28 @@ pub simd fn Plan.of(
   }
 
   plan
+}
+
+// Whether there's a change for each row from `top` up to `bottom` that differs, in order.
+pub spec fn lists_changes(
+  changes: [Change],
+  shown: [ShownRow],
+  grid: Grid,
+  top: Int,
+  bottom: Int,
+) -> Bool {
+  (every change in changes {
+    top <= change.row < min(bottom, min(shown.size, grid.rows()))
+      and differ_only_in(shown[change.row].cells, grid.row(change.row), change.start, change.end)
+  })
+    and (every later in 0..changes.size {
+      every earlier in 0..later { changes[earlier].row < changes[later].row }
+    })
+    and every row in 0..min(shown.size, grid.rows()) {
+      if top <= row < bottom and shown[row].cells != grid.row(row) {
+        any change in changes { change.row == row }
+      }
+    }
 }
 
 pub fn Plan.wrong_in(self, row: Size) -> [u64] { @wrong.chunk(row - @top, @words) }

@@ -13,7 +13,7 @@ import ./matching { Signature, signature_of }
 import ./moves { Costs }
 import ./ordering { Move, safe_order }
 import ./painters { Painter }
-import ./plans { Change, Plan }
+import ./plans { Change, Plan, lists_changes }
 import ./shown_rows { ShownRow }
 
 pub type Screen {
@@ -25,6 +25,7 @@ pub type Screen {
   stride: Size = 0,
   sharing: Sharing = Sharing {},
 }
+  claim every row in @shown { row.cells.size == @shown[0].cells.size }
 
 // The work that an update did. A cell that's moved and then corrected counts as both. The spaces at
 // the end of a moved row count as moved, though they're filled in and not copied.
@@ -52,7 +53,7 @@ pub fn Screen.update(edit self, grid: Grid, edit pixels: [u32], stride: Size) ->
   claim if fails { pixels == old pixels and identical(self, old self) }
 
   // Together, these say that the same grid twice in a row causes no writes.
-  tested claim if succeeds { @is_showing(grid, stride) }
+  claim if succeeds { @is_showing(grid, stride) }
   claim if (old self).is_showing(grid, stride) {
     pixels == old pixels and if succeeds { result == Work {} }
   }
@@ -86,13 +87,12 @@ pub fn Screen.update(edit self, grid: Grid, edit pixels: [u32], stride: Size) ->
 
   var todo = List<Job>()
   todo.reserve(plan.changes.size)
-  for Change { row, start, end, signature } in plan.changes {
+  for Change { row, .. } in plan.changes {
     todo.push(@job_for(row, grid.line(row), shift_into.get(row) else none, plan.wrong_in(row)))
-    @shown[row].catch_up(grid.line(row), start, end)
-    @signatures[row] = signature
   }
 
   @run(todo, shifts, edit pixels)
+  record(plan.changes, grid, edit @shown, edit @signatures)
   work
 }
 
@@ -124,7 +124,14 @@ fn Screen.has_layout(self, grid: Grid, stride: Size) -> Bool {
 // Returns the first row that differs from what's shown, and the one after the last that does.
 fn Screen.changed_rows(self, grid: Grid) -> (Size, Size)? {
   require @shown.size == grid.rows()
-  claim if every row, shown in @shown { shown.cells == grid.row(row) } { result is none }
+  proved require every row in @shown { row.cells.size == grid.columns }
+  claim every row, shown in @shown {
+    if shown.cells != grid.row(row) { result is some((top, bottom)) and top <= row < bottom }
+  }
+
+  claim if result is some((top, bottom)) {
+    top < bottom <= @shown.size and @shown[top].cells != grid.row(top)
+  }
 
   for top in 0..@shown.size {
     if @shown[top].shows(grid.line(top)) { continue }
@@ -138,7 +145,25 @@ fn Screen.changed_rows(self, grid: Grid) -> (Size, Size)? {
   none
 }
 
+// Makes the record that of a grid.
+fn record(changes: [Change], grid: Grid, edit shown: [ShownRow], edit signatures: [Signature]) {
+  proved require shown.size == grid.rows() and lists_changes(changes, shown, grid, 0, shown.size)
+  claim every row in 0..shown.size { shown[row].cells == grid.row(row) }
+
+  for at, Change { row, start, end, signature } in changes {
+    invariant every change in changes[..at] { shown[change.row].cells == grid.row(change.row) }
+    invariant every other in 0..shown.size {
+      shown[other].cells == (old shown)[other].cells or shown[other].cells == grid.row(other)
+    }
+
+    shown[row].catch_up(grid.line(row), start, end)
+    signatures[row] = signature
+  }
+}
+
 fn Screen.redraw(edit self, grid: Grid, edit pixels: [u32], stride: Size) -> Work {
+  claim @is_showing(grid, stride)
+
   @stride = stride
   @shown = List.filled_by(grid.rows(), row => ShownRow.of(grid.line(row)))
   @signatures = List.filled_by(grid.rows(), row => signature_of(grid.line(row)))

@@ -1,7 +1,7 @@
 // A screen's record of what one row of its framebuffer shows.
 import masks
 import ./cells { Cell }
-import ./column_sets { words_for }
+import ./column_sets { add_block, add_if, has, words_for }
 import ./lines { Line }
 
 // How many cells are compared at once.
@@ -9,8 +9,23 @@ const block = 16
 
 // As in a Line, every cell from `used` on is `tail`.
 pub type ShownRow { pub readonly cells: List<Cell>, pub readonly used: Size, tail: Cell }
+  claim @used <= @cells.size and every at in @used..@cells.size { @cells[at] == @tail }
+
+pub spec fn differ_at(a: [Cell], b: [Cell], column: Int) -> Bool {
+  0 <= column < a.size and column < b.size and a[column] != b[column]
+}
+
+// Whether a set has only columns in which two rows differ, and all of those from `start` up to
+// `end`.
+pub spec fn marks(set: [u64], a: [Cell], b: [Cell], start: Int, end: Int) -> Bool {
+  a.size <= 64 * set.size and every column in 0..64 * set.size {
+    if has(set, column) or start <= column < end { has(set, column) == differ_at(a, b, column) }
+  }
+}
 
 pub fn ShownRow.of(line: Line) -> ShownRow {
+  claim result.cells == line.cells
+
   ShownRow { cells: copy line.cells, used: line.used, tail: line.tail }
 }
 
@@ -20,7 +35,8 @@ pub fn ShownRow.text_end(self) -> Size {
 }
 
 pub inline fn ShownRow.shows(self, line: Line) -> Bool {
-  claim if @cells == line.cells { result }
+  proved require @cells.size == line.cells.size
+  claim result == (@cells == line.cells)
 
   size = min(@extent_with(line).round_up(block), @cells.size)
   are_equal(@cells[..size], line.cells[..size])
@@ -33,14 +49,22 @@ inline fn ShownRow.extent_with(self, line: Line) -> Size {
 
 // Becomes a record of this line, which only differs from `start` up to `end`.
 pub fn ShownRow.catch_up(edit self, line: Line, start: Size, end: Size) {
+  proved require differ_only_in(@cells, line.cells, start, end)
+  claim @cells == line.cells
+
   @cells[start..end].copy_from(line.cells[start..end])
   (@used, @tail) = (line.used, line.tail)
+}
+
+pub spec fn differ_only_in(a: [Cell], b: [Cell], start: Int, end: Int) -> Bool {
+  a.size == b.size and every column in 0..a.size { start <= column < end or a[column] == b[column] }
 }
 
 // Sets `set` to the columns from `start` up to `end` in which a line differs from this row. It may
 // also get some of those that differ just outside that range.
 pub inline fn ShownRow.mark_differences(self, line: Line, start: Size, end: Size, edit set: [u64]) {
   require @cells.size == line.cells.size, end <= @cells.size, set.size == words_for(@cells.size)
+  claim marks(set, @cells, line.cells, start, end)
 
   used = min(end, @extent_with(line))
   size = min(used.round_up(block), @cells.size)
@@ -49,30 +73,49 @@ pub inline fn ShownRow.mark_differences(self, line: Line, start: Size, end: Size
 
 simd fn mark_cells(a: [Cell], b: [Cell], start: Size, edit set: [u64]) {
   require a.size == b.size
+  spec first = start - start % block
+  claim every column in 0..64 * set.size {
+    has(set, column) == (first <= column and differ_at(a, b, column))
+  }
 
   for edit word in set { word = 0 }
   var at: Size = start - start % block
   while at + block <= a.size {
-    words = differing_bits(a[at..at + block], b[at..at + block])
-    bits = masks.bitmask_x16(k => (words[2 * k] | words[2 * k + 1]) != 0)
-    set[at / 64] |= u64(bits) << (at % 64)
+    invariant at % block == 0 and first <= at
+    invariant every column in 0..64 * set.size {
+      has(set, column) == (first <= column < at and differ_at(a, b, column))
+    }
+
+    add_block(edit set, at, differing_cells(a[at..at + block], b[at..at + block]))
     at += block
   }
 
-  for column in at..a.size {
-    set[column / 64] |= u64(Int(a[column] != b[column])) << (column % 64)
+  for next in at..a.size {
+    invariant every column in 0..64 * set.size {
+      has(set, column) == (first <= column < next and differ_at(a, b, column))
+    }
+
+    add_if(edit set, next, a[next] != b[next])
   }
+}
+
+// A bit for each cell of a block that differs.
+inline fn differing_cells(a: [Cell], b: [Cell]) -> u16 {
+  require a.size == block, b.size == block
+  claim every k in 0..block { has_bit(result, k) == (a[k] != b[k]) }
+
+  words = differing_bits(a, b)
+  masks.bitmask_x16(k => (words[2 * k] | words[2 * k + 1]) != 0)
 }
 
 simd fn are_equal(a: [Cell], b: [Cell]) -> Bool {
   require a.size == b.size
-  claim if a == b { result }
+  claim result == (a == b)
 
   var seen = [u64(0); 2 * block], at: Size = 0
   while at + block <= a.size {
-    invariant if a == b {
-      every k in 0..2 * block { seen[k] == 0 }
-    }
+    invariant at <= a.size
+    invariant (every k in 0..2 * block { seen[k] == 0 }) == (every k in 0..at { a[k] == b[k] })
 
     words = differing_bits(a[at..at + block], b[at..at + block])
     for k in 0..2 * block { seen[k] |= words[k] }
@@ -87,8 +130,8 @@ simd fn are_equal(a: [Cell], b: [Cell]) -> Bool {
 // Two words for each cell, in the order that they have in memory, so that no vector is shuffled.
 inline fn differing_bits(a: [Cell], b: [Cell]) -> [u64; 2 * block] {
   require a.size == block, b.size == block
-  claim if a == b {
-    every k in 0..2 * block { result[k] == 0 }
+  claim every k in 0..block {
+    (result[2 * k] == 0 and result[2 * k + 1] == 0) == (a[k] == b[k])
   }
 
   var left = [u64(0); 2 * block], right = [u64(0); 2 * block]
