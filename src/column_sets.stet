@@ -34,6 +34,33 @@ pub inline fn add_block(edit set: [u64], start: Size, bits: u16) {
   set[start / 64] |= u64(bits) << (start % 64)
 }
 
+// Removes the columns that aren't from `start` up to `end`.
+pub inline fn keep_only(edit set: [u64], start: Size, end: Size) {
+  claim every column in 0..64 * set.size {
+    has(set, column) == (has(old set, column) and start <= column < end)
+  }
+
+  for word in 0..set.size { set[word] &= range_bits(word, start, end) }
+}
+
+// How many of the columns from `start` up to `end` are in a set.
+pub inline fn count_in(set: [u64], start: Size, end: Size) -> Int {
+  proved require start <= end <= 64 * set.size
+  claim result == count_before(set, end) - count_before(set, start)
+
+  var count = 0
+  for word, bits in set {
+    invariant count
+      == count_before(set, min(end, 64 * word)) - count_before(set, min(start, 64 * word))
+
+    proof count_range_in_word(set, word, start, end, 64)
+    proof unfold ones_before(bits & range_bits(word, start, end), 64)
+    count += (bits & range_bits(word, start, end)).count_ones()
+  }
+
+  count
+}
+
 // The first column of a set and the one after its last, or none if it's empty.
 pub inline fn bounds_of(set: [u64]) -> (Size, Size)? {
   claim every column in 0..64 * set.size {

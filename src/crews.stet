@@ -151,7 +151,8 @@ fn run_job(
   edit target: [u32],
   stride: Size,
 ) {
-  if job.shift is some(Shift { from: _, to: _, left, width }) {
+  if job.shift is some(Shift { from: _, to: _, start, end }) {
+    (left, width) = (start * painter.font.width, (end - start) * painter.font.width)
     copy_lines(source[left..], edit target[left..], width, lines.last - lines.first, stride)
   }
 

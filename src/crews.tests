@@ -27,19 +27,15 @@ fn expect_plain_pixels(tasks: [Task], height: Height, least_window: Size) {
     if from % rows != to { moves.push(Move { from: from % rows, to, span }) }
   }
 
-  shifts = safe_order(moves, rows).map(move => Shift {
-    from: move.from,
-    to: move.to,
-    left: move.span.start * font.width,
-    width: (move.span.end - move.span.start) * font.width,
-  })
+  shifts = safe_order(moves, rows)
+    .map(move => Shift { from: move.from, to: move.to, start: move.span.start, end: move.span.end })
 
   // The last line has no padding.
   var pixels = List.filled_by(rows * height * stride - 2, at => u32(at))
   var expected = copy pixels
-  for Shift { from, to, left, width } in shifts {
+  for Shift { from, to, start, end } in shifts {
     for y in 0..height {
-      for x in left..left + width {
+      for x in start * font.width..end * font.width {
         expected[(to * height + y) * stride + x] = expected[(from * height + y) * stride + x]
       }
     }

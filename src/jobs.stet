@@ -1,7 +1,7 @@
 // What has to be done to the pixels of each row, and in which order.
 
-// Copies `width` pixels from each line of one row to another, from the pixel `left` of each line.
-pub data Shift { from: Size, to: Size, left: Size, width: Size }
+// Copies the columns from `start` up to `end`, from one row to another.
+pub data Shift { from: Size, to: Size, start: Size, end: Size }
 
 // A row is first shifted into, and then painted with some of the painter's strokes. `width` is how
 // many pixels of each line that writes.

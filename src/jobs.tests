@@ -7,7 +7,7 @@ fn swept(sources: [Size]) -> List<Job> {
   span = Span { start: 0, end: 1, saving: 1 }
   moves = List.filled_by(sources.size, to => Move { from: sources[to], to, span })
   shifts = safe_order(moves.filter(move => move.from != move.to), sources.size)
-    .map(move => Shift { from: move.from, to: move.to, left: 0, width: 1 })
+    .map(move => Shift { from: move.from, to: move.to, start: 0, end: 1 })
   all = List.filled_by(sources.size, row => Job {
     row,
     shift: shifts.find_where(shift => shift.to == row).map(at => shifts[at]),

@@ -86,6 +86,7 @@ pub simd fn likely_source(
   expected: Int,
 ) -> Size? {
   require row < shown.size
+  claim if result is some(from) { from < shown.size and from != row }
 
   lacking = ~matches(shown[row], wanted)
   if lacking == 0 { return none }
@@ -111,6 +112,11 @@ pub simd fn likely_source(
   // A rank is a score and then how early the row comes, so that finding the best takes no branch.
   var best_rank = 0
   for at, candidate in nearby {
+    invariant best_rank >= 0
+    invariant if best_rank / places > bands {
+      places - 1 - best_rank % places < at and first + places - 1 - best_rank % places != row
+    }
+
     found = matches(candidate, wanted)
     if found == u32.max_value() { return first + at }
     best_rank = max(best_rank, score(found, lacking) * places + places - 1 - at)
@@ -126,5 +132,7 @@ inline fn matches(a: Signature, b: Signature) -> u32 {
 
 // One band that the row lacks counts for more than all of the others.
 inline fn score(found: u32, lacking: u32) -> Int {
+  claim result >= 0 and if (found & lacking) == 0 { result <= bands }
+
   found.count_ones() + bands * (found & lacking).count_ones()
 }

@@ -1,10 +1,16 @@
 // Finds which rows of a grid have changed, and where they can be moved from.
-import ./column_sets { bounds_of, has, range_bits, words_for }
+
+part proofs/plans
+
+import ./cells { Cell }
+import ./column_sets { bounds_of, count_before, count_in, has, range_bits, words_for }
+import ./frames { Frame, count_differences }
 import ./grids { Grid }
+import ./lines { Line }
 import ./matching { Signature, borrow_bands, likely_source, rehash, whole_bands }
-import ./moves { Costs, Span, best_span }
+import ./moves { Choice, Costs, Span, best_span }
 import ./ordering { Move }
-import ./shown_rows { ShownRow, differ_only_in }
+import ./shown_rows { ShownRow, differ_at, differ_only_in, marks }
 
 // A row that differs from what's shown, though only from `start` up to `end`, with its new
 // signature.
@@ -14,14 +20,24 @@ pub data Change { row: Size, start: Size, end: Size, signature: Signature }
 // a set of columns for each row from `top` on, in which it differs from the grid. `wrong_there` has
 // those in which its move's source does.
 pub type Plan {
+  pub readonly frame: ProofOnly<Frame>,
   top: Size,
   words: Size,
   wrong: List<u64>,
   wrong_there: List<u64>,
-  pub readonly wrong_count: Int = 0,
-  pub readonly changes: List<Change> = [],
-  pub readonly moves: List<Move> = [],
+  pub readonly wrong_count: Int,
+  pub readonly changes: List<Change>,
+  pub readonly moves: List<Move>,
 }
+  claim @words == words_for(@frame.grid.columns) and @frame.has_one_size()
+  claim every change in @changes {
+    @frame.marks_row(set_at(@wrong, change.row - @top, @words), change.row)
+  }
+  claim every move in @moves {
+    @frame.is_best(move)
+      and @frame.marks_row(set_at(@wrong, move.to - @top, @words), move.to)
+      and @frame.marks_move(set_at(@wrong_there, move.to - @top, @words), move)
+  }
 
 // Only the rows from `top` up to `bottom` can have changed.
 pub simd fn Plan.of(
@@ -32,66 +48,214 @@ pub simd fn Plan.of(
   bottom: Size,
   costs: Costs,
 ) -> Plan {
-  claim lists_changes(result.changes, shown, grid, top, bottom)
+  spec frame = Frame { shown, grid, costs }
+  proved require frame.has_one_size()
+  claim result.frame == frame and lists_changes(result.changes, shown, grid, top, bottom)
+  claim result.wrong_count == frame.count_wrong(top, bottom)
 
-  (columns, rows, words) = (grid.columns, grid.rows(), words_for(grid.columns))
-  var plan = Plan {
-    top,
-    words,
-    wrong: List.filled((bottom - top) * words, 0),
-    wrong_there: List.filled((bottom - top) * words, 0),
-  }
-
-  plan.changes.reserve(bottom - top)
-  plan.moves.reserve(bottom - top)
-  var last_distance = 0
+  (columns, words) = (grid.columns, words_for(grid.columns))
+  var all_wrong = List.filled((bottom - top) * words, u64(0))
+  var all_wrong_there = List.filled((bottom - top) * words, u64(0))
+  var changes = List<Change>(), moves = List<Move>(), wrong_count = 0, last_distance = 0
+  changes.reserve(bottom - top)
+  moves.reserve(bottom - top)
   for row in top..bottom {
-    invariant lists_changes(plan.changes, shown, grid, top, row)
-
-    wanted = grid.line(row)
-    edit wrong = plan.wrong.chunk(row - top, words)
-    shown[row].mark_differences(wanted, 0, columns, edit wrong)
-    prove every column in 0..columns {
-      has(wrong, column) or shown[row].cells[column] == wanted.cells[column]
+    invariant lists_changes(changes, shown, grid, top, row)
+    invariant wrong_count == frame.count_wrong(top, row)
+    invariant every change in changes {
+      frame.marks_row(set_at(all_wrong, change.row - top, words), change.row)
     }
 
+    invariant every move in moves {
+      top <= move.to < row
+        and frame.is_best(move)
+        and frame.marks_row(set_at(all_wrong, move.to - top, words), move.to)
+        and frame.marks_move(set_at(all_wrong_there, move.to - top, words), move)
+    }
+
+    (wanted, number) = (grid.line(row), row - top)
+    mark_set(shown[row], wanted, 0, columns, edit all_wrong, number, words)
+    wrong = all_wrong.chunk(number, words)
+    proof chunk_is_set(all_wrong, number, words)
+    proof count_marks(wrong, shown[row].cells, wanted.cells, 0, columns, 0, columns)
     (start, end) = bounds_of(wrong) else {
       prove shown[row].cells == wanted.cells
       continue
     }
 
     prove differ_only_in(shown[row].cells, wanted.cells, start, end)
-    plan.wrong_count += wrong.sum(bits => bits.count_ones())
+    wrong_count += count_in(wrong, 0, columns)
 
     // A row has most likely moved as far as the one before it. Wherever it has, its signature is
     // already known.
-    edit wrong_there = plan.wrong_there.chunk(row - top, words)
     expected = row + last_distance
     var signature = signatures[row]
-    if expected != row and 0 <= expected < rows {
+    if expected != row and 0 <= expected < signatures.size {
       (left, right) = whole_bands(columns, start, end)
-      shown[expected].mark_differences(wanted, left, right, edit wrong_there)
+      mark_set(shown[expected], wanted, left, right, edit all_wrong_there, number, words)
       borrow_bands(edit signature, signatures[expected], columns, start, end)
-      for word in 0..words { wrong_there[word] &= range_bits(word, left, right) }
-      if bounds_of(wrong_there) is some((first, last)) {
+      if bounds_of(all_wrong_there.chunk(number, words)) is some((first, last)) {
         rehash(edit signature, wanted, first, last)
       }
     } else {
       rehash(edit signature, wanted, start, end)
     }
 
-    plan.changes.push(Change { row, start, end, signature })
+    changes.push(Change { row, start, end, signature })
     from = likely_source(signatures, row, signature, expected) else continue
     if from != expected {
-      shown[from].mark_differences(wanted, start, end, edit wrong_there)
+      mark_set(shown[from], wanted, start, end, edit all_wrong_there, number, words)
     }
 
-    span = best_span(wrong_there, wrong, costs) else continue
-    plan.moves.push(Move { from, to: row, span })
+    wrong_there = all_wrong_there.chunk(number, words)
+    proof chunk_is_set(all_wrong_there, number, words)
+    move = best_move(
+      from,
+      row,
+      wrong_there,
+      wrong,
+      costs,
+      proof_only(frame),
+      proof_only((start, end)),
+    ) else continue
+    moves.push(move)
     last_distance = from - row
   }
 
-  plan
+  Plan {
+    frame: proof_only(frame),
+    top,
+    words,
+    wrong: all_wrong,
+    wrong_there: all_wrong_there,
+    wrong_count,
+    changes,
+    moves,
+  }
+}
+
+// Marks a line's differences from a row in one of several sets.
+inline fn mark_set(
+  shown: ShownRow,
+  line: Line,
+  start: Size,
+  end: Size,
+  edit sets: [u64],
+  number: Size,
+  words: Size,
+) {
+  claim marks(set_at(sets, number, words), shown.cells, line.cells, start, end)
+  claim every other in 0..number { set_at(sets, other, words) == set_at(old sets, other, words) }
+
+  shown.mark_differences(line, start, end, edit sets.chunk(number, words))
+  proof chunk_is_set(sets, number, words)
+  prove every other in 0..number {
+    set_at(sets, other, words) == set_at(old sets, other, words)
+  } by {
+    earlier_set_is_kept(old sets, sets, other, number, words)
+  }
+}
+
+// Returns the move from one row to another that saves the most, or none if drawing is at least as
+// cheap. The source's differences are only needed within `bounds`, where the target has any.
+inline fn best_move(
+  from: Size,
+  to: Size,
+  wrong_there: [u64],
+  wrong: [u64],
+  costs: Costs,
+  frame: ProofOnly<Frame>,
+  bounds: ProofOnly<(Size, Size)>,
+) -> Move? {
+  proved require frame.has_one_size() and costs == frame.costs
+  proved require from != to and max(from, to) < frame.shown.size
+  proved require frame.marks_row(wrong, to)
+  proved require differ_only_in(frame.now(to), frame.wanted(to), bounds.0, bounds.1)
+  proved require marks(wrong_there, frame.now(from), frame.wanted(to), bounds.0, bounds.1)
+  claim if result is some(move) {
+    move.from == from
+      and move.to == to
+      and frame.is_best(move)
+      and frame.marks_move(wrong_there, move)
+  } else {
+    frame.saves_at_most(from, to, 0)
+  }
+
+  best = best_span(wrong_there, wrong, costs)
+  proof none_saves_more(
+    frame,
+    from,
+    to,
+    Choice { wrong_there, wrong, costs },
+    bounds.0,
+    bounds.1,
+    best?.saving else 0,
+  )
+  span = try best
+  proof bits_give_saving(
+    frame,
+    from,
+    to,
+    Choice { wrong_there, wrong, costs },
+    bounds.0,
+    bounds.1,
+    span.start,
+    span.end,
+  )
+  Move { from, to, span }
+}
+
+// How many fewer of a row's cells would be wrong once a move had been made, up to the column `end`.
+pub inline fn Plan.mended_by(self, move: Move, end: Size) -> Int {
+  proved require @moves.has(move) and move.span.start <= end <= move.span.end
+  claim result == @frame.mended(move.from, move.to, move.span.start, end)
+
+  (number, start) = (move.to - @top, move.span.start)
+  (wrong, wrong_there) = (@wrong.chunk(number, @words), @wrong_there.chunk(number, @words))
+  proof {
+    chunk_is_set(@wrong, number, @words)
+    chunk_is_set(@wrong_there, number, @words)
+    count_marks(
+      wrong,
+      @frame.now(move.to),
+      @frame.wanted(move.to),
+      0,
+      @frame.grid.columns,
+      start,
+      end,
+    )
+    count_marks(
+      wrong_there,
+      @frame.now(move.from),
+      @frame.wanted(move.to),
+      start,
+      move.span.end,
+      start,
+      end,
+    )
+  }
+
+  count_in(wrong, start, end) - count_in(wrong_there, start, end)
+}
+
+// Sets `set` to the columns in which a row is wrong once those from `start` up to `end` have been
+// copied to it. There it's wrong just where its source was.
+pub inline fn Plan.mark_wrong(self, row: Size, start: Size, end: Size, edit set: [u64]) {
+  (wrong, wrong_there) = (@wrong.chunk(row - @top, @words), @wrong_there.chunk(row - @top, @words))
+  for word in 0..set.size {
+    copied = range_bits(word, start, end)
+    set[word] = (wrong[word] & ~copied) | (wrong_there[word] & copied)
+  }
+}
+
+// One of several sets that are kept end to end.
+spec fn set_at(sets: [u64], number: Int, words: Int) -> [u64] {
+  opaque
+  if 0 <= number * words <= number * words + words <= sets.size {
+    sets[number * words..number * words + words]
+  } else {
+    []
+  }
 }
 
 // Whether there's a change for each row from `top` up to `bottom` that differs, in order.
@@ -114,26 +278,4 @@ pub spec fn lists_changes(
         any change in changes { change.row == row }
       }
     }
-}
-
-pub fn Plan.wrong_in(self, row: Size) -> [u64] { @wrong.chunk(row - @top, @words) }
-
-// How many fewer of a row's cells would be wrong once a span had been moved to it.
-pub inline fn Plan.mended_by(self, row: Size, span: Span) -> Int {
-  var count = 0
-  for word, wrong_there in @wrong_there.chunk(row - @top, @words) {
-    moved = range_bits(word, span.start, span.end)
-    count += (@wrong_in(row)[word] & moved).count_ones() - (wrong_there & moved).count_ones()
-  }
-
-  count
-}
-
-// Once some columns are copied to a row, it's wrong there just where its source was.
-pub fn Plan.note_copy(edit self, row: Size, start: Size, end: Size) {
-  edit wrong = @wrong.chunk(row - @top, @words)
-  for word, wrong_there in @wrong_there.chunk(row - @top, @words) {
-    copied = range_bits(word, start, end)
-    wrong[word] = (wrong[word] & ~copied) | (wrong_there & copied)
-  }
 }

@@ -67,28 +67,29 @@ pub fn Screen.update(edit self, grid: Grid, edit pixels: [u32], stride: Size) ->
   if not @has_layout(grid, stride) { return @redraw(grid, edit pixels, stride) }
 
   (top, bottom) = @changed_rows(grid) else return Work {}
-  var plan = Plan.of(@shown, @signatures, grid, top, bottom, @costs)
+  plan = Plan.of(@shown, @signatures, grid, top, bottom, @costs)
   moves = if plan.moves.is_empty() { [] } else { safe_order(plan.moves, grid.rows()) }
   var work = Work { cells_drawn: plan.wrong_count, rows_moved: moves.size }, shifts = List<Shift>()
   var shift_into = List<Shift?>.filled(if moves.is_empty() { 0 } else { grid.rows() }, none)
-  for Move { from, to, span } in moves {
+  for move in moves {
+    Move { from, to, span } = move
     work.cells_moved += span.end - span.start
-    work.cells_drawn -= plan.mended_by(to, span)
+    work.cells_drawn -= plan.mended_by(move, span.end)
 
     // The spaces at the end of a row are quicker to fill in than to read from somewhere else.
     end = min(span.end, @shown[from].text_end())
     if end <= span.start { continue }
-    plan.note_copy(to, span.start, end)
-    width = @painter.font.width
-    shift = Shift { from, to, left: span.start * width, width: (end - span.start) * width }
+    shift = Shift { from, to, start: span.start, end }
     shifts.push(shift)
     shift_into[to] = shift
   }
 
-  var todo = List<Job>()
+  var todo = List<Job>(), wrong = List.filled(words_for(grid.columns), u64(0))
   todo.reserve(plan.changes.size)
   for Change { row, .. } in plan.changes {
-    todo.push(@job_for(row, grid.line(row), shift_into.get(row) else none, plan.wrong_in(row)))
+    shift = shift_into.get(row) else none
+    plan.mark_wrong(row, shift?.start else 0, shift?.end else 0, edit wrong)
+    todo.push(@job_for(row, grid.line(row), shift, wrong))
   }
 
   @run(todo, shifts, edit pixels)
@@ -193,7 +194,7 @@ fn Screen.job_for(edit self, row: Size, line: Line, shift: Shift?, set: [u64]) -
   }
 
   @queue(line, start, end)
-  width = count * @painter.font.width + (shift?.width else 0)
+  width = (count + (shift?.end else 0) - (shift?.start else 0)) * @painter.font.width
   Job { row, shift, first_stroke, last_stroke: @painter.queued(), width }
 }
 

@@ -1,7 +1,7 @@
 // A screen's record of what one row of its framebuffer shows.
 import masks
 import ./cells { Cell }
-import ./column_sets { add_block, add_if, has, words_for }
+import ./column_sets { add_block, add_if, has, keep_only, words_for }
 import ./lines { Line }
 
 // How many cells are compared at once.
@@ -60,8 +60,7 @@ pub spec fn differ_only_in(a: [Cell], b: [Cell], start: Int, end: Int) -> Bool {
   a.size == b.size and every column in 0..a.size { start <= column < end or a[column] == b[column] }
 }
 
-// Sets `set` to the columns from `start` up to `end` in which a line differs from this row. It may
-// also get some of those that differ just outside that range.
+// Sets `set` to the columns from `start` up to `end` in which a line differs from this row.
 pub inline fn ShownRow.mark_differences(self, line: Line, start: Size, end: Size, edit set: [u64]) {
   require @cells.size == line.cells.size, end <= @cells.size, set.size == words_for(@cells.size)
   claim marks(set, @cells, line.cells, start, end)
@@ -69,6 +68,7 @@ pub inline fn ShownRow.mark_differences(self, line: Line, start: Size, end: Size
   used = min(end, @extent_with(line))
   size = min(used.round_up(block), @cells.size)
   mark_cells(@cells[..size], line.cells[..size], start, edit set)
+  if start > 0 or end < size { keep_only(edit set, start, end) }
 }
 
 simd fn mark_cells(a: [Cell], b: [Cell], start: Size, edit set: [u64]) {

@@ -67,3 +67,18 @@ pub proof fn count_run(word: u64, done: Int, start: Int, end: Int) {
     one_more_bit(word, end - 1)
   }
 }
+
+proof fn count_range_in_word(set: [u64], word: Size, start: Size, end: Size, bits: Int) {
+  require word < set.size, start <= end, 0 <= bits <= 64
+  claim ones_before(set[word] & range_bits(word, start, end), bits)
+    == count_before(set, min(end, 64 * word + bits))
+      - count_before(set, min(start, 64 * word + bits))
+      - count_before(set, min(end, 64 * word))
+      + count_before(set, min(start, 64 * word))
+  decreases bits
+
+  if bits > 0 {
+    count_range_in_word(set, word, start, end, bits - 1)
+    one_more_bit(set[word] & range_bits(word, start, end), bits - 1)
+  }
+}

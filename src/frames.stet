@@ -1,0 +1,85 @@
+// The terms in which an update's claims are stated. They speak of cells, and know nothing of the
+// bit sets and hashes that the code works with.
+import ./cells { Cell }
+import ./grids { Grid }
+import ./moves { Costs }
+import ./ordering { Move }
+import ./shown_rows { ShownRow, differ_at, marks }
+
+// What a screen shows, what it's asked to show, and what the work costs.
+pub spec data Frame { shown: List<ShownRow>, grid: Grid, costs: Costs }
+
+pub spec fn Frame.has_one_size(self) -> Bool {
+  @shown.size == @grid.rows() and every row in @shown { row.cells.size == @grid.columns }
+}
+
+pub spec fn Frame.now(self, row: Int) -> [Cell] {
+  if 0 <= row < @shown.size { @shown[row].cells } else { [] }
+}
+
+pub spec fn Frame.wanted(self, row: Int) -> [Cell] {
+  if 0 <= row < @grid.rows() { @grid.row(row) } else { [] }
+}
+
+pub spec fn count_differences(a: [Cell], b: [Cell], start: Int, end: Int) -> Int {
+  decreases end - start
+  claim result >= 0 and if a == b { result == 0 }
+
+  if end <= start {
+    0
+  } else {
+    count_differences(a, b, start, end - 1) + Int(differ_at(a, b, end - 1))
+  }
+}
+
+// How many cells are wrong in the rows from `top` up to `bottom`.
+pub spec fn Frame.count_wrong(self, top: Int, bottom: Int) -> Int {
+  decreases bottom - top
+
+  if bottom <= top { return 0 }
+  row = bottom - 1
+  @count_wrong(top, row) + count_differences(@now(row), @wanted(row), 0, @grid.columns)
+}
+
+// How many fewer cells are wrong once some columns have been copied from one row to another.
+pub spec fn Frame.mended(self, from: Int, to: Int, start: Int, end: Int) -> Int {
+  count_differences(@now(to), @wanted(to), start, end)
+    - count_differences(@now(from), @wanted(to), start, end)
+}
+
+// The cost of drawing those cells, less the cost of that copy.
+pub spec fn Frame.saving(self, from: Int, to: Int, start: Int, end: Int) -> Int {
+  opaque
+  @mended(from, to, start, end) * @costs.draw_cell
+    - (end - start) * @costs.move_cell
+    - @costs.move_row
+}
+
+// Whether no copy from one row to another saves more than `most`.
+pub spec fn Frame.saves_at_most(self, from: Int, to: Int, most: Int) -> Bool {
+  every end in 0..@grid.columns + 1 {
+    every start in 0..end + 1 { @saving(from, to, start, end) <= most }
+  }
+}
+
+// Whether a move saves what it says, more than nothing, and no less than any other span would.
+pub spec fn Frame.is_best(self, move: Move) -> Bool {
+  Move { from, to, span } = move
+  from != to
+    and max(from, to) < @shown.size
+    and @now(to) != @wanted(to)
+    and span.start < span.end <= @grid.columns
+    and span.saving == @saving(from, to, span.start, span.end)
+    and span.saving > 0
+    and @saves_at_most(from, to, span.saving)
+}
+
+// Whether a set is just the columns in which a row is wrong.
+pub spec fn Frame.marks_row(self, set: [u64], row: Int) -> Bool {
+  marks(set, @now(row), @wanted(row), 0, @grid.columns)
+}
+
+// Whether a set has the columns that a move copies and leaves wrong.
+pub spec fn Frame.marks_move(self, set: [u64], move: Move) -> Bool {
+  marks(set, @now(move.from), @wanted(move.to), move.span.start, move.span.end)
+}
