@@ -7,7 +7,7 @@
 // A parallel loop can only cut up slices that it names, so it takes a window of eight rows at a
 // time.
 import parallel
-import ./jobs { Job, Shift }
+import ./jobs { Job, Shift, is_safe }
 import ./painters { Lines, Painter }
 
 const crew_size = 8
@@ -25,6 +25,8 @@ pub fn run(
   edit pixels: [u32],
   stride: Size,
 ) {
+  proved require is_safe(jobs)
+
   height = painter.font.height
   if rows < window or jobs.sum(job => job.width) * height < sharing.least_update {
     return run_alone(jobs, painter, edit pixels, stride)

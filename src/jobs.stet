@@ -1,5 +1,7 @@
 // What has to be done to the pixels of each row, and in which order.
 
+part proofs/jobs
+
 // Copies the columns from `start` up to `end`, from one row to another.
 pub data Shift { from: Size, to: Size, start: Size, end: Size }
 
@@ -10,34 +12,154 @@ pub data Job { row: Size, shift: Shift?, first_stroke: Size, last_stroke: Size, 
 // The row that it reads, or else its own.
 pub inline fn Job.source(self) -> Size { @shift?.from else @row }
 
+// No job reads or writes a row that an earlier one has written.
+pub spec fn is_safe(order: [Job]) -> Bool {
+  every later in 0..order.size {
+    every earlier in 0..later {
+      order[earlier].row != order[later].source() and order[earlier].row != order[later].row
+    }
+  }
+}
+
+pub spec fn is_by_row(jobs: [Job]) -> Bool {
+  every later in 0..jobs.size {
+    every earlier in 0..later { jobs[earlier].row < jobs[later].row }
+  }
+}
+
+// No shift reads a row that it or an earlier one writes, and no two write the same row.
+pub spec fn are_safe(shifts: [Shift]) -> Bool {
+  every later in 0..shifts.size {
+    shifts[later].from != shifts[later].to and every earlier in 0..later {
+      shifts[earlier].to != shifts[later].from and shifts[earlier].to != shifts[later].to
+    }
+  }
+}
+
+pub spec fn are_shifts_of(shifts: [Shift], jobs: [Job]) -> Bool {
+  (every job in jobs {
+    if job.shift is some(shift) { shift.to == job.row and shifts.has(shift) }
+  })
+    and every shift in shifts {
+      any job in jobs { job.shift == shift }
+    }
+}
+
 // Puts jobs in an order in which no row is written until it has been read, and which mostly goes
-// from row to row, so that neighbors can be done together. `jobs` are in the order of their rows,
-// and `shifts` are theirs, in a safe order.
+// from row to row, so that neighbors can be done together.
 pub fn in_sweeps(jobs: [Job], shifts: [Shift], rows: Size) -> List<Job> {
-  var sweep = Sweep { readers: List.filled(rows, 0), is_done: List.filled(rows, false), order: [] }
-  sweep.order.reserve(jobs.size)
-  for shift in shifts { sweep.readers[shift.from] += 1 }
+  proved require is_by_row(jobs) and are_safe(shifts) and are_shifts_of(shifts, jobs)
+  claim is_safe(result)
+
+  // Each job is done, and in a safe order none can be done twice.
+  claim every job in jobs { result.has(job) }
+  claim every job in result { jobs.has(job) }
+
+  var sweep = Sweep.new(jobs, shifts, rows)
   for job in jobs { sweep.take_if_ready(job) }
   for job in reverse jobs { sweep.take_if_ready(job) }
 
   // Only shifts that zigzag leave any jobs.
-  if sweep.order.size < jobs.size {
-    for shift in shifts {
-      sweep.take_if_ready(jobs[jobs.partition_point(job => job.row < shift.to)])
-    }
-
-    for job in jobs { sweep.take_if_ready(job) }
-  }
-
+  if sweep.order.size < jobs.size { sweep.finish() }
+  prove every job in jobs { sweep.has_done(job.row) }
   sweep.order
 }
 
 // For each row, `readers` counts the shifts out of it that aren't in `order` yet.
-type Sweep { readers: List<Int>, is_done: List<Bool>, order: List<Job> }
+type Sweep {
+  jobs: [Job],
+  shifts: [Shift],
+  readers: List<Int>,
+  is_done: List<Bool>,
+  order: List<Job>,
+}
+  claim is_by_row(@jobs) and are_safe(@shifts) and are_shifts_of(@shifts, @jobs)
+  claim @readers.size == @is_done.size and is_safe(@order)
+  claim every row, count in @readers { count == count_readers(@shifts, @is_done, row) }
+  claim every job in @order {
+    @jobs.has(job) and is_set(@is_done, job.row) and @readers[job.row] == 0
+  }
+  claim every job in @jobs {
+    if is_set(@is_done, job.row) { @order.has(job) }
+  }
+  claim @order.size == count_done(@jobs, @is_done)
+
+spec fn is_set(flags: [Bool], row: Int) -> Bool { 0 <= row < flags.size and flags[row] }
+spec fn Sweep.has_done(self, row: Int) -> Bool { is_set(@is_done, row) }
+
+spec fn count_readers(shifts: [Shift], is_done: [Bool], row: Int) -> Int {
+  shifts.count(shift => shift.from == row and not is_set(is_done, shift.to))
+}
+
+spec fn count_done(jobs: [Job], is_done: [Bool]) -> Int {
+  jobs.count(job => is_set(is_done, job.row))
+}
+
+inline fn Sweep.new(jobs: [Job], shifts: [Shift], rows: Size) -> Sweep {
+  proved require is_by_row(jobs) and are_safe(shifts) and are_shifts_of(shifts, jobs)
+  claim result.jobs == jobs and result.shifts == shifts
+
+  is_done = List.filled(rows, false)
+  var readers = List.filled(rows, 0), order = List<Job>()
+  for at, shift in shifts {
+    invariant every row, count in readers { count == count_readers(shifts[..at], is_done, row) }
+
+    readers[shift.from] += 1
+  }
+
+  order.reserve(jobs.size)
+  Sweep { jobs, shifts, readers, is_done, order }
+}
 
 inline fn Sweep.take_if_ready(edit self, job: Job) {
+  proved require @jobs.has(job)
+  claim @jobs == old @jobs and @shifts == old @shifts
+  claim @is_done.size == old @is_done.size and every row in 0..@is_done.size {
+    if (old self).has_done(row) { @has_done(row) }
+  }
+
+  claim if every shift in @shifts { shift.from != job.row or (old self).has_done(shift.to) } {
+    @has_done(job.row)
+  }
+
   if @is_done[job.row] or @readers[job.row] > 0 { return }
+  proof one_more_done(@jobs, @is_done, job)
+  prove every row in 0..@readers.size {
+    count_readers(@shifts, @is_done.with_item_at(job.row, true), row)
+      == @readers[row] - Int(job.shift?.from == row)
+  } by {
+    one_less_reader(@jobs, @shifts, @is_done, job, row)
+  }
+
   @is_done[job.row] = true
   @order.push(job)
   if job.shift is some(shift) { @readers[shift.from] -= 1 }
+}
+
+// In the shifts' own order, each is ready when its turn comes. After them, every other job is.
+fn Sweep.finish(edit self) {
+  claim @jobs == old @jobs and every job in @jobs { @has_done(job.row) }
+
+  (jobs, shifts) = (@jobs, @shifts)
+  for at, shift in shifts {
+    invariant @jobs == jobs and @shifts == shifts
+    invariant every earlier in 0..at { @has_done(shifts[earlier].to) }
+
+    @take_if_ready(job_in(jobs, shift.to))
+  }
+
+  for at, job in jobs {
+    invariant @jobs == jobs and @shifts == shifts
+    invariant every shift in shifts { @has_done(shift.to) }
+    invariant every earlier in 0..at { @has_done(jobs[earlier].row) }
+
+    @take_if_ready(job)
+  }
+}
+
+fn job_in(jobs: [Job], row: Size) -> Job {
+  proved require is_by_row(jobs) and any job in jobs { job.row == row }
+  claim jobs.has(result) and result.row == row
+
+  jobs[jobs.partition_point(job => job.row < row)]
 }

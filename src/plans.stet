@@ -6,6 +6,7 @@ import ./cells { Cell }
 import ./column_sets { bounds_of, count_before, count_in, has, range_bits, words_for }
 import ./frames { Frame, count_differences }
 import ./grids { Grid }
+import ./jobs { Shift }
 import ./lines { Line }
 import ./matching { Signature, borrow_bands, likely_source, rehash, whole_bands }
 import ./moves { Choice, Costs, Span, best_span }
@@ -203,6 +204,16 @@ inline fn best_move(
     span.end,
   )
   Move { from, to, span }
+}
+
+// Whether a shift is the first part of one of the moves.
+pub spec fn Plan.allows(self, shift: Shift) -> Bool {
+  any move in @moves {
+    move.from == shift.from
+      and move.to == shift.to
+      and move.span.start == shift.start
+      and shift.start < shift.end <= move.span.end
+  }
 }
 
 // How many fewer of a row's cells would be wrong once a move had been made, up to the column `end`.

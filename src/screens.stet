@@ -3,12 +3,11 @@
 // Each row is compared cell by cell with what it shows, and with the row that it's moved from, and
 // every cell that the move leaves wrong is drawn. So the choice of moves affects how long an update
 // takes, but not the picture.
-import ./column_sets { Runs, range_bits, words_for }
+import ./agendas { jobs_for, jobs_for_all, shifts_for }
 import ./crews { Sharing }
 import ./fonts { Font }
 import ./grids { Grid }
-import ./jobs { Job, Shift, in_sweeps }
-import ./lines { Line }
+import ./jobs { Job, in_sweeps, is_safe }
 import ./matching { Signature, signature_of }
 import ./moves { Costs }
 import ./ordering { Move, safe_order }
@@ -69,32 +68,11 @@ pub fn Screen.update(edit self, grid: Grid, edit pixels: [u32], stride: Size) ->
   (top, bottom) = @changed_rows(grid) else return Work {}
   plan = Plan.of(@shown, @signatures, grid, top, bottom, @costs)
   moves = if plan.moves.is_empty() { [] } else { safe_order(plan.moves, grid.rows()) }
-  var work = Work { cells_drawn: plan.wrong_count, rows_moved: moves.size }, shifts = List<Shift>()
-  var shift_into = List<Shift?>.filled(if moves.is_empty() { 0 } else { grid.rows() }, none)
-  for move in moves {
-    Move { from, to, span } = move
-    work.cells_moved += span.end - span.start
-    work.cells_drawn -= plan.mended_by(move, span.end)
-
-    // The spaces at the end of a row are quicker to fill in than to read from somewhere else.
-    end = min(span.end, @shown[from].text_end())
-    if end <= span.start { continue }
-    shift = Shift { from, to, start: span.start, end }
-    shifts.push(shift)
-    shift_into[to] = shift
-  }
-
-  var todo = List<Job>(), wrong = List.filled(words_for(grid.columns), u64(0))
-  todo.reserve(plan.changes.size)
-  for Change { row, .. } in plan.changes {
-    shift = shift_into.get(row) else none
-    plan.mark_wrong(row, shift?.start else 0, shift?.end else 0, edit wrong)
-    todo.push(@job_for(row, grid.line(row), shift, wrong))
-  }
-
-  @run(todo, shifts, edit pixels)
+  shifts = shifts_for(moves, @shown, proof_only(plan))
+  todo = jobs_for(plan, shifts, grid, edit @painter)
+  @run(if shifts.is_empty() { todo } else { in_sweeps(todo, shifts, grid.rows()) }, edit pixels)
   record(plan.changes, grid, edit @shown, edit @signatures)
-  work
+  work_of(plan, moves)
 }
 
 // Makes the next update draw everything, for when something else has written to the framebuffer.
@@ -168,44 +146,27 @@ fn Screen.redraw(edit self, grid: Grid, edit pixels: [u32], stride: Size) -> Wor
   @stride = stride
   @shown = List.filled_by(grid.rows(), row => ShownRow.of(grid.line(row)))
   @signatures = List.filled_by(grid.rows(), row => signature_of(grid.line(row)))
-  every_column = List.filled_by(words_for(grid.columns), word => range_bits(word, 0, grid.columns))
-  var todo = List<Job>()
-  for row in 0..grid.rows() { todo.push(@job_for(row, grid.line(row), none, every_column)) }
-  @run(todo, [], edit pixels)
+  todo = jobs_for_all(grid, edit @painter)
+  @run(todo, edit pixels)
   Work { cells_drawn: grid.columns * grid.rows() }
 }
 
-// Queues a set of a row's columns to be drawn, after a shift into that row.
-fn Screen.job_for(edit self, row: Size, line: Line, shift: Shift?, set: [u64]) -> Job {
-  first_stroke = @painter.queued()
-  var count = 0, start: Size = 0, end: Size = 0
-  for word, bits in set {
-    var runs = Runs.of(bits)
-    while runs.next() is some((first, last)) {
-      // A run can go on from one word to the next.
-      if 64 * word + first > end {
-        @queue(line, start, end)
-        start = 64 * word + first
-      }
+fn work_of(plan: Plan, moves: [Move]) -> Work {
+  proved require every move in moves { plan.moves.has(move) }
 
-      end = 64 * word + last
-      count += last - first
-    }
+  var work = Work { cells_drawn: plan.wrong_count }
+  for move in moves {
+    work.rows_moved += 1
+    work.cells_moved += move.span.end - move.span.start
+    work.cells_drawn -= plan.mended_by(move, move.span.end)
   }
 
-  @queue(line, start, end)
-  width = (count + (shift?.end else 0) - (shift?.start else 0)) * @painter.font.width
-  Job { row, shift, first_stroke, last_stroke: @painter.queued(), width }
+  work
 }
 
-inline fn Screen.queue(edit self, line: Line, start: Size, end: Size) {
-  tail = line.used.clamp(start, end)
-  if start < tail { @painter.queue(line.cells, start, tail) }
-  if tail < end { @painter.queue_equal(line.cells, tail, end) }
-}
+fn Screen.run(edit self, jobs: [Job], edit pixels: [u32]) {
+  proved require is_safe(jobs)
 
-fn Screen.run(edit self, take todo: List<Job>, shifts: [Shift], edit pixels: [u32]) {
-  order = if shifts.is_empty() { todo } else { in_sweeps(todo, shifts, @shown.size) }
-  crews.run(order, @painter, @shown.size, @sharing, edit pixels, @stride)
+  crews.run(jobs, @painter, @shown.size, @sharing, edit pixels, @stride)
   @painter.clear_queue()
 }

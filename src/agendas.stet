@@ -1,0 +1,118 @@
+// Turns a plan into a job for each row that has changed, and queues the cells that it will paint.
+import ./column_sets { Runs, range_bits, words_for }
+import ./grids { Grid }
+import ./jobs { Job, Shift, are_safe, are_shifts_of, is_by_row, is_safe }
+import ./lines { Line }
+import ./ordering { Move }
+import ./painters { Painter }
+import ./plans { Change, Plan, lists_changes }
+import ./shown_rows { ShownRow }
+
+// What's really copied for each of a plan's moves. The spaces at the end of a row are quicker to
+// fill in than to read from somewhere else.
+pub fn shifts_for(moves: [Move], shown: [ShownRow], plan: ProofOnly<Plan>) -> List<Shift> {
+  proved require ordering.is_safe(moves) and every move in moves { plan.moves.has(move) }
+  claim are_safe(result) and every shift in result { plan.allows(shift) }
+
+  var shifts = List<Shift>()
+  for at, Move { from, to, span } in moves {
+    invariant are_safe(shifts) and every shift in shifts { plan.allows(shift) }
+    invariant every shift in shifts {
+      every later in at..moves.size {
+        shift.to != moves[later].from and shift.to != moves[later].to
+      }
+    }
+
+    end = min(span.end, shown[from].text_end())
+    if end > span.start { shifts.push(Shift { from, to, start: span.start, end }) }
+  }
+
+  shifts
+}
+
+pub fn jobs_for(plan: Plan, shifts: [Shift], grid: Grid, edit painter: Painter) -> List<Job> {
+  proved require are_safe(shifts) and every shift in shifts { plan.allows(shift) }
+  proved require lists_changes(
+    plan.changes,
+    plan.frame.shown,
+    plan.frame.grid,
+    0,
+    plan.frame.shown.size,
+  )
+  claim is_by_row(result) and are_shifts_of(shifts, result)
+
+  shift_into = by_target(shifts, grid.rows())
+  var jobs = List<Job>(), wrong = List.filled(words_for(grid.columns), u64(0))
+  jobs.reserve(plan.changes.size)
+  for at, Change { row, .. } in plan.changes {
+    invariant jobs.size == at and every done, job in jobs {
+      job.row == plan.changes[done].row and job.shift == (shift_into.get(job.row) else none)
+    }
+
+    shift = shift_into.get(row) else none
+    plan.mark_wrong(row, shift?.start else 0, shift?.end else 0, edit wrong)
+    jobs.push(job_for(row, grid.line(row), shift, wrong, edit painter))
+  }
+
+  prove every at, change in plan.changes { jobs[at].row == change.row }
+  jobs
+}
+
+// The shift into each row, or nothing if there are no shifts.
+fn by_target(shifts: [Shift], rows: Size) -> List<Shift?> {
+  proved require are_safe(shifts)
+  claim every shift in shifts { shift.to < result.size and result[shift.to] == shift }
+  claim every row, slot in result {
+    if slot is some(shift) { shift.to == row and shifts.has(shift) }
+  }
+
+  var shift_into = List<Shift?>.filled(if shifts.is_empty() { 0 } else { rows }, none)
+  for shift in shifts { shift_into[shift.to] = shift }
+  shift_into
+}
+
+// The jobs that draw every cell.
+pub fn jobs_for_all(grid: Grid, edit painter: Painter) -> List<Job> {
+  claim is_safe(result)
+
+  every_column = List.filled_by(words_for(grid.columns), word => range_bits(word, 0, grid.columns))
+  var jobs = List<Job>()
+  for row in 0..grid.rows() {
+    invariant jobs.size == row and every at, job in jobs { job.row == at and job.shift is none }
+
+    jobs.push(job_for(row, grid.line(row), none, every_column, edit painter))
+  }
+
+  jobs
+}
+
+// Queues a set of a row's columns to be drawn, after a shift into that row.
+fn job_for(row: Size, line: Line, shift: Shift?, set: [u64], edit painter: Painter) -> Job {
+  claim result.row == row and result.shift == shift
+
+  first_stroke = painter.queued()
+  var count = 0, start: Size = 0, end: Size = 0
+  for word, bits in set {
+    var runs = Runs.of(bits)
+    while runs.next() is some((first, last)) {
+      // A run can go on from one word to the next.
+      if 64 * word + first > end {
+        queue(line, start, end, edit painter)
+        start = 64 * word + first
+      }
+
+      end = 64 * word + last
+      count += last - first
+    }
+  }
+
+  queue(line, start, end, edit painter)
+  width = (count + (shift?.end else 0) - (shift?.start else 0)) * painter.font.width
+  Job { row, shift, first_stroke, last_stroke: painter.queued(), width }
+}
+
+inline fn queue(line: Line, start: Size, end: Size, edit painter: Painter) {
+  tail = line.used.clamp(start, end)
+  if start < tail { painter.queue(line.cells, start, tail) }
+  if tail < end { painter.queue_equal(line.cells, tail, end) }
+}
