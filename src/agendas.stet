@@ -9,13 +9,13 @@ import ./plans { Change, Plan, lists_changes }
 import ./shown_rows { ShownRow }
 
 // What's really copied for each of a plan's moves. The spaces at the end of a row are quicker to
-// fill in than to read from somewhere else.
-pub fn shifts_for(moves: [Move], shown: [ShownRow], plan: ProofOnly<Plan>) -> List<Shift> {
+// fill in than to read from somewhere else. Without them, a copy may no longer pay for itself.
+pub fn shifts_for(moves: [Move], shown: [ShownRow], plan: Plan) -> List<Shift> {
   proved require ordering.is_safe(moves) and every move in moves { plan.moves.has(move) }
   claim are_safe(result) and every shift in result { plan.allows(shift) }
 
   var shifts = List<Shift>()
-  for at, Move { from, to, span } in moves {
+  for at, move in moves {
     invariant are_safe(shifts) and every shift in shifts { plan.allows(shift) }
     invariant every shift in shifts {
       every later in at..moves.size {
@@ -23,8 +23,11 @@ pub fn shifts_for(moves: [Move], shown: [ShownRow], plan: ProofOnly<Plan>) -> Li
       }
     }
 
+    Move { from, to, span } = move
     end = min(span.end, shown[from].text_end())
-    if end > span.start { shifts.push(Shift { from, to, start: span.start, end }) }
+    if end == span.end or (end > span.start and plan.saving(move, end) > 0) {
+      shifts.push(Shift { from, to, start: span.start, end })
+    }
   }
 
   shifts

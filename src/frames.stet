@@ -83,3 +83,18 @@ pub spec fn Frame.marks_row(self, set: [u64], row: Int) -> Bool {
 pub spec fn Frame.marks_move(self, set: [u64], move: Move) -> Bool {
   marks(set, @now(move.from), @wanted(move.to), move.span.start, move.span.end)
 }
+
+pub proof fn none_wrong(frame: Frame, top: Int, bottom: Int) {
+  require frame.grid.columns == 0
+    or every row in top..bottom { frame.now(row) == frame.wanted(row) }
+  claim frame.count_wrong(top, bottom) == 0
+}
+
+pub proof fn only_wrong_between(frame: Frame, top: Int, bottom: Int, end: Int) {
+  require 0 <= top <= bottom, 0 <= end
+  require every row in 0..end { top <= row < bottom or frame.now(row) == frame.wanted(row) }
+  claim frame.count_wrong(0, end) == frame.count_wrong(top, min(bottom, end))
+  decreases end
+
+  if end > 0 { only_wrong_between(frame, top, bottom, end - 1) }
+}

@@ -22,6 +22,7 @@ pub data Change { row: Size, start: Size, end: Size, signature: Signature }
 // those in which its move's source does.
 pub type Plan {
   pub readonly frame: ProofOnly<Frame>,
+  costs: Costs,
   top: Size,
   words: Size,
   wrong: List<u64>,
@@ -30,7 +31,9 @@ pub type Plan {
   pub readonly changes: List<Change>,
   pub readonly moves: List<Move>,
 }
-  claim @words == words_for(@frame.grid.columns) and @frame.has_one_size()
+  claim @costs == @frame.costs
+    and @words == words_for(@frame.grid.columns)
+    and @frame.has_one_size()
   claim every change in @changes {
     @frame.marks_row(set_at(@wrong, change.row - @top, @words), change.row)
   }
@@ -125,6 +128,7 @@ pub simd fn Plan.of(
 
   Plan {
     frame: proof_only(frame),
+    costs,
     top,
     words,
     wrong: all_wrong,
@@ -206,9 +210,9 @@ inline fn best_move(
   Move { from, to, span }
 }
 
-// Whether a shift is the first part of one of the moves.
+// Whether a shift is the first part of one of the moves, and costs less than drawing would.
 pub spec fn Plan.allows(self, shift: Shift) -> Bool {
-  any move in @moves {
+  @frame.saving(shift.from, shift.to, shift.start, shift.end) > 0 and any move in @moves {
     move.from == shift.from
       and move.to == shift.to
       and move.span.start == shift.start
@@ -247,6 +251,16 @@ pub inline fn Plan.mended_by(self, move: Move, end: Size) -> Int {
   }
 
   count_in(wrong, start, end) - count_in(wrong_there, start, end)
+}
+
+// How much less that costs than drawing them.
+pub inline fn Plan.saving(self, move: Move, end: Size) -> Int {
+  proved require @moves.has(move) and move.span.start <= end <= move.span.end
+  claim result == @frame.saving(move.from, move.to, move.span.start, end)
+
+  @mended_by(move, end) * @costs.draw_cell
+    - (end - move.span.start) * @costs.move_cell
+    - @costs.move_row
 }
 
 // Sets `set` to the columns in which a row is wrong once those from `start` up to `end` have been

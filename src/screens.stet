@@ -6,6 +6,7 @@
 import ./agendas { jobs_for, jobs_for_all, shifts_for }
 import ./crews { Sharing }
 import ./fonts { Font }
+import ./frames { Frame }
 import ./grids { Grid }
 import ./jobs { Job, in_sweeps, is_safe }
 import ./matching { Signature, signature_of }
@@ -29,6 +30,19 @@ pub type Screen {
 // The work that an update did. A cell that's moved and then corrected counts as both. The spaces at
 // the end of a moved row count as moved, though they're filled in and not copied.
 pub data Work { cells_drawn: Int = 0, cells_moved: Int = 0, rows_moved: Int = 0 }
+
+pub spec fn Work.cost(self, costs: Costs) -> Int {
+  @cells_drawn * costs.draw_cell + @cells_moved * costs.move_cell + @rows_moved * costs.move_row
+}
+
+// Whether this is the work of drawing so many cells, or else costs less than that.
+pub spec fn Work.is_thrifty(self, changed: Int, costs: Costs) -> Bool {
+  if @rows_moved == 0 {
+    @cells_drawn == changed and @cells_moved == 0
+  } else {
+    @cost(costs) < changed * costs.draw_cell
+  }
+}
 
 // The grid is wider than the stride, or runs past the end of the pixels.
 pub data DoesNotFit {}
@@ -57,18 +71,30 @@ pub fn Screen.update(edit self, grid: Grid, edit pixels: [u32], stride: Size) ->
     pixels == old pixels and if succeeds { result == Work {} }
   }
 
+  // An update draws just the cells that have changed, unless moving rows makes it cost less.
+  spec changed = (old self).frame_for(grid).count_wrong(0, grid.rows())
+  claim if succeeds and (old self).has_layout(grid, stride) {
+    result.is_thrifty(changed, old @costs)
+  }
+
   if not fits(grid, @painter.font, pixels.size, stride) { fail DoesNotFit {} }
   if grid.columns == 0 or grid.rows() == 0 {
+    proof frames.none_wrong(@frame_for(grid), 0, grid.rows())
     @invalidate()
     return Work {}
   }
 
   if not @has_layout(grid, stride) { return @redraw(grid, edit pixels, stride) }
 
-  (top, bottom) = @changed_rows(grid) else return Work {}
+  (top, bottom) = @changed_rows(grid) else {
+    proof frames.none_wrong(@frame_for(grid), 0, grid.rows())
+    return Work {}
+  }
+
+  proof frames.only_wrong_between(@frame_for(grid), top, bottom, grid.rows())
   plan = Plan.of(@shown, @signatures, grid, top, bottom, @costs)
   moves = if plan.moves.is_empty() { [] } else { safe_order(plan.moves, grid.rows()) }
-  shifts = shifts_for(moves, @shown, proof_only(plan))
+  shifts = shifts_for(moves, @shown, plan)
   todo = jobs_for(plan, shifts, grid, edit @painter)
   @run(if shifts.is_empty() { todo } else { in_sweeps(todo, shifts, grid.rows()) }, edit pixels)
   record(plan.changes, grid, edit @shown, edit @signatures)
@@ -86,6 +112,8 @@ pub spec fn Screen.is_showing(self, grid: Grid, stride: Size) -> Bool {
       and @shown.size == grid.rows()
       and every row, shown in @shown { shown.cells == grid.row(row) })
 }
+
+spec fn Screen.frame_for(self, grid: Grid) -> Frame { Frame { shown: @shown, grid, costs: @costs } }
 
 // The last line needn't have the padding that the stride gives the others.
 fn fits(grid: Grid, font: Font, pixel_count: Size, stride: Size) -> Bool {
@@ -153,9 +181,13 @@ fn Screen.redraw(edit self, grid: Grid, edit pixels: [u32], stride: Size) -> Wor
 
 fn work_of(plan: Plan, moves: [Move]) -> Work {
   proved require every move in moves { plan.moves.has(move) }
+  claim result.is_thrifty(plan.wrong_count, plan.frame.costs)
 
   var work = Work { cells_drawn: plan.wrong_count }
   for move in moves {
+    invariant work.rows_moved >= 0 and work.is_thrifty(plan.wrong_count, plan.frame.costs)
+
+    proof unfold plan.frame.saving(move.from, move.to, move.span.start, move.span.end)
     work.rows_moved += 1
     work.cells_moved += move.span.end - move.span.start
     work.cells_drawn -= plan.mended_by(move, move.span.end)

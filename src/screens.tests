@@ -136,6 +136,16 @@ test "the spaces at the end of a moved row are filled in, and count as moved" {
   expect not rig.pixels.has(77)
 }
 
+test "the text of a moved row is only copied if that pays without its spaces" {
+  // By the default costs, copying 12 cells costs just what drawing them does.
+  text = "a".repeat(each(1, 12, 13))
+  var rig = Rig.new(grid_of(["x".repeat(40), text]), Costs {})
+  rig.pixels[2 * rig.stride] = 77
+  work = rig.screen.update(grid_of([text, "y".repeat(40)]), edit rig.pixels, rig.stride)
+  expect work == Work { cells_drawn: 40, cells_moved: 40, rows_moved: 1 }
+  expect rig.pixels.has(77) == (text.size > 12)
+}
+
 test "a long scroll is found on every frame, with the default costs" {
   var grid = Grid.new(70, 8)
   var rig = Rig.new(grid, Costs {}, Setup { width: 1 })
