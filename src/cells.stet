@@ -23,6 +23,7 @@ pub type Part = whole | left_half | right_half
 // each property. From its lowest bit, `shape` has the part (2 bits), the style (5 bits) and the
 // character. `colors` has the foreground above the background.
 pub type Cell { pub readonly shape: u64, pub readonly colors: u64 }
+  claim @shape % 4 != 3 and (@shape / 128 < 0xd800 or 0xdfff < @shape / 128 <= 0x10ffff)
 
 pub Cell is Equal
 
@@ -79,10 +80,11 @@ internal spec fn Cell.is_empty(self) -> Bool { @shape < 128 and @shape % 4 == 0 
 
 // Another character in an empty cell's colors and style, so that a run of text only packs its pen
 // once.
-internal inline fn Cell.with_code(self, code: u32, part: Part = :whole) -> Cell {
-  claim if @is_empty() { result.shape == @shape + u64(code) * 128 + u64(Int(part)) }
+internal inline fn Cell.with_char(self, char: Char, part: Part = :whole) -> Cell {
+  proved require @is_empty()
+  claim result == Cell.new(char, @pen(), part)
 
-  Cell { ..self, shape: @shape | (u64(code) << 7) | u64(Int(part)) }
+  Cell { ..self, shape: @shape | (u64(Int(char)) << 7) | u64(Int(part)) }
 }
 
 // Whether this is a printable ASCII character in the same pen as a space. It has no branch. If the

@@ -1,6 +1,6 @@
 // What a terminal wants on its screen. Columns and rows count from 0, at the top left.
 import ./cells { Cell, Pen }
-import ./lines { Line, keeps_the_rest }
+import ./lines { Line, cells_of, fitting_end, keeps_the_rest }
 
 pub type Grid { pub readonly columns: Size, lines: List<Line> }
   claim every line in @lines { line.cells.size == @columns }
@@ -62,6 +62,17 @@ pub fn Grid.fill(edit self, column: Size, row: Size, count: Size, char: Char, pe
 // width, such as controls and combining marks, have no cell to go in and are passed over.
 pub fn Grid.write(edit self, column: Size, row: Size, text: Str, pen: Pen = Pen {}) -> (Size, Str) {
   require column <= @columns, row < @rows()
+  spec room = old @columns - column
+  claim column <= result.0 <= @columns
+    and @row(row)[column..result.0] == cells_of(text.bytes, 0, room, pen)
+  claim result.1 == text[fitting_end(text.bytes, 0, room)..]
+  claim if result.0 == column {
+    @columns == old @columns
+      and @rows() == (old self).rows()
+      and every at in 0..@rows() { @row(at) == (old self).row(at) }
+  } else {
+    @differs_only_in(old self, row, column, result.0)
+  }
 
   (end, size) = @lines[row].write(column, text, pen)
   (end, text[size..])
@@ -71,6 +82,16 @@ pub fn Grid.write(edit self, column: Size, row: Size, text: Str, pen: Pen = Pen 
 // and blanks the rows that this leaves empty. A Screen isn't told, and finds the rows by itself.
 pub fn Grid.scroll(edit self, top: Size, bottom: Size, distance: Int, pen: Pen = Pen {}) {
   require top <= bottom <= @rows()
+  claim @columns == old @columns and @rows() == (old self).rows()
+  claim every row in 0..@rows() {
+    if not top <= row < bottom {
+      @row(row) == (old self).row(row)
+    } else if top <= row + distance < bottom {
+      @row(row) == (old self).row(row + distance)
+    } else {
+      every cell in @row(row) { cell == Cell.new(' ', pen) }
+    }
+  }
 
   height = bottom - top
   count = distance.clamp(-height, height).abs()

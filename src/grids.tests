@@ -49,6 +49,29 @@ test scrolled {
   1, 4, Int.min_value() => "a| | | |e"
 }
 
+type Row = Int where 0 <= it <= 5
+type Distance = Int where -6 <= it <= 6
+
+test "any scrolls leave what moving each row would" (scrolls: List<(Row, Row, Distance, Pen)>) {
+  var grid = Grid.new(11, 5)
+  for at, (a, b, distance, pen) in scrolls {
+    for row in 0..5 { _ = grid.write((at + 3 * row) % 11, row, "{row}日") }
+    (top, bottom, before) = (min(a, b), max(a, b), copy grid)
+    blank = Grid.new(11, 1, pen)
+    grid.scroll(top, bottom, distance, pen)
+    for row in 0..5 {
+      expect grid.row(row)
+        == if not top <= row < bottom {
+          before.row(row)
+        } else if top <= row + distance < bottom {
+          before.row(row + distance)
+        } else {
+          blank.row(0)
+        }
+    }
+  }
+}
+
 // The slow and obvious way to write, a character at a time.
 fn Grid.write_plainly(edit self, column: Size, row: Size, text: Str, pen: Pen) -> (Size, Str) {
   var end: Size = column

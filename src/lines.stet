@@ -1,5 +1,8 @@
 // One row of a grid. Nothing else changes a row's cells, so this is where wide characters are kept
 // in one piece.
+
+part proofs/lines
+
 import unicode
 import ./cells { Cell, Pen, are_halves }
 
@@ -90,6 +93,15 @@ pub fn Line.put_wide(edit self, at: Size, char: Char, pen: Pen) {
 // Writes as much of `text` as fits, and returns the column after it and how many bytes that was.
 pub fn Line.write(edit self, start: Size, text: Str, pen: Pen) -> (Size, Size) {
   require start <= @cells.size
+  spec room = old @cells.size - start
+  claim result.1 == fitting_end(text.bytes, 0, room)
+  claim start <= result.0 <= @cells.size
+    and @cells[start..result.0] == cells_of(text.bytes, 0, room, pen)
+  claim if result.0 == start {
+    @cells == old @cells
+  } else {
+    keeps_the_rest(old @cells, @cells, start, result.0)
+  }
 
   (count, size) = write_cells(edit @cells[start..], text, Cell.new('\0', pen))
   if count > 0 {
@@ -100,10 +112,42 @@ pub fn Line.write(edit self, start: Size, text: Str, pen: Pen) -> (Size, Size) {
   (start + count, size)
 }
 
+// Where the first character from `at` on is that doesn't fit in `room` cells, or else the end.
+pub spec fn fitting_end(text: [u8], at: Size, room: Int) -> Int {
+  decreases text.size - at
+
+  (char, size) = text.decode_char(at) else return at
+  width = unicode.char_width(char)
+  if width > room { at } else { fitting_end(text, at + size, room - width) }
+}
+
+// The cells of the characters before that.
+pub spec fn cells_of(text: [u8], at: Size, room: Int, pen: Pen) -> [Cell] {
+  decreases text.size - at
+
+  (char, size) = text.decode_char(at) else return []
+  width = unicode.char_width(char)
+  if width > room {
+    []
+  } else {
+    cells_for(char, pen) + cells_of(text, at + size, room - width, pen)
+  }
+}
+
+spec fn cells_for(char: Char, pen: Pen) -> [Cell] {
+  match unicode.char_width(char) {
+    0 => []
+    1 => [Cell.new(char, pen)]
+    else => [Cell.new(char, pen, :left_half), Cell.new(char, pen, :right_half)]
+  }
+}
+
 // Returns how many cells and how many bytes were written.
 simd fn write_cells(edit row: [Cell], text: [u8], empty: Cell) -> (Size, Size) {
   proved require empty.is_empty()
   claim is_written_up_to(old row, row, result.0)
+  claim row[..result.0] == cells_of(text, 0, row.size, empty.pen())
+  claim result.1 == fitting_end(text, 0, row.size)
 
   fitting = min(text.size, row.size)
   var at = if fitting >= 16 {
@@ -114,14 +158,17 @@ simd fn write_cells(edit row: [Cell], text: [u8], empty: Cell) -> (Size, Size) {
     0
   }
 
+  proof ascii_is_written(row[..at], text, row.size, empty.pen())
   var column = at
   while at < text.size {
     // The prover finds this by itself, but it's why no wide character is left in half.
     invariant is_written_up_to(old row, row, column)
+    invariant starts_text(row[..column], text, at, row.size, empty.pen())
 
+    proof one_more_char(row[..column], text, at, row.size, empty.pen())
     if ' ' <= text[at] <= '~' {
       if column == row.size { break }
-      row[column] = empty.with_code(text[at])
+      row[column] = empty.with_char(Char(text[at]))
       (column, at) = (column + 1, at + 1)
       continue
     }
@@ -129,10 +176,10 @@ simd fn write_cells(edit row: [Cell], text: [u8], empty: Cell) -> (Size, Size) {
     (char, size) = text.decode_char(at) else panic("the text is UTF-8")
     width = unicode.char_width(char)
     if column + width > row.size { break }
-    if width == 1 { row[column] = empty.with_code(u32(Int(char))) }
+    if width == 1 { row[column] = empty.with_char(char) }
     if width == 2 {
-      row[column] = empty.with_code(u32(Int(char)), :left_half)
-      row[column + 1] = empty.with_code(u32(Int(char)), :right_half)
+      row[column] = empty.with_char(char, :left_half)
+      row[column + 1] = empty.with_char(char, :right_half)
     }
 
     (column, at) = (column + width, at + size)
@@ -154,24 +201,18 @@ spec fn is_written_up_to(before: [Cell], after: [Cell], count: Int) -> Bool {
 // anything else, and returns how far that was. The last block overlaps the one before it.
 inline fn write_ascii<size>(edit row: [Cell], text: [u8], empty: Cell) -> Size {
   require row.size == text.size, size == 8 or size == 16, size <= text.size
+  proved require empty.is_empty()
   claim result <= row.size and every at in result..row.size { row[at] == (old row)[at] }
-  claim if empty.is_empty() {
-    every at in 0..result { row[at].part() is :whole }
-  }
+  claim has_ascii(row, text, result, empty.pen())
 
   for at in 0..text.size by size {
-    invariant if empty.is_empty() {
-      every done in 0..min(at, row.size) { row[done].part() is :whole }
-    }
+    invariant has_ascii(row, text, min(at, row.size), empty.pen())
 
     start = min(at, text.size - size)
     bytes = text[start..start + size]
-    if not (is_printable(bytes.load_le64(0)) & is_printable(bytes.load_le64(size - 8))) {
-      return at
-    }
-
+    if not (are_printable(bytes[..8]) & are_printable(bytes[size - 8..])) { return at }
     edit part = row[start..start + size]
-    for k in 0..size { part[k] = empty.with_code(bytes[k]) }
+    for k in 0..size { part[k] = empty.with_char(Char(bytes[k])) }
   }
 
   text.size
@@ -179,7 +220,14 @@ inline fn write_ascii<size>(edit row: [Cell], text: [u8], empty: Cell) -> Size {
 
 // Whether each of eight bytes is from 0x20 to 0x7e. Below that the subtraction sets a byte's top
 // bit, and above it the addition or the byte itself has it.
-inline fn is_printable(bytes: u64) -> Bool {
+inline fn are_printable(text: [u8]) -> Bool {
+  require text.size == 8
+  claim if result {
+    every k in 0..8 { ' ' <= text[k] <= '~' }
+  }
+
+  proof loaded_word_has_bytes(text, 0)
+  bytes = text.load_le64(0)
   ones: u64 = 0x0101_0101_0101_0101
   ((bytes | (bytes +% ones) | (bytes -% 0x20 * ones)) & (0x80 * ones)) == 0
 }
