@@ -15,6 +15,8 @@ pub type Figure = lines(Arms) | dashes(Arms, Int) | arc(Arms) | rising | falling
 
 // Returns none if this isn't a box-drawing character.
 pub fn figure_of(char: Char) -> Figure? {
+  claim (result is none) == (char is not '─'..='╿')
+
   if char is not '─'..='╿' { return none }
   arms = arms_of(char)
   match char {
@@ -72,6 +74,7 @@ pub fn CellSize.stroke(self) -> CellSide { max(1, min(@width, @height) / 8) }
 
 pub fn Figure.has_ink(self, cell: CellSize, x: Size, y: Size) -> Bool {
   require x < cell.width, y < cell.height
+  claim if @joins_at(cell, x, y) { result }
 
   match self {
     :lines(arms) => lines_have_ink(arms, cell, x, y)
@@ -94,11 +97,7 @@ pub fn Figure.has_ink(self, cell: CellSize, x: Size, y: Size) -> Bool {
 fn lines_have_ink(wanted: Arms, cell: CellSize, x: Size, y: Size) -> Bool {
   require x < cell.width, y < cell.height
 
-  // Where an arm meets its edge, it has every pixel of a plain line of its weight.
-  claim if y == 0 and on_line(wanted.up, cell, x, cell.width) { result }
-  claim if y == cell.height - 1 and on_line(wanted.down, cell, x, cell.width) { result }
-  claim if x == 0 and on_line(wanted.left, cell, y, cell.height) { result }
-  claim if x == cell.width - 1 and on_line(wanted.right, cell, y, cell.height) { result }
+  claim if wanted.meet_edge_at(cell, x, y) { result }
 
   Arms { up, down, left, right } = wanted.fitted_to(cell)
   zone_x = zone(x, cell.width, cell.stroke())
@@ -109,8 +108,30 @@ fn lines_have_ink(wanted: Arms, cell: CellSize, x: Size, y: Size) -> Bool {
     or on_arm(right, left, up, down, zone_x, zone_y)
 }
 
+// Whether a pixel is on an edge of the cell, where a plain line of that arm's weight meets it.
+pub spec fn Arms.meet_edge_at(self, cell: CellSize, x: Int, y: Int) -> Bool {
+  (y == 0 and on_line(@up, cell, x, cell.width))
+    or (y == cell.height - 1 and on_line(@down, cell, x, cell.width))
+    or (x == 0 and on_line(@left, cell, y, cell.height))
+    or (x == cell.width - 1 and on_line(@right, cell, y, cell.height))
+}
+
+// Whether this is one of the pixels by which a figure joins its neighbors. A dash ends in a gap.
+pub spec fn Figure.joins_at(self, cell: CellSize, x: Int, y: Int) -> Bool {
+  (right, bottom) = (cell.width - 1, cell.height - 1)
+  ends_rise = (x == 0 and y == bottom) or (x == right and y == 0)
+  ends_fall = (x == 0 and y == 0) or (x == right and y == bottom)
+  match self {
+    :lines(arms) | :arc(arms) => arms.meet_edge_at(cell, x, y)
+    :dashes(_, _) => false
+    :rising => ends_rise
+    :falling => ends_fall
+    :cross => ends_rise or ends_fall
+  }
+}
+
 // Whether a plain line through the middle of a side that's `size` long covers the pixel at `at`.
-spec fn on_line(weight: Weight, cell: CellSize, at: Int, size: Int) -> Bool {
+pub spec fn on_line(weight: Weight, cell: CellSize, at: Int, size: Int) -> Bool {
   stroke = cell.stroke()
   start = (size - stroke) / 2
   in_middle = start <= at < start + stroke

@@ -14,6 +14,8 @@ pub type Font {
   pages: List<u32> = [],
   slots: List<Slot> = List.filled(page_size, Slot { packed: 0 }),
 }
+  claim @slots.size >= page_size and every start in @pages { start + page_size <= @slots.size }
+  claim every slot in @slots { slot.columns() <= 2 }
 
 internal const padding = 8
 const page_size = 64
@@ -118,7 +120,34 @@ internal inline fn Font.slot(self, code: u32) -> Slot {
 
 internal fn Font.all_bits(self) -> [u8] { @bits }
 
+// How many cells wide a character's glyph is, or 0 if it has none.
+internal spec fn Font.glyph_columns(self, char: Char) -> Int {
+  claim 0 <= result <= 2
+
+  @slot(u32(Int(char))).columns()
+}
+
+// Where a line of a character's glyph starts in `bits`.
+internal spec fn Font.line_start(self, char: Char, y: Int) -> Int {
+  @slot(u32(Int(char))).start() + y * @bytes_per_line(@glyph_columns(char))
+}
+
+internal spec fn Font.has_ink(self, char: Char, x: Int, y: Int) -> Bool {
+  has_bit(@bits.get(@line_start(char, y) + x / 8) else 0, 7 - x % 8)
+}
+
+internal spec fn Glyph.is_of(self, font: Font, char: Char) -> Bool {
+  start = font.line_start(char, 0)
+  @columns == font.glyph_columns(char)
+    and @bytes_per_line == font.bytes_per_line(@columns)
+    and @bits.size == @bytes_per_line * font.height
+    and every at, byte in @bits { font.bits.get(start + at) == byte }
+}
+
 internal fn Font.glyph(self, char: Char) -> Glyph? {
+  claim (result is none) == (@glyph_columns(char) == 0)
+  claim if result is some(glyph) { glyph.is_of(self, char) }
+
   slot = @slot(u32(Int(char)))
   if slot.columns() == 0 { return none }
   bytes_per_line = @bytes_per_line(slot.columns())

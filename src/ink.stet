@@ -4,15 +4,22 @@
 import ./boxes { CellSize, Figure, figure_of }
 import ./cells { Part, Style }
 import ./fonts { Font, Glyph }
+import ./pictures { has_plain_ink, size_of }
 
-const replacement = '\u{fffd}'
+pub const replacement = '\u{fffd}'
 
 // Where a character's pixels come from.
 type Source = glyph(Glyph) | box(Figure) | blank | hollow_box
 
 // Returns the character that's drawn for this one. All that the font lacks are drawn alike.
 pub fn drawn_as(font: Font, char: Char) -> Char {
+  claim result == if is_missing(font, char) { replacement } else { char }
+
   if source_of(font, char) is :hollow_box { replacement } else { char }
+}
+
+pub spec fn is_missing(font: Font, char: Char) -> Bool {
+  char is not ('─'..='╿' | ' ') and font.glyph_columns(char) == 0
 }
 
 fn source_of(font: Font, char: Char) -> Source {
@@ -23,16 +30,44 @@ fn source_of(font: Font, char: Char) -> Source {
 
 // Returns whether each pixel has ink, line by line from the top.
 pub fn ink_of(font: Font, char: Char, style: Style, part: Part) -> List<Bool> {
+  claim result.size == font.height * font.width
+  claim every y in 0..font.height {
+    every x in 0..font.width {
+      result.get(y * font.width + x)
+        == (pictures.has_ink(font, char, style, part, x, y) != style.inverse)
+    }
+  }
+
   letter = Letter {
     source: source_of(font, drawn_as(font, char)),
     cell: CellSize { width: font.width, height: font.height },
     columns: if part is :whole { 1 } else { 2 },
+    font: proof_only(font),
+    char: proof_only(char),
   }
 
   left = if part is :right_half { font.width } else { 0 }
   var ink = List<Bool>()
   for y in 0..font.height {
-    for x in left..left + font.width { ink.push(letter.has_styled_ink(style, x, y)) }
+    invariant ink.size == y * font.width
+    invariant every above in 0..y {
+      every x in 0..font.width {
+        ink.get(above * font.width + x)
+          == (pictures.has_ink(font, char, style, part, x, above) != style.inverse)
+      }
+    }
+
+    spec before = ink
+    for x in 0..font.width {
+      invariant ink.size == before.size + x and before.is_prefix_of(ink)
+      invariant every done in 0..x {
+        ink[before.size + done]
+          == (pictures.has_ink(font, char, style, part, done, y) != style.inverse)
+      }
+
+      proof unfold pictures.has_ink(font, char, style, part, x, y)
+      ink.push(letter.has_styled_ink(style, left + x, y))
+    }
   }
 
   ink
@@ -40,15 +75,40 @@ pub fn ink_of(font: Font, char: Char, style: Style, part: Part) -> List<Bool> {
 
 // A whole character. A wide one is styled as one picture, so that there's no seam between its
 // cells.
-type Letter { source: Source, cell: CellSize, columns: Int }
+type Letter {
+  source: Source,
+  cell: CellSize,
+  columns: Int,
+  font: ProofOnly<Font>,
+  char: ProofOnly<Char>,
+}
+  claim 1 <= @columns <= 2 and @cell == size_of(@font)
+  claim @source.is_of(@font, if is_missing(@font, @char) { replacement } else { @char })
+
+spec fn Source.is_of(self, font: Font, char: Char) -> Bool {
+  match self {
+    :box(figure) => char is '─'..='╿' and figure_of(char) == figure
+    :glyph(glyph) => char is not '─'..='╿' and glyph.columns != 0 and glyph.is_of(font, char)
+    :blank => char == ' ' and font.glyph_columns(char) == 0
+    :hollow_box => is_missing(font, char)
+  }
+}
 
 fn Letter.has_styled_ink(self, style: Style, x: Int, y: Size) -> Bool {
+  spec upright = x - if style.italic and @source is not :box(_) { slant(@cell, y) } else { 0 }
+  spec extra = if style.bold and @source is not :box(_) { @cell.stroke() } else { 0 }
+  require y < @cell.height
+  claim (result != style.inverse)
+    == (is_ruled(@cell, style, y) or any at in upright - extra..upright + 1 {
+      has_plain_ink(@font, @char, @columns == 2, at, y)
+    })
+
   // A slanted or thickened border wouldn't meet its neighbors.
   is_text = @source is not :box(_)
   upright_x = if style.italic and is_text { x - slant(@cell, y) } else { x }
   smear = if style.bold and is_text { @cell.stroke() } else { 0 }
   var has_ink = is_ruled(@cell, style, y)
-  for shift in 0..=smear { has_ink = has_ink or @has_fitted_ink(upright_x - shift, y) }
+  for at in upright_x - smear..upright_x + 1 { has_ink = has_ink or @has_fitted_ink(at, y) }
   has_ink != style.inverse
 }
 
@@ -67,6 +127,10 @@ pub fn slant(cell: CellSize, y: Size) -> Int {
 
 // Stretches or squeezes a glyph if the grid gave it another number of cells than the font did.
 fn Letter.has_fitted_ink(self, x: Int, y: Size) -> Bool {
+  require y < @cell.height
+  claim result == has_plain_ink(@font, @char, @columns == 2, x, y)
+
+  proof unfold has_plain_ink(@font, @char, @columns == 2, x, y)
   if not 0 <= x < @columns * @cell.width { return false }
   match @source {
     :blank => false
@@ -77,6 +141,6 @@ fn Letter.has_fitted_ink(self, x: Int, y: Size) -> Bool {
   }
 }
 
-fn on_hollow_box(width: Int, height: Int, x: Int, y: Int) -> Bool {
+pub fn on_hollow_box(width: Int, height: Int, x: Int, y: Int) -> Bool {
   min(min(x, width - 1 - x) - width / 8, min(y, height - 1 - y) - height / 8) == 0
 }

@@ -1,0 +1,88 @@
+// What a cell looks like, a pixel at a time. The claims about drawing are all stated in these
+// terms, which know nothing of looks, masks or runs, or of what was drawn before.
+import ./boxes { CellSize, Weight, figure_of, on_line }
+import ./cells { Cell, Part, Style }
+import ./fonts { Font }
+import ./ink { is_ruled, on_hollow_box, replacement, slant }
+
+// The color of one of a cell's pixels.
+pub spec fn color_of(font: Font, cell: Cell, x: Int, y: Int) -> u32 {
+  opaque
+
+  if has_ink(font, cell.char(), cell.pen().style, cell.part(), x, y) {
+    ink_color(cell)
+  } else {
+    paper_color(cell)
+  }
+}
+
+pub spec fn ink_color(cell: Cell) -> u32 {
+  if cell.pen().style.inverse { cell.pen().background } else { cell.pen().foreground }
+}
+
+pub spec fn paper_color(cell: Cell) -> u32 {
+  if cell.pen().style.inverse { cell.pen().foreground } else { cell.pen().background }
+}
+
+pub spec fn size_of(font: Font) -> CellSize { CellSize { width: font.width, height: font.height } }
+
+// Italics shift each line, and bold smears it to the right. Neither applies to a border.
+pub spec fn has_ink(font: Font, char: Char, style: Style, part: Part, x: Int, y: Int) -> Bool {
+  opaque
+
+  if not 0 <= y < font.height { return false }
+  (cell, is_text) = (size_of(font), char is not '─'..='╿')
+  lean = if style.italic and is_text { slant(cell, y) } else { 0 }
+  smear = if style.bold and is_text { cell.stroke() } else { 0 }
+  upright = x - lean + if part is :right_half { font.width } else { 0 }
+  is_ruled(cell, style, y) or any at in upright - smear..upright + 1 {
+    has_plain_ink(font, char, part is not :whole, at, y)
+  }
+}
+
+// The ink of a whole character, with no style.
+pub spec fn has_plain_ink(font: Font, char: Char, is_wide: Bool, x: Int, y: Int) -> Bool {
+  opaque
+
+  width = if is_wide { 2 * font.width } else { font.width }
+  if not (0 <= x < width and 0 <= y < font.height) { return false }
+  if char is '─'..='╿' {
+    return figure_of(char) is some(figure)
+      and figure.has_ink(size_of(font), if is_wide { x / 2 } else { x }, y)
+  }
+
+  if font.glyph_columns(char) != 0 { return has_glyph_ink(font, char, is_wide, x, y) }
+  if char == ' ' { return false }
+  if font.glyph_columns(replacement) != 0 { return has_glyph_ink(font, replacement, is_wide, x, y) }
+  on_hollow_box(width, font.height, x, y)
+}
+
+// A glyph is stretched or squeezed to the cells that it's given.
+pub spec fn has_glyph_ink(font: Font, char: Char, is_wide: Bool, x: Int, y: Int) -> Bool {
+  if is_wide == (font.glyph_columns(char) == 2) { return font.has_ink(char, x, y) }
+  if is_wide { return font.has_ink(char, x / 2, y) }
+  font.has_ink(char, 2 * x, y) or font.has_ink(char, 2 * x + 1, y)
+}
+
+// In any font and pen, a border has ink at each pixel by which it joins its neighbors.
+pub proof fn border_reaches_its_edges(font: Font, cell: Cell, x: Int, y: Int) {
+  require cell.part() is :whole, 0 <= x < font.width, 0 <= y < font.height
+  claim if figure_of(cell.char()) is some(figure) and figure.joins_at(size_of(font), x, y) {
+    color_of(font, cell, x, y) == ink_color(cell)
+  }
+
+  unfold color_of(font, cell, x, y)
+  unfold has_ink(font, cell.char(), cell.pen().style, cell.part(), x, y)
+  unfold has_plain_ink(font, cell.char(), false, x, y)
+}
+
+// However small the cell, a line has a pixel to join by.
+pub proof fn no_line_vanishes(weight: Weight, cell: CellSize, side: Int) {
+  require weight is not :absent, side == cell.width or side == cell.height
+  claim any at in 0..side { on_line(weight, cell, at, side) }
+
+  middle = (side - cell.stroke()) / 2
+  prove 0 <= middle < side
+  prove on_line(weight, cell, middle, side)
+    or (middle > 0 and on_line(weight, cell, middle - 1, side))
+}
