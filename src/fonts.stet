@@ -15,7 +15,10 @@ pub type Font {
   slots: List<Slot> = List.filled(page_size, Slot { packed: 0 }),
 }
   claim @slots.size >= page_size and every start in @pages { start + page_size <= @slots.size }
-  claim every slot in @slots { slot.columns() <= 2 }
+  claim every slot in @slots { slot.columns() <= slot.room() <= 2 }
+  claim @bits.size >= padding and every slot in @slots {
+    slot.start() + (slot.room() * @width).ceil_div(8) * @height + padding <= @bits.size
+  }
 
 internal const padding = 8
 const page_size = 64
@@ -130,6 +133,16 @@ internal spec fn Font.glyph_columns(self, char: Char) -> Int {
 // Where a line of a character's glyph starts in `bits`.
 internal spec fn Font.line_start(self, char: Char, y: Int) -> Int {
   @slot(u32(Int(char))).start() + y * @bytes_per_line(@glyph_columns(char))
+}
+
+internal proof fn line_is_inside(font: Font, char: Char, y: Int) {
+  require 0 <= y < font.height
+  claim 0 <= font.line_start(char, y) <= font.all_bits().size - padding
+
+  slot = font.slot(u32(Int(char)))
+  prove font.bytes_per_line(slot.columns()) <= (slot.room() * font.width).ceil_div(8)
+  prove y * font.bytes_per_line(slot.columns())
+    <= (slot.room() * font.width).ceil_div(8) * font.height
 }
 
 internal spec fn Font.has_ink(self, char: Char, x: Int, y: Int) -> Bool {

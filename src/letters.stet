@@ -3,7 +3,7 @@
 import masks
 import ./cells { Cell }
 import ./fonts { Font }
-import ./looks { Probes, draw_line, widest_cell }
+import ./looks { Probes, draw_line, has_looks, line_of, widest_cell }
 
 // One line of each ASCII character's glyph.
 pub type AsciiLine = [u32; 128]
@@ -20,32 +20,59 @@ const block = 16
 // Returns each line of the glyphs from the top, or nothing unless all that's printable has a narrow
 // glyph.
 pub fn ascii_lines_of(font: Font) -> List<AsciiLine> {
-  if font.height > tallest_cell { return [] }
+  claim result.is_empty() or are_ascii_lines(result, font)
+
+  if not has_looks(font) or font.height > tallest_cell { return [] }
   for code in u32(' ')..='~' {
     if font.slot(code).columns() != 1 { return [] }
   }
 
-  List.filled_by(font.height, y => {
-    var line = [u32(0); 128]
-    for code in u32(' ')..='~' {
-      line[Int(code)] =
-        font.all_bits().load_le32(font.slot(code).start() + y * font.bytes_per_line(1))
-    }
+  List.filled_by(font.height, y => ascii_line(font, y))
+}
 
-    line
-  })
+fn ascii_line(font: Font, y: Size) -> AsciiLine {
+  proved require has_narrow_ascii(font)
+  claim every letter in u8(' ')..='~' { result[Int(letter)] == line_of(font, Char(letter), y) }
+
+  var line = [u32(0); 128]
+  for letter in u8(' ')..'~' + 1 {
+    invariant every done in u8(' ')..letter { line[Int(done)] == line_of(font, Char(done), y) }
+
+    line[Int(letter)] =
+      font.all_bits().load_le32(font.slot(letter).start() + y * font.bytes_per_line(1))
+  }
+
+  line
+}
+
+pub spec fn has_narrow_ascii(font: Font) -> Bool {
+  has_looks(font) and every letter in u8(' ')..='~' { font.glyph_columns(Char(letter)) == 1 }
+}
+
+pub spec fn are_ascii_lines(lines: [AsciiLine], font: Font) -> Bool {
+  has_narrow_ascii(font) and every y, line in lines {
+    every letter in u8(' ')..='~' { line[Int(letter)] == line_of(font, Char(letter), y) }
+  }
 }
 
 // Appends the characters of the first cells, for as long as they're printable ASCII in one pen, up
 // to `most` of them. Returns how many that was, or 0 if they're too few.
 pub simd fn append_run(edit letters: List<u8>, cells: [Cell], most: Size) -> Size {
   require 0 < most <= cells.size
+  claim result <= most
+    and letters.size == old letters.size + result
+    and (old letters).is_prefix_of(letters)
+  claim every at in 0..result {
+    is_letter_of(letters[old letters.size + at], cells[at], cells[0])
+  }
 
   first = cells[0]
   if first.part() is not :whole { return 0 }
   (old_size, space) = (letters.size, first.blanked())
   var count: Size = 0
   while count < most and count + block <= cells.size {
+    invariant count <= cells.size and every at in 0..count { cells[at].is_printable_like(space) }
+
     some_cells = cells[count..count + block]
     others = masks.bitmask_x16(k => not some_cells[k].is_printable_like(space))
     count += others.trailing_zeros()
@@ -56,10 +83,31 @@ pub simd fn append_run(edit letters: List<u8>, cells: [Cell], most: Size) -> Siz
   count = min(count, most)
   if count < shortest_run { return 0 }
 
+  prove every at in 0..count {
+    is_letter_of(u8.wrap(cells[at].shape >> 7), cells[at], first)
+  } by {
+    printable_is_letter(cells[at], first)
+  }
+
   letters.grow_by(count, 0)
   edit codes = letters[old_size..]
   for at in 0..count { codes[at] = u8.wrap(cells[at].shape >> 7) }
   count
+}
+
+// Whether a byte is a cell's character, and that's printable, whole and in the pen of `first`.
+pub spec fn is_letter_of(letter: u8, cell: Cell, first: Cell) -> Bool {
+  ' ' <= letter <= '~'
+    and cell.char() == Char(letter)
+    and cell.form() == first.form()
+    and cell.pen() == first.pen()
+}
+
+proof fn printable_is_letter(cell: Cell, first: Cell) {
+  require first.part() is :whole, cell.is_printable_like(first.blanked())
+  claim is_letter_of(u8.wrap(cell.shape >> 7), cell, first)
+
+  prove cell.shape % 128 == first.shape % 128 and ' ' <= cell.shape / 128 <= '~'
 }
 
 // Draws one line of a run.

@@ -4,11 +4,12 @@
 // Most cells are drawn straight from the font, through the probes of a look, and most of those in
 // runs of ASCII. Borders, missing characters and very wide cells are drawn from masks, which are
 // made once and kept.
-import ./boxes { CellSize }
 import ./cells { Cell }
 import ./fonts { Font, padding }
-import ./letters { AsciiLine, append_run, ascii_lines_of, draw_letters, shortest_run }
-import ./looks { Probes, draw_line, look_of, widest_cell }
+import ./letters {
+  AsciiLine, append_run, are_ascii_lines, ascii_lines_of, draw_letters, shortest_run,
+}
+import ./looks { Looks, draw_line, has_looks, is_from_font, widest_cell }
 import ./strips { Masks, draw_strip, strip_width }
 
 // How to draw one cell. For a mask, `place` is where it starts. For a glyph, from its lowest bit,
@@ -25,8 +26,6 @@ type Paint = solid(u32) | ascii(Run) | glyphs(Size) | masks(Size)
 // Some cells of a row, from `column` on.
 data Stroke { column: Size, count: Size, paint: Paint }
 
-const no_look = u16.max_value()
-
 // How many cells get stamps before a run is looked for again.
 const stamps_at_once = 8
 
@@ -35,14 +34,13 @@ pub type Painter {
   has_blank_space: Bool,
   ascii_lines: List<AsciiLine>,
   masks: Masks = Masks.new(),
-  // The looks that have been needed so far, one after another.
-  probes: List<Probes> = [],
-  // For each style, part and width of glyph, the low 9 bits of a stamp's `place`.
-  looks: [u16; 128] = [no_look; 128],
+  looks: Looks,
   strokes: List<Stroke> = [],
   stamps: List<Stamp> = [],
   letters: List<u8> = [],
 }
+  claim identical(@looks.font, @font)
+  claim @ascii_lines.is_empty() or are_ascii_lines(@ascii_lines, @font)
 
 pub fn Painter.new(take font: Font) -> Painter {
   // With a glyph of its own, a space needs no branch of its own.
@@ -53,11 +51,10 @@ pub fn Painter.new(take font: Font) -> Painter {
   }
 
   has_blank_space = font.glyph(' ')?.is_blank() else true
-  ascii_lines = if has_looks(font) { ascii_lines_of(font) } else { [] }
-  Painter { font, has_blank_space, ascii_lines }
+  ascii_lines = ascii_lines_of(font)
+  looks = Looks.new(proof_only(font))
+  Painter { font, has_blank_space, ascii_lines, looks }
 }
-
-inline fn has_looks(font: Font) -> Bool { font.width <= widest_cell }
 
 // Queues a row's cells from `start` up to `end`.
 pub fn Painter.queue(edit self, cells: [Cell], start: Size, end: Size) {
@@ -104,12 +101,14 @@ inline fn Painter.may_start_run(self, cells: [Cell]) -> Bool {
 
 // Queues the first cells if they're a run, up to `most` of them, and returns how many that was.
 inline fn Painter.queue_run(edit self, cells: [Cell], column: Size, most: Size) -> Size {
+  proved require not @ascii_lines.is_empty()
+
   first = @letters.size
   count = append_run(edit @letters, cells, most)
   if count == 0 { return 0 }
 
   colors = cells[0].shown_colors()
-  look = u32(@look_for(cells[0], 1) / 4)
+  look = u32(@looks.look_for(@font, cells[0], 1) / 4)
   run = Run { foreground: u32(colors >> 32), background: u32.wrap(colors), look, first }
   @strokes.push(Stroke { column, count, paint: :ascii(run) })
   count
@@ -144,32 +143,17 @@ inline fn Painter.queue_stamps(edit self, cells: [Cell], column: Size) -> Size {
   count
 }
 
-inline fn is_from_font(font: Font, cell: Cell) -> Bool {
-  has_looks(font) and not cell.is_border() and font.slot(cell.code()).columns() != 0
-}
-
 inline fn Painter.glyph_stamp(edit self, cell: Cell) -> Stamp {
+  proved require is_from_font(@font, cell)
+
   (slot, colors) = (@font.slot(cell.code()), cell.shown_colors())
-  place = (u64(slot.start()) << 9) | u64(@look_for(cell, slot.columns()))
+  place = (u64(slot.start()) << 9) | u64(@looks.look_for(@font, cell, slot.columns()))
   Stamp { foreground: u32(colors >> 32), background: u32.wrap(colors), place }
 }
 
 inline fn Painter.mask_stamp(edit self, cell: Cell) -> Stamp {
   place = u64(@masks.start_of(@font, cell))
   Stamp { foreground: cell.foreground(), background: cell.background(), place }
-}
-
-inline fn Painter.look_for(edit self, cell: Cell, glyph_columns: Int) -> u16 {
-  kind = cell.form() * 2 + Int(glyph_columns == 2)
-  if @looks[kind] == no_look { @looks[kind] = @add_look(cell, glyph_columns) }
-  @looks[kind]
-}
-
-fn Painter.add_look(edit self, cell: Cell, glyph_columns: Int) -> u16 {
-  number = @probes.size / @font.height
-  size = CellSize { width: @font.width, height: @font.height }
-  @probes.append(look_of(size, cell.pen().style, cell.part(), glyph_columns))
-  u16(number * 4 + @font.bytes_per_line(glyph_columns) - 1)
 }
 
 // A cell's lines from `first` up to `last`.
@@ -228,7 +212,7 @@ simd fn Painter.paint_run(
   letters = @letters[run.first..run.first + count]
   for y in lines.first..lines.last {
     line = @ascii_lines[y]
-    probes = @probes[Int(run.look) * @font.height + y]
+    probes = @looks.probes[Int(run.look) * @font.height + y]
     edit out = pixels[(y - lines.first) * stride..][..count * @font.width]
     match @font.width {
       1 => draw_letters<1>(letters, line, probes, run.foreground, run.background, edit out)
@@ -306,7 +290,8 @@ inline fn paint_lines<width, count>(
   require 1 <= width <= widest_cell, 1 <= count <= 2
   require (count - 1) * stride + stamps.size * width <= pixels.size
 
-  (bits, looks, height) = (painter.font.all_bits(), painter.probes[top..], painter.font.height)
+  (bits, looks, height) =
+    (painter.font.all_bits(), painter.looks.probes[top..], painter.font.height)
   for column, Stamp { foreground, background, place } in stamps {
     probes = looks[Int(place / 4 % 128) * height..][..count]
     line_size = Int(place % 4) + 1

@@ -44,6 +44,10 @@ pub spec fn has_ink(font: Font, char: Char, style: Style, part: Part, x: Int, y:
 pub spec fn has_plain_ink(font: Font, char: Char, is_wide: Bool, x: Int, y: Int) -> Bool {
   opaque
 
+  claim if result {
+    0 <= x < if is_wide { 2 * font.width } else { font.width }
+  }
+
   width = if is_wide { 2 * font.width } else { font.width }
   if not (0 <= x < width and 0 <= y < font.height) { return false }
   if char is '─'..='╿' {
