@@ -33,13 +33,13 @@ pub type Painter {
   pub readonly font: Font,
   has_blank_space: Bool,
   ascii_lines: List<AsciiLine>,
-  masks: Masks = Masks.new(),
+  masks: Masks,
   looks: Looks,
   strokes: List<Stroke> = [],
   stamps: List<Stamp> = [],
   letters: List<u8> = [],
 }
-  claim identical(@looks.font, @font)
+  claim identical(@masks.font, @font) and identical(@looks.font, @font)
   claim @ascii_lines.is_empty() or are_ascii_lines(@ascii_lines, @font)
 
 pub fn Painter.new(take font: Font) -> Painter {
@@ -52,8 +52,8 @@ pub fn Painter.new(take font: Font) -> Painter {
 
   has_blank_space = font.glyph(' ')?.is_blank() else true
   ascii_lines = ascii_lines_of(font)
-  looks = Looks.new(proof_only(font))
-  Painter { font, has_blank_space, ascii_lines, looks }
+  (masks, looks) = (Masks.new(proof_only(font)), Looks.new(proof_only(font)))
+  Painter { font, has_blank_space, ascii_lines, masks, looks }
 }
 
 // Queues a row's cells from `start` up to `end`.
