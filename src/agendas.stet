@@ -1,10 +1,10 @@
 // Turns a plan into a job for each row that has changed, and queues the cells that it will paint.
-import ./column_sets { Runs, range_bits, words_for }
+import ./column_sets { Runs, has, range_bits, words_for }
 import ./grids { Grid }
 import ./jobs { Job, Shift, are_safe, are_shifts_of, is_by_row, is_safe }
 import ./lines { Line }
 import ./ordering { Move }
-import ./painters { Painter }
+import ./painters { Painter, cover }
 import ./plans { Change, Plan, lists_changes }
 import ./shown_rows { ShownRow }
 
@@ -92,12 +92,31 @@ pub fn jobs_for_all(grid: Grid, edit painter: Painter) -> List<Job> {
 // Queues a set of a row's columns to be drawn, after a shift into that row.
 fn job_for(row: Size, line: Line, shift: Shift?, set: [u64], edit painter: Painter) -> Job {
   claim result.row == row and result.shift == shift
+  claim result.first_stroke == old painter.strokes.size
+    and result.last_stroke == painter.strokes.size
+  claim painter.extends(old painter, line.cells) and every column in 0..line.cells.size {
+    cover(painter.strokes, result.first_stroke, result.last_stroke, column) == has(set, column)
+  }
 
   first_stroke = painter.queued()
   var count = 0, start: Size = 0, end: Size = 0
   for word, bits in set {
+    invariant painter.extends(old painter, line.cells)
+    invariant is_queued_before(painter, first_stroke, line, set, start, end, 64 * word)
+
     var runs = Runs.of(bits)
     while runs.next() is some((first, last)) {
+      invariant runs.word == bits and painter.extends(old painter, line.cells)
+      invariant is_queued_before(
+        painter,
+        first_stroke,
+        line,
+        set,
+        start,
+        end,
+        64 * word + runs.done,
+      )
+
       // A run can go on from one word to the next.
       if 64 * word + first > end {
         queue(line, start, end, edit painter)
@@ -114,7 +133,25 @@ fn job_for(row: Size, line: Line, shift: Shift?, set: [u64], edit painter: Paint
   Job { row, shift, first_stroke, last_stroke: painter.queued(), width }
 }
 
+// Whether a set's columns before `done` are those that are queued, and then `start` up to `end`.
+spec fn is_queued_before(
+  painter: Painter,
+  first_stroke: Int,
+  line: Line,
+  set: [u64],
+  start: Int,
+  end: Int,
+  done: Int,
+) -> Bool {
+  start <= end <= done and every column in 0..line.cells.size {
+    (cover(painter.strokes, first_stroke, painter.strokes.size, column) or start <= column < end)
+      == (column < done and has(set, column))
+  }
+}
+
 inline fn queue(line: Line, start: Size, end: Size, edit painter: Painter) {
+  claim painter.has_queued(old painter, line.cells, start, end)
+
   tail = line.used.clamp(start, end)
   if start < tail { painter.queue(line.cells, start, tail) }
   if tail < end { painter.queue_equal(line.cells, tail, end) }

@@ -175,4 +175,23 @@ pub fn Glyph.has_ink(self, x: Size, y: Size) -> Bool {
   (@bits[y * @bytes_per_line + x / 8] & (u8(0x80) >> (x % 8))) != 0
 }
 
-internal fn Glyph.is_blank(self) -> Bool { @bits.all(byte => byte == 0) }
+// Whether a character has no glyph, or one whose bytes are all zero.
+internal fn Font.is_blank(self, char: Char) -> Bool {
+  claim if result { @has_no_ink(char) }
+
+  glyph = @glyph(char) else return true
+  prove every y in 0..@height {
+    every x in 0..glyph.columns * @width {
+      0 <= y * glyph.bytes_per_line + x / 8 < glyph.bits.size
+        and @has_ink(char, x, y) == has_bit(glyph.bits[y * glyph.bytes_per_line + x / 8], 7 - x % 8)
+    }
+  }
+
+  glyph.bits.all(byte => byte == 0)
+}
+
+internal spec fn Font.has_no_ink(self, char: Char) -> Bool {
+  every y in 0..@height {
+    every x in 0..@glyph_columns(char) * @width { not @has_ink(char, x, y) }
+  }
+}

@@ -4,13 +4,17 @@
 // Most cells are drawn straight from the font, through the probes of a look, and most of those in
 // runs of ASCII. Borders, missing characters and very wide cells are drawn from masks, which are
 // made once and kept.
+
+part proofs/painters
+
 import ./cells { Cell }
 import ./fonts { Font, padding }
 import ./letters {
-  AsciiLine, append_run, are_ascii_lines, ascii_lines_of, draw_letters, shortest_run,
+  AsciiLine, append_run, are_ascii_lines, ascii_lines_of, draw_letters, is_letter_of, shortest_run,
 }
-import ./looks { Looks, draw_line, has_looks, is_from_font, widest_cell }
-import ./strips { Masks, draw_strip, strip_width }
+import ./looks { Looks, draw_line, has_look, has_looks, is_from_font, look_alike, widest_cell }
+import ./pictures { color_of, has_ink, has_plain_ink, ink_color, paper_color }
+import ./strips { Masks, draw_strip, has_mask, strip_width }
 
 // How to draw one cell. For a mask, `place` is where it starts. For a glyph, from its lowest bit,
 // it has one less than the bytes in each line (2 bits), the number of a look (7 bits), and where
@@ -18,13 +22,13 @@ import ./strips { Masks, draw_strip, strip_width }
 data Stamp { foreground: u32, background: u32, place: u64 }
 
 // ASCII in one pen, whose letters are queued from `first` on.
-data Run { foreground: u32, background: u32, look: u32, first: Size }
+data Run { foreground: u32, background: u32, look: u16, first: Size }
 
 // Cells side by side are all one color, or a run, or else have a stamp each, from this one on.
 type Paint = solid(u32) | ascii(Run) | glyphs(Size) | masks(Size)
 
 // Some cells of a row, from `column` on.
-data Stroke { column: Size, count: Size, paint: Paint }
+pub type Stroke { row: ProofOnly<List<Cell>>, column: Size, count: Size, paint: Paint }
 
 // How many cells get stamps before a run is looked for again.
 const stamps_at_once = 8
@@ -35,12 +39,24 @@ pub type Painter {
   ascii_lines: List<AsciiLine>,
   masks: Masks,
   looks: Looks,
-  strokes: List<Stroke> = [],
+  pub readonly strokes: List<Stroke> = [],
   stamps: List<Stamp> = [],
   letters: List<u8> = [],
 }
   claim identical(@masks.font, @font) and identical(@looks.font, @font)
   claim @ascii_lines.is_empty() or are_ascii_lines(@ascii_lines, @font)
+  claim if @has_blank_space { @font.has_no_ink(' ') }
+  // Each stroke has what it takes to draw its cells.
+  claim every stroke in @strokes {
+    stroke.is_ready(Supplies {
+      font: @font,
+      has_ascii: @ascii_lines.size > 0,
+      masks: @masks.bytes,
+      probes: @looks.probes,
+      stamps: @stamps,
+      letters: @letters,
+    })
+  }
 
 pub fn Painter.new(take font: Font) -> Painter {
   // With a glyph of its own, a space needs no branch of its own.
@@ -50,35 +66,69 @@ pub fn Painter.new(take font: Font) -> Painter {
     }
   }
 
-  has_blank_space = font.glyph(' ')?.is_blank() else true
+  has_blank_space = font.is_blank(' ')
   ascii_lines = ascii_lines_of(font)
   (masks, looks) = (Masks.new(proof_only(font)), Looks.new(proof_only(font)))
   Painter { font, has_blank_space, ascii_lines, masks, looks }
 }
 
 // Queues a row's cells from `start` up to `end`.
-pub fn Painter.queue(edit self, cells: [Cell], start: Size, end: Size) {
-  require start <= end <= cells.size
+pub fn Painter.queue(edit self, row: [Cell], start: Size, end: Size) {
+  require start <= end <= row.size
+  claim @has_queued(old self, row, start, end)
 
   var at = start
   while at < end {
-    count = if @may_start_run(cells[at..end]) { @queue_run(cells[at..], at, end - at) } else { 0 }
-    at += if count > 0 { count } else { @queue_stamps(cells[at..end], at) }
+    invariant start <= at <= end and @has_queued(old self, row, start, at)
+
+    count = if @may_start_run(row[at..end]) { @queue_run(row, at, end) } else { 0 }
+    at += if count > 0 { count } else { @queue_stamps(row, at, end) }
   }
 }
 
 // The same for cells that are all equal.
-pub fn Painter.queue_equal(edit self, cells: [Cell], start: Size, end: Size) {
-  require start < end <= cells.size
+pub fn Painter.queue_equal(edit self, row: [Cell], start: Size, end: Size) {
+  require start < end <= row.size
+  proved require every column in start..min(end, row.size) { row[column] == row[start] }
+  claim @has_queued(old self, row, start, end)
 
-  cell = cells[start]
+  cell = row[start]
   style = cell.pen().style
   if cell.code() != ' ' or not @has_blank_space or style.underline or style.strikethrough {
-    return @queue(cells, start, end)
+    return @queue(row, start, end)
   }
 
   color = u32.wrap(cell.shown_colors())
-  @strokes.push(Stroke { column: start, count: end - start, paint: :solid(color) })
+  proof space_is_solid(@font, cell)
+  proof shown_colors_are_right(cell)
+  @push(Stroke { row: proof_only(row), column: start, count: end - start, paint: :solid(color) })
+}
+
+// Whether all that's been queued since `before` is strokes for just these cells of a row.
+pub spec fn Painter.has_queued(self, before: Painter, row: [Cell], start: Int, end: Int) -> Bool {
+  @extends(before, row) and every column in 0..row.size {
+    cover(@strokes, before.strokes.size, @strokes.size, column) == (start <= column < end)
+  }
+}
+
+// The same, for any of its cells.
+pub spec fn Painter.extends(self, before: Painter, row: [Cell]) -> Bool {
+  identical(@font, before.font)
+    and before.strokes.is_prefix_of(@strokes)
+    and are_in_row(@strokes, before.strokes.size, @strokes.size, row)
+}
+
+// Whether any of the strokes from `first` up to `last` covers a column.
+pub spec fn cover(strokes: [Stroke], first: Int, last: Int, column: Int) -> Bool {
+  any at in max(0, first)..min(last, strokes.size) {
+    0 <= column - strokes[at].column < strokes[at].count
+  }
+}
+
+pub spec fn are_in_row(strokes: [Stroke], first: Int, last: Int, row: [Cell]) -> Bool {
+  0 <= first <= last <= strokes.size and every at in first..last {
+    strokes[at].row == row and strokes[at].column + strokes[at].count <= row.size
+  }
 }
 
 // How many strokes have been queued.
@@ -99,31 +149,54 @@ inline fn Painter.may_start_run(self, cells: [Cell]) -> Bool {
     & cells[shortest_run - 1].is_printable_like(space)
 }
 
-// Queues the first cells if they're a run, up to `most` of them, and returns how many that was.
-inline fn Painter.queue_run(edit self, cells: [Cell], column: Size, most: Size) -> Size {
+// Queues the cells from `start` on if they're a run, and returns how many that was.
+inline fn Painter.queue_run(edit self, row: [Cell], start: Size, end: Size) -> Size {
   proved require not @ascii_lines.is_empty()
+  claim start + result <= end and @has_queued(old self, row, start, start + result)
 
+  spec before = @supplies()
   first = @letters.size
-  count = append_run(edit @letters, cells, most)
-  if count == 0 { return 0 }
+  count = append_run(edit @letters, row[start..], end - start)
+  if count == 0 {
+    prove @letters == before.letters
+    return 0
+  }
 
-  colors = cells[0].shown_colors()
-  look = u32(@looks.look_for(@font, cells[0], 1) / 4)
+  colors = row[start].shown_colors()
+  proof shown_colors_are_right(row[start])
+  prove every column in start..start + count {
+    is_letter_of(@letters[first + column - start], row[column], row[start])
+  }
+
+  prove every column in start..start + count { look_alike(@font, row[start], row[column]) }
+  look = @looks.look_for(@font, row[start], 1)
+  proof strokes_stay_ready(@strokes, before, @supplies())
   run = Run { foreground: u32(colors >> 32), background: u32.wrap(colors), look, first }
-  @strokes.push(Stroke { column, count, paint: :ascii(run) })
+  stroke = Stroke { row: proof_only(row), column: start, count, paint: :ascii(run) }
+  proof unfold stroke.is_ready(@supplies())
+  @push(stroke)
   count
 }
 
-// Queues the first cell, and those after it that are drawn the same way, unless it comes to a run.
-// Returns how many that was.
-inline fn Painter.queue_stamps(edit self, cells: [Cell], column: Size) -> Size {
-  require cells.size > 0
+// Queues the cell at `start`, and those after it that are drawn the same way, unless it comes to a
+// run. Returns how many that was.
+inline fn Painter.queue_stamps(edit self, row: [Cell], start: Size, end: Size) -> Size {
+  require start < end <= row.size
   claim result > 0
+  claim start + result <= end and @has_queued(old self, row, start, start + result)
 
-  first = @stamps.size
+  (first, cells) = (@stamps.size, row[start..end])
   are_glyphs = is_from_font(@font, cells[0])
   var count = cells.size
   for at, cell in cells {
+    invariant identical(@font, old @font)
+      and @strokes == old @strokes
+      and @stamps.size == first + at
+      and count == cells.size
+    invariant every column in start..start + at {
+      @stamps[first + column - start].is_for(row[column], are_glyphs, @supplies())
+    }
+
     if at > 0
         and (is_from_font(@font, cell) != are_glyphs
           or (at % stamps_at_once == 0 and @may_start_run(cells[at..]))) {
@@ -131,28 +204,59 @@ inline fn Painter.queue_stamps(edit self, cells: [Cell], column: Size) -> Size {
       break
     }
 
-    @stamps.push(if are_glyphs { @glyph_stamp(cell) } else { @mask_stamp(cell) })
+    @add_stamp(cell, are_glyphs)
   }
 
-  @strokes.push(Stroke {
-    column,
-    count,
-    paint: if are_glyphs { :glyphs(first) } else { :masks(first) },
-  })
-
+  paint = if are_glyphs { Paint.glyphs(first) } else { :masks(first) }
+  stroke = Stroke { row: proof_only(row), column: start, count, paint }
+  proof unfold stroke.is_ready(@supplies())
+  @push(stroke)
   count
 }
 
-inline fn Painter.glyph_stamp(edit self, cell: Cell) -> Stamp {
-  proved require is_from_font(@font, cell)
+inline fn Painter.push(edit self, stroke: Stroke) {
+  proved require stroke.is_ready(@supplies())
+  claim @has_queued(old self, stroke.row, stroke.column, stroke.column + stroke.count)
 
-  (slot, colors) = (@font.slot(cell.code()), cell.shown_colors())
-  place = (u64(slot.start()) << 9) | u64(@looks.look_for(@font, cell, slot.columns()))
+  proof unfold stroke.is_ready(@supplies())
+  @strokes.push(stroke)
+  prove @strokes[@strokes.size - 1] == stroke
+}
+
+inline fn Painter.add_stamp(edit self, cell: Cell, is_glyph: Bool) {
+  proved require if is_glyph { is_from_font(@font, cell) }
+  claim @supplies().extend((old self).supplies()) and @strokes == old @strokes
+  claim @stamps.size == old @stamps.size + 1
+    and @stamps[old @stamps.size].is_for(cell, is_glyph, @supplies())
+
+  spec before = @supplies()
+  stamp = if is_glyph {
+    glyph_stamp(@font, cell, edit @looks)
+  } else {
+    mask_stamp(@font, cell, edit @masks)
+  }
+
+  @stamps.push(stamp)
+  proof strokes_stay_ready(@strokes, before, @supplies())
+}
+
+inline fn glyph_stamp(font: Font, cell: Cell, edit looks: Looks) -> Stamp {
+  proved require identical(font, looks.font) and is_from_font(font, cell)
+  claim looks.extends(old looks) and result.is_glyph(cell, font, looks.probes)
+
+  (slot, colors) = (font.slot(cell.code()), cell.shown_colors())
+  proof shown_colors_are_right(cell)
+  look = looks.look_for(font, cell, slot.columns())
+  prove look < 512 by { unfold has_look(looks.probes, font, look, cell) }
+  place = u64(slot.start()) * 512 + u64(look)
   Stamp { foreground: u32(colors >> 32), background: u32.wrap(colors), place }
 }
 
-inline fn Painter.mask_stamp(edit self, cell: Cell) -> Stamp {
-  place = u64(@masks.start_of(@font, cell))
+inline fn mask_stamp(font: Font, cell: Cell, edit masks: Masks) -> Stamp {
+  proved require identical(font, masks.font)
+  claim masks.extends(old masks) and result.is_mask(cell, font, masks.bytes)
+
+  place = u64(masks.start_of(font, cell))
   Stamp { foreground: cell.foreground(), background: cell.background(), place }
 }
 
@@ -171,7 +275,7 @@ pub fn Painter.paint(
   edit pixels: [u32],
   stride: Size,
 ) {
-  for Stroke { column, count, paint } in @strokes[first..last] {
+  for Stroke { row: _, column, count, paint } in @strokes[first..last] {
     edit corner = pixels[column * @font.width..]
     match paint {
       :solid(color) => fill_lines(lines, count * @font.width, color, edit corner, stride)
@@ -212,7 +316,7 @@ simd fn Painter.paint_run(
   letters = @letters[run.first..run.first + count]
   for y in lines.first..lines.last {
     line = @ascii_lines[y]
-    probes = @looks.probes[Int(run.look) * @font.height + y]
+    probes = @looks.probes[Int(run.look / 4) * @font.height + y]
     edit out = pixels[(y - lines.first) * stride..][..count * @font.width]
     match @font.width {
       1 => draw_letters<1>(letters, line, probes, run.foreground, run.background, edit out)

@@ -81,7 +81,7 @@ pub spec fn Masks.extends(self, before: Masks) -> Bool {
   identical(@font, before.font) and keeps_masks(before.bytes, @bytes, @font)
 }
 
-spec fn keeps_masks(before: [u8], after: [u8], font: Font) -> Bool {
+pub spec fn keeps_masks(before: [u8], after: [u8], font: Font) -> Bool {
   every start: Size {
     every cell: Cell {
       if has_mask(before, font, start, cell) { has_mask(after, font, start, cell) }
