@@ -158,7 +158,7 @@ fn run_job(
     copy_lines(source[left..], edit target[left..], width, lines.last - lines.first, stride)
   }
 
-  painter.paint(job.first_stroke, job.last_stroke, lines, edit target, stride)
+  painter.paint(job.first_stroke, job.last_stroke, lines, edit target, stride, proof_only([]))
 }
 
 // A line is copied in whole vectors, of which the last overlaps the one before.

@@ -120,12 +120,57 @@ pub inline fn draw_letters<width>(
   edit pixels: [u32],
 ) {
   require 1 <= width <= widest_cell, pixels.size == letters.size * width
+  claim every at in 0..pixels.size {
+    pixels[at]
+      == if run_has_ink(letters, line, probes, width, at) { foreground } else { background }
+  }
 
   bits = probes.bits
   paper = if probes.rule == 0 { background } else { foreground }
   for column, letter in letters {
+    invariant every done in 0..column * width {
+      pixels[done]
+        == if run_has_ink(letters, line, probes, width, done) { foreground } else { background }
+    }
+
+    proof letter_in_run(letters, line, probes, width, column)
     at = column * width
     pixels.prefetch(at + 96)
     draw_line<width>(line[Int(letter % 128)], bits, foreground, paper, edit pixels[at..at + width])
+  }
+}
+
+// Whether a pixel of one line of a run has ink.
+pub spec fn run_has_ink(
+  letters: [u8],
+  line: AsciiLine,
+  probes: Probes,
+  width: Int,
+  at: Int,
+) -> Bool {
+  opaque
+
+  1 <= width <= widest_cell
+    and at >= 0
+    and letters.get(at / width) is some(letter)
+    and (probes.rule != 0 or (line[Int(letter % 128)] & probes.bits[at % width]) != 0)
+}
+
+pub proof fn letter_in_run(
+  letters: [u8],
+  line: AsciiLine,
+  probes: Probes,
+  width: Int,
+  column: Int,
+) {
+  require 1 <= width <= widest_cell, 0 <= column < letters.size
+
+  spec left = column * width
+  claim every at in left..left + width {
+    run_has_ink(letters, line, probes, width, at)
+      == (probes.rule != 0 or (line[Int(letters[column] % 128)] & probes.bits[at - left]) != 0)
+  } by {
+    prove at >= 0 and at / width == column and at % width == at - left
+    unfold run_has_ink(letters, line, probes, width, at)
   }
 }

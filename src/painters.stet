@@ -5,14 +5,21 @@
 // runs of ASCII. Borders, missing characters and very wide cells are drawn from masks, which are
 // made once and kept.
 
-part proofs/painters
+part proofs/painters, proofs/painting
 
+import ./canvases {
+  Canvas, cell_in_row, color_in, paints_across, paints_down, paints_line, paints_nothing, x_of,
+  y_of,
+}
 import ./cells { Cell }
 import ./fonts { Font, padding }
 import ./letters {
-  AsciiLine, append_run, are_ascii_lines, ascii_lines_of, draw_letters, is_letter_of, shortest_run,
+  AsciiLine, append_run, are_ascii_lines, ascii_lines_of, draw_letters, is_letter_of, run_has_ink,
+  shortest_run,
 }
-import ./looks { Looks, draw_line, has_look, has_looks, is_from_font, look_alike, widest_cell }
+import ./looks {
+  Looks, Probes, draw_line, has_look, has_looks, is_from_font, look_alike, widest_cell,
+}
 import ./pictures { color_of, has_ink, has_plain_ink, ink_color, paper_color }
 import ./strips { Masks, draw_strip, has_mask, strip_width }
 
@@ -274,37 +281,130 @@ pub fn Painter.paint(
   lines: Lines,
   edit pixels: [u32],
   stride: Size,
+  row: ProofOnly<List<Cell>>,
 ) {
-  for Stroke { row: _, column, count, paint } in @strokes[first..last] {
-    edit corner = pixels[column * @font.width..]
-    match paint {
-      :solid(color) => fill_lines(lines, count * @font.width, color, edit corner, stride)
-      :ascii(run) => @paint_run(lines, run, count, edit corner, stride)
-      :glyphs(start) => @paint_glyphs(lines, @stamps[start..start + count], edit corner, stride)
-      :masks(start) => @paint_masks(lines, @stamps[start..start + count], edit corner, stride)
-    }
+  proved require are_in_row(@strokes, first, last, row)
+    and lines.first <= lines.last <= @font.height
+  proved require 0 < row.size * @font.width <= stride
+  claim @has_painted(first, last, lines, old pixels, pixels, stride, row)
+
+  for number in first..last {
+    invariant @has_painted(first, number, lines, old pixels, pixels, stride, row)
+
+    Stroke { row: _, column, count, paint } = @strokes[number]
+    spec site = Site { font: @font, row, stride, column, count, top: lines.first }
+    spec before = pixels[..]
+    proof unfold @strokes[number].is_ready(@supplies())
+    @paint_stroke(
+      paint,
+      count,
+      lines,
+      edit pixels[column * @font.width..],
+      stride,
+      proof_only(site),
+    )
+    proof paints_within(
+      site.canvas(),
+      before,
+      pixels,
+      site.left(),
+      site.left(),
+      site.right(),
+      lines.first,
+      lines.last,
+    )
+    proof one_more_stroke(self, first, number, lines, old pixels, before, pixels, site)
   }
 }
 
-simd fn fill_lines(lines: Lines, width: Size, color: u32, edit pixels: [u32], stride: Size) {
-  for y in 0..lines.last - lines.first {
-    edit line = pixels[y * stride..][..width]
-    if width < 16 {
-      line.fill(color)
-      continue
-    }
-
-    // The last vector overlaps the one before it.
-    vector = [color; 16]
-    for x in 0..width by 16 {
-      at = min(x, width - 16)
-      line.prefetch(min(at + 256, width - 16))
-      for k in 0..16 { line[at + k] = vector[k] }
-    }
+// Whether these lines of the strokes' cells have been given their colors, and no other pixel has
+// changed.
+pub spec fn Painter.has_painted(
+  self,
+  first: Int,
+  last: Int,
+  lines: Lines,
+  before: [u32],
+  after: [u32],
+  stride: Int,
+  row: [Cell],
+) -> Bool {
+  after.size == before.size and every at in 0..after.size {
+    pixel = lines.first * stride + at
+    (x, y) = (x_of(pixel, stride), y_of(pixel, stride))
+    after[at]
+      == if lines.first <= y < lines.last and cover(@strokes, first, last, x / @font.width) {
+        color_in(@font, row, x, y)
+      } else {
+        before[at]
+      }
   }
 }
 
-// With its width a constant, a line of a cell takes one or two stores.
+inline fn Painter.paint_stroke(
+  self,
+  paint: Paint,
+  count: Size,
+  lines: Lines,
+  edit pixels: [u32],
+  stride: Size,
+  site: ProofOnly<Site>,
+) {
+  proved require site.is_for(@font, count, lines, stride)
+  proved require every column in site.column..site.column + count {
+    paint.is_for(site.row[column], column - site.column, @supplies())
+  }
+
+  claim site.is_painted(old pixels, pixels, lines.last)
+
+  match paint {
+    :solid(color) => {
+      proof site_is_solid(site, color)
+      fill_lines(lines, count * @font.width, color, edit pixels, stride, site)
+    }
+    :ascii(run) => @paint_run(lines, run, count, edit pixels, stride, site)
+    :glyphs(start) => @paint_glyphs(lines, @stamps[start..start + count], edit pixels, stride, site)
+    :masks(start) => @paint_masks(lines, @stamps[start..start + count], edit pixels, stride, site)
+  }
+}
+
+simd fn fill_lines(
+  lines: Lines,
+  width: Size,
+  color: u32,
+  edit pixels: [u32],
+  stride: Size,
+  site: ProofOnly<Site>,
+) {
+  proved require site.is_for(site.font, site.count, lines, stride)
+    and site.is_solid(color)
+    and width == site.right() - site.left()
+  claim site.is_painted(old pixels, pixels, lines.last)
+
+  proof starts_unpainted(site, pixels)
+  for y in lines.first..lines.last {
+    invariant site.is_painted(old pixels, pixels, y)
+
+    spec before = pixels[..]
+    fill_line(color, edit pixels[(y - lines.first) * stride..][..width])
+    proof one_more_line(site, old pixels, before, pixels, y)
+  }
+}
+
+inline fn fill_line(color: u32, edit line: [u32]) {
+  claim every at in 0..line.size { line[at] == color }
+
+  if line.size < 16 { return line.fill(color) }
+
+  // The last vector overlaps the one before it.
+  vector = [color; 16]
+  for x in 0..line.size by 16 {
+    at = min(x, line.size - 16)
+    line.prefetch(min(at + 256, line.size - 16))
+    for k in 0..16 { line[at + k] = vector[k] }
+  }
+}
+
 simd fn Painter.paint_run(
   self,
   lines: Lines,
@@ -312,30 +412,68 @@ simd fn Painter.paint_run(
   count: Size,
   edit pixels: [u32],
   stride: Size,
+  site: ProofOnly<Site>,
 ) {
+  proved require site.is_for(@font, count, lines, stride)
+  proved require every column in site.column..site.column + count {
+    Paint.ascii(run).is_for(site.row[column], column - site.column, @supplies())
+  }
+
+  claim site.is_painted(old pixels, pixels, lines.last)
+
   letters = @letters[run.first..run.first + count]
+  proof starts_unpainted(site, pixels)
   for y in lines.first..lines.last {
+    invariant site.is_painted(old pixels, pixels, y)
+
     line = @ascii_lines[y]
     probes = @looks.probes[Int(run.look / 4) * @font.height + y]
-    edit out = pixels[(y - lines.first) * stride..][..count * @font.width]
-    match @font.width {
-      1 => draw_letters<1>(letters, line, probes, run.foreground, run.background, edit out)
-      2 => draw_letters<2>(letters, line, probes, run.foreground, run.background, edit out)
-      3 => draw_letters<3>(letters, line, probes, run.foreground, run.background, edit out)
-      4 => draw_letters<4>(letters, line, probes, run.foreground, run.background, edit out)
-      5 => draw_letters<5>(letters, line, probes, run.foreground, run.background, edit out)
-      6 => draw_letters<6>(letters, line, probes, run.foreground, run.background, edit out)
-      7 => draw_letters<7>(letters, line, probes, run.foreground, run.background, edit out)
-      8 => draw_letters<8>(letters, line, probes, run.foreground, run.background, edit out)
-      9 => draw_letters<9>(letters, line, probes, run.foreground, run.background, edit out)
-      10 => draw_letters<10>(letters, line, probes, run.foreground, run.background, edit out)
-      11 => draw_letters<11>(letters, line, probes, run.foreground, run.background, edit out)
-      12 => draw_letters<12>(letters, line, probes, run.foreground, run.background, edit out)
-      13 => draw_letters<13>(letters, line, probes, run.foreground, run.background, edit out)
-      14 => draw_letters<14>(letters, line, probes, run.foreground, run.background, edit out)
-      15 => draw_letters<15>(letters, line, probes, run.foreground, run.background, edit out)
-      else => draw_letters<16>(letters, line, probes, run.foreground, run.background, edit out)
-    }
+    spec before = pixels[..]
+    draw_run(
+      @font.width,
+      letters,
+      line,
+      probes,
+      run,
+      edit pixels[(y - lines.first) * stride..][..count * @font.width],
+    )
+    proof run_has_colors(self, run, site, y)
+    proof one_more_line(site, old pixels, before, pixels, y)
+  }
+}
+
+// With its width a constant, a line of a cell takes one or two stores.
+inline fn draw_run(
+  width: Size,
+  letters: [u8],
+  line: AsciiLine,
+  probes: Probes,
+  run: Run,
+  edit out: [u32],
+) {
+  proved require 1 <= width <= widest_cell
+  claim every at in 0..out.size {
+    out[at]
+      == if run_has_ink(letters, line, probes, width, at) { run.foreground } else { run.background }
+  }
+
+  match width {
+    1 => draw_letters<1>(letters, line, probes, run.foreground, run.background, edit out)
+    2 => draw_letters<2>(letters, line, probes, run.foreground, run.background, edit out)
+    3 => draw_letters<3>(letters, line, probes, run.foreground, run.background, edit out)
+    4 => draw_letters<4>(letters, line, probes, run.foreground, run.background, edit out)
+    5 => draw_letters<5>(letters, line, probes, run.foreground, run.background, edit out)
+    6 => draw_letters<6>(letters, line, probes, run.foreground, run.background, edit out)
+    7 => draw_letters<7>(letters, line, probes, run.foreground, run.background, edit out)
+    8 => draw_letters<8>(letters, line, probes, run.foreground, run.background, edit out)
+    9 => draw_letters<9>(letters, line, probes, run.foreground, run.background, edit out)
+    10 => draw_letters<10>(letters, line, probes, run.foreground, run.background, edit out)
+    11 => draw_letters<11>(letters, line, probes, run.foreground, run.background, edit out)
+    12 => draw_letters<12>(letters, line, probes, run.foreground, run.background, edit out)
+    13 => draw_letters<13>(letters, line, probes, run.foreground, run.background, edit out)
+    14 => draw_letters<14>(letters, line, probes, run.foreground, run.background, edit out)
+    15 => draw_letters<15>(letters, line, probes, run.foreground, run.background, edit out)
+    else => draw_letters<16>(letters, line, probes, run.foreground, run.background, edit out)
   }
 }
 
@@ -345,24 +483,29 @@ simd fn Painter.paint_glyphs(
   stamps: [Stamp],
   edit pixels: [u32],
   stride: Size,
+  site: ProofOnly<Site>,
 ) {
+  proved require site.is_for(@font, stamps.size, lines, stride) and @has_glyphs(stamps, site)
+  claim site.is_painted(old pixels, pixels, lines.last)
+
+  proof glyphs_are_narrow(self, stamps, site)
   match @font.width {
-    1 => paint_at_width<1>(self, lines, stamps, edit pixels, stride)
-    2 => paint_at_width<2>(self, lines, stamps, edit pixels, stride)
-    3 => paint_at_width<3>(self, lines, stamps, edit pixels, stride)
-    4 => paint_at_width<4>(self, lines, stamps, edit pixels, stride)
-    5 => paint_at_width<5>(self, lines, stamps, edit pixels, stride)
-    6 => paint_at_width<6>(self, lines, stamps, edit pixels, stride)
-    7 => paint_at_width<7>(self, lines, stamps, edit pixels, stride)
-    8 => paint_at_width<8>(self, lines, stamps, edit pixels, stride)
-    9 => paint_at_width<9>(self, lines, stamps, edit pixels, stride)
-    10 => paint_at_width<10>(self, lines, stamps, edit pixels, stride)
-    11 => paint_at_width<11>(self, lines, stamps, edit pixels, stride)
-    12 => paint_at_width<12>(self, lines, stamps, edit pixels, stride)
-    13 => paint_at_width<13>(self, lines, stamps, edit pixels, stride)
-    14 => paint_at_width<14>(self, lines, stamps, edit pixels, stride)
-    15 => paint_at_width<15>(self, lines, stamps, edit pixels, stride)
-    else => paint_at_width<16>(self, lines, stamps, edit pixels, stride)
+    1 => paint_at_width<1>(self, lines, stamps, edit pixels, stride, site)
+    2 => paint_at_width<2>(self, lines, stamps, edit pixels, stride, site)
+    3 => paint_at_width<3>(self, lines, stamps, edit pixels, stride, site)
+    4 => paint_at_width<4>(self, lines, stamps, edit pixels, stride, site)
+    5 => paint_at_width<5>(self, lines, stamps, edit pixels, stride, site)
+    6 => paint_at_width<6>(self, lines, stamps, edit pixels, stride, site)
+    7 => paint_at_width<7>(self, lines, stamps, edit pixels, stride, site)
+    8 => paint_at_width<8>(self, lines, stamps, edit pixels, stride, site)
+    9 => paint_at_width<9>(self, lines, stamps, edit pixels, stride, site)
+    10 => paint_at_width<10>(self, lines, stamps, edit pixels, stride, site)
+    11 => paint_at_width<11>(self, lines, stamps, edit pixels, stride, site)
+    12 => paint_at_width<12>(self, lines, stamps, edit pixels, stride, site)
+    13 => paint_at_width<13>(self, lines, stamps, edit pixels, stride, site)
+    14 => paint_at_width<14>(self, lines, stamps, edit pixels, stride, site)
+    15 => paint_at_width<15>(self, lines, stamps, edit pixels, stride, site)
+    else => paint_at_width<16>(self, lines, stamps, edit pixels, stride, site)
   }
 }
 
@@ -372,14 +515,27 @@ inline fn paint_at_width<width>(
   stamps: [Stamp],
   edit pixels: [u32],
   stride: Size,
+  site: ProofOnly<Site>,
 ) {
+  proved require width == painter.font.width
+    and site.is_for(painter.font, stamps.size, lines, stride)
+    and painter.has_glyphs(stamps, site)
+  claim site.is_painted(old pixels, pixels, lines.last)
+
+  proof starts_unpainted(site, pixels)
   for y in lines.first..lines.last by 2 {
-    edit corner = pixels[(y - lines.first) * stride..]
+    invariant site.is_painted(old pixels, pixels, min(y, lines.last))
+
+    spec before = pixels[..]
+    spec lower = Site { ..site, top: y }
+    start = (y - lines.first) * stride
     if y + 2 <= lines.last {
-      paint_lines<width, 2>(painter, y, stamps, edit corner, stride)
+      paint_lines<width, 2>(painter, y, stamps, edit pixels[start..], stride, proof_only(lower))
     } else {
-      paint_lines<width, 1>(painter, y, stamps, edit corner, stride)
+      paint_lines<width, 1>(painter, y, stamps, edit pixels[start..], stride, proof_only(lower))
     }
+
+    proof more_lines(site, old pixels, before, pixels, y, min(y + 2, lines.last))
   }
 }
 
@@ -390,31 +546,58 @@ inline fn paint_lines<width, count>(
   stamps: [Stamp],
   edit pixels: [u32],
   stride: Size,
+  site: ProofOnly<Site>,
 ) {
   require 1 <= width <= widest_cell, 1 <= count <= 2
   require (count - 1) * stride + stamps.size * width <= pixels.size
+  proved require width == painter.font.width and top + count <= painter.font.height
+  proved require site.is_for(painter.font, stamps.size, Lines { first: top, last: top }, stride)
+    and painter.has_glyphs(stamps, site)
+  claim site.is_painted(old pixels, pixels, top + count)
 
   (bits, looks, height) =
     (painter.font.all_bits(), painter.looks.probes[top..], painter.font.height)
+  proof no_cells_painted(site, pixels, top + count)
   for column, Stamp { foreground, background, place } in stamps {
+    invariant site.are_painted(old pixels, pixels, 0, column, top + count)
+
     probes = looks[Int(place / 4 % 128) * height..][..count]
     line_size = Int(place % 4) + 1
     start = Int(place >> 9) + top * line_size
     glyph = bits[start..start + padding]
+    spec before_cell = pixels[..]
+    proof cell_is_unpainted(site, pixels, column)
     for y in 0..count {
+      invariant site.are_painted(before_cell, pixels, column, column + 1, top + y)
+
       at = y * stride + column * width
       pixels.prefetch(at + 64)
       line = glyph.load_le32(y * line_size) | probes[y].rule
+      spec before = pixels[..]
       draw_line<width>(line, probes[y].bits, foreground, background, edit pixels[at..at + width])
+      proof glyph_has_colors(painter, stamps, site, column, y, probes[y], line)
+      proof one_more_cell_line(site, before_cell, before, pixels, column, y, at)
     }
+
+    proof one_more_cell(site, old pixels, before_cell, pixels, column, top + count)
   }
 }
 
-fn Painter.paint_masks(self, lines: Lines, stamps: [Stamp], edit pixels: [u32], stride: Size) {
+fn Painter.paint_masks(
+  self,
+  lines: Lines,
+  stamps: [Stamp],
+  edit pixels: [u32],
+  stride: Size,
+  site: ProofOnly<Site>,
+) {
+  proved require site.is_for(@font, stamps.size, lines, stride) and @has_masks(stamps, site)
+  claim site.is_painted(old pixels, pixels, lines.last)
+
   match strip_width(@font.width) {
-    8 => paint_strips<8>(self, lines, stamps, edit pixels, stride)
-    4 => paint_strips<4>(self, lines, stamps, edit pixels, stride)
-    else => paint_strips<1>(self, lines, stamps, edit pixels, stride)
+    8 => paint_strips<8>(self, lines, stamps, edit pixels, stride, site)
+    4 => paint_strips<4>(self, lines, stamps, edit pixels, stride, site)
+    else => paint_strips<1>(self, lines, stamps, edit pixels, stride, site)
   }
 }
 
@@ -424,18 +607,87 @@ simd fn paint_strips<lanes>(
   stamps: [Stamp],
   edit pixels: [u32],
   stride: Size,
+  site: ProofOnly<Site>,
 ) {
-  (width, height, bytes) = (painter.font.width, painter.font.height, painter.masks.bytes[..])
-  for column, Stamp { foreground, background, place } in stamps {
-    var start = Int(place)
-    for x in 0..width by lanes {
-      var at = column * width + min(x, width - lanes)
-      for byte in bytes[start + lines.first..start + lines.last] {
-        draw_strip<lanes>(byte, foreground, background, edit pixels[at..at + lanes])
-        at += stride
-      }
+  proved require lanes == strip_width(painter.font.width)
+    and site.is_for(painter.font, stamps.size, lines, stride)
+    and painter.has_masks(stamps, site)
+  claim site.is_painted(old pixels, pixels, lines.last)
 
-      start += height
+  (width, height, bytes) = (painter.font.width, painter.font.height, painter.masks.bytes[..])
+  proof no_cells_painted(site, pixels, lines.last)
+  for column, stamp in stamps {
+    invariant site.are_painted(old pixels, pixels, 0, column, lines.last)
+
+    spec before_cell = pixels[..]
+    spec edge = site.edge(column)
+    proof paints_nothing(site.canvas(), pixels, edge, edge, lines.first, lines.last)
+    for strip in 0..width.ceil_div(lanes) {
+      invariant site.canvas().paints(
+        before_cell,
+        pixels,
+        edge,
+        edge + min(strip * lanes, width),
+        lines.first,
+        lines.last,
+      )
+
+      (start, left) = (Int(stamp.place) + strip * height, min(strip * lanes, width - lanes))
+      strip_bytes = bytes[start + lines.first..start + lines.last]
+      spec before = pixels[..]
+      proof strip_has_colors(painter, stamps, site, column, strip, lines)
+      paint_strip<lanes>(strip_bytes, stamp, column * width + left, edit pixels, stride, site)
+      proof paints_across(
+        site.canvas(),
+        before_cell,
+        before,
+        pixels,
+        (edge, edge + strip * lanes),
+        (edge + left, edge + left + lanes),
+        lines.first,
+        lines.last,
+      )
     }
+
+    proof one_more_cell(site, old pixels, before_cell, pixels, column, lines.last)
+  }
+}
+
+// Paints a line for each byte, `left` pixels from the start of the stroke.
+inline fn paint_strip<lanes>(
+  bytes: [u8],
+  stamp: Stamp,
+  left: Size,
+  edit pixels: [u32],
+  stride: Size,
+  site: ProofOnly<Site>,
+) {
+  spec edge = site.left() + left
+  proved require site.fits() and stride == site.stride and edge + lanes <= stride
+  proved require site.has_strip(bytes, stamp, edge, lanes)
+  claim site.canvas()
+    .paints(old pixels, pixels, edge, edge + lanes, site.top, site.top + bytes.size)
+
+  var at = left
+  proof paints_nothing(site.canvas(), pixels, edge, edge + lanes, site.top, site.top)
+  for y, byte in bytes {
+    invariant at == left + y * stride
+    invariant site.canvas().paints(old pixels, pixels, edge, edge + lanes, site.top, site.top + y)
+
+    spec before = pixels[..]
+    draw_strip<lanes>(byte, stamp.foreground, stamp.background, edit pixels[at..at + lanes])
+    proof paints_line(site.canvas(), before, pixels, edge, edge + lanes, site.top + y)
+    proof paints_down(
+      site.canvas(),
+      old pixels,
+      before,
+      pixels,
+      edge,
+      edge + lanes,
+      site.top,
+      site.top + y,
+      site.top + y + 1,
+    )
+    at += stride
   }
 }

@@ -3,11 +3,11 @@ import ./plain { ascii_font, draw_plainly, noise_font, unwritten }
 
 fn Painter.draw(edit self, cells: [Cell], edit pixels: [u32], stride: Size) {
   @queue(cells, 0, cells.size)
-  @flush(edit pixels, stride)
+  @flush(cells, edit pixels, stride)
 }
 
-fn Painter.flush(edit self, edit pixels: [u32], stride: Size) {
-  @paint(0, @queued(), Lines { first: 0, last: @font.height }, edit pixels, stride)
+fn Painter.flush(edit self, row: [Cell], edit pixels: [u32], stride: Size) {
+  @paint(0, @queued(), Lines { first: 0, last: @font.height }, edit pixels, stride, proof_only(row))
   @clear_queue()
 }
 
@@ -56,7 +56,7 @@ test "equal cells are drawn as the plain version draws them" (
   var pixels = List.filled(60 * 5, unwritten)
   var expected = copy pixels, painter = Painter.new(font)
   painter.queue_equal(row, 0, 3)
-  painter.flush(edit pixels, 60)
+  painter.flush(row, edit pixels, 60)
   draw_plainly(font, row, edit expected, 60)
   expect pixels == expected
 }
@@ -91,7 +91,7 @@ test "only the cells that are asked for are drawn, though their run goes on" {
   var pixels = List.filled(40 * 4, unwritten)
   var expected = copy pixels, painter = Painter.new(font)
   painter.queue(row, start, end)
-  painter.flush(edit pixels, 160)
+  painter.flush(row, edit pixels, 160)
   draw_plainly(font, row[start..end], edit expected[start * 4..], 160)
   expect pixels == expected
 }

@@ -126,3 +126,11 @@ proof fn probes_draw(probes: Probes, font: Font, cell: Cell, other: Cell, y: Siz
 
   unfold probes.draw(font, other, y)
 }
+
+pub proof fn look_draws(probes: [Probes], font: Font, look: u16, cell: Cell, y: Int) {
+  require has_look(probes, font, look, cell), 0 <= y < font.height
+  claim look % 4 + 1 == font.bytes_per_line(font.glyph_columns(cell.char()))
+  claim probes.get(look / 4 * font.height + y) is some(line) and line.draw(font, cell, y)
+
+  unfold has_look(probes, font, look, cell)
+}

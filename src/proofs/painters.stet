@@ -5,7 +5,7 @@ spec data Supplies {
   font: Font,
   has_ascii: Bool,
   masks: List<u8>,
-  probes: List<looks.Probes>,
+  probes: List<Probes>,
   stamps: List<Stamp>,
   letters: List<u8>,
 }
@@ -33,7 +33,7 @@ spec fn Supplies.extend(self, before: Supplies) -> Bool {
 spec fn Stroke.is_ready(self, supplies: Supplies) -> Bool {
   opaque
 
-  @column + @count <= @row.size and every column in @column..@column + @count {
+  @count > 0 and @column + @count <= @row.size and every column in @column..@column + @count {
     @paint.is_for(@row[column], column - @column, supplies)
   }
 }
@@ -58,7 +58,7 @@ spec fn is_solid(font: Font, cell: Cell, color: u32) -> Bool {
   }
 }
 
-spec fn Run.is_for(self, cell: Cell, letter: u8, font: Font, probes: [looks.Probes]) -> Bool {
+spec fn Run.is_for(self, cell: Cell, letter: u8, font: Font, probes: [Probes]) -> Bool {
   ' ' <= letter <= '~'
     and cell.char() == Char(letter)
     and @foreground == ink_color(cell)
@@ -74,7 +74,7 @@ spec fn Stamp.is_for(self, cell: Cell, is_glyph: Bool, supplies: Supplies) -> Bo
   }
 }
 
-spec fn Stamp.is_glyph(self, cell: Cell, font: Font, probes: [looks.Probes]) -> Bool {
+spec fn Stamp.is_glyph(self, cell: Cell, font: Font, probes: [Probes]) -> Bool {
   @foreground == ink_color(cell)
     and @background == paper_color(cell)
     and @place / 512 == font.line_start(cell.char(), 0)
