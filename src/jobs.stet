@@ -2,15 +2,28 @@
 
 part proofs/jobs
 
+import ./cells { Cell }
+
 // Copies the columns from `start` up to `end`, from one row to another.
 pub data Shift { from: Size, to: Size, start: Size, end: Size }
 
 // A row is first shifted into, and then painted with some of the painter's strokes. `width` is how
-// many pixels of each line that writes.
-pub data Job { row: Size, shift: Shift?, first_stroke: Size, last_stroke: Size, width: Size }
+// many pixels of each line that writes, and `cells` are what the strokes were queued from.
+pub data Job {
+  row: Size,
+  shift: Shift?,
+  first_stroke: Size,
+  last_stroke: Size,
+  width: Size,
+  cells: ProofOnly<List<Cell>> = proof_only([]),
+}
 
 // The row that it reads, or else its own.
 pub inline fn Job.source(self) -> Size { @shift?.from else @row }
+
+pub spec fn Job.copies(self, column: Int) -> Bool {
+  @shift is some(shift) and shift.start <= column < shift.end
+}
 
 // No job reads or writes a row that an earlier one has written.
 pub spec fn is_safe(order: [Job]) -> Bool {
