@@ -1,5 +1,6 @@
 // Turns a plan into a job for each row that has changed, and queues the cells that it will paint.
 import ./column_sets { Runs, has, range_bits, words_for }
+import ./frames { Frame, jobs_stay_right }
 import ./grids { Grid }
 import ./jobs { Job, Shift, are_safe, are_shifts_of, is_by_row, is_safe }
 import ./lines { Line }
@@ -12,6 +13,7 @@ import ./shown_rows { ShownRow }
 // fill in than to read from somewhere else. Without them, a copy may no longer pay for itself.
 pub fn shifts_for(moves: [Move], shown: [ShownRow], plan: Plan) -> List<Shift> {
   proved require ordering.is_safe(moves) and every move in moves { plan.moves.has(move) }
+  claim result.size <= moves.size
   claim are_safe(result) and every shift in result { plan.allows(shift) }
 
   var shifts = List<Shift>()
@@ -34,6 +36,7 @@ pub fn shifts_for(moves: [Move], shown: [ShownRow], plan: Plan) -> List<Shift> {
 }
 
 pub fn jobs_for(plan: Plan, shifts: [Shift], grid: Grid, edit painter: Painter) -> List<Job> {
+  proved require plan.frame.grid == grid
   proved require are_safe(shifts) and every shift in shifts { plan.allows(shift) }
   proved require lists_changes(
     plan.changes,
@@ -43,6 +46,7 @@ pub fn jobs_for(plan: Plan, shifts: [Shift], grid: Grid, edit painter: Painter) 
     plan.frame.shown.size,
   )
   claim is_by_row(result) and are_shifts_of(shifts, result)
+  claim plan.frame.is_done_by(result, painter.strokes) and identical(painter.font, old painter.font)
 
   shift_into = by_target(shifts, grid.rows())
   var jobs = List<Job>(), wrong = List.filled(words_for(grid.columns), u64(0))
@@ -52,9 +56,22 @@ pub fn jobs_for(plan: Plan, shifts: [Shift], grid: Grid, edit painter: Painter) 
       job.row == plan.changes[done].row and job.shift == (shift_into.get(job.row) else none)
     }
 
+    invariant identical(painter.font, old painter.font)
+    invariant every job in jobs { plan.frame.is_right(job, painter.strokes) }
+
     shift = shift_into.get(row) else none
-    plan.mark_wrong(row, shift?.start else 0, shift?.end else 0, edit wrong)
-    jobs.push(job_for(row, grid.line(row), shift, wrong, edit painter))
+    plan.mark_wrong(
+      row,
+      shift?.start else 0,
+      shift?.end else 0,
+      edit wrong,
+      proof_only(shift?.from else row),
+    )
+    spec before = painter.strokes
+    job = job_for(row, grid.line(row), shift, wrong, edit painter)
+    proof jobs_stay_right(plan.frame, jobs, before, painter.strokes)
+    proof unfold plan.frame.is_right(job, painter.strokes)
+    jobs.push(job)
   }
 
   prove every at, change in plan.changes { jobs[at].row == change.row }
@@ -75,23 +92,32 @@ fn by_target(shifts: [Shift], rows: Size) -> List<Shift?> {
 }
 
 // The jobs that draw every cell.
-pub fn jobs_for_all(grid: Grid, edit painter: Painter) -> List<Job> {
+pub fn jobs_for_all(grid: Grid, edit painter: Painter, frame: ProofOnly<Frame>) -> List<Job> {
+  proved require frame.grid == grid and frame.shown.is_empty() and grid.columns > 0
   claim is_safe(result)
+  claim frame.is_done_by(result, painter.strokes) and identical(painter.font, old painter.font)
 
   every_column = List.filled_by(words_for(grid.columns), word => range_bits(word, 0, grid.columns))
   var jobs = List<Job>()
   for row in 0..grid.rows() {
     invariant jobs.size == row and every at, job in jobs { job.row == at and job.shift is none }
+    invariant identical(painter.font, old painter.font)
+    invariant every job in jobs { frame.is_right(job, painter.strokes) }
 
-    jobs.push(job_for(row, grid.line(row), none, every_column, edit painter))
+    spec before = painter.strokes
+    job = job_for(row, grid.line(row), none, every_column, edit painter)
+    proof jobs_stay_right(frame, jobs, before, painter.strokes)
+    proof unfold frame.is_right(job, painter.strokes)
+    jobs.push(job)
   }
 
+  prove every row in 0..grid.rows() { jobs[row].row == row and jobs.has(jobs[row]) }
   jobs
 }
 
 // Queues a set of a row's columns to be drawn, after a shift into that row.
 fn job_for(row: Size, line: Line, shift: Shift?, set: [u64], edit painter: Painter) -> Job {
-  claim result.row == row and result.shift == shift
+  claim result.row == row and result.shift == shift and result.cells == line.cells
   claim result.first_stroke == old painter.strokes.size
     and result.last_stroke == painter.strokes.size
   claim painter.extends(old painter, line.cells) and every column in 0..line.cells.size {
@@ -130,7 +156,14 @@ fn job_for(row: Size, line: Line, shift: Shift?, set: [u64], edit painter: Paint
 
   queue(line, start, end, edit painter)
   width = (count + (shift?.end else 0) - (shift?.start else 0)) * painter.font.width
-  Job { row, shift, first_stroke, last_stroke: painter.queued(), width }
+  Job {
+    row,
+    shift,
+    first_stroke,
+    last_stroke: painter.queued(),
+    width,
+    cells: proof_only(line.cells),
+  }
 }
 
 // Whether a set's columns before `done` are those that are queued, and then `start` up to `end`.

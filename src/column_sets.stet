@@ -34,6 +34,23 @@ pub inline fn add_block(edit set: [u64], start: Size, bits: u16) {
   set[start / 64] |= u64(bits) << (start % 64)
 }
 
+// Sets `set` to the columns of `inner` from `start` up to `end`, and those of `outer` elsewhere.
+pub inline fn splice(outer: [u64], inner: [u64], start: Size, end: Size, edit set: [u64]) {
+  claim every column in 0..64 * set.size {
+    has(set, column) == if start <= column < end { has(inner, column) } else { has(outer, column) }
+  }
+
+  for word in 0..set.size {
+    invariant every column in 0..64 * word {
+      has(set, column)
+        == if start <= column < end { has(inner, column) } else { has(outer, column) }
+    }
+
+    inside = range_bits(word, start, end)
+    set[word] = (outer[word] & ~inside) | (inner[word] & inside)
+  }
+}
+
 // Removes the columns that aren't from `start` up to `end`.
 pub inline fn keep_only(edit set: [u64], start: Size, end: Size) {
   claim every column in 0..64 * set.size {

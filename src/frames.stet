@@ -2,8 +2,10 @@
 // bit sets and hashes that the code works with.
 import ./cells { Cell }
 import ./grids { Grid }
+import ./jobs { Job, Shift }
 import ./moves { Costs }
 import ./ordering { Move }
+import ./painters { Stroke, are_in_row, cover }
 import ./shown_rows { ShownRow, differ_at, marks }
 
 // What a screen shows, what it's asked to show, and what the work costs.
@@ -82,6 +84,41 @@ pub spec fn Frame.marks_row(self, set: [u64], row: Int) -> Bool {
 // Whether a set has the columns that a move copies and leaves wrong.
 pub spec fn Frame.marks_move(self, set: [u64], move: Move) -> Bool {
   marks(set, @now(move.from), @wanted(move.to), move.span.start, move.span.end)
+}
+
+// Whether a job's copy costs less than drawing would, and its strokes are for just the cells of its
+// row that are still wrong after that.
+pub spec fn Frame.is_right(self, job: Job, strokes: [Stroke]) -> Bool {
+  opaque
+
+  job.row < @grid.rows()
+    and job.cells == @wanted(job.row)
+    and @now(job.row) != job.cells
+    and (if job.shift is some(Shift { from, to: _, start, end }) {
+      from < @shown.size and start < end <= @grid.columns and @saving(from, job.row, start, end) > 0
+    } else {
+      true
+    })
+    and are_in_row(strokes, job.first_stroke, job.last_stroke, job.cells)
+    and every column, cell in job.cells {
+      showing = @now(if job.copies(column) { job.source() } else { job.row })
+      cover(strokes, job.first_stroke, job.last_stroke, column) == (showing.get(column) != cell)
+    }
+}
+
+// Whether there's such a job for each row that's wrong, and no other job.
+pub spec fn Frame.is_done_by(self, jobs: [Job], strokes: [Stroke]) -> Bool {
+  (every job in jobs { @is_right(job, strokes) }) and every row in 0..@grid.rows() {
+    @now(row) == @wanted(row) or any job in jobs { job.row == row }
+  }
+}
+
+pub proof fn jobs_stay_right(frame: Frame, jobs: [Job], before: [Stroke], after: [Stroke]) {
+  require before.is_prefix_of(after), every job in jobs { frame.is_right(job, before) }
+  claim every job in jobs { frame.is_right(job, after) } by {
+    unfold frame.is_right(job, before)
+    unfold frame.is_right(job, after)
+  }
 }
 
 pub proof fn none_wrong(frame: Frame, top: Int, bottom: Int) {

@@ -3,7 +3,7 @@
 part proofs/plans
 
 import ./cells { Cell }
-import ./column_sets { bounds_of, count_before, count_in, has, range_bits, words_for }
+import ./column_sets { bounds_of, count_before, count_in, has, splice, words_for }
 import ./frames { Frame, count_differences }
 import ./grids { Grid }
 import ./jobs { Shift }
@@ -265,12 +265,28 @@ pub inline fn Plan.saving(self, move: Move, end: Size) -> Int {
 
 // Sets `set` to the columns in which a row is wrong once those from `start` up to `end` have been
 // copied to it. There it's wrong just where its source was.
-pub inline fn Plan.mark_wrong(self, row: Size, start: Size, end: Size, edit set: [u64]) {
-  (wrong, wrong_there) = (@wrong.chunk(row - @top, @words), @wrong_there.chunk(row - @top, @words))
-  for word in 0..set.size {
-    copied = range_bits(word, start, end)
-    set[word] = (wrong[word] & ~copied) | (wrong_there[word] & copied)
+pub inline fn Plan.mark_wrong(
+  self,
+  row: Size,
+  start: Size,
+  end: Size,
+  edit set: [u64],
+  from: ProofOnly<Size>,
+) {
+  proved require set.size == @words and any change in @changes { change.row == row }
+  proved require start == end or @allows(Shift { from, to: row, start, end })
+  claim every column in 0..@frame.grid.columns {
+    has(set, column) == differ_at(
+      @frame.now(if start <= column < end { from } else { row }),
+      @frame.wanted(row),
+      column,
+    )
   }
+
+  (wrong, wrong_there) = (@wrong.chunk(row - @top, @words), @wrong_there.chunk(row - @top, @words))
+  proof chunk_is_set(@wrong, row - @top, @words)
+  proof chunk_is_set(@wrong_there, row - @top, @words)
+  splice(wrong, wrong_there, start, end, edit set)
 }
 
 // One of several sets that are kept end to end.
@@ -283,7 +299,8 @@ spec fn set_at(sets: [u64], number: Int, words: Int) -> [u64] {
   }
 }
 
-// Whether there's a change for each row from `top` up to `bottom` that differs, in order.
+// Whether there's a change for each row from `top` up to `bottom` that differs, in order, and
+// for no other.
 pub spec fn lists_changes(
   changes: [Change],
   shown: [ShownRow],
@@ -293,6 +310,7 @@ pub spec fn lists_changes(
 ) -> Bool {
   (every change in changes {
     top <= change.row < min(bottom, min(shown.size, grid.rows()))
+      and shown[change.row].cells != grid.row(change.row)
       and differ_only_in(shown[change.row].cells, grid.row(change.row), change.start, change.end)
   })
     and (every later in 0..changes.size {

@@ -6,6 +6,7 @@
 import ./agendas { jobs_for, jobs_for_all, shifts_for }
 import ./crews { Sharing }
 import ./fonts { Font }
+import ./framebuffers { Spot, agree_with, has_room, is_replay_of, show }
 import ./frames { Frame }
 import ./grids { Grid }
 import ./jobs { Job, in_sweeps, is_safe }
@@ -14,6 +15,7 @@ import ./moves { Costs }
 import ./ordering { Move, safe_order }
 import ./painters { Painter }
 import ./plans { Change, Plan, lists_changes }
+import ./replays { Replay }
 import ./shown_rows { ShownRow }
 
 pub type Screen {
@@ -52,6 +54,8 @@ DoesNotFit is Shown {
 }
 
 pub fn Screen.new(take font: Font, costs: Costs = Costs {}) -> Screen {
+  claim every pixels: List<u32> { result.knows(pixels) }
+
   Screen { painter: Painter.new(font), costs }
 }
 
@@ -62,8 +66,21 @@ pub fn Screen.new(take font: Font, costs: Costs = Costs {}) -> Screen {
 // drawn the first time, and whenever the grid's size or the stride has changed.
 pub fn Screen.update(edit self, grid: Grid, edit pixels: [u32], stride: Size) -> Work
     fails DoesNotFit {
-  claim fails == not fits(grid, old @painter.font, pixels.size, stride)
+  spec font = old @painter.font
+  spec frame = (old self).frame_for(grid, stride)
+  claim identical(@painter.font, font)
+  claim fails == not has_room(pixels.size, grid, font, stride)
   claim if fails { pixels == old pixels and identical(self, old self) }
+
+  // Each pixel ends up with a color that depends only on its cell, as it would in a full redraw.
+  claim if succeeds and agree_with(old pixels, frame.shown, font, stride) {
+    show(pixels, grid, font, stride) and @knows(pixels)
+  }
+
+  // No pixel changes outside the grid, or where it was already right.
+  claim if succeeds {
+    spares(old pixels, pixels, frame, font, stride, result.rows_moved > 0)
+  }
 
   // Together, these say that the same grid twice in a row causes no writes.
   claim if succeeds { @is_showing(grid, stride) }
@@ -72,37 +89,48 @@ pub fn Screen.update(edit self, grid: Grid, edit pixels: [u32], stride: Size) ->
   }
 
   // An update draws just the cells that have changed, unless moving rows makes it cost less.
-  spec changed = (old self).frame_for(grid).count_wrong(0, grid.rows())
+  spec changed = frame.count_wrong(0, grid.rows())
   claim if succeeds and (old self).has_layout(grid, stride) {
     result.is_thrifty(changed, old @costs)
   }
 
   if not fits(grid, @painter.font, pixels.size, stride) { fail DoesNotFit {} }
   if grid.columns == 0 or grid.rows() == 0 {
-    proof frames.none_wrong(@frame_for(grid), 0, grid.rows())
+    proof frames.none_wrong(frame, 0, grid.rows())
     @invalidate()
     return Work {}
   }
 
-  if not @has_layout(grid, stride) { return @redraw(grid, edit pixels, stride) }
+  if not @has_layout(grid, stride) { return @redraw(grid, edit pixels, stride, proof_only(frame)) }
 
   (top, bottom) = @changed_rows(grid) else {
-    proof frames.none_wrong(@frame_for(grid), 0, grid.rows())
+    proof frames.none_wrong(frame, 0, grid.rows())
     return Work {}
   }
 
-  proof frames.only_wrong_between(@frame_for(grid), top, bottom, grid.rows())
+  proof frames.only_wrong_between(frame, top, bottom, grid.rows())
   plan = Plan.of(@shown, @signatures, grid, top, bottom, @costs)
   moves = if plan.moves.is_empty() { [] } else { safe_order(plan.moves, grid.rows()) }
   shifts = shifts_for(moves, @shown, plan)
   todo = jobs_for(plan, shifts, grid, edit @painter)
-  @run(if shifts.is_empty() { todo } else { in_sweeps(todo, shifts, grid.rows()) }, edit pixels)
+  order = if shifts.is_empty() { todo } else { in_sweeps(todo, shifts, grid.rows()) }
+  @run(order, edit pixels, proof_only(frame), proof_only(moves.size > 0))
   record(plan.changes, grid, edit @shown, edit @signatures)
   work_of(plan, moves)
 }
 
 // Makes the next update draw everything, for when something else has written to the framebuffer.
-pub fn Screen.invalidate(edit self) { @shown.clear() }
+pub fn Screen.invalidate(edit self) {
+  claim every pixels: List<u32> { @knows(pixels) }
+
+  @shown.clear()
+}
+
+// Whether the screen's record says nothing false about these pixels, so that the next update can
+// rely on it.
+pub spec fn Screen.knows(self, pixels: [u32]) -> Bool {
+  agree_with(pixels, @shown, @painter.font, @stride)
+}
 
 // Whether the screen's record of the framebuffer is this grid.
 pub spec fn Screen.is_showing(self, grid: Grid, stride: Size) -> Bool {
@@ -113,10 +141,27 @@ pub spec fn Screen.is_showing(self, grid: Grid, stride: Size) -> Bool {
       and every row, shown in @shown { shown.cells == grid.row(row) })
 }
 
-spec fn Screen.frame_for(self, grid: Grid) -> Frame { Frame { shown: @shown, grid, costs: @costs } }
+// The record is no use for another size of grid, or another stride.
+spec fn Screen.frame_for(self, grid: Grid, stride: Size) -> Frame {
+  Frame { shown: if @has_layout(grid, stride) { @shown } else { [] }, grid, costs: @costs }
+}
 
-// The last line needn't have the padding that the stride gives the others.
+spec fn spares(
+  before: [u32],
+  after: [u32],
+  frame: Frame,
+  font: Font,
+  stride: Int,
+  has_moves: Bool,
+) -> Bool {
+  after.size == before.size and every at in 0..after.size {
+    if Spot.of(at, font, stride).is_spared(frame, has_moves) { after[at] == before[at] }
+  }
+}
+
 fn fits(grid: Grid, font: Font, pixel_count: Size, stride: Size) -> Bool {
+  claim result == has_room(pixel_count, grid, font, stride)
+
   width = i128(grid.columns) * font.width
   height = i128(grid.rows()) * font.height
   width == 0
@@ -168,24 +213,34 @@ fn record(changes: [Change], grid: Grid, edit shown: [ShownRow], edit signatures
   }
 }
 
-fn Screen.redraw(edit self, grid: Grid, edit pixels: [u32], stride: Size) -> Work {
-  claim @is_showing(grid, stride)
+fn Screen.redraw(
+  edit self,
+  grid: Grid,
+  edit pixels: [u32],
+  stride: Size,
+  frame: ProofOnly<Frame>,
+) -> Work {
+  spec font = old @painter.font
+  proved require frame.grid == grid and frame.shown.is_empty()
+  proved require grid.columns > 0 and grid.rows() > 0 and has_room(pixels.size, grid, font, stride)
+  claim @is_showing(grid, stride) and identical(@painter.font, font)
+  claim show(pixels, grid, font, stride) and spares(old pixels, pixels, frame, font, stride, false)
 
   @stride = stride
   @shown = List.filled_by(grid.rows(), row => ShownRow.of(grid.line(row)))
   @signatures = List.filled_by(grid.rows(), row => signature_of(grid.line(row)))
-  todo = jobs_for_all(grid, edit @painter)
-  @run(todo, edit pixels)
+  todo = jobs_for_all(grid, edit @painter, frame)
+  @run(todo, edit pixels, frame, proof_only(false))
   Work { cells_drawn: grid.columns * grid.rows() }
 }
 
 fn work_of(plan: Plan, moves: [Move]) -> Work {
   proved require every move in moves { plan.moves.has(move) }
-  claim result.is_thrifty(plan.wrong_count, plan.frame.costs)
+  claim result.rows_moved == moves.size and result.is_thrifty(plan.wrong_count, plan.frame.costs)
 
   var work = Work { cells_drawn: plan.wrong_count }
-  for move in moves {
-    invariant work.rows_moved >= 0 and work.is_thrifty(plan.wrong_count, plan.frame.costs)
+  for at, move in moves {
+    invariant work.rows_moved == at and work.is_thrifty(plan.wrong_count, plan.frame.costs)
 
     proof unfold plan.frame.saving(move.from, move.to, move.span.start, move.span.end)
     work.rows_moved += 1
@@ -196,9 +251,37 @@ fn work_of(plan: Plan, moves: [Move]) -> Work {
   work
 }
 
-fn Screen.run(edit self, jobs: [Job], edit pixels: [u32]) {
-  proved require is_safe(jobs)
+fn Screen.run(
+  edit self,
+  jobs: [Job],
+  edit pixels: [u32],
+  frame: ProofOnly<Frame>,
+  has_moves: ProofOnly<Bool>,
+) {
+  spec font = old @painter.font
+  spec replay = Replay { jobs, painter: old @painter, pixels: old pixels, stride: old @stride }
+  proved require is_replay_of(replay, frame) and @shown.size == frame.grid.rows()
+  proved require has_moves or every job in jobs { job.shift is none }
+  claim identical(@painter.font, font)
+  claim if agree_with(old pixels, frame.shown, font, @stride) {
+    show(pixels, frame.grid, font, @stride)
+  }
 
+  claim spares(old pixels, pixels, frame, font, @stride, has_moves)
+
+  proof framebuffers.replay_is_sound(replay, frame)
   crews.run(jobs, @painter, @shown.size, @sharing, edit pixels, @stride)
+  prove every at in 0..pixels.size {
+    if Spot.of(at, font, @stride).is_spared(frame, has_moves) { pixels[at] == replay.pixels[at] }
+  } by {
+    framebuffers.pixel_is_spared(replay, frame, at, has_moves)
+  }
+
+  prove if agree_with(replay.pixels, frame.shown, font, @stride) {
+    show(pixels, frame.grid, font, @stride)
+  } by {
+    framebuffers.pixels_are_right(replay, frame, pixels)
+  }
+
   @painter.clear_queue()
 }
