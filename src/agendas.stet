@@ -117,6 +117,7 @@ pub fn jobs_for_all(grid: Grid, edit painter: Painter, frame: ProofOnly<Frame>) 
 
 // Queues a set of a row's columns to be drawn, after a shift into that row.
 fn job_for(row: Size, line: Line, shift: Shift?, set: [u64], edit painter: Painter) -> Job {
+  claim terminates
   claim result.row == row and result.shift == shift and result.cells == line.cells
   claim result.first_stroke == old painter.strokes.size
     and result.last_stroke == painter.strokes.size
@@ -132,6 +133,7 @@ fn job_for(row: Size, line: Line, shift: Shift?, set: [u64], edit painter: Paint
 
     var runs = Runs.of(bits)
     while runs.next() is some((first, last)) {
+      decreases 64 - runs.done
       invariant runs.word == bits and painter.extends(old painter, line.cells)
       invariant is_queued_before(
         painter,

@@ -11,7 +11,9 @@ pub type Weight = absent | light | heavy | double
 // The lines that run from the middle of a cell to each of its edges.
 pub data Arms { up: Weight, down: Weight, left: Weight, right: Weight }
 
-pub type Figure = lines(Arms) | dashes(Arms, Int) | arc(Arms) | rising | falling | cross
+pub type DashCount = Int where 2 <= it <= 4
+
+pub type Figure = lines(Arms) | dashes(Arms, DashCount) | arc(Arms) | rising | falling | cross
 
 // Returns none if this isn't a box-drawing character.
 pub fn figure_of(char: Char) -> Figure? {
@@ -74,6 +76,7 @@ pub fn CellSize.stroke(self) -> CellSide { max(1, min(@width, @height) / 8) }
 
 pub fn Figure.has_ink(self, cell: CellSize, x: Size, y: Size) -> Bool {
   require x < cell.width, y < cell.height
+  claim never panics
   claim if @joins_at(cell, x, y) { result }
 
   match self {
@@ -199,7 +202,7 @@ table rail_start(own_side: Weight, other_side: Weight) -> Int {
 }
 
 // Each dash ends in a gap, if there's room for both.
-fn in_gap(at: Size, size: CellSide, count: Int) -> Bool {
+fn in_gap(at: Size, size: CellSide, count: DashCount) -> Bool {
   gap = max(1, size / (3 * count))
   size >= 2 * count and (at + gap) * count / size != at * count / size
 }

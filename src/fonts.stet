@@ -114,6 +114,9 @@ fn Font.insert(edit self, char: Char, columns: Int, bits: [u8]) fails WrongGlyph
 }
 
 internal inline fn Font.bytes_per_line(self, columns: Int) -> Size {
+  require 0 <= columns <= 2
+  claim never panics
+
   (columns * @width).ceil_div(8)
 }
 

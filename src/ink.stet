@@ -122,6 +122,9 @@ pub fn is_ruled(cell: CellSize, style: Style, y: Size) -> Bool {
 // How far italics push a line to the right: a sixth of a cell at the top, and as far left at the
 // bottom.
 pub fn slant(cell: CellSize, y: Size) -> Int {
+  require y < cell.height
+  claim never panics
+
   ((cell.height - 1 - 2 * y) * cell.width + 3 * cell.height).floor_div(6 * cell.height)
 }
 
@@ -141,6 +144,6 @@ fn Letter.has_fitted_ink(self, x: Int, y: Size) -> Bool {
   }
 }
 
-pub fn on_hollow_box(width: Int, height: Int, x: Int, y: Int) -> Bool {
+pub fn on_hollow_box(width: Size, height: Size, x: Size, y: Size) -> Bool {
   min(min(x, width - 1 - x) - width / 8, min(y, height - 1 - y) - height / 8) == 0
 }

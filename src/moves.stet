@@ -23,6 +23,7 @@ pub data Span { start: Size, end: Size, saving: Int }
 pub simd fn best_span(wrong_there: [u64], wrong: [u64], costs: Costs) -> Span? {
   require wrong_there.size == wrong.size
   spec choice = Choice { wrong_there, wrong, costs }
+  claim terminates
   claim if result is some(span) { choice.offers(span) }
   claim choice.saves_at_most(result?.saving else 0, 64 * wrong.size)
 
@@ -42,6 +43,7 @@ pub simd fn best_span(wrong_there: [u64], wrong: [u64], costs: Costs) -> Span? {
     var runs = Runs.of(wrong[word] & ~wrong_there[word])
     spec var done = 0
     while runs.next() is some((first, last)) {
+      decreases 64 - runs.done
       invariant runs.word == wrong[word] & ~wrong_there[word] and done == runs.done
       invariant search.has_reached(choice, 64 * word + done)
       invariant mended - spoiled == choice.mended_before(64 * word) + ones_before(runs.word, done)

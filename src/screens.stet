@@ -73,7 +73,7 @@ pub fn Screen.update(edit self, grid: Grid, edit pixels: [u32], stride: Size) ->
   claim if fails { pixels == old pixels and identical(self, old self) }
 
   // Each pixel ends up with a color that depends only on its cell, as it would in a full redraw.
-  claim if succeeds and agree_with(old pixels, frame.shown, font, stride) {
+  claim if succeeds and ((old self).knows(old pixels) or not (old self).has_layout(grid, stride)) {
     show(pixels, grid, font, stride) and @knows(pixels)
   }
 
