@@ -11,18 +11,26 @@ const cheap_moves = Costs { draw_cell: 4, move_cell: 1, move_row: 2 }
 // among cores.
 type Side = Int where 1 <= it <= 19
 
-// The cells' size, whether the font has all of ASCII, and whether even a small update is shared
-// among cores, as those on a large screen are.
-data Setup { width: Side = 5, height: Side = 2, has_ascii: Bool = false, is_shared: Bool = false }
+data Setup {
+  width: Side = 5,
+  height: Side = 2,
+  // Whether the font has all of ASCII.
+  has_ascii: Bool = false,
+  // Whether even a small update is shared among cores, as those on a large screen are.
+  is_shared: Bool = false,
+  // Whether there are pixels to the right of the grid and below it. Without any, a slice that goes
+  // too far panics.
+  has_margin: Bool = true,
+}
 
-// A screen and its framebuffer, which has a margin to the right of the grid and below it.
+// A screen and its framebuffer.
 type Rig { font: Font, screen: Screen, pixels: List<u32>, stride: Size }
 
 fn Rig.new(grid: Grid, costs: Costs = cheap_moves, setup: Setup = Setup {}) -> Rig {
-  Setup { width, height, has_ascii, is_shared } = setup
+  Setup { width, height, has_ascii, is_shared, has_margin } = setup
   font = if has_ascii { ascii_font(width, height) } else { noise_font(width, height) }
-  stride = grid.columns * width + 3
-  pixels = List.filled(stride * (grid.rows() * height + 1), unwritten)
+  stride = grid.columns * width + if has_margin { 3 } else { 0 }
+  pixels = List.filled(stride * (grid.rows() * height + Int(has_margin)), unwritten)
   var rig = Rig { font, screen: Screen.new(font, costs), pixels, stride }
   if is_shared {
     rig.screen.sharing = Sharing { least_update: 0, least_window: 0 }
@@ -327,7 +335,7 @@ test "a session on a wide terminal takes the plain version's work" {
 test "runs of letters are shared among cores at heights that don't divide evenly" {
   set_time_limit(120s)
   setup = Setup { width: 2, height: each(1, 3, 7, 9, 13, 17, 19), has_ascii: true, is_shared: true }
-  play_session(24, 11, 6, 5, cheap_moves, setup)
+  play_session(24, 11, 6, 5, cheap_moves, Setup { ..setup, has_margin: each(false, true) })
 }
 
 type Columns = Int where 1 <= it <= 140

@@ -1,7 +1,7 @@
 #!/bin/sh
 # Plays the benchmark's whole session in an optimized build, and expects the work and the pixels that
-# the package gave before it was tuned. Only here do several cores really paint at the same time,
-# since `stet test` runs a parallel loop in order.
+# the package gave before it was tuned. Several cores really paint at the same time here,
+# whereas `stet test` runs a parallel loop in order.
 set -eu
 folder=$(mktemp -d)
 trap 'rm -rf "$folder"' EXIT
