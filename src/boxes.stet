@@ -78,6 +78,7 @@ pub fn Figure.has_ink(self, cell: CellSize, x: Size, y: Size) -> Bool {
   require x < cell.width, y < cell.height
   claim never panics
   claim if @joins_at(cell, x, y) { result }
+  claim if @is_clear_at(cell, x, y) { not result }
 
   match self {
     :lines(arms) => lines_have_ink(arms, cell, x, y)
@@ -131,6 +132,15 @@ pub spec fn Figure.joins_at(self, cell: CellSize, x: Int, y: Int) -> Bool {
     :falling => ends_fall
     :cross => ends_rise or ends_fall
   }
+}
+
+// Whether this is any other pixel on the edge of a solid border. A cell of under 5 by 5 is too
+// small to keep those clear.
+pub spec fn Figure.is_clear_at(self, cell: CellSize, x: Int, y: Int) -> Bool {
+  self is (:lines(_) | :arc(_))
+    and min(cell.width, cell.height) >= 5
+    and (x == 0 or y == 0 or x == cell.width - 1 or y == cell.height - 1)
+    and not @joins_at(cell, x, y)
 }
 
 // Whether a plain line through the middle of a side that's `size` long covers the pixel at `at`.

@@ -75,6 +75,11 @@ pub proof fn border_reaches_its_edges(font: Font, cell: Cell, x: Int, y: Int) {
     color_of(font, cell, x, y) == ink_color(cell)
   }
 
+  // It has no stray ink there, unless it's underlined or struck through.
+  claim if figure_of(cell.char()) is some(figure) and figure.is_clear_at(size_of(font), x, y) {
+    color_of(font, cell, x, y) == paper_color(cell) or is_ruled(size_of(font), cell.pen().style, y)
+  }
+
   unfold color_of(font, cell, x, y)
   unfold has_ink(font, cell.char(), cell.pen().style, cell.part(), x, y)
   unfold has_plain_ink(font, cell.char(), false, x, y)
