@@ -18,7 +18,6 @@ pub fn shifts_for(moves: [Move], shown: [ShownRow], plan: Plan) -> List<Shift> {
 
   var shifts = List<Shift>()
   for at, move in moves {
-    invariant are_safe(shifts) and every shift in shifts { plan.allows(shift) }
     invariant every shift in shifts {
       every later in at..moves.size {
         shift.to != moves[later].from and shift.to != moves[later].to
@@ -134,7 +133,6 @@ fn job_for(row: Size, line: Line, shift: Shift?, set: [u64], edit painter: Paint
     var runs = Runs.of(bits)
     while runs.next() is some((first, last)) {
       decreases 64 - runs.done
-      invariant runs.word == bits and painter.extends(old painter, line.cells)
       invariant is_queued_before(
         painter,
         first_stroke,

@@ -58,9 +58,6 @@ pub proof fn locate(pixel: Int, stride: Int, y: Int) {
   claim (y_of(pixel, stride) < y) == (pixel < y * stride)
   claim (y_of(pixel, stride) <= y) == (pixel < y * stride + stride)
   claim if y_of(pixel, stride) == y { x_of(pixel, stride) == pixel - y * stride }
-
-  unfold x_of(pixel, stride)
-  unfold y_of(pixel, stride)
 }
 
 pub proof fn paints_nothing(
@@ -73,8 +70,6 @@ pub proof fn paints_nothing(
 ) {
   require right <= left or bottom <= top
   claim canvas.paints(pixels, pixels, left, right, top, bottom)
-
-  unfold canvas.paints(pixels, pixels, left, right, top, bottom)
 }
 
 pub proof fn paints_line(
@@ -99,20 +94,6 @@ pub proof fn paints_line(
     }
 
   claim canvas.paints(before, after, left, right, y, y + 1)
-
-  prove every at in 0..after.size {
-    (x, line) = (x_of(canvas.origin + at, canvas.stride), y_of(canvas.origin + at, canvas.stride))
-    after[at]
-      == if left <= x < right and line == y {
-        color_in(canvas.font, canvas.row, x, line)
-      } else {
-        before[at]
-      }
-  } by {
-    locate(canvas.origin + at, canvas.stride, y)
-  }
-
-  unfold canvas.paints(before, after, left, right, y, y + 1)
 }
 
 // Painting a rectangle and then the one below it paints both.
@@ -131,10 +112,6 @@ pub proof fn paints_down(
   require canvas.paints(a, b, left, right, top, middle),
     canvas.paints(b, c, left, right, middle, bottom)
   claim canvas.paints(a, c, left, right, top, bottom)
-
-  unfold canvas.paints(a, b, left, right, top, middle)
-  unfold canvas.paints(b, c, left, right, middle, bottom)
-  unfold canvas.paints(a, c, left, right, top, bottom)
 }
 
 // The same for two side by side, which may overlap.
@@ -152,10 +129,6 @@ pub proof fn paints_across(
   require canvas.paints(a, b, first.0, first.1, top, bottom),
     canvas.paints(b, c, second.0, second.1, top, bottom)
   claim canvas.paints(a, c, first.0, second.1, top, bottom)
-
-  unfold canvas.paints(a, b, first.0, first.1, top, bottom)
-  unfold canvas.paints(b, c, second.0, second.1, top, bottom)
-  unfold canvas.paints(a, c, first.0, second.1, top, bottom)
 }
 
 // A row has a cell's colors where that cell is.
@@ -166,9 +139,6 @@ pub proof fn cell_in_row(font: Font, row: [Cell], column: Int, y: Int) {
   claim 0 <= left and left + font.width <= row.size * font.width
   claim every x in left..left + font.width {
     color_in(font, row, x, y) == color_of(font, row[column], x - left, y)
-  } by {
-    prove x / font.width == column and x % font.width == x - left
-    unfold color_in(font, row, x, y)
   }
 }
 

@@ -41,11 +41,6 @@ pub inline fn splice(outer: [u64], inner: [u64], start: Size, end: Size, edit se
   }
 
   for word in 0..set.size {
-    invariant every column in 0..64 * word {
-      has(set, column)
-        == if start <= column < end { has(inner, column) } else { has(outer, column) }
-    }
-
     inside = range_bits(word, start, end)
     set[word] = (outer[word] & ~inside) | (inner[word] & inside)
   }

@@ -93,7 +93,6 @@ fn run_alone(
       proof rest_holds(now, job, before, pixels, pixels.size)
     } else {
       run_job(job, painter, lines, pixels[from..], edit pixels[to..from], stride, proof_only(now))
-      prove job.source() > job.row and from >= to + now.replay.row_size()
       proof rest_holds(now, job, before, pixels, from)
     }
   }
@@ -136,20 +135,6 @@ fn share_window(
     edit pixels[start..][..size][four..][two..][..one],
     edit pixels[start..][..size][four..][two..][one..],
   )
-
-  proof {
-    end = turn.after(jobs.size)
-    part_holds(end, pixels, 0, start)
-    part_holds(end, pixels, start, start + one)
-    part_holds(end, pixels, start + one, start + 2 * one)
-    part_holds(end, pixels, start + 2 * one, start + 3 * one)
-    part_holds(end, pixels, start + 3 * one, start + 4 * one)
-    part_holds(end, pixels, start + 4 * one, start + 5 * one)
-    part_holds(end, pixels, start + 5 * one, start + 6 * one)
-    part_holds(end, pixels, start + 6 * one, start + 7 * one)
-    part_holds(end, pixels, start + 7 * one, start + size)
-    part_holds(end, pixels, start + size, pixels.size)
-  }
 }
 
 fn share_rows(
@@ -308,10 +293,7 @@ fn Surroundings.run(
     @below[((from - @top - window) * height + lines.first) * @stride..]
   }
 
-  proof unfold turn.has_lines(source, from, lines)
-  proof unfold turn.has_lines(target, job.row, lines)
   run_job(job, @painter, lines, source, edit target, @stride, turn)
-  proof unfold turn.after(1).has_lines(target, job.row, lines)
 }
 
 // Does some lines of a job. `source` and `target` start with the first of them.
@@ -362,14 +344,9 @@ simd fn copy_lines(
   proved require stride > 0 and right <= stride and lines.first <= lines.last
   claim is_copied(source, old target, target, left, right, lines.first, lines.last, stride)
 
-  proof none_copied(source, target, left, right, lines.first, stride)
   for y in lines.first..lines.last {
-    invariant is_copied(source, old target, target, left, right, lines.first, y, stride)
-
-    spec before = target[..]
     start = (y - lines.first) * stride
     copy_line(source[start + left..start + right], edit target[start + left..start + right])
-    proof one_more_copied(source, old target, before, target, left, right, lines.first, y, stride)
   }
 }
 

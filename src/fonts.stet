@@ -141,11 +141,6 @@ internal spec fn Font.line_start(self, char: Char, y: Int) -> Int {
 internal proof fn line_is_inside(font: Font, char: Char, y: Int) {
   require 0 <= y < font.height
   claim 0 <= font.line_start(char, y) <= font.all_bits().size - padding
-
-  slot = font.slot(u32(Int(char)))
-  prove font.bytes_per_line(slot.columns()) <= (slot.room() * font.width).ceil_div(8)
-  prove y * font.bytes_per_line(slot.columns())
-    <= (slot.room() * font.width).ceil_div(8) * font.height
 }
 
 internal spec fn Font.has_ink(self, char: Char, x: Int, y: Int) -> Bool {
@@ -183,12 +178,6 @@ internal fn Font.is_blank(self, char: Char) -> Bool {
   claim if result { @has_no_ink(char) }
 
   glyph = @glyph(char) else return true
-  prove every y in 0..@height {
-    every x in 0..glyph.columns * @width {
-      0 <= y * glyph.bytes_per_line + x / 8 < glyph.bits.size
-        and @has_ink(char, x, y) == has_bit(glyph.bits[y * glyph.bytes_per_line + x / 8], 7 - x % 8)
-    }
-  }
 
   glyph.bits.all(byte => byte == 0)
 }

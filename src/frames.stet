@@ -115,10 +115,7 @@ pub spec fn Frame.is_done_by(self, jobs: [Job], strokes: [Stroke]) -> Bool {
 
 pub proof fn jobs_stay_right(frame: Frame, jobs: [Job], before: [Stroke], after: [Stroke]) {
   require before.is_prefix_of(after), every job in jobs { frame.is_right(job, before) }
-  claim every job in jobs { frame.is_right(job, after) } by {
-    unfold frame.is_right(job, before)
-    unfold frame.is_right(job, after)
-  }
+  claim every job in jobs { frame.is_right(job, after) }
 }
 
 pub proof fn none_wrong(frame: Frame, top: Int, bottom: Int) {

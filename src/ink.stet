@@ -50,12 +50,6 @@ pub fn ink_of(font: Font, char: Char, style: Style, part: Part) -> List<Bool> {
   var ink = List<Bool>()
   for y in 0..font.height {
     invariant ink.size == y * font.width
-    invariant every above in 0..y {
-      every x in 0..font.width {
-        ink.get(above * font.width + x)
-          == (pictures.has_ink(font, char, style, part, x, above) != style.inverse)
-      }
-    }
 
     spec before = ink
     for x in 0..font.width {

@@ -114,11 +114,7 @@ inline fn Sweep.new(jobs: [Job], shifts: [Shift], rows: Size) -> Sweep {
 
   is_done = List.filled(rows, false)
   var readers = List.filled(rows, 0), order = List<Job>()
-  for at, shift in shifts {
-    invariant every row, count in readers { count == count_readers(shifts[..at], is_done, row) }
-
-    readers[shift.from] += 1
-  }
+  for shift in shifts { readers[shift.from] += 1 }
 
   order.reserve(jobs.size)
   Sweep { jobs, shifts, readers, is_done, order }
@@ -136,7 +132,6 @@ inline fn Sweep.take_if_ready(edit self, job: Job) {
   }
 
   if @is_done[job.row] or @readers[job.row] > 0 { return }
-  proof one_more_done(@jobs, @is_done, job)
   prove every row in 0..@readers.size {
     count_readers(@shifts, @is_done.with_item_at(job.row, true), row)
       == @readers[row] - Int(job.shift?.from == row)
@@ -155,16 +150,13 @@ fn Sweep.finish(edit self) {
 
   (jobs, shifts) = (@jobs, @shifts)
   for at, shift in shifts {
-    invariant @jobs == jobs and @shifts == shifts
     invariant every earlier in 0..at { @has_done(shifts[earlier].to) }
 
     @take_if_ready(job_in(jobs, shift.to))
   }
 
-  for at, job in jobs {
-    invariant @jobs == jobs and @shifts == shifts
+  for job in jobs {
     invariant every shift in shifts { @has_done(shift.to) }
-    invariant every earlier in 0..at { @has_done(jobs[earlier].row) }
 
     @take_if_ready(job)
   }

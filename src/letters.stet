@@ -36,8 +36,6 @@ fn ascii_line(font: Font, y: Size) -> AsciiLine {
 
   var line = [u32(0); 128]
   for letter in u8(' ')..'~' + 1 {
-    invariant every done in u8(' ')..letter { line[Int(done)] == line_of(font, Char(done), y) }
-
     line[Int(letter)] =
       font.all_bits().load_le32(font.slot(letter).start() + y * font.bytes_per_line(1))
   }
@@ -128,12 +126,6 @@ pub inline fn draw_letters<width>(
   bits = probes.bits
   paper = if probes.rule == 0 { background } else { foreground }
   for column, letter in letters {
-    invariant every done in 0..column * width {
-      pixels[done]
-        == if run_has_ink(letters, line, probes, width, done) { foreground } else { background }
-    }
-
-    proof letter_in_run(letters, line, probes, width, column)
     at = column * width
     pixels.prefetch(at + 96)
     draw_line<width>(line[Int(letter % 128)], bits, foreground, paper, edit pixels[at..at + width])
@@ -169,8 +161,5 @@ pub proof fn letter_in_run(
   claim every at in left..left + width {
     run_has_ink(letters, line, probes, width, at)
       == (probes.rule != 0 or (line[Int(letters[column] % 128)] & probes.bits[at - left]) != 0)
-  } by {
-    prove at >= 0 and at / width == column and at % width == at - left
-    unfold run_has_ink(letters, line, probes, width, at)
   }
 }

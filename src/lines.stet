@@ -206,8 +206,6 @@ inline fn write_ascii<size>(edit row: [Cell], text: [u8], empty: Cell) -> Size {
   claim has_ascii(row, text, result, empty.pen())
 
   for at in 0..text.size by size {
-    invariant has_ascii(row, text, min(at, row.size), empty.pen())
-
     start = min(at, text.size - size)
     bytes = text[start..start + size]
     if not (are_printable(bytes[..8]) & are_printable(bytes[size - 8..])) { return at }
@@ -226,7 +224,6 @@ inline fn are_printable(text: [u8]) -> Bool {
     every k in 0..8 { ' ' <= text[k] <= '~' }
   }
 
-  proof loaded_word_has_bytes(text, 0)
   bytes = text.load_le64(0)
   ones: u64 = 0x0101_0101_0101_0101
   ((bytes | (bytes +% ones) | (bytes -% 0x20 * ones)) & (0x80 * ones)) == 0

@@ -89,8 +89,6 @@ fn Looks.add(edit self, font: Font, cell: Cell, glyph_columns: Int) {
   proof looks_are_kept(@probes, lines, font)
   prove every other: Cell {
     if look_alike(font, cell, other) { has_look(@probes + lines, font, look, other) }
-  } by {
-    unfold has_look(@probes + lines, font, look, other)
   }
 
   @probes.append(lines)
@@ -164,7 +162,6 @@ fn probes_for(font: Font, cell: Cell, glyph_columns: Int, y: Size) -> Probes {
 
     (start, end) = reach_of(size, cell, x, y)
     bits[x] = probe_for(start, end, cell.part() is not :whole, glyph_columns)
-    proof unfold is_probe(bits[x], font, cell, x, y)
   }
 
   probes = Probes { bits, rule: 0 }
@@ -200,11 +197,6 @@ fn probe_for(start: Int, end: Int, is_wide: Bool, glyph_columns: Int) -> u32 {
 
   var probe: u32 = 0
   for x in start..end {
-    invariant every line: u32 {
-      ((line & probe) != 0)
-        == any at in start..x { (line & fitted_bits(at, is_wide, glyph_columns)) != 0 }
-    }
-
     bits = fitted_bits(x, is_wide, glyph_columns)
     prove every line: u32 {
       ((line & (probe | bits)) != 0) == ((line & probe) != 0 or (line & bits) != 0)

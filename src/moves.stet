@@ -45,8 +45,10 @@ pub simd fn best_span(wrong_there: [u64], wrong: [u64], costs: Costs) -> Span? {
     while runs.next() is some((first, last)) {
       decreases 64 - runs.done
       invariant runs.word == wrong[word] & ~wrong_there[word] and done == runs.done
-      invariant search.has_reached(choice, 64 * word + done)
       invariant mended - spoiled == choice.mended_before(64 * word) + ones_before(runs.word, done)
+
+      // No span that ends by the last run saves more than the best so far.
+      invariant search.has_reached(choice, 64 * word + done)
 
       (start, end) = (64 * word + first, 64 * word + last)
       spoiled_here = (spoils & range_bits(0, 0, first)).count_ones()
@@ -71,7 +73,6 @@ pub simd fn best_span(wrong_there: [u64], wrong: [u64], costs: Costs) -> Span? {
       pass_gap(search, choice, 64 * word + done, 64 * word + 64)
     }
 
-    prove spoils.count_ones() == ones_before(spoils, 64) by { unfold ones_before(spoils, 64) }
     spoiled += spoils.count_ones()
   }
 
@@ -104,7 +105,6 @@ inline fn Search.pass_run(
   if gain <= @lowest { (@lowest, @lowest_at) = (gain, start) }
   saving =
     gain + (end - start) * (Int(costs.draw_cell) - costs.move_cell) - @lowest - costs.move_row
-  prove saving == choice.saving(@lowest_at, end)
   if saving > @best.saving { @best = Span { start: @lowest_at, end, saving } }
 }
 

@@ -107,7 +107,6 @@ pub fn Painter.queue_equal(edit self, row: [Cell], start: Size, end: Size) {
 
   color = u32.wrap(cell.shown_colors())
   proof space_is_solid(@font, cell)
-  proof shown_colors_are_right(cell)
   @push(Stroke { row: proof_only(row), column: start, count: end - start, paint: :solid(color) })
 }
 
@@ -164,23 +163,15 @@ inline fn Painter.queue_run(edit self, row: [Cell], start: Size, end: Size) -> S
   spec before = @supplies()
   first = @letters.size
   count = append_run(edit @letters, row[start..], end - start)
-  if count == 0 {
-    prove @letters == before.letters
-    return 0
-  }
+  if count == 0 { return 0 }
 
   colors = row[start].shown_colors()
-  proof shown_colors_are_right(row[start])
-  prove every column in start..start + count {
-    is_letter_of(@letters[first + column - start], row[column], row[start])
-  }
 
   prove every column in start..start + count { look_alike(@font, row[start], row[column]) }
   look = @looks.look_for(@font, row[start], 1)
   proof strokes_stay_ready(@strokes, before, @supplies())
   run = Run { foreground: u32(colors >> 32), background: u32.wrap(colors), look, first }
   stroke = Stroke { row: proof_only(row), column: start, count, paint: :ascii(run) }
-  proof unfold stroke.is_ready(@supplies())
   @push(stroke)
   count
 }
@@ -216,7 +207,6 @@ inline fn Painter.queue_stamps(edit self, row: [Cell], start: Size, end: Size) -
 
   paint = if are_glyphs { Paint.glyphs(first) } else { :masks(first) }
   stroke = Stroke { row: proof_only(row), column: start, count, paint }
-  proof unfold stroke.is_ready(@supplies())
   @push(stroke)
   count
 }
@@ -225,9 +215,7 @@ inline fn Painter.push(edit self, stroke: Stroke) {
   proved require stroke.is_ready(@supplies())
   claim @has_queued(old self, stroke.row, stroke.column, stroke.column + stroke.count)
 
-  proof unfold stroke.is_ready(@supplies())
   @strokes.push(stroke)
-  prove @strokes[@strokes.size - 1] == stroke
 }
 
 inline fn Painter.add_stamp(edit self, cell: Cell, is_glyph: Bool) {
@@ -252,9 +240,7 @@ inline fn glyph_stamp(font: Font, cell: Cell, edit looks: Looks) -> Stamp {
   claim looks.extends(old looks) and result.is_glyph(cell, font, looks.probes)
 
   (slot, colors) = (font.slot(cell.code()), cell.shown_colors())
-  proof shown_colors_are_right(cell)
   look = looks.look_for(font, cell, slot.columns())
-  prove look < 512 by { unfold has_look(looks.probes, font, look, cell) }
   place = u64(slot.start()) * 512 + u64(look)
   Stamp { foreground: u32(colors >> 32), background: u32.wrap(colors), place }
 }

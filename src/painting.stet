@@ -24,12 +24,12 @@ pub fn Painter.paint(
   claim @has_painted(first, last, lines, old pixels, pixels, stride, row)
 
   for number in first..last {
+    // The strokes so far have painted their own cells, and nothing else.
     invariant @has_painted(first, number, lines, old pixels, pixels, stride, row)
 
     Stroke { row: _, column, count, paint } = @strokes[number]
     spec site = Site { font: @font, row, stride, column, count, top: lines.first }
     spec before = pixels[..]
-    proof unfold @strokes[number].is_ready(@supplies())
     @paint_stroke(
       paint,
       count,
@@ -116,10 +116,7 @@ simd fn fill_lines(
     and width == site.right() - site.left()
   claim site.is_painted(old pixels, pixels, lines.last)
 
-  proof starts_unpainted(site, pixels)
   for y in lines.first..lines.last {
-    invariant site.is_painted(old pixels, pixels, y)
-
     spec before = pixels[..]
     fill_line(color, edit pixels[(y - lines.first) * stride..][..width])
     proof one_more_line(site, old pixels, before, pixels, y)
@@ -157,10 +154,7 @@ simd fn Painter.paint_run(
   claim site.is_painted(old pixels, pixels, lines.last)
 
   letters = @letters[run.first..run.first + count]
-  proof starts_unpainted(site, pixels)
   for y in lines.first..lines.last {
-    invariant site.is_painted(old pixels, pixels, y)
-
     line = @ascii_lines[y]
     probes = @looks.probes[Int(run.look / 4) * @font.height + y]
     spec before = pixels[..]
@@ -257,10 +251,7 @@ inline fn paint_at_width<width>(
     and painter.has_glyphs(stamps, site)
   claim site.is_painted(old pixels, pixels, lines.last)
 
-  proof starts_unpainted(site, pixels)
   for y in lines.first..lines.last by 2 {
-    invariant site.is_painted(old pixels, pixels, min(y, lines.last))
-
     spec before = pixels[..]
     spec lower = Site { ..site, top: y }
     start = (y - lines.first) * stride
@@ -292,10 +283,7 @@ inline fn paint_lines<width, count>(
 
   (bits, looks, height) =
     (painter.font.all_bits(), painter.looks.probes[top..], painter.font.height)
-  proof no_cells_painted(site, pixels, top + count)
   for column, Stamp { foreground, background, place } in stamps {
-    invariant site.are_painted(old pixels, pixels, 0, column, top + count)
-
     probes = looks[Int(place / 4 % 128) * height..][..count]
     line_size = Int(place % 4) + 1
     start = Int(place >> 9) + top * line_size
@@ -303,8 +291,6 @@ inline fn paint_lines<width, count>(
     spec before_cell = pixels[..]
     proof cell_is_unpainted(site, pixels, column)
     for y in 0..count {
-      invariant site.are_painted(before_cell, pixels, column, column + 1, top + y)
-
       at = y * stride + column * width
       pixels.prefetch(at + 64)
       line = glyph.load_le32(y * line_size) | probes[y].rule
@@ -350,13 +336,9 @@ simd fn paint_strips<lanes>(
   claim site.is_painted(old pixels, pixels, lines.last)
 
   (width, height, bytes) = (painter.font.width, painter.font.height, painter.masks.bytes[..])
-  proof no_cells_painted(site, pixels, lines.last)
   for column, stamp in stamps {
-    invariant site.are_painted(old pixels, pixels, 0, column, lines.last)
-
     spec before_cell = pixels[..]
     spec edge = site.edge(column)
-    proof paints_nothing(site.canvas(), pixels, edge, edge, lines.first, lines.last)
     for strip in 0..width.ceil_div(lanes) {
       invariant site.canvas().paints(
         before_cell,
@@ -383,8 +365,6 @@ simd fn paint_strips<lanes>(
         lines.last,
       )
     }
-
-    proof one_more_cell(site, old pixels, before_cell, pixels, column, lines.last)
   }
 }
 
@@ -404,25 +384,12 @@ inline fn paint_strip<lanes>(
     .paints(old pixels, pixels, edge, edge + lanes, site.top, site.top + bytes.size)
 
   var at = left
-  proof paints_nothing(site.canvas(), pixels, edge, edge + lanes, site.top, site.top)
   for y, byte in bytes {
     invariant at == left + y * stride
-    invariant site.canvas().paints(old pixels, pixels, edge, edge + lanes, site.top, site.top + y)
 
     spec before = pixels[..]
     draw_strip<lanes>(byte, stamp.foreground, stamp.background, edit pixels[at..at + lanes])
     proof paints_line(site.canvas(), before, pixels, edge, edge + lanes, site.top + y)
-    proof paints_down(
-      site.canvas(),
-      old pixels,
-      before,
-      pixels,
-      edge,
-      edge + lanes,
-      site.top,
-      site.top + y,
-      site.top + y + 1,
-    )
     at += stride
   }
 }

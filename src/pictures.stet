@@ -79,10 +79,6 @@ pub proof fn border_reaches_its_edges(font: Font, cell: Cell, x: Int, y: Int) {
   claim if figure_of(cell.char()) is some(figure) and figure.is_clear_at(size_of(font), x, y) {
     color_of(font, cell, x, y) == paper_color(cell) or is_ruled(size_of(font), cell.pen().style, y)
   }
-
-  unfold color_of(font, cell, x, y)
-  unfold has_ink(font, cell.char(), cell.pen().style, cell.part(), x, y)
-  unfold has_plain_ink(font, cell.char(), false, x, y)
 }
 
 // However small the cell, a line has a pixel to join by.
@@ -91,7 +87,6 @@ pub proof fn no_line_vanishes(weight: Weight, cell: CellSize, side: Int) {
   claim any at in 0..side { on_line(weight, cell, at, side) }
 
   middle = (side - cell.stroke()) / 2
-  prove 0 <= middle < side
   prove on_line(weight, cell, middle, side)
     or (middle > 0 and on_line(weight, cell, middle - 1, side))
 }

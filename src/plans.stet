@@ -153,12 +153,6 @@ inline fn mark_set(
   claim every other in 0..number { set_at(sets, other, words) == set_at(old sets, other, words) }
 
   shown.mark_differences(line, start, end, edit sets.chunk(number, words))
-  proof chunk_is_set(sets, number, words)
-  prove every other in 0..number {
-    set_at(sets, other, words) == set_at(old sets, other, words)
-  } by {
-    earlier_set_is_kept(old sets, sets, other, number, words)
-  }
 }
 
 // Returns the move from one row to another that saves the most, or none if drawing is at least as
@@ -229,7 +223,6 @@ pub inline fn Plan.mended_by(self, move: Move, end: Size) -> Int {
   (wrong, wrong_there) = (@wrong.chunk(number, @words), @wrong_there.chunk(number, @words))
   proof {
     chunk_is_set(@wrong, number, @words)
-    chunk_is_set(@wrong_there, number, @words)
     count_marks(
       wrong,
       @frame.now(move.to),
@@ -285,7 +278,6 @@ pub inline fn Plan.mark_wrong(
 
   (wrong, wrong_there) = (@wrong.chunk(row - @top, @words), @wrong_there.chunk(row - @top, @words))
   proof chunk_is_set(@wrong, row - @top, @words)
-  proof chunk_is_set(@wrong_there, row - @top, @words)
   splice(wrong, wrong_there, start, end, edit set)
 }
 

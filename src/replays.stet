@@ -70,10 +70,5 @@ pub proof fn still_holds(
   if first < last
       and (start + slice.size <= top * replay.row_size() or start >= bottom * replay.row_size()) {
     still_holds(replay, slice, start, first, last - 1, top, bottom)
-    row = replay.jobs[last - 1].row
-    prove top * replay.row_size() <= row * replay.row_size() <= (bottom - 1) * replay.row_size()
-    prove every at in 0..slice.size { slice[at] == replay.after(last, start + at) } by {
-      unfold replay.after(last, start + at)
-    }
   }
 }

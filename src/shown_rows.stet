@@ -82,9 +82,6 @@ simd fn mark_cells(a: [Cell], b: [Cell], start: Size, edit set: [u64]) {
   var at: Size = start - start % block
   while at + block <= a.size {
     invariant at % block == 0 and first <= at
-    invariant every column in 0..64 * set.size {
-      has(set, column) == (first <= column < at and differ_at(a, b, column))
-    }
 
     add_block(edit set, at, differing_cells(a[at..at + block], b[at..at + block]))
     at += block

@@ -152,12 +152,10 @@ fn mask_of(font: Font, cell: Cell) -> List<u8> {
   var mask = List<u8>()
   for strip in 0..strip_count(font.width) {
     invariant mask.size == strip * font.height
-    invariant every done in 0..strip { has_strip(mask, font, done * font.height, cell, done) }
 
     left = min(strip * lanes, font.width - lanes)
     spec before = mask
     for y in 0..font.height {
-      invariant mask.size == before.size + y and before.is_prefix_of(mask)
       invariant every at in before.size..mask.size {
         is_strip_line(mask[at], font, cell, left, at - before.size)
       }
@@ -179,11 +177,7 @@ fn to_byte(pixels: [Bool]) -> u8 {
   claim every lane in 0..pixels.size { has_bit(result, lane) == pixels[lane] }
 
   var byte: u8 = 0
-  for lane, is_set in pixels {
-    invariant every k in 0..8 { has_bit(byte, k) == (k < lane and pixels[k]) }
-
-    byte |= u8(Int(is_set) << lane)
-  }
+  for lane, is_set in pixels { byte |= u8(Int(is_set) << lane) }
 
   byte
 }

@@ -18,9 +18,6 @@ proof fn first_run(word: u64) {
 proof fn one_more_bit(word: u64, k: Int) {
   require 0 <= k < 64
   claim ones_before(word, k + 1) == ones_before(word, k) + Int(has_bit(word, k))
-
-  unfold ones_before(word, k + 1)
-  unfold ones_before(word, k)
 }
 
 // Counting the bits of a word counts its columns.
@@ -33,8 +30,6 @@ pub proof fn count_in_word(set: [u64], word: Int, end: Int) {
   if end > 0 {
     count_in_word(set, word, end - 1)
     one_more_bit(set[word], end - 1)
-  } else {
-    unfold ones_before(set[word], end)
   }
 }
 
@@ -45,13 +40,7 @@ pub proof fn shared_bits_cancel(a: u64, b: u64, end: Int) {
     == ones_before(a & ~b, end) - ones_before(b & ~a, end)
   decreases end
 
-  if end > 0 {
-    shared_bits_cancel(a, b, end - 1)
-    one_more_bit(a, end - 1)
-    one_more_bit(b, end - 1)
-    one_more_bit(a & ~b, end - 1)
-    one_more_bit(b & ~a, end - 1)
-  }
+  if end > 0 { shared_bits_cancel(a, b, end - 1) }
 }
 
 // A gap from `done` adds nothing to a count, and then a run from `start` adds its length.

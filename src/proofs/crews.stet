@@ -97,48 +97,6 @@ spec fn is_copied(
   }
 }
 
-proof fn none_copied(source: [u32], target: [u32], left: Int, right: Int, top: Int, stride: Int) {
-  claim is_copied(source, target, target, left, right, top, top, stride)
-
-  unfold is_copied(source, target, target, left, right, top, top, stride)
-}
-
-proof fn one_more_copied(
-  source: [u32],
-  a: [u32],
-  b: [u32],
-  c: [u32],
-  left: Int,
-  right: Int,
-  top: Int,
-  y: Int,
-  stride: Int,
-) {
-  spec start = (y - top) * stride
-
-  require stride > 0,
-    0 <= left,
-    right <= stride,
-    0 <= top <= y,
-    is_copied(source, a, b, left, right, top, y, stride)
-  require c.size == b.size,
-    every at in 0..c.size {
-      if start + left <= at < start + right { source.get(at) == c[at] } else { c[at] == b[at] }
-    }
-
-  claim is_copied(source, a, c, left, right, top, y + 1, stride)
-
-  unfold is_copied(source, a, b, left, right, top, y, stride)
-  prove every at in 0..c.size {
-    (x, line) = (x_of(top * stride + at, stride), y_of(top * stride + at, stride))
-    if left <= x < right and top <= line <= y { source.get(at) == c[at] } else { c[at] == a[at] }
-  } by {
-    locate(top * stride + at, stride, y)
-  }
-
-  unfold is_copied(source, a, c, left, right, top, y + 1, stride)
-}
-
 // A copy and then some strokes do what a replay says that a job does.
 proof fn job_is_done(
   turn: Turn,
@@ -169,23 +127,9 @@ proof fn job_is_done(
   prove every at in 0..c.size { c[at] == turn.replay.after(turn.done + 1, start + at) } by {
     offset = lines.first * stride + at
     locate(offset, stride, lines.first)
-    locate(offset, stride, lines.last)
-    prove (offset < turn.replay.row_size()) == (lines.first <= y_of(offset, stride) < lines.last)
     if job.shift is some(shift) {
       canvases.column_has_pixel(width, x_of(offset, stride), shift.start, shift.end)
-      unfold is_copied(
-        source,
-        a,
-        b,
-        shift.start * width,
-        shift.end * width,
-        lines.first,
-        lines.last,
-        stride,
-      )
     }
-
-    unfold turn.replay.after(turn.done + 1, start + at)
   }
 }
 
@@ -201,14 +145,6 @@ proof fn rest_holds(turn: Turn, job: Job, before: [u32], after: [u32], end: Int)
   require turn.after(1).holds(after[start..end], start)
 
   claim turn.after(1).holds(after, 0)
-
-  prove every at in 0..after.size { after[at] == turn.replay.after(turn.done + 1, at) } by {
-    if start <= at < end {
-      prove after[at] == after[start..end][at - start]
-    } else {
-      unfold turn.replay.after(turn.done + 1, at)
-    }
-  }
 }
 
 proof fn lines_hold(turn: Turn, job: Job, slice: [u32], row: Int, lines: Lines) {
@@ -219,13 +155,6 @@ proof fn lines_hold(turn: Turn, job: Job, slice: [u32], row: Int, lines: Lines) 
   }
 
   if not turn.has_lines(slice, row, lines) { return }
-  (start, size) = (turn.start_of(row, lines.first), turn.replay.row_size())
-  unfold turn.has_lines(slice, row, lines)
-  prove row * size <= start and start + slice.size <= row * size + size
-  prove if row < job.row { row * size + size <= job.row * size }
-  prove if row > job.row { row * size >= job.row * size + size }
-  still_holds(turn.replay, slice, start, turn.done, turn.done + 1, job.row, job.row + 1)
-  unfold turn.after(1).has_lines(slice, row, lines)
 }
 
 proof fn surroundings_hold(turn: Turn, count: Int, top: Int, above: [u32], below: [u32]) {
@@ -237,11 +166,4 @@ proof fn surroundings_hold(turn: Turn, count: Int, top: Int, above: [u32], below
   (last, bottom) = (turn.done + count, top + window)
   still_holds(turn.replay, above, 0, turn.done, last, top, bottom)
   still_holds(turn.replay, below, turn.start_of(bottom, 0), turn.done, last, top, bottom)
-}
-
-proof fn part_holds(turn: Turn, pixels: [u32], start: Int, end: Int) {
-  require 0 <= start <= end <= pixels.size, turn.holds(pixels[start..end], start)
-  claim every at in start..end { pixels[at] == turn.replay.after(turn.done, at) } by {
-    prove pixels[at] == pixels[start..end][at - start]
-  }
 }

@@ -3,13 +3,6 @@ part of framebuffers
 pub proof fn replay_is_sound(replay: Replay, frame: Frame) {
   require is_replay_of(replay, frame)
   claim replay.is_sound() and replay.stays_in(0, replay.jobs.size, 0, frame.grid.rows())
-
-  prove 0 < frame.grid.columns * replay.painter.font.width <= replay.stride
-  prove every job in replay.jobs {
-    replays.is_sound(job, replay.painter, replay.stride) and job.row < frame.grid.rows()
-  } by {
-    unfold frame.is_right(job, replay.painter.strokes)
-  }
 }
 
 // A row's pixels lie together, and each row's are laid out alike.
@@ -23,16 +16,7 @@ proof fn spot_in_row(pixel: Int, font: Font, stride: Int, row: Int) {
     x_of(offset, stride) == x_of(pixel, stride) and y_of(offset, stride) == spot.y
   }
 
-  y = y_of(pixel, stride)
   canvases.locate(pixel, stride, 0)
-  canvases.locate(pixel, stride, y)
-  canvases.locate(pixel, stride, row * font.height)
-  canvases.locate(pixel, stride, (row + 1) * font.height)
-  canvases.column_has_pixel(font.height, y, row, row + 1)
-  if spot.row == row {
-    prove spot.y == y - row * font.height
-    canvases.locate(offset, stride, y - row * font.height)
-  }
 }
 
 // The framebuffer has every pixel of a grid that it has room for.
@@ -42,12 +26,6 @@ pub proof fn grid_is_inside(pixel: Int, pixel_count: Int, grid: Grid, font: Font
   claim pixel < pixel_count
 
   prove 0 < grid.columns * font.width <= stride
-
-  (x, y) = (x_of(pixel, stride), y_of(pixel, stride))
-  canvases.locate(pixel, stride, 0)
-  canvases.column_has_pixel(font.width, x, 0, grid.columns)
-  canvases.column_has_pixel(font.height, y, 0, grid.rows())
-  canvases.locate(pixel, stride, grid.rows() * font.height - 1)
 }
 
 // A pixel only changes in a job for its row.
@@ -64,11 +42,9 @@ proof fn pixel_waits(replay: Replay, pixel: Int, first: Int, last: Int) {
 
   decreases last
 
-  unfold replay.after(0, pixel)
   if first < last {
     pixel_waits(replay, pixel, first, last - 1)
     spot_in_row(pixel, font, replay.stride, replay.jobs[last - 1].row)
-    unfold replay.after(last, pixel)
   }
 }
 
@@ -101,7 +77,6 @@ proof fn job_decides(replay: Replay, number: Int, pixel: Int) {
   pixel_waits(replay, pixel, 0, number)
   pixel_waits(replay, source, 0, number)
   pixel_waits(replay, pixel, number + 1, replay.jobs.size)
-  unfold replay.after(number + 1, pixel)
 }
 
 pub proof fn pixel_is_spared(replay: Replay, frame: Frame, pixel: Int, has_moves: Bool) {
@@ -113,7 +88,6 @@ pub proof fn pixel_is_spared(replay: Replay, frame: Frame, pixel: Int, has_moves
 
   claim replay.after(replay.jobs.size, pixel) == replay.pixels[pixel]
 
-  replay_is_sound(replay, frame)
   if replay.jobs.find_where(job => job.row == spot.row) is some(number) {
     job_decides(replay, number, pixel)
     unfold frame.is_right(replay.jobs[number], replay.painter.strokes)

@@ -37,6 +37,5 @@ proof fn ascii_is_written(cells: [Cell], text: [u8], room: Int, pen: Pen) {
     last = cells.size - 1
     ascii_is_written(cells[..last], text, room, pen)
     one_more_char(cells[..last], text, last, room, pen)
-    prove cells == cells[..last] + cells_for(Char(text[last]), pen)
   }
 }

@@ -14,15 +14,6 @@ spec fn is_probe(probe: u32, font: Font, cell: Cell, x: Size, y: Size) -> Bool {
 
 proof fn looks_are_kept(probes: [Probes], more: [Probes], font: Font) {
   claim keeps_looks(probes, probes + more, font)
-
-  prove every look: u16 {
-    every cell: Cell {
-      if has_look(probes, font, look, cell) { has_look(probes + more, font, look, cell) }
-    }
-  } by {
-    unfold has_look(probes, font, look, cell)
-    unfold has_look(probes + more, font, look, cell)
-  }
 }
 
 proof fn form_has_style(a: Cell, b: Cell) {
@@ -37,8 +28,6 @@ proof fn form_has_style(a: Cell, b: Cell) {
 proof fn word_has_pixel(bytes: [u8], start: Size, x: Int) {
   require start + 4 <= bytes.size, 0 <= x < 32
   claim ((bytes.load_le32(start) & bit_of(x)) != 0) == has_bit(bytes[start + x / 8], 7 - x % 8)
-
-  cases x
 }
 
 proof fn line_has_ink(font: Font, char: Char, is_wide: Bool, x: Int, y: Int) {
@@ -74,12 +63,6 @@ proof fn rule_draws(probes: Probes, font: Font, cell: Cell, other: Cell, y: Size
   claim probes.draw(font, other, y)
 
   form_has_style(cell, other)
-  prove every x in 0..font.width { color_of(font, other, x, y) == ink_color(other) } by {
-    unfold color_of(font, other, x, y)
-    unfold has_ink(font, other.char(), other.pen().style, other.part(), x, y)
-  }
-
-  unfold probes.draw(font, other, y)
 }
 
 proof fn probe_finds_ink(probe: u32, font: Font, cell: Cell, other: Cell, x: Size, y: Size) {
@@ -99,14 +82,7 @@ proof fn probe_finds_ink(probe: u32, font: Font, cell: Cell, other: Cell, x: Siz
   }
 
   prove ((line & probe) != 0)
-      == any at in start..end { (line & fitted_bits(at, is_wide, columns)) != 0 } by {
-    unfold is_probe(probe, font, cell, x, y)
-  }
-
-  prove has_ink(font, char, other.pen().style, other.part(), x, y)
-      == any at in start..end { has_plain_ink(font, char, is_wide, at, y) } by {
-    unfold has_ink(font, char, other.pen().style, other.part(), x, y)
-  }
+    == any at in start..end { (line & fitted_bits(at, is_wide, columns)) != 0 }
 }
 
 proof fn probes_draw(probes: Probes, font: Font, cell: Cell, other: Cell, y: Size) {
@@ -121,16 +97,11 @@ proof fn probes_draw(probes: Probes, font: Font, cell: Cell, other: Cell, y: Siz
     color_of(font, other, x, y) == if is_ink { ink_color(other) } else { paper_color(other) }
   } by {
     probe_finds_ink(probes.bits[x], font, cell, other, x, y)
-    unfold color_of(font, other, x, y)
   }
-
-  unfold probes.draw(font, other, y)
 }
 
 pub proof fn look_draws(probes: [Probes], font: Font, look: u16, cell: Cell, y: Int) {
   require has_look(probes, font, look, cell), 0 <= y < font.height
   claim look % 4 + 1 == font.bytes_per_line(font.glyph_columns(cell.char()))
   claim probes.get(look / 4 * font.height + y) is some(line) and line.draw(font, cell, y)
-
-  unfold has_look(probes, font, look, cell)
 }

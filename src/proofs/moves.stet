@@ -9,12 +9,6 @@ proof fn gain_step(choice: Choice, at: Int) {
   } else {
     step <= 0
   }
-
-  unfold choice.gain_before(at + 1)
-  unfold choice.gain_before(at)
-  prove choice.mended_before(at + 1)
-    == choice.mended_before(at) + Int(has(choice.wrong, at)) - Int(has(choice.wrong_there, at))
-  cases has(choice.wrong, at), has(choice.wrong_there, at)
 }
 
 proof fn gain_falls(choice: Choice, start: Int, end: Int) {
@@ -77,5 +71,4 @@ proof fn mended_in_word(choice: Choice, word: Int, end: Int) {
 
   column_sets.count_in_word(choice.wrong, word, end)
   column_sets.count_in_word(choice.wrong_there, word, end)
-  column_sets.shared_bits_cancel(choice.wrong[word], choice.wrong_there[word], end)
 }

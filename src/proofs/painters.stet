@@ -91,10 +91,6 @@ spec fn Stamp.is_mask(self, cell: Cell, font: Font, masks: [u8]) -> Bool {
 proof fn stroke_stays_ready(stroke: Stroke, before: Supplies, after: Supplies) {
   require after.extend(before), stroke.is_ready(before)
   claim stroke.is_ready(after)
-
-  unfold stroke.is_ready(before)
-  unfold stroke.is_ready(after)
-  cases stroke.paint
 }
 
 proof fn strokes_stay_ready(strokes: [Stroke], before: Supplies, after: Supplies) {
@@ -102,13 +98,6 @@ proof fn strokes_stay_ready(strokes: [Stroke], before: Supplies, after: Supplies
   claim every stroke in strokes { stroke.is_ready(after) } by {
     stroke_stays_ready(stroke, before, after)
   }
-}
-
-proof fn shown_colors_are_right(cell: Cell) {
-  claim u32(cell.shown_colors() >> 32) == ink_color(cell)
-    and u32.wrap(cell.shown_colors()) == paper_color(cell)
-
-  cases cell.pen().style.inverse
 }
 
 proof fn space_is_solid(font: Font, cell: Cell) {

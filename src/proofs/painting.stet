@@ -73,22 +73,8 @@ spec fn Painter.has_masks(self, stamps: [Stamp], site: Site) -> Bool {
   }
 }
 
-proof fn starts_unpainted(site: Site, pixels: [u32]) {
-  claim site.is_painted(pixels, pixels, site.top)
-
-  paints_nothing(site.canvas(), pixels, site.left(), site.right(), site.top, site.top)
-}
-
-proof fn no_cells_painted(site: Site, pixels: [u32], bottom: Int) {
-  claim site.are_painted(pixels, pixels, 0, 0, bottom)
-
-  paints_nothing(site.canvas(), pixels, site.left(), site.left(), site.top, bottom)
-}
-
 proof fn cell_is_unpainted(site: Site, pixels: [u32], cell: Int) {
   claim site.are_painted(pixels, pixels, cell, cell + 1, site.top)
-
-  paints_nothing(site.canvas(), pixels, site.edge(cell), site.edge(cell + 1), site.top, site.top)
 }
 
 // Painting a slice paints the same pixels of one that starts `skipped` pixels earlier.
@@ -109,25 +95,6 @@ proof fn paints_within(
 
   spec whole = Canvas { ..canvas, origin: canvas.origin - skipped }
   claim whole.paints(before, after, left, right, top, bottom)
-
-  unfold canvas.paints(before[skipped..], after[skipped..], left, right, top, bottom)
-  prove every at in 0..after.size {
-    (x, y) = (x_of(whole.origin + at, whole.stride), y_of(whole.origin + at, whole.stride))
-    after[at]
-      == if left <= x < right and top <= y < bottom {
-        color_in(whole.font, whole.row, x, y)
-      } else {
-        before[at]
-      }
-  } by {
-    if at < skipped {
-      canvases.locate(whole.origin + at, whole.stride, top)
-    } else {
-      prove after[skipped..][at - skipped] == after[at]
-    }
-  }
-
-  unfold whole.paints(before, after, left, right, top, bottom)
 }
 
 proof fn one_more_stroke(
@@ -149,7 +116,6 @@ proof fn one_more_stroke(
 
   claim painter.has_painted(first, number + 1, lines, a, c, site.stride, site.row)
 
-  unfold canvas.paints(b, c, site.left(), site.right(), lines.first, lines.last)
   prove every at in 0..c.size {
     (x, y) = (x_of(canvas.origin + at, site.stride), y_of(canvas.origin + at, site.stride))
     c[at]
@@ -159,14 +125,6 @@ proof fn one_more_stroke(
           } else {
             a[at]
           }
-  } by {
-    canvases.locate(canvas.origin + at, site.stride, 0)
-    canvases.column_has_pixel(
-      site.font.width,
-      x_of(canvas.origin + at, site.stride),
-      site.column,
-      site.column + site.count,
-    )
   }
 }
 
@@ -185,9 +143,6 @@ proof fn one_more_line(site: Site, a: [u32], b: [u32], c: [u32], y: Int) {
     }
 
   claim site.is_painted(a, c, y + 1)
-
-  paints_line(site.canvas(), b, c, site.left(), site.right(), y)
-  paints_down(site.canvas(), a, b, c, site.left(), site.right(), site.top, y, y + 1)
 }
 
 proof fn more_lines(site: Site, a: [u32], b: [u32], c: [u32], y: Int, bottom: Int) {
@@ -199,9 +154,6 @@ proof fn more_lines(site: Site, a: [u32], b: [u32], c: [u32], y: Int, bottom: In
   require lower.is_painted(b[start..], c[start..], bottom)
 
   claim site.is_painted(a, c, bottom)
-
-  paints_within(lower.canvas(), b, c, start, site.left(), site.right(), y, bottom)
-  paints_down(site.canvas(), a, b, c, site.left(), site.right(), site.top, y, bottom)
 }
 
 proof fn one_more_cell(site: Site, a: [u32], b: [u32], c: [u32], cell: Int, bottom: Int) {
@@ -209,9 +161,6 @@ proof fn one_more_cell(site: Site, a: [u32], b: [u32], c: [u32], cell: Int, bott
     site.are_painted(a, b, 0, cell, bottom),
     site.are_painted(b, c, cell, cell + 1, bottom)
   claim site.are_painted(a, c, 0, cell + 1, bottom)
-
-  (left, right) = (site.edge(cell), site.edge(cell + 1))
-  paints_across(site.canvas(), a, b, c, (site.left(), left), (left, right), site.top, bottom)
 }
 
 proof fn one_more_cell_line(
@@ -240,8 +189,6 @@ proof fn one_more_cell_line(
   claim site.are_painted(a, c, cell, cell + 1, y + 1)
 
   cell_in_row(site.font, site.row, site.column + cell, y)
-  paints_line(site.canvas(), b, c, site.edge(cell), site.edge(cell + 1), y)
-  paints_down(site.canvas(), a, b, c, site.edge(cell), site.edge(cell + 1), site.top, y, y + 1)
 }
 
 proof fn site_is_solid(site: Site, color: u32) {
@@ -251,13 +198,6 @@ proof fn site_is_solid(site: Site, color: u32) {
     }
 
   claim site.is_solid(color)
-
-  prove every y in 0..site.font.height {
-    every x in site.left()..site.right() { color_in(site.font, site.row, x, y) == color }
-  } by {
-    canvases.column_has_pixel(site.font.width, x, site.column, site.column + site.count)
-    unfold color_in(site.font, site.row, x, y)
-  }
 }
 
 proof fn run_has_colors(painter: Painter, run: Run, site: Site, y: Int) {
@@ -285,7 +225,6 @@ proof fn run_has_colors(painter: Painter, run: Run, site: Site, y: Int) {
     column = x / site.font.width
     canvases.column_has_pixel(site.font.width, x, site.column, site.column + site.count)
     prove run.is_for(site.row[column], codes[column - site.column], site.font, painter.looks.probes)
-    unfold has_look(painter.looks.probes, site.font, run.look, site.row[column])
     prove probes.draw(site.font, site.row[column], y)
     prove painter.ascii_lines[y][Int(codes[column - site.column] % 128)]
       == looks.line_of(site.font, site.row[column].char(), y)
@@ -297,7 +236,6 @@ proof fn run_has_colors(painter: Painter, run: Run, site: Site, y: Int) {
       site.font.width,
       column - site.column,
     )
-    unfold probes.draw(site.font, site.row[column], y)
   }
 }
 
@@ -307,7 +245,6 @@ proof fn glyphs_are_narrow(painter: Painter, stamps: [Stamp], site: Site) {
 
   (look, cell) = (u16(stamps[0].place % 512), site.row[site.column])
   looks.look_draws(painter.looks.probes, painter.font, look, cell, 0)
-  unfold painter.looks.probes[look / 4 * painter.font.height].draw(painter.font, cell, 0)
 }
 
 // This is how `paint_lines` finds a glyph's line and its probes.
@@ -345,7 +282,6 @@ proof fn glyph_has_colors(
   look = u16(stamp.place % 512)
   prove look / 4 == stamp.place / 4 % 128 and look % 4 + 1 == line_size
   looks.look_draws(painter.looks.probes, painter.font, look, cell, site.top + y)
-  prove site.font.line_start(cell.char(), site.top + y) == start + y * line_size
   prove bits[start..start + padding].load_le32(y * line_size)
     == looks.line_of(site.font, cell.char(), site.top + y)
   prove probes.draw(site.font, cell, site.top + y)
@@ -380,10 +316,7 @@ proof fn strip_has_colors(
     )
 
   cell = site.row[site.column + column]
-  cell_in_row(font, site.row, site.column + column, 0)
-  prove strips.has_strip(painter.masks.bytes, font, start, cell, strip) by {
-    unfold has_mask(painter.masks.bytes, font, Int(stamp.place), cell)
-  }
+  prove strips.has_strip(painter.masks.bytes, font, start, cell, strip)
 
   prove every y, byte in painter.masks.bytes[start + lines.first..start + lines.last] {
     every x in edge..edge + strip_width(font.width) {
@@ -392,8 +325,6 @@ proof fn strip_has_colors(
     }
   } by {
     prove strips.is_strip_line(byte, font, cell, left, site.top + y)
-    unfold strips.is_strip_line(byte, font, cell, left, site.top + y)
     cell_in_row(font, site.row, site.column + column, site.top + y)
-    unfold color_of(font, cell, x - site.edge(column), site.top + y)
   }
 }

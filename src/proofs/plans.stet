@@ -3,19 +3,6 @@ part of plans
 proof fn chunk_is_set(sets: [u64], number: Int, words: Int) {
   require 0 <= number * words <= number * words + words <= sets.size
   claim set_at(sets, number, words) == sets[number * words..number * words + words]
-
-  unfold set_at(sets, number, words)
-}
-
-proof fn earlier_set_is_kept(before: [u64], after: [u64], other: Int, number: Int, words: Int) {
-  require 0 <= other < number, 0 <= words, number * words <= before.size, before.size == after.size
-  require every at in 0..number * words { before[at] == after[at] }
-  claim set_at(before, other, words) == set_at(after, other, words)
-
-  prove other * words + words <= number * words
-
-  chunk_is_set(before, other, words)
-  chunk_is_set(after, other, words)
 }
 
 // A set that has all the differences from `left` up to `right` counts those, and no more than the
@@ -61,9 +48,6 @@ proof fn bits_give_saving(
 
   count_marks(choice.wrong, frame.now(to), frame.wanted(to), 0, frame.grid.columns, start, end)
   count_marks(choice.wrong_there, frame.now(from), frame.wanted(to), left, right, start, end)
-  unfold frame.saving(from, to, start, end)
-  unfold choice.gain_before(start)
-  unfold choice.gain_before(end)
 }
 
 proof fn none_saves_more(

@@ -3,18 +3,6 @@ part of strips
 proof fn mask_is_added(bytes: [u8], mask: [u8], font: Font, new: Cell) {
   require has_mask(mask, font, 0, new)
   claim keeps_masks(bytes, bytes + mask, font) and has_mask(bytes + mask, font, bytes.size, new)
-
-  prove every start: Size {
-    every cell: Cell {
-      if has_mask(bytes, font, start, cell) { has_mask(bytes + mask, font, start, cell) }
-    }
-  } by {
-    unfold has_mask(bytes, font, start, cell)
-    unfold has_mask(bytes + mask, font, start, cell)
-  }
-
-  unfold has_mask(mask, font, 0, new)
-  unfold has_mask(bytes + mask, font, bytes.size, new)
 }
 
 spec fn is_drawn_as(font: Font, cell: Cell, drawn: Cell) -> Bool {
@@ -32,13 +20,9 @@ proof fn pixel_is_shared(font: Font, cell: Cell, drawn: Cell, x: Int, y: Int) {
   prove every at in 0..2 * font.width {
     has_plain_ink(font, cell.char(), is_wide, at, y)
       == has_plain_ink(font, drawn.char(), is_wide, at, y)
-  } by {
-    unfold has_plain_ink(font, cell.char(), is_wide, at, y)
-    unfold has_plain_ink(font, drawn.char(), is_wide, at, y)
   }
 
   unfold has_ink(font, cell.char(), cell.pen().style, cell.part(), x, y)
-  unfold has_ink(font, drawn.char(), cell.pen().style, cell.part(), x, y)
 }
 
 proof fn line_is_shared(byte: u8, font: Font, cell: Cell, drawn: Cell, left: Int, y: Int) {
@@ -49,10 +33,7 @@ proof fn line_is_shared(byte: u8, font: Font, cell: Cell, drawn: Cell, left: Int
     has_bit(byte, lane) == is_foreground(font, cell, left + lane, y)
   } by {
     pixel_is_shared(font, cell, drawn, left + lane, y)
-    unfold is_strip_line(byte, font, drawn, left, y)
   }
-
-  unfold is_strip_line(byte, font, cell, left, y)
 }
 
 proof fn strip_is_shared(bytes: [u8], font: Font, start: Int, cell: Cell, drawn: Cell, strip: Int) {
@@ -71,14 +52,11 @@ proof fn mask_fits(bytes: [u8], font: Font, start: Int, cell: Cell, drawn: Cell)
   require is_drawn_as(font, cell, drawn), has_mask(bytes, font, start, drawn)
   claim has_mask(bytes, font, start, cell)
 
-  unfold has_mask(bytes, font, start, drawn)
   prove every strip in 0..strip_count(font.width) {
     has_strip(bytes, font, start + strip * font.height, cell, strip)
   } by {
     strip_is_shared(bytes, font, start + strip * font.height, cell, drawn, strip)
   }
-
-  unfold has_mask(bytes, font, start, cell)
 }
 
 // A mask does for any colors, and the replacement's does for any character that's missing.
