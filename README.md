@@ -65,27 +65,53 @@ not by a clock. Its defaults suit ordinary memory. Video memory is slow to read,
 there. Once it reaches `draw_cell`, nothing is moved and no pixel is ever read.
 
 ## What's proved
-- Half of a wide character is always beside its other half, in every grid. `put`, `put_wide` and
-  `fill` turn a half that they cut off into a space, and change no other cell outside their range.
-- If the screen's record of what it shows equals the grid, and the stride is the same, an update
-  leaves every pixel as it was, and reports no work. A refused update changes nothing.
-- The moves that are kept have an order in which none reads or writes a row that an earlier one has
-  written. They're then rearranged for speed, which is only tested.
-- At every cell size, each arm of a solid, square border has ink wherever a straight line of its
-  weight meets that edge of the cell.
+These hold for every call that returns. That no valid call panics is only tested.
+
+- **An update leaves the pixels of a full redraw,** on any number of cores. Each pixel of the grid
+  gets a color that depends only on the screen's font, its cell, and its place in that cell.
+  src/pictures.stet defines that color. This needs the pixels to be as the last update left them,
+  unless the screen is new or invalidated, or the grid's size or the stride has changed.
+- **No pixel outside the grid's rectangle changes,** whatever the pixels held. An update is refused
+  just when that rectangle doesn't fit, and then it changes nothing.
+- **The same grid twice in a row,** with the same stride, changes no pixel and reports no work. Nor
+  does any pixel change in a row that's the same as before. In other rows, just the cells that are
+  still wrong after any copy are drawn.
+- **Pixels are only copied if that costs less than drawing,** by `Costs`. Unless it has to draw
+  everything, an update reports either just the changed cells as drawn, or work with moves that costs
+  less than drawing those.
+- **The span that's chosen for a move** saves more than nothing, and no less than any other span from
+  the same source row. Choosing that row is only tested.
+- **Each changed row is copied to and painted once,** and never before the copies that read it.
+- **Half of a wide character is always beside its other half,** in every grid. `put`, `put_wide`,
+  `fill` and `write` set the cells that they're asked to, turn a half that they cut off into a space,
+  and change no other cell. `write` stops just at the first character that doesn't fit, by the widths
+  that Stet's unicode package gives. `scroll` shifts its rows, blanks those that it empties, and
+  leaves the others alone.
+- **Borders join at every cell size,** in any font and style. In the colors that are painted, each
+  arm of a solid border or an arc has ink wherever a straight line of its weight meets that edge of
+  the cell, which is at least one pixel. A diagonal has ink in its corners. In a cell of 5 by 5 or
+  more, a solid border or an arc has no other ink on its edges, unless it's underlined or struck
+  through. This leaves out dashes, and a border that `put_wide` stretches over two cells. Which arms
+  each character has is only tested.
+
+The claims about a whole update are on `Screen.update`. src/frames.stet says what each row's job has
+to do, and the longer proofs are in src/proofs/.
 
 ## What's only tested
-- That after an update the screen's record equals the grid, and so that repeating it writes nothing.
-- That the pixels match a full redraw, and that none outside the grid is written. Generated runs of
-  edits are compared with a plain version that draws a pixel at a time. test/session.sh checks the
-  benchmark's session on several cores.
-- That moved rows are found, and that a whole update with moves costs less than drawing its changes.
-  What's moved and drawn is compared with a plain version that has no hashes.
-- That the part of a row that's chosen for moving costs less to move and touch up than to draw, and
-  that no other part would save more from the same source row.
-- That the order in which rows are really copied and painted is safe.
-- Which arms each border character has (against Unicode's names), that it has no stray ink at its
-  edges, that whole frames have no gaps, and arcs, dashes and diagonals.
-- Styles, fonts, `write`, `scroll`, and which grids fit.
+- That valid calls end, and don't panic. Generated runs of edits and of terminal sessions use cells of
+  up to 19 by 19, fonts with and without all of ASCII, and framebuffers with and without a margin.
+  They're compared with a plain version that draws a pixel at a time. The scripts in test/ run large
+  screens on real cores.
+- That moved rows are found, and that only the least useful move of a cycle is dropped. A screen that
+  never moved a row would keep the claims above. The work is compared with a plain version that has
+  no hashes.
+- That `Work` counts the right moves, and the right cells beside them. It counts the spans that were
+  chosen, of which less may be copied (see NOTES.md).
+- That a font holds the glyphs that it was given or read, and that a screen's font is the one that it
+  was given, with a blank space added if need be.
+- That the colors in src/pictures.stet look right. It shares these with the code that draws: the slant
+  of italics, the thickness of bold, where underlines go, the hollow box, and the shapes of borders.
+- Which arms each border character has (against Unicode's names), that whole frames have no gaps, and
+  how arcs, dashes and diagonals look.
 
 A column or row outside the grid is checked at run time, and panics.

@@ -30,7 +30,8 @@ pub type Screen {
   claim every row in @shown { row.cells.size == @shown[0].cells.size }
 
 // The work that an update did. A cell that's moved and then corrected counts as both. The spaces at
-// the end of a moved row count as moved, though they're filled in and not copied.
+// the end of a moved row count as moved, though they're filled in and not copied. So does the text
+// before them, even if it's too short to be worth copying without them, and is drawn.
 pub data Work { cells_drawn: Int = 0, cells_moved: Int = 0, rows_moved: Int = 0 }
 
 pub spec fn Work.cost(self, costs: Costs) -> Int {
