@@ -81,7 +81,7 @@ These hold for every call that returns. That no valid call panics is only tested
   less than drawing those.
 - **The span that's chosen for a move** saves more than nothing, and no less than any other span from
   the same source row. Choosing that row is only tested.
-- **Each changed row is copied to and painted once,** and never before the copies that read it.
+- **Each changed row is brought up to date once,** and never before the copies that read it.
 - **Half of a wide character is always beside its other half,** in every grid. `put`, `put_wide`,
   `fill` and `write` set the cells that they're asked to, turn a half that they cut off into a space,
   and change no other cell. `write` stops just at the first character that doesn't fit, by the widths
