@@ -336,10 +336,13 @@ simd fn paint_strips<lanes>(
   claim site.is_painted(old pixels, pixels, lines.last)
 
   (width, height, bytes) = (painter.font.width, painter.font.height, painter.masks.bytes[..])
+  strip_count = width.ceil_div(lanes)
   for column, stamp in stamps {
     spec before_cell = pixels[..]
     spec edge = site.edge(column)
-    for strip in 0..width.ceil_div(lanes) {
+    var start = Int(stamp.place)
+    for strip in 0..strip_count {
+      invariant start == stamp.place + strip * height
       invariant site.canvas().paints(
         before_cell,
         pixels,
@@ -349,8 +352,9 @@ simd fn paint_strips<lanes>(
         lines.last,
       )
 
-      (start, left) = (Int(stamp.place) + strip * height, min(strip * lanes, width - lanes))
+      left = min(strip * lanes, width - lanes)
       strip_bytes = bytes[start + lines.first..start + lines.last]
+      start += height
       spec before = pixels[..]
       proof strip_has_colors(painter, stamps, site, column, strip, lines)
       paint_strip<lanes>(strip_bytes, stamp, column * width + left, edit pixels, stride, site)
@@ -372,13 +376,13 @@ simd fn paint_strips<lanes>(
 inline fn paint_strip<lanes>(
   bytes: [u8],
   stamp: Stamp,
-  left: Size,
+  left: Int,
   edit pixels: [u32],
   stride: Size,
   site: ProofOnly<Site>,
 ) {
   spec edge = site.left() + left
-  proved require site.fits() and stride == site.stride and edge + lanes <= stride
+  proved require site.fits() and stride == site.stride and left >= 0 and edge + lanes <= stride
   proved require site.has_strip(bytes, stamp, edge, lanes)
   claim site.canvas()
     .paints(old pixels, pixels, edge, edge + lanes, site.top, site.top + bytes.size)
