@@ -47,20 +47,30 @@ fn Rig.show(edit self, grid: Grid) -> Work {
   work
 }
 
-// Counts the pixels that an update would draw or copy into, by trying it on a blank framebuffer
-// in which every pixel is different.
-fn Rig.count_writes(self, grid: Grid) -> Int {
-  var screen = copy @screen, pixels = List.filled_by(@pixels.size, at => u32(0x1000_0000 + at))
+// How many pixels an update leaves with another pixel's value, and how many with a pen's color.
+data Writes { copied: Int = 0, painted: Int = 0 }
+
+const first_marker = 0x1000_0000
+
+// Finds what an update would really write, whatever it reports, by trying it on a framebuffer in
+// which every pixel is different.
+fn Rig.writes_for(self, grid: Grid) -> Writes {
+  var screen = copy @screen, pixels = List.filled_by(@pixels.size, at => u32(first_marker + at))
   _ = screen.update(grid, edit pixels, @stride)
-  var count = 0
-  for at, pixel in pixels { count += Int(pixel != 0x1000_0000 + at) }
-  count
+  var writes = Writes {}
+  for at, pixel in pixels {
+    if pixel == first_marker + at { continue }
+    is_marker = first_marker <= pixel < first_marker + pixels.size
+    if is_marker { writes.copied += 1 } else { writes.painted += 1 }
+  }
+
+  writes
 }
 
 test "only the cells that changed are written" {
   var rig = Rig.new(grid_of(["abcdef", "ghijkl"]))
   next = grid_of(["xbcdyz", "ghijkl"])
-  expect rig.count_writes(next) == 3 * 5 * 2
+  expect rig.writes_for(next) == Writes { painted: 3 * 5 * 2 }
   expect rig.show(next) == Work { cells_drawn: 3 }
 }
 
@@ -152,6 +162,36 @@ test "the text of a moved row is only copied if that pays without its spaces" {
   work = rig.screen.update(grid_of([text, "y".repeat(40)]), edit rig.pixels, rig.stride)
   expect work == Work { cells_drawn: 40, cells_moved: 40, rows_moved: 1 }
   expect rig.pixels.has(77) == (text.size > 12)
+}
+
+// With these, a count of pixels is a count of cells.
+const dots = Setup { width: 1, height: 1 }
+
+test "text that scrolls up over blank rows is copied" {
+  var grid = grid_of(["", "", "a".repeat(70), "b".repeat(70)])
+  rig = Rig.new(grid, Costs {}, dots)
+  grid.scroll(0, 4, 2)
+  expect rig.writes_for(grid) == Writes { copied: 140, painted: 140 }
+}
+
+test "when a short line and a long one trade places, the long one is copied" {
+  (short, long) = ("a".repeat(20), "b".repeat(70))
+  rig = Rig.new(grid_of([short, long]), Costs {}, dots)
+  expect rig.writes_for(grid_of([long, short])) == Writes { copied: 70, painted: 70 }
+}
+
+test "a line is copied over one that has more to erase further right" {
+  (line, note) = ("a".repeat(30), "x".repeat(40))
+  rig = Rig.new(grid_of(["b".repeat(30).pad_end(80) + note, line]), Costs {}, dots)
+  var next = Grid.new(120, 2)
+  _ = next.write(0, 0, line)
+  _ = next.write(0, 1, line)
+  expect rig.writes_for(next) == Writes { copied: 30, painted: 40 }
+}
+
+test "clearing the screen is reported as drawing, though a row was blank already" {
+  var rig = Rig.new(grid_of(["a".repeat(80), "b".repeat(80), ""]), Costs {})
+  expect rig.show(Grid.new(80, 3)) == Work { cells_drawn: 160 }
 }
 
 test "a long scroll is found on every frame, with the default costs" {
@@ -267,7 +307,7 @@ fn play(frames: Frames, costs: Costs, setup: Setup) {
       expect spent < changed * costs.draw_cell
     }
 
-    expect rig.count_writes(grid) == 0
+    expect rig.writes_for(grid) == Writes {}
   }
 }
 
