@@ -40,10 +40,18 @@ fn Rig.new(grid: Grid, costs: Costs = cheap_moves, setup: Setup = Setup {}) -> R
   rig
 }
 
-// Updates the screen, and expects the pixels of a full redraw, with the margin untouched.
+// Updates the screen, and expects the pixels of a full redraw, with the margin untouched, and a
+// true report of the work.
 fn Rig.show(edit self, grid: Grid) -> Work {
+  Writes { copied, painted } = @writes_for(grid)
   work = @screen.update(grid, edit @pixels, @stride)
   expect @pixels == redrawn(@font, grid, @pixels.size, @stride)
+
+  // Some of what's copied may then be painted over, but never all of it.
+  area = @font.width * @font.height
+  expect painted == work.cells_drawn * area
+  expect copied <= work.cells_moved * area <= copied + painted
+  expect (copied > 0) == (work.rows_moved > 0)
   work
 }
 
@@ -323,6 +331,40 @@ test "any costs keep the rules" (
   move_row: Price,
 ) {
   play(frames, Costs { draw_cell, move_cell, move_row }, Setup { width: 2 })
+}
+
+// Lines of these lengths, from the one at `top` on. No two have the same letter in a column.
+fn page_of(lengths: [Int], top: Size, height: Size) -> Grid {
+  var grid = Grid.new(70, height)
+  for row in 0..height {
+    for column in 0..lengths[top + row] {
+      grid.put(column, row, Char(u8('a' + (top + row + column * column) % 26)))
+    }
+  }
+
+  grid
+}
+
+test "any scroll copies just the lines that are cheaper to copy than to draw" (
+  seed: u64,
+  is_up: Bool,
+  is_cheap: Bool,
+) {
+  var rng = random.new(seed)
+  costs = if is_cheap { cheap_moves } else { Costs {} }
+  height = rng.between(2, 13)
+  distance = rng.between(1, height - 1)
+
+  // Half of the lines are blank.
+  lengths = List.filled_by(height + distance, _ => rng.below(2) * rng.between(1, 70))
+  (top, next_top) = if is_up { (0, distance) } else { (distance, 0) }
+
+  on_both_pages = lengths[distance..height]
+  worth_copying = on_both_pages.filter(
+    length => length * costs.move_cell + costs.move_row < length * costs.draw_cell
+  )
+  rig = Rig.new(page_of(lengths, top, height), costs, dots)
+  expect rig.writes_for(page_of(lengths, next_top, height)).copied == worth_copying.sum()
 }
 
 // A terminal that shows a log. Its few letters and pens make cells, bands and lines repeat.
