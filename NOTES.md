@@ -3,10 +3,8 @@
 ## Open questions
 - The spec doesn't say how cost is measured. It's a model, `Costs`, which the caller can set. With
   the defaults on a large screen, a move that wins by the model can take a little longer by the clock.
-- The spec says that a moved row's pixels are copied. The spaces at the end of one are filled in
-  instead, which gives the same pixels and is faster. If the text before them is then too short to
-  be worth copying, it's drawn. `Work` still counts the whole span as moved. Should it count only
-  what's really copied?
+- The spec says that a moved row's pixels are copied. Its blank end is filled in instead, which gives
+  the same pixels and is faster. `Work` counts those cells as drawn.
 - The spec doesn't say whether the package may use threads. A large update does.
 - The spec doesn't give a pixel format. Only 32-bit pixels are supported.
 
@@ -30,6 +28,7 @@
 - A double line is drawn as a single one if a side of the cell is under 3 pixels, and a dashed line is solid if its gaps don't fit.
 - A cell's sides can be from 1 to 65,535 pixels.
 - Each row takes at most one span of columns from one other row, and nothing moves sideways.
+- A row is only moved if copying its text pays, without its blank end. Spaces that were set by `put` or `write` may count as text.
 - A moved row is looked for within 1,024 rows of where it now is.
 - A move may cover a cell that was right with one that isn't, if it still saves. That cell is then drawn again.
 - If moving and drawing cost the same, the row is drawn.

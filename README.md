@@ -22,7 +22,7 @@ fn main() {
 
   grid.scroll(0, 3, 1)
   work = screen.update(grid, edit pixels, stride)
-  Console.print("moved {work.cells_moved} cells, drew {work.cells_drawn}")  // moved 80 cells, drew 0
+  Console.print("moved {work.cells_moved} cells, drew {work.cells_drawn}")  // moved 40 cells, drew 40
 }
 ```
 
@@ -79,8 +79,8 @@ These hold for every call that returns. That no valid call panics is only tested
 - **Pixels are only copied if that costs less than drawing,** by `Costs`. Unless it has to draw
   everything, an update reports either just the changed cells as drawn, or work with moves that costs
   less than drawing those.
-- **The span that's chosen for a move** saves more than nothing, and no less than any other span from
-  the same source row. Choosing that row is only tested.
+- **The span that's chosen for a move** saves more than nothing, and no less than any other span of
+  the same source row's text. Choosing that row is only tested.
 - **Each changed row is brought up to date once,** and never before the copies that read it.
 - **Half of a wide character is always beside its other half,** in every grid. `put`, `put_wide`,
   `fill` and `write` set the cells that they're asked to, turn a half that they cut off into a space,
@@ -104,9 +104,8 @@ to do, and the longer proofs are in src/proofs/.
   screens on real cores.
 - That moved rows are found, and that only the least useful move of a cycle is dropped. A screen that
   never moved a row would keep the claims above. The work is compared with a plain version that has
-  no hashes.
-- That `Work` counts the right moves, and the right cells beside them. It counts the spans that were
-  chosen, of which less may be copied (see NOTES.md).
+  no hashes, and generated scrolls have to copy just the lines that are worth copying.
+- That `Work` agrees with the pixels that were really copied and drawn.
 - That a font holds the glyphs that it was given or read, and that a screen's font is the one that it
   was given, with a blank space added if need be.
 - That the colors in src/pictures.stet look right. It shares these with the code that draws: the slant

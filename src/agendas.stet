@@ -7,31 +7,14 @@ import ./lines { Line }
 import ./ordering { Move }
 import ./painters { Painter, cover }
 import ./plans { Change, Plan, lists_changes }
-import ./shown_rows { ShownRow }
 
-// What's really copied for each of a plan's moves. The spaces at the end of a row are quicker to
-// fill in than to read from somewhere else. Without them, a copy may no longer pay for itself.
-pub fn shifts_for(moves: [Move], shown: [ShownRow], plan: Plan) -> List<Shift> {
+// What's copied for each of a plan's moves.
+pub fn shifts_for(moves: [Move], plan: ProofOnly<Plan>) -> List<Shift> {
   proved require ordering.is_safe(moves) and every move in moves { plan.moves.has(move) }
-  claim result.size <= moves.size
+  claim result.size == moves.size
   claim are_safe(result) and every shift in result { plan.allows(shift) }
 
-  var shifts = List<Shift>()
-  for at, move in moves {
-    invariant every shift in shifts {
-      every later in at..moves.size {
-        shift.to != moves[later].from and shift.to != moves[later].to
-      }
-    }
-
-    Move { from, to, span } = move
-    end = min(span.end, shown[from].text_end())
-    if end == span.end or (end > span.start and plan.saving(move, end) > 0) {
-      shifts.push(Shift { from, to, start: span.start, end })
-    }
-  }
-
-  shifts
+  moves.map(move => Shift.of(move))
 }
 
 pub fn jobs_for(plan: Plan, shifts: [Shift], grid: Grid, edit painter: Painter) -> List<Job> {

@@ -57,20 +57,26 @@ pub spec fn Frame.saving(self, from: Int, to: Int, start: Int, end: Int) -> Int 
     - @costs.move_row
 }
 
-// Whether no copy from one row to another saves more than `most`.
+// A row is blank from this column on.
+pub spec fn Frame.text_end(self, row: Int) -> Int {
+  if 0 <= row < @shown.size { @shown[row].text_end() } else { 0 }
+}
+
+// Whether no copy from one row's text to another row saves more than `most`.
 pub spec fn Frame.saves_at_most(self, from: Int, to: Int, most: Int) -> Bool {
-  every end in 0..@grid.columns + 1 {
+  every end in 0..@text_end(from) + 1 {
     every start in 0..end + 1 { @saving(from, to, start, end) <= most }
   }
 }
 
-// Whether a move saves what it says, more than nothing, and no less than any other span would.
+// Whether a move is within its source's text, and saves what it says, more than nothing, and no
+// less than any other such span would.
 pub spec fn Frame.is_best(self, move: Move) -> Bool {
   Move { from, to, span } = move
   from != to
     and max(from, to) < @shown.size
     and @now(to) != @wanted(to)
-    and span.start < span.end <= @grid.columns
+    and span.start < span.end <= @text_end(from) <= @grid.columns
     and span.saving == @saving(from, to, span.start, span.end)
     and span.saving > 0
     and @saves_at_most(from, to, span.saving)

@@ -3,9 +3,14 @@
 part proofs/jobs
 
 import ./cells { Cell }
+import ./ordering { Move }
 
 // Copies the columns from `start` up to `end`, from one row to another.
 pub data Shift { from: Size, to: Size, start: Size, end: Size }
+
+pub fn Shift.of(move: Move) -> Shift {
+  Shift { from: move.from, to: move.to, start: move.span.start, end: move.span.end }
+}
 
 // A row is first shifted into, and then painted with some of the painter's strokes. `width` is how
 // many pixels of each line that writes, and `cells` are what the strokes were queued from.

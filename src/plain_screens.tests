@@ -9,13 +9,15 @@ import ./screens { Work }
 const bands = 32
 const reach = 1024
 
-// The work of going from one grid to another of the same size.
-pub fn plain_work(shown: Grid, wanted: Grid, costs: Costs) -> Work {
+// The work of going from one grid to another of the same size. `text_ends` has the column at which
+// each shown row's blank end starts.
+pub fn plain_work(shown: Grid, text_ends: [Size], wanted: Grid, costs: Costs) -> Work {
   var moves = List<Move>(), last_distance = 0
   for row in 0..wanted.rows() {
     if shown.row(row) == wanted.row(row) { continue }
     from = plain_source(shown, row, wanted.row(row), row + last_distance) else continue
-    span = plain_span(shown.row(from), shown.row(row), wanted.row(row), costs) else continue
+    end = text_ends[from]
+    span = plain_span(shown.row(from), shown.row(row), wanted.row(row)[..end], costs) else continue
     moves.push(Move { from, to: row, span })
     last_distance = from - row
   }

@@ -3,7 +3,7 @@
 part proofs/plans
 
 import ./cells { Cell }
-import ./column_sets { bounds_of, count_before, count_in, has, splice, words_for }
+import ./column_sets { bounds_of, count_before, count_in, has, keep_only, splice, words_for }
 import ./frames { Frame, count_differences }
 import ./grids { Grid }
 import ./jobs { Shift }
@@ -60,6 +60,7 @@ pub simd fn Plan.of(
   (columns, words) = (grid.columns, words_for(grid.columns))
   var all_wrong = List.filled((bottom - top) * words, u64(0))
   var all_wrong_there = List.filled((bottom - top) * words, u64(0))
+  var mendable = List.filled(words, u64(0))
   var changes = List<Change>(), moves = List<Move>(), wrong_count = 0, last_distance = 0
   changes.reserve(bottom - top)
   moves.reserve(bottom - top)
@@ -111,13 +112,18 @@ pub simd fn Plan.of(
       mark_set(shown[from], wanted, start, end, edit all_wrong_there, number, words)
     }
 
+    // The blank end of a row is quicker to fill in than to read from somewhere else. It's left out
+    // before a span is chosen, so that it can't take the place of text, here or in a cycle.
+    mendable.copy_from(wrong)
+    keep_only(edit mendable, 0, shown[from].text_end())
+
     wrong_there = all_wrong_there.chunk(number, words)
     proof chunk_is_set(all_wrong_there, number, words)
     move = best_move(
       from,
       row,
       wrong_there,
-      wrong,
+      mendable,
       costs,
       proof_only(frame),
       proof_only((start, end)),
@@ -156,7 +162,8 @@ inline fn mark_set(
 }
 
 // Returns the move from one row to another that saves the most, or none if drawing is at least as
-// cheap. The source's differences are only needed within `bounds`, where the target has any.
+// cheap. `wrong` has the target's differences as far as the source's text goes. The source's are
+// only needed within `bounds`, where the target has any.
 inline fn best_move(
   from: Size,
   to: Size,
@@ -168,7 +175,8 @@ inline fn best_move(
 ) -> Move? {
   proved require frame.has_one_size() and costs == frame.costs
   proved require from != to and max(from, to) < frame.shown.size
-  proved require frame.marks_row(wrong, to)
+  proved require marks(wrong, frame.now(to), frame.wanted(to), 0, frame.text_end(from))
+  proved require every column in frame.text_end(from)..64 * wrong.size { not has(wrong, column) }
   proved require differ_only_in(frame.now(to), frame.wanted(to), bounds.0, bounds.1)
   proved require marks(wrong_there, frame.now(from), frame.wanted(to), bounds.0, bounds.1)
   claim if result is some(move) {
@@ -204,22 +212,18 @@ inline fn best_move(
   Move { from, to, span }
 }
 
-// Whether a shift is the first part of one of the moves, and costs less than drawing would.
+// Whether a shift is one of the moves, and costs less than drawing would.
 pub spec fn Plan.allows(self, shift: Shift) -> Bool {
-  @frame.saving(shift.from, shift.to, shift.start, shift.end) > 0 and any move in @moves {
-    move.from == shift.from
-      and move.to == shift.to
-      and move.span.start == shift.start
-      and shift.start < shift.end <= move.span.end
-  }
+  @frame.saving(shift.from, shift.to, shift.start, shift.end) > 0
+    and any move in @moves { shift == Shift.of(move) }
 }
 
-// How many fewer of a row's cells would be wrong once a move had been made, up to the column `end`.
-pub inline fn Plan.mended_by(self, move: Move, end: Size) -> Int {
-  proved require @moves.has(move) and move.span.start <= end <= move.span.end
-  claim result == @frame.mended(move.from, move.to, move.span.start, end)
+// How many fewer of a row's cells would be wrong once a move had been made.
+pub inline fn Plan.mended_by(self, move: Move) -> Int {
+  proved require @moves.has(move)
+  claim result == @frame.mended(move.from, move.to, move.span.start, move.span.end)
 
-  (number, start) = (move.to - @top, move.span.start)
+  (number, start, end) = (move.to - @top, move.span.start, move.span.end)
   (wrong, wrong_there) = (@wrong.chunk(number, @words), @wrong_there.chunk(number, @words))
   proof {
     chunk_is_set(@wrong, number, @words)
@@ -232,28 +236,10 @@ pub inline fn Plan.mended_by(self, move: Move, end: Size) -> Int {
       start,
       end,
     )
-    count_marks(
-      wrong_there,
-      @frame.now(move.from),
-      @frame.wanted(move.to),
-      start,
-      move.span.end,
-      start,
-      end,
-    )
+    count_marks(wrong_there, @frame.now(move.from), @frame.wanted(move.to), start, end, start, end)
   }
 
   count_in(wrong, start, end) - count_in(wrong_there, start, end)
-}
-
-// How much less that costs than drawing them.
-pub inline fn Plan.saving(self, move: Move, end: Size) -> Int {
-  proved require @moves.has(move) and move.span.start <= end <= move.span.end
-  claim result == @frame.saving(move.from, move.to, move.span.start, end)
-
-  @mended_by(move, end) * @costs.draw_cell
-    - (end - move.span.start) * @costs.move_cell
-    - @costs.move_row
 }
 
 // Sets `set` to the columns in which a row is wrong once those from `start` up to `end` have been

@@ -29,9 +29,7 @@ pub type Screen {
 }
   claim every row in @shown { row.cells.size == @shown[0].cells.size }
 
-// The work that an update did. A cell that's moved and then corrected counts as both. The spaces at
-// the end of a moved row count as moved, though they're filled in and not copied. So does the text
-// before them, even if it's too short to be worth copying without them, and is drawn.
+// The work that an update did. A cell that's moved and then corrected counts as both.
 pub data Work { cells_drawn: Int = 0, cells_moved: Int = 0, rows_moved: Int = 0 }
 
 pub spec fn Work.cost(self, costs: Costs) -> Int {
@@ -112,7 +110,7 @@ pub fn Screen.update(edit self, grid: Grid, edit pixels: [u32], stride: Size) ->
   proof frames.only_wrong_between(frame, top, bottom, grid.rows())
   plan = Plan.of(@shown, @signatures, grid, top, bottom, @costs)
   moves = if plan.moves.is_empty() { [] } else { safe_order(plan.moves, grid.rows()) }
-  shifts = shifts_for(moves, @shown, plan)
+  shifts = shifts_for(moves, proof_only(plan))
   todo = jobs_for(plan, shifts, grid, edit @painter)
   order = if shifts.is_empty() { todo } else { in_sweeps(todo, shifts, grid.rows()) }
   @run(order, edit pixels, proof_only(frame), proof_only(moves.size > 0))
@@ -246,7 +244,7 @@ fn work_of(plan: Plan, moves: [Move]) -> Work {
     proof unfold plan.frame.saving(move.from, move.to, move.span.start, move.span.end)
     work.rows_moved += 1
     work.cells_moved += move.span.end - move.span.start
-    work.cells_drawn -= plan.mended_by(move, move.span.end)
+    work.cells_drawn -= plan.mended_by(move)
   }
 
   work

@@ -55,6 +55,8 @@ fn Rig.show(edit self, grid: Grid) -> Work {
   work
 }
 
+fn Rig.text_ends(self) -> List<Size> { @screen.shown.map(row => row.text_end()) }
+
 // How many pixels an update leaves with another pixel's value, and how many with a pen's color.
 data Writes { copied: Int = 0, painted: Int = 0 }
 
@@ -154,11 +156,11 @@ test "a moved row's pixels are copied, and not drawn again" {
   expect rig.pixels[0] == 77
 }
 
-test "the spaces at the end of a moved row are filled in, and count as moved" {
+test "the spaces at the end of a moved row are filled in, and count as drawn" {
   var rig = Rig.new(grid_of(["abcdef", "ghi"]))
   rig.pixels[2 * rig.stride + 5 * 5] = 77
   work = rig.screen.update(grid_of(["ghi", "jklmno"]), edit rig.pixels, rig.stride)
-  expect work == Work { cells_drawn: 6, cells_moved: 6, rows_moved: 1 }
+  expect work == Work { cells_drawn: 9, cells_moved: 3, rows_moved: 1 }
   expect not rig.pixels.has(77)
 }
 
@@ -168,7 +170,8 @@ test "the text of a moved row is only copied if that pays without its spaces" {
   var rig = Rig.new(grid_of(["x".repeat(40), text]), Costs {})
   rig.pixels[2 * rig.stride] = 77
   work = rig.screen.update(grid_of([text, "y".repeat(40)]), edit rig.pixels, rig.stride)
-  expect work == Work { cells_drawn: 40, cells_moved: 40, rows_moved: 1 }
+  moved = if text.size > 12 { text.size } else { 0 }
+  expect work == Work { cells_drawn: 80 - moved, cells_moved: moved, rows_moved: Int(moved > 0) }
   expect rig.pixels.has(77) == (text.size > 12)
 }
 
@@ -303,8 +306,9 @@ fn play(frames: Frames, costs: Costs, setup: Setup) {
   for edits in frames {
     before = copy grid
     for change in edits { change.apply(edit grid) }
+    expected = plain_work(before, rig.text_ends(), grid, costs)
     work = rig.show(grid)
-    expect work == plain_work(before, grid, costs)
+    expect work == expected
     changed = count_differences(before, grid)
     if work.rows_moved == 0 {
       expect work == Work { cells_drawn: changed }
@@ -405,7 +409,8 @@ fn play_session(width: Size, height: Size, frames: Int, seed: u64, costs: Costs,
   for _ in 0..frames {
     before = copy terminal.grid
     terminal.advance()
-    expect rig.show(terminal.grid) == plain_work(before, terminal.grid, costs)
+    expected = plain_work(before, rig.text_ends(), terminal.grid, costs)
+    expect rig.show(terminal.grid) == expected
   }
 }
 

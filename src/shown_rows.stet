@@ -31,6 +31,8 @@ pub fn ShownRow.of(line: Line) -> ShownRow {
 
 // A column from which the row has only spaces, or else its end.
 pub fn ShownRow.text_end(self) -> Size {
+  claim result <= @cells.size and every at in result..@cells.size { @cells[at].char() == ' ' }
+
   if @tail.code() == ' ' { @used } else { @cells.size }
 }
 
