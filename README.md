@@ -76,9 +76,9 @@ These hold for every call that returns. That no valid call panics is only tested
 - **The same grid twice in a row,** with the same stride, changes no pixel and reports no work. Nor
   does any pixel change in a row that's the same as before. In other rows, just the cells that are
   still wrong after any copy are drawn.
-- **Pixels are only copied if that costs less than drawing,** by `Costs`. Unless it has to draw
-  everything, an update reports either just the changed cells as drawn, or work with moves that costs
-  less than drawing those.
+- **Pixels are only copied if that costs less than drawing,** by the `Costs` that the screen was
+  given. Unless it has to draw everything, an update reports either just the changed cells as drawn,
+  or work with moves that costs less than drawing those.
 - **The span that's chosen for a move** saves more than nothing, and no less than any other span of
   the same source row's text. Choosing that row is only tested.
 - **Each changed row is brought up to date once,** and never before the copies that read it.

@@ -28,6 +28,7 @@ pub type Screen {
   sharing: Sharing = Sharing {},
 }
   claim every row in @shown { row.cells.size == @shown[0].cells.size }
+  claim every pub method { @costs == old @costs }
 
 // The work that an update did. A cell that's moved and then corrected counts as both.
 pub data Work { cells_drawn: Int = 0, cells_moved: Int = 0, rows_moved: Int = 0 }
@@ -53,6 +54,7 @@ DoesNotFit is Shown {
 }
 
 pub fn Screen.new(take font: Font, costs: Costs = Costs {}) -> Screen {
+  claim result.costs == costs
   claim every pixels: List<u32> { result.knows(pixels) }
 
   Screen { painter: Painter.new(font), costs }
