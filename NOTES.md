@@ -7,30 +7,40 @@
   the same pixels and is faster. `Work` counts those cells as drawn.
 - The spec doesn't say whether the package may use threads. A large update does.
 - The spec doesn't give a pixel format. Only 32-bit pixels are supported.
+- When a grid shrinks, the pixels that it no longer covers are left for the caller to clear. If its
+  new edge cuts through a wide character, the right half stays on the screen until then. Should the
+  package clear them? It would then write outside the grid's rectangle.
+- A border that `put_wide` puts in two cells is stretched, so its upright lines are twice as thick
+  and don't meet a narrow border's. Should they? `write` never makes a border wide.
+- If the font lacks a no-break space (U+00A0) or an ideographic one (U+3000), it's drawn like any
+  missing character. With an ASCII font, that puts boxes in the output of `tree`. Should all of
+  Unicode's spaces be blank?
+- Each row takes one span from one other row, so if two panes scroll by different amounts in a frame,
+  one of them is drawn again. Is that enough?
 
 ## Rules that must always hold
 1. After every update, the screen shows exactly what a full redraw of that grid would.
-2. Handing over the same grid again writes no pixel, and a cell that's already right isn't drawn again.
+2. Handing over the same grid again writes no pixel, and a cell that's already right isn't drawn again unless a move covers it.
 3. A row is moved only when that costs less than drawing it.
 4. A row's pixels are never overwritten before they've been copied to where they're going.
 5. Half of a wide character is never left behind.
-6. Box borders join their neighbors at any cell size.
+6. Box borders of one cell each join their neighbors at any cell size.
 7. Nothing is written outside the grid's rectangle, and an update that's refused writes nothing.
 
 ## Other rules
 - The half of a wide character that's cut off becomes a space with that character's pen.
 - `write` passes over characters with no width, such as controls and combining marks.
-- A character that the font lacks is drawn as its U+FFFD, or else as a hollow box. A space that it lacks is blank.
+- A character that the font lacks is drawn as its U+FFFD, or else as a hollow box. A plain space (U+0020) that it lacks is blank.
 - A glyph is stretched or squeezed if the grid gives it another number of cells than the font does.
 - Bold and italics are made from the plain glyph, and are cut off at the edge of the character's cells.
 - Borders ignore the font's own glyphs, bold and italics. Block elements come from the font.
 - A light line is an eighth of the cell's shorter side, and at least a pixel. A heavy one is three times that.
 - A double line is drawn as a single one if a side of the cell is under 3 pixels, and a dashed line is solid if its gaps don't fit.
 - A cell's sides can be from 1 to 65,535 pixels.
-- Each row takes at most one span of columns from one other row, and nothing moves sideways.
+- Nothing moves sideways.
 - A row is only moved if copying its text pays, without its blank end. Spaces that were set by `put` or `write` may count as text.
 - A moved row is looked for within 1,024 rows of where it now is.
 - A move may cover a cell that was right with one that isn't, if it still saves. That cell is then drawn again.
 - If moving and drawing cost the same, the row is drawn.
 - When rows trade places in a cycle, the one whose move saves least is drawn.
-- A change of the grid's size or the stride redraws the whole grid. Pixels that a smaller grid no longer covers are left for the caller to clear.
+- A change of the grid's size or the stride redraws the whole grid.
