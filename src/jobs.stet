@@ -137,6 +137,8 @@ inline fn Sweep.take_if_ready(edit self, job: Job) {
   }
 
   if @is_done[job.row] or @readers[job.row] > 0 { return }
+
+  // Doing a job takes one reader from its source, and none from any other row.
   prove every row in 0..@readers.size {
     count_readers(@shifts, @is_done.with_item_at(job.row, true), row)
       == @readers[row] - Int(job.shift?.from == row)
@@ -161,6 +163,7 @@ fn Sweep.finish(edit self) {
   }
 
   for job in jobs {
+    // No row has a reader left, so each job is ready.
     invariant every shift in shifts { @has_done(shift.to) }
 
     @take_if_ready(job)

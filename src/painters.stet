@@ -167,6 +167,7 @@ inline fn Painter.queue_run(edit self, row: [Cell], start: Size, end: Size) -> S
 
   colors = row[start].shown_colors()
 
+  // This is why the first cell's look will do for the whole run.
   prove every column in start..start + count { look_alike(@font, row[start], row[column]) }
   look = @looks.look_for(@font, row[start], 1)
   proof strokes_stay_ready(@strokes, before, @supplies())

@@ -358,6 +358,8 @@ simd fn paint_strips<lanes>(
       spec before = pixels[..]
       proof strip_has_colors(painter, stamps, site, column, strip, lines)
       paint_strip<lanes>(strip_bytes, stamp, column * width + left, edit pixels, stride, site)
+
+      // The last strip may overlap the one before it, but gives those pixels the same colors.
       proof paints_across(
         site.canvas(),
         before_cell,

@@ -163,12 +163,10 @@ fn mask_of(font: Font, cell: Cell) -> List<u8> {
       line = pixels[y * font.width + left..][..lanes]
       prove every lane in 0..lanes { line[lane] == is_foreground(font, cell, left + lane, y) }
       byte = to_byte(line)
-      proof unfold is_strip_line(byte, font, cell, left, y)
       mask.push(byte)
     }
   }
 
-  proof unfold has_mask(mask, font, 0, cell)
   mask
 }
 

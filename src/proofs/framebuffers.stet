@@ -15,8 +15,6 @@ proof fn spot_in_row(pixel: Int, font: Font, stride: Int, row: Int) {
   claim if spot.row == row {
     x_of(offset, stride) == x_of(pixel, stride) and y_of(offset, stride) == spot.y
   }
-
-  canvases.locate(pixel, stride, 0)
 }
 
 // The framebuffer has every pixel of a grid that it has room for.

@@ -228,7 +228,6 @@ proof fn run_has_colors(painter: Painter, run: Run, site: Site, y: Int) {
     prove probes.draw(site.font, site.row[column], y)
     prove painter.ascii_lines[y][Int(codes[column - site.column] % 128)]
       == looks.line_of(site.font, site.row[column].char(), y)
-    cell_in_row(site.font, site.row, column, y)
     letters.letter_in_run(
       codes,
       painter.ascii_lines[y],
@@ -284,8 +283,6 @@ proof fn glyph_has_colors(
   looks.look_draws(painter.looks.probes, painter.font, look, cell, site.top + y)
   prove bits[start..start + padding].load_le32(y * line_size)
     == looks.line_of(site.font, cell.char(), site.top + y)
-  prove probes.draw(site.font, cell, site.top + y)
-  unfold probes.draw(site.font, cell, site.top + y)
 }
 
 proof fn strip_has_colors(
@@ -316,7 +313,6 @@ proof fn strip_has_colors(
     )
 
   cell = site.row[site.column + column]
-  prove strips.has_strip(painter.masks.bytes, font, start, cell, strip)
 
   prove every y, byte in painter.masks.bytes[start + lines.first..start + lines.last] {
     every x in edge..edge + strip_width(font.width) {
