@@ -62,11 +62,16 @@ data Writes { copied: Int = 0, painted: Int = 0 }
 
 const first_marker = 0x1000_0000
 
-// Finds what an update would really write, whatever it reports, by trying it on a framebuffer in
+// Shows what an update would really write, whatever it reports, by trying it on a framebuffer in
 // which every pixel is different.
-fn Rig.writes_for(self, grid: Grid) -> Writes {
+fn Rig.markers_after(self, grid: Grid) -> List<u32> {
   var screen = copy @screen, pixels = List.filled_by(@pixels.size, at => u32(first_marker + at))
   _ = screen.update(grid, edit pixels, @stride)
+  pixels
+}
+
+fn Rig.writes_for(self, grid: Grid) -> Writes {
+  pixels = @markers_after(grid)
   var writes = Writes {}
   for at, pixel in pixels {
     if pixel == first_marker + at { continue }
@@ -203,6 +208,83 @@ test "a line is copied over one that has more to erase further right" {
 test "clearing the screen is reported as drawing, though a row was blank already" {
   var rig = Rig.new(grid_of(["a".repeat(80), "b".repeat(80), ""]), Costs {})
   expect rig.show(Grid.new(80, 3)) == Work { cells_drawn: 160 }
+}
+
+const blue = Pen { background: 0xff00_00ff }
+
+// One row of an 80 by 24 page, which has twelve lines of 60 letters from the row `top` on.
+fn page_line(top: Size, row: Size) -> Text {
+  if top <= row < top + 12 { "{Char(u8('a' + row - top))}".repeat(60) } else { "" }
+}
+
+fn write_padded_page(edit grid: Grid, top: Size) {
+  for row in 0..24 { _ = grid.write(0, row, page_line(top, row).pad_end(80)) }
+}
+
+fn put_padded_page(edit grid: Grid, top: Size) {
+  for row in 0..24 {
+    for column, char in page_line(top, row).pad_end(80).char_list() { grid.put(column, row, char) }
+  }
+}
+
+// Expects a page's letters to be copied up by twelve rows, and nothing else to be.
+fn Rig.expect_page_to_move(edit self, grid: Grid) {
+  markers = @markers_after(grid)
+  for row in 0..12 {
+    for column in 0..60 {
+      expect markers[row * @stride + column] == first_marker + (row + 12) * @stride + column
+    }
+  }
+
+  expect @writes_for(grid) == Writes { copied: 720, painted: 720 }
+  expect @show(grid) == Work { cells_drawn: 720, cells_moved: 720, rows_moved: 12 }
+}
+
+test "lines that are padded by write have their letters copied" {
+  var grid = Grid.new(80, 24)
+  write_padded_page(edit grid, 12)
+  var rig = Rig.new(grid, Costs {}, dots)
+  write_padded_page(edit grid, 0)
+  rig.expect_page_to_move(grid)
+}
+
+test "lines that have a put for every cell have their letters copied" {
+  var grid = Grid.new(80, 24)
+  put_padded_page(edit grid, 12)
+  var rig = Rig.new(grid, Costs {}, dots)
+  put_padded_page(edit grid, 0)
+  rig.expect_page_to_move(grid)
+}
+
+test "clearing padded lines copies nothing" {
+  var grid = Grid.new(80, 24)
+  write_padded_page(edit grid, 0)
+  var rig = Rig.new(grid, Costs {}, dots)
+  for row in 0..24 { _ = grid.write(0, row, " ".repeat(80)) }
+  expect rig.writes_for(grid) == Writes { painted: 720 }
+  expect rig.show(grid) == Work { cells_drawn: 720 }
+}
+
+test "lines on a filled background have their letters copied" {
+  var grid = Grid.new(80, 24)
+  for row in 0..24 {
+    grid.fill(0, row, 80, ' ', blue)
+    _ = grid.write(0, row, page_line(12, row), blue)
+  }
+
+  var rig = Rig.new(grid, Costs {}, dots)
+  grid.scroll(0, 24, 12, blue)
+  rig.expect_page_to_move(grid)
+}
+
+test "spaces in another pen than the blank end's are moved as text" {
+  var grid = Grid.new(80, 2)
+  _ = grid.write(0, 1, "a".repeat(60))
+  _ = grid.write(60, 1, " ".repeat(10), blue)
+  _ = grid.write(70, 1, " ".repeat(10))
+  var rig = Rig.new(grid, Costs {}, dots)
+  grid.scroll(0, 2, 1)
+  expect rig.show(grid) == Work { cells_drawn: 70, cells_moved: 70, rows_moved: 1 }
 }
 
 test "a long scroll is found on every frame, with the default costs" {
