@@ -26,6 +26,18 @@ pub spec fn is_complete(row: [Cell], at: Int) -> Bool {
   }
 }
 
+// Whether a row's blank end starts at this column. That's the longest run of one-cell spaces, all in
+// one pen, that ends the row. It may be empty.
+pub spec fn is_text_end(row: [Cell], column: Int) -> Bool {
+  is_blank_from(row, column) and not is_blank_from(row, column - 1)
+}
+
+spec fn is_blank_from(row: [Cell], column: Int) -> Bool {
+  0 <= column <= row.size and every at in column..row.size {
+    row[at] == Cell.new(' ', row[row.size - 1].pen())
+  }
+}
+
 pub fn Line.new(size: Size, pen: Pen) -> Line {
   claim result.cells.size == size
 

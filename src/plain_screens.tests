@@ -9,14 +9,13 @@ import ./screens { Work }
 const bands = 32
 const reach = 1024
 
-// The work of going from one grid to another of the same size. `text_ends` has the column at which
-// each shown row's blank end starts.
-pub fn plain_work(shown: Grid, text_ends: [Size], wanted: Grid, costs: Costs) -> Work {
+// The work of going from one grid to another of the same size.
+pub fn plain_work(shown: Grid, wanted: Grid, costs: Costs) -> Work {
   var moves = List<Move>(), last_distance = 0
   for row in 0..wanted.rows() {
     if shown.row(row) == wanted.row(row) { continue }
     from = plain_source(shown, row, wanted.row(row), row + last_distance) else continue
-    end = text_ends[from]
+    end = plain_text_end(shown.row(from))
     span = plain_span(shown.row(from), shown.row(row), wanted.row(row)[..end], costs) else continue
     moves.push(Move { from, to: row, span })
     last_distance = from - row
@@ -34,6 +33,20 @@ pub fn plain_work(shown: Grid, text_ends: [Size], wanted: Grid, costs: Costs) ->
   }
 
   work
+}
+
+// Where a row's blank end starts.
+pub fn plain_text_end(row: [Cell]) -> Size {
+  var end: Size = 0
+  for at, cell in row {
+    if cell.char() != ' ' or cell.part() is not :whole {
+      end = at + 1
+    } else if at > 0 and cell.pen() != row[at - 1].pen() {
+      end = at
+    }
+  }
+
+  end
 }
 
 fn plain_source(shown: Grid, row: Size, wanted: [Cell], expected: Int) -> Size? {

@@ -2,7 +2,7 @@ import random { Rng }
 import unicode
 import ./cells { Cell, Pen, Style }
 import ./plain { ascii_font, grid_of, noise_font, redrawn, unwritten }
-import ./plain_screens { plain_work }
+import ./plain_screens { plain_text_end, plain_work }
 
 // These make moves common even in the tests' short rows.
 const cheap_moves = Costs { draw_cell: 4, move_cell: 1, move_row: 2 }
@@ -54,8 +54,6 @@ fn Rig.show(edit self, grid: Grid) -> Work {
   expect (copied > 0) == (work.rows_moved > 0)
   work
 }
-
-fn Rig.text_ends(self) -> List<Size> { @screen.shown.map(row => row.text_end()) }
 
 // How many pixels an update leaves with another pixel's value, and how many with a pen's color.
 data Writes { copied: Int = 0, painted: Int = 0 }
@@ -331,7 +329,8 @@ type Edit =
   | put(Column, Row, Mark)
   | put_wide(Column, Row, Mark)
   | fill(Column, Column, Row, Mark)
-  | scroll(Row, Row, Row, Bool)
+  | write(Column, Row, Mark, Column)
+  | scroll(Row, Row, Row, Bool, Mark)
   | copy_row(Row, Row)
   | swap_rows(Row, Row)
 
@@ -348,6 +347,13 @@ fn copy_row(from: [Cell], edit grid: Grid, row: Size) {
   }
 }
 
+// The same cells, each set by a call of its own.
+fn rebuilt(grid: Grid) -> Grid {
+  var twin = Grid.new(grid.columns, grid.rows(), Pen { background: 9 })
+  for row in 0..grid.rows() { copy_row(grid.row(row), edit twin, row) }
+  twin
+}
+
 fn Edit.apply(self, edit grid: Grid) {
   before = copy grid
   match self {
@@ -356,8 +362,15 @@ fn Edit.apply(self, edit grid: Grid) {
       grid.put_wide(min(column, columns - 2), row, mark.char(), mark.drawn_with())
     :fill(a, b, row, mark) =>
       grid.fill(min(a, b), row, (a - b).abs() + 1, mark.char(), mark.drawn_with())
-    :scroll(a, b, distance, is_up) =>
-      grid.scroll(min(a, b), max(a, b) + 1, if is_up { distance } else { -distance })
+    :write(column, row, mark, padding) => {
+      _ = grid.write(column, row, "{mark.char()}" + " ".repeat(padding), mark.drawn_with())
+    }
+    :scroll(a, b, distance, is_up, mark) => grid.scroll(
+      min(a, b),
+      max(a, b) + 1,
+      if is_up { distance } else { -distance },
+      mark.drawn_with(),
+    )
     :copy_row(from, to) => copy_row(before.row(from), edit grid, to)
     :swap_rows(a, b) => {
       copy_row(before.row(a), edit grid, b)
@@ -388,7 +401,7 @@ fn play(frames: Frames, costs: Costs, setup: Setup) {
   for edits in frames {
     before = copy grid
     for change in edits { change.apply(edit grid) }
-    expected = plain_work(before, rig.text_ends(), grid, costs)
+    expected = plain_work(before, grid, costs)
     work = rig.show(grid)
     expect work == expected
     changed = count_differences(before, grid)
@@ -417,6 +430,46 @@ test "any costs keep the rules" (
   move_row: Price,
 ) {
   play(frames, Costs { draw_cell, move_cell, move_row }, Setup { width: 2 })
+}
+
+test "equal grids have the same pixels copied, whichever calls made them" (frames: Frames) {
+  var grid = grid_of("abcdefghi/jklm/日本/n o  p/q///rstuvwx/yz".split('/').list())
+  var rig = Rig.new(grid, cheap_moves, dots), twin = Rig.new(rebuilt(grid), cheap_moves, dots)
+  for edits in frames {
+    for change in edits { change.apply(edit grid) }
+    expect rig.markers_after(grid) == twin.markers_after(rebuilt(grid))
+    expect rig.show(grid) == twin.show(rebuilt(grid))
+  }
+}
+
+// Makes any call on the second of two rows, most often with a space, and near the row's end.
+fn edit_second_row(edit grid: Grid, edit rng: Rng) {
+  (char, pen) = ([' ', ' ', ' ', '\u{a0}', 'a', '日'][rng.below(6)], pens[rng.below(pens.size)])
+  column = max(rng.below(grid.columns), rng.below(grid.columns))
+  room = grid.columns - column
+  count = min(room, rng.between(0, 2 * room))
+  match rng.below(9) {
+    0 | 1 => grid.put(column, 1, char, pen)
+    2 | 3 => if room >= 2 { grid.put_wide(column, 1, char, pen) }
+    4 | 5 => grid.fill(column, 1, count, char, pen)
+    6 | 7 => { _ = grid.write(column, 1, "{char}" + " ".repeat(count), pen) }
+    else => grid.scroll(1, 2, 1, pen)
+  }
+}
+
+test "any row is copied just as far as its blank end" (seed: u64) {
+  var rng = random.new(seed), grid = Grid.new(rng.between(1, 40), 2, pens[rng.below(pens.size)])
+  grid.fill(0, 0, grid.columns, 'z')
+
+  // With these costs, every cell that may be copied over the first row is worth copying.
+  var rig = Rig.new(grid, Costs { move_row: 0 }, dots)
+  for _ in 0..20 {
+    edit_second_row(edit grid, edit rng)
+    _ = rig.show(grid)
+    var next = copy grid
+    next.scroll(0, 2, 1)
+    expect rig.writes_for(next).copied == plain_text_end(grid.row(1))
+  }
 }
 
 // Lines of these lengths, from the one at `top` on. No two have the same letter in a column.
@@ -491,7 +544,7 @@ fn play_session(width: Size, height: Size, frames: Int, seed: u64, costs: Costs,
   for _ in 0..frames {
     before = copy terminal.grid
     terminal.advance()
-    expected = plain_work(before, rig.text_ends(), terminal.grid, costs)
+    expected = plain_work(before, terminal.grid, costs)
     expect rig.show(terminal.grid) == expected
   }
 }

@@ -2,7 +2,7 @@
 import masks
 import ./cells { Cell }
 import ./column_sets { add_block, add_if, has, keep_only, words_for }
-import ./lines { Line }
+import ./lines { Line, is_text_end }
 
 // How many cells are compared at once.
 const block = 16
@@ -29,9 +29,9 @@ pub fn ShownRow.of(line: Line) -> ShownRow {
   ShownRow { cells: copy line.cells, used: line.used, tail: line.tail }
 }
 
-// A column from which the row has only spaces, or else its end.
+// Where the row's blank end starts.
 pub fn ShownRow.text_end(self) -> Size {
-  claim result <= @cells.size and every at in result..@cells.size { @cells[at].char() == ' ' }
+  claim is_text_end(@cells, result)
 
   if @tail.code() == ' ' { @used } else { @cells.size }
 }
