@@ -26,6 +26,8 @@
 5. Half of a wide character is never left behind.
 6. Box borders of one cell each join their neighbors at any cell size.
 7. Nothing is written outside the grid's rectangle, and an update that's refused writes nothing.
+8. Two runs that hand over equal grids, with the same font and costs, copy the same pixels and report the same work.
+9. A row's blank end is never copied, and those of its cells that have to change count as drawn. It's the longest run of one-cell U+0020 spaces, all in the same pen, that ends the row.
 
 ## Other rules
 - The half of a wide character that's cut off becomes a space with that character's pen.
@@ -38,7 +40,7 @@
 - A double line is drawn as a single one if a side of the cell is under 3 pixels, and a dashed line is solid if its gaps don't fit.
 - A cell's sides can be from 1 to 65,535 pixels.
 - Nothing moves sideways.
-- A row is only moved if copying its text pays, without its blank end. Spaces that were set by `put` or `write` may count as text.
+- A row is only moved if copying its text pays, without its blank end.
 - A moved row is looked for within 1,024 rows of where it now is.
 - A move may cover a cell that was right with one that isn't, if it still saves. That cell is then drawn again.
 - If moving and drawing cost the same, the row is drawn.

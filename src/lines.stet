@@ -7,7 +7,8 @@ import unicode
 import ./cells { Cell, Pen, are_halves }
 
 // Most lines end in a long run of spaces. `used` says where it starts, at the latest, so that
-// nothing has to erase it again or compare it.
+// nothing has to erase it again or compare it. That depends on the calls that made the line, so it
+// may save time, but mustn't decide what's moved or drawn.
 pub type Line { pub readonly cells: List<Cell>, pub readonly used: Size, pub readonly tail: Cell }
   // Each half of a wide character has its other half beside it.
   claim every at in 0..@cells.size { is_complete(@cells, at) }
@@ -26,16 +27,26 @@ pub spec fn is_complete(row: [Cell], at: Int) -> Bool {
   }
 }
 
-// Whether a row's blank end starts at this column. That's the longest run of one-cell spaces, all in
-// one pen, that ends the row. It may be empty.
+// Whether a row's blank end starts at this column. That's the longest run of one-cell spaces, all
+// in one pen, that ends the row. It may be empty.
 pub spec fn is_text_end(row: [Cell], column: Int) -> Bool {
   is_blank_from(row, column) and not is_blank_from(row, column - 1)
 }
 
 spec fn is_blank_from(row: [Cell], column: Int) -> Bool {
-  0 <= column <= row.size and every at in column..row.size {
-    row[at] == Cell.new(' ', row[row.size - 1].pen())
-  }
+  0 <= column <= row.size
+    and every at in column..row.size { row[at] == Cell.new(' ', row[row.size - 1].pen()) }
+}
+
+// Where a row's blank end starts. The cells from `used` on are all equal, so they aren't searched.
+pub fn text_end_of(row: [Cell], used: Size) -> Size {
+  proved require used <= row.size and every at in used..row.size { row[at] == row[row.size - 1] }
+  claim is_text_end(row, result)
+
+  last = row.last() else return 0
+  if last != last.blanked() { return row.size }
+  before = row[..used].find_last_where(cell => cell != last) else return 0
+  before + 1
 }
 
 pub fn Line.new(size: Size, pen: Pen) -> Line {

@@ -2,7 +2,7 @@
 import masks
 import ./cells { Cell }
 import ./column_sets { add_block, add_if, has, keep_only, words_for }
-import ./lines { Line, is_text_end }
+import ./lines { Line, is_text_end, text_end_of }
 
 // How many cells are compared at once.
 const block = 16
@@ -33,7 +33,7 @@ pub fn ShownRow.of(line: Line) -> ShownRow {
 pub fn ShownRow.text_end(self) -> Size {
   claim is_text_end(@cells, result)
 
-  if @tail.code() == ' ' { @used } else { @cells.size }
+  text_end_of(@cells, @used)
 }
 
 pub inline fn ShownRow.shows(self, line: Line) -> Bool {
