@@ -285,6 +285,13 @@ test "spaces in another pen than the blank end's are moved as text" {
   expect rig.show(grid) == Work { cells_drawn: 70, cells_moved: 70, rows_moved: 1 }
 }
 
+test "a blank end is filled in, though another row has blanks there before more text" {
+  clock = "12:00".pad_start(80)
+  var rig = Rig.new(grid_of(["a".repeat(70), clock]), Costs {}, dots)
+  expect rig.writes_for(grid_of(["", clock])) == Writes { painted: 70 }
+  expect rig.show(grid_of(["", clock])) == Work { cells_drawn: 70 }
+}
+
 test "a long scroll is found on every frame, with the default costs" {
   var grid = Grid.new(70, 8)
   var rig = Rig.new(grid, Costs {}, Setup { width: 1 })
