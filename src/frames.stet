@@ -3,6 +3,7 @@
 import ./cells { Cell }
 import ./grids { Grid }
 import ./jobs { Job, Shift }
+import ./lines { is_blank_from }
 import ./moves { Costs }
 import ./ordering { Move }
 import ./painters { Stroke, are_in_row, cover }
@@ -92,8 +93,8 @@ pub spec fn Frame.marks_move(self, set: [u64], move: Move) -> Bool {
   marks(set, @now(move.from), @wanted(move.to), move.span.start, move.span.end)
 }
 
-// Whether a job's copy costs less than drawing would, and its strokes are for just the cells of its
-// row that are still wrong after that.
+// Whether a job's copy costs less than drawing would and reaches neither row's blank end, and its
+// strokes are for just the cells of its row that are still wrong after that.
 pub spec fn Frame.is_right(self, job: Job, strokes: [Stroke]) -> Bool {
   opaque
 
@@ -101,7 +102,11 @@ pub spec fn Frame.is_right(self, job: Job, strokes: [Stroke]) -> Bool {
     and job.cells == @wanted(job.row)
     and @now(job.row) != job.cells
     and (if job.shift is some(Shift { from, to: _, start, end }) {
-      from < @shown.size and start < end <= @grid.columns and @saving(from, job.row, start, end) > 0
+      from < @shown.size
+        and start < end <= @grid.columns
+        and @saving(from, job.row, start, end) > 0
+        and not is_blank_from(@now(from), end - 1)
+        and not is_blank_from(job.cells, end - 1)
     } else {
       true
     })

@@ -33,7 +33,7 @@ pub spec fn is_text_end(row: [Cell], column: Int) -> Bool {
   is_blank_from(row, column) and not is_blank_from(row, column - 1)
 }
 
-spec fn is_blank_from(row: [Cell], column: Int) -> Bool {
+pub spec fn is_blank_from(row: [Cell], column: Int) -> Bool {
   0 <= column <= row.size
     and every at in column..row.size { row[at] == Cell.new(' ', row[row.size - 1].pen()) }
 }

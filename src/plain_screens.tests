@@ -15,7 +15,7 @@ pub fn plain_work(shown: Grid, wanted: Grid, costs: Costs) -> Work {
   for row in 0..wanted.rows() {
     if shown.row(row) == wanted.row(row) { continue }
     from = plain_source(shown, row, wanted.row(row), row + last_distance) else continue
-    end = plain_text_end(shown.row(from))
+    end = min(plain_text_end(shown.row(from)), plain_text_end(wanted.row(row)))
     span = plain_span(shown.row(from), shown.row(row), wanted.row(row)[..end], costs) else continue
     moves.push(Move { from, to: row, span })
     last_distance = from - row
