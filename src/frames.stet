@@ -58,26 +58,35 @@ pub spec fn Frame.saving(self, from: Int, to: Int, start: Int, end: Int) -> Int 
     - @costs.move_row
 }
 
-// A row is blank from this column on.
-pub spec fn Frame.text_end(self, row: Int) -> Int {
-  if 0 <= row < @shown.size { @shown[row].text_end() } else { 0 }
+// How far a copy may go, which is to where the first of its two rows' blank ends starts.
+pub spec fn Frame.text_end(self, from: Int, to: Int) -> Int {
+  if not (0 <= from < @shown.size and 0 <= to < @grid.rows()) { return 0 }
+  min(@shown[from].text_end(), @grid.line(to).text_end())
 }
 
-// Whether no copy from one row's text to another row saves more than `most`.
+// Whether a copy that stops at `end` has none of either row's blank end.
+pub spec fn Frame.stops_in_text(self, from: Int, to: Int, end: Int) -> Bool {
+  opaque
+
+  not is_blank_from(@now(from), end - 1) and not is_blank_from(@wanted(to), end - 1)
+}
+
+// Whether no copy from one row's text to another's saves more than `most`.
 pub spec fn Frame.saves_at_most(self, from: Int, to: Int, most: Int) -> Bool {
-  every end in 0..@text_end(from) + 1 {
+  every end in 0..@text_end(from, to) + 1 {
     every start in 0..end + 1 { @saving(from, to, start, end) <= most }
   }
 }
 
-// Whether a move is within its source's text, and saves what it says, more than nothing, and no
+// Whether a move is within both rows' text, and saves what it says, more than nothing, and no
 // less than any other such span would.
 pub spec fn Frame.is_best(self, move: Move) -> Bool {
   Move { from, to, span } = move
   from != to
     and max(from, to) < @shown.size
     and @now(to) != @wanted(to)
-    and span.start < span.end <= @text_end(from) <= @grid.columns
+    and span.start < span.end <= @text_end(from, to) <= @grid.columns
+    and @stops_in_text(from, to, span.end)
     and span.saving == @saving(from, to, span.start, span.end)
     and span.saving > 0
     and @saves_at_most(from, to, span.saving)
@@ -105,8 +114,7 @@ pub spec fn Frame.is_right(self, job: Job, strokes: [Stroke]) -> Bool {
       from < @shown.size
         and start < end <= @grid.columns
         and @saving(from, job.row, start, end) > 0
-        and not is_blank_from(@now(from), end - 1)
-        and not is_blank_from(job.cells, end - 1)
+        and @stops_in_text(from, job.row, end)
     } else {
       true
     })

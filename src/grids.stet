@@ -22,7 +22,12 @@ pub fn Grid.row(self, row: Size) -> [Cell] {
   @lines[row].cells
 }
 
-internal fn Grid.line(self, row: Size) -> read Line { @lines[row] }
+internal fn Grid.line(self, row: Size) -> read Line {
+  require row < @rows()
+  claim never panics
+
+  @lines[row]
+}
 
 // Puts a character in one cell. Whenever half of a wide character is overwritten, by this method or
 // another, its other half becomes a space.

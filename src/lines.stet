@@ -56,6 +56,12 @@ pub fn Line.new(size: Size, pen: Pen) -> Line {
   Line { cells: List.filled(size, tail), used: 0, tail }
 }
 
+pub fn Line.text_end(self) -> Size {
+  claim is_text_end(@cells, result)
+
+  text_end_of(@cells, @used)
+}
+
 pub fn Line.put(edit self, at: Size, char: Char, pen: Pen) {
   require at < @cells.size
   claim @cells[at] == Cell.new(char, pen)

@@ -115,7 +115,7 @@ pub simd fn Plan.of(
     // The blank end of a row is quicker to fill in than to read from somewhere else. It's left out
     // before a span is chosen, so that it can't take the place of text, here or in a cycle.
     mendable.copy_from(wrong)
-    keep_only(edit mendable, 0, shown[from].text_end())
+    keep_only(edit mendable, 0, min(shown[from].text_end(), wanted.text_end()))
 
     wrong_there = all_wrong_there.chunk(number, words)
     proof chunk_is_set(all_wrong_there, number, words)
@@ -162,7 +162,7 @@ inline fn mark_set(
 }
 
 // Returns the move from one row to another that saves the most, or none if drawing is at least as
-// cheap. `wrong` has the target's differences as far as the source's text goes. The source's are
+// cheap. `wrong` has the target's differences as far as both rows' text goes. The source's are
 // only needed within `bounds`, where the target has any.
 inline fn best_move(
   from: Size,
@@ -175,8 +175,11 @@ inline fn best_move(
 ) -> Move? {
   proved require frame.has_one_size() and costs == frame.costs
   proved require from != to and max(from, to) < frame.shown.size
-  proved require marks(wrong, frame.now(to), frame.wanted(to), 0, frame.text_end(from))
-  proved require every column in frame.text_end(from)..64 * wrong.size { not has(wrong, column) }
+  proved require marks(wrong, frame.now(to), frame.wanted(to), 0, frame.text_end(from, to))
+  proved require every column in frame.text_end(from, to)..64 * wrong.size {
+    not has(wrong, column)
+  }
+
   proved require differ_only_in(frame.now(to), frame.wanted(to), bounds.0, bounds.1)
   proved require marks(wrong_there, frame.now(from), frame.wanted(to), bounds.0, bounds.1)
   claim if result is some(move) {
@@ -209,6 +212,7 @@ inline fn best_move(
     span.start,
     span.end,
   )
+  proof unfold frame.stops_in_text(from, to, span.end)
   Move { from, to, span }
 }
 

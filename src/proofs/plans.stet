@@ -39,15 +39,23 @@ proof fn bits_give_saving(
   end: Int,
 ) {
   require choice.costs == frame.costs
-  require marks(choice.wrong, frame.now(to), frame.wanted(to), 0, frame.text_end(from))
+  require marks(choice.wrong, frame.now(to), frame.wanted(to), 0, frame.text_end(from, to))
   require marks(choice.wrong_there, frame.now(from), frame.wanted(to), left, right)
-  require 0 <= start <= end <= frame.text_end(from)
+  require 0 <= start <= end <= frame.text_end(from, to)
   claim frame.saving(from, to, start, end) <= choice.saving(start, end)
   claim if left <= start and end <= right {
     frame.saving(from, to, start, end) == choice.saving(start, end)
   }
 
-  count_marks(choice.wrong, frame.now(to), frame.wanted(to), 0, frame.text_end(from), start, end)
+  count_marks(
+    choice.wrong,
+    frame.now(to),
+    frame.wanted(to),
+    0,
+    frame.text_end(from, to),
+    start,
+    end,
+  )
   count_marks(choice.wrong_there, frame.now(from), frame.wanted(to), left, right, start, end)
 }
 
@@ -61,13 +69,13 @@ proof fn none_saves_more(
   most: Int,
 ) {
   require choice.costs == frame.costs
-  require marks(choice.wrong, frame.now(to), frame.wanted(to), 0, frame.text_end(from))
+  require marks(choice.wrong, frame.now(to), frame.wanted(to), 0, frame.text_end(from, to))
   require marks(choice.wrong_there, frame.now(from), frame.wanted(to), left, right)
-  require frame.text_end(from) <= frame.now(to).size,
+  require frame.text_end(from, to) <= frame.now(to).size,
     choice.saves_at_most(most, 64 * choice.wrong.size)
   claim frame.saves_at_most(from, to, most)
 
-  prove every end in 0..frame.text_end(from) + 1 {
+  prove every end in 0..frame.text_end(from, to) + 1 {
     every start in 0..end + 1 { frame.saving(from, to, start, end) <= most }
   } by {
     bits_give_saving(frame, from, to, choice, left, right, start, end)
