@@ -95,6 +95,49 @@ test "overwriting half of a wide character clears the other half's pixels" {
   expect rig.pixels == Rig.new(grid_of([" x本"])).pixels
 }
 
+// An 8 by 16 font that has just ASCII and U+FFFD.
+fn small_font() -> Font {
+  var rng = random.new(5), font = Font.new(8, 16)
+  font.add(' ', [0; 16])
+  for code in u8('!')..='~' { font.add(Char(code), rng.bytes(16)) }
+  font.add('\u{fffd}', rng.bytes(16))
+  font
+}
+
+// What a new screen shows for some text, in a row that it fills.
+fn pixels_of(font: Font, text: Str, pen: Pen = Pen {}) -> List<u32> {
+  var grid = Grid.new(unicode.display_width(text), 1), screen = Screen.new(font)
+  var pixels = List.filled(grid.columns * font.width * font.height, unwritten)
+  _ = grid.write(0, 0, text, pen)
+  _ = screen.update(grid, edit pixels, grid.columns * font.width)
+  pixels
+}
+
+test "spaces that the font lacks are blank, and keep their widths and characters" {
+  text = "a\u{a0}b\u{3000}c\u{202f}"
+  var grid = Grid.new(10, 1)
+  expect grid.write(0, 0, text) == (7, "")
+  expect grid.row(0)[1].char() == '\u{a0}'
+  expect pixels_of(small_font(), text + "   ") == pixels_of(small_font(), "a b  c    ")
+}
+
+test "a space that the font lacks shows its style" {
+  (font, underlined) = (small_font(), Pen { style: Style { underline: true } })
+  expect pixels_of(font, "\u{a0}", underlined) == pixels_of(font, " ", underlined)
+  expect pixels_of(font, "\u{3000}", Pen { style: Style { inverse: true } })
+    == List.filled(2 * 8 * 16, Pen {}.foreground)
+}
+
+test "the Ogham space mark is drawn as any missing character is" {
+  expect pixels_of(small_font(), "\u{1680}") == pixels_of(small_font(), "\u{fffd}")
+}
+
+test "a space is drawn by its own glyph if the font has one" {
+  var font = small_font()
+  for char in "x\u{a0}".chars { font.add(char, [0x5a; 16]) }
+  expect pixels_of(font, "\u{a0}\u{2003}") == pixels_of(font, "x ")
+}
+
 test "everything is drawn after invalidate, or a change of size or stride" {
   var rig = Rig.new(grid_of(["abc", "def"]))
   rig.pixels.fill(unwritten)
