@@ -1,3 +1,5 @@
+import unicode
+
 // The l is a bar in the middle. The wide glyph has a bar just left of its seam.
 fn sample_font() -> Font { Font.from_hex(5, 4, "006C:20202020\n65E5:0800080008000840") }
 
@@ -35,6 +37,17 @@ test "a missing character is the font's replacement, or else a hollow box" {
   font.add('\u{fffd}', [0x80, 0x40, 0x20, 0x10])
   expect picture(font, '?', Style {}) == "#....|.#...|..#..|...#."
   expect picture(font, ' ', Style {}) == ".....|.....|.....|....."
+}
+
+test "of the characters that a font lacks, just Unicode's spaces but U+1680 are blank" {
+  var font = Font.new(1, 1)
+  if each(false, true) { font.add('\u{fffd}', [0x80]) }
+  for code in 0..=0xffff {
+    char = Char.of(u32(code)) else continue
+    if char is '─'..='╿' { continue }
+    is_blank = unicode.category(char) is :space_separator and char != '\u{1680}'
+    expect (code, ink_of(font, char, Style {}, :whole)) == (code, [not is_blank])
+  }
 }
 
 test "a border ignores the font, bold and italics" {

@@ -61,6 +61,23 @@ test "equal cells are drawn as the plain version draws them" (
   expect pixels == expected
 }
 
+test "a space that the font lacks is drawn as an empty glyph would be" (pen: Pen, part: Part) {
+  spaces = "\u{a0}\u{2000}\u{2005}\u{200a}\u{202f}\u{205f}\u{3000}".char_list()
+
+  // It doesn't borrow the glyph of U+0020 or of U+FFFD.
+  var font = Font.new(each(8, 17), 5)
+  size = font.bytes_per_line(1) * 5
+  for char in " \u{fffd}".chars { font.add(char, List.filled(size, 0x40)) }
+  font.add('e', List.filled(size, 0))
+
+  stride = spaces.size * font.width
+  var pixels = List.filled(stride * 5, unwritten)
+  var expected = copy pixels, painter = Painter.new(font)
+  painter.draw(spaces.map(char => Cell.new(char, pen, part)), edit pixels, stride)
+  painter.draw(List.filled(spaces.size, Cell.new('e', pen, part)), edit expected, stride)
+  expect pixels == expected
+}
+
 test "a run of ASCII is drawn as the plain version draws it, at every width" {
   style = Style { bold: true, italic: true, underline: true, inverse: each(false, true) }
   row = "A ~!z".char_list().map(char => Cell.new(char, Pen { style }))

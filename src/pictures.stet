@@ -56,9 +56,14 @@ pub spec fn has_plain_ink(font: Font, char: Char, is_wide: Bool, x: Int, y: Int)
   }
 
   if font.glyph_columns(char) != 0 { return has_glyph_ink(font, char, is_wide, x, y) }
-  if char == ' ' { return false }
+  if is_blank_space(char) { return false }
   if font.glyph_columns(replacement) != 0 { return has_glyph_ink(font, replacement, is_wide, x, y) }
   on_hollow_box(width, font.height, x, y)
+}
+
+// Unicode's spaces, apart from U+1680, which is a stroke.
+pub spec fn is_blank_space(char: Char) -> Bool {
+  char is ' ' | '\u{a0}' | '\u{2000}'..='\u{200a}' | '\u{202f}' | '\u{205f}' | '\u{3000}'
 }
 
 // A glyph is stretched or squeezed to the cells that it's given.
