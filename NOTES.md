@@ -12,9 +12,6 @@
   package clear them? It would then write outside the grid's rectangle.
 - A border that `put_wide` puts in two cells is stretched, so its upright lines are twice as thick
   and don't meet a narrow border's. Should they? `write` never makes a border wide.
-- If the font lacks a no-break space (U+00A0) or an ideographic one (U+3000), it's drawn like any
-  missing character. With an ASCII font, that puts boxes in the output of `tree`. Should all of
-  Unicode's spaces be blank?
 - Each row takes one span from one other row, so if two panes scroll by different amounts in a frame,
   one of them is drawn again. Is that enough?
 
@@ -32,7 +29,8 @@
 ## Other rules
 - The half of a wide character that's cut off becomes a space with that character's pen.
 - `write` passes over characters with no width, such as controls and combining marks.
-- A character that the font lacks is drawn as its U+FFFD, or else as a hollow box. A plain space (U+0020) that it lacks is blank.
+- A character that the font lacks is drawn as its U+FFFD, or else as a hollow box.
+- If the font lacks U+0020, U+00A0, U+2000 to U+200A, U+202F, U+205F or U+3000, that has no ink of its own, even if the font has U+FFFD. Its colors and style show as on any cell. U+1680 is drawn as any missing character is.
 - A glyph is stretched or squeezed if the grid gives it another number of cells than the font does.
 - Bold and italics are made from the plain glyph, and are cut off at the edge of the character's cells.
 - Borders ignore the font's own glyphs, bold and italics. Block elements come from the font.

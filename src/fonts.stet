@@ -173,6 +173,11 @@ pub fn Glyph.has_ink(self, x: Size, y: Size) -> Bool {
   (@bits[y * @bytes_per_line + x / 8] & (u8(0x80) >> (x % 8))) != 0
 }
 
+internal proof fn glyph_has_its_ink(glyph: Glyph, font: Font, char: Char, x: Int, y: Int) {
+  require glyph.is_of(font, char), 0 <= y < font.height
+  claim if 0 <= x < glyph.columns * font.width { glyph.has_ink(x, y) == font.has_ink(char, x, y) }
+}
+
 // Whether a character has no glyph, or one whose bytes are all zero.
 internal fn Font.is_blank(self, char: Char) -> Bool {
   claim if result { @has_no_ink(char) }

@@ -4,14 +4,15 @@
 import ./boxes { CellSize, Figure, figure_of }
 import ./cells { Part, Style }
 import ./fonts { Font, Glyph }
-import ./pictures { has_plain_ink, size_of }
+import ./pictures { has_plain_ink, is_blank_space, size_of }
 
 pub const replacement = '\u{fffd}'
 
 // Where a character's pixels come from.
 type Source = glyph(Glyph) | box(Figure) | blank | hollow_box
 
-// Returns the character that's drawn for this one. All that the font lacks are drawn alike.
+// Returns the character that's drawn for this one. All that the font lacks are drawn alike,
+// apart from spaces.
 pub fn drawn_as(font: Font, char: Char) -> Char {
   claim result == if is_missing(font, char) { replacement } else { char }
 
@@ -19,13 +20,16 @@ pub fn drawn_as(font: Font, char: Char) -> Char {
 }
 
 pub spec fn is_missing(font: Font, char: Char) -> Bool {
-  char is not ('─'..='╿' | ' ') and font.glyph_columns(char) == 0
+  char is not '─'..='╿' and not is_blank_space(char) and font.glyph_columns(char) == 0
 }
 
 fn source_of(font: Font, char: Char) -> Source {
   if figure_of(char) is some(figure) { return :box(figure) }
   if font.glyph(char) is some(glyph) { return :glyph(glyph) }
-  if char == ' ' { :blank } else { :hollow_box }
+  match char {
+    ' ' | '\u{a0}' | '\u{2000}'..='\u{200a}' | '\u{202f}' | '\u{205f}' | '\u{3000}' => :blank
+    else => :hollow_box
+  }
 }
 
 // Returns whether each pixel has ink, line by line from the top.
@@ -83,7 +87,7 @@ spec fn Source.is_of(self, font: Font, char: Char) -> Bool {
   match self {
     :box(figure) => char is '─'..='╿' and figure_of(char) == figure
     :glyph(glyph) => char is not '─'..='╿' and glyph.columns != 0 and glyph.is_of(font, char)
-    :blank => char == ' ' and font.glyph_columns(char) == 0
+    :blank => is_blank_space(char) and font.glyph_columns(char) == 0
     :hollow_box => is_missing(font, char)
   }
 }
@@ -129,6 +133,12 @@ fn Letter.has_fitted_ink(self, x: Int, y: Size) -> Bool {
 
   proof unfold has_plain_ink(@font, @char, @columns == 2, x, y)
   if not 0 <= x < @columns * @cell.width { return false }
+  proof if @source is :glyph(glyph) {
+    char = if is_missing(@font, @char) { replacement } else { @char }
+    fonts.glyph_has_its_ink(glyph, @font, char, x * glyph.columns / @columns, y)
+    fonts.glyph_has_its_ink(glyph, @font, char, 2 * x + 1, y)
+  }
+
   match @source {
     :blank => false
     :hollow_box => on_hollow_box(@columns * @cell.width, @cell.height, x, y)

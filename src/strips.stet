@@ -25,7 +25,8 @@ const unused = Recent { shape: u64.max_value(), start: 0 }
 pub type Masks {
   pub readonly font: ProofOnly<Font>,
   pub readonly bytes: List<u8> = [],
-  // Missing characters share an entry, so the font's size limits this and `bytes`.
+  // Missing characters share an entry, but for a few spaces, so the font's size limits this and
+  // `bytes`.
   starts: Map<u64, Size> = Map(),
   // A direct-mapped cache in front of `starts`. It's empty until there's a mask.
   recent: List<Recent> = [],

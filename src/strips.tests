@@ -11,7 +11,7 @@ test "characters that share a slot of the cache keep their own masks" {
   expect starts == [0, 1, 0, 1] and masks.bytes == [0x01, 0xc0]
 }
 
-test "a flood of missing characters makes one mask" {
+test "a flood of missing characters makes one mask, and a space among them another" {
   font = noise_font(8, 1)
   var masks = Masks.new(proof_only(font))
   for code in 0x3000..0x3400 {
@@ -19,5 +19,5 @@ test "a flood of missing characters makes one mask" {
     _ = masks.start_of(font, Cell.new(char, Pen {}))
   }
 
-  expect masks.starts.size == 1 and masks.bytes.size == 1
+  expect masks.starts.size == 2 and masks.bytes.size == 2
 }
