@@ -1,19 +1,9 @@
 # Notes
 
 ## Open questions
-- The spec doesn't say how cost is measured. It's a model, `Costs`, which the caller can set. With
-  the defaults on a large screen, a move that wins by the model can take a little longer by the clock.
-- The spec says that a moved row's pixels are copied. Its blank end is filled in instead, which gives
-  the same pixels and is faster. `Work` counts those cells as drawn.
-- The spec doesn't say whether the package may use threads. A large update does.
-- The spec doesn't give a pixel format. Only 32-bit pixels are supported.
-- When a grid shrinks, the pixels that it no longer covers are left for the caller to clear. If its
-  new edge cuts through a wide character, the right half stays on the screen until then. Should the
-  package clear them? It would then write outside the grid's rectangle.
-- A border that `put_wide` puts in two cells is stretched, so its upright lines are twice as thick
-  and don't meet a narrow border's. Should they? `write` never makes a border wide.
-- Each row takes one span from one other row, so if two panes scroll by different amounts in a frame,
-  one of them is drawn again. Is that enough?
+- Is "a blank end is never copied" meant of the new grid's rows too? It's taken to be, so a move
+  stops at the blank end of the row that it's copied to, as well as that of the row it's copied from.
+  The two only differ if a row changed as it moved, or was erased.
 
 ## Rules that must always hold
 1. After every update, the screen shows exactly what a full redraw of that grid would.

@@ -44,6 +44,17 @@ frame as console.ppm.
 Pixels are 32 bits, in whatever format your colors are. The screen relies on finding them as it left
 them, so call `invalidate` if anything else draws there, and give each of two buffers its own screen.
 
+What's moved and drawn depends on the grids' cells, and not on the calls that set them. A row's
+*blank end* is the longest run of one-cell U+0020 spaces, all in the same pen, that ends it. That's
+filled in and never copied, and those of its cells that have to change count as drawn.
+
+## Limits
+- When a grid shrinks, it's for you to clear the pixels that it no longer covers. That includes half
+  of a wide character that lay across the new edge.
+- A border that's set by `put_wide` is stretched over its two cells, and needn't meet a narrow one.
+- A row takes one span from one other row. So if two panes scroll by different amounts in a frame,
+  one of them is drawn again.
+
 ## Speed
 bench/session.stet plays a busy terminal's session: a log with colors, styles and wide characters.
 These are the mean times of a frame, from writing the text to the end of the update, on a shared
@@ -71,6 +82,8 @@ These hold for every call that returns. That no valid call panics is only tested
   gets a color that depends only on the screen's font, its cell, and its place in that cell.
   src/pictures.stet defines that color. This needs the pixels to be as the last update left them,
   unless the screen is new or invalidated, or the grid's size or the stride has changed.
+- **A space that the font lacks has no ink of its own,** in those colors, even if the font has U+FFFD.
+  That's U+0020, U+00A0, U+2000 to U+200A, U+202F, U+205F and U+3000.
 - **No pixel outside the grid's rectangle changes,** whatever the pixels held. An update is refused
   just when that rectangle doesn't fit, and then it changes nothing.
 - **The same grid twice in a row,** with the same stride, changes no pixel and reports no work. Nor
@@ -79,8 +92,10 @@ These hold for every call that returns. That no valid call panics is only tested
 - **Pixels are only copied if that costs less than drawing,** by the `Costs` that the screen was
   given. Unless it has to draw everything, an update reports either just the changed cells as drawn,
   or work with moves that costs less than drawing those.
-- **The span that's chosen for a move** saves more than nothing, and no less than any other span of
-  the same source row's text. Choosing that row is only tested.
+- **A blank end is never copied,** from the row that has it or into the row that's to have it,
+  whichever calls made those rows.
+- **The span that's chosen for a move** saves more than nothing, and no less than any other span from
+  the same row that stops short of both blank ends. Choosing that row is only tested.
 - **Each changed row is brought up to date once,** and never before the copies that read it.
 - **Half of a wide character is always beside its other half,** in every grid. `put`, `put_wide`,
   `fill` and `write` set the cells that they're asked to, turn a half that they cut off into a space,
@@ -105,6 +120,8 @@ to do, and the longer proofs are in src/proofs/.
 - That moved rows are found, and that only the least useful move of a cycle is dropped. A screen that
   never moved a row would keep the claims above. The work is compared with a plain version that has
   no hashes, and generated scrolls have to copy just the lines that are worth copying.
+- That two runs of equal grids copy the same pixels and report the same work. The plain version sees
+  nothing but cells, and generated runs are played again with a call for each cell.
 - That `Work` agrees with the pixels that were really copied and drawn.
 - That a font holds the glyphs that it was given or read, and that a screen's font is the one that it
   was given, with a blank space added if need be.
