@@ -63,7 +63,6 @@ pub fn ink_of(font: Font, char: Char, style: Style, part: Part) -> List<Bool> {
           == (pictures.has_ink(font, char, style, part, done, y) != style.inverse)
       }
 
-      proof unfold pictures.has_ink(font, char, style, part, x, y)
       ink.push(letter.has_styled_ink(style, left + x, y))
     }
   }

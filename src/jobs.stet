@@ -1,7 +1,5 @@
 // What has to be done to the pixels of each row, and in which order.
 
-part proofs/jobs
-
 import ./cells { Cell }
 import ./ordering { Move }
 
@@ -142,8 +140,6 @@ inline fn Sweep.take_if_ready(edit self, job: Job) {
   prove every row in 0..@readers.size {
     count_readers(@shifts, @is_done.with_item_at(job.row, true), row)
       == @readers[row] - Int(job.shift?.from == row)
-  } by {
-    one_less_reader(@jobs, @shifts, @is_done, job, row)
   }
 
   @is_done[job.row] = true

@@ -21,8 +21,6 @@ proof fn pixel_is_shared(font: Font, cell: Cell, drawn: Cell, x: Int, y: Int) {
     has_plain_ink(font, cell.char(), is_wide, at, y)
       == has_plain_ink(font, drawn.char(), is_wide, at, y)
   }
-
-  unfold has_ink(font, cell.char(), cell.pen().style, cell.part(), x, y)
 }
 
 proof fn line_is_shared(byte: u8, font: Font, cell: Cell, drawn: Cell, left: Int, y: Int) {
