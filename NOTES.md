@@ -1,9 +1,7 @@
 # Notes
 
 ## Open questions
-- Is "a blank end is never copied" meant of the new grid's rows too? It's taken to be, so a move
-  stops at the blank end of the row that it's copied to, as well as that of the row it's copied from.
-  The two only differ if a row changed as it moved, or was erased.
+None.
 
 ## Rules that must always hold
 1. After every update, the screen shows exactly what a full redraw of that grid would.
@@ -14,7 +12,12 @@
 6. Box borders of one cell each join their neighbors at any cell size.
 7. Nothing is written outside the grid's rectangle, and an update that's refused writes nothing.
 8. Two runs that hand over equal grids, with the same font and costs, copy the same pixels and report the same work.
-9. A row's blank end is never copied, and those of its cells that have to change count as drawn. It's the longest run of one-cell U+0020 spaces, all in the same pen, that ends the row.
+9. A row's blank end is never copied, and those of its cells that have to change count as drawn. It's the longest run of one-cell U+0020 spaces, all in the same pen, that ends the row. A move stops at the blank end of both of its rows.
+10. A display that showed the old pixels, and carries out an update's report, shows exactly the new ones, for either kind and any limit.
+11. A report's rectangles are never empty, never overlap, never leave the grid, and never outnumber the limit.
+12. No copy in a report reads pixels that an earlier one has overwritten.
+13. Asking for a report changes neither the pixels nor the work, and two runs that hand over equal grids get equal reports, on any number of cores.
+14. Carrying out a report on a second buffer writes only its rectangles and the targets of its copies, and reads that buffer only for copies. If the update's grid doesn't fit one of the two buffers, it's refused and writes nothing, even for an empty report.
 
 ## Other rules
 - The half of a wide character that's cut off becomes a space with that character's pen.
@@ -34,3 +37,6 @@
 - If moving and drawing cost the same, the row is drawn.
 - When rows trade places in a cycle, the one whose move saves least is drawn.
 - A change of the grid's size or the stride redraws the whole grid.
+- The cells that joining two rectangles adds are those of the new one that were in neither of them.
+- A report's copies are in a safe order, which needn't be from top to bottom.
+- A limit below 1 is the caller's mistake, and panics before anything is drawn.
