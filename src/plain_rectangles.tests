@@ -1,10 +1,44 @@
 // The slow and obvious way to gather cells into rectangles, for tests to compare with. It follows
 // the rules word for word, a cell at a time.
-import ./rectangles { Rectangle }
+import ./rectangles { Limit, Rectangle }
 
 // `cells` says, row by row, whether each cell is to be sent.
-pub fn plain_rectangles(cells: [List<Bool>]) -> List<Rectangle> {
-  joined(cells.map(row => longest_runs(row)))
+pub fn plain_rectangles(cells: [List<Bool>], limit: Limit?) -> List<Rectangle> {
+  exact = joined(cells.map(row => longest_runs(row)))
+  most = limit else return exact
+  if exact.size <= most { return exact }
+
+  var rectangles = joined(cells.map(row => first_to_last(row)))
+  while rectangles.size > most {
+    var best = 0
+    for at in 0..rectangles.size - 1 {
+      if cells_added(rectangles, at) < cells_added(rectangles, best) { best = at }
+    }
+
+    rectangles[best] = holding_both(rectangles[best], rectangles[best + 1])
+    _ = rectangles.remove(best + 1)
+  }
+
+  rectangles
+}
+
+fn first_to_last(row: [Bool]) -> List<(Size, Size)> {
+  first = row.find(true) else return []
+  last = row.find_last(true) else return []
+  [(first, last + 1)]
+}
+
+fn holding_both(a: Rectangle, b: Rectangle) -> Rectangle {
+  (x, y) = (min(a.x, b.x), min(a.y, b.y))
+  width = max(a.x + a.width, b.x + b.width) - x
+  Rectangle { x, y, width, height: max(a.y + a.height, b.y + b.height) - y }
+}
+
+// How many more cells would be sent if this rectangle and the next were replaced by one.
+fn cells_added(rectangles: [Rectangle], at: Size) -> Int {
+  (a, b) = (rectangles[at], rectangles[at + 1])
+  both = holding_both(a, b)
+  both.width * both.height - a.width * a.height - b.width * b.height
 }
 
 // The first column of each run, and the one after its last.

@@ -2,7 +2,7 @@ import random { Rng }
 import ./column_sets { add_if, words_for }
 import ./plain_rectangles { measures_of, plain_rectangles }
 
-fn gathered(cells: [List<Bool>]) -> List<Rectangle> {
+fn gathered(cells: [List<Bool>], limit: Limit? = none) -> List<Rectangle> {
   columns = cells[0].size
   var runs = List<Rectangle>()
   for row, flags in cells {
@@ -11,7 +11,7 @@ fn gathered(cells: [List<Bool>]) -> List<Rectangle> {
     add_runs(set, row, edit runs)
   }
 
-  stacked(runs, columns)
+  gather(runs, columns, limit)
 }
 
 // Rows are separated by slashes, and a # is a cell to send.
@@ -38,6 +38,26 @@ test "a run goes on from one word of a set to the next" {
   expect rectangles_in("#".repeat(64) + ".#") == [(0, 0, 64, 1), (65, 0, 1, 1)]
 }
 
+fn limited(picture: Str, limit: Limit) -> List<(Int, Int, Int, Int)> {
+  measures_of(gathered(cells_in(picture), limit))
+}
+
+test limited {
+  "#.#", 2                 => [(0, 0, 1, 1), (2, 0, 1, 1)]
+  "#.#", 1                 => [(0, 0, 3, 1)]
+  "#.#.#", 2               => [(0, 0, 5, 1)]  // It starts again, though one join would do.
+  "#.#/###", 2             => [(0, 0, 3, 2)]
+  "#/./././#/./#", 2       => [(0, 0, 1, 1), (0, 4, 1, 3)]
+  "#/./#/./#", 2           => [(0, 0, 1, 3), (0, 4, 1, 1)]                // A tie.
+  "###./####/#.../##..", 3 => [(0, 0, 4, 2), (0, 2, 1, 1), (0, 3, 2, 1)]  // Just added cells count.
+}
+
+test "a join changes what it would add to join its neighbors" {
+  // Rows 0 and 1 would add 2 cells, until row 1 has been joined to the wider row 2.
+  expect limited("#.../###./####/..../#.../..../..../#...", 3)
+    == [(0, 0, 1, 1), (0, 1, 4, 2), (0, 4, 1, 4)]
+}
+
 // Each row is empty, or the one above it with up to two ranges of cells flipped, so runs repeat.
 fn any_cells(edit rng: Rng) -> List<List<Bool>> {
   columns = rng.between(1, if rng.below(2) == 0 { 5 } else { 200 })
@@ -57,5 +77,8 @@ fn any_cells(edit rng: Rng) -> List<List<Bool>> {
 test "any cells are gathered as the plain version gathers them" (seed: u64) {
   var rng = random.new(seed)
   cells = any_cells(edit rng)
-  expect gathered(cells) == plain_rectangles(cells)
+  expect gathered(cells) == plain_rectangles(cells, none)
+  for limit in 1..=cells.size + 1 {
+    expect gathered(cells, limit) == plain_rectangles(cells, limit)
+  }
 }

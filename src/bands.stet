@@ -1,0 +1,57 @@
+// Cuts down a list of bands, which are rectangles that each lie below the one before.
+import ./rectangles { Limit, Rectangle }
+
+// While there are too many bands, replaces two neighbors by the smallest rectangle that holds both.
+// They're the pair for which that adds the fewest cells, and the topmost on a tie.
+pub fn at_most(bands: [Rectangle], limit: Limit) -> List<Rectangle> {
+  var joined = List<Rectangle>()
+  for at, starts_group in group_starts(bands, limit) {
+    if starts_group {
+      joined.push(bands[at])
+    } else {
+      joined[joined.size - 1] = joined[joined.size - 1].around(bands[at])
+    }
+  }
+
+  joined
+}
+
+// The bands from `first` to `last`, which have been joined into `bounds`.
+data Group { first: Size, last: Size, bounds: Rectangle }
+
+// Joining the group that starts with the band `at` to the one above would add so many cells.
+data Join { added: Int, at: Size }
+
+// Whether each band is the first of a group. A search of every pair for every join would take time
+// in the square of the rows, so the joins wait in a heap.
+fn group_starts(bands: [Rectangle], limit: Limit) -> List<Bool> {
+  var starts = List.filled(bands.size, true), count = bands.size
+
+  // A group is only kept up to date at its first band and its last.
+  var groups = List.filled_by(bands.size, at => Group { first: at, last: at, bounds: bands[at] })
+  var joins = Heap<Join>()
+  for at in 1..bands.size { joins.push(join_at(groups, at), is_better) }
+
+  while count > limit {
+    join = joins.pop(is_better) else panic("there's a join for each pair of neighbors")
+
+    // If either group has grown since, the heap has a newer join for them.
+    if not starts[join.at] or join != join_at(groups, join.at) { continue }
+    (above, below) = (groups[join.at - 1], groups[join.at])
+    both = Group { first: above.first, last: below.last, bounds: above.bounds.around(below.bounds) }
+    (groups[both.first], groups[both.last]) = (both, both)
+    starts[join.at] = false
+    count -= 1
+    if both.first > 0 { joins.push(join_at(groups, both.first), is_better) }
+    if both.last + 1 < bands.size { joins.push(join_at(groups, both.last + 1), is_better) }
+  }
+
+  starts
+}
+
+fn join_at(groups: [Group], at: Size) -> Join {
+  (above, below) = (groups[at - 1].bounds, groups[at].bounds)
+  Join { added: above.around(below).area() - above.area() - below.area(), at }
+}
+
+fn is_better(a: Join, b: Join) -> Bool { (a.added, a.at) < (b.added, b.at) }
