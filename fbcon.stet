@@ -9,12 +9,20 @@ import ./src/cells
 import ./src/fonts
 import ./src/grids
 import ./src/moves
+import ./src/rectangles
+import ./src/reports
 import ./src/screens
 
 pub type Screen = screens.Screen
 pub type Costs = moves.Costs
 pub type Work = screens.Work
 pub type DoesNotFit = screens.DoesNotFit
+
+pub type Report = reports.Report
+pub type ReportKind = reports.ReportKind
+pub type RowCopy = reports.RowCopy
+pub type Rectangle = rectangles.Rectangle
+pub type Limit = rectangles.Limit
 
 pub type Grid = grids.Grid
 pub type Cell = cells.Cell

@@ -61,7 +61,7 @@ pub fn jobs_for(plan: Plan, shifts: [Shift], grid: Grid, edit painter: Painter) 
 }
 
 // The shift into each row, or nothing if there are no shifts.
-fn by_target(shifts: [Shift], rows: Size) -> List<Shift?> {
+pub fn by_target(shifts: [Shift], rows: Size) -> List<Shift?> {
   proved require are_safe(shifts)
   claim every shift in shifts { shift.to < result.size and result[shift.to] == shift }
   claim every row, slot in result {

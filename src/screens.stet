@@ -15,7 +15,9 @@ import ./moves { Costs }
 import ./ordering { Move, safe_order }
 import ./painters { Painter }
 import ./plans { Change, Plan, lists_changes }
+import ./rectangles { Limit }
 import ./replays { Replay }
+import ./reports { Outcome, Report, ReportKind }
 import ./shown_rows { ShownRow }
 
 pub type Screen {
@@ -95,18 +97,42 @@ pub fn Screen.update(edit self, grid: Grid, edit pixels: [u32], stride: Size) ->
     result.is_thrifty(changed, old @costs)
   }
 
+  @draw(grid, edit pixels, stride).0
+}
+
+// Does just what `update` does, and also reports what that changed, in at most `limit` rectangles.
+// A report covers one update, so a display that has missed any needs the whole grid again.
+pub fn Screen.update_with_report(
+  edit self,
+  grid: Grid,
+  edit pixels: [u32],
+  stride: Size,
+  kind: ReportKind,
+  limit: Limit? = none,
+) -> (Work, Report) fails DoesNotFit {
+  (work, outcome) = @draw(grid, edit pixels, stride)
+  (work, Report.of(outcome, grid, @painter.font, kind, limit))
+}
+
+// Does an update. It isn't told whether a report is wanted, so that can't change what it does.
+fn Screen.draw(edit self, grid: Grid, edit pixels: [u32], stride: Size) -> (Work, Outcome)
+    fails DoesNotFit {
+  spec frame = (old self).frame_for(grid, stride)
+
   if not fits(grid, @painter.font, pixels.size, stride) { fail DoesNotFit {} }
   if grid.columns == 0 or grid.rows() == 0 {
     proof frames.none_wrong(frame, 0, grid.rows())
     @invalidate()
-    return Work {}
+    return (Work {}, :unchanged)
   }
 
-  if not @has_layout(grid, stride) { return @redraw(grid, edit pixels, stride, proof_only(frame)) }
+  if not @has_layout(grid, stride) {
+    return (@redraw(grid, edit pixels, stride, proof_only(frame)), :redrawn)
+  }
 
   (top, bottom) = @changed_rows(grid) else {
     proof frames.none_wrong(frame, 0, grid.rows())
-    return Work {}
+    return (Work {}, :unchanged)
   }
 
   proof frames.only_wrong_between(frame, top, bottom, grid.rows())
@@ -117,7 +143,8 @@ pub fn Screen.update(edit self, grid: Grid, edit pixels: [u32], stride: Size) ->
   order = if shifts.is_empty() { todo } else { in_sweeps(todo, shifts, grid.rows()) }
   @run(order, edit pixels, proof_only(frame), proof_only(moves.size > 0))
   record(plan.changes, grid, edit @shown, edit @signatures)
-  work_of(plan, moves)
+  work = work_of(plan, moves)
+  (work, :planned(plan, shifts))
 }
 
 // Makes the next update draw everything, for when something else has written to the framebuffer.

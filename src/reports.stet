@@ -1,0 +1,95 @@
+// Says what an update changed, for a display that isn't the memory that's drawn in.
+import ./agendas { by_target }
+import ./column_sets { words_for }
+import ./fonts { Font }
+import ./grids { Grid }
+import ./jobs { Shift }
+import ./plans { Change, Plan }
+import ./rectangles { Limit, Rectangle, add_runs, gather }
+
+// A plain report has no copies, and sends every cell that changed. A copying one has a copy for
+// each moved row, and sends the cells that were drawn.
+pub type ReportKind = plain | copying
+
+// Copies a rectangle of a display's own pixels straight up or down, so that its top edge is at `y`.
+pub data RowCopy { source: Rectangle, y: Size }
+
+pub fn RowCopy.target(self) -> Rectangle { Rectangle { ..@source, y: @y } }
+
+// A display makes the copies one after another, and then takes the rectangles' pixels from the
+// updated framebuffer. They're in pixels from the grid's top left corner, as is the grid's size.
+pub type Report {
+  pub readonly width: Size,
+  pub readonly height: Size,
+  pub readonly copies: List<RowCopy>,
+  pub readonly rectangles: List<Rectangle>,
+}
+
+pub Report is Equal
+
+pub fn Report.is_empty(self) -> Bool { @copies.is_empty() and @rectangles.is_empty() }
+
+// What an update did. Its shifts are in a safe order.
+pub type Outcome = unchanged | redrawn | planned(Plan, List<Shift>)
+
+internal fn Report.of(
+  outcome: Outcome,
+  grid: Grid,
+  font: Font,
+  kind: ReportKind,
+  limit: Limit?,
+) -> Report {
+  (width, height) = (grid.columns * font.width, grid.rows() * font.height)
+  match outcome {
+    :unchanged => Report { width, height, copies: [], rectangles: [] }
+    :redrawn => Report {
+      width,
+      height,
+      copies: [],
+      rectangles: [Rectangle { x: 0, y: 0, width, height }],
+    }
+    :planned(plan, all_shifts) => {
+      shifts: [Shift] = if kind is :copying { all_shifts } else { [] }
+      cells = gather(runs_left(plan, shifts, grid), grid.columns, limit)
+      Report {
+        width,
+        height,
+        copies: shifts.map(shift => copy_for(shift, font)),
+        rectangles: cells.map(rectangle => in_pixels(rectangle, font)),
+      }
+    }
+  }
+}
+
+// The runs of cells that are still wrong once these shifts have been made.
+fn runs_left(plan: Plan, shifts: [Shift], grid: Grid) -> List<Rectangle> {
+  shift_into = by_target(shifts, grid.rows())
+  var runs = List<Rectangle>(), wrong = List.filled(words_for(grid.columns), u64(0))
+  for Change { row, .. } in plan.changes {
+    shift = shift_into.get(row) else none
+    plan.mark_wrong(
+      row,
+      shift?.start else 0,
+      shift?.end else 0,
+      edit wrong,
+      proof_only(shift?.from else row),
+    )
+    add_runs(wrong, row, edit runs)
+  }
+
+  runs
+}
+
+fn copy_for(shift: Shift, font: Font) -> RowCopy {
+  cells = Rectangle { x: shift.start, y: shift.from, width: shift.end - shift.start, height: 1 }
+  RowCopy { source: in_pixels(cells, font), y: shift.to * font.height }
+}
+
+fn in_pixels(cells: Rectangle, font: Font) -> Rectangle {
+  Rectangle {
+    x: cells.x * font.width,
+    y: cells.y * font.height,
+    width: cells.width * font.width,
+    height: cells.height * font.height,
+  }
+}

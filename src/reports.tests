@@ -1,0 +1,150 @@
+import ./plain { ascii_font, unwritten }
+import ./plain_rectangles { measures_of }
+import ./screens { DoesNotFit, Screen, Work }
+
+// A screen of 80 by 24 cells, each of 8 by 16 pixels.
+type Rig { screen: Screen, pixels: List<u32> }
+
+fn Rig.new() -> Rig {
+  Rig { screen: Screen.new(ascii_font(8, 16)), pixels: List.filled(640 * 384, unwritten) }
+}
+
+fn Rig.show(edit self, grid: Grid, kind: ReportKind, limit: Limit? = none) -> Report {
+  @screen.update_with_report(grid, edit @pixels, 640, kind, limit).1
+}
+
+// A grid that starts with these rows.
+fn page(rows: [Text]) -> Grid {
+  var grid = Grid.new(80, 24)
+  for row, text in rows { _ = grid.write(0, row, text) }
+  grid
+}
+
+type Measures = (Int, Int, Int, Int)
+
+// Each copy's source and where it goes, and then the rectangles.
+fn Report.parts(self) -> (List<(Measures, Int)>, List<Measures>) {
+  (@copies.map(each => (measures_of([each.source])[0], each.y)), measures_of(@rectangles))
+}
+
+fn report_between(before: Grid, after: Grid, kind: ReportKind, limit: Limit? = none) -> Report {
+  var rig = Rig.new()
+  _ = rig.screen.update(before, edit rig.pixels, 640)
+  rig.show(after, kind, limit)
+}
+
+test "an update that draws everything reports the whole grid, and one that's refused is forgotten" {
+  var rig = Rig.new()
+  (grid, kind) = (page([]), each(ReportKind.all))
+  expect rig.show(grid, kind).parts() == ([], [(0, 0, 640, 384)])
+  expect rig.show(grid, kind).is_empty()
+  expect rig.screen.update_with_report(grid, edit rig.pixels, 639, kind) fails DoesNotFit {}
+  expect rig.show(grid, kind).is_empty()
+  rig.screen.invalidate()
+  expect rig.show(grid, kind).parts() == ([], [(0, 0, 640, 384)])
+}
+
+test "a change of size or stride reports the whole grid" {
+  var rig = Rig.new()
+  kind = each(ReportKind.all)
+  _ = rig.show(page([]), kind)
+  expect rig.show(Grid.new(70, 24), kind, 1).parts() == ([], [(0, 0, 560, 384)])
+  expect rig.show(Grid.new(70, 20), kind).parts() == ([], [(0, 0, 560, 320)])
+  (_, report) = rig.screen.update_with_report(Grid.new(70, 20), edit rig.pixels, 600, kind)
+  expect report.parts() == ([], [(0, 0, 560, 320)])
+}
+
+test "a grid with no cells has an empty report, and the next grid is sent whole" {
+  var rig = Rig.new()
+  (empty, kind) = (each(Grid.new(0, 0), Grid.new(0, 3), Grid.new(3, 0)), each(ReportKind.all))
+  expect rig.show(empty, kind).is_empty()
+  _ = rig.show(page([]), kind)
+  expect rig.show(empty, kind).is_empty()
+  expect rig.show(page([]), kind).parts() == ([], [(0, 0, 640, 384)])
+}
+
+test "a report covers its own update, and not an earlier one that had none" {
+  var rig = Rig.new()
+  _ = rig.show(page([]), :plain)
+  _ = rig.screen.update(page(["a"]), edit rig.pixels, 640)
+  expect rig.show(page(["ab"]), each(ReportKind.all)).parts() == ([], [(8, 0, 8, 16)])
+}
+
+test "each run of changed cells is a rectangle, until there are too many" {
+  var grid = page([])
+  _ = grid.write(75, 0, "12:00")
+  _ = grid.write(2, 3, "ls")
+  _ = grid.write(10, 3, "日")
+  kind = each(ReportKind.all)
+  runs: List<Measures> = [(600, 0, 40, 16), (16, 48, 16, 16), (80, 48, 16, 16)]
+  expect report_between(page([]), grid, kind).parts() == ([], runs)
+  expect report_between(page([]), grid, kind, 3).parts() == ([], runs)
+  expect report_between(page([]), grid, kind, 2).parts()
+    == ([], [(600, 0, 40, 16), (16, 48, 80, 16)])
+  expect report_between(page([]), grid, kind, 1).parts() == ([], [(16, 0, 624, 64)])
+}
+
+test "runs with the same columns join, though there's another run beside them" {
+  var grid = page([])
+  for row in 2..=4 { grid.fill(5, row, 5, '#') }
+  grid.put(0, 3, 'x')
+  expect report_between(page([]), grid, each(ReportKind.all)).parts()
+    == ([], [(40, 32, 40, 48), (0, 48, 8, 16)])
+}
+
+test "the nearest rectangles are joined first, and the topmost on a tie" {
+  var grid = page([])
+  for row in [0, 5, 7, 9] { grid.put(0, row, 'x') }
+  kind = each(ReportKind.all)
+  expect report_between(page([]), grid, kind, 3).parts()
+    == ([], [(0, 0, 8, 16), (0, 80, 8, 48), (0, 144, 8, 16)])
+  expect report_between(page([]), grid, kind, 2).parts() == ([], [(0, 0, 8, 16), (0, 80, 8, 80)])
+}
+
+fn three_lines() -> Grid { page(["a".repeat(60), "b".repeat(60), "c".repeat(40)]) }
+
+test "a scroll is sent as pixels in a plain report, and as copies in a copying one" {
+  before = three_lines()
+  var after = copy before, rig = Rig.new()
+  after.scroll(0, 24, 1)
+  _ = rig.show(before, :plain)
+  (work, _) = rig.screen.update_with_report(after, edit rig.pixels, 640, each(ReportKind.all))
+  expect work == Work { cells_drawn: 60, cells_moved: 100, rows_moved: 2 }
+
+  copies: List<(Measures, Int)> = [((0, 16, 480, 16), 0), ((0, 32, 320, 16), 16)]
+  expect report_between(before, after, :plain).parts() == ([], [(0, 0, 480, 32), (0, 32, 320, 16)])
+  expect report_between(before, after, :copying).parts()
+    == (copies, [(320, 16, 160, 16), (0, 32, 320, 16)])
+  expect report_between(before, after, :copying, 1).parts() == (copies, [(0, 16, 480, 32)])
+}
+
+test "a plain report leaves out a cell that was moved, but is as it was" {
+  before = page(["a".repeat(30) + "-" + "a".repeat(29), "b".repeat(30) + "-" + "b".repeat(29)])
+  var after = copy before
+  after.scroll(0, 24, 1)
+  expect report_between(before, after, :plain).parts()
+    == ([], [(0, 0, 240, 16), (248, 0, 232, 16), (0, 16, 480, 16)])
+  expect report_between(before, after, :plain, 2).parts() == ([], [(0, 0, 480, 32)])
+  expect report_between(before, after, :copying).parts()
+    == ([((0, 16, 480, 16), 0)], [(0, 16, 480, 16)])
+}
+
+test "when two rows are swapped, one is copied and the other is sent" {
+  (a, b) = ("a".repeat(60), "b".repeat(50))
+  expect report_between(page([a, b]), page([b, a]), :plain).parts() == ([], [(0, 0, 480, 32)])
+  expect report_between(page([a, b]), page([b, a]), :copying).parts()
+    == ([((0, 0, 480, 16), 16)], [(0, 0, 480, 16)])
+}
+
+test "rows that scroll down are copied from the bottom up" {
+  (a, b) = ("a".repeat(60), "b".repeat(60))
+  expect report_between(page([a, b]), page(["", a, b]), :copying).parts()
+    == ([((0, 16, 480, 16), 32), ((0, 0, 480, 16), 16)], [(0, 0, 480, 16)])
+}
+
+test "a copying report sends a cell that was right until a copy covered it" {
+  (a, b) = ("a".repeat(30), "b".repeat(30))
+  expect report_between(page(["{a}-{a}", "{b}+{b}"]), page(["{b}-{b}", "{b}+{b}"]), :copying)
+      .parts()
+    == ([((0, 16, 488, 16), 0)], [(240, 0, 8, 16)])
+}
