@@ -11,6 +11,16 @@ const reach = 1024
 
 // The work of going from one grid to another of the same size.
 pub fn plain_work(shown: Grid, wanted: Grid, costs: Costs) -> Work {
+  moves = plain_moves(shown, wanted, costs)
+  Work {
+    cells_drawn: plain_wrong(shown, wanted, moves).sum(row => row.count(is_wrong => is_wrong)),
+    cells_moved: moves.sum(move => move.span.end - move.span.start),
+    rows_moved: moves.size,
+  }
+}
+
+// The moves that are made on the way, in order.
+pub fn plain_moves(shown: Grid, wanted: Grid, costs: Costs) -> List<Move> {
   var moves = List<Move>(), last_distance = 0
   for row in 0..wanted.rows() {
     if shown.row(row) == wanted.row(row) { continue }
@@ -21,18 +31,20 @@ pub fn plain_work(shown: Grid, wanted: Grid, costs: Costs) -> Work {
     last_distance = from - row
   }
 
-  var work = Work {}, cells = List.filled_by(shown.rows(), row => copy shown.row(row))
-  for Move { from, to, span } in safe_order(moves, wanted.rows()) {
+  safe_order(moves, wanted.rows())
+}
+
+// Row by row, whether each cell is wrong once some moves have been made.
+pub fn plain_wrong(shown: Grid, wanted: Grid, moves: [Move]) -> List<List<Bool>> {
+  var cells = List.filled_by(shown.rows(), row => copy shown.row(row))
+  for Move { from, to, span } in moves {
     for at in span.start..span.end { cells[to][at] = cells[from][at] }
-    work.rows_moved += 1
-    work.cells_moved += span.end - span.start
   }
 
-  for row in 0..wanted.rows() {
-    for at, cell in wanted.row(row) { work.cells_drawn += Int(cells[row][at] != cell) }
-  }
-
-  work
+  List.filled_by(
+    wanted.rows(),
+    row => List.filled_by(wanted.columns, at => cells[row][at] != wanted.row(row)[at]),
+  )
 }
 
 // Where a row's blank end starts.

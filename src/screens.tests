@@ -2,6 +2,7 @@ import random { Rng }
 import unicode
 import ./cells { Cell, Pen, Style }
 import ./plain { ascii_font, grid_of, noise_font, redrawn, unwritten }
+import ./plain_reports { carry_out_plainly, plain_report }
 import ./plain_screens { plain_text_end, plain_work }
 
 // These make moves common even in the tests' short rows.
@@ -628,4 +629,75 @@ test "a session on any terminal takes the plain version's work" (
 test "a session with cells of any size takes the plain version's work" (seed: u64, setup: Setup) {
   set_time_limit(120s)
   play_session(18, 9, 3, seed, cheap_moves, setup)
+}
+
+// Updates the screen with no report, and copies of it with each kind of report. Expects the same
+// pixels and work from all of them, the plain version's reports, and a display that keeps up.
+fn Rig.show_with_reports(edit self, before: Grid, grid: Grid, limit: Limit) {
+  (old_screen, old_pixels) = (copy @screen, copy @pixels)
+  work = @screen.update(grid, edit @pixels, @stride)
+  for kind in ReportKind.all {
+    for most in [none, some(limit)] {
+      var screen = copy old_screen, pixels = copy old_pixels, display = copy old_pixels
+      (same_work, report) = screen.update_with_report(grid, edit pixels, @stride, kind, most)
+      expect same_work == work and pixels == @pixels
+      expect (report.copies, report.rectangles)
+        == plain_report(before, grid, @font, @screen.costs, kind, most)
+
+      carry_out_plainly(report, pixels, edit display, @stride)
+      expect display == pixels
+    }
+  }
+}
+
+type SmallLimit = Int where 1 <= it <= 6
+
+test "any run of frames has the plain version's reports" (
+  frames: Frames,
+  limit: SmallLimit,
+  has_margin: Bool,
+) {
+  set_time_limit(120s)
+  var grid = grid_of("abcdefghi/jklm/日本/n o  p/q///rstuvwx/yz".split('/').list())
+  var rig = Rig.new(grid, cheap_moves, Setup { width: 3, has_margin })
+  for edits in frames {
+    before = copy grid
+    for change in edits { change.apply(edit grid) }
+    rig.show_with_reports(before, grid, limit)
+  }
+}
+
+test "a session on any terminal has the plain version's reports" (
+  width: Columns,
+  height: Rows,
+  seed: u64,
+  limit: SmallLimit,
+  is_cheap: Bool,
+  is_shared: Bool,
+) {
+  set_time_limit(120s)
+  var terminal = Terminal { grid: Grid.new(width, height), rng: random.new(seed) }
+  costs = if is_cheap { cheap_moves } else { Costs {} }
+  var rig = Rig.new(terminal.grid, costs, Setup { width: 1, is_shared })
+  for _ in 0..5 {
+    before = copy terminal.grid
+    terminal.advance()
+    rig.show_with_reports(before, terminal.grid, limit)
+  }
+}
+
+test "equal grids have equal reports, whichever calls made them and however they're drawn" (
+  frames: Frames,
+  kind: ReportKind,
+  limit: SmallLimit?,
+) {
+  var grid = grid_of("abcdefghi/jklm/日本/n o  p/q///rstuvwx/yz".split('/').list())
+  var rig = Rig.new(grid, cheap_moves, dots)
+  var twin =
+    Rig.new(rebuilt(grid), cheap_moves, Setup { ..dots, is_shared: true, has_margin: false })
+  for edits in frames {
+    for change in edits { change.apply(edit grid) }
+    expect rig.screen.update_with_report(grid, edit rig.pixels, rig.stride, kind, limit)
+      == twin.screen.update_with_report(rebuilt(grid), edit twin.pixels, twin.stride, kind, limit)
+  }
 }
