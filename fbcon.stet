@@ -7,6 +7,7 @@ pub module
 
 import ./src/cells
 import ./src/fonts
+import ./src/framebuffers
 import ./src/grids
 import ./src/moves
 import ./src/rectangles
@@ -16,7 +17,7 @@ import ./src/screens
 pub type Screen = screens.Screen
 pub type Costs = moves.Costs
 pub type Work = screens.Work
-pub type DoesNotFit = screens.DoesNotFit
+pub type DoesNotFit = framebuffers.DoesNotFit
 
 pub type Report = reports.Report
 pub type ReportKind = reports.ReportKind

@@ -2,6 +2,7 @@
 import ./agendas { by_target }
 import ./column_sets { words_for }
 import ./fonts { Font }
+import ./framebuffers { DoesNotFit, fits }
 import ./grids { Grid }
 import ./jobs { Shift }
 import ./plans { Change, Plan }
@@ -28,6 +29,43 @@ pub type Report {
 pub Report is Equal
 
 pub fn Report.is_empty(self) -> Bool { @copies.is_empty() and @rectangles.is_empty() }
+
+// Carries the report out on a second buffer, from the framebuffer as its update left it. That only
+// writes the rectangles and the copies' targets, and only reads the second buffer for copies.
+pub fn Report.carry_out(self, pixels: [u32], stride: Size, edit second: [u32], second_stride: Size)
+    fails DoesNotFit {
+  if not (fits(@width, @height, pixels.size, stride)
+      and fits(@width, @height, second.size, second_stride)) {
+    fail DoesNotFit {}
+  }
+
+  for row_copy in @copies { copy_within(row_copy, edit second, second_stride) }
+  for rectangle in @rectangles { send(rectangle, pixels, stride, edit second, second_stride) }
+}
+
+fn copy_within(row_copy: RowCopy, edit pixels: [u32], stride: Size) {
+  RowCopy { source, y } = row_copy
+  for line in 0..source.height {
+    pixels.copy_items(
+      (source.y + line) * stride + source.x,
+      (y + line) * stride + source.x,
+      source.width,
+    )
+  }
+}
+
+fn send(
+  rectangle: Rectangle,
+  pixels: [u32],
+  stride: Size,
+  edit second: [u32],
+  second_stride: Size,
+) {
+  for y in rectangle.y..rectangle.bottom() {
+    (from, to) = (y * stride + rectangle.x, y * second_stride + rectangle.x)
+    second[to..to + rectangle.width].copy_from(pixels[from..from + rectangle.width])
+  }
+}
 
 // What an update did. Its shifts are in a safe order.
 pub type Outcome = unchanged | redrawn | planned(Plan, List<Shift>)

@@ -1,6 +1,6 @@
 import ./plain { ascii_font, unwritten }
 import ./plain_rectangles { measures_of }
-import ./screens { DoesNotFit, Screen, Work }
+import ./screens { Screen, Work }
 
 // A screen of 80 by 24 cells, each of 8 by 16 pixels.
 type Rig { screen: Screen, pixels: List<u32> }
@@ -147,4 +147,66 @@ test "a copying report sends a cell that was right until a copy covered it" {
   expect report_between(page(["{a}-{a}", "{b}+{b}"]), page(["{b}-{b}", "{b}+{b}"]), :copying)
       .parts()
     == ([((0, 16, 488, 16), 0)], [(240, 0, 8, 16)])
+}
+
+test "a second buffer with its own stride keeps up, and keeps its margin" {
+  var rig = Rig.new(), grid = three_lines(), second = List.filled(700 * 384, u32(7))
+  kind = each(ReportKind.all)
+  for _ in 0..2 {
+    rig.show(grid, kind).carry_out(rig.pixels, 640, edit second, 700)
+    for y in 0..384 {
+      expect second[700 * y..][..640] == rig.pixels[640 * y..][..640]
+      expect second[700 * y..][640..700] == List.filled(60, u32(7))
+    }
+
+    grid.scroll(0, 24, 1)
+  }
+}
+
+test "a report is refused if the grid doesn't fit either buffer, even if it's empty" {
+  var rig = Rig.new(), grid = three_lines(), second = List.filled(700 * 384, u32(7))
+  kind = each(ReportKind.all)
+
+  // The first report is the whole grid, the second is a scroll, and the third is empty.
+  for distance in [0, 1, 0] {
+    grid.scroll(0, 24, distance)
+    report = rig.show(grid, kind)
+    for stride in [0, 639, 701, 1 << 56] {
+      expect report.carry_out(rig.pixels, 640, edit second, stride) fails DoesNotFit {}
+      expect report.carry_out(rig.pixels, stride, edit second, 700) fails DoesNotFit {}
+    }
+
+    expect report.carry_out(
+      rig.pixels,
+      640,
+      edit second[..383 * 700 + 639],
+      700,
+    ) fails DoesNotFit {}
+    expect report.carry_out(rig.pixels[1..], 640, edit second, 700) fails DoesNotFit {}
+    expect second == List.filled(700 * 384, u32(7))
+  }
+}
+
+test "a second buffer's last line needs no margin, and a grid with no cells needs no buffer" {
+  var rig = Rig.new(), second = List.filled(383 * 700 + 640, u32(7))
+  rig.show(three_lines(), :plain).carry_out(rig.pixels, 640, edit second, 700)
+  expect second.last() == rig.pixels.last()
+  rig.show(each(Grid.new(0, 3), Grid.new(3, 0)), :plain).carry_out([], 0, edit second[..0], 0)
+}
+
+test "only a report's rectangles and targets are written, and copies read the second buffer" {
+  var rig = Rig.new(), grid = three_lines(), second = List.filled_by(700 * 384, at => u32(at))
+  _ = rig.show(grid, :copying)
+  grid.scroll(0, 24, 1)
+  rig.show(grid, :copying).carry_out(rig.pixels, 640, edit second, 700)
+  expect second == List.filled_by(700 * 384, at => {
+    (x, y) = (at % 700, at / 700)
+    if (y < 16 and x < 480) or (y < 32 and x < 320) {
+      u32(at + 16 * 700)
+    } else if (y < 32 and x < 480) or (y < 48 and x < 320) {
+      rig.pixels[640 * y + x]
+    } else {
+      u32(at)
+    }
+  })
 }

@@ -6,7 +6,7 @@
 import ./agendas { jobs_for, jobs_for_all, shifts_for }
 import ./crews { Sharing }
 import ./fonts { Font }
-import ./framebuffers { Spot, agree_with, has_room, is_replay_of, show }
+import ./framebuffers { DoesNotFit, Spot, agree_with, fits, has_room, is_replay_of, show }
 import ./frames { Frame }
 import ./grids { Grid }
 import ./jobs { Job, in_sweeps, is_safe }
@@ -46,13 +46,6 @@ pub spec fn Work.is_thrifty(self, changed: Int, costs: Costs) -> Bool {
   } else {
     @cost(costs) < changed * costs.draw_cell
   }
-}
-
-// The grid is wider than the stride, or runs past the end of the pixels.
-pub data DoesNotFit {}
-
-DoesNotFit is Shown {
-  fn text(self) -> Text { "the grid doesn't fit in the framebuffer" }
 }
 
 pub fn Screen.new(take font: Font, costs: Costs = Costs {}) -> Screen {
@@ -119,7 +112,9 @@ fn Screen.draw(edit self, grid: Grid, edit pixels: [u32], stride: Size) -> (Work
     fails DoesNotFit {
   spec frame = (old self).frame_for(grid, stride)
 
-  if not fits(grid, @painter.font, pixels.size, stride) { fail DoesNotFit {} }
+  (width, height) =
+    (i128(grid.columns) * @painter.font.width, i128(grid.rows()) * @painter.font.height)
+  if not fits(width, height, pixels.size, stride) { fail DoesNotFit {} }
   if grid.columns == 0 or grid.rows() == 0 {
     proof frames.none_wrong(frame, 0, grid.rows())
     @invalidate()
@@ -185,16 +180,6 @@ spec fn spares(
   after.size == before.size and every at in 0..after.size {
     if Spot.of(at, font, stride).is_spared(frame, has_moves) { after[at] == before[at] }
   }
-}
-
-fn fits(grid: Grid, font: Font, pixel_count: Size, stride: Size) -> Bool {
-  claim result == has_room(pixel_count, grid, font, stride)
-
-  width = i128(grid.columns) * font.width
-  height = i128(grid.rows()) * font.height
-  width == 0
-    or height == 0
-    or (width <= min(stride, pixel_count) and height - 1 <= (pixel_count - width) / stride)
 }
 
 fn Screen.has_layout(self, grid: Grid, stride: Size) -> Bool {

@@ -635,6 +635,7 @@ test "a session with cells of any size takes the plain version's work" (seed: u6
 // pixels and work from all of them, the plain version's reports, and a display that keeps up.
 fn Rig.show_with_reports(edit self, before: Grid, grid: Grid, limit: Limit) {
   (old_screen, old_pixels) = (copy @screen, copy @pixels)
+  second_stride = grid.columns * @font.width + limit % 3
   work = @screen.update(grid, edit @pixels, @stride)
   for kind in ReportKind.all {
     for most in [none, some(limit)] {
@@ -646,8 +647,23 @@ fn Rig.show_with_reports(edit self, before: Grid, grid: Grid, limit: Limit) {
 
       carry_out_plainly(report, pixels, edit display, @stride)
       expect display == pixels
+
+      var second = @with_stride(old_pixels, grid, second_stride)
+      report.carry_out(pixels, @stride, edit second, second_stride)
+      expect second == @with_stride(pixels, grid, second_stride)
     }
   }
+}
+
+// A grid's pixels, in a buffer that has another stride.
+fn Rig.with_stride(self, pixels: [u32], grid: Grid, stride: Size) -> List<u32> {
+  (width, height) = (grid.columns * @font.width, grid.rows() * @font.height)
+  var buffer = List.filled(height * stride, unwritten)
+  for y in 0..height {
+    buffer[y * stride..][..width].copy_from(pixels[y * @stride..][..width])
+  }
+
+  buffer
 }
 
 type SmallLimit = Int where 1 <= it <= 6
