@@ -1,6 +1,6 @@
 // Scrolls text on screens that are large enough to be shared among cores, with cells whose heights
 // don't divide evenly among them. `stet test` runs a parallel loop in order, but a script doesn't.
-import fbcon { CellSide, Font, Grid, Pen, Screen, Style }
+import fbcon { CellSide, Font, Grid, Pen, Rectangle, Report, ReportKind, Screen, Style }
 import random { Rng }
 
 const width = 1600
@@ -76,9 +76,48 @@ fn play(font: Font) {
   }
 }
 
+// Each kind of report keeps a second buffer up to date. An update with no report gives the same
+// pixels and work, and a screen with cells of one pixel, which is never shared, the same cells.
+fn play_with_reports(font: Font, kind: ReportKind) {
+  (columns, rows) = (width / font.width, height / font.height)
+  var screen = Screen.new(font), silent = Screen.new(font), small = Screen.new(Font.new(1, 1))
+  var pixels = List.filled(width * height, u32(7)), expected = copy pixels, second = copy pixels
+  var dots = List.filled(columns * rows, u32(7))
+  for (top, limit) in [(20, 1), (21, 9999), (24, 5), (23, 9999), (32, 1), (20, 16), (500, 9999)] {
+    grid = log_from(top, columns, rows)
+    (work, report) = screen.update_with_report(grid, edit pixels, width, kind, limit)
+    if work != silent.update(grid, edit expected, width) or pixels != expected {
+      panic("a report changed an update for cells {font.height} high")
+    }
+
+    report.carry_out(pixels, width, edit second, width)
+    if second != pixels {
+      panic("the second buffer is wrong for cells {font.height} high")
+    }
+
+    (_, alone) = small.update_with_report(grid, edit dots, columns, kind, limit)
+    if cells_of(report, font) != cells_of(alone, Font.new(1, 1)) {
+      panic("the report differs on one core for cells {font.height} high")
+    }
+  }
+}
+
+// The cells that a report reads, copies to and sends.
+fn cells_of(report: Report, font: Font) -> List<Rectangle> {
+  all = report.copies.flat_map(each => [each.source, each.target()]) + report.rectangles
+  all.map(each => Rectangle {
+    x: each.x / font.width,
+    y: each.y / font.height,
+    width: each.width / font.width,
+    height: each.height / font.height,
+  })
+}
+
 fn main() {
   var rng = random.new(1)
   for (cell_width, cell_height) in cell_sizes {
-    play(noise_font(cell_width, cell_height, edit rng))
+    font = noise_font(cell_width, cell_height, edit rng)
+    play(font)
+    for kind in ReportKind.all { play_with_reports(font, kind) }
   }
 }
