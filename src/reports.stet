@@ -3,9 +3,10 @@ import ./agendas { by_target }
 import ./column_sets { words_for }
 import ./fonts { Font }
 import ./framebuffers { DoesNotFit, fits }
+import ./frames { Frame }
 import ./grids { Grid }
-import ./jobs { Shift }
-import ./plans { Change, Plan }
+import ./jobs { Shift, are_safe }
+import ./plans { Change, Plan, lists_changes }
 import ./rectangles { Limit, Rectangle, add_runs, gather }
 
 // A plain report has no copies, and sends every cell that changed. A copying one has a copy for
@@ -70,13 +71,35 @@ fn send(
 // What an update did. Its shifts are in a safe order.
 pub type Outcome = unchanged | redrawn | planned(Plan, List<Shift>)
 
+// Whether an update of this frame could have had this outcome.
+pub spec fn Outcome.is_for(self, frame: Frame) -> Bool {
+  has_cells = frame.grid.columns > 0 and frame.grid.rows() > 0
+  match self {
+    :unchanged => not has_cells
+      or every row in 0..frame.grid.rows() { frame.now(row) == frame.wanted(row) }
+    :redrawn => has_cells and frame.shown.is_empty()
+    :planned(plan, shifts) => plan.frame == frame and is_followed(plan, shifts)
+  }
+}
+
+// Whether a plan has every row that changed, and these shifts are some of its moves, in a safe
+// order.
+spec fn is_followed(plan: Plan, shifts: [Shift]) -> Bool {
+  lists_changes(plan.changes, plan.frame.shown, plan.frame.grid, 0, plan.frame.shown.size)
+    and are_safe(shifts)
+    and every shift in shifts { plan.allows(shift) }
+}
+
 internal fn Report.of(
   outcome: Outcome,
   grid: Grid,
   font: Font,
   kind: ReportKind,
   limit: Limit?,
+  frame: ProofOnly<Frame>,
 ) -> Report {
+  proved require frame.grid == grid and outcome.is_for(frame)
+
   (width, height) = (grid.columns * font.width, grid.rows() * font.height)
   match outcome {
     :unchanged => Report { width, height, copies: [], rectangles: [] }
@@ -101,6 +124,8 @@ internal fn Report.of(
 
 // The runs of cells that are still wrong once these shifts have been made.
 fn runs_left(plan: Plan, shifts: [Shift], grid: Grid) -> List<Rectangle> {
+  proved require plan.frame.grid == grid and is_followed(plan, shifts)
+
   shift_into = by_target(shifts, grid.rows())
   var runs = List<Rectangle>(), wrong = List.filled(words_for(grid.columns), u64(0))
   for Change { row, .. } in plan.changes {

@@ -103,14 +103,22 @@ pub fn Screen.update_with_report(
   kind: ReportKind,
   limit: Limit? = none,
 ) -> (Work, Report) fails DoesNotFit {
+  spec frame = (old self).frame_for(grid, stride)
+
   (work, outcome) = @draw(grid, edit pixels, stride)
-  (work, Report.of(outcome, grid, @painter.font, kind, limit))
+  (work, Report.of(outcome, grid, @painter.font, kind, limit, proof_only(frame)))
 }
 
 // Does an update. It isn't told whether a report is wanted, so that can't change what it does.
-fn Screen.draw(edit self, grid: Grid, edit pixels: [u32], stride: Size) -> (Work, Outcome)
+inline fn Screen.draw(edit self, grid: Grid, edit pixels: [u32], stride: Size) -> (Work, Outcome)
     fails DoesNotFit {
+  spec font = old @painter.font
   spec frame = (old self).frame_for(grid, stride)
+  claim identical(@painter.font, font)
+  claim if succeeds { result.1.is_for(frame) }
+  claim if succeeds and ((old self).knows(old pixels) or not (old self).has_layout(grid, stride)) {
+    show(pixels, grid, font, stride) and @knows(pixels)
+  }
 
   (width, height) =
     (i128(grid.columns) * @painter.font.width, i128(grid.rows()) * @painter.font.height)
