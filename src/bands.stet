@@ -1,11 +1,31 @@
 // Cuts down a list of bands, which are rectangles that each lie below the one before.
+import ./coverings { are_bands, are_within, covers }
 import ./rectangles { Limit, Rectangle }
 
 // While there are too many bands, replaces two neighbors by the smallest rectangle that holds both.
 // They're the pair for which that adds the fewest cells, and the topmost on a tie.
-pub fn at_most(bands: [Rectangle], limit: Limit) -> List<Rectangle> {
+pub fn at_most(
+  bands: [Rectangle],
+  limit: Limit,
+  columns: ProofOnly<Size>,
+  rows: ProofOnly<Size>,
+) -> List<Rectangle> {
+  proved require are_bands(bands) and are_within(bands, columns, rows)
+  claim result.size <= limit and are_bands(result) and are_within(result, columns, rows)
+  claim every x: Int, y: Int {
+    if covers(bands, x, y) { covers(result, x, y) }
+  }
+
+  starts = group_starts(bands, limit)
   var joined = List<Rectangle>()
-  for at, starts_group in group_starts(bands, limit) {
+  for at, starts_group in starts {
+    invariant joined.size == starts[..at].count_of(true)
+    invariant are_bands(joined) and are_within(joined, columns, rows)
+    invariant every band in joined { at > 0 and band.bottom() <= bands[at - 1].bottom() }
+    invariant every x: Int, y: Int {
+      if covers(bands[..at], x, y) { covers(joined, x, y) }
+    }
+
     if starts_group {
       joined.push(bands[at])
     } else {
@@ -25,6 +45,8 @@ data Join { added: Int, at: Size }
 // Whether each band is the first of a group. A search of every pair for every join would take time
 // in the square of the rows, so the joins wait in a heap.
 fn group_starts(bands: [Rectangle], limit: Limit) -> List<Bool> {
+  claim result.size == bands.size and result.count_of(true) <= limit
+
   var starts = List.filled(bands.size, true), count = bands.size
 
   // A group is only kept up to date at its first band and its last.
@@ -33,6 +55,8 @@ fn group_starts(bands: [Rectangle], limit: Limit) -> List<Bool> {
   for at in 1..bands.size { joins.push(join_at(groups, at), is_better) }
 
   while count > limit {
+    invariant starts.size == bands.size and count == starts.count_of(true)
+
     join = joins.pop(is_better) else panic("there's a join for each pair of neighbors")
 
     // If either group has grown since, the heap has a newer join for them.

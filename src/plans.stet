@@ -258,7 +258,7 @@ pub inline fn Plan.mark_wrong(
 ) {
   proved require set.size == @words and any change in @changes { change.row == row }
   proved require start == end or @allows(Shift { from, to: row, start, end })
-  claim every column in 0..@frame.grid.columns {
+  claim every column in 0..64 * set.size {
     has(set, column) == differ_at(
       @frame.now(if start <= column < end { from } else { row }),
       @frame.wanted(row),

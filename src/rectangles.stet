@@ -1,6 +1,7 @@
 // Gathers the cells that a display has to be sent into rectangles.
 import ./bands { at_most }
-import ./column_sets { Runs }
+import ./column_sets { Runs, has }
+import ./coverings { are_bands, are_runs, are_tidy, are_within, covers, has_point, precedes }
 
 // `x` and `y` are its top left corner. In a report it's measured in pixels, and until then in
 // cells.
@@ -22,10 +23,24 @@ internal fn Rectangle.around(self, other: Rectangle) -> Rectangle {
 
 // Adds the longest runs in a set of a row's columns, as rectangles that are one row high. The runs
 // so far are all in rows above it.
-pub fn add_runs(set: [u64], row: Size, edit runs: List<Rectangle>) {
+pub fn add_runs(set: [u64], row: Size, edit runs: List<Rectangle>, columns: ProofOnly<Size>) {
+  proved require are_runs(runs) and are_within(runs, columns, row)
+  proved require every column in columns..64 * set.size { not has(set, column) }
+  claim are_runs(runs) and are_within(runs, columns, row + 1)
+  claim every x: Int, y: Int {
+    covers(runs, x, y) == (covers(old runs, x, y) or (y == row and has(set, x)))
+  }
+
   for word, bits in set {
+    invariant has_runs_before(old runs, runs, set, row, 64 * word)
+      and are_within(runs, columns, row + 1)
+
     var in_word = Runs.of(bits)
     while in_word.next() is some((first, last)) {
+      invariant in_word.word == bits
+      invariant has_runs_before(old runs, runs, set, row, 64 * word + in_word.done)
+        and are_within(runs, columns, row + 1)
+
       run = Rectangle { x: 64 * word + first, y: row, width: last - first, height: 1 }
 
       // A run can go on from one word to the next.
@@ -38,35 +53,101 @@ pub fn add_runs(set: [u64], row: Size, edit runs: List<Rectangle>) {
   }
 }
 
+// Whether a list of runs has gained just a set's columns before `end`, in its last row.
+spec fn has_runs_before(
+  before: [Rectangle],
+  runs: [Rectangle],
+  set: [u64],
+  row: Int,
+  end: Int,
+) -> Bool {
+  are_runs(runs)
+    and (every run in runs { run.y < row or run.x + run.width <= end })
+    and every x: Int, y: Int {
+      covers(runs, x, y) == (covers(before, x, y) or (y == row and x < end and has(set, x)))
+    }
+}
+
 // The rectangles that send these runs, and other cells too if that's needed to keep to the limit.
-pub fn gather(runs: [Rectangle], columns: Size, limit: Limit?) -> List<Rectangle> {
-  exact = stacked(runs, columns)
+pub fn gather(
+  runs: [Rectangle],
+  columns: Size,
+  limit: Limit?,
+  rows: ProofOnly<Size>,
+) -> List<Rectangle> {
+  proved require are_runs(runs) and are_within(runs, columns, rows)
+  claim are_tidy(result) and are_within(result, columns, rows)
+  claim if limit is some(most) { result.size <= most }
+  claim every x: Int, y: Int {
+    if covers(runs, x, y) { covers(result, x, y) }
+  }
+
+  claim if limit is none {
+    every x: Int, y: Int { covers(result, x, y) == covers(runs, x, y) }
+  }
+
+  exact = stacked(runs, columns, rows)
   most = limit else return exact
-  if exact.size <= most { exact } else { at_most(stacked(one_for_each_row(runs), columns), most) }
+  if exact.size <= most { return exact }
+  bands = stacked(one_for_each_row(runs, proof_only(columns), rows), columns, rows)
+  at_most(bands, most, proof_only(columns), rows)
 }
 
 // Replaces each row's runs by one, from the first of them to the last.
-fn one_for_each_row(runs: [Rectangle]) -> List<Rectangle> {
-  var rows = List<Rectangle>()
-  for run in runs {
-    if rows.last() is some(before) and before.y == run.y {
-      rows[rows.size - 1] = before.around(run)
+fn one_for_each_row(
+  runs: [Rectangle],
+  columns: ProofOnly<Size>,
+  rows: ProofOnly<Size>,
+) -> List<Rectangle> {
+  proved require are_runs(runs) and are_within(runs, columns, rows)
+  claim are_runs(result) and are_bands(result) and are_within(result, columns, rows)
+  claim every x: Int, y: Int {
+    if covers(runs, x, y) { covers(result, x, y) }
+  }
+
+  var long_runs = List<Rectangle>()
+  for done, run in runs {
+    invariant are_runs(long_runs) and are_bands(long_runs) and are_within(long_runs, columns, rows)
+    invariant every long in long_runs { done > 0 and long.y <= runs[done - 1].y }
+    invariant every x: Int, y: Int {
+      if covers(runs[..done], x, y) { covers(long_runs, x, y) }
+    }
+
+    if long_runs.last() is some(before) and before.y == run.y {
+      long_runs[long_runs.size - 1] = before.around(run)
     } else {
-      rows.push(run)
+      long_runs.push(run)
     }
   }
 
-  rows
+  long_runs
 }
 
 // Joins the runs that have the same columns, in rows that touch. The runs are listed by top edge
 // and then by left edge, and so is the result.
-fn stacked(runs: [Rectangle], columns: Size) -> List<Rectangle> {
+fn stacked(runs: [Rectangle], columns: Size, rows: ProofOnly<Size>) -> List<Rectangle> {
+  proved require are_runs(runs) and are_within(runs, columns, rows)
+  claim are_tidy(result) and are_within(result, columns, rows)
+  claim if are_bands(runs) { are_bands(result) }
+  claim every x: Int, y: Int { covers(result, x, y) == covers(runs, x, y) }
+
   var stacks = List<Rectangle>()
 
   // For each column, the last of the stacks that starts there.
   var latest = List<Size?>.filled(columns, none)
-  for run in runs {
+  for done, run in runs {
+    invariant are_tidy(stacks) and are_within(stacks, columns, rows)
+    invariant every stack in stacks {
+      every later in done..runs.size { precedes(stack, runs[later]) }
+    }
+
+    invariant if are_bands(runs) {
+      are_bands(stacks)
+        and every stack in stacks { done > 0 and stack.bottom() <= runs[done - 1].bottom() }
+    }
+
+    invariant every x: Int, y: Int { covers(stacks, x, y) == covers(runs[..done], x, y) }
+
     if latest[run.x] is some(at) and stacks[at].is_just_above(run) {
       stacks[at].height += 1
     } else {

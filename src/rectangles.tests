@@ -8,10 +8,10 @@ fn gathered(cells: [List<Bool>], limit: Limit? = none) -> List<Rectangle> {
   for row, flags in cells {
     var set = List.filled(words_for(columns), u64(0))
     for column, is_sent in flags { add_if(edit set, column, is_sent) }
-    add_runs(set, row, edit runs)
+    add_runs(set, row, edit runs, proof_only(columns))
   }
 
-  gather(runs, columns, limit)
+  gather(runs, columns, limit, proof_only(cells.size))
 }
 
 // Rows are separated by slashes, and a # is a cell to send.

@@ -1,6 +1,7 @@
 // Says what an update changed, for a display that isn't the memory that's drawn in.
 import ./agendas { by_target }
 import ./column_sets { words_for }
+import ./coverings { are_apart, are_runs, are_tidy, are_within, covers, is_within }
 import ./fonts { Font }
 import ./framebuffers { DoesNotFit, fits }
 import ./frames { Frame }
@@ -26,6 +27,7 @@ pub type Report {
   pub readonly copies: List<RowCopy>,
   pub readonly rectangles: List<Rectangle>,
 }
+  claim are_tidy(@rectangles) and are_within(@rectangles, @width, @height)
 
 pub Report is Equal
 
@@ -99,6 +101,8 @@ internal fn Report.of(
   frame: ProofOnly<Frame>,
 ) -> Report {
   proved require frame.grid == grid and outcome.is_for(frame)
+  claim result.width == grid.columns * font.width and result.height == grid.rows() * font.height
+  claim if limit is some(most) { result.rectangles.size <= most }
 
   (width, height) = (grid.columns * font.width, grid.rows() * font.height)
   match outcome {
@@ -111,7 +115,7 @@ internal fn Report.of(
     }
     :planned(plan, all_shifts) => {
       shifts: [Shift] = if kind is :copying { all_shifts } else { [] }
-      cells = gather(runs_left(plan, shifts, grid), grid.columns, limit)
+      cells = gather(runs_left(plan, shifts, grid), grid.columns, limit, proof_only(grid.rows()))
       Report {
         width,
         height,
@@ -125,10 +129,14 @@ internal fn Report.of(
 // The runs of cells that are still wrong once these shifts have been made.
 fn runs_left(plan: Plan, shifts: [Shift], grid: Grid) -> List<Rectangle> {
   proved require plan.frame.grid == grid and is_followed(plan, shifts)
+  claim are_runs(result) and are_within(result, grid.columns, grid.rows())
 
   shift_into = by_target(shifts, grid.rows())
   var runs = List<Rectangle>(), wrong = List.filled(words_for(grid.columns), u64(0))
-  for Change { row, .. } in plan.changes {
+  for at, Change { row, .. } in plan.changes {
+    invariant are_runs(runs)
+    invariant are_within(runs, grid.columns, if at == 0 { 0 } else { plan.changes[at - 1].row + 1 })
+
     shift = shift_into.get(row) else none
     plan.mark_wrong(
       row,
@@ -137,7 +145,7 @@ fn runs_left(plan: Plan, shifts: [Shift], grid: Grid) -> List<Rectangle> {
       edit wrong,
       proof_only(shift?.from else row),
     )
-    add_runs(wrong, row, edit runs)
+    add_runs(wrong, row, edit runs, proof_only(grid.columns))
   }
 
   runs

@@ -103,7 +103,15 @@ pub fn Screen.update_with_report(
   kind: ReportKind,
   limit: Limit? = none,
 ) -> (Work, Report) fails DoesNotFit {
+  spec font = old @painter.font
   spec frame = (old self).frame_for(grid, stride)
+
+  // By its type's claims, a report's rectangles aren't empty, don't overlap, and stay within this.
+  claim if succeeds {
+    result.1.width == grid.columns * font.width and result.1.height == grid.rows() * font.height
+  }
+
+  claim if succeeds and limit is some(most) { result.1.rectangles.size <= most }
 
   (work, outcome) = @draw(grid, edit pixels, stride)
   (work, Report.of(outcome, grid, @painter.font, kind, limit, proof_only(frame)))
