@@ -60,6 +60,15 @@ pub proof fn locate(pixel: Int, stride: Int, y: Int) {
   claim if y_of(pixel, stride) == y { x_of(pixel, stride) == pixel - y * stride }
 }
 
+pub proof fn point_at(x: Int, y: Int, stride: Int) {
+  require 0 <= x < stride, y >= 0
+  claim y * stride + x >= 0
+    and x_of(y * stride + x, stride) == x
+    and y_of(y * stride + x, stride) == y
+
+  locate(y * stride + x, stride, y)
+}
+
 pub proof fn paints_nothing(
   canvas: Canvas,
   pixels: [u32],

@@ -1,7 +1,11 @@
 // Says what an update changed, for a display that isn't the memory that's drawn in.
 import ./agendas { by_target }
-import ./column_sets { words_for }
-import ./coverings { are_apart, are_runs, are_tidy, are_within, covers, is_within }
+import ./column_sets { has, words_for }
+import ./coverings { are_runs, are_tidy, are_within, covers, has_point }
+import ./displays {
+  are_copies_for, are_safe_copies, covers_wrong_cells, is_wrong_after, is_copy_for, is_left_wrong,
+  is_scaled, sends_the_rest,
+}
 import ./fonts { Font }
 import ./framebuffers { DoesNotFit, fits }
 import ./frames { Frame }
@@ -28,10 +32,15 @@ pub type Report {
   pub readonly rectangles: List<Rectangle>,
 }
   claim are_tidy(@rectangles) and are_within(@rectangles, @width, @height)
+  claim are_safe_copies(@copies, @width, @height)
 
 pub Report is Equal
 
 pub fn Report.is_empty(self) -> Bool { @copies.is_empty() and @rectangles.is_empty() }
+
+pub spec fn Report.is_whole_grid(self) -> Bool {
+  @copies.is_empty() and @rectangles == [Rectangle { x: 0, y: 0, width: @width, height: @height }]
+}
 
 // Carries the report out on a second buffer, from the framebuffer as its update left it. That only
 // writes the rectangles and the copies' targets, and only reads the second buffer for copies.
@@ -84,6 +93,10 @@ pub spec fn Outcome.is_for(self, frame: Frame) -> Bool {
   }
 }
 
+pub spec fn Outcome.rows_moved(self) -> Int {
+  if self is :planned(_, shifts) { shifts.size } else { 0 }
+}
+
 // Whether a plan has every row that changed, and these shifts are some of its moves, in a safe
 // order.
 spec fn is_followed(plan: Plan, shifts: [Shift]) -> Bool {
@@ -103,6 +116,10 @@ internal fn Report.of(
   proved require frame.grid == grid and outcome.is_for(frame)
   claim result.width == grid.columns * font.width and result.height == grid.rows() * font.height
   claim if limit is some(most) { result.rectangles.size <= most }
+  claim sends_the_rest(result, frame, font, limit is none)
+  claim result.copies.size == if kind is :copying { outcome.rows_moved() } else { 0 }
+  claim if outcome is :unchanged { result.is_empty() }
+  claim if outcome is :redrawn { result.is_whole_grid() }
 
   (width, height) = (grid.columns * font.width, grid.rows() * font.height)
   match outcome {
@@ -113,30 +130,56 @@ internal fn Report.of(
       copies: [],
       rectangles: [Rectangle { x: 0, y: 0, width, height }],
     }
-    :planned(plan, all_shifts) => {
-      shifts: [Shift] = if kind is :copying { all_shifts } else { [] }
-      cells = gather(runs_left(plan, shifts, grid), grid.columns, limit, proof_only(grid.rows()))
-      Report {
-        width,
-        height,
-        copies: shifts.map(shift => copy_for(shift, font)),
-        rectangles: cells.map(rectangle => in_pixels(rectangle, font)),
-      }
-    }
+    :planned(plan, shifts) =>
+      Report.after(plan, if kind is :copying { shifts } else { [] }, grid, font, limit)
   }
+}
+
+// The report that copies these shifts, and sends the cells that they leave wrong.
+fn Report.after(plan: Plan, shifts: [Shift], grid: Grid, font: Font, limit: Limit?) -> Report {
+  proved require plan.frame.grid == grid and is_followed(plan, shifts)
+  claim result.width == grid.columns * font.width and result.height == grid.rows() * font.height
+  claim if limit is some(most) { result.rectangles.size <= most }
+  claim result.copies.size == shifts.size
+    and sends_the_rest(result, plan.frame, font, limit is none)
+
+  cells = gather(runs_left(plan, shifts, grid), grid.columns, limit, proof_only(grid.rows()))
+  copies = shifts.map(shift => copy_for(shift, font))
+  rectangles = cells.map(rectangle => in_pixels(rectangle, font))
+  proof {
+    displays.copies_are_safe(copies, shifts, font, grid.columns, grid.rows())
+    displays.pixels_are_tidy(rectangles, cells, font, grid.columns, grid.rows())
+  }
+
+  (width, height) = (grid.columns * font.width, grid.rows() * font.height)
+  prove every y in 0..height {
+    every x in 0..width {
+      is_wrong = is_left_wrong(plan.frame, font, copies, x, y)
+      if is_wrong or limit is none { covers(rectangles, x, y) == is_wrong }
+    }
+  } by {
+    displays.point_is_as_its_cell(plan.frame, font, copies, shifts, x, y)
+    displays.pixels_cover_cells(rectangles, cells, font, x, y)
+  }
+
+  Report { width, height, copies, rectangles }
 }
 
 // The runs of cells that are still wrong once these shifts have been made.
 fn runs_left(plan: Plan, shifts: [Shift], grid: Grid) -> List<Rectangle> {
   proved require plan.frame.grid == grid and is_followed(plan, shifts)
   claim are_runs(result) and are_within(result, grid.columns, grid.rows())
+  claim covers_wrong_cells(result, plan.frame, shifts, grid.rows())
 
   shift_into = by_target(shifts, grid.rows())
   var runs = List<Rectangle>(), wrong = List.filled(words_for(grid.columns), u64(0))
+  spec var rows_done = 0
   for at, Change { row, .. } in plan.changes {
-    invariant are_runs(runs)
-    invariant are_within(runs, grid.columns, if at == 0 { 0 } else { plan.changes[at - 1].row + 1 })
+    invariant rows_done == if at == 0 { 0 } else { plan.changes[at - 1].row + 1 }
+    invariant are_runs(runs) and are_within(runs, grid.columns, rows_done)
+    invariant covers_wrong_cells(runs, plan.frame, shifts, rows_done)
 
+    proof displays.pass_right_rows(runs, plan.frame, shifts, rows_done, row)
     shift = shift_into.get(row) else none
     plan.mark_wrong(
       row,
@@ -145,18 +188,30 @@ fn runs_left(plan: Plan, shifts: [Shift], grid: Grid) -> List<Rectangle> {
       edit wrong,
       proof_only(shift?.from else row),
     )
+    prove every column: Int {
+      has(wrong, column) == is_wrong_after(plan.frame, shifts, column, row)
+    } by {
+      displays.shift_decides(shifts, shifts.size, column, row)
+    }
+
     add_runs(wrong, row, edit runs, proof_only(grid.columns))
+    spec rows_done = row + 1
   }
 
+  proof displays.pass_right_rows(runs, plan.frame, shifts, rows_done, grid.rows())
   runs
 }
 
 fn copy_for(shift: Shift, font: Font) -> RowCopy {
+  claim is_copy_for(result, shift, font)
+
   cells = Rectangle { x: shift.start, y: shift.from, width: shift.end - shift.start, height: 1 }
   RowCopy { source: in_pixels(cells, font), y: shift.to * font.height }
 }
 
 fn in_pixels(cells: Rectangle, font: Font) -> Rectangle {
+  claim is_scaled(result, cells, font)
+
   Rectangle {
     x: cells.x * font.width,
     y: cells.y * font.height,

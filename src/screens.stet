@@ -5,6 +5,7 @@
 // takes, but not the picture.
 import ./agendas { jobs_for, jobs_for_all, shifts_for }
 import ./crews { Sharing }
+import ./displays { leads_to, sends_the_rest }
 import ./fonts { Font }
 import ./framebuffers { DoesNotFit, Spot, agree_with, fits, has_room, is_replay_of, show }
 import ./frames { Frame }
@@ -113,8 +114,31 @@ pub fn Screen.update_with_report(
 
   claim if succeeds and limit is some(most) { result.1.rectangles.size <= most }
 
+  // The report turns the old pixels into the new ones.
+  spec was_known = (old self).knows(old pixels) or not (old self).has_layout(grid, stride)
+  claim if succeeds and was_known { leads_to(result.1, old pixels, pixels, stride) }
+
+  // It says no more than it has to.
+  claim if succeeds { sends_the_rest(result.1, frame, font, limit is none) }
+  claim if succeeds {
+    result.1.copies.size == if kind is :copying { result.0.rows_moved } else { 0 }
+  }
+
+  claim if succeeds and (old self).is_showing(grid, stride) { result.1.is_empty() }
+  claim if succeeds
+      and grid.columns > 0
+      and grid.rows() > 0
+      and not (old self).has_layout(grid, stride) {
+    result.1.is_whole_grid()
+  }
+
   (work, outcome) = @draw(grid, edit pixels, stride)
-  (work, Report.of(outcome, grid, @painter.font, kind, limit, proof_only(frame)))
+  report = Report.of(outcome, grid, @painter.font, kind, limit, proof_only(frame))
+  proof if was_known {
+    displays.cells_lead_to_pixels(report, frame, font, old pixels, pixels, stride)
+  }
+
+  (work, report)
 }
 
 // Does an update. It isn't told whether a report is wanted, so that can't change what it does.
@@ -123,7 +147,10 @@ inline fn Screen.draw(edit self, grid: Grid, edit pixels: [u32], stride: Size) -
   spec font = old @painter.font
   spec frame = (old self).frame_for(grid, stride)
   claim identical(@painter.font, font)
-  claim if succeeds { result.1.is_for(frame) }
+  claim if succeeds {
+    result.1.is_for(frame) and result.1.rows_moved() == result.0.rows_moved
+  }
+
   claim if succeeds and ((old self).knows(old pixels) or not (old self).has_layout(grid, stride)) {
     show(pixels, grid, font, stride) and @knows(pixels)
   }

@@ -1,0 +1,115 @@
+// What a display shows once it has carried out a report, and why that's what the framebuffer does.
+
+part proofs/displays
+
+import ./canvases { column_has_pixel }
+import ./coverings { are_apart, are_tidy, are_within, covers, has_point, is_within }
+import ./fonts { Font }
+import ./framebuffers { Spot, agree_with, grid_is_inside, has_room, show }
+import ./frames { Frame }
+import ./jobs { Shift, are_safe }
+import ./rectangles { Rectangle }
+import ./reports { Report, RowCopy }
+import ./shown_rows { differ_at }
+
+// The line that a point's pixel was on at the start, once so many copies have been made in turn.
+pub spec fn first_line(copies: [RowCopy], done: Int, x: Int, y: Int) -> Int {
+  decreases done
+
+  last = copies.get(done - 1) else return y
+  is_copied = has_point(last.target(), x, y)
+  first_line(copies, done - 1, x, if is_copied { y - last.y + last.source.y } else { y })
+}
+
+// The same for cells, with shifts in place of copies.
+pub spec fn first_row(shifts: [Shift], done: Int, column: Int, row: Int) -> Int {
+  decreases done
+
+  last = shifts.get(done - 1) else return row
+  is_copied = last.to == row and last.start <= column < last.end
+  first_row(shifts, done - 1, column, if is_copied { last.from } else { row })
+}
+
+pub spec fn is_wrong_after(frame: Frame, shifts: [Shift], column: Int, row: Int) -> Bool {
+  differ_at(frame.now(first_row(shifts, shifts.size, column, row)), frame.wanted(row), column)
+}
+
+// Whether some runs are just the cells that the shifts leave wrong, in the rows up to `bottom`.
+pub spec fn covers_wrong_cells(
+  runs: [Rectangle],
+  frame: Frame,
+  shifts: [Shift],
+  bottom: Int,
+) -> Bool {
+  every column: Int, row: Int {
+    covers(runs, column, row) == (0 <= row < bottom and is_wrong_after(frame, shifts, column, row))
+  }
+}
+
+// Whether each copy stays within a grid of this size, and reads nothing that it or an earlier one
+// writes.
+pub spec fn are_safe_copies(copies: [RowCopy], width: Int, height: Int) -> Bool {
+  every later, each in copies {
+    is_within(each.source, width, height)
+      and is_within(each.target(), width, height)
+      and every earlier in 0..later + 1 { are_apart(copies[earlier].target(), each.source) }
+  }
+}
+
+// Whether a rectangle has just the pixels of some cells.
+pub spec fn is_scaled(pixels: Rectangle, cells: Rectangle, font: Font) -> Bool {
+  pixels.x == cells.x * font.width
+    and pixels.y == cells.y * font.height
+    and pixels.x + pixels.width == (cells.x + cells.width) * font.width
+    and pixels.y + pixels.height == (cells.y + cells.height) * font.height
+}
+
+pub spec fn are_scaled(pixels: [Rectangle], cells: [Rectangle], font: Font) -> Bool {
+  pixels.size == cells.size and every at in 0..cells.size { is_scaled(pixels[at], cells[at], font) }
+}
+
+// Whether a copy has just the pixels of a shift's cells.
+pub spec fn is_copy_for(row_copy: RowCopy, shift: Shift, font: Font) -> Bool {
+  row_copy.source.x == shift.start * font.width
+    and row_copy.source.x + row_copy.source.width == shift.end * font.width
+    and row_copy.source.y == shift.from * font.height
+    and row_copy.source.height == font.height
+    and row_copy.y == shift.to * font.height
+}
+
+pub spec fn are_copies_for(copies: [RowCopy], shifts: [Shift], font: Font) -> Bool {
+  copies.size == shifts.size
+    and every at in 0..shifts.size { is_copy_for(copies[at], shifts[at], font) }
+}
+
+// Whether a point's cell is still wrong once some copies have been made. With no record of what's
+// shown, every cell is.
+pub spec fn is_left_wrong(frame: Frame, font: Font, copies: [RowCopy], x: Int, y: Int) -> Bool {
+  line = first_line(copies, copies.size, x, y)
+  column = x / font.width
+  line % font.height != y % font.height
+    or frame.now(line / font.height).get(column) != frame.wanted(y / font.height).get(column)
+}
+
+// Whether a report sends each cell that its copies leave wrong, and if it `is_exact`, no other.
+pub spec fn sends_the_rest(report: Report, frame: Frame, font: Font, is_exact: Bool) -> Bool {
+  every y in 0..report.height {
+    every x in 0..report.width {
+      is_wrong = is_left_wrong(frame, font, report.copies, x, y)
+      if is_wrong or is_exact { covers(report.rectangles, x, y) == is_wrong }
+    }
+  }
+}
+
+// Whether each of the grid's pixels is either sent by a report, or is already right after its
+// copies.
+pub spec fn leads_to(report: Report, before: [u32], after: [u32], stride: Int) -> Bool {
+  every y in 0..report.height {
+    every x in 0..report.width {
+      line = first_line(report.copies, report.copies.size, x, y)
+      covers(report.rectangles, x, y)
+        or (0 <= line < report.height
+          and after.get(y * stride + x) == before.get(line * stride + x))
+    }
+  }
+}

@@ -1,0 +1,231 @@
+part of displays
+
+// In a safe order, a shift finds its source as it was at the start.
+pub proof fn shift_decides(shifts: [Shift], done: Int, column: Int, row: Int) {
+  require are_safe(shifts), 0 <= done <= shifts.size
+
+  claim every at in 0..done {
+    if shifts[at].to == row and shifts[at].start <= column < shifts[at].end {
+      first_row(shifts, done, column, row) == shifts[at].from
+    }
+  }
+
+  claim first_row(shifts, done, column, row) == row or any at in 0..done {
+    shifts[at].to == row and shifts[at].start <= column < shifts[at].end
+  }
+
+  decreases done
+
+  if done > 0 {
+    shift_decides(shifts, done - 1, column, row)
+    shift_decides(shifts, done - 1, column, shifts[done - 1].from)
+  }
+}
+
+// Nothing is shifted into a row that's already right, so it stays right.
+pub proof fn pass_right_rows(
+  runs: [Rectangle],
+  frame: Frame,
+  shifts: [Shift],
+  top: Int,
+  bottom: Int,
+) {
+  require are_safe(shifts), every shift in shifts { frame.now(shift.to) != frame.wanted(shift.to) }
+  require top <= bottom, every row in top..bottom { frame.now(row) == frame.wanted(row) }
+  require covers_wrong_cells(runs, frame, shifts, top)
+  claim covers_wrong_cells(runs, frame, shifts, bottom)
+
+  prove every column: Int, row: Int {
+    if top <= row < bottom { not is_wrong_after(frame, shifts, column, row) }
+  } by {
+    shift_decides(shifts, shifts.size, column, row)
+  }
+}
+
+pub proof fn pixels_are_tidy(
+  pixels: [Rectangle],
+  cells: [Rectangle],
+  font: Font,
+  columns: Int,
+  rows: Int,
+) {
+  require are_scaled(pixels, cells, font), are_tidy(cells), are_within(cells, columns, rows)
+  claim are_tidy(pixels) and are_within(pixels, columns * font.width, rows * font.height)
+}
+
+pub proof fn pixels_cover_cells(
+  pixels: [Rectangle],
+  cells: [Rectangle],
+  font: Font,
+  x: Int,
+  y: Int,
+) {
+  require are_scaled(pixels, cells, font), x >= 0, y >= 0
+  claim covers(pixels, x, y) == covers(cells, x / font.width, y / font.height)
+
+  prove every at in 0..cells.size {
+    has_point(pixels[at], x, y) == has_point(cells[at], x / font.width, y / font.height)
+  } by {
+    column_has_pixel(font.width, x, cells[at].x, cells[at].x + cells[at].width)
+    column_has_pixel(font.height, y, cells[at].y, cells[at].y + cells[at].height)
+  }
+}
+
+pub proof fn copies_are_safe(
+  copies: [RowCopy],
+  shifts: [Shift],
+  font: Font,
+  columns: Int,
+  rows: Int,
+) {
+  require are_copies_for(copies, shifts, font), are_safe(shifts)
+  require every shift in shifts {
+    shift.start < shift.end <= columns and max(shift.from, shift.to) < rows
+  }
+
+  claim are_safe_copies(copies, columns * font.width, rows * font.height)
+}
+
+// Copies keep a pixel in its place in the cell that the shifts move.
+proof fn copies_move_cells(
+  copies: [RowCopy],
+  shifts: [Shift],
+  font: Font,
+  done: Int,
+  x: Int,
+  y: Int,
+) {
+  require are_copies_for(copies, shifts, font), 0 <= done <= shifts.size, x >= 0, y >= 0
+
+  spec line = first_line(copies, done, x, y)
+  claim line >= 0 and line % font.height == y % font.height
+  claim line / font.height == first_row(shifts, done, x / font.width, y / font.height)
+
+  decreases done
+
+  if done > 0 {
+    (last, shift) = (copies[done - 1], shifts[done - 1])
+    column_has_pixel(font.width, x, shift.start, shift.end)
+    column_has_pixel(font.height, y, shift.to, shift.to + 1)
+    if has_point(last.target(), x, y) {
+      above = y - last.y + last.source.y
+      prove above / font.height == shift.from and above % font.height == y % font.height
+      copies_move_cells(copies, shifts, font, done - 1, x, above)
+    } else {
+      copies_move_cells(copies, shifts, font, done - 1, x, y)
+    }
+  }
+}
+
+pub proof fn point_is_as_its_cell(
+  frame: Frame,
+  font: Font,
+  copies: [RowCopy],
+  shifts: [Shift],
+  x: Int,
+  y: Int,
+) {
+  require frame.has_one_size(), are_copies_for(copies, shifts, font), are_safe(shifts)
+  require every shift in shifts { shift.from < frame.grid.rows() }
+  require 0 <= x < frame.grid.columns * font.width, 0 <= y < frame.grid.rows() * font.height
+
+  spec column = x / font.width
+  spec row = y / font.height
+  claim 0 <= column < frame.grid.columns and 0 <= row < frame.grid.rows()
+  claim is_left_wrong(frame, font, copies, x, y) == is_wrong_after(frame, shifts, column, row)
+
+  column_has_pixel(font.width, x, 0, frame.grid.columns)
+  column_has_pixel(font.height, y, 0, frame.grid.rows())
+  copies_move_cells(copies, shifts, font, shifts.size, x, y)
+  shift_decides(shifts, shifts.size, column, row)
+  prove 0 <= first_row(shifts, shifts.size, column, row) < frame.grid.rows()
+}
+
+// A cell that isn't wrong has the right pixels.
+proof fn point_is_right(
+  frame: Frame,
+  font: Font,
+  before: [u32],
+  after: [u32],
+  stride: Int,
+  x: Int,
+  y: Int,
+  line: Int,
+) {
+  require frame.shown.is_empty() or frame.has_one_size()
+  require before.size == after.size, has_room(after.size, frame.grid, font, stride)
+  require agree_with(before, frame.shown, font, stride), show(after, frame.grid, font, stride)
+  require 0 <= x < frame.grid.columns * font.width, 0 <= y < frame.grid.rows() * font.height
+  require line >= 0, line % font.height == y % font.height
+  require frame.now(line / font.height).get(x / font.width)
+    == frame.wanted(y / font.height).get(x / font.width)
+  claim line < frame.grid.rows() * font.height
+  claim after.get(y * stride + x) == before.get(line * stride + x)
+
+  column_has_pixel(font.width, x, 0, frame.grid.columns)
+  column_has_pixel(font.height, y, 0, frame.grid.rows())
+  column_has_pixel(font.height, line, 0, frame.grid.rows())
+  canvases.point_at(x, y, stride)
+  canvases.point_at(x, line, stride)
+  grid_is_inside(y * stride + x, after.size, frame.grid, font, stride)
+  grid_is_inside(line * stride + x, after.size, frame.grid, font, stride)
+}
+
+// Copies that stay within the grid take their pixels from it.
+pub proof fn line_is_within(copies: [RowCopy], width: Int, height: Int, done: Int, x: Int, y: Int) {
+  require are_safe_copies(copies, width, height), 0 <= y < height
+  claim 0 <= first_line(copies, done, x, y) < height
+  decreases done
+
+  if copies.get(done - 1) is some(last) {
+    is_copied = has_point(last.target(), x, y)
+    line_is_within(
+      copies,
+      width,
+      height,
+      done - 1,
+      x,
+      if is_copied { y - last.y + last.source.y } else { y },
+    )
+  }
+}
+
+pub proof fn cells_lead_to_pixels(
+  report: Report,
+  frame: Frame,
+  font: Font,
+  before: [u32],
+  after: [u32],
+  stride: Int,
+) {
+  require frame.shown.is_empty() or frame.has_one_size()
+  require before.size == after.size, has_room(after.size, frame.grid, font, stride)
+  require agree_with(before, frame.shown, font, stride), show(after, frame.grid, font, stride)
+  require report.width == frame.grid.columns * font.width,
+    report.height == frame.grid.rows() * font.height
+  require sends_the_rest(report, frame, font, false)
+  claim leads_to(report, before, after, stride)
+
+  prove every y in 0..report.height {
+    every x in 0..report.width {
+      line = first_line(report.copies, report.copies.size, x, y)
+      covers(report.rectangles, x, y)
+        or (0 <= line < report.height
+          and after.get(y * stride + x) == before.get(line * stride + x))
+    }
+  } by {
+    line_is_within(report.copies, report.width, report.height, report.copies.size, x, y)
+    if not covers(report.rectangles, x, y) {
+      point_is_right(
+        frame,
+        font,
+        before,
+        after,
+        stride,
+        x,
+        y,
+        first_line(report.copies, report.copies.size, x, y),
+      )
+    }
+  }
+}
