@@ -2,7 +2,7 @@
 
 part proofs/displays
 
-import ./canvases { column_has_pixel }
+import ./canvases { column_has_pixel, locate, part_of_line, point_at, x_of, y_of }
 import ./coverings { are_apart, are_tidy, are_within, covers, has_point, is_within }
 import ./fonts { Font }
 import ./framebuffers { Spot, agree_with, grid_is_inside, has_room, show }
@@ -15,13 +15,47 @@ import ./shown_rows { differ_at }
 // The line that a point's pixel was on at the start, once so many copies have been made in turn.
 pub spec fn first_line(copies: [RowCopy], done: Int, x: Int, y: Int) -> Int {
   decreases done
+  claim result == y or any each in copies { has_point(each.target(), x, y) }
 
   last = copies.get(done - 1) else return y
   is_copied = has_point(last.target(), x, y)
   first_line(copies, done - 1, x, if is_copied { y - last.y + last.source.y } else { y })
 }
 
-// The same for cells, with shifts in place of copies.
+// Where in a buffer one of its pixels was at the start.
+pub spec fn origin_of(copies: [RowCopy], done: Int, pixel: Int, stride: Int) -> Int {
+  (x, y) = (x_of(pixel, stride), y_of(pixel, stride))
+  pixel + (first_line(copies, done, x, y) - y) * stride
+}
+
+pub spec fn has_copies(
+  before: [u32],
+  after: [u32],
+  copies: [RowCopy],
+  done: Int,
+  stride: Int,
+) -> Bool {
+  after.size == before.size
+    and every at in 0..after.size { after[at] == before.get(origin_of(copies, done, at, stride)) }
+}
+
+// Whether the first so many lines of a copy have been made, and nothing else has changed.
+pub spec fn has_copied_lines(
+  before: [u32],
+  after: [u32],
+  row_copy: RowCopy,
+  lines: Int,
+  stride: Int,
+) -> Bool {
+  after.size == before.size and every at in 0..after.size {
+    (x, y) = (x_of(at, stride), y_of(at, stride))
+    is_copied = has_point(row_copy.target(), x, y) and y < row_copy.y + lines
+    after[at]
+      == before.get(if is_copied { at + (row_copy.source.y - row_copy.y) * stride } else { at })
+  }
+}
+
+// Like `first_line`, for cells and shifts.
 pub spec fn first_row(shifts: [Shift], done: Int, column: Int, row: Int) -> Int {
   decreases done
 

@@ -1,13 +1,14 @@
 // Says what an update changed, for a display that isn't the memory that's drawn in.
 import ./agendas { by_target }
+import ./canvases { x_of, y_of }
 import ./column_sets { has, words_for }
-import ./coverings { are_runs, are_tidy, are_within, covers, has_point }
+import ./coverings { are_apart, are_runs, are_tidy, are_within, covers, has_point }
 import ./displays {
-  are_copies_for, are_safe_copies, covers_wrong_cells, is_wrong_after, is_copy_for, is_left_wrong,
-  is_scaled, sends_the_rest,
+  are_copies_for, are_safe_copies, covers_wrong_cells, has_copied_lines, has_copies, origin_of,
+  is_wrong_after, is_copy_for, is_left_wrong, is_scaled, sends_the_rest,
 }
 import ./fonts { Font }
-import ./framebuffers { DoesNotFit, fits }
+import ./framebuffers { DoesNotFit, fits, has_room_for }
 import ./frames { Frame }
 import ./grids { Grid }
 import ./jobs { Shift, are_safe }
@@ -46,23 +47,78 @@ pub spec fn Report.is_whole_grid(self) -> Bool {
 // writes the rectangles and the copies' targets, and only reads the second buffer for copies.
 pub fn Report.carry_out(self, pixels: [u32], stride: Size, edit second: [u32], second_stride: Size)
     fails DoesNotFit {
+  claim succeeds
+    == (has_room_for(@width, @height, pixels.size, stride)
+      and has_room_for(@width, @height, second.size, second_stride))
+  claim if fails { second == old second }
+
+  // It does what a display does.
+  claim if succeeds {
+    every at in 0..second.size {
+      (x, y) = (x_of(at, second_stride), y_of(at, second_stride))
+      second[at]
+        == if covers(@rectangles, x, y) {
+          pixels.get(y * stride + x)
+        } else {
+          (old second).get(origin_of(@copies, @copies.size, at, second_stride))
+        }
+    }
+  }
+
+  // No other pixel changes.
+  claim every at in 0..second.size {
+    if not @writes(x_of(at, second_stride), y_of(at, second_stride)) {
+      second[at] == (old second)[at]
+    }
+  }
+
   if not (fits(@width, @height, pixels.size, stride)
       and fits(@width, @height, second.size, second_stride)) {
     fail DoesNotFit {}
   }
 
-  for row_copy in @copies { copy_within(row_copy, edit second, second_stride) }
-  for rectangle in @rectangles { send(rectangle, pixels, stride, edit second, second_stride) }
+  for done, row_copy in @copies {
+    invariant has_copies(old second, second, @copies, done, second_stride)
+
+    spec before = second[..]
+    copy_within(row_copy, edit second, second_stride)
+    proof displays.one_more_copy(old second, before, second, @copies, done, second_stride)
+  }
+
+  spec copied = second[..]
+  for done, rectangle in @rectangles {
+    invariant every at in 0..second.size {
+      (x, y) = (x_of(at, second_stride), y_of(at, second_stride))
+      second[at]
+        == if covers(@rectangles[..done], x, y) {
+          pixels.get(y * stride + x)
+        } else {
+          copied.get(at)
+        }
+    }
+
+    send(rectangle, pixels, stride, edit second, second_stride)
+  }
+}
+
+// Whether a point is in one of the rectangles, or in the target of a copy.
+pub spec fn Report.writes(self, x: Int, y: Int) -> Bool {
+  covers(@rectangles, x, y) or any each in @copies { has_point(each.target(), x, y) }
 }
 
 fn copy_within(row_copy: RowCopy, edit pixels: [u32], stride: Size) {
+  proved require row_copy.source.x < row_copy.source.right() <= stride
+  proved require are_apart(row_copy.source, row_copy.target())
+  claim has_copied_lines(old pixels, pixels, row_copy, row_copy.source.height, stride)
+
   RowCopy { source, y } = row_copy
   for line in 0..source.height {
-    pixels.copy_items(
-      (source.y + line) * stride + source.x,
-      (y + line) * stride + source.x,
-      source.width,
-    )
+    invariant has_copied_lines(old pixels, pixels, row_copy, line, stride)
+
+    spec before = pixels[..]
+    (from, to) = ((source.y + line) * stride + source.x, (y + line) * stride + source.x)
+    pixels.copy_items(from, to, source.width)
+    proof displays.one_more_line(old pixels, before, pixels, row_copy, line, stride)
   }
 }
 
@@ -73,8 +129,26 @@ fn send(
   edit second: [u32],
   second_stride: Size,
 ) {
-  for y in rectangle.y..rectangle.bottom() {
-    (from, to) = (y * stride + rectangle.x, y * second_stride + rectangle.x)
+  proved require rectangle.x < rectangle.right() <= second_stride
+  claim every at in 0..second.size {
+    (x, y) = (x_of(at, second_stride), y_of(at, second_stride))
+    second[at]
+      == if has_point(rectangle, x, y) { pixels.get(y * stride + x) } else { (old second).get(at) }
+  }
+
+  for line in rectangle.y..rectangle.bottom() {
+    invariant every at in 0..second.size {
+      (x, y) = (x_of(at, second_stride), y_of(at, second_stride))
+      second[at]
+        == if has_point(rectangle, x, y) and y < line {
+          pixels.get(y * stride + x)
+        } else {
+          (old second).get(at)
+        }
+    }
+
+    (from, to) = (line * stride + rectangle.x, line * second_stride + rectangle.x)
+    proof canvases.part_of_line(second.size, second_stride, line, rectangle.x, rectangle.right())
     second[to..to + rectangle.width].copy_from(pixels[from..from + rectangle.width])
   }
 }

@@ -165,8 +165,8 @@ proof fn point_is_right(
   column_has_pixel(font.width, x, 0, frame.grid.columns)
   column_has_pixel(font.height, y, 0, frame.grid.rows())
   column_has_pixel(font.height, line, 0, frame.grid.rows())
-  canvases.point_at(x, y, stride)
-  canvases.point_at(x, line, stride)
+  point_at(x, y, stride)
+  point_at(x, line, stride)
   grid_is_inside(y * stride + x, after.size, frame.grid, font, stride)
   grid_is_inside(line * stride + x, after.size, frame.grid, font, stride)
 }
@@ -226,6 +226,58 @@ pub proof fn cells_lead_to_pixels(
         y,
         first_line(report.copies, report.copies.size, x, y),
       )
+    }
+  }
+}
+
+// A copy's source is apart from its target, so each line is read as it was at the start.
+pub proof fn one_more_line(
+  a: [u32],
+  b: [u32],
+  c: [u32],
+  row_copy: RowCopy,
+  line: Int,
+  stride: Int,
+) {
+  spec source = row_copy.source
+  spec from = (source.y + line) * stride + source.x
+  spec to = (row_copy.y + line) * stride + source.x
+
+  require 0 <= line < source.height, source.x < source.x + source.width <= stride
+  require are_apart(source, row_copy.target()), has_copied_lines(a, b, row_copy, line, stride)
+  require c.size == b.size,
+    every at in 0..c.size {
+      c[at] == b.get(if to <= at < to + source.width { at - to + from } else { at })
+    }
+
+  claim has_copied_lines(a, c, row_copy, line + 1, stride)
+
+  part_of_line(c.size, stride, row_copy.y + line, source.x, source.x + source.width)
+  part_of_line(c.size, stride, source.y + line, source.x, source.x + source.width)
+  prove every at in from..from + source.width { b.get(at) == a.get(at) }
+}
+
+pub proof fn one_more_copy(
+  a: [u32],
+  b: [u32],
+  c: [u32],
+  copies: [RowCopy],
+  done: Int,
+  stride: Int,
+) {
+  require 0 <= done < copies.size, stride > 0, has_copies(a, b, copies, done, stride)
+  require has_copied_lines(b, c, copies[done], copies[done].source.height, stride)
+  claim has_copies(a, c, copies, done + 1, stride)
+
+  prove every at in 0..c.size { c[at] == a.get(origin_of(copies, done + 1, at, stride)) } by {
+    (x, y) = (x_of(at, stride), y_of(at, stride))
+    locate(at, stride, y)
+    if has_point(copies[done].target(), x, y) {
+      line = y - copies[done].y + copies[done].source.y
+      point_at(x, line, stride)
+      prove c[at] == b.get(line * stride + x)
+      prove origin_of(copies, done + 1, at, stride)
+        == origin_of(copies, done, line * stride + x, stride)
     }
   }
 }
