@@ -5,7 +5,7 @@ part proofs/displays
 import ./canvases { column_has_pixel, locate, part_of_line, point_at, x_of, y_of }
 import ./coverings { are_apart, are_tidy, are_within, covers, has_point, is_within }
 import ./fonts { Font }
-import ./framebuffers { Spot, agree_with, grid_is_inside, has_room, show }
+import ./framebuffers { Spot, agree_with, grid_is_inside, has_room, has_room_for, show }
 import ./frames { Frame }
 import ./jobs { Shift, are_safe }
 import ./rectangles { Rectangle }
@@ -145,5 +145,45 @@ pub spec fn leads_to(report: Report, before: [u32], after: [u32], stride: Int) -
         or (0 <= line < report.height
           and after.get(y * stride + x) == before.get(line * stride + x))
     }
+  }
+}
+
+// Whether a buffer has had a report's copies made in turn, and then taken its rectangles from
+// `pixels`.
+pub spec fn is_carried_out(
+  report: Report,
+  pixels: [u32],
+  stride: Int,
+  before: [u32],
+  after: [u32],
+  own_stride: Int,
+) -> Bool {
+  after.size == before.size and every at in 0..after.size {
+    (x, y) = (x_of(at, own_stride), y_of(at, own_stride))
+    after[at]
+      == if covers(report.rectangles, x, y) {
+        pixels.get(y * stride + x)
+      } else {
+        before.get(origin_of(report.copies, report.copies.size, at, own_stride))
+      }
+  }
+}
+
+spec fn pixel_at(pixels: [u32], stride: Int, x: Int, y: Int) -> u32? {
+  opaque
+
+  pixels.get(y * stride + x)
+}
+
+// Whether two buffers have the same pixels all over a report's grid.
+pub spec fn show_the_same(
+  report: Report,
+  a: [u32],
+  a_stride: Int,
+  b: [u32],
+  b_stride: Int,
+) -> Bool {
+  every y in 0..report.height {
+    every x in 0..report.width { pixel_at(a, a_stride, x, y) == pixel_at(b, b_stride, x, y) }
   }
 }

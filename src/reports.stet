@@ -4,7 +4,7 @@ import ./canvases { x_of, y_of }
 import ./column_sets { has, words_for }
 import ./coverings { are_apart, are_runs, are_tidy, are_within, covers, has_point }
 import ./displays {
-  are_copies_for, are_safe_copies, covers_wrong_cells, has_copied_lines, has_copies, origin_of,
+  are_copies_for, are_safe_copies, covers_wrong_cells, has_copied_lines, has_copies, is_carried_out,
   is_wrong_after, is_copy_for, is_left_wrong, is_scaled, sends_the_rest,
 }
 import ./fonts { Font }
@@ -52,20 +52,11 @@ pub fn Report.carry_out(self, pixels: [u32], stride: Size, edit second: [u32], s
       and has_room_for(@width, @height, second.size, second_stride))
   claim if fails { second == old second }
 
-  // It does what a display does.
   claim if succeeds {
-    every at in 0..second.size {
-      (x, y) = (x_of(at, second_stride), y_of(at, second_stride))
-      second[at]
-        == if covers(@rectangles, x, y) {
-          pixels.get(y * stride + x)
-        } else {
-          (old second).get(origin_of(@copies, @copies.size, at, second_stride))
-        }
-    }
+    is_carried_out(self, pixels, stride, old second, second, second_stride)
   }
 
-  // No other pixel changes.
+  // Only the rectangles and the targets change.
   claim every at in 0..second.size {
     if not @writes(x_of(at, second_stride), y_of(at, second_stride)) {
       second[at] == (old second)[at]

@@ -281,3 +281,44 @@ pub proof fn one_more_copy(
     }
   }
 }
+
+pub proof fn second_follows(
+  report: Report,
+  before: [u32],
+  after: [u32],
+  stride: Int,
+  second_before: [u32],
+  second: [u32],
+  second_stride: Int,
+) {
+  require has_room_for(report.width, report.height, second.size, second_stride)
+  require is_carried_out(report, after, stride, second_before, second, second_stride)
+  require report.is_whole_grid()
+    or (leads_to(report, before, after, stride)
+      and show_the_same(report, before, stride, second_before, second_stride))
+  claim show_the_same(report, after, stride, second, second_stride)
+
+  prove every y in 0..report.height {
+    every x in 0..report.width {
+      pixel_at(after, stride, x, y) == pixel_at(second, second_stride, x, y)
+    }
+  } by {
+    (at, line) = (y * second_stride + x, first_line(report.copies, report.copies.size, x, y))
+    point_at(x, y, second_stride)
+    prove at < second.size
+    unfold pixel_at(after, stride, x, y)
+    unfold pixel_at(second, second_stride, x, y)
+    if covers(report.rectangles, x, y) {
+      prove second[at] == after.get(y * stride + x)
+    } else {
+      prove not report.is_whole_grid()
+      prove origin_of(report.copies, report.copies.size, at, second_stride)
+        == line * second_stride + x
+      prove second[at] == second_before.get(line * second_stride + x)
+      prove 0 <= line < report.height and after.get(y * stride + x) == before.get(line * stride + x)
+      prove pixel_at(before, stride, x, line) == pixel_at(second_before, second_stride, x, line)
+      unfold pixel_at(before, stride, x, line)
+      unfold pixel_at(second_before, second_stride, x, line)
+    }
+  }
+}
