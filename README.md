@@ -39,18 +39,68 @@ frame as console.ppm.
 | `scroll(top, bottom, distance)` | Shifts rows in the grid. It's only a convenience, as the screen finds moved rows by itself. |
 | `Screen.new(font, costs)` | Makes a screen. The costs are optional. |
 | `update(grid, edit pixels, stride)` | Brings the pixels up to date, and says how much it moved and drew. Fails if the grid doesn't fit. |
+| `update_with_report(grid, edit pixels, stride, kind, limit)` | Does the same, and returns a `Report` of what changed, beside the work. The limit is optional. |
+| `report.carry_out(pixels, stride, edit second, second_stride)` | Carries out a report on a second buffer. Fails if the grid doesn't fit one of the two, even for an empty report. |
 | `invalidate()` | Makes the next update draw everything. |
 
 Pixels are 32 bits, in whatever format your colors are. The screen relies on finding them as it left
-them, so call `invalidate` if anything else draws there, and give each of two buffers its own screen.
+them, so call `invalidate` if anything else draws there, and give each of two buffers that you
+draw in its own screen.
 
 What's moved and drawn depends on the grids' cells, and not on the calls that set them. A row's
 *blank end* is the longest run of one-cell U+0020 spaces, all in the same pen, that ends it. That's
 filled in and never copied, and those of its cells that have to change count as drawn.
 
+## Sending only what changed
+If the display isn't the memory that's drawn in, ask each update for a report. Here `shadow` is
+ordinary memory, and `video` stands for video memory, which has its own stride.
+
+```stet
+import local/fbcon { Font, Grid, Screen }
+
+fn main() {
+  var screen = Screen.new(Font.new(8, 16)), grid = Grid.new(80, 24)
+  var shadow = List.filled(640 * 384, u32(0)), video = List.filled(1024 * 768, u32(0))
+
+  for typed in ["", "l", "ls"] {
+    _ = grid.write(0, 0, typed)
+    (_, report) = screen.update_with_report(grid, edit shadow, 640, :plain)
+    report.carry_out(shadow, 640, edit video, 1024)
+
+    // It sent 640 by 384 at 0, 0, then 8 by 16 at 0, 0, and then 8 by 16 at 8, 0.
+    for sent in report.rectangles {
+      Console.print("sent {sent.width} by {sent.height} at {sent.x}, {sent.y}")
+    }
+  }
+}
+```
+
+A report has `copies` and `rectangles`, in pixels from the grid's top left corner, and the grid's
+`width` and `height`. A display makes the copies one after another within its own pixels, each from
+its `source` to its `target()`. Then it takes the rectangles' pixels from the updated framebuffer.
+
+**A report covers one update, so a display that has missed a report needs the whole grid again.**
+That includes an update that asked for none, and a report that `carry_out` refused. Send that
+display all of the framebuffer, or call `invalidate`, which makes the next report the whole grid.
+
+| Kind | Copies | Cells to send |
+|-|-|-|
+| `:plain`, for a display that can't copy, or is slow to read | None | Those that differ from the last grid shown |
+| `:copying` | One for each moved row | Those that the work counts as drawn |
+
+An update that draws everything reports one rectangle, the whole grid, and no copies. An unchanged
+grid, or one with no cells, gives a report that `is_empty()`. A refused update gives none.
+
+The rectangles are each row's longest runs of cells to send, joined where rows that touch have runs
+with the same columns. They're listed by top edge, and then by left edge. A limit is 1 or more, and
+copies don't count toward it. If there are more rectangles than that, each row gets one run, from
+its first cell to send to its last, and those are joined in the same way. Then, while there are too
+many, two neighbors are replaced by the smallest rectangle that holds both. They're the pair for
+which that adds the fewest cells, and the topmost on a tie.
+
 ## Limits
 - When a grid shrinks, it's for you to clear the pixels that it no longer covers. That includes half
-  of a wide character that lay across the new edge.
+  of a wide character that lay across the new edge. No report covers them.
 - A border that's set by `put_wide` is stretched over its two cells, and needn't meet a narrow one.
 - A row takes one span from one other row. So if two panes scroll by different amounts in a frame,
   one of them is drawn again.
@@ -108,9 +158,25 @@ These hold for every call that returns. That no valid call panics is only tested
   more, a solid border or an arc has no other ink on its edges, unless it's underlined or struck
   through. This leaves out dashes, and a border that `put_wide` stretches over two cells. Which arms
   each character has is only tested.
+- **A display that showed the old pixels, and carries out the report, shows the new ones,** all over
+  the grid, for either kind and any limit. Like the first rule, this needs the framebuffer to be as
+  the last update left it. An update that draws everything reports just the whole grid, and then it
+  doesn't matter what either of them held. The same grid twice in a row, with the same stride, has
+  an empty report.
+- **A report's rectangles are never empty, never overlap, never leave the grid and never outnumber
+  the limit,** and are listed by top edge and then by left edge. With no limit, they're just the cells
+  that are still wrong after the copies. Which rectangles those are cut into, and which cells a limit
+  adds, is only tested.
+- **A plain report has no copies, and a copying one has as many as the work has moved rows.** Each
+  stays within the grid, and none reads pixels that an earlier one has overwritten.
+- **Asking for a report changes neither the pixels nor the work,** nor anything in the screen.
+- **`carry_out` leaves what a display would show,** and changes no pixel outside the rectangles and
+  the copies' targets. It's refused just when the grid doesn't fit one of the buffers, and then it
+  changes nothing.
 
-The claims about a whole update are on `Screen.update`. src/frames.stet says what each row's job has
-to do, and the longer proofs are in src/proofs/.
+The claims about a whole update are on `Screen.update` and `Screen.update_with_report`, and those
+that span several calls are in proved.stet. src/frames.stet says what each row's job has to do,
+src/displays.stet says what a display does, and the longer proofs are in src/proofs/.
 
 ## What's only tested
 - That valid calls end, and don't panic. Generated runs of edits and of terminal sessions use cells of
@@ -120,8 +186,12 @@ to do, and the longer proofs are in src/proofs/.
 - That moved rows are found, and that only the least useful move of a cycle is dropped. A screen that
   never moved a row would keep the claims above. The work is compared with a plain version that has
   no hashes, and generated scrolls have to copy just the lines that are worth copying.
-- That two runs of equal grids copy the same pixels and report the same work. The plain version sees
-  nothing but cells, and generated runs are played again with a call for each cell.
+- That two runs of equal grids copy the same pixels and get the same work and reports, on any number
+  of cores. The plain version sees nothing but cells, and generated runs are played again with a
+  call for each cell.
+- That a report's runs are joined, and cut down to a limit, by just the rules above, and that its
+  copies are the spans that were moved. Generated reports are compared with a plain version's. A
+  script makes them for grids of 300,000 rows and of 300,000 columns.
 - That `Work` agrees with the pixels that were really copied and drawn.
 - That a font holds the glyphs that it was given or read, and that a screen's font is the one that it
   was given, with a blank space added if need be.
