@@ -106,6 +106,7 @@ pub fn Screen.update_with_report(
 ) -> (Work, Report) fails DoesNotFit {
   spec font = old @painter.font
   spec frame = (old self).frame_for(grid, stride)
+  claim fails == not has_room(pixels.size, grid, font, stride)
 
   // By its type's claims, a report's rectangles aren't empty, don't overlap, and stay within this.
   claim if succeeds {
@@ -116,6 +117,7 @@ pub fn Screen.update_with_report(
 
   // The report turns the old pixels into the new ones.
   spec was_known = (old self).knows(old pixels) or not (old self).has_layout(grid, stride)
+  claim if succeeds and was_known { show(pixels, grid, font, stride) and @knows(pixels) }
   claim if succeeds and was_known { leads_to(result.1, old pixels, pixels, stride) }
 
   // It says no more than it has to.
