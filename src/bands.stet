@@ -20,11 +20,6 @@ pub fn at_most(
   var joined = List<Rectangle>()
   for at, starts_group in starts {
     invariant joined.size == starts[..at].count_of(true)
-    invariant are_bands(joined) and are_within(joined, columns, rows)
-    invariant every band in joined { at > 0 and band.bottom() <= bands[at - 1].bottom() }
-    invariant every x: Int, y: Int {
-      if covers(bands[..at], x, y) { covers(joined, x, y) }
-    }
 
     if starts_group {
       joined.push(bands[at])

@@ -65,19 +65,6 @@ pub proof fn point_at(x: Int, y: Int, stride: Int) {
   claim y * stride + x >= 0
     and x_of(y * stride + x, stride) == x
     and y_of(y * stride + x, stride) == y
-
-  locate(y * stride + x, stride, y)
-}
-
-pub proof fn part_of_line(pixel_count: Int, stride: Int, y: Int, left: Int, right: Int) {
-  require 0 <= left < right <= stride
-  claim every at in 0..pixel_count {
-    (y_of(at, stride) == y and left <= x_of(at, stride) < right)
-        == (y * stride + left <= at < y * stride + right)
-      and if y_of(at, stride) == y { x_of(at, stride) == at - y * stride }
-  } by {
-    locate(at, stride, y)
-  }
 }
 
 pub proof fn paints_nothing(

@@ -2,7 +2,7 @@
 
 part proofs/displays
 
-import ./canvases { column_has_pixel, locate, part_of_line, point_at, x_of, y_of }
+import ./canvases { column_has_pixel, point_at, x_of, y_of }
 import ./coverings { are_apart, are_tidy, are_within, covers, has_point, is_within }
 import ./fonts { Font }
 import ./framebuffers { Spot, agree_with, grid_is_inside, has_room, has_room_for, show }

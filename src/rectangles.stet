@@ -32,11 +32,13 @@ pub fn add_runs(set: [u64], row: Size, edit runs: List<Rectangle>, columns: Proo
   }
 
   for word, bits in set {
+    // The words before this one have been added.
     invariant has_runs_before(old runs, runs, set, row, 64 * word)
       and are_within(runs, columns, row + 1)
 
     var in_word = Runs.of(bits)
     while in_word.next() is some((first, last)) {
+      // Without this, the proof takes a long search.
       invariant in_word.word == bits
       invariant has_runs_before(old runs, runs, set, row, 64 * word + in_word.done)
         and are_within(runs, columns, row + 1)
@@ -106,13 +108,7 @@ fn one_for_each_row(
   }
 
   var long_runs = List<Rectangle>()
-  for done, run in runs {
-    invariant are_runs(long_runs) and are_bands(long_runs) and are_within(long_runs, columns, rows)
-    invariant every long in long_runs { done > 0 and long.y <= runs[done - 1].y }
-    invariant every x: Int, y: Int {
-      if covers(runs[..done], x, y) { covers(long_runs, x, y) }
-    }
-
+  for run in runs {
     if long_runs.last() is some(before) and before.y == run.y {
       long_runs[long_runs.size - 1] = before.around(run)
     } else {
@@ -141,11 +137,7 @@ fn stacked(runs: [Rectangle], columns: Size, rows: ProofOnly<Size>) -> List<Rect
       every later in done..runs.size { precedes(stack, runs[later]) }
     }
 
-    invariant if are_bands(runs) {
-      are_bands(stacks)
-        and every stack in stacks { done > 0 and stack.bottom() <= runs[done - 1].bottom() }
-    }
-
+    // Whichever stack a run goes in, that gains just the run's cells.
     invariant every x: Int, y: Int { covers(stacks, x, y) == covers(runs[..done], x, y) }
 
     if latest[run.x] is some(at) and stacks[at].is_just_above(run) {

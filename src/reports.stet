@@ -4,8 +4,8 @@ import ./canvases { x_of, y_of }
 import ./column_sets { has, words_for }
 import ./coverings { are_apart, are_runs, are_tidy, are_within, covers, has_point }
 import ./displays {
-  are_copies_for, are_safe_copies, covers_wrong_cells, has_copied_lines, has_copies, is_carried_out,
-  is_wrong_after, is_copy_for, is_left_wrong, is_scaled, sends_the_rest,
+  are_copies_for, are_safe_copies, covers_wrong_cells, has_copied_lines, is_carried_out,
+  is_copy_for, is_left_wrong, is_scaled, is_wrong_after, sends_the_rest,
 }
 import ./fonts { Font }
 import ./framebuffers { DoesNotFit, fits, has_room_for }
@@ -69,27 +69,12 @@ pub fn Report.carry_out(self, pixels: [u32], stride: Size, edit second: [u32], s
   }
 
   for done, row_copy in @copies {
-    invariant has_copies(old second, second, @copies, done, second_stride)
-
     spec before = second[..]
     copy_within(row_copy, edit second, second_stride)
     proof displays.one_more_copy(old second, before, second, @copies, done, second_stride)
   }
 
-  spec copied = second[..]
-  for done, rectangle in @rectangles {
-    invariant every at in 0..second.size {
-      (x, y) = (x_of(at, second_stride), y_of(at, second_stride))
-      second[at]
-        == if covers(@rectangles[..done], x, y) {
-          pixels.get(y * stride + x)
-        } else {
-          copied.get(at)
-        }
-    }
-
-    send(rectangle, pixels, stride, edit second, second_stride)
-  }
+  for rectangle in @rectangles { send(rectangle, pixels, stride, edit second, second_stride) }
 }
 
 // Whether a point is in one of the rectangles, or in the target of a copy.
@@ -104,8 +89,6 @@ fn copy_within(row_copy: RowCopy, edit pixels: [u32], stride: Size) {
 
   RowCopy { source, y } = row_copy
   for line in 0..source.height {
-    invariant has_copied_lines(old pixels, pixels, row_copy, line, stride)
-
     spec before = pixels[..]
     (from, to) = ((source.y + line) * stride + source.x, (y + line) * stride + source.x)
     pixels.copy_items(from, to, source.width)
@@ -139,7 +122,6 @@ fn send(
     }
 
     (from, to) = (line * stride + rectangle.x, line * second_stride + rectangle.x)
-    proof canvases.part_of_line(second.size, second_stride, line, rectangle.x, rectangle.right())
     second[to..to + rectangle.width].copy_from(pixels[from..from + rectangle.width])
   }
 }
@@ -242,6 +224,8 @@ fn runs_left(plan: Plan, shifts: [Shift], grid: Grid) -> List<Rectangle> {
   for at, Change { row, .. } in plan.changes {
     invariant rows_done == if at == 0 { 0 } else { plan.changes[at - 1].row + 1 }
     invariant are_runs(runs) and are_within(runs, grid.columns, rows_done)
+
+    // The rows that the plan passes over have no wrong cells, so they count as done too.
     invariant covers_wrong_cells(runs, plan.frame, shifts, rows_done)
 
     proof displays.pass_right_rows(runs, plan.frame, shifts, rows_done, row)

@@ -62,13 +62,6 @@ pub proof fn pixels_cover_cells(
 ) {
   require are_scaled(pixels, cells, font), x >= 0, y >= 0
   claim covers(pixels, x, y) == covers(cells, x / font.width, y / font.height)
-
-  prove every at in 0..cells.size {
-    has_point(pixels[at], x, y) == has_point(cells[at], x / font.width, y / font.height)
-  } by {
-    column_has_pixel(font.width, x, cells[at].x, cells[at].x + cells[at].width)
-    column_has_pixel(font.height, y, cells[at].y, cells[at].y + cells[at].height)
-  }
 }
 
 pub proof fn copies_are_safe(
@@ -134,11 +127,8 @@ pub proof fn point_is_as_its_cell(
   claim 0 <= column < frame.grid.columns and 0 <= row < frame.grid.rows()
   claim is_left_wrong(frame, font, copies, x, y) == is_wrong_after(frame, shifts, column, row)
 
-  column_has_pixel(font.width, x, 0, frame.grid.columns)
-  column_has_pixel(font.height, y, 0, frame.grid.rows())
   copies_move_cells(copies, shifts, font, shifts.size, x, y)
   shift_decides(shifts, shifts.size, column, row)
-  prove 0 <= first_row(shifts, shifts.size, column, row) < frame.grid.rows()
 }
 
 // A cell that isn't wrong has the right pixels.
@@ -163,31 +153,7 @@ proof fn point_is_right(
   claim after.get(y * stride + x) == before.get(line * stride + x)
 
   column_has_pixel(font.width, x, 0, frame.grid.columns)
-  column_has_pixel(font.height, y, 0, frame.grid.rows())
-  column_has_pixel(font.height, line, 0, frame.grid.rows())
-  point_at(x, y, stride)
-  point_at(x, line, stride)
-  grid_is_inside(y * stride + x, after.size, frame.grid, font, stride)
   grid_is_inside(line * stride + x, after.size, frame.grid, font, stride)
-}
-
-// Copies that stay within the grid take their pixels from it.
-pub proof fn line_is_within(copies: [RowCopy], width: Int, height: Int, done: Int, x: Int, y: Int) {
-  require are_safe_copies(copies, width, height), 0 <= y < height
-  claim 0 <= first_line(copies, done, x, y) < height
-  decreases done
-
-  if copies.get(done - 1) is some(last) {
-    is_copied = has_point(last.target(), x, y)
-    line_is_within(
-      copies,
-      width,
-      height,
-      done - 1,
-      x,
-      if is_copied { y - last.y + last.source.y } else { y },
-    )
-  }
 }
 
 pub proof fn cells_lead_to_pixels(
@@ -214,7 +180,6 @@ pub proof fn cells_lead_to_pixels(
           and after.get(y * stride + x) == before.get(line * stride + x))
     }
   } by {
-    line_is_within(report.copies, report.width, report.height, report.copies.size, x, y)
     if not covers(report.rectangles, x, y) {
       point_is_right(
         frame,
@@ -251,10 +216,6 @@ pub proof fn one_more_line(
     }
 
   claim has_copied_lines(a, c, row_copy, line + 1, stride)
-
-  part_of_line(c.size, stride, row_copy.y + line, source.x, source.x + source.width)
-  part_of_line(c.size, stride, source.y + line, source.x, source.x + source.width)
-  prove every at in from..from + source.width { b.get(at) == a.get(at) }
 }
 
 pub proof fn one_more_copy(
@@ -271,13 +232,9 @@ pub proof fn one_more_copy(
 
   prove every at in 0..c.size { c[at] == a.get(origin_of(copies, done + 1, at, stride)) } by {
     (x, y) = (x_of(at, stride), y_of(at, stride))
-    locate(at, stride, y)
     if has_point(copies[done].target(), x, y) {
       line = y - copies[done].y + copies[done].source.y
       point_at(x, line, stride)
-      prove c[at] == b.get(line * stride + x)
-      prove origin_of(copies, done + 1, at, stride)
-        == origin_of(copies, done, line * stride + x, stride)
     }
   }
 }
@@ -303,22 +260,9 @@ pub proof fn second_follows(
       pixel_at(after, stride, x, y) == pixel_at(second, second_stride, x, y)
     }
   } by {
-    (at, line) = (y * second_stride + x, first_line(report.copies, report.copies.size, x, y))
-    point_at(x, y, second_stride)
-    prove at < second.size
-    unfold pixel_at(after, stride, x, y)
-    unfold pixel_at(second, second_stride, x, y)
-    if covers(report.rectangles, x, y) {
-      prove second[at] == after.get(y * stride + x)
-    } else {
-      prove not report.is_whole_grid()
-      prove origin_of(report.copies, report.copies.size, at, second_stride)
-        == line * second_stride + x
-      prove second[at] == second_before.get(line * second_stride + x)
-      prove 0 <= line < report.height and after.get(y * stride + x) == before.get(line * stride + x)
+    line = first_line(report.copies, report.copies.size, x, y)
+    if not covers(report.rectangles, x, y) {
       prove pixel_at(before, stride, x, line) == pixel_at(second_before, second_stride, x, line)
-      unfold pixel_at(before, stride, x, line)
-      unfold pixel_at(second_before, second_stride, x, line)
     }
   }
 }
