@@ -3,7 +3,7 @@ import ./column_sets { add_if, words_for }
 import ./plain_rectangles { measures_of, plain_rectangles }
 
 fn gathered(cells: [List<Bool>], limit: Limit? = none) -> List<Rectangle> {
-  columns = cells[0].size
+  columns = cells.map(row => row.size).max() else 0
   var runs = List<Rectangle>()
   for row, flags in cells {
     var set = List.filled(words_for(columns), u64(0))
@@ -24,6 +24,7 @@ fn rectangles_in(picture: Str) -> List<(Int, Int, Int, Int)> {
 }
 
 test rectangles_in {
+  "./.#"           => [(1, 1, 1, 1)]  // A short row has nothing more to send.
   ".../..."        => []
   "##.#"           => [(0, 0, 2, 1), (3, 0, 1, 1)]
   ".##/.##/.##"    => [(1, 0, 2, 3)]
