@@ -6,6 +6,7 @@
 pub module
 
 import ./src/cells
+import ./src/cursors
 import ./src/fonts
 import ./src/framebuffers
 import ./src/grids
@@ -30,6 +31,8 @@ pub type Cell = cells.Cell
 pub type Part = cells.Part
 pub type Pen = cells.Pen
 pub type Style = cells.Style
+pub type Cursor = cursors.Cursor
+pub type CursorShape = cursors.CursorShape
 
 pub type Font = fonts.Font
 pub type CellSide = fonts.CellSide

@@ -1,13 +1,16 @@
 // What a terminal wants on its screen. Columns and rows count from 0, at the top left.
 import ./cells { Cell, Pen }
+import ./cursors { Cursor, CursorShape }
 import ./lines { Line, cells_of, fitting_end, keeps_the_rest }
 
-pub type Grid { pub readonly columns: Size, lines: List<Line> }
+pub type Grid { pub readonly columns: Size, lines: List<Line>, pub readonly cursor: Cursor? = none }
   claim every line in @lines { line.cells.size == @columns }
+  claim if @cursor is some(cursor) { cursor.column <= @columns and cursor.row < @lines.size }
+  claim every pub method except [set_cursor, hide_cursor] { @cursor == old @cursor }
 
-// A grid of spaces.
+// A grid of spaces, with no cursor.
 pub fn Grid.new(columns: Size, rows: Size, pen: Pen = Pen {}) -> Grid {
-  claim result.columns == columns and result.rows() == rows
+  claim result.columns == columns and result.rows() == rows and result.cursor is none
 
   Grid { columns, lines: List.filled(rows, Line.new(columns, pen)) }
 }
@@ -109,6 +112,21 @@ pub fn Grid.scroll(edit self, top: Size, bottom: Size, distance: Int, pen: Pen =
   if @columns == 0 { return }
   first_blank = if distance > 0 { bottom - count } else { top }
   for row in first_blank..first_blank + count { @lines[row].fill(0, @columns, ' ', pen) }
+}
+
+// Shows the cursor at a cell, in place of any that there was. The column may be the one just past
+// the last, where writing a full row ends, and the cursor then shows as it would on the last cell.
+pub fn Grid.set_cursor(edit self, column: Size, row: Size, shape: CursorShape) {
+  require column <= @columns, row < @rows()
+  claim identical(self, Grid { ..old self, cursor: Cursor { column, row, shape } })
+
+  @cursor = Cursor { column, row, shape }
+}
+
+pub fn Grid.hide_cursor(edit self) {
+  claim identical(self, Grid { ..old self, cursor: none })
+
+  @cursor = none
 }
 
 // Only one range of one row has changed, along with any wide character that it cut in two.

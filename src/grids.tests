@@ -1,3 +1,5 @@
+import sim
+import tasks
 import unicode
 
 // Shows each row, with > for the right half of a wide character.
@@ -125,4 +127,59 @@ test "a grid with no columns scrolls" {
   var grid = Grid.new(0, 2)
   grid.scroll(0, 2, 1)
   expect grid.picture() == "|"
+}
+
+test "a cursor reads back as it was set, until it's hidden" {
+  var grid = Grid.new(80, 24)
+  expect grid.cursor is none
+  (column, row, shape) = (each(0, 79, 80), each(0, 23), each(CursorShape.all))
+  grid.set_cursor(5, 5, :bar)
+  grid.set_cursor(column, row, shape)
+  expect grid.cursor == Cursor { column, row, shape }
+  grid.hide_cursor()
+  expect grid.cursor is none
+}
+
+test "edits leave the cursor alone, and the cursor leaves the text alone" {
+  var plain = Grid.new(4, 2)
+  _ = plain.write(0, 1, "a日b")
+  var grids = [copy plain, copy plain]
+  cursor = Cursor { column: each(0..=4), row: 1, shape: each(CursorShape.all) }
+  grids[1].set_cursor(cursor.column, cursor.row, cursor.shape)
+  for step in 0..6 {
+    for edit grid in grids {
+      match step {
+        0 => {}
+        1 => grid.put(2, 1, 'x')
+        2 => grid.put_wide(2, 1, '本')
+        3 => grid.fill(0, 1, 3, '-')
+        4 => { _ = grid.write(1, 1, "日yz") }
+        else => grid.scroll(0, 2, 1)
+      }
+    }
+
+    expect grids[1].cursor == cursor
+    for row in 0..2 { expect grids[1].row(row) == grids[0].row(row) }
+  }
+}
+
+// Whether setting a cursor there panics.
+fn is_mistake(columns: Size, rows: Size, column: Size, row: Size) -> Bool {
+  sim.allow_panics(1)
+  tasks.isolated(() => {
+    var grid = Grid.new(columns, rows)
+    grid.set_cursor(column, row, :block)
+    false
+  }) catch _ {
+    true
+  }
+}
+
+test is_mistake {
+  80, 24, 80, 23 => false
+  80, 24, 81, 0  => true
+  80, 24, 0, 24  => true
+  0, 1, 0, 0     => false
+  0, 1, 1, 0     => true
+  1, 0, 0, 0     => true
 }
