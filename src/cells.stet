@@ -1,5 +1,6 @@
 // One cell of a grid. A cell's pixels depend on nothing but its value, even if it's half of a wide
 // character, so cells can be compared, moved and drawn without looking at their neighbors.
+import ./cursors { CursorShape }
 
 // Colors are pixel values. They're stored as they are, so any 32-bit pixel format will do.
 pub data Pen {
@@ -20,15 +21,21 @@ pub data Style {
 pub type Part = whole | left_half | right_half
 
 // Every update compares every cell, which is three times as fast with two words as with a field for
-// each property. From its lowest bit, `shape` has the part (2 bits), the style (5 bits) and the
-// character. `colors` has the foreground above the background.
+// each property. From its lowest bit, `shape` has the part (2 bits), the style (5 bits), the
+// character (21 bits) and any cursor (2 bits). `colors` has the foreground above the background.
+//
+// A grid's own cells never have a cursor. It's put in a copy of them, for the screen to show.
 pub type Cell { pub readonly shape: u64, pub readonly colors: u64 }
-  claim @shape % 4 != 3 and (@shape / 128 < 0xd800 or 0xdfff < @shape / 128 <= 0x10ffff)
+  claim @shape % 4 != 3 and @shape < 4 * cursor_unit
+  claim @shape % cursor_unit / 128 < 0xd800 or 0xdfff < @shape % cursor_unit / 128 <= 0x10ffff
+
+const cursor_unit = 1 << 28
 
 pub Cell is Equal
 
 pub fn Cell.new(char: Char, pen: Pen, part: Part = :whole) -> Cell {
   claim result.char() == char and result.pen() == pen and result.part() == part
+  claim result.cursor() is none
 
   Cell {
     shape: u64(Int(char) * 128 + pen.style.bits() * 4 + Int(part)),
@@ -37,7 +44,7 @@ pub fn Cell.new(char: Char, pen: Pen, part: Part = :whole) -> Cell {
 }
 
 pub fn Cell.char(self) -> Char {
-  Char.of(u32(@shape / 128)) else panic("a cell is only ever made from a Char")
+  Char.of(u32(@shape % cursor_unit / 128)) else panic("a cell is only ever made from a Char")
 }
 
 pub fn Cell.pen(self) -> Pen {
@@ -51,6 +58,8 @@ pub fn Cell.pen(self) -> Pen {
 internal fn Cell.foreground(self) -> u32 { u32(@colors / (1 << 32)) }
 internal fn Cell.background(self) -> u32 { u32(@colors % (1 << 32)) }
 
+// These two are for the quick ways of drawing, which know nothing of the cursor. So a cell that has
+// one has no character's code, and isn't a border.
 internal inline fn Cell.code(self) -> u32 { u32.wrap(@shape / 128) }
 internal inline fn Cell.is_border(self) -> Bool { @shape / 128 / 128 == 0x2500 / 128 }
 
@@ -66,6 +75,24 @@ pub fn Cell.part(self) -> Part {
     1 => :left_half
     else => :right_half
   }
+}
+
+// The shape of the cursor that's over this cell.
+internal inline fn Cell.cursor(self) -> CursorShape? {
+  match @shape / cursor_unit {
+    0 => none
+    1 => :block
+    2 => :underline
+    else => :bar
+  }
+}
+
+internal fn Cell.with_cursor(self, cursor: CursorShape?) -> Cell {
+  claim result.char() == @char() and result.pen() == @pen() and result.part() == @part()
+  claim result.cursor() == cursor
+
+  number = if cursor is some(shape) { Int(shape) + 1 } else { 0 }
+  Cell { ..self, shape: @shape % cursor_unit + u64(number) * cursor_unit }
 }
 
 // A space in this cell's colors and style.

@@ -3,8 +3,9 @@
 // a look (looks.stet), and tests compare the two.
 import ./boxes { CellSize, Figure, figure_of }
 import ./cells { Part, Style }
+import ./cursors { CursorShape }
 import ./fonts { Font, Glyph }
-import ./pictures { has_plain_ink, is_blank_space, size_of }
+import ./pictures { has_plain_ink, is_blank_space, is_under_cursor, size_of }
 
 pub const replacement = '\u{fffd}'
 
@@ -32,13 +33,20 @@ fn source_of(font: Font, char: Char) -> Source {
   }
 }
 
-// Returns whether each pixel has ink, line by line from the top.
-pub fn ink_of(font: Font, char: Char, style: Style, part: Part) -> List<Bool> {
+// Returns whether each pixel has the foreground color, line by line from the top.
+pub fn ink_of(
+  font: Font,
+  char: Char,
+  style: Style,
+  part: Part,
+  cursor: CursorShape? = none,
+) -> List<Bool> {
   claim result.size == font.height * font.width
   claim every y in 0..font.height {
     every x in 0..font.width {
+      is_swapped = style.inverse != is_under_cursor(font, cursor, x, y)
       result.get(y * font.width + x)
-        == (pictures.has_ink(font, char, style, part, x, y) != style.inverse)
+        == (pictures.has_ink(font, char, style, part, x, y) != is_swapped)
     }
   }
 
@@ -59,15 +67,26 @@ pub fn ink_of(font: Font, char: Char, style: Style, part: Part) -> List<Bool> {
     for x in 0..font.width {
       invariant ink.size == before.size + x and before.is_prefix_of(ink)
       invariant every done in 0..x {
+        is_swapped = style.inverse != is_under_cursor(font, cursor, done, y)
         ink[before.size + done]
-          == (pictures.has_ink(font, char, style, part, done, y) != style.inverse)
+          == (pictures.has_ink(font, char, style, part, done, y) != is_swapped)
       }
 
-      ink.push(letter.has_styled_ink(style, left + x, y))
+      ink.push(letter.has_styled_ink(style, left + x, y) != on_cursor(cursor, letter.cell, x, y))
     }
   }
 
   ink
+}
+
+fn on_cursor(cursor: CursorShape?, cell: CellSize, x: Size, y: Size) -> Bool {
+  shape = cursor else return false
+  strip = 2 * cell.stroke()
+  match shape {
+    :block => true
+    :underline => cell.height - y <= strip
+    :bar => x < strip
+  }
 }
 
 // A whole character. A wide one is styled as one picture, so that there's no seam between its

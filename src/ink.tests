@@ -3,8 +3,14 @@ import unicode
 // The l is a bar in the middle. The wide glyph has a bar just left of its seam.
 fn sample_font() -> Font { Font.from_hex(5, 4, "006C:20202020\n65E5:0800080008000840") }
 
-fn picture(font: Font, char: Char, style: Style, part: Part = :whole) -> Text {
-  pixels = ink_of(font, char, style, part).map(has_ink => if has_ink { "#" } else { "." })
+fn picture(
+  font: Font,
+  char: Char,
+  style: Style,
+  part: Part = :whole,
+  cursor: CursorShape? = none,
+) -> Text {
+  pixels = ink_of(font, char, style, part, cursor).map(has_ink => if has_ink { "#" } else { "." })
   pixels.chunks(font.width).map(line => line.join("")).join("|")
 }
 
@@ -17,6 +23,19 @@ test styled {
   Style { underline: true }                => "..#..|..#..|..#..|#####"
   Style { strikethrough: true }            => "..#..|#####|..#..|..#.."
   Style { inverse: true, underline: true } => "##.##|##.##|##.##|....."
+}
+
+fn under(cursor: CursorShape, style: Style) -> Text {
+  picture(sample_font(), 'l', style, :whole, cursor)
+}
+
+test under {
+  :block, Style {}                      => "##.##|##.##|##.##|##.##"
+  :underline, Style {}                  => "..#..|..#..|##.##|##.##"
+  :bar, Style {}                        => "###..|###..|###..|###.."
+  :block, Style { inverse: true }       => "..#..|..#..|..#..|..#.."
+  :underline, Style { underline: true } => "..#..|..#..|##.##|....."
+  :bar, Style { italic: true }          => "##.#.|###..|###..|#...."
 }
 
 test "bold carries across the seam of a wide character" {

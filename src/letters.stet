@@ -93,10 +93,12 @@ pub simd fn append_run(edit letters: List<u8>, cells: [Cell], most: Size) -> Siz
   count
 }
 
-// Whether a byte is a cell's character, and that's printable, whole and in the pen of `first`.
+// Whether a byte is a cell's character, and that's printable, whole and in the pen of `first`, with
+// no cursor.
 pub spec fn is_letter_of(letter: u8, cell: Cell, first: Cell) -> Bool {
   ' ' <= letter <= '~'
     and cell.char() == Char(letter)
+    and cell.cursor() is none
     and cell.form() == first.form()
     and cell.pen() == first.pen()
 }

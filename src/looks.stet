@@ -43,9 +43,15 @@ pub inline fn has_looks(font: Font) -> Bool { font.width <= widest_cell }
 
 pub inline fn is_from_font(font: Font, cell: Cell) -> Bool {
   claim result
-    == (has_looks(font) and cell.char() is not '─'..='╿' and font.glyph_columns(cell.char()) != 0)
+    == (has_looks(font)
+      and cell.cursor() is none
+      and cell.char() is not '─'..='╿'
+      and font.glyph_columns(cell.char()) != 0)
 
-  has_looks(font) and not cell.is_border() and font.slot(cell.code()).columns() != 0
+  has_looks(font)
+    and cell.cursor() is none
+    and not cell.is_border()
+    and font.slot(cell.code()).columns() != 0
 }
 
 pub inline fn kind_of(cell: Cell, glyph_columns: Int) -> Int {

@@ -2,8 +2,8 @@
 // painted, which only reads the painter.
 //
 // Most cells are drawn straight from the font, through the probes of a look, and most of those in
-// runs of ASCII. Borders, missing characters and very wide cells are drawn from masks, which are
-// made once and kept.
+// runs of ASCII. Borders, missing characters, very wide cells and those under the cursor are drawn
+// from masks, which are made once and kept.
 
 part painting, proofs/painters, proofs/painting
 

@@ -1,4 +1,5 @@
 import ./cells { Part, Pen, Style }
+import ./cursors { CursorShape }
 import ./plain { ascii_font, draw_plainly, noise_font, unwritten }
 
 fn Painter.draw(edit self, cells: [Cell], edit pixels: [u32], stride: Size) {
@@ -45,14 +46,27 @@ test "every look is drawn as the plain version draws it" {
   expect_plain_pixels(noise_font(width, height), row)
 }
 
+test "any cell is drawn under a cursor as the plain version draws it" (pen: Pen, part: Part) {
+  cursors: List<CursorShape?> = [none, :block, :underline, :bar, none]
+  row = "a 日╬?".char_list()
+    .flat_map(char => cursors.map(cursor => Cell.new(char, pen, part).with_cursor(cursor)))
+  expect_plain_pixels(ascii_font(9, 3), row)
+}
+
+test "a cursor's strip is drawn as the plain version draws it, at any size" {
+  row = CursorShape.all.map(shape => Cell.new('a', Pen {}).with_cursor(shape))
+  expect_plain_pixels(noise_font(each(1, 2, 3, 8, 15, 16, 25), each(1, 2, 3, 16, 33)), row)
+}
+
 test "equal cells are drawn as the plain version draws them" (
   pen: Pen,
   is_space: Bool,
   has_ink: Bool,
+  cursor: CursorShape?,
 ) {
   var font = noise_font(each(8, 17), 5)
   if has_ink { font.add(' ', List.filled(font.bytes_per_line(1) * 5, 0x40)) }
-  row = List.filled(3, Cell.new(if is_space { ' ' } else { 'a' }, pen))
+  row = List.filled(3, Cell.new(if is_space { ' ' } else { 'a' }, pen).with_cursor(cursor))
   var pixels = List.filled(60 * 5, unwritten)
   var expected = copy pixels, painter = Painter.new(font)
   painter.queue_equal(row, 0, 3)
@@ -91,6 +105,7 @@ test "a run of ASCII ends at anything else" {
     Cell.new('\u{141}', Pen {}),
     Cell.new('┼', Pen {}),
     Cell.new('a', Pen {}, :left_half),
+    Cell.new('a', Pen {}).with_cursor(:block),
     Cell.new('a', Pen { foreground: 1 }),
     Cell.new('a', Pen { background: 1 }),
     Cell.new('a', Pen { style: Style { inverse: true } }),

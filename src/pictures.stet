@@ -2,17 +2,29 @@
 // terms, which know nothing of looks, masks or runs, or of what was drawn before.
 import ./boxes { CellSize, Weight, figure_of, on_line }
 import ./cells { Cell, Part, Style }
+import ./cursors { CursorShape }
 import ./fonts { Font }
 import ./ink { is_ruled, on_hollow_box, replacement, slant }
 
-// The color of one of a cell's pixels.
+// The color of one of a cell's pixels. The cursor swaps its ink and its paper.
 pub spec fn color_of(font: Font, cell: Cell, x: Int, y: Int) -> u32 {
   opaque
 
-  if has_ink(font, cell.char(), cell.pen().style, cell.part(), x, y) {
+  is_ink = has_ink(font, cell.char(), cell.pen().style, cell.part(), x, y)
+  if is_ink != is_under_cursor(font, cell.cursor(), x, y) {
     ink_color(cell)
   } else {
     paper_color(cell)
+  }
+}
+
+// A strip is twice as thick as a light line.
+pub spec fn is_under_cursor(font: Font, cursor: CursorShape?, x: Int, y: Int) -> Bool {
+  shape = cursor else return false
+  match shape {
+    :block => true
+    :underline => y >= font.height - 2 * size_of(font).stroke()
+    :bar => x < 2 * size_of(font).stroke()
   }
 }
 
@@ -73,16 +85,20 @@ pub spec fn has_glyph_ink(font: Font, char: Char, is_wide: Bool, x: Int, y: Int)
   font.has_ink(char, 2 * x, y) or font.has_ink(char, 2 * x + 1, y)
 }
 
-// In any font and pen, a border has ink at each pixel by which it joins its neighbors.
+// In any font and pen, a border has ink at each pixel by which it joins its neighbors. Under the
+// cursor, that has the paper's color.
 pub proof fn border_reaches_its_edges(font: Font, cell: Cell, x: Int, y: Int) {
   require cell.part() is :whole, 0 <= x < font.width, 0 <= y < font.height
+
+  spec is_swapped = is_under_cursor(font, cell.cursor(), x, y)
   claim if figure_of(cell.char()) is some(figure) and figure.joins_at(size_of(font), x, y) {
-    color_of(font, cell, x, y) == ink_color(cell)
+    color_of(font, cell, x, y) == if is_swapped { paper_color(cell) } else { ink_color(cell) }
   }
 
   // It has no stray ink there, unless it's underlined or struck through.
   claim if figure_of(cell.char()) is some(figure) and figure.is_clear_at(size_of(font), x, y) {
-    color_of(font, cell, x, y) == paper_color(cell) or is_ruled(size_of(font), cell.pen().style, y)
+    is_ruled(size_of(font), cell.pen().style, y)
+      or color_of(font, cell, x, y) == if is_swapped { ink_color(cell) } else { paper_color(cell) }
   }
 }
 

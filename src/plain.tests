@@ -2,7 +2,8 @@
 // with.
 import random
 import unicode
-import ./cells { Cell }
+import ./cells { Cell, Pen }
+import ./cursors { CursorShape }
 import ./fonts { CellSide, Font }
 import ./grids { Grid }
 import ./ink
@@ -16,6 +17,22 @@ pub fn draw_plainly(font: Font, cells: [Cell], edit pixels: [u32], stride: Size)
     for at, has_ink in ink.ink_of(font, cell.char(), pen.style, cell.part()) {
       (x, y) = (column * font.width + at % font.width, at / font.width)
       pixels[y * stride + x] = if has_ink { pen.foreground } else { pen.background }
+    }
+
+    if cell.cursor() is some(shape) {
+      swap_colors(font, pen, shape, edit pixels[column * font.width..], stride)
+    }
+  }
+}
+
+// Draws a cursor over the cell that `pixels` starts with.
+fn swap_colors(font: Font, pen: Pen, shape: CursorShape, edit pixels: [u32], stride: Size) {
+  strip = 2 * max(1, min(font.width, font.height) / 8)
+  top = if shape is :underline { max(0, font.height - strip) } else { 0 }
+  width = if shape is :bar { min(strip, font.width) } else { font.width }
+  for y in top..font.height {
+    for edit pixel in pixels[y * stride..][..width] {
+      pixel = if pixel == pen.foreground { pen.background } else { pen.foreground }
     }
   }
 }

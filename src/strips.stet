@@ -9,7 +9,7 @@ part proofs/strips
 import ./cells { Cell }
 import ./fonts { CellSide, Font }
 import ./ink
-import ./pictures { has_ink, has_plain_ink }
+import ./pictures { has_ink, has_plain_ink, is_under_cursor }
 
 const recent_size = 4096
 
@@ -59,7 +59,8 @@ fn Masks.find_or_make(edit self, font: Font, cell: Cell) -> Size {
   claim @extends(old self) and has_mask_for(@bytes, font, result, cell.shape)
 
   if @starts.get(cell.shape) is some(start) { return start }
-  drawn = Cell.new(ink.drawn_as(font, cell.char()), cell.pen(), cell.part())
+  drawn =
+    Cell.new(ink.drawn_as(font, cell.char()), cell.pen(), cell.part()).with_cursor(cell.cursor())
   start = @starts.get(drawn.shape) else @make(font, drawn)
   proof mask_is_shared(@bytes, font, start, drawn, cell)
   start
@@ -120,7 +121,8 @@ pub spec fn is_strip_line(byte: u8, font: Font, cell: Cell, left: Int, y: Int) -
 }
 
 pub spec fn is_foreground(font: Font, cell: Cell, x: Int, y: Int) -> Bool {
-  has_ink(font, cell.char(), cell.pen().style, cell.part(), x, y) != cell.pen().style.inverse
+  is_swapped = cell.pen().style.inverse != is_under_cursor(font, cell.cursor(), x, y)
+  has_ink(font, cell.char(), cell.pen().style, cell.part(), x, y) != is_swapped
 }
 
 // Sets the pixels of one line of a strip.
@@ -148,7 +150,7 @@ pub spec fn strip_left(width: CellSide, strip: Int) -> Int {
 fn mask_of(font: Font, cell: Cell) -> List<u8> {
   claim has_mask(result, font, 0, cell)
 
-  pixels = ink.ink_of(font, cell.char(), cell.pen().style, cell.part())
+  pixels = ink.ink_of(font, cell.char(), cell.pen().style, cell.part(), cell.cursor())
   lanes = strip_width(font.width)
   var mask = List<u8>()
   for strip in 0..strip_count(font.width) {

@@ -8,6 +8,7 @@ proof fn mask_is_added(bytes: [u8], mask: [u8], font: Font, new: Cell) {
 spec fn is_drawn_as(font: Font, cell: Cell, drawn: Cell) -> Bool {
   cell.pen().style == drawn.pen().style
     and cell.part() == drawn.part()
+    and cell.cursor() == drawn.cursor()
     and (cell.char() == drawn.char()
       or (ink.is_missing(font, cell.char()) and drawn.char() == ink.replacement))
 }
