@@ -1,12 +1,11 @@
 // Turns a plan into a job for each row that has changed, and queues the cells that it will paint.
 import ./column_sets { Runs, has, range_bits, words_for }
 import ./frames { Frame, jobs_stay_right }
-import ./grids { Grid }
 import ./jobs { Job, Shift, are_safe, are_shifts_of, is_by_row, is_safe }
-import ./lines { Line }
 import ./ordering { Move }
 import ./painters { Painter, cover }
 import ./plans { Change, Plan, lists_changes }
+import ./views { RowView, View }
 
 // What's copied for each of a plan's moves.
 pub fn shifts_for(moves: [Move], plan: ProofOnly<Plan>) -> List<Shift> {
@@ -17,8 +16,8 @@ pub fn shifts_for(moves: [Move], plan: ProofOnly<Plan>) -> List<Shift> {
   moves.map(move => Shift.of(move))
 }
 
-pub fn jobs_for(plan: Plan, shifts: [Shift], grid: Grid, edit painter: Painter) -> List<Job> {
-  proved require plan.frame.grid == grid
+pub fn jobs_for(plan: Plan, shifts: [Shift], view: View, edit painter: Painter) -> List<Job> {
+  proved require plan.frame.grid == view.grid
   proved require are_safe(shifts) and every shift in shifts { plan.allows(shift) }
   proved require lists_changes(
     plan.changes,
@@ -30,8 +29,8 @@ pub fn jobs_for(plan: Plan, shifts: [Shift], grid: Grid, edit painter: Painter) 
   claim is_by_row(result) and are_shifts_of(shifts, result)
   claim plan.frame.is_done_by(result, painter.strokes) and identical(painter.font, old painter.font)
 
-  shift_into = by_target(shifts, grid.rows())
-  var jobs = List<Job>(), wrong = List.filled(words_for(grid.columns), u64(0))
+  shift_into = by_target(shifts, view.grid.rows())
+  var jobs = List<Job>(), wrong = List.filled(words_for(view.grid.columns), u64(0))
   jobs.reserve(plan.changes.size)
   for at, Change { row, .. } in plan.changes {
     invariant jobs.size == at and every done, job in jobs {
@@ -50,7 +49,7 @@ pub fn jobs_for(plan: Plan, shifts: [Shift], grid: Grid, edit painter: Painter) 
       proof_only(shift?.from else row),
     )
     spec before = painter.strokes
-    job = job_for(row, grid.line(row), shift, wrong, edit painter)
+    job = job_for(row, view.row(row), shift, wrong, edit painter)
     proof jobs_stay_right(plan.frame, jobs, before, painter.strokes)
     proof unfold plan.frame.is_right(job, painter.strokes)
     jobs.push(job)
@@ -74,31 +73,32 @@ pub fn by_target(shifts: [Shift], rows: Size) -> List<Shift?> {
 }
 
 // The jobs that draw every cell.
-pub fn jobs_for_all(grid: Grid, edit painter: Painter, frame: ProofOnly<Frame>) -> List<Job> {
-  proved require frame.grid == grid and frame.shown.is_empty() and grid.columns > 0
+pub fn jobs_for_all(view: View, edit painter: Painter, frame: ProofOnly<Frame>) -> List<Job> {
+  proved require frame.grid == view.grid and frame.shown.is_empty() and view.grid.columns > 0
   claim is_safe(result)
   claim frame.is_done_by(result, painter.strokes) and identical(painter.font, old painter.font)
 
-  every_column = List.filled_by(words_for(grid.columns), word => range_bits(word, 0, grid.columns))
+  every_column =
+    List.filled_by(words_for(view.grid.columns), word => range_bits(word, 0, view.grid.columns))
   var jobs = List<Job>()
-  for row in 0..grid.rows() {
+  for row in 0..view.grid.rows() {
     invariant jobs.size == row and every at, job in jobs { job.row == at and job.shift is none }
     invariant identical(painter.font, old painter.font)
     invariant every job in jobs { frame.is_right(job, painter.strokes) }
 
     spec before = painter.strokes
-    job = job_for(row, grid.line(row), none, every_column, edit painter)
+    job = job_for(row, view.row(row), none, every_column, edit painter)
     proof jobs_stay_right(frame, jobs, before, painter.strokes)
     proof unfold frame.is_right(job, painter.strokes)
     jobs.push(job)
   }
 
-  prove every row in 0..grid.rows() { jobs[row].row == row and jobs.has(jobs[row]) }
+  prove every row in 0..view.grid.rows() { jobs[row].row == row and jobs.has(jobs[row]) }
   jobs
 }
 
 // Queues a set of a row's columns to be drawn, after a shift into that row.
-fn job_for(row: Size, line: Line, shift: Shift?, set: [u64], edit painter: Painter) -> Job {
+fn job_for(row: Size, line: RowView, shift: Shift?, set: [u64], edit painter: Painter) -> Job {
   claim terminates
   claim result.row == row and result.shift == shift and result.cells == line.cells
   claim result.first_stroke == old painter.strokes.size
@@ -153,7 +153,7 @@ fn job_for(row: Size, line: Line, shift: Shift?, set: [u64], edit painter: Paint
 spec fn is_queued_before(
   painter: Painter,
   first_stroke: Int,
-  line: Line,
+  line: RowView,
   set: [u64],
   start: Int,
   end: Int,
@@ -165,7 +165,7 @@ spec fn is_queued_before(
   }
 }
 
-inline fn queue(line: Line, start: Size, end: Size, edit painter: Painter) {
+inline fn queue(line: RowView, start: Size, end: Size, edit painter: Painter) {
   claim painter.has_queued(old painter, line.cells, start, end)
 
   tail = line.used.clamp(start, end)

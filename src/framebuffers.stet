@@ -12,6 +12,7 @@ import ./painters { cover }
 import ./pictures { color_of }
 import ./replays { Replay }
 import ./shown_rows { ShownRow }
+import ./views { row_with_cursor }
 
 // A pixel's cell, and where it is in that cell.
 pub spec data Spot { row: Int, column: Int, x: Int, y: Int }
@@ -21,10 +22,8 @@ pub spec fn Spot.of(pixel: Int, font: Font, stride: Int) -> Spot {
   Spot { row: y / font.height, column: x / font.width, x: x % font.width, y: y % font.height }
 }
 
-// Returns none outside the grid's rectangle.
-pub spec fn Spot.cell_in(self, grid: Grid) -> Cell? {
-  if 0 <= @row < grid.rows() { grid.row(@row).get(@column) } else { none }
-}
+// Returns the cell with any cursor that's over it, or none outside the grid's rectangle.
+pub spec fn Spot.cell_in(self, grid: Grid) -> Cell? { row_with_cursor(grid, @row).get(@column) }
 
 pub spec fn Spot.shown_in(self, shown: [ShownRow]) -> Cell? {
   if 0 <= @row < shown.size { shown[@row].cells.get(@column) } else { none }

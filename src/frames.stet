@@ -8,6 +8,7 @@ import ./moves { Costs }
 import ./ordering { Move }
 import ./painters { Stroke, are_in_row, cover }
 import ./shown_rows { ShownRow, differ_at, marks }
+import ./views { row_with_cursor }
 
 // What a screen shows, what it's asked to show, and what the work costs.
 pub spec data Frame { shown: List<ShownRow>, grid: Grid, costs: Costs }
@@ -20,9 +21,7 @@ pub spec fn Frame.now(self, row: Int) -> [Cell] {
   if 0 <= row < @shown.size { @shown[row].cells } else { [] }
 }
 
-pub spec fn Frame.wanted(self, row: Int) -> [Cell] {
-  if 0 <= row < @grid.rows() { @grid.row(row) } else { [] }
-}
+pub spec fn Frame.wanted(self, row: Int) -> [Cell] { row_with_cursor(@grid, row) }
 
 pub spec fn count_differences(a: [Cell], b: [Cell], start: Int, end: Int) -> Int {
   decreases end - start

@@ -58,11 +58,30 @@ pub fn ascii_font(width: CellSide, height: CellSide) -> Font {
   font
 }
 
+// A row's cells, with the cursor in those that it covers.
+pub fn plain_row(grid: Grid, row: Size) -> List<Cell> {
+  var cells = copy grid.row(row)
+  cursor = grid.cursor else return cells
+  if cursor.row != row { return cells }
+  column = if cursor.column == grid.columns { grid.columns - 1 } else { cursor.column }
+  for at, edit cell in cells {
+    is_covered = match cell.part() {
+      :whole => at == column
+      :left_half => at == column or at + 1 == column
+      :right_half => cursor.shape is not :bar and (at == column or at - 1 == column)
+    }
+
+    if is_covered { cell = cell.with_cursor(cursor.shape) }
+  }
+
+  cells
+}
+
 // A full redraw, into pixels that nothing has written.
 pub fn redrawn(font: Font, grid: Grid, pixel_count: Size, stride: Size) -> List<u32> {
   var pixels = List.filled(pixel_count, unwritten)
   for row in 0..grid.rows() {
-    draw_plainly(font, grid.row(row), edit pixels[row * font.height * stride..], stride)
+    draw_plainly(font, plain_row(grid, row), edit pixels[row * font.height * stride..], stride)
   }
 
   pixels

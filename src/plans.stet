@@ -7,11 +7,11 @@ import ./column_sets { bounds_of, count_before, count_in, has, keep_only, splice
 import ./frames { Frame, count_differences }
 import ./grids { Grid }
 import ./jobs { Shift }
-import ./lines { Line }
 import ./matching { Signature, borrow_bands, likely_source, rehash, whole_bands }
 import ./moves { Choice, Costs, Span, best_span }
 import ./ordering { Move }
 import ./shown_rows { ShownRow, differ_at, differ_only_in, marks }
+import ./views { RowView, View, row_with_cursor }
 
 // A row that differs from what's shown, though only from `start` up to `end`, with its new
 // signature.
@@ -47,17 +47,18 @@ pub type Plan {
 pub simd fn Plan.of(
   shown: [ShownRow],
   signatures: [Signature],
-  grid: Grid,
+  view: View,
   top: Size,
   bottom: Size,
   costs: Costs,
 ) -> Plan {
+  spec grid = view.grid
   spec frame = Frame { shown, grid, costs }
   proved require frame.has_one_size()
   claim result.frame == frame and lists_changes(result.changes, shown, grid, top, bottom)
   claim result.wrong_count == frame.count_wrong(top, bottom)
 
-  (columns, words) = (grid.columns, words_for(grid.columns))
+  (columns, words) = (view.grid.columns, words_for(view.grid.columns))
   var all_wrong = List.filled((bottom - top) * words, u64(0))
   var all_wrong_there = List.filled((bottom - top) * words, u64(0))
   var mendable = List.filled(words, u64(0))
@@ -78,7 +79,7 @@ pub simd fn Plan.of(
         and frame.marks_move(set_at(all_wrong_there, move.to - top, words), move)
     }
 
-    (wanted, number) = (grid.line(row), row - top)
+    (wanted, text, number) = (view.row(row), view.grid.line(row), row - top)
     mark_set(shown[row], wanted, 0, columns, edit all_wrong, number, words)
     wrong = all_wrong.chunk(number, words)
     proof chunk_is_set(all_wrong, number, words)
@@ -92,7 +93,7 @@ pub simd fn Plan.of(
     wrong_count += count_in(wrong, 0, columns)
 
     // A row has most likely moved as far as the one before it. Wherever it has, its signature is
-    // already known.
+    // already known. That's of its text, so the cursor can't hide where it came from.
     expected = row + last_distance
     var signature = signatures[row]
     if expected != row and 0 <= expected < signatures.size {
@@ -100,10 +101,10 @@ pub simd fn Plan.of(
       mark_set(shown[expected], wanted, left, right, edit all_wrong_there, number, words)
       borrow_bands(edit signature, signatures[expected], columns, start, end)
       if bounds_of(all_wrong_there.chunk(number, words)) is some((first, last)) {
-        rehash(edit signature, wanted, first, last)
+        rehash(edit signature, text, first, last)
       }
     } else {
-      rehash(edit signature, wanted, start, end)
+      rehash(edit signature, text, start, end)
     }
 
     changes.push(Change { row, start, end, signature })
@@ -115,7 +116,7 @@ pub simd fn Plan.of(
     // The blank end of a row is quicker to fill in than to read from somewhere else. It's left out
     // before a span is chosen, so that it can't take the place of text, here or in a cycle.
     mendable.copy_from(wrong)
-    keep_only(edit mendable, 0, min(shown[from].text_end(), wanted.text_end()))
+    keep_only(edit mendable, 0, min(shown[from].text_end(), text.text_end()))
 
     wrong_there = all_wrong_there.chunk(number, words)
     proof chunk_is_set(all_wrong_there, number, words)
@@ -148,7 +149,7 @@ pub simd fn Plan.of(
 // Marks a line's differences from a row in one of several sets.
 inline fn mark_set(
   shown: ShownRow,
-  line: Line,
+  line: RowView,
   start: Size,
   end: Size,
   edit sets: [u64],
@@ -292,14 +293,19 @@ pub spec fn lists_changes(
 ) -> Bool {
   (every change in changes {
     top <= change.row < min(bottom, min(shown.size, grid.rows()))
-      and shown[change.row].cells != grid.row(change.row)
-      and differ_only_in(shown[change.row].cells, grid.row(change.row), change.start, change.end)
+      and shown[change.row].cells != row_with_cursor(grid, change.row)
+      and differ_only_in(
+        shown[change.row].cells,
+        row_with_cursor(grid, change.row),
+        change.start,
+        change.end,
+      )
   })
     and (every later in 0..changes.size {
       every earlier in 0..later { changes[earlier].row < changes[later].row }
     })
     and every row in 0..min(shown.size, grid.rows()) {
-      if top <= row < bottom and shown[row].cells != grid.row(row) {
+      if top <= row < bottom and shown[row].cells != row_with_cursor(grid, row) {
         any change in changes { change.row == row }
       }
     }

@@ -20,6 +20,7 @@ import ./rectangles { Limit }
 import ./replays { Replay }
 import ./reports { Outcome, Report, ReportKind }
 import ./shown_rows { ShownRow }
+import ./views { View, row_with_cursor }
 
 pub type Screen {
   painter: Painter,
@@ -56,8 +57,8 @@ pub fn Screen.new(take font: Font, costs: Costs = Costs {}) -> Screen {
   Screen { painter: Painter.new(font), costs }
 }
 
-// Makes `pixels` show the grid, with its top left corner at `pixels[0]`. `stride` is the number of
-// pixels from one line to the next.
+// Makes `pixels` show the grid and its cursor, with its top left corner at `pixels[0]`. `stride` is
+// the number of pixels from one line to the next.
 //
 // The pixels must be as the last update left them, or else call `invalidate` first. Everything is
 // drawn the first time, and whenever the grid's size or the stride has changed.
@@ -166,23 +167,24 @@ inline fn Screen.draw(edit self, grid: Grid, edit pixels: [u32], stride: Size) -
     return (Work {}, :unchanged)
   }
 
+  view = View.of(grid)
   if not @has_layout(grid, stride) {
-    return (@redraw(grid, edit pixels, stride, proof_only(frame)), :redrawn)
+    return (@redraw(view, edit pixels, stride, proof_only(frame)), :redrawn)
   }
 
-  (top, bottom) = @changed_rows(grid) else {
+  (top, bottom) = @changed_rows(view) else {
     proof frames.none_wrong(frame, 0, grid.rows())
     return (Work {}, :unchanged)
   }
 
   proof frames.only_wrong_between(frame, top, bottom, grid.rows())
-  plan = Plan.of(@shown, @signatures, grid, top, bottom, @costs)
+  plan = Plan.of(@shown, @signatures, view, top, bottom, @costs)
   moves = if plan.moves.is_empty() { [] } else { safe_order(plan.moves, grid.rows()) }
   shifts = shifts_for(moves, proof_only(plan))
-  todo = jobs_for(plan, shifts, grid, edit @painter)
+  todo = jobs_for(plan, shifts, view, edit @painter)
   order = if shifts.is_empty() { todo } else { in_sweeps(todo, shifts, grid.rows()) }
   @run(order, edit pixels, proof_only(frame), proof_only(moves.size > 0))
-  record(plan.changes, grid, edit @shown, edit @signatures)
+  record(plan.changes, view, edit @shown, edit @signatures)
   work = work_of(plan, moves)
   (work, :planned(plan, shifts))
 }
@@ -206,7 +208,7 @@ pub spec fn Screen.is_showing(self, grid: Grid, stride: Size) -> Bool {
     or grid.rows() == 0
     or (stride == @stride
       and @shown.size == grid.rows()
-      and every row, shown in @shown { shown.cells == grid.row(row) })
+      and every row, shown in @shown { shown.cells == row_with_cursor(grid, row) })
 }
 
 // The record is no use for another size of grid, or another stride.
@@ -232,21 +234,24 @@ fn Screen.has_layout(self, grid: Grid, stride: Size) -> Bool {
 }
 
 // Returns the first row that differs from what's shown, and the one after the last that does.
-fn Screen.changed_rows(self, grid: Grid) -> (Size, Size)? {
-  require @shown.size == grid.rows()
+fn Screen.changed_rows(self, view: View) -> (Size, Size)? {
+  spec grid = view.grid
+  require @shown.size == view.grid.rows()
   proved require every row in @shown { row.cells.size == grid.columns }
   claim every row, shown in @shown {
-    if shown.cells != grid.row(row) { result is some((top, bottom)) and top <= row < bottom }
+    if shown.cells != row_with_cursor(grid, row) {
+      result is some((top, bottom)) and top <= row < bottom
+    }
   }
 
   claim if result is some((top, bottom)) {
-    top < bottom <= @shown.size and @shown[top].cells != grid.row(top)
+    top < bottom <= @shown.size and @shown[top].cells != row_with_cursor(grid, top)
   }
 
   for top in 0..@shown.size {
-    if @shown[top].shows(grid.line(top)) { continue }
+    if @shown[top].shows(view.row(top)) { continue }
     for last in reverse top + 1..@shown.size {
-      if not @shown[last].shows(grid.line(last)) { return (top, last + 1) }
+      if not @shown[last].shows(view.row(last)) { return (top, last + 1) }
     }
 
     return (top, top + 1)
@@ -256,38 +261,46 @@ fn Screen.changed_rows(self, grid: Grid) -> (Size, Size)? {
 }
 
 // Makes the record that of a grid.
-fn record(changes: [Change], grid: Grid, edit shown: [ShownRow], edit signatures: [Signature]) {
+fn record(changes: [Change], view: View, edit shown: [ShownRow], edit signatures: [Signature]) {
+  spec grid = view.grid
   proved require shown.size == grid.rows() and lists_changes(changes, shown, grid, 0, shown.size)
-  claim every row in 0..shown.size { shown[row].cells == grid.row(row) }
+  claim every row in 0..shown.size { shown[row].cells == row_with_cursor(grid, row) }
 
   for at, Change { row, start, end, signature } in changes {
-    invariant every change in changes[..at] { shown[change.row].cells == grid.row(change.row) }
-    invariant every other in 0..shown.size {
-      shown[other].cells == (old shown)[other].cells or shown[other].cells == grid.row(other)
+    invariant every change in changes[..at] {
+      shown[change.row].cells == row_with_cursor(grid, change.row)
     }
 
-    shown[row].catch_up(grid.line(row), start, end)
+    invariant every other in 0..shown.size {
+      shown[other].cells == (old shown)[other].cells
+        or shown[other].cells == row_with_cursor(grid, other)
+    }
+
+    shown[row].catch_up(view.row(row), start, end)
     signatures[row] = signature
   }
 }
 
 fn Screen.redraw(
   edit self,
-  grid: Grid,
+  view: View,
   edit pixels: [u32],
   stride: Size,
   frame: ProofOnly<Frame>,
 ) -> Work {
   spec font = old @painter.font
-  proved require frame.grid == grid and frame.shown.is_empty()
-  proved require grid.columns > 0 and grid.rows() > 0 and has_room(pixels.size, grid, font, stride)
-  claim @is_showing(grid, stride) and identical(@painter.font, font)
-  claim show(pixels, grid, font, stride) and spares(old pixels, pixels, frame, font, stride, false)
+  proved require frame.grid == view.grid and frame.shown.is_empty()
+  proved require view.grid.columns > 0 and view.grid.rows() > 0
+  proved require has_room(pixels.size, view.grid, font, stride)
+  claim @is_showing(view.grid, stride) and identical(@painter.font, font)
+  claim show(pixels, view.grid, font, stride)
+  claim spares(old pixels, pixels, frame, font, stride, false)
 
+  grid = view.grid
   @stride = stride
-  @shown = List.filled_by(grid.rows(), row => ShownRow.of(grid.line(row)))
+  @shown = List.filled_by(grid.rows(), row => ShownRow.of(view.row(row)))
   @signatures = List.filled_by(grid.rows(), row => signature_of(grid.line(row)))
-  todo = jobs_for_all(grid, edit @painter, frame)
+  todo = jobs_for_all(view, edit @painter, frame)
   @run(todo, edit pixels, frame, proof_only(false))
   Work { cells_drawn: grid.columns * grid.rows() }
 }

@@ -2,7 +2,8 @@
 import masks
 import ./cells { Cell }
 import ./column_sets { add_block, add_if, has, keep_only, words_for }
-import ./lines { Line, is_text_end, text_end_of }
+import ./lines { is_text_end, text_end_of }
+import ./views { RowView }
 
 // How many cells are compared at once.
 const block = 16
@@ -23,7 +24,7 @@ pub spec fn marks(set: [u64], a: [Cell], b: [Cell], start: Int, end: Int) -> Boo
   }
 }
 
-pub fn ShownRow.of(line: Line) -> ShownRow {
+pub fn ShownRow.of(line: RowView) -> ShownRow {
   claim result.cells == line.cells
 
   ShownRow { cells: copy line.cells, used: line.used, tail: line.tail }
@@ -36,7 +37,7 @@ pub fn ShownRow.text_end(self) -> Size {
   text_end_of(@cells, @used)
 }
 
-pub inline fn ShownRow.shows(self, line: Line) -> Bool {
+pub inline fn ShownRow.shows(self, line: RowView) -> Bool {
   proved require @cells.size == line.cells.size
   claim result == (@cells == line.cells)
 
@@ -45,12 +46,12 @@ pub inline fn ShownRow.shows(self, line: Line) -> Bool {
 }
 
 // A column from which this row and a line are sure to be equal.
-inline fn ShownRow.extent_with(self, line: Line) -> Size {
+inline fn ShownRow.extent_with(self, line: RowView) -> Size {
   if @tail == line.tail { max(@used, line.used) } else { @cells.size }
 }
 
 // Becomes a record of this line, which only differs from `start` up to `end`.
-pub fn ShownRow.catch_up(edit self, line: Line, start: Size, end: Size) {
+pub fn ShownRow.catch_up(edit self, line: RowView, start: Size, end: Size) {
   proved require differ_only_in(@cells, line.cells, start, end)
   claim @cells == line.cells
 
@@ -63,7 +64,13 @@ pub spec fn differ_only_in(a: [Cell], b: [Cell], start: Int, end: Int) -> Bool {
 }
 
 // Sets `set` to the columns from `start` up to `end` in which a line differs from this row.
-pub inline fn ShownRow.mark_differences(self, line: Line, start: Size, end: Size, edit set: [u64]) {
+pub inline fn ShownRow.mark_differences(
+  self,
+  line: RowView,
+  start: Size,
+  end: Size,
+  edit set: [u64],
+) {
   require @cells.size == line.cells.size, end <= @cells.size, set.size == words_for(@cells.size)
   claim marks(set, @cells, line.cells, start, end)
 

@@ -1,0 +1,89 @@
+// A grid as a screen is to show it, with the cursor in the cells that it covers. Those then differ
+// from the same cells without it, so they're compared, moved, drawn and reported as any others are.
+import ./cells { Cell }
+import ./cursors { Cursor }
+import ./grids { Grid }
+import ./lines { Line }
+
+// Only the cursor's row is copied, and with no cursor nothing is.
+pub type View { pub readonly grid: read Grid, cursor_row: Int, cells: List<Cell>, used: Size }
+  claim every row in 0..@grid.rows() {
+    row_with_cursor(@grid, row) == if row == @cursor_row { @cells } else { @grid.row(row) }
+  }
+  claim if 0 <= @cursor_row < @grid.rows() { ends_in(@cells, @used, @grid.line(@cursor_row).tail) }
+
+// As in a Line, every cell from `used` on is `tail`.
+pub type RowView { pub readonly cells: [Cell], pub readonly used: Size, pub readonly tail: Cell }
+  claim ends_in(@cells, @used, @tail)
+
+spec fn ends_in(cells: [Cell], used: Int, tail: Cell) -> Bool {
+  0 <= used <= cells.size and every at in used..cells.size { cells[at] == tail }
+}
+
+// The cells that a screen shows for one of a grid's rows.
+pub spec fn row_with_cursor(grid: Grid, row: Int) -> [Cell] {
+  opaque
+
+  claim result.size == if 0 <= row < grid.rows() { grid.columns } else { 0 }
+
+  if not 0 <= row < grid.rows() { return [] }
+  cells = grid.row(row)
+  range_list(0, cells.size).map(column => {
+    if grid.cursor is some(cursor) and cursor.row == row and covers(cursor, cells, column) {
+      cells[column].with_cursor(cursor.shape)
+    } else {
+      cells[column]
+    }
+  })
+}
+
+// A bar is in the first cell of the cursor's character, and another shape is in all of them.
+spec fn covers(cursor: Cursor, row: [Cell], column: Int) -> Bool {
+  first = first_cell_of(row, min(cursor.column, row.size - 1))
+  first == if cursor.shape is :bar { column } else { first_cell_of(row, column) }
+}
+
+spec fn first_cell_of(row: [Cell], column: Int) -> Int {
+  if row.get(column) is some(cell) and cell.part() is :right_half { column - 1 } else { column }
+}
+
+pub fn View.of(grid: Grid) -> View {
+  require grid.columns > 0
+  claim identical(result.grid, grid)
+
+  cursor = grid.cursor else return View { grid, cursor_row: -1, cells: [], used: 0 }
+  line = grid.line(cursor.row)
+  (start, end) = columns_under(cursor, line)
+  var cells = copy line.cells
+  for column in start..end { cells[column] = cells[column].with_cursor(cursor.shape) }
+  View { grid, cursor_row: cursor.row, cells, used: max(line.used, end) }
+}
+
+fn columns_under(cursor: Cursor, line: Line) -> (Size, Size) {
+  require line.cells.size > 0
+  claim result.0 < result.1 <= line.cells.size
+  claim every column in 0..line.cells.size {
+    covers(cursor, line.cells, column) == (result.0 <= column < result.1)
+  }
+
+  at = min(cursor.column, line.cells.size - 1)
+  part = line.cells[at].part()
+  start = if part is :right_half { at - 1 } else { at }
+  (start, start + if part is :whole or cursor.shape is :bar { 1 } else { 2 })
+}
+
+pub inline fn View.row(self, row: Size) -> RowView {
+  require row < @grid.rows()
+  claim result.cells == row_with_cursor(@grid, row)
+
+  line = @grid.line(row)
+  if row == @cursor_row {
+    RowView { cells: @cells, used: @used, tail: line.tail }
+  } else {
+    RowView.of(line)
+  }
+}
+
+pub inline fn RowView.of(line: Line) -> RowView {
+  RowView { cells: line.cells, used: line.used, tail: line.tail }
+}
