@@ -95,6 +95,13 @@ internal fn Cell.with_cursor(self, cursor: CursorShape?) -> Cell {
   Cell { ..self, shape: @shape % cursor_unit + u64(number) * cursor_unit }
 }
 
+// What the grid has in this cell.
+internal inline fn Cell.text(self) -> Cell {
+  claim result == @with_cursor(none)
+
+  Cell { ..self, shape: @shape % cursor_unit }
+}
+
 // A space in this cell's colors and style.
 internal fn Cell.blanked(self) -> Cell {
   claim result == Cell.new(' ', @pen())

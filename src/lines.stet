@@ -28,14 +28,14 @@ pub spec fn is_complete(row: [Cell], at: Int) -> Bool {
 }
 
 // Whether a row's blank end starts at this column. That's the longest run of one-cell spaces, all
-// in one pen, that ends the row. It may be empty.
+// in one pen, that ends the row, whether or not a cursor is over it. It may be empty.
 pub spec fn is_text_end(row: [Cell], column: Int) -> Bool {
   is_blank_from(row, column) and not is_blank_from(row, column - 1)
 }
 
 pub spec fn is_blank_from(row: [Cell], column: Int) -> Bool {
   0 <= column <= row.size
-    and every at in column..row.size { row[at] == Cell.new(' ', row[row.size - 1].pen()) }
+    and every at in column..row.size { row[at].text() == Cell.new(' ', row[row.size - 1].pen()) }
 }
 
 // Where a row's blank end starts. The cells from `used` on are all equal, so they aren't searched.
@@ -43,9 +43,9 @@ pub fn text_end_of(row: [Cell], used: Size) -> Size {
   proved require used <= row.size and every at in used..row.size { row[at] == row[row.size - 1] }
   claim is_text_end(row, result)
 
-  last = row.last() else return 0
+  last = row.last()?.text() else return 0
   if last != last.blanked() { return row.size }
-  before = row[..used].find_last_where(cell => cell != last) else return 0
+  before = row[..used].find_last_where(cell => cell.text() != last) else return 0
   before + 1
 }
 

@@ -4,6 +4,7 @@ import ./cells { Cell }
 import ./grids { Grid }
 import ./moves { Costs, Span }
 import ./ordering { Move, safe_order }
+import ./plain { plain_row }
 import ./screens { Work }
 
 const bands = 32
@@ -19,14 +20,16 @@ pub fn plain_work(shown: Grid, wanted: Grid, costs: Costs) -> Work {
   }
 }
 
-// The moves that are made on the way, in order.
+// The moves that are made on the way, in order. The text alone says where a row can come from, and
+// how far it can be copied. The cursor only counts in what that would save.
 pub fn plain_moves(shown: Grid, wanted: Grid, costs: Costs) -> List<Move> {
   var moves = List<Move>(), last_distance = 0
   for row in 0..wanted.rows() {
     if shown.row(row) == wanted.row(row) { continue }
     from = plain_source(shown, row, wanted.row(row), row + last_distance) else continue
     end = min(plain_text_end(shown.row(from)), plain_text_end(wanted.row(row)))
-    span = plain_span(shown.row(from), shown.row(row), wanted.row(row)[..end], costs) else continue
+    (source, current) = (plain_row(shown, from), plain_row(shown, row))
+    span = plain_span(source, current, plain_row(wanted, row)[..end], costs) else continue
     moves.push(Move { from, to: row, span })
     last_distance = from - row
   }
@@ -36,15 +39,15 @@ pub fn plain_moves(shown: Grid, wanted: Grid, costs: Costs) -> List<Move> {
 
 // Row by row, whether each cell is wrong once some moves have been made.
 pub fn plain_wrong(shown: Grid, wanted: Grid, moves: [Move]) -> List<List<Bool>> {
-  var cells = List.filled_by(shown.rows(), row => copy shown.row(row))
+  var cells = List.filled_by(shown.rows(), row => plain_row(shown, row))
   for Move { from, to, span } in moves {
     for at in span.start..span.end { cells[to][at] = cells[from][at] }
   }
 
-  List.filled_by(
-    wanted.rows(),
-    row => List.filled_by(wanted.columns, at => cells[row][at] != wanted.row(row)[at]),
-  )
+  List.filled_by(wanted.rows(), row => {
+    right = plain_row(wanted, row)
+    List.filled_by(wanted.columns, at => cells[row][at] != right[at])
+  })
 }
 
 // Where a row's blank end starts.

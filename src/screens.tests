@@ -1,7 +1,8 @@
 import random { Rng }
 import unicode
 import ./cells { Cell, Pen, Style }
-import ./plain { ascii_font, grid_of, noise_font, redrawn, unwritten }
+import ./cursors { CursorShape }
+import ./plain { ascii_font, grid_of, noise_font, plain_row, redrawn, unwritten }
 import ./plain_reports { carry_out_plainly, plain_report }
 import ./plain_screens { plain_text_end, plain_work }
 
@@ -336,6 +337,49 @@ test "a blank end is filled in, though another row has blanks there before more 
   expect rig.show(grid_of(["", clock])) == Work { cells_drawn: 70 }
 }
 
+test "a cursor in a blank end doesn't make it text" {
+  // Both rows' blank ends would be worth copying, were they text.
+  var grid = grid_of(["x".repeat(80), "a".repeat(20)])
+  (column, shape) = (each(20, 50, 79, 80), each(CursorShape.all))
+  grid.set_cursor(column, 1, shape)
+  var rig = Rig.new(grid, Costs {}, dots), next = grid_of(["a".repeat(20), "y".repeat(80)])
+  next.set_cursor(column, 0, shape)
+  expect rig.show(next) == Work { cells_drawn: 140, cells_moved: 20, rows_moved: 1 }
+}
+
+test "a cursor in a blank end doesn't let it be copied into a longer row" {
+  var grid = grid_of(["x".repeat(80), "a".repeat(20)])
+  grid.set_cursor(each(20, 50, 80), 1, :block)
+  var rig = Rig.new(grid, Costs {}, dots)
+  next = grid_of(["a".repeat(20).pad_end(79) + "z", "y".repeat(80)])
+  expect rig.show(next) == Work { cells_drawn: 140, cells_moved: 20, rows_moved: 1 }
+}
+
+test "a cursor that stays while its row scrolls leaves no trace" {
+  var grid = grid_of(["a".repeat(60), "b".repeat(60), "c".repeat(60)])
+  grid.set_cursor(30, 1, each(CursorShape.all))
+  var rig = Rig.new(grid, Costs {})
+  grid.scroll(0, 3, 1)
+  expect rig.show(grid) == Work { cells_drawn: 62, cells_moved: 120, rows_moved: 2 }
+}
+
+test "a cursor that scrolls with its row is copied with it" {
+  var grid = grid_of(["a".repeat(60), "b".repeat(60), "c".repeat(60)])
+  grid.set_cursor(30, 1, :block)
+  var rig = Rig.new(grid, Costs {})
+  grid.scroll(0, 3, 1)
+  grid.set_cursor(30, 0, :block)
+  expect rig.show(grid) == Work { cells_drawn: 60, cells_moved: 120, rows_moved: 2 }
+}
+
+test "a cursor that goes to an equal row is drawn, even if copying is free" {
+  var grid = grid_of(["a日b", "a日b", "a日b"])
+  grid.set_cursor(1, 0, :block)
+  var rig = Rig.new(grid, Costs { move_cell: 0, move_row: 0 })
+  grid.set_cursor(2, 1, :block)
+  expect rig.show(grid) == Work { cells_drawn: 4 }
+}
+
 test "a long scroll is found on every frame, with the default costs" {
   var grid = Grid.new(70, 8)
   var rig = Rig.new(grid, Costs {}, Setup { width: 1 })
@@ -373,6 +417,7 @@ const pens = [
 ]
 
 type Column = Int where 0 <= it < columns
+type CursorColumn = Int where 0 <= it <= columns
 type Row = Int where 0 <= it < rows
 data Mark { letter: u8, pen: u8 }
 
@@ -384,6 +429,8 @@ type Edit =
   | scroll(Row, Row, Row, Bool, Mark)
   | copy_row(Row, Row)
   | swap_rows(Row, Row)
+  | set_cursor(CursorColumn, Row, CursorShape)
+  | hide_cursor
 
 fn Mark.char(self) -> Char { letters[Int(@letter) % letters.size] }
 fn Mark.drawn_with(self) -> Pen { pens[Int(@pen) % pens.size] }
@@ -398,9 +445,10 @@ fn copy_row(from: [Cell], edit grid: Grid, row: Size) {
   }
 }
 
-// The same cells, each set by a call of its own.
+// The same cells, each set by a call of its own, and the same cursor.
 fn rebuilt(grid: Grid) -> Grid {
   var twin = Grid.new(grid.columns, grid.rows(), Pen { background: 9 })
+  if grid.cursor is some(cursor) { twin.set_cursor(cursor.column, cursor.row, cursor.shape) }
   for row in 0..grid.rows() { copy_row(grid.row(row), edit twin, row) }
   twin
 }
@@ -427,6 +475,8 @@ fn Edit.apply(self, edit grid: Grid) {
       copy_row(before.row(a), edit grid, b)
       copy_row(before.row(b), edit grid, a)
     }
+    :set_cursor(column, row, shape) => grid.set_cursor(column, row, shape)
+    :hide_cursor => grid.hide_cursor()
   }
 }
 
@@ -437,7 +487,8 @@ type Price = u16 where it <= 5
 fn count_differences(a: Grid, b: Grid) -> Int {
   var count = 0
   for row in 0..rows {
-    for column in 0..columns { count += Int(a.row(row)[column] != b.row(row)[column]) }
+    (before, after) = (plain_row(a, row), plain_row(b, row))
+    for column in 0..columns { count += Int(before[column] != after[column]) }
   }
 
   count
@@ -490,6 +541,25 @@ test "equal grids have the same pixels copied, whichever calls made them" (frame
     for change in edits { change.apply(edit grid) }
     expect rig.markers_after(grid) == twin.markers_after(rebuilt(grid))
     expect rig.show(grid) == twin.show(rebuilt(grid))
+  }
+}
+
+test "when only the cursor changes, just its cells are drawn, whatever the costs" (
+  cursors: List<(CursorColumn, Row, CursorShape)?>,
+  move_cell: Price,
+  move_row: Price,
+) {
+  var grid = grid_of("a日本b/a日本b/a日本b///abcdefg日/abcdefg日/x/x".split('/').list())
+  var rig = Rig.new(grid, Costs { draw_cell: 9, move_cell, move_row }, dots)
+  for cursor in cursors {
+    before = copy grid
+    if cursor is some((column, row, shape)) {
+      grid.set_cursor(column, row, shape)
+    } else {
+      grid.hide_cursor()
+    }
+
+    expect rig.show(grid) == Work { cells_drawn: count_differences(before, grid) }
   }
 }
 
@@ -571,7 +641,7 @@ fn Terminal.write_line(edit self, row: Size, width: Size, number: Int) {
   }
 }
 
-// Floods the screen, pages it, scrolls a left pane, or types.
+// Floods the screen, pages it, scrolls a left pane, or types. Then it may set or hide the cursor.
 fn Terminal.advance(edit self) {
   (width, height) = (@grid.columns, @grid.rows())
   match @rng.below(4) {
@@ -586,6 +656,12 @@ fn Terminal.advance(edit self) {
       for row in 0..height { @write_line(row, pane, @top + row) }
     }
     else => @grid.put(@rng.below(width), @rng.below(height), 'z', pens[@rng.below(pens.size)])
+  }
+
+  match @rng.below(3) {
+    0 => @grid.set_cursor(@rng.below(width + 1), @rng.below(height), CursorShape.all[@rng.below(3)])
+    1 => @grid.hide_cursor()
+    else => {}
   }
 }
 
