@@ -7,7 +7,7 @@ import ./lines { is_blank_from }
 import ./moves { Costs }
 import ./ordering { Move }
 import ./painters { Stroke, are_in_row, cover }
-import ./shown_rows { ShownRow, differ_at, marks }
+import ./shown_rows { ShownRow, differ_at, have_same_text, marks }
 import ./views { row_with_cursor }
 
 // What a screen shows, what it's asked to show, and what the work costs.
@@ -22,6 +22,17 @@ pub spec fn Frame.now(self, row: Int) -> [Cell] {
 }
 
 pub spec fn Frame.wanted(self, row: Int) -> [Cell] { row_with_cursor(@grid, row) }
+
+// Whether more than the cursor has changed in a row.
+pub spec fn Frame.has_new_text(self, row: Int) -> Bool {
+  opaque
+
+  claim if result {
+    0 <= row < max(@shown.size, @grid.rows()) and @now(row) != @wanted(row)
+  }
+
+  not have_same_text(@now(row), @wanted(row))
+}
 
 pub spec fn count_differences(a: [Cell], b: [Cell], start: Int, end: Int) -> Int {
   decreases end - start
@@ -77,13 +88,13 @@ pub spec fn Frame.saves_at_most(self, from: Int, to: Int, most: Int) -> Bool {
   }
 }
 
-// Whether a move is within both rows' text, and saves what it says, more than nothing, and no
-// less than any other such span would.
+// Whether a move is into a row whose text has changed, and is within both rows' text, and saves
+// what it says, more than nothing, and no less than any other such span would.
 pub spec fn Frame.is_best(self, move: Move) -> Bool {
   Move { from, to, span } = move
   from != to
     and max(from, to) < @shown.size
-    and @now(to) != @wanted(to)
+    and @has_new_text(to)
     and span.start < span.end <= @text_end(from, to) <= @grid.columns
     and @stops_in_text(from, to, span.end)
     and span.saving == @saving(from, to, span.start, span.end)

@@ -92,6 +92,12 @@ pub simd fn Plan.of(
     prove differ_only_in(shown[row].cells, wanted.cells, start, end)
     wrong_count += count_in(wrong, 0, columns)
 
+    // If only its cursor has changed, a row is drawn, whatever a move would cost.
+    if shown[row].has_text_of(wanted, start, end) {
+      changes.push(Change { row, start, end, signature: signatures[row] })
+      continue
+    }
+
     // A row has most likely moved as far as the one before it. Wherever it has, its signature is
     // already known. That's of its text, so the cursor can't hide where it came from.
     expected = row + last_distance
@@ -175,7 +181,7 @@ inline fn best_move(
   bounds: ProofOnly<(Size, Size)>,
 ) -> Move? {
   proved require frame.has_one_size() and costs == frame.costs
-  proved require from != to and max(from, to) < frame.shown.size
+  proved require from != to and max(from, to) < frame.shown.size and frame.has_new_text(to)
   proved require marks(wrong, frame.now(to), frame.wanted(to), 0, frame.text_end(from, to))
   proved require every column in frame.text_end(from, to)..64 * wrong.size {
     not has(wrong, column)

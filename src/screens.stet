@@ -92,6 +92,11 @@ pub fn Screen.update(edit self, grid: Grid, edit pixels: [u32], stride: Size) ->
     result.is_thrifty(changed, old @costs)
   }
 
+  // If only the cursor has changed, nothing is moved, so just its cells are drawn.
+  claim if succeeds and result.rows_moved > 0 {
+    any row in 0..grid.rows() { frame.has_new_text(row) }
+  }
+
   @draw(grid, edit pixels, stride).0
 }
 

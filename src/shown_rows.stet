@@ -50,6 +50,23 @@ inline fn ShownRow.extent_with(self, line: RowView) -> Size {
   if @tail == line.tail { max(@used, line.used) } else { @cells.size }
 }
 
+// Whether nothing but the cursor has changed in a line, which only differs from `start` up to
+// `end`.
+pub inline fn ShownRow.has_text_of(self, line: RowView, start: Size, end: Size) -> Bool {
+  proved require differ_only_in(@cells, line.cells, start, end)
+  claim result == have_same_text(@cells, line.cells)
+
+  for column in start..end {
+    if @cells[column].text() != line.cells[column].text() { return false }
+  }
+
+  true
+}
+
+pub spec fn have_same_text(a: [Cell], b: [Cell]) -> Bool {
+  a.size == b.size and every column in 0..a.size { a[column].text() == b[column].text() }
+}
+
 // Becomes a record of this line, which only differs from `start` up to `end`.
 pub fn ShownRow.catch_up(edit self, line: RowView, start: Size, end: Size) {
   proved require differ_only_in(@cells, line.cells, start, end)
