@@ -254,9 +254,9 @@ fn Screen.changed_rows(self, view: View) -> (Size, Size)? {
   }
 
   for top in 0..@shown.size {
-    if @shown[top].shows(view.row(top)) { continue }
+    if @shown[top].shows_row(view, top) { continue }
     for last in reverse top + 1..@shown.size {
-      if not @shown[last].shows(view.row(last)) { return (top, last + 1) }
+      if not @shown[last].shows_row(view, last) { return (top, last + 1) }
     }
 
     return (top, top + 1)

@@ -3,7 +3,7 @@ import masks
 import ./cells { Cell }
 import ./column_sets { add_block, add_if, has, keep_only, words_for }
 import ./lines { is_text_end, text_end_of }
-import ./views { RowView }
+import ./views { RowView, View, row_with_cursor }
 
 // How many cells are compared at once.
 const block = 16
@@ -37,7 +37,16 @@ pub fn ShownRow.text_end(self) -> Size {
   text_end_of(@cells, @used)
 }
 
-pub inline fn ShownRow.shows(self, line: RowView) -> Bool {
+// Every update asks this of every row, so the cursor's row has a branch of its own.
+pub inline fn ShownRow.shows_row(self, view: View, row: Size) -> Bool {
+  proved require row < view.grid.rows() and @cells.size == view.grid.columns
+  claim result == (@cells == row_with_cursor(view.grid, row))
+
+  if row == view.cursor_row { return are_equal(@cells, view.row(row).cells) }
+  @shows(RowView.of(view.grid.line(row)))
+}
+
+inline fn ShownRow.shows(self, line: RowView) -> Bool {
   proved require @cells.size == line.cells.size
   claim result == (@cells == line.cells)
 

@@ -6,7 +6,12 @@ import ./grids { Grid }
 import ./lines { Line }
 
 // Only the cursor's row is copied, and with no cursor nothing is.
-pub type View { pub readonly grid: read Grid, cursor_row: Int, cells: List<Cell>, used: Size }
+pub type View {
+  pub readonly grid: read Grid,
+  pub readonly cursor_row: Int,
+  cells: List<Cell>,
+  used: Size,
+}
   claim every row in 0..@grid.rows() {
     row_with_cursor(@grid, row) == if row == @cursor_row { @cells } else { @grid.row(row) }
   }
