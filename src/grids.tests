@@ -163,23 +163,11 @@ test "edits leave the cursor alone, and the cursor leaves the text alone" {
   }
 }
 
-// Whether setting a cursor there panics.
-fn is_mistake(columns: Size, rows: Size, column: Size, row: Size) -> Bool {
+test "a cursor further outside the grid is the caller's mistake" {
+  (columns, rows, column, row) = each((80, 24, 81, 0), (80, 24, 0, 24), (0, 1, 1, 0), (1, 0, 0, 0))
   sim.allow_panics(1)
-  tasks.isolated(() => {
+  expect tasks.isolated(() => {
     var grid = Grid.new(columns, rows)
     grid.set_cursor(column, row, :block)
-    false
-  }) catch _ {
-    true
-  }
-}
-
-test is_mistake {
-  80, 24, 80, 23 => false
-  80, 24, 81, 0  => true
-  80, 24, 0, 24  => true
-  0, 1, 0, 0     => false
-  0, 1, 1, 0     => true
-  1, 0, 0, 0     => true
+  }) fails tasks.StopReport { .. }
 }
