@@ -78,7 +78,9 @@ pub spec fn Frame.text_end(self, from: Int, to: Int) -> Int {
 pub spec fn Frame.stops_in_text(self, from: Int, to: Int, end: Int) -> Bool {
   opaque
 
-  not is_blank_from(@now(from), end - 1) and not is_blank_from(@wanted(to), end - 1)
+  0 <= to < @grid.rows()
+    and not is_blank_from(@now(from), end - 1)
+    and not is_blank_from(@grid.row(to), end - 1)
 }
 
 // Whether no copy from one row's text to another's saves more than `most`.

@@ -219,7 +219,13 @@ inline fn best_move(
     span.start,
     span.end,
   )
-  proof unfold frame.stops_in_text(from, to, span.end)
+  prove span.start < span.end <= frame.text_end(from, to) <= frame.grid.columns
+  prove bounds.0 <= span.start and span.end <= bounds.1
+  prove frame.stops_in_text(from, to, span.end) by {
+    unfold frame.stops_in_text(from, to, span.end)
+  }
+
+  prove frame.marks_move(wrong_there, Move { from, to, span })
   Move { from, to, span }
 }
 

@@ -185,6 +185,7 @@ inline fn Screen.draw(edit self, grid: Grid, edit pixels: [u32], stride: Size) -
   proof frames.only_wrong_between(frame, top, bottom, grid.rows())
   plan = Plan.of(@shown, @signatures, view, top, bottom, @costs)
   moves = if plan.moves.is_empty() { [] } else { safe_order(plan.moves, grid.rows()) }
+  prove moves.is_empty() or frame.has_new_text(moves[0].to)
   shifts = shifts_for(moves, proof_only(plan))
   todo = jobs_for(plan, shifts, view, edit @painter)
   order = if shifts.is_empty() { todo } else { in_sweeps(todo, shifts, grid.rows()) }
