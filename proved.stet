@@ -1,6 +1,8 @@
-// The rules about reports that take more than one call to state. Each function makes the real
-// calls, and is proved to return true.
+// The rules about reports and the cursor that take more than one call to state. Each function makes
+// the real calls, and is proved to return true.
+import ./src/cursors { Cursor }
 import ./src/displays { show_the_same }
+import ./src/frames { count_changes }
 import ./src/grids { Grid }
 import ./src/rectangles { Limit }
 import ./src/reports { ReportKind }
@@ -66,5 +68,33 @@ pub fn second_buffer_keeps_up(
     } else {
       true
     }
+  )
+}
+
+// When only the cursor has changed, an update moves nothing, whatever the costs, and draws as many
+// cells as it has come to, left or changed shape in.
+pub fn cursor_alone_is_drawn(
+  edit screen: Screen,
+  grid: Grid,
+  cursor: Cursor?,
+  edit pixels: [u32],
+  stride: Size,
+) -> ProofOnly<Bool> {
+  claim if succeeds { result }
+
+  _ = screen.update(grid, edit pixels, stride)
+  var next = copy grid
+  if cursor is some(Cursor { column, row, shape }) {
+    next.set_cursor(column, row, shape)
+  } else {
+    next.hide_cursor()
+  }
+
+  proof screens.only_cursor_is_wrong(screen, grid, next, stride)
+  work = screen.update(next, edit pixels, stride)
+  proof_only(
+    work.rows_moved == 0
+      and work.cells_moved == 0
+      and work.cells_drawn == count_changes(grid, next, grid.rows())
   )
 }

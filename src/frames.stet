@@ -149,6 +149,46 @@ pub proof fn jobs_stay_right(frame: Frame, jobs: [Job], before: [Stroke], after:
   claim every job in jobs { frame.is_right(job, after) }
 }
 
+// How many cells are shown differently in two grids' first rows.
+pub spec fn count_changes(before: Grid, after: Grid, rows: Int) -> Int {
+  decreases rows
+
+  if rows <= 0 { return 0 }
+  count_changes(before, after, rows - 1) + count_differences(
+    row_with_cursor(before, rows - 1),
+    row_with_cursor(after, rows - 1),
+    0,
+    after.columns,
+  )
+}
+
+pub proof fn changes_are_wrong(frame: Frame, before: Grid, rows: Int) {
+  require frame.grid.columns == 0
+    or every row in 0..rows { frame.now(row) == row_with_cursor(before, row) }
+  claim frame.count_wrong(0, rows) == count_changes(before, frame.grid, rows)
+  decreases rows
+
+  if rows > 0 { changes_are_wrong(frame, before, rows - 1) }
+}
+
+pub proof fn no_new_text(frame: Frame, before: Grid) {
+  require before.columns == frame.grid.columns, before.rows() == frame.grid.rows()
+  require every row in 0..before.rows() {
+    frame.now(row) == row_with_cursor(before, row) and before.row(row) == frame.grid.row(row)
+  }
+
+  claim every row in 0..before.rows() { not frame.has_new_text(row) }
+
+  prove every row in 0..before.rows() {
+    every column in 0..before.columns {
+      frame.now(row)[column].text() == frame.wanted(row)[column].text()
+    }
+  } by {
+    views.cursor_keeps_its_place(before, column, row)
+    views.cursor_keeps_its_place(frame.grid, column, row)
+  }
+}
+
 pub proof fn none_wrong(frame: Frame, top: Int, bottom: Int) {
   require frame.grid.columns == 0
     or every row in top..bottom { frame.now(row) == frame.wanted(row) }

@@ -14,6 +14,8 @@ pub type Line { pub readonly cells: List<Cell>, pub readonly used: Size, pub rea
   claim every at in 0..@cells.size { is_complete(@cells, at) }
   claim @used <= @cells.size and every at in @used..@cells.size { @cells[at] == @tail }
   claim @tail.part() is :whole
+  // The cursor is no part of the text.
+  claim every cell in @cells { cell.cursor() is none }
 
 // How many cells are filled at once.
 const block = 8
@@ -221,7 +223,7 @@ simd fn write_cells(edit row: [Cell], text: [u8], empty: Cell) -> (Size, Size) {
 spec fn is_written_up_to(before: [Cell], after: [Cell], count: Int) -> Bool {
   0 <= count <= after.size
     and after.size == before.size
-    and (every at in 0..count { is_complete(after, at) })
+    and (every at in 0..count { is_complete(after, at) and after[at].cursor() is none })
     and (count == 0 or after[count - 1].part() is not :left_half)
     and every at in count..after.size { after[at] == before[at] }
 }

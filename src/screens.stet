@@ -92,7 +92,7 @@ pub fn Screen.update(edit self, grid: Grid, edit pixels: [u32], stride: Size) ->
     result.is_thrifty(changed, old @costs)
   }
 
-  // If only the cursor has changed, nothing is moved, so just its cells are drawn.
+  // Nothing is moved unless some text has changed.
   claim if succeeds and result.rows_moved > 0 {
     any row in 0..grid.rows() { frame.has_new_text(row) }
   }
@@ -220,6 +220,21 @@ pub spec fn Screen.is_showing(self, grid: Grid, stride: Size) -> Bool {
 // The record is no use for another size of grid, or another stride.
 spec fn Screen.frame_for(self, grid: Grid, stride: Size) -> Frame {
   Frame { shown: if @has_layout(grid, stride) { @shown } else { [] }, grid, costs: @costs }
+}
+
+// If a screen shows a grid's text already, the cells that are wrong are the cursor's.
+pub proof fn only_cursor_is_wrong(screen: Screen, before: Grid, grid: Grid, stride: Size) {
+  require screen.is_showing(before, stride),
+    before.columns == grid.columns,
+    before.rows() == grid.rows()
+  require every row in 0..grid.rows() { before.row(row) == grid.row(row) }
+
+  spec frame = screen.frame_for(grid, stride)
+  claim frame.count_wrong(0, grid.rows()) == frames.count_changes(before, grid, grid.rows())
+  claim every row in 0..grid.rows() { not frame.has_new_text(row) }
+
+  frames.changes_are_wrong(frame, before, grid.rows())
+  frames.no_new_text(frame, before)
 }
 
 spec fn spares(

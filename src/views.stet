@@ -2,8 +2,10 @@
 // from the same cells without it, so they're compared, moved, drawn and reported as any others are.
 import ./cells { Cell }
 import ./cursors { Cursor }
+import ./fonts { Font }
 import ./grids { Grid }
 import ./lines { Line }
+import ./pictures { color_of }
 
 // Only the cursor's row is copied, and with no cursor nothing is.
 pub type View {
@@ -91,4 +93,30 @@ pub inline fn View.row(self, row: Size) -> RowView {
 
 pub inline fn RowView.of(line: Line) -> RowView {
   RowView { cells: line.cells, used: line.used, tail: line.tail }
+}
+
+// The cursor changes no cell's text, and is only ever at its own cell or the next one to either
+// side. With no cursor, a cell is shown as it is.
+pub proof fn cursor_keeps_its_place(grid: Grid, column: Size, row: Size) {
+  require column < grid.columns, row < grid.rows()
+
+  spec shown = row_with_cursor(grid, row)[column]
+  claim shown.text() == grid.row(row)[column]
+  claim shown == grid.row(row)[column]
+    or (grid.cursor is some(cursor)
+      and cursor.row == row
+      and shown.cursor() == cursor.shape
+      and (column - min(cursor.column, grid.columns - 1)).abs() <= 1)
+}
+
+// Whatever its shape and the cells' size, a cursor changes a pixel of any cell whose colors differ.
+pub proof fn cursor_can_be_seen(grid: Grid, cursor: Cursor, font: Font) {
+  require grid.cursor == cursor, grid.columns > 0
+
+  spec cells = grid.row(cursor.row)
+  spec first = first_cell_of(cells, min(cursor.column, grid.columns - 1))
+  spec shown = row_with_cursor(grid, cursor.row)[first]
+  spec bottom = font.height - 1
+  claim (color_of(font, shown, 0, bottom) == color_of(font, cells[first], 0, bottom))
+    == (cells[first].pen().foreground == cells[first].pen().background)
 }
