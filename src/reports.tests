@@ -149,6 +149,23 @@ test "a copying report sends a cell that was right until a copy covered it" {
     == ([((0, 16, 488, 16), 0)], [(240, 0, 8, 16)])
 }
 
+test "a report has the cells that the cursor has left and come to" {
+  var before = page(["aa日"]), after = page(["aa日"])
+  before.set_cursor(0, 0, :block)
+  after.set_cursor(3, 0, :underline)
+  expect report_between(before, after, each(ReportKind.all)).parts()
+    == ([], [(0, 0, 8, 16), (16, 0, 16, 16)])
+}
+
+test "a copying report sends the cell that a copy has carried the cursor to" {
+  var before = three_lines()
+  before.set_cursor(10, 1, :bar)
+  var after = copy before
+  after.scroll(0, 24, 1)
+  expect report_between(before, after, :copying).parts().1
+    == [(80, 0, 8, 32), (320, 16, 160, 16), (0, 32, 320, 16)]
+}
+
 test "a second buffer with its own stride keeps up, and keeps its margin" {
   var rig = Rig.new(), grid = three_lines(), second = List.filled(700 * 384, u32(7))
   kind = each(ReportKind.all)

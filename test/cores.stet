@@ -1,6 +1,8 @@
 // Scrolls text on screens that are large enough to be shared among cores, with cells whose heights
 // don't divide evenly among them. `stet test` runs a parallel loop in order, but a script doesn't.
-import fbcon { CellSide, Font, Grid, Pen, Rectangle, Report, ReportKind, Screen, Style }
+import fbcon {
+  CellSide, CursorShape, Font, Grid, Pen, Rectangle, Report, ReportKind, Screen, Style,
+}
 import random { Rng }
 
 const width = 1600
@@ -31,7 +33,7 @@ fn noise_font(cell_width: CellSide, cell_height: CellSide, edit rng: Rng) -> Fon
   font
 }
 
-// Shows an endless log from the line `top` on.
+// Shows an endless log from the line `top` on. Its line 35 has a cursor.
 fn log_from(top: Int, columns: Size, rows: Size) -> Grid {
   var grid = Grid.new(columns, rows)
   for row in 0..rows {
@@ -46,6 +48,8 @@ fn log_from(top: Int, columns: Size, rows: Size) -> Grid {
       pen = Pen { foreground: u32(rng.below(4)), style }
       end = grid.write(end, row, words[rng.below(words.size)], pen).0
     }
+
+    if top + row == 35 { grid.set_cursor(end / 2, row, CursorShape.all[columns % 3]) }
   }
 
   grid

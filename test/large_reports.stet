@@ -18,7 +18,7 @@ fn play(columns: Size, rows: Size, limit: Limit?, expected: Int) {
   var screen = Screen.new(Font.new(1, 1)), pixels = List.filled(columns * rows, u32(7))
   _ = screen.update(stripes(columns, rows, 0), edit pixels, columns)
   var second = copy pixels
-  next = stripes(columns, rows, 1)
+  var next = stripes(columns, rows, 1)
   (_, report) = screen.update_with_report(next, edit pixels, columns, :plain, limit)
   if report.rectangles.size != expected {
     panic("{columns} by {rows} cells gave {report.rectangles.size} rectangles")
@@ -27,6 +27,14 @@ fn play(columns: Size, rows: Size, limit: Limit?, expected: Int) {
   report.carry_out(pixels, columns, edit second, columns)
   if second != pixels {
     panic("the second buffer is wrong for {columns} by {rows} cells")
+  }
+
+  // A cursor that comes to the last corner is one cell more.
+  next.set_cursor(columns, rows - 1, :block)
+  (work, last) = screen.update_with_report(next, edit pixels, columns, :copying, limit)
+  last.carry_out(pixels, columns, edit second, columns)
+  if work.cells_drawn != 1 or pixels.last() != Pen {}.foreground or second != pixels {
+    panic("the cursor is wrong for {columns} by {rows} cells")
   }
 }
 
