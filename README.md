@@ -37,6 +37,7 @@ frame as console.ppm.
 | `put`, `put_wide`, `fill` | Set cells. A `Pen` has two colors and a `Style`: bold, italic, underline, strikethrough and inverse. |
 | `write(column, row, text)` | Sets cells by Unicode's widths. Returns the next column, and the text that didn't fit. |
 | `scroll(top, bottom, distance)` | Shifts rows in the grid. It's only a convenience, as the screen finds moved rows by itself. |
+| `set_cursor(column, row, shape)`, `hide_cursor()` | Set and hide the grid's one cursor. `grid.cursor` reads it back, and is none if it's hidden. |
 | `Screen.new(font, costs)` | Makes a screen. The costs are optional. |
 | `update(grid, edit pixels, stride)` | Brings the pixels up to date, and says how much it moved and drew. Fails if the grid doesn't fit. |
 | `update_with_report(grid, edit pixels, stride, kind, limit)` | Does the same, and returns a `Report` of what changed, beside the work. The limit is optional. |
@@ -47,9 +48,50 @@ Pixels are 32 bits, in whatever format your colors are. The screen relies on fin
 them, so call `invalidate` if anything else draws there, and give each of two buffers that you
 draw in its own screen.
 
-What's moved and drawn depends on the grids' cells, and not on the calls that set them. A row's
-*blank end* is the longest run of one-cell U+0020 spaces, all in the same pen, that ends it. That's
-filled in and never copied, and those of its cells that have to change count as drawn.
+What's moved and drawn depends on the grids' cells and cursors, and not on the calls that set them.
+A row's *blank end* is the longest run of one-cell U+0020 spaces, all in the same pen, that ends it,
+wherever the cursor is. That's filled in and never copied, and those of its cells that have to
+change count as drawn.
+
+## Showing a cursor
+A grid can have one cursor, and a new grid has none. It's no part of the text, so rows read back as
+they would without it, and neither writing nor scrolling moves it. To make it blink, hide it and set
+it again.
+
+```stet
+import local/fbcon { Font, Grid, Screen }
+
+fn main() {
+  var screen = Screen.new(Font.new(8, 16)), grid = Grid.new(80, 24)
+  var pixels = List.filled(640 * 384, u32(0))
+
+  (end, _) = grid.write(0, 0, "$ ls")
+  grid.set_cursor(end, 0, :bar)
+  _ = screen.update(grid, edit pixels, 640)
+
+  grid.set_cursor(end - 1, 0, :block)
+  Console.print("drew {screen.update(grid, edit pixels, 640).cells_drawn}")  // drew 2
+
+  grid.hide_cursor()
+  Console.print("drew {screen.update(grid, edit pixels, 640).cells_drawn}")  // drew 1
+}
+```
+
+The cursor swaps a cell's two colors, after its style, inverse included. **So it can't be seen on a
+cell whose two colors are the same.**
+
+| Shape | Where it swaps them | On either half of a wide character |
+|-|-|-|
+| `:block` | The whole cell | In both cells |
+| `:underline` | A strip along the bottom edge | In both cells |
+| `:bar` | A strip along the left edge | In the left cell alone |
+
+A strip is twice as thick as a light border line, and is cut off at the cell's edge. The column may
+be the one just past the last, where writing a full row ends. The cursor then shows as it would on
+the row's last cell, if there is one. Any other place outside the grid panics.
+
+A cell counts as changed, in the work and in reports, if the cursor has come, gone or changed shape
+there. When nothing else has changed, an update draws just those cells.
 
 ## Sending only what changed
 If the display isn't the memory that's drawn in, ask each update for a report. Here `shadow` is
@@ -129,16 +171,24 @@ there. Once it reaches `draw_cell`, nothing is moved and no pixel is ever read.
 These hold for every call that returns. That no valid call panics is only tested.
 
 - **An update leaves the pixels of a full redraw,** on any number of cores. Each pixel of the grid
-  gets a color that depends only on the screen's font, its cell, and its place in that cell.
-  src/pictures.stet defines that color. This needs the pixels to be as the last update left them,
-  unless the screen is new or invalidated, or the grid's size or the stride has changed.
+  gets a color that depends only on the screen's font, its cell, any cursor over that cell, and its
+  place in the cell. src/pictures.stet defines that color, and src/views.stet which cells the cursor
+  is over. This needs the pixels to be as the last update left them, unless the screen is new or
+  invalidated, or the grid's size or the stride has changed.
+- **The cursor is no part of the text.** Setting or hiding it changes no row, and no other call on
+  a grid changes it. It shows in no cell but its own and the next to either side, and with no cursor
+  every cell is shown as it is.
+- **The cursor can be seen,** in any shape and at any cell size, unless its cell's two colors are
+  the same or the grid has no columns.
+- **When only the cursor has changed, nothing is moved,** whatever the costs. Just the cells where
+  it has come, gone or changed shape are drawn, and the work counts those.
 - **A space that the font lacks has no ink of its own,** in those colors, even if the font has U+FFFD.
   That's U+0020, U+00A0, U+2000 to U+200A, U+202F, U+205F and U+3000.
 - **No pixel outside the grid's rectangle changes,** whatever the pixels held. An update is refused
   just when that rectangle doesn't fit, and then it changes nothing.
 - **The same grid twice in a row,** with the same stride, changes no pixel and reports no work. Nor
-  does any pixel change in a row that's the same as before. In other rows, just the cells that are
-  still wrong after any copy are drawn.
+  does any pixel change in a row whose cells and cursor are the same as before. In other rows, just
+  the cells that are still wrong after any copy are drawn.
 - **Pixels are only copied if that costs less than drawing,** by the `Costs` that the screen was
   given. Unless it has to draw everything, an update reports either just the changed cells as drawn,
   or work with moves that costs less than drawing those.
@@ -156,8 +206,8 @@ These hold for every call that returns. That no valid call panics is only tested
   arm of a solid border or an arc has ink wherever a straight line of its weight meets that edge of
   the cell, which is at least one pixel. A diagonal has ink in its corners. In a cell of 5 by 5 or
   more, a solid border or an arc has no other ink on its edges, unless it's underlined or struck
-  through. This leaves out dashes, and a border that `put_wide` stretches over two cells. Which arms
-  each character has is only tested.
+  through. This leaves out dashes, and a border that `put_wide` stretches over two cells. Under the
+  cursor, ink and paper have each other's colors. Which arms each character has is only tested.
 - **A display that showed the old pixels, and carries out the report, shows the new ones,** all over
   the grid, for either kind and any limit. Like the first rule, this needs the framebuffer to be as
   the last update left it. An update that draws everything reports just the whole grid, and then it
@@ -187,8 +237,8 @@ src/displays.stet says what a display does, and the longer proofs are in src/pro
   never moved a row would keep the claims above. The work is compared with a plain version that has
   no hashes, and generated scrolls have to copy just the lines that are worth copying.
 - That two runs of equal grids copy the same pixels and get the same work and reports, on any number
-  of cores. The plain version sees nothing but cells, and generated runs are played again with a
-  call for each cell.
+  of cores. The plain version sees nothing but cells and cursors, and generated runs are played again
+  with a call for each cell.
 - That a report's runs are joined, and cut down to a limit, by just the rules above, and that its
   copies are the spans that were moved. Generated reports are compared with a plain version's. A
   script makes them for grids of 300,000 rows and of 300,000 columns.
@@ -196,8 +246,10 @@ src/displays.stet says what a display does, and the longer proofs are in src/pro
 - That a font holds the glyphs that it was given or read, and that a screen's font is the one that it
   was given, with a blank space added if need be.
 - That the colors in src/pictures.stet look right. It shares these with the code that draws: the slant
-  of italics, the thickness of bold, where underlines go, the hollow box, and the shapes of borders.
+  of italics, the thickness of bold, where underlines go, the hollow box, the shapes of borders, and
+  the thickness of a light line, which gives that of the cursor's strips.
 - Which arms each border character has (against Unicode's names), that whole frames have no gaps, and
   how arcs, dashes and diagonals look.
 
-A column or row outside the grid is checked at run time, and panics.
+A column or row outside the grid is checked at run time, and panics. Only the cursor may be just past
+the last column.
