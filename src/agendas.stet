@@ -83,7 +83,6 @@ pub fn jobs_for_all(view: View, edit painter: Painter, frame: ProofOnly<Frame>) 
   var jobs = List<Job>()
   for row in 0..view.grid.rows() {
     invariant jobs.size == row and every at, job in jobs { job.row == at and job.shift is none }
-    invariant identical(painter.font, old painter.font)
     invariant every job in jobs { frame.is_right(job, painter.strokes) }
 
     spec before = painter.strokes
@@ -93,7 +92,6 @@ pub fn jobs_for_all(view: View, edit painter: Painter, frame: ProofOnly<Frame>) 
     jobs.push(job)
   }
 
-  prove every row in 0..view.grid.rows() { jobs[row].row == row and jobs.has(jobs[row]) }
   jobs
 }
 

@@ -162,15 +162,6 @@ pub spec fn count_changes(before: Grid, after: Grid, rows: Int) -> Int {
   )
 }
 
-pub proof fn changes_are_wrong(frame: Frame, before: Grid, rows: Int) {
-  require frame.grid.columns == 0
-    or every row in 0..rows { frame.now(row) == row_with_cursor(before, row) }
-  claim frame.count_wrong(0, rows) == count_changes(before, frame.grid, rows)
-  decreases rows
-
-  if rows > 0 { changes_are_wrong(frame, before, rows - 1) }
-}
-
 pub proof fn no_new_text(frame: Frame, before: Grid) {
   require before.columns == frame.grid.columns, before.rows() == frame.grid.rows()
   require every row in 0..before.rows() {

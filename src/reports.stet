@@ -111,16 +111,6 @@ fn send(
   }
 
   for line in rectangle.y..rectangle.bottom() {
-    invariant every at in 0..second.size {
-      (x, y) = (x_of(at, second_stride), y_of(at, second_stride))
-      second[at]
-        == if has_point(rectangle, x, y) and y < line {
-          pixels.get(y * stride + x)
-        } else {
-          (old second).get(at)
-        }
-    }
-
     (from, to) = (line * stride + rectangle.x, line * second_stride + rectangle.x)
     second[to..to + rectangle.width].copy_from(pixels[from..from + rectangle.width])
   }
@@ -195,6 +185,8 @@ fn Report.after(plan: Plan, shifts: [Shift], grid: Grid, font: Font, limit: Limi
   rectangles = cells.map(rectangle => in_pixels(rectangle, font))
   proof {
     displays.copies_are_safe(copies, shifts, font, grid.columns, grid.rows())
+
+    // Scaling to pixels keeps the rectangles apart and in order.
     displays.pixels_are_tidy(rectangles, cells, font, grid.columns, grid.rows())
   }
 

@@ -233,7 +233,6 @@ pub proof fn only_cursor_is_wrong(screen: Screen, before: Grid, grid: Grid, stri
   claim frame.count_wrong(0, grid.rows()) == frames.count_changes(before, grid, grid.rows())
   claim every row in 0..grid.rows() { not frame.has_new_text(row) }
 
-  frames.changes_are_wrong(frame, before, grid.rows())
   frames.no_new_text(frame, before)
 }
 
@@ -288,6 +287,7 @@ fn record(changes: [Change], view: View, edit shown: [ShownRow], edit signatures
   claim every row in 0..shown.size { shown[row].cells == row_with_cursor(grid, row) }
 
   for at, Change { row, start, end, signature } in changes {
+    // The rows so far have caught up, and each of the others is either as it was or right.
     invariant every change in changes[..at] {
       shown[change.row].cells == row_with_cursor(grid, change.row)
     }

@@ -96,6 +96,7 @@ proof fn stroke_stays_ready(stroke: Stroke, before: Supplies, after: Supplies) {
 proof fn strokes_stay_ready(strokes: [Stroke], before: Supplies, after: Supplies) {
   require after.extend(before), every stroke in strokes { stroke.is_ready(before) }
   claim every stroke in strokes { stroke.is_ready(after) } by {
+    // Each stroke finds what it was queued with, since supplies only grow.
     stroke_stays_ready(stroke, before, after)
   }
 }
