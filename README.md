@@ -170,49 +170,62 @@ there. Once it reaches `draw_cell`, nothing is moved and no pixel is ever read.
 ## What's proved
 These hold for every call that returns. That no valid call panics is only tested.
 
+### Pixels
 - **An update leaves the pixels of a full redraw,** on any number of cores. Each pixel of the grid
   gets a color that depends only on the screen's font, its cell, any cursor over that cell, and its
   place in the cell. src/pictures.stet defines that color, and src/views.stet which cells the cursor
-  is over. This needs the pixels to be as the last update left them, unless the screen is new or
-  invalidated, or the grid's size or the stride has changed.
-- **The cursor is no part of the text.** Setting or hiding it changes no row, and no other call on
-  a grid changes it. It shows in no cell but its own and the next to either side, and with no cursor
-  every cell is shown as it is.
-- **The cursor can be seen,** in any shape and at any cell size, unless its cell's two colors are
-  the same or the grid has no columns.
-- **When only the cursor has changed, nothing is moved,** whatever the costs. Just the cells where
-  it has come, gone or changed shape are drawn, and the work counts those.
-- **A space that the font lacks has no ink of its own,** in those colors, even if the font has U+FFFD.
-  That's U+0020, U+00A0, U+2000 to U+200A, U+202F, U+205F and U+3000.
+  is over. This needs the pixels to be as the last update left them, unless the update draws
+  everything. It does when the screen is new or invalidated, or the grid's size or the stride has
+  changed.
 - **No pixel outside the grid's rectangle changes,** whatever the pixels held. An update is refused
   just when that rectangle doesn't fit, and then it changes nothing.
-- **The same grid twice in a row,** with the same stride, changes no pixel and reports no work. Nor
-  does any pixel change in a row whose cells and cursor are the same as before. In other rows, just
-  the cells that are still wrong after any copy are drawn.
+- **A space that the font lacks has no ink of its own,** even if the font has U+FFFD. That's proved
+  for U+00A0, U+2000 to U+200A, U+202F, U+205F and U+3000. For the ordinary space, U+0020, it's only
+  tested, since the screen may add a glyph for that to its font.
+- **Borders join at every cell size,** in any font and style. Each arm of a solid border or an arc
+  meets the cell's edge wherever a straight line of its weight does, which is at least one pixel. A
+  diagonal reaches its corners. In a cell of 5 by 5 or more, a solid border or an arc touches the
+  edges nowhere else, unless it's underlined or struck through.
+
+  The proof is of the cell's edges alone. Which arms each character has, and that they meet inside
+  the cell, is only tested. Dashes end in a gap, so they're left out, as is a border that `put_wide`
+  stretches.
+
+### Moving and drawing
+- **The same grid twice in a row,** with the same stride, changes no pixel and counts no work.
+- **Only what's wrong is drawn,** unless the update draws everything. No pixel changes in a row whose
+  cells and cursor are the same as before. In other rows, just the cells that are still wrong after
+  any copy are drawn.
 - **Pixels are only copied if that costs less than drawing,** by the `Costs` that the screen was
-  given. Unless it has to draw everything, an update reports either just the changed cells as drawn,
-  or work with moves that costs less than drawing those.
+  given. Unless the update draws everything, its work is either to draw just the changed cells, or
+  has moves and costs less than that.
 - **A blank end is never copied,** from the row that has it or into the row that's to have it,
   whichever calls made those rows.
-- **The span that's chosen for a move** saves more than nothing, and no less than any other span from
-  the same row that stops short of both blank ends. Choosing that row is only tested.
+- **A move copies the span of columns that saves the most,** of those in its source row that stop
+  short of both blank ends. Choosing that row is only tested.
 - **Each changed row is brought up to date once,** and never before the copies that read it.
-- **Half of a wide character is always beside its other half,** in every grid. `put`, `put_wide`,
-  `fill` and `write` set the cells that they're asked to, turn a half that they cut off into a space,
-  and change no other cell. `write` stops just at the first character that doesn't fit, by the widths
-  that Stet's unicode package gives. `scroll` shifts its rows, blanks those that it empties, and
-  leaves the others alone.
-- **Borders join at every cell size,** in any font and style. In the colors that are painted, each
-  arm of a solid border or an arc has ink wherever a straight line of its weight meets that edge of
-  the cell, which is at least one pixel. A diagonal has ink in its corners. In a cell of 5 by 5 or
-  more, a solid border or an arc has no other ink on its edges, unless it's underlined or struck
-  through. This leaves out dashes, and a border that `put_wide` stretches over two cells. Under the
-  cursor, ink and paper have each other's colors. Which arms each character has is only tested.
+
+### The grid and its cursor
+- **Half of a wide character is always beside its other half,** in every grid.
+- **An edit changes just what it's asked to.** `put`, `put_wide`, `fill` and `write` set their cells,
+  turn a half that they cut off into a space, and change no other cell. `write` passes over
+  characters with no width, such as tabs and combining marks, and stops just at the first character
+  that doesn't fit. The widths are those of Stet's unicode package. `scroll` shifts its rows, blanks
+  those that it empties, and leaves the others alone.
+- **The cursor is no part of the text.** Setting or hiding it changes no row, and no other call on
+  a grid changes it. It shows no further than one cell to either side of its own, and with no cursor
+  every cell is shown as it is.
+- **The cursor can be seen:** it changes at least one pixel, in any shape and at any cell size,
+  unless its cell's two colors are the same or the grid has no columns.
+- **When only the cursor has changed, nothing is moved,** whatever the costs. Just the cells where
+  it has come, gone or changed shape are drawn, and the work counts those.
+
+### Reports
 - **A display that showed the old pixels, and carries out the report, shows the new ones,** all over
-  the grid, for either kind and any limit. Like the first rule, this needs the framebuffer to be as
-  the last update left it. An update that draws everything reports just the whole grid, and then it
-  doesn't matter what either of them held. The same grid twice in a row, with the same stride, has
-  an empty report.
+  the grid, for either kind and any limit. This needs the framebuffer to be as the last update left
+  it. But an update that draws everything reports just the whole grid, and then it doesn't matter
+  what the display or the framebuffer held.
+- **The same grid twice in a row,** with the same stride, has an empty report.
 - **A report's rectangles are never empty, never overlap, never leave the grid and never outnumber
   the limit,** and are listed by top edge and then by left edge. With no limit, they're just the cells
   that are still wrong after the copies. Which rectangles those are cut into, and which cells a limit
@@ -220,9 +233,9 @@ These hold for every call that returns. That no valid call panics is only tested
 - **A plain report has no copies, and a copying one has as many as the work has moved rows.** Each
   stays within the grid, and none reads pixels that an earlier one has overwritten.
 - **Asking for a report changes neither the pixels nor the work,** nor anything in the screen.
-- **`carry_out` leaves what a display would show,** and changes no pixel outside the rectangles and
-  the copies' targets. It's refused just when the grid doesn't fit one of the buffers, and then it
-  changes nothing.
+- **`carry_out` makes the copies in order and then sends the rectangles,** and changes no pixel
+  outside the rectangles and the copies' targets. It's refused just when the grid doesn't fit one of
+  the buffers, and then it changes nothing.
 
 The claims about a whole update are on `Screen.update` and `Screen.update_with_report`, and those
 that span several calls are in proved.stet. src/frames.stet says what each row's job has to do,
