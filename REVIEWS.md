@@ -1,5 +1,62 @@
 # Reviews
 
+## 2027-01-07, at dc92640
+**One bug was found: a program that calls `write` can't be released.** This review looked where the
+one below didn't, from separate programs that added this package, with Stet 20270105-b000e3838.
+
+### The bug
+**Input.** Make a project with `stet new DIR tool`, and run `stet add PATH local/fbcon` in it. Empty
+src/ and test/, put any of README's three examples, or just this, in src/main.stet, and run
+`stet release`.
+
+```stet
+import local/fbcon { Grid }
+
+fn main() {
+  var grid = Grid.new(4, 1)
+  Console.print("{grid.write(0, 0, "a").0}")
+}
+```
+
+**The right answer** is a released program. SPEC.md asks for a package that other programs import,
+and a release is how they ship.
+
+**What it did.** It ends with "release: FAILED: 4 claims aren't proved", and builds nothing. All four
+are in the package, and three are at src/proofs/lines.stet:18, 22 and 33. One message is "It couldn't
+prove `text.size <= 1 << 48` for `text.decode_char(at)`". README's first example fails in the same
+way under `stet prove`, and under `stet release --thorough --fresh`.
+
+With `fill` in place of `write`, that example is released, and runs. `stet build` works either way,
+and `stet prove deps` passes in the caller. In this project, `stet prove --thorough` and
+`stet release` both pass, so neither shows the bug. Whether the package or the toolchain is at fault
+wasn't settled.
+
+### What else was tried, and was right
+- 400 random sessions of 18 frames, against a renderer in Python that takes only the borders' shapes
+  from the package. They had glyphs replaced by ones of another width, stray bits in a glyph's
+  padding, every style and cursor, reports, refused updates, and grids that shrink and grow.
+- 200 of those on 1, 3 and 8 cores, without AVX-512, with `--min` and `--dev`, and as Wasm, and 100
+  as JavaScript. The pixels, work and rectangles were the same. ARM couldn't be built here.
+- All 128 borders at 1,047 cell sizes. None is empty, and none falls apart inside its cell.
+- Source code scrolled at three screen sizes, with line numbers, relative numbers, a scroll bar and
+  up to three panes. No frame cost over 1.2% more than moving each row by the known distance.
+- 16 copies of a screen in use, updated at once by `parallel.map`, `cores.map` and `tasks.map`.
+- The benchmark beside 1, 4 and 8 busy processes. At worst it took 1.3 times as long as on one core.
+- A grid in the last corner of a larger buffer, the extremes of `scroll` and of a limit, 90 MB of
+  text wrapped by `write`, a scroll of 1,024 rows and of 1,025, and the demo.
+
+### For the owner to decide
+1. **Should italics cut off a letter's stem?** NOTES.md says that they're cut off at the cell's edge,
+   but that can change the letter. In a 6 by 12 font, give "p" the bytes `00000000f088888888f08080`,
+   so that its stem is in the left column. In italics it has no descender, and reads as "o" or "D".
+2. **Should cells over 16 pixels wide be so much slower at new characters?** A page of 3,600 Chinese
+   characters that haven't been shown takes under 1 ms in cells of 16 by 32, and 80 ms in 24 by 48,
+   where it takes 1 ms the next time. Each new style pays again, and the memory is kept: about 80 MB
+   for 7,200 characters in all 32 styles. README's Speed section doesn't mention it.
+3. **Should `write` give an emoji sequence the width of one picture?** It measures each code point,
+   so a thumb with a skin tone (U+1F44D U+1F3FD) takes 4 cells, and a family of three joined by
+   U+200D takes 6. A program that counts 2 for each will find the rest of its row out of line.
+
 ## 2027-01-07, at aa73470
 **No bug was found.** Everything was tried from a separate program that added this package, in an
 optimized build.
