@@ -21,6 +21,7 @@ None.
 15. The cursor is no part of the text: every row reads back just as it would without one. Only setting or hiding the cursor changes it.
 16. When only the cursor has changed, an update moves nothing, whatever the costs, and draws just the cells where the cursor has come, gone or changed shape.
 17. A caller that never sets a cursor gets the same results as it did before there was one, at the same speed.
+18. A program that adds this package can be released, whichever of its calls it uses.
 
 ## Other rules
 - The half of a wide character that's cut off becomes a space with that character's pen.

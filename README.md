@@ -246,6 +246,8 @@ src/displays.stet says what a display does, and the longer proofs are in src/pro
   up to 19 by 19, fonts with and without all of ASCII, and framebuffers with and without a margin.
   They're compared with a plain version that draws a pixel at a time. The scripts in test/ run large
   screens on real cores.
+- That a program that adds the package can be released. A script releases and runs the examples above,
+  and a program that makes every call. slow/each_call.sh does that for each call alone.
 - That moved rows are found, and that only the least useful move of a cycle is dropped. A screen that
   never moved a row would keep the claims above. The work is compared with a plain version that has
   no hashes, and generated scrolls have to copy just the lines that are worth copying.

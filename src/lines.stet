@@ -144,7 +144,11 @@ pub fn Line.write(edit self, start: Size, text: Str, pen: Pen) -> (Size, Size) {
 }
 
 // Where the first character from `at` on is that doesn't fit in `room` cells, or else the end.
+//
+// Every real text is within this size, but a proof's needn't be. The prover infers the limit here,
+// but not in a caller's release, so each spec or lemma that decodes a text has to state it.
 pub spec fn fitting_end(text: [u8], at: Size, room: Int) -> Int {
+  require text.size <= Size.max_items()
   decreases text.size - at
 
   (char, size) = text.decode_char(at) else return at
@@ -154,6 +158,7 @@ pub spec fn fitting_end(text: [u8], at: Size, room: Int) -> Int {
 
 // The cells of the characters before that.
 pub spec fn cells_of(text: [u8], at: Size, room: Int, pen: Pen) -> [Cell] {
+  require text.size <= Size.max_items()
   decreases text.size - at
 
   (char, size) = text.decode_char(at) else return []

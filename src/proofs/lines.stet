@@ -2,6 +2,8 @@ part of lines
 
 // Whether these are the cells of a text's first `at` bytes, all of which fit.
 spec fn starts_text(cells: [Cell], text: [u8], at: Size, room: Int, pen: Pen) -> Bool {
+  require text.size <= Size.max_items()
+
   cells + cells_of(text, at, room - cells.size, pen) == cells_of(text, 0, room, pen)
     and fitting_end(text, at, room - cells.size) == fitting_end(text, 0, room)
 }
@@ -14,7 +16,7 @@ spec fn has_ascii(row: [Cell], text: [u8], count: Int, pen: Pen) -> Bool {
 }
 
 proof fn one_more_char(cells: [Cell], text: [u8], at: Size, room: Int, pen: Pen) {
-  require at < text.size, starts_text(cells, text, at, room, pen)
+  require at < text.size <= Size.max_items(), starts_text(cells, text, at, room, pen)
   claim if ' ' <= text[at] <= '~' {
     text.decode_char(at) == (Char(text[at]), 1) and unicode.char_width(Char(text[at])) == 1
   }
@@ -29,7 +31,7 @@ proof fn one_more_char(cells: [Cell], text: [u8], at: Size, room: Int, pen: Pen)
 }
 
 proof fn ascii_is_written(cells: [Cell], text: [u8], room: Int, pen: Pen) {
-  require cells.size <= room, has_ascii(cells, text, cells.size, pen)
+  require text.size <= Size.max_items(), cells.size <= room, has_ascii(cells, text, cells.size, pen)
   claim starts_text(cells, text, cells.size, room, pen)
   decreases cells.size
 
