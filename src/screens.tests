@@ -140,6 +140,42 @@ test "a space is drawn by its own glyph if the font has one" {
   expect pixels_of(font, "\u{a0}\u{2003}") == pixels_of(font, "x ")
 }
 
+const italic = Style { italic: true }
+
+// The columns that have ink in each line of some text.
+fn inked_columns(font: Font, text: Str, style: Style) -> List<List<Int>> {
+  pixels = pixels_of(font, text, Pen { foreground: 1, background: 0, style })
+  pixels.chunks(pixels.size / font.height)
+    .map(line => List.filled_by(line.size, x => Int(x)).filter(x => line[x] == 1))
+}
+
+// How a 6 by 12 "p" with its stem in the left column is drawn, as a glyph in hex.
+fn small_p(style: Style) -> Text {
+  font = Font.from_hex(6, 12, "0070:00000000f088888888f08080")
+  inked_columns(font, "p", style).map(line => line.sum(x => 0x80 >> x).hex(2)).join(" ")
+}
+
+test small_p {
+  Style {}                           => "00 00 00 00 f0 88 88 88 88 f0 80 80"
+  Style { italic: true }             => "00 00 00 00 f0 88 88 88 88 e0 80 80"
+  Style { bold: true, italic: true } => "00 00 00 00 f8 cc cc cc cc f0 c0 c0"
+}
+
+test "a wide character in italics keeps its ink at its outer edges, and off its neighbors" {
+  font = Font.from_hex(6, 12, "65e5:" + "8210".repeat(12))
+  for y, line in inked_columns(font, " 日 ", italic) {
+    expected = if y <= 2 { [1, 7, 11] } else if y <= 8 { [0, 6, 11] } else { [0, 5, 10] }
+    expect line == expected.map(x => 6 + x)
+  }
+}
+
+test "a stem in a large cell's left column stays whole in italics" {
+  lines = inked_columns(Font.from_hex(24, 48, "006c:" + "800000".repeat(48)), "l", italic)
+  expect lines.all(line => line.size == 1)
+  expect lines[..3].all(line => line[0] == 4)
+  expect lines[21..].all(line => line[0] == 0)
+}
+
 test "everything is drawn after invalidate, or a change of size or stride" {
   var rig = Rig.new(grid_of(["abc", "def"]))
   rig.pixels.fill(unwritten)
