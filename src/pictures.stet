@@ -85,6 +85,23 @@ pub spec fn has_glyph_ink(font: Font, char: Char, is_wide: Bool, x: Int, y: Int)
   font.has_ink(char, 2 * x, y) or font.has_ink(char, 2 * x + 1, y)
 }
 
+// Every line of a character that has ink when it's upright has ink in italics.
+pub proof fn italics_keep_every_line(font: Font, char: Char, style: Style, is_wide: Bool, y: Int) {
+  claim if line_has_ink(font, char, Style { ..style, italic: false }, is_wide, y) {
+    line_has_ink(font, char, Style { ..style, italic: true }, is_wide, y)
+  }
+}
+
+spec fn line_has_ink(font: Font, char: Char, style: Style, is_wide: Bool, y: Int) -> Bool {
+  any x in 0..font.width {
+    if is_wide {
+      has_ink(font, char, style, :left_half, x, y) or has_ink(font, char, style, :right_half, x, y)
+    } else {
+      has_ink(font, char, style, :whole, x, y)
+    }
+  }
+}
+
 // In any font and pen, a border has ink at each pixel by which it joins its neighbors. Under the
 // cursor, that has the paper's color.
 pub proof fn border_reaches_its_edges(font: Font, cell: Cell, x: Int, y: Int) {

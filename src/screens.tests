@@ -1,7 +1,9 @@
 import random { Rng }
 import unicode
+import ./boxes { CellSize }
 import ./cells { Cell, Pen, Style }
 import ./cursors { CursorShape }
+import ./ink { slant }
 import ./plain { ascii_font, grid_of, noise_font, plain_row, redrawn, unwritten }
 import ./plain_reports { carry_out_plainly, plain_report }
 import ./plain_screens { plain_text_end, plain_work }
@@ -174,6 +176,49 @@ test "a stem in a large cell's left column stays whole in italics" {
   expect lines.all(line => line.size == 1)
   expect lines[..3].all(line => line[0] == 4)
   expect lines[21..].all(line => line[0] == 0)
+}
+
+type LargeSide = Int where 1 <= it <= 40
+
+// Glyphs have little ink, so that a lost pixel shows, and may be stretched or squeezed.
+test "italics move each pixel along its line, and no further than the character's edge" (
+  width: LargeSide,
+  height: LargeSide,
+  seed: u64,
+  has_wide_glyph: Bool,
+  bold: Bool,
+) {
+  var rng = random.new(seed), font = ascii_font(width, height)
+  glyph_width = if has_wide_glyph { 2 * width } else { width }
+  var bits = List.filled(glyph_width.ceil_div(8) * height, u8(0))
+  for _ in 0..height {
+    (x, y) = (rng.between(-2, glyph_width + 1).clamp(0, glyph_width - 1), rng.below(height))
+    bits[y * glyph_width.ceil_div(8) + x / 8] |= u8(0x80) >> (x % 8)
+  }
+
+  for char in "l日".chars {
+    if has_wide_glyph { font.add_wide(char, bits) } else { font.add(char, bits) }
+  }
+
+  // Four letters make a run, and the font lacks the é.
+  size = CellSize { width, height }
+  for text in ["l", "llll", "日", "é"] {
+    span = if text == "日" { 2 * width } else { width }
+    slanted = inked_columns(font, text, Style { bold, italic: true })
+    for y, upright in inked_columns(font, text, Style {}) {
+      expect slanted[y].is_empty() == upright.is_empty()
+      var expected = Set<Int>()
+      for x in upright {
+        (left, right) = (x / span * span, x / span * span + span - 1)
+        moved = (x + slant(size, y)).clamp(left, right)
+        for at in moved..=min(moved + if bold { size.stroke() } else { 0 }, right) {
+          expected.add(at)
+        }
+      }
+
+      expect slanted[y] == expected.keys().sorted()
+    }
+  }
 }
 
 test "everything is drawn after invalidate, or a change of size or stride" {
