@@ -22,6 +22,7 @@ None.
 16. When only the cursor has changed, an update moves nothing, whatever the costs, and draws just the cells where the cursor has come, gone or changed shape.
 17. A caller that never sets a cursor gets the same results as it did before there was one, at the same speed.
 18. A program that adds this package can be released, whichever of its calls it uses.
+19. Every line of a character that has ink when upright has ink in italics, at any cell size.
 
 ## Other rules
 - The half of a wide character that's cut off becomes a space with that character's pen.
@@ -29,7 +30,8 @@ None.
 - A character that the font lacks is drawn as its U+FFFD, or else as a hollow box.
 - If the font lacks U+0020, U+00A0, U+2000 to U+200A, U+202F, U+205F or U+3000, that has no ink of its own, even if the font has U+FFFD. Its colors and style show as on any cell. U+1680 is drawn as any missing character is.
 - A glyph is stretched or squeezed if the grid gives it another number of cells than the font does.
-- Bold and italics are made from the plain glyph, and are cut off at the edge of the character's cells.
+- Bold and italics are made from the plain glyph. Ink that the slant would push past the character's left or right edge stays in the column at that edge. For a wide character, those are its two outer edges.
+- Bold thickens a line to the right, after any slant, and is cut off at the character's right edge.
 - Borders ignore the font's own glyphs, bold and italics. Block elements come from the font.
 - A light line is an eighth of the cell's shorter side, and at least a pixel. A heavy one is three times that.
 - A double line is drawn as a single one if a side of the cell is under 3 pixels, and a dashed line is solid if its gaps don't fit.

@@ -182,6 +182,9 @@ These hold for every call that returns. That no valid call panics is only tested
 - **A space that the font lacks has no ink of its own,** even if the font has U+FFFD. That's proved
   for U+00A0, U+2000 to U+200A, U+202F, U+205F and U+3000. For the ordinary space, U+0020, it's only
   tested, since the screen may add a glyph for that to its font.
+- **Italics leave no line of a character empty.** If a line has ink when it's upright, it has ink in
+  italics, in any font and at any cell size. Ink that the slant would push past the character's left
+  or right edge stays in the column at that edge.
 - **Borders join at every cell size,** in any font and style. Each arm of a solid border or an arc
   meets the cell's edge wherever a straight line of its weight does, which is at least one pixel. A
   diagonal reaches its corners. In a cell of 5 by 5 or more, a solid border or an arc touches the

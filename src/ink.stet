@@ -5,7 +5,7 @@ import ./boxes { CellSize, Figure, figure_of }
 import ./cells { Part, Style }
 import ./cursors { CursorShape }
 import ./fonts { Font, Glyph }
-import ./pictures { has_plain_ink, is_blank_space, is_under_cursor, size_of }
+import ./pictures { has_plain_ink, has_slanted_ink, is_blank_space, is_under_cursor, size_of }
 
 pub const replacement = '\u{fffd}'
 
@@ -111,20 +111,30 @@ spec fn Source.is_of(self, font: Font, char: Char) -> Bool {
 }
 
 fn Letter.has_styled_ink(self, style: Style, x: Int, y: Size) -> Bool {
-  spec upright = x - if style.italic and @source is not :box(_) { slant(@cell, y) } else { 0 }
+  spec shift = if style.italic and @source is not :box(_) { slant(@cell, y) } else { 0 }
   spec extra = if style.bold and @source is not :box(_) { @cell.stroke() } else { 0 }
-  require y < @cell.height
+  require 0 <= x < @columns * @cell.width, y < @cell.height
   claim (result != style.inverse)
-    == (is_ruled(@cell, style, y) or any at in upright - extra..upright + 1 {
-      has_plain_ink(@font, @char, @columns == 2, at, y)
-    })
+    == (is_ruled(@cell, style, y)
+      or has_slanted_ink(@font, @char, @columns == 2, shift, x - extra, x, y))
 
   // A slanted or thickened border wouldn't meet its neighbors.
   is_text = @source is not :box(_)
-  upright_x = if style.italic and is_text { x - slant(@cell, y) } else { x }
+  lean = if style.italic and is_text { slant(@cell, y) } else { 0 }
   smear = if style.bold and is_text { @cell.stroke() } else { 0 }
+
+  // The column at each edge also has the ink that the slant would push past it.
+  start = if x <= smear { 0 } else { x - smear - lean }
+  end = if x + 1 == @columns * @cell.width { x + 1 } else { x + 1 - lean }
   var has_ink = is_ruled(@cell, style, y)
-  for at in upright_x - smear..upright_x + 1 { has_ink = has_ink or @has_fitted_ink(at, y) }
+  for at in start..end {
+    invariant has_ink
+      == (is_ruled(@cell, style, y)
+        or any done in start..at { has_plain_ink(@font, @char, @columns == 2, done, y) })
+
+    has_ink = has_ink or @has_fitted_ink(at, y)
+  }
+
   has_ink != style.inverse
 }
 

@@ -180,17 +180,19 @@ fn probes_for(font: Font, cell: Cell, glyph_columns: Int, y: Size) -> Probes {
   probes
 }
 
-// The range of the plain character's pixels from which one pixel of a cell takes its ink.
+// The range of the plain character's pixels from which one pixel of a cell takes its ink. The
+// column at each edge also has the ink that the slant would push past it.
 fn reach_of(size: CellSize, cell: Cell, x: Size, y: Size) -> (Int, Int) {
   require x < size.width, y < size.height
 
   (style, part) = (cell.pen().style, cell.part())
   lean = if style.italic { slant(size, y) } else { 0 }
   smear = if style.bold { size.stroke() } else { 0 }
-  upright = x - lean + if part is :right_half { size.width } else { 0 }
+  column = x + if part is :right_half { size.width } else { 0 }
+  width = if part is :whole { size.width } else { 2 * size.width }
   (
-    max(0, upright - smear),
-    min(upright + 1, if part is :whole { size.width } else { 2 * size.width }),
+    if column <= smear { 0 } else { max(0, column - smear - lean) },
+    if column + 1 == width { width } else { min(column + 1 - lean, width) },
   )
 }
 

@@ -38,7 +38,8 @@ pub spec fn paper_color(cell: Cell) -> u32 {
 
 pub spec fn size_of(font: Font) -> CellSize { CellSize { width: font.width, height: font.height } }
 
-// Italics shift each line, and bold smears it to the right. Neither applies to a border.
+// Italics shift each line, but no pixel goes past the character's edge. Bold then smears the line
+// to the right. Neither applies to a border.
 pub spec fn has_ink(font: Font, char: Char, style: Style, part: Part, x: Int, y: Int) -> Bool {
   opaque
 
@@ -46,9 +47,24 @@ pub spec fn has_ink(font: Font, char: Char, style: Style, part: Part, x: Int, y:
   (cell, is_text) = (size_of(font), char is not '─'..='╿')
   lean = if style.italic and is_text { slant(cell, y) } else { 0 }
   smear = if style.bold and is_text { cell.stroke() } else { 0 }
-  upright = x - lean + if part is :right_half { font.width } else { 0 }
-  is_ruled(cell, style, y) or any at in upright - smear..upright + 1 {
-    has_plain_ink(font, char, part is not :whole, at, y)
+  column = x + if part is :right_half { font.width } else { 0 }
+  is_ruled(cell, style, y)
+    or has_slanted_ink(font, char, part is not :whole, lean, column - smear, column, y)
+}
+
+// Whether a line that's shifted by `lean` has ink in any column from `first` to `last`.
+pub spec fn has_slanted_ink(
+  font: Font,
+  char: Char,
+  is_wide: Bool,
+  lean: Int,
+  first: Int,
+  last: Int,
+  y: Int,
+) -> Bool {
+  width = if is_wide { 2 * font.width } else { font.width }
+  any at in 0..width {
+    has_plain_ink(font, char, is_wide, at, y) and first <= (at + lean).clamp(0, width - 1) <= last
   }
 }
 
@@ -89,6 +105,42 @@ pub spec fn has_glyph_ink(font: Font, char: Char, is_wide: Bool, x: Int, y: Int)
 pub proof fn italics_keep_every_line(font: Font, char: Char, style: Style, is_wide: Bool, y: Int) {
   claim if line_has_ink(font, char, Style { ..style, italic: false }, is_wide, y) {
     line_has_ink(font, char, Style { ..style, italic: true }, is_wide, y)
+  }
+
+  line_keeps_its_ink(font, char, Style { ..style, italic: false }, is_wide, y)
+  line_keeps_its_ink(font, char, Style { ..style, italic: true }, is_wide, y)
+}
+
+// In any style, a line has ink just if it's ruled, or the plain character has some there.
+proof fn line_keeps_its_ink(font: Font, char: Char, style: Style, is_wide: Bool, y: Int) {
+  claim line_has_ink(font, char, style, is_wide, y)
+    == (0 <= y < font.height
+      and (is_ruled(size_of(font), style, y)
+        or any at in 0..2 * font.width { has_plain_ink(font, char, is_wide, at, y) }))
+
+  if 0 <= y < font.height {
+    prove every at in 0..2 * font.width {
+      if has_plain_ink(font, char, is_wide, at, y) { line_has_ink(font, char, style, is_wide, y) }
+    } by {
+      pixel_stays_in_line(font, char, style, is_wide, at, y)
+    }
+
+    if is_ruled(size_of(font), style, y) {
+      prove has_ink(font, char, style, if is_wide { :left_half } else { :whole }, 0, y)
+    }
+  }
+}
+
+proof fn pixel_stays_in_line(font: Font, char: Char, style: Style, is_wide: Bool, at: Int, y: Int) {
+  require 0 <= y < font.height, has_plain_ink(font, char, is_wide, at, y)
+  claim line_has_ink(font, char, style, is_wide, y)
+
+  lean = if style.italic and char is not '─'..='╿' { slant(size_of(font), y) } else { 0 }
+  column = (at + lean).clamp(0, if is_wide { 2 * font.width - 1 } else { font.width - 1 })
+  if column >= font.width {
+    prove has_ink(font, char, style, :right_half, column - font.width, y)
+  } else {
+    prove has_ink(font, char, style, if is_wide { :left_half } else { :whole }, column, y)
   }
 }
 
