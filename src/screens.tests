@@ -418,6 +418,30 @@ test "a blank end is filled in, though another row has blanks there before more 
   expect rig.show(grid_of(["", clock])) == Work { cells_drawn: 70 }
 }
 
+// The work of closing a side pane while the text scrolls up by a row. Each row that has letters
+// ends in `edge`, and the bottom row doesn't change.
+fn closing_work(edge: Str, bottom: Str) -> Work {
+  var before = Grid.new(80, 24), after = Grid.new(80, 24)
+  for row in 0..23 {
+    text = "{Char(u8('a' + row))}".repeat(30)
+    _ = before.write(0, row, text.pad_end(80 - edge.size, '#') + edge)
+    if row > 0 {
+      _ = after.write(0, row - 1, text.pad_end(80 - edge.size) + edge)
+    }
+  }
+
+  _ = before.write(0, 23, bottom)
+  _ = after.write(0, 23, bottom)
+  var rig = Rig.new(before, Costs {}, dots)
+  rig.show(after)
+}
+
+test closing_work {
+  "", ""  => Work { cells_drawn: 1180, cells_moved: 660, rows_moved: 22 }
+  "", "$" => Work { cells_drawn: 1180, cells_moved: 660, rows_moved: 22 }
+  "|", "" => Work { cells_drawn: 1158, cells_moved: 660, rows_moved: 22 }
+}
+
 test "a cursor in a blank end doesn't make it text" {
   // Both rows' blank ends would be worth copying, were they text.
   var grid = grid_of(["x".repeat(80), "a".repeat(20)])
