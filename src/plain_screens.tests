@@ -69,26 +69,34 @@ fn plain_source(shown: Grid, row: Size, wanted: [Cell], expected: Int) -> Size? 
   if 0 <= expected < shown.rows() { candidates.push(expected) }
   for other in max(0, row - reach)..min(shown.rows(), row + reach + 1) { candidates.push(other) }
 
-  var best: Size? = none, best_score = bands
+  var best: Size? = none, best_score = (0, 0, 0)
   for candidate in candidates {
     points = plain_score(shown.row(candidate), shown.row(row), wanted)
-    if points > best_score { (best, best_score) = (candidate, points) }
+    if points.0 > 0 and points > best_score { (best, best_score) = (candidate, points) }
   }
 
   best
 }
 
-// A band that the row lacks counts for more than all of those that it has.
-fn plain_score(candidate: [Cell], current: [Cell], wanted: [Cell]) -> Int {
+// What counts first is the bands that the row lacks, and could copy. One that a blank end cuts
+// short counts for half. Then come all the bands that could be copied, and only then the blank
+// ends.
+fn plain_score(candidate: [Cell], current: [Cell], wanted: [Cell]) -> (Int, Int, Int) {
   size = wanted.size.ceil_div(bands)
-  var points = 0
+  text_end = min(plain_text_end(candidate), plain_text_end(wanted))
+  var lacking_halves = 0, in_text = 0, in_all = 0
   for start in 0..wanted.size by size {
     end = min(start + size, wanted.size)
     if candidate[start..end] != wanted[start..end] { continue }
-    points += if current[start..end] == wanted[start..end] { 1 } else { bands + 1 }
+    in_all += 1
+    if start >= text_end { continue }
+    in_text += 1
+    if current[start..end] != wanted[start..end] {
+      lacking_halves += if end <= text_end { 2 } else { 1 }
+    }
   }
 
-  points
+  (lacking_halves, in_text, in_all)
 }
 
 // `gain` is what moving the columns so far would save. The best span that ends at a column starts

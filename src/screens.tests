@@ -442,6 +442,16 @@ test closing_work {
   "|", "" => Work { cells_drawn: 1158, cells_moved: 660, rows_moved: 22 }
 }
 
+test "the band in which a blank end starts doesn't outweigh a band of text" {
+  // A band is 15 cells. The second row has the next one of the wanted row, but could only copy its
+  // ";".
+  (line, other) = ("a".repeat(15) + ";", "b".repeat(15) + ";")
+  (top, source) = (other.pad_end(480, '#'), line.pad_end(480, '#'))
+  var rig = Rig.new(grid_of([top, other, source]), Costs {}, dots)
+  expect rig.show(grid_of([line.pad_end(479) + each(" ", "|"), other, source]))
+    == Work { cells_drawn: 464, cells_moved: 15, rows_moved: 1 }
+}
+
 test "a cursor in a blank end doesn't make it text" {
   // Both rows' blank ends would be worth copying, were they text.
   var grid = grid_of(["x".repeat(80), "a".repeat(20)])
@@ -730,6 +740,49 @@ test "any scroll copies just the lines that are cheaper to copy than to draw" (
   )
   rig = Rig.new(page_of(lengths, top, height), costs, dots)
   expect rig.writes_for(page_of(lengths, next_top, height)).copied == worth_copying.sum()
+}
+
+type WideColumns = Int where 40 <= it <= 700
+
+// Whatever blanks the other rows have, none of them has any of a row's letters.
+test "any scroll is found as a side pane closes, whichever rows are blank or short" (
+  width: WideColumns,
+  seed: u64,
+  is_up: Bool,
+  has_edge: Bool,
+) {
+  var rng = random.new(seed)
+  height = rng.between(2, 10)
+  distance = rng.between(1, height - 1)
+  (top, next_top) = if is_up { (0, distance) } else { (distance, 0) }
+
+  // A line that has letters fills a band, and is worth copying.
+  shortest = max(13, width.ceil_div(32))
+  lengths =
+    List.filled_by(height + distance, _ => min(rng.below(3), 1) * rng.between(shortest, width / 2))
+  var before = Grid.new(width, height), after = Grid.new(width, height)
+  for row in 0..height {
+    write_beside_pane(edit before, row, top + row, lengths[top + row], '#', has_edge)
+    write_beside_pane(edit after, row, next_top + row, lengths[next_top + row], ' ', has_edge)
+  }
+
+  rig = Rig.new(before, Costs {}, dots)
+  expect rig.writes_for(after).copied == lengths[distance..height].sum()
+}
+
+// Writes a line of its own letter, and then the pane. One with no letters is blank, or a prompt.
+fn write_beside_pane(
+  edit grid: Grid,
+  row: Size,
+  number: Int,
+  length: Size,
+  pane: Char,
+  has_edge: Bool,
+) {
+  if length == 0 { return grid.fill(0, row, number % 2, '$') }
+  grid.fill(0, row, length, Char(u8('a' + number)))
+  grid.fill(length, row, grid.columns - length, pane)
+  if has_edge { grid.put(grid.columns - 1, row, '|') }
 }
 
 // A terminal that shows a log. Its few letters and pens make cells, bands and lines repeat.
