@@ -39,6 +39,7 @@ None.
 - Nothing moves sideways.
 - A row is only moved if copying its text pays, without its blank end.
 - A moved row is looked for within 1,024 rows of where it now is.
+- In choosing where a row came from, a match within the blank end of either row never outweighs a match of text that can be copied. It only breaks a tie. The choice is a guess, and needn't be the best.
 - A move may cover a cell that was right with one that isn't, if it still saves. That cell is then drawn again.
 - If moving and drawing cost the same, the row is drawn.
 - When rows trade places in a cycle, the one whose move saves least is drawn.

@@ -253,7 +253,8 @@ src/displays.stet says what a display does, and the longer proofs are in src/pro
   and a program that makes every call. slow/each_call.sh does that for each call alone.
 - That moved rows are found, and that only the least useful move of a cycle is dropped. A screen that
   never moved a row would keep the claims above. The work is compared with a plain version that has
-  no hashes, and generated scrolls have to copy just the lines that are worth copying.
+  no hashes, and generated scrolls have to copy just the lines that are worth copying, even as a
+  side pane closes among blank rows.
 - That two runs of equal grids copy the same pixels and get the same work and reports, on any number
   of cores. The plain version sees nothing but cells and cursors, and generated runs are played again
   with a call for each cell.

@@ -16,13 +16,31 @@ const reach = 1024
 // More than the rows that are within reach.
 const places = 4 * reach
 
-pub type Signature = [u32; bands]
+// More than any count of bands, so that a score can hold one count above another.
+const tier = 2 * bands
+
+// No row scores more than this unless it has something to copy.
+const useless = tier * tier - 1
+
+// `with_text` has a bit for each band that starts before the row's blank end, and `all_text` for
+// each that has none of that end.
+pub type Signature { hashes: [u32; bands] = [0; bands], with_text: u32 = 0, all_text: u32 = 0 }
 
 pub fn signature_of(line: Line) -> Signature {
-  var signature = [u32(0); bands]
+  var signature = Signature {}
   rehash(edit signature, line, 0, line.cells.size)
+  set_text_end(edit signature, line.cells.size, line.text_end())
   signature
 }
+
+// Records the column at which the row's blank end starts.
+pub inline fn set_text_end(edit signature: Signature, columns: Size, text_end: Size) {
+  (whole, started) = bands_of(columns, text_end, text_end)
+  signature.with_text = first_bands(started)
+  signature.all_text = first_bands(if text_end == columns { started } else { whole })
+}
+
+inline fn first_bands(count: Size) -> u32 { u32((1 << count) - 1) }
 
 // Hashes again each band that has any of the columns from `start` up to `end`.
 pub fn rehash(edit signature: Signature, line: Line, start: Size, end: Size) {
@@ -31,7 +49,11 @@ pub fn rehash(edit signature: Signature, line: Line, start: Size, end: Size) {
   for band in first..last {
     (left, right) = (band * size, min((band + 1) * size, line.cells.size))
     repeats = band > first and left - size >= line.used and right - left == size
-    signature[band] = if repeats { signature[band - 1] } else { hash_of(line.cells[left..right]) }
+    signature.hashes[band] = if repeats {
+      signature.hashes[band - 1]
+    } else {
+      hash_of(line.cells[left..right])
+    }
   }
 }
 
@@ -46,10 +68,10 @@ pub inline fn borrow_bands(
 ) {
   (first, last) = bands_of(columns, start, end)
   for band in 0..bands {
-    signature[band] = if (u32(band) >= u32(first)) & (u32(band) < u32(last)) {
-      other[band]
+    signature.hashes[band] = if (u32(band) >= u32(first)) & (u32(band) < u32(last)) {
+      other.hashes[band]
     } else {
-      signature[band]
+      signature.hashes[band]
     }
   }
 }
@@ -76,9 +98,9 @@ inline fn hash_of(cells: [Cell]) -> u32 {
   u32(hash >> 32)
 }
 
-// Returns the row of `shown` that has the most of the bands that `row` lacks, or none if no row has
-// any. A tie goes to the row that has more of the other bands, and then to `expected`, so that
-// repeated lines move along with their neighbors.
+// Returns the row of `shown` from which the most of the bands that `row` lacks could be copied, or
+// none if no row has any. A tie goes to the row that has more of the other bands, and then to
+// `expected`, so that repeated lines move along with their neighbors.
 pub simd fn likely_source(
   shown: [Signature],
   row: Size,
@@ -88,38 +110,46 @@ pub simd fn likely_source(
   require row < shown.size
   claim if result is some(from) { from < shown.size and from != row }
 
-  lacking = ~matches(shown[row], wanted)
+  lacking = ~matches(shown[row], wanted) & wanted.with_text
   if lacking == 0 { return none }
 
-  var best: Size? = none, best_score = bands, best_bands: u32 = 0
-  if 0 <= expected < shown.size and (matches(shown[expected], wanted) & lacking) != 0 {
-    best_bands = matches(shown[expected], wanted)
-    (best, best_score) = (expected, score(best_bands, lacking))
+  var best: Size? = none, best_score = useless, best_bands: u32 = 0
+  if 0 <= expected < shown.size {
+    found = matches(shown[expected], wanted)
+    if found == u32.max_value() { return expected }
+    best_bands = found & shown[expected].with_text
+    if (best_bands & lacking) != 0 {
+      (best, best_score) = (expected, score(shown[expected], wanted, found, lacking))
+    }
   }
 
-  if best_bands == u32.max_value() { return best }
   first = max(0, row - reach)
   nearby = shown[first..min(shown.size, row + reach + 1)]
 
   // If that row has every band that's lacking, so must a better one, and one band rules out most.
   if (best_bands & lacking) == lacking {
     band = lacking.trailing_zeros()
-    if nearby.count(other => other[band] == wanted[band]) == Int((expected - row).abs() <= reach) {
+    if nearby.count(other => other.hashes[band] == wanted.hashes[band])
+        == Int((expected - row).abs() <= reach) {
       return best
     }
   }
+
+  // Most rows have too few of the lacking bands to be worth scoring.
+  fewest = max(1, (best_bands & lacking).count_ones())
 
   // A rank is a score and then how early the row comes, so that finding the best takes no branch.
   var best_rank = 0
   for at, candidate in nearby {
     invariant best_rank >= 0
-    invariant if best_rank / places > bands {
+    invariant if best_rank / places > useless {
       places - 1 - best_rank % places < at and first + places - 1 - best_rank % places != row
     }
 
     found = matches(candidate, wanted)
+    if (found & candidate.with_text & lacking).count_ones() < fewest { continue }
     if found == u32.max_value() { return first + at }
-    best_rank = max(best_rank, score(found, lacking) * places + places - 1 - at)
+    best_rank = max(best_rank, score(candidate, wanted, found, lacking) * places + places - 1 - at)
   }
 
   if best_rank / places > best_score { first + places - 1 - best_rank % places } else { best }
@@ -127,12 +157,17 @@ pub simd fn likely_source(
 
 // A bit for each band in which two signatures agree.
 inline fn matches(a: Signature, b: Signature) -> u32 {
-  masks.bitmask_x32(band => a[band] == b[band])
+  masks.bitmask_x32(band => a.hashes[band] == b.hashes[band])
 }
 
-// One band that the row lacks counts for more than all of the others.
-inline fn score(found: u32, lacking: u32) -> Int {
-  claim result >= 0 and if (found & lacking) == 0 { result <= bands }
+// A blank end is never copied, so a match in either row's only breaks a tie. One band of text
+// counts for more than all of those, and one that the row lacks for more than all of the others.
+// That's halved if a blank end starts in it, since the blanks may be all that the row lacks there.
+inline fn score(candidate: Signature, wanted: Signature, found: u32, lacking: u32) -> Int {
+  claim result >= 0 and if (found & lacking) == 0 { result <= useless }
 
-  found.count_ones() + bands * (found & lacking).count_ones()
+  text = found & candidate.with_text & wanted.with_text
+  mended = text & lacking
+  halves = mended.count_ones() + (mended & candidate.all_text & wanted.all_text).count_ones()
+  (halves * tier + text.count_ones()) * tier + found.count_ones()
 }

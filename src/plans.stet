@@ -7,7 +7,7 @@ import ./column_sets { bounds_of, count_before, count_in, has, keep_only, splice
 import ./frames { Frame, count_differences }
 import ./grids { Grid }
 import ./jobs { Shift }
-import ./matching { Signature, borrow_bands, likely_source, rehash, whole_bands }
+import ./matching { Signature, borrow_bands, likely_source, rehash, set_text_end, whole_bands }
 import ./moves { Choice, Costs, Span, best_span }
 import ./ordering { Move }
 import ./shown_rows { ShownRow, differ_at, differ_only_in, marks }
@@ -113,6 +113,8 @@ pub simd fn Plan.of(
       rehash(edit signature, text, start, end)
     }
 
+    text_end = text.text_end()
+    set_text_end(edit signature, columns, text_end)
     changes.push(Change { row, start, end, signature })
     from = likely_source(signatures, row, signature, expected) else continue
     if from != expected {
@@ -122,7 +124,7 @@ pub simd fn Plan.of(
     // The blank end of a row is quicker to fill in than to read from somewhere else. It's left out
     // before a span is chosen, so that it can't take the place of text, here or in a cycle.
     mendable.copy_from(wrong)
-    keep_only(edit mendable, 0, min(shown[from].text_end(), text.text_end()))
+    keep_only(edit mendable, 0, min(shown[from].text_end(), text_end))
 
     wrong_there = all_wrong_there.chunk(number, words)
     proof chunk_is_set(all_wrong_there, number, words)
