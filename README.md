@@ -146,6 +146,15 @@ which that adds the fewest cells, and the topmost on a tie.
 - A border that's set by `put_wide` is stretched over its two cells, and needn't meet a narrow one.
 - A row takes one span from one other row. So if two panes scroll by different amounts in a frame,
   one of them is drawn again.
+- Where lines repeat, a scroll may draw a row that it could have moved.
+- `write` passes over tabs and combining marks with no sign, so expand tabs and compose accents first.
+  Scripts that need marks, such as Thai, lose them.
+- `write` measures each code point alone, so an emoji sequence takes the cells of all its parts. A
+  thumb with a skin tone takes four.
+- In cells over 16 pixels wide, a character is much slower the first time that it's drawn in each
+  style, and takes memory that the screen keeps. In cells of 24 by 48, a page of 3,600 new Chinese
+  characters took from 45 ms in plain text to 140 ms in bold italics, against 1 to 2 ms the next
+  time, and kept about 1.3 MB for each style, or 42 MB for all 32.
 
 ## Speed
 bench/session.stet plays a busy terminal's session: a log with colors, styles and wide characters.
