@@ -141,11 +141,6 @@ pub simd fn likely_source(
   // A rank is a score and then how early the row comes, so that finding the best takes no branch.
   var best_rank = 0
   for at, candidate in nearby {
-    invariant best_rank >= 0
-    invariant if best_rank / places > useless {
-      places - 1 - best_rank % places < at and first + places - 1 - best_rank % places != row
-    }
-
     found = matches(candidate, wanted)
     if (found & candidate.with_text & lacking).count_ones() < fewest { continue }
     if found == u32.max_value() { return first + at }

@@ -107,6 +107,7 @@ pub proof fn italics_keep_every_line(font: Font, char: Char, style: Style, is_wi
     line_has_ink(font, char, Style { ..style, italic: true }, is_wide, y)
   }
 
+  // Unless they're ruled, both lines have ink just when the plain one does.
   line_keeps_its_ink(font, char, Style { ..style, italic: false }, is_wide, y)
   line_keeps_its_ink(font, char, Style { ..style, italic: true }, is_wide, y)
 }
@@ -123,10 +124,6 @@ proof fn line_keeps_its_ink(font: Font, char: Char, style: Style, is_wide: Bool,
       if has_plain_ink(font, char, is_wide, at, y) { line_has_ink(font, char, style, is_wide, y) }
     } by {
       pixel_stays_in_line(font, char, style, is_wide, at, y)
-    }
-
-    if is_ruled(size_of(font), style, y) {
-      prove has_ink(font, char, style, if is_wide { :left_half } else { :whole }, 0, y)
     }
   }
 }

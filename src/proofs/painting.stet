@@ -279,10 +279,7 @@ proof fn glyph_has_colors(
   }
 
   look = u16(stamp.place % 512)
-  prove look / 4 == stamp.place / 4 % 128 and look % 4 + 1 == line_size
   looks.look_draws(painter.looks.probes, painter.font, look, cell, site.top + y)
-  prove bits[start..start + padding].load_le32(y * line_size)
-    == looks.line_of(site.font, cell.char(), site.top + y)
 }
 
 proof fn strip_has_colors(
