@@ -24,6 +24,13 @@ test "a wide character that doesn't fit is handed back whole" {
   expect grid.picture() == "a日> "
 }
 
+test "a tab is passed over, and each code point of an emoji sequence takes its own cells" {
+  var grid = Grid.new(10, 1), short = Grid.new(3, 1)
+  expect grid.write(0, 0, "a\tb") == (2, "")
+  expect grid.write(0, 0, "\u{1f44d}\u{1f3fd}") == (4, "")
+  expect short.write(0, 0, "\u{1f44d}\u{1f3fd}") == (2, "\u{1f3fd}")
+}
+
 test "erasing through half of a wide character erases all of it" {
   var grid = Grid.new(6, 1)
   _ = grid.write(0, 0, "日本語")

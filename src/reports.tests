@@ -1,3 +1,4 @@
+import ./cells { Pen }
 import ./plain { ascii_font, unwritten }
 import ./plain_rectangles { measures_of }
 import ./screens { Screen, Work }
@@ -52,6 +53,18 @@ test "a change of size or stride reports the whole grid" {
   expect rig.show(Grid.new(70, 20), kind).parts() == ([], [(0, 0, 560, 320)])
   (_, report) = rig.screen.update_with_report(Grid.new(70, 20), edit rig.pixels, 600, kind)
   expect report.parts() == ([], [(0, 0, 560, 320)])
+}
+
+test "when a grid shrinks, the pixels that it no longer covers are neither cleared nor reported" {
+  var font = Font.new(8, 1), grid = Grid.new(4, 1), pixels = List.filled(32, unwritten)
+  font.add_wide('日', [0xff, 0xff])
+  grid.put_wide(2, 0, '日')
+  var screen = Screen.new(font)
+  _ = screen.update(grid, edit pixels, 32)
+  (work, report) = screen.update_with_report(Grid.new(3, 1), edit pixels, 32, :plain)
+  expect work == Work { cells_drawn: 3 }
+  expect report.parts() == ([], [(0, 0, 24, 1)])
+  expect pixels == List.filled(24, Pen {}.background) + List.filled(8, Pen {}.foreground)
 }
 
 test "a grid with no cells has an empty report, and the next grid is sent whole" {

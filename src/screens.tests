@@ -151,6 +151,27 @@ fn inked_columns(font: Font, text: Str, style: Style) -> List<List<Int>> {
     .map(line => List.filled_by(line.size, x => Int(x)).filter(x => line[x] == 1))
 }
 
+test "a dashed line is solid if its gaps don't fit" {
+  (width, expected) = each((8, copy [0, 2, 4, 6][..]), (7, copy [0, 1, 2, 3, 4, 5, 6][..]))
+  for y, line in inked_columns(Font.new(width, 16), "┈", Style {}) {
+    expect line == if y == 7 { expected } else { [] }
+  }
+}
+
+test "a border that's set by put_wide is stretched over its two cells" {
+  var grid = Grid.new(3, 1), screen = Screen.new(Font.new(8, 16))
+  var pixels = List.filled(24 * 16, unwritten)
+  pen = Pen { foreground: 1, background: 0 }
+  grid.put(0, 0, '│', pen)
+  grid.put_wide(1, 0, '│', pen)
+  _ = screen.update(grid, edit pixels, 24)
+  expect pixels == List.filled_by(24 * 16, at => u32(Int([3, 8 + 6, 8 + 7].has(at % 24))))
+}
+
+test "a glyph that a .hex text gives twice is drawn by its last line" {
+  expect inked_columns(Font.from_hex(8, 1, "0061:80\n0061:01"), "a", Style {}) == [[7]]
+}
+
 // How a 6 by 12 "p" with its stem in the left column is drawn, as a glyph in hex.
 fn small_p(style: Style) -> Text {
   font = Font.from_hex(6, 12, "0070:00000000f088888888f08080")
@@ -327,6 +348,23 @@ test "a line is copied over one that has more to erase further right" {
   _ = next.write(0, 0, line)
   _ = next.write(0, 1, line)
   expect rig.writes_for(next) == Writes { copied: 30, painted: 40 }
+}
+
+// A row of two panes, which are 50 and 30 columns wide.
+fn panes(left: Str, right: Str) -> Text { left.repeat(50) + right.repeat(30) }
+
+test "when two panes scroll by different amounts, one is moved and the other is drawn" {
+  var rig = Rig.new(grid_of([panes("a", "p"), panes("b", "q"), panes("c", "r")]), Costs {}, dots)
+  expect rig.show(grid_of([panes("b", "r"), panes("c", "s"), panes("d", "t")]))
+    == Work { cells_drawn: 140, cells_moved: 100, rows_moved: 2 }
+}
+
+test "where lines repeat, a scroll may draw a row that it could have moved" {
+  var grid = Grid.new(80, 4)
+  for row, char in "abba".char_list() { grid.fill(0, row, 60, char) }
+  var rig = Rig.new(grid, Costs {}, dots)
+  grid.scroll(0, 4, 2)
+  expect rig.show(grid) == Work { cells_drawn: 180, cells_moved: 60, rows_moved: 1 }
 }
 
 test "clearing the screen is reported as drawing, though a row was blank already" {
