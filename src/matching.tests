@@ -1,10 +1,4 @@
-import ./cells { Pen }
-
-fn signature_of_text(text: Str, pen: Pen = Pen {}) -> Signature {
-  var line = Line.new(text.size, pen)
-  _ = line.write(0, text, pen)
-  signature_of(line)
-}
+import ./signatures { signature_of_text }
 
 // Where the top row of a screen came from, if it should now show `wanted`.
 fn source_of(wanted: Str, expected: Int) -> Size? {
@@ -25,17 +19,6 @@ test source_of {
   "abc|123", 0  => none
 }
 
-test "a signature covers every column, and the colors" {
-  size = each(1, 31, 32, 33, 80)
-  plain = "a".repeat(size)
-  for at in 0..size {
-    expect signature_of_text(plain[..at] + "b" + plain[at + 1..]) != signature_of_text(plain)
-  }
-
-  pen = each(Pen { foreground: 0x7fff_ffff }, Pen { background: 0xff00_0001 })
-  expect signature_of_text(plain, pen) != signature_of_text(plain)
-}
-
 test "a search looks as far as its reach, both ways" {
   wanted = signature_of_text("x")
   var shown = List.filled(2 * reach + 3, signature_of_text("a"))
@@ -44,11 +27,4 @@ test "a search looks as far as its reach, both ways" {
   shown[row + distance] = wanted
   expect likely_source(shown, row, wanted, row)
     == if distance.abs() <= reach { row + distance } else { none }
-}
-
-test "a line's tail is hashed like the same cells written out" {
-  size = each(1, 31, 64, 65, 100)
-  var line = Line.new(size, Pen {})
-  _ = line.write(0, "a", Pen {})
-  expect signature_of(line) == signature_of_text("a".pad_end(size))
 }

@@ -7,10 +7,11 @@ import ./column_sets { bounds_of, count_before, count_in, has, keep_only, splice
 import ./frames { Frame, count_differences }
 import ./grids { Grid }
 import ./jobs { Shift }
-import ./matching { Signature, borrow_bands, likely_source, rehash, set_text_end, whole_bands }
+import ./matching { likely_source }
 import ./moves { Choice, Costs, Span, best_span }
 import ./ordering { Move }
 import ./shown_rows { ShownRow, differ_at, differ_only_in, marks }
+import ./signatures { Signature }
 import ./views { RowView, View, row_with_cursor }
 
 // A row that differs from what's shown, though only from `start` up to `end`, with its new
@@ -98,23 +99,17 @@ pub simd fn Plan.of(
       continue
     }
 
-    // A row has most likely moved as far as the one before it. Wherever it has, its signature is
-    // already known. That's of its text, so the cursor can't hide where it came from.
+    // A row has most likely moved as far as the one before it.
     expected = row + last_distance
-    var signature = signatures[row]
-    if expected != row and 0 <= expected < signatures.size {
-      (left, right) = whole_bands(columns, start, end)
-      mark_set(shown[expected], wanted, left, right, edit all_wrong_there, number, words)
-      borrow_bands(edit signature, signatures[expected], columns, start, end)
-      if bounds_of(all_wrong_there.chunk(number, words)) is some((first, last)) {
-        rehash(edit signature, text, first, last)
-      }
+    signature = if expected != row and 0 <= expected < signatures.size {
+      signatures[row].after_move(signatures[expected], text, start, end, (left, right) => {
+        mark_set(shown[expected], wanted, left, right, edit all_wrong_there, number, words)
+        bounds_of(all_wrong_there.chunk(number, words))
+      })
     } else {
-      rehash(edit signature, text, start, end)
+      signatures[row].after_edit(text, start, end)
     }
 
-    text_end = text.text_end()
-    set_text_end(edit signature, columns, text_end)
     changes.push(Change { row, start, end, signature })
     from = likely_source(signatures, row, signature, expected) else continue
     if from != expected {
@@ -124,7 +119,7 @@ pub simd fn Plan.of(
     // The blank end of a row is quicker to fill in than to read from somewhere else. It's left out
     // before a span is chosen, so that it can't take the place of text, here or in a cycle.
     mendable.copy_from(wrong)
-    keep_only(edit mendable, 0, min(shown[from].text_end(), text_end))
+    keep_only(edit mendable, 0, min(shown[from].text_end(), text.text_end()))
 
     wrong_there = all_wrong_there.chunk(number, words)
     proof chunk_is_set(all_wrong_there, number, words)

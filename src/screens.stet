@@ -11,7 +11,6 @@ import ./framebuffers { DoesNotFit, Spot, agree_with, fits, has_room, is_replay_
 import ./frames { Frame }
 import ./grids { Grid }
 import ./jobs { Job, in_sweeps, is_safe }
-import ./matching { Signature, signature_of }
 import ./moves { Costs }
 import ./ordering { Move, safe_order }
 import ./painters { Painter }
@@ -20,6 +19,7 @@ import ./rectangles { Limit }
 import ./replays { Replay }
 import ./reports { Outcome, Report, ReportKind }
 import ./shown_rows { ShownRow }
+import ./signatures { Signature }
 import ./views { View, row_with_cursor }
 
 pub type Screen {
@@ -320,7 +320,7 @@ fn Screen.redraw(
   grid = view.grid
   @stride = stride
   @shown = List.filled_by(grid.rows(), row => ShownRow.of(view.row(row)))
-  @signatures = List.filled_by(grid.rows(), row => signature_of(grid.line(row)))
+  @signatures = List.filled_by(grid.rows(), row => Signature.of(grid.line(row)))
   todo = jobs_for_all(view, edit @painter, frame)
   @run(todo, edit pixels, frame, proof_only(false))
   Work { cells_drawn: grid.columns * grid.rows() }
