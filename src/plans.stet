@@ -6,8 +6,8 @@ import ./cells { Cell }
 import ./column_sets { bounds_of, count_before, count_in, has, keep_only, splice, words_for }
 import ./frames { Frame, count_differences }
 import ./grids { Grid }
+import ./guesses { Guesser }
 import ./jobs { Shift }
-import ./matching { likely_source }
 import ./moves { Choice, Costs, Span, best_span }
 import ./ordering { Move }
 import ./shown_rows { ShownRow, differ_at, differ_only_in, marks }
@@ -62,8 +62,8 @@ pub simd fn Plan.of(
   (columns, words) = (view.grid.columns, words_for(view.grid.columns))
   var all_wrong = List.filled((bottom - top) * words, u64(0))
   var all_wrong_there = List.filled((bottom - top) * words, u64(0))
-  var mendable = List.filled(words, u64(0))
-  var changes = List<Change>(), moves = List<Move>(), wrong_count = 0, last_distance = 0
+  var guesser = Guesser.new(columns), mendable = List.filled(words, u64(0))
+  var changes = List<Change>(), moves = List<Move>(), wrong_count = 0
   changes.reserve(bottom - top)
   moves.reserve(bottom - top)
   for row in top..bottom {
@@ -80,18 +80,9 @@ pub simd fn Plan.of(
         and frame.marks_move(set_at(all_wrong_there, move.to - top, words), move)
     }
 
-    (wanted, text, number) = (view.row(row), view.grid.line(row), row - top)
-    mark_set(shown[row], wanted, 0, columns, edit all_wrong, number, words)
-    wrong = all_wrong.chunk(number, words)
-    proof chunk_is_set(all_wrong, number, words)
-    proof count_marks(wrong, shown[row].cells, wanted.cells, 0, columns, 0, columns)
-    (start, end) = bounds_of(wrong) else {
-      prove shown[row].cells == wanted.cells
-      continue
-    }
-
-    prove differ_only_in(shown[row].cells, wanted.cells, start, end)
-    wrong_count += count_in(wrong, 0, columns)
+    (wanted, number) = (view.row(row), row - top)
+    (start, end, count) = compare(shown[row], wanted, edit all_wrong, number, words) else continue
+    wrong_count += count
 
     // If only its cursor has changed, a row is drawn, whatever a move would cost.
     if shown[row].has_text_of(wanted, start, end) {
@@ -99,41 +90,29 @@ pub simd fn Plan.of(
       continue
     }
 
-    // A row has most likely moved as far as the one before it.
-    expected = row + last_distance
-    signature = if expected != row and 0 <= expected < signatures.size {
-      signatures[row].after_move(signatures[expected], text, start, end, (left, right) => {
-        mark_set(shown[expected], wanted, left, right, edit all_wrong_there, number, words)
-        bounds_of(all_wrong_there.chunk(number, words))
-      })
-    } else {
-      signatures[row].after_edit(text, start, end)
-    }
-
-    changes.push(Change { row, start, end, signature })
-    from = likely_source(signatures, row, signature, expected) else continue
-    if from != expected {
-      mark_set(shown[from], wanted, start, end, edit all_wrong_there, number, words)
-    }
+    guess = guesser.guess(shown, signatures, view, row, start, end)
+    changes.push(Change { row, start, end, signature: guess.signature })
+    from = guess.from else continue
 
     // The blank end of a row is quicker to fill in than to read from somewhere else. It's left out
     // before a span is chosen, so that it can't take the place of text, here or in a cycle.
-    mendable.copy_from(wrong)
-    keep_only(edit mendable, 0, min(shown[from].text_end(), text.text_end()))
-
-    wrong_there = all_wrong_there.chunk(number, words)
-    proof chunk_is_set(all_wrong_there, number, words)
+    proof chunk_is_set(all_wrong, number, words)
+    text_end = min(shown[from].text_end(), view.grid.line(row).text_end())
+    mendable.copy_from(all_wrong.chunk(number, words))
+    keep_only(edit mendable, 0, text_end)
     move = best_move(
       from,
       row,
-      wrong_there,
+      guesser.differences,
       mendable,
       costs,
       proof_only(frame),
       proof_only((start, end)),
     ) else continue
+
     moves.push(move)
-    last_distance = from - row
+    store_set(guesser.differences, edit all_wrong_there, number, words)
+    guesser.follow(from, row)
   }
 
   Plan {
@@ -149,20 +128,38 @@ pub simd fn Plan.of(
   }
 }
 
-// Marks a line's differences from a row in one of several sets.
-inline fn mark_set(
+// Marks the columns in which a row is wrong, in one of several sets. Returns the first of them, the
+// one after the last and how many there are, or none if the row is right.
+inline fn compare(
   shown: ShownRow,
-  line: RowView,
-  start: Size,
-  end: Size,
+  wanted: RowView,
   edit sets: [u64],
   number: Size,
   words: Size,
-) {
-  claim marks(set_at(sets, number, words), shown.cells, line.cells, start, end)
+) -> (Size, Size, Int)? {
+  spec columns = wanted.cells.size
+  claim marks(set_at(sets, number, words), shown.cells, wanted.cells, 0, columns)
+  claim every other in 0..number { set_at(sets, other, words) == set_at(old sets, other, words) }
+  claim (result is none) == (shown.cells == wanted.cells)
+  claim if result is some((start, end, count)) {
+    end <= columns
+      and differ_only_in(shown.cells, wanted.cells, start, end)
+      and count == count_differences(shown.cells, wanted.cells, 0, columns)
+  }
+
+  edit wrong = sets.chunk(number, words)
+  shown.mark_differences(wanted, 0, wanted.cells.size, edit wrong)
+  proof count_marks(wrong, shown.cells, wanted.cells, 0, columns, 0, columns)
+  (start, end) = try bounds_of(wrong)
+  (start, end, count_in(wrong, 0, wanted.cells.size))
+}
+
+// Replaces one of several sets.
+inline fn store_set(set: [u64], edit sets: [u64], number: Size, words: Size) {
+  claim set_at(sets, number, words) == set
   claim every other in 0..number { set_at(sets, other, words) == set_at(old sets, other, words) }
 
-  shown.mark_differences(line, start, end, edit sets.chunk(number, words))
+  sets.chunk(number, words).copy_from(set)
 }
 
 // Returns the move from one row to another that saves the most, or none if drawing is at least as
