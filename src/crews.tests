@@ -2,7 +2,7 @@ import ./cells { Cell, Pen }
 import ./jobs { in_sweeps }
 import ./moves { Span }
 import ./ordering { Move, safe_order }
-import ./plain { draw_plainly, noise_font }
+import ./testing/plain { draw_plainly, noise_font }
 
 const columns = 7
 

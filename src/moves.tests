@@ -1,6 +1,6 @@
 import ./cells { Cell, Pen }
 import ./column_sets { words_for }
-import ./plain_screens { plain_span }
+import ./testing/plain_screens { plain_span }
 
 fn row_of(text: Str) -> List<Cell> { text.char_list().map(char => Cell.new(char, Pen {})) }
 

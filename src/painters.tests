@@ -1,6 +1,6 @@
 import ./cells { Part, Pen, Style }
 import ./cursors { CursorShape }
-import ./plain { ascii_font, draw_plainly, noise_font, unwritten }
+import ./testing/plain { ascii_font, draw_plainly, noise_font, unwritten }
 
 fn Painter.draw(edit self, cells: [Cell], edit pixels: [u32], stride: Size) {
   @queue(cells, 0, cells.size)

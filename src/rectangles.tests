@@ -1,6 +1,6 @@
 import random { Rng }
 import ./column_sets { add_if, words_for }
-import ./plain_rectangles { measures_of, plain_rectangles }
+import ./testing/plain_rectangles { measures_of, plain_rectangles }
 
 fn gathered(cells: [List<Bool>], limit: Limit? = none) -> List<Rectangle> {
   columns = cells.map(row => row.size).max() else 0

@@ -1,17 +1,14 @@
 import ./cells { Pen }
-import ./plain { ascii_font, unwritten }
-import ./plain_rectangles { measures_of }
-import ./screens { Screen, Work }
+import ./screens { Work }
+import ./testing/plain { ascii_font }
+import ./testing/plain_rectangles { measures_of }
+import ./testing/rigs { Rig }
 
 // A screen of 80 by 24 cells, each of 8 by 16 pixels.
-type Rig { screen: Screen, pixels: List<u32> }
+fn page_rig() -> Rig { Rig.blank(ascii_font(8, 16), 80, 24) }
 
-fn Rig.new() -> Rig {
-  Rig { screen: Screen.new(ascii_font(8, 16)), pixels: List.filled(640 * 384, unwritten) }
-}
-
-fn Rig.show(edit self, grid: Grid, kind: ReportKind, limit: Limit? = none) -> Report {
-  @screen.update_with_report(grid, edit @pixels, 640, kind, limit).1
+fn Rig.report(edit self, grid: Grid, kind: ReportKind, limit: Limit? = none) -> Report {
+  @update_with_report(grid, kind, limit).1
 }
 
 // A grid that starts with these rows.
@@ -29,58 +26,58 @@ fn Report.parts(self) -> (List<(Measures, Int)>, List<Measures>) {
 }
 
 fn report_between(before: Grid, after: Grid, kind: ReportKind, limit: Limit? = none) -> Report {
-  var rig = Rig.new()
-  _ = rig.screen.update(before, edit rig.pixels, 640)
-  rig.show(after, kind, limit)
+  var rig = page_rig()
+  _ = rig.update(before)
+  rig.report(after, kind, limit)
 }
 
 test "an update that draws everything reports the whole grid, and one that's refused is forgotten" {
-  var rig = Rig.new()
+  var rig = page_rig()
   (grid, kind) = (page([]), each(ReportKind.all))
-  expect rig.show(grid, kind).parts() == ([], [(0, 0, 640, 384)])
-  expect rig.show(grid, kind).is_empty()
+  expect rig.report(grid, kind).parts() == ([], [(0, 0, 640, 384)])
+  expect rig.report(grid, kind).is_empty()
   expect rig.screen.update_with_report(grid, edit rig.pixels, 639, kind) fails DoesNotFit {}
-  expect rig.show(grid, kind).is_empty()
+  expect rig.report(grid, kind).is_empty()
   rig.screen.invalidate()
-  expect rig.show(grid, kind).parts() == ([], [(0, 0, 640, 384)])
+  expect rig.report(grid, kind).parts() == ([], [(0, 0, 640, 384)])
 }
 
 test "a change of size or stride reports the whole grid" {
-  var rig = Rig.new()
+  var rig = page_rig()
   kind = each(ReportKind.all)
-  _ = rig.show(page([]), kind)
-  expect rig.show(Grid.new(70, 24), kind, 1).parts() == ([], [(0, 0, 560, 384)])
-  expect rig.show(Grid.new(70, 20), kind).parts() == ([], [(0, 0, 560, 320)])
+  _ = rig.report(page([]), kind)
+  expect rig.report(Grid.new(70, 24), kind, 1).parts() == ([], [(0, 0, 560, 384)])
+  expect rig.report(Grid.new(70, 20), kind).parts() == ([], [(0, 0, 560, 320)])
   (_, report) = rig.screen.update_with_report(Grid.new(70, 20), edit rig.pixels, 600, kind)
   expect report.parts() == ([], [(0, 0, 560, 320)])
 }
 
 test "when a grid shrinks, the pixels that it no longer covers are neither cleared nor reported" {
-  var font = Font.new(8, 1), grid = Grid.new(4, 1), pixels = List.filled(32, unwritten)
+  var font = Font.new(8, 1), grid = Grid.new(4, 1)
   font.add_wide('日', [0xff, 0xff])
   grid.put_wide(2, 0, '日')
-  var screen = Screen.new(font)
-  _ = screen.update(grid, edit pixels, 32)
-  (work, report) = screen.update_with_report(Grid.new(3, 1), edit pixels, 32, :plain)
+  var rig = Rig.blank(font, 4, 1)
+  _ = rig.update(grid)
+  (work, report) = rig.update_with_report(Grid.new(3, 1), :plain)
   expect work == Work { cells_drawn: 3 }
   expect report.parts() == ([], [(0, 0, 24, 1)])
-  expect pixels == List.filled(24, Pen {}.background) + List.filled(8, Pen {}.foreground)
+  expect rig.pixels == List.filled(24, Pen {}.background) + List.filled(8, Pen {}.foreground)
 }
 
 test "a grid with no cells has an empty report, and the next grid is sent whole" {
-  var rig = Rig.new()
+  var rig = page_rig()
   (empty, kind) = (each(Grid.new(0, 0), Grid.new(0, 3), Grid.new(3, 0)), each(ReportKind.all))
-  expect rig.show(empty, kind).is_empty()
-  _ = rig.show(page([]), kind)
-  expect rig.show(empty, kind).is_empty()
-  expect rig.show(page([]), kind).parts() == ([], [(0, 0, 640, 384)])
+  expect rig.report(empty, kind).is_empty()
+  _ = rig.report(page([]), kind)
+  expect rig.report(empty, kind).is_empty()
+  expect rig.report(page([]), kind).parts() == ([], [(0, 0, 640, 384)])
 }
 
 test "a report covers its own update, and not an earlier one that had none" {
-  var rig = Rig.new()
-  _ = rig.show(page([]), :plain)
-  _ = rig.screen.update(page(["a"]), edit rig.pixels, 640)
-  expect rig.show(page(["ab"]), each(ReportKind.all)).parts() == ([], [(8, 0, 8, 16)])
+  var rig = page_rig()
+  _ = rig.report(page([]), :plain)
+  _ = rig.update(page(["a"]))
+  expect rig.report(page(["ab"]), each(ReportKind.all)).parts() == ([], [(8, 0, 8, 16)])
 }
 
 test "each run of changed cells is a rectangle, until there are too many" {
@@ -118,10 +115,10 @@ fn three_lines() -> Grid { page(["a".repeat(60), "b".repeat(60), "c".repeat(40)]
 
 test "a scroll is sent as pixels in a plain report, and as copies in a copying one" {
   before = three_lines()
-  var after = copy before, rig = Rig.new()
+  var after = copy before, rig = page_rig()
   after.scroll(0, 24, 1)
-  _ = rig.show(before, :plain)
-  (work, _) = rig.screen.update_with_report(after, edit rig.pixels, 640, each(ReportKind.all))
+  _ = rig.report(before, :plain)
+  (work, _) = rig.update_with_report(after, each(ReportKind.all))
   expect work == Work { cells_drawn: 60, cells_moved: 100, rows_moved: 2 }
 
   copies: List<(Measures, Int)> = [((0, 16, 480, 16), 0), ((0, 32, 320, 16), 16)]
@@ -180,10 +177,10 @@ test "a copying report sends the cell that a copy has carried the cursor to" {
 }
 
 test "a second buffer with its own stride keeps up, and keeps its margin" {
-  var rig = Rig.new(), grid = three_lines(), second = List.filled(700 * 384, u32(7))
+  var rig = page_rig(), grid = three_lines(), second = List.filled(700 * 384, u32(7))
   kind = each(ReportKind.all)
   for _ in 0..2 {
-    rig.show(grid, kind).carry_out(rig.pixels, 640, edit second, 700)
+    rig.report(grid, kind).carry_out(rig.pixels, 640, edit second, 700)
     for y in 0..384 {
       expect second[700 * y..][..640] == rig.pixels[640 * y..][..640]
       expect second[700 * y..][640..700] == List.filled(60, u32(7))
@@ -194,13 +191,13 @@ test "a second buffer with its own stride keeps up, and keeps its margin" {
 }
 
 test "a report is refused if the grid doesn't fit either buffer, even if it's empty" {
-  var rig = Rig.new(), grid = three_lines(), second = List.filled(700 * 384, u32(7))
+  var rig = page_rig(), grid = three_lines(), second = List.filled(700 * 384, u32(7))
   kind = each(ReportKind.all)
 
   // The first report is the whole grid, the second is a scroll, and the third is empty.
   for distance in [0, 1, 0] {
     grid.scroll(0, 24, distance)
-    report = rig.show(grid, kind)
+    report = rig.report(grid, kind)
     for stride in [0, 639, 701, 1 << 56] {
       expect report.carry_out(rig.pixels, 640, edit second, stride) fails DoesNotFit {}
       expect report.carry_out(rig.pixels, stride, edit second, 700) fails DoesNotFit {}
@@ -218,17 +215,17 @@ test "a report is refused if the grid doesn't fit either buffer, even if it's em
 }
 
 test "a second buffer's last line needs no margin, and a grid with no cells needs no buffer" {
-  var rig = Rig.new(), second = List.filled(383 * 700 + 640, u32(7))
-  rig.show(three_lines(), :plain).carry_out(rig.pixels, 640, edit second, 700)
+  var rig = page_rig(), second = List.filled(383 * 700 + 640, u32(7))
+  rig.report(three_lines(), :plain).carry_out(rig.pixels, 640, edit second, 700)
   expect second.last() == rig.pixels.last()
-  rig.show(each(Grid.new(0, 3), Grid.new(3, 0)), :plain).carry_out([], 0, edit second[..0], 0)
+  rig.report(each(Grid.new(0, 3), Grid.new(3, 0)), :plain).carry_out([], 0, edit second[..0], 0)
 }
 
 test "only a report's rectangles and targets are written, and copies read the second buffer" {
-  var rig = Rig.new(), grid = three_lines(), second = List.filled_by(700 * 384, at => u32(at))
-  _ = rig.show(grid, :copying)
+  var rig = page_rig(), grid = three_lines(), second = List.filled_by(700 * 384, at => u32(at))
+  _ = rig.report(grid, :copying)
   grid.scroll(0, 24, 1)
-  rig.show(grid, :copying).carry_out(rig.pixels, 640, edit second, 700)
+  rig.report(grid, :copying).carry_out(rig.pixels, 640, edit second, 700)
   expect second == List.filled_by(700 * 384, at => {
     (x, y) = (at % 700, at / 700)
     if (y < 16 and x < 480) or (y < 32 and x < 320) {

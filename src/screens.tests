@@ -1,91 +1,26 @@
 import random { Rng }
-import unicode
 import ./boxes { CellSize }
 import ./cells { Cell, Pen, Style }
 import ./cursors { CursorShape }
 import ./ink { slant }
-import ./plain { ascii_font, grid_of, noise_font, plain_row, redrawn, unwritten }
-import ./plain_reports { carry_out_plainly, plain_report }
-import ./plain_screens { plain_text_end, plain_work }
-
-// These make moves common even in the tests' short rows.
-const cheap_moves = Costs { draw_cell: 4, move_cell: 1, move_row: 2 }
-
-// Cells over 16 pixels wide are drawn from masks, and most of these heights don't divide evenly
-// among cores.
-type Side = Int where 1 <= it <= 19
-
-data Setup {
-  width: Side = 5,
-  height: Side = 2,
-  // Whether the font has all of ASCII.
-  has_ascii: Bool = false,
-  // Whether even a small update is shared among cores, as those on a large screen are.
-  is_shared: Bool = false,
-  // Whether there are pixels to the right of the grid and below it. Without any, a slice that goes
-  // too far panics.
-  has_margin: Bool = true,
+import ./testing/edits {
+  CursorColumn, Frames, Price, Row, count_differences, pens, ragged_grid, rebuilt,
 }
-
-// A screen and its framebuffer.
-type Rig { font: Font, screen: Screen, pixels: List<u32>, stride: Size }
-
-fn Rig.new(grid: Grid, costs: Costs = cheap_moves, setup: Setup = Setup {}) -> Rig {
-  Setup { width, height, has_ascii, is_shared, has_margin } = setup
-  font = if has_ascii { ascii_font(width, height) } else { noise_font(width, height) }
-  stride = grid.columns * width + if has_margin { 3 } else { 0 }
-  pixels = List.filled(stride * (grid.rows() * height + Int(has_margin)), unwritten)
-  var rig = Rig { font, screen: Screen.new(font, costs), pixels, stride }
-  if is_shared {
-    rig.screen.sharing = Sharing { least_update: 0, least_window: 0 }
-  }
-
-  expect rig.show(grid).cells_drawn == grid.columns * grid.rows()
-  rig
+import ./testing/plain { ascii_font, grid_of, noise_font, unwritten }
+import ./testing/plain_reports { carry_out_plainly, plain_report }
+import ./testing/plain_screens { plain_text_end, plain_work }
+import ./testing/rigs {
+  Rig, Setup, Writes, cheap_moves, dots, first_marker, inked_columns, pixels_of,
 }
+import ./testing/terminals { Columns, Rows, Terminal }
 
-// Updates the screen, and expects the pixels of a full redraw, with the margin untouched, and a
-// true report of the work.
-fn Rig.show(edit self, grid: Grid) -> Work {
-  Writes { copied, painted } = @writes_for(grid)
-  work = @screen.update(grid, edit @pixels, @stride)
-  expect @pixels == redrawn(@font, grid, @pixels.size, @stride)
-
-  // Some of what's copied may then be painted over, but never all of it.
-  area = @font.width * @font.height
-  expect painted == work.cells_drawn * area
-  expect copied <= work.cells_moved * area <= copied + painted
-  expect (copied > 0) == (work.rows_moved > 0)
-  work
-}
-
-// How many pixels an update leaves with another pixel's value, and how many with a pen's color.
-data Writes { copied: Int = 0, painted: Int = 0 }
-
-const first_marker = 0x1000_0000
-
-// Shows what an update would really write, whatever it reports, by trying it on a framebuffer in
-// which every pixel is different.
-fn Rig.markers_after(self, grid: Grid) -> List<u32> {
-  var screen = copy @screen, pixels = List.filled_by(@pixels.size, at => u32(first_marker + at))
-  _ = screen.update(grid, edit pixels, @stride)
-  pixels
-}
-
-fn Rig.writes_for(self, grid: Grid) -> Writes {
-  pixels = @markers_after(grid)
-  var writes = Writes {}
-  for at, pixel in pixels {
-    if pixel == first_marker + at { continue }
-    is_marker = first_marker <= pixel < first_marker + pixels.size
-    if is_marker { writes.copied += 1 } else { writes.painted += 1 }
-  }
-
-  writes
+// Has even a small update shared among cores, as those on a large screen are.
+pub fn share_every_update(edit screen: Screen) {
+  screen.sharing = Sharing { least_update: 0, least_window: 0 }
 }
 
 test "only the cells that changed are written" {
-  var rig = Rig.new(grid_of(["abcdef", "ghijkl"]))
+  var rig = Rig.showing(grid_of(["abcdef", "ghijkl"]))
   next = grid_of(["xbcdyz", "ghijkl"])
   expect rig.writes_for(next) == Writes { painted: 3 * 5 * 2 }
   expect rig.show(next) == Work { cells_drawn: 3 }
@@ -93,28 +28,18 @@ test "only the cells that changed are written" {
 
 test "overwriting half of a wide character clears the other half's pixels" {
   var grid = grid_of(["日本"])
-  var rig = Rig.new(grid)
+  var rig = Rig.showing(grid)
   grid.put(1, 0, 'x')
   expect rig.show(grid).cells_drawn == 2
-  expect rig.pixels == Rig.new(grid_of([" x本"])).pixels
+  expect rig.pixels == Rig.showing(grid_of([" x本"])).pixels
 }
 
-// An 8 by 16 font that has just ASCII and U+FFFD.
-fn small_font() -> Font {
-  var rng = random.new(5), font = Font.new(8, 16)
+// Its U+FFFD has ink, so a space that was drawn as a missing character would show.
+fn font_with_replacement() -> Font {
+  var font = ascii_font(8, 16)
   font.add(' ', [0; 16])
-  for code in u8('!')..='~' { font.add(Char(code), rng.bytes(16)) }
-  font.add('\u{fffd}', rng.bytes(16))
+  font.add('\u{fffd}', [0x3c; 16])
   font
-}
-
-// What a new screen shows for some text, in a row that it fills.
-fn pixels_of(font: Font, text: Str, pen: Pen = Pen {}) -> List<u32> {
-  var grid = Grid.new(unicode.display_width(text), 1), screen = Screen.new(font)
-  var pixels = List.filled(grid.columns * font.width * font.height, unwritten)
-  _ = grid.write(0, 0, text, pen)
-  _ = screen.update(grid, edit pixels, grid.columns * font.width)
-  pixels
 }
 
 test "spaces that the font lacks are blank, and keep their widths and characters" {
@@ -122,34 +47,29 @@ test "spaces that the font lacks are blank, and keep their widths and characters
   var grid = Grid.new(10, 1)
   expect grid.write(0, 0, text) == (7, "")
   expect grid.row(0)[1].char() == '\u{a0}'
-  expect pixels_of(small_font(), text + "   ") == pixels_of(small_font(), "a b  c    ")
+  expect pixels_of(font_with_replacement(), text + "   ")
+    == pixels_of(font_with_replacement(), "a b  c    ")
 }
 
 test "a space that the font lacks shows its style" {
-  (font, underlined) = (small_font(), Pen { style: Style { underline: true } })
+  (font, underlined) = (font_with_replacement(), Pen { style: Style { underline: true } })
   expect pixels_of(font, "\u{a0}", underlined) == pixels_of(font, " ", underlined)
   expect pixels_of(font, "\u{3000}", Pen { style: Style { inverse: true } })
     == List.filled(2 * 8 * 16, Pen {}.foreground)
 }
 
 test "the Ogham space mark is drawn as any missing character is" {
-  expect pixels_of(small_font(), "\u{1680}") == pixels_of(small_font(), "\u{fffd}")
+  expect pixels_of(font_with_replacement(), "\u{1680}")
+    == pixels_of(font_with_replacement(), "\u{fffd}")
 }
 
 test "a space is drawn by its own glyph if the font has one" {
-  var font = small_font()
+  var font = font_with_replacement()
   for char in "x\u{a0}".chars { font.add(char, [0x5a; 16]) }
   expect pixels_of(font, "\u{a0}\u{2003}") == pixels_of(font, "x ")
 }
 
 const italic = Style { italic: true }
-
-// The columns that have ink in each line of some text.
-fn inked_columns(font: Font, text: Str, style: Style) -> List<List<Int>> {
-  pixels = pixels_of(font, text, Pen { foreground: 1, background: 0, style })
-  pixels.chunks(pixels.size / font.height)
-    .map(line => List.filled_by(line.size, x => Int(x)).filter(x => line[x] == 1))
-}
 
 test "a dashed line is solid if its gaps don't fit" {
   (width, expected) = each((8, copy [0, 2, 4, 6][..]), (7, copy [0, 1, 2, 3, 4, 5, 6][..]))
@@ -159,13 +79,12 @@ test "a dashed line is solid if its gaps don't fit" {
 }
 
 test "a border that's set by put_wide is stretched over its two cells" {
-  var grid = Grid.new(3, 1), screen = Screen.new(Font.new(8, 16))
-  var pixels = List.filled(24 * 16, unwritten)
+  var grid = Grid.new(3, 1), rig = Rig.blank(Font.new(8, 16), 3, 1)
   pen = Pen { foreground: 1, background: 0 }
   grid.put(0, 0, '│', pen)
   grid.put_wide(1, 0, '│', pen)
-  _ = screen.update(grid, edit pixels, 24)
-  expect pixels == List.filled_by(24 * 16, at => u32(Int([3, 8 + 6, 8 + 7].has(at % 24))))
+  _ = rig.update(grid)
+  expect rig.pixels == List.filled_by(24 * 16, at => u32(Int([3, 8 + 6, 8 + 7].has(at % 24))))
 }
 
 test "a glyph that a .hex text gives twice is drawn by its last line" {
@@ -243,7 +162,7 @@ test "italics move each pixel along its line, and no further than the character'
 }
 
 test "everything is drawn after invalidate, or a change of size or stride" {
-  var rig = Rig.new(grid_of(["abc", "def"]))
+  var rig = Rig.showing(grid_of(["abc", "def"]))
   rig.pixels.fill(unwritten)
   rig.screen.invalidate()
   expect rig.show(grid_of(["abc", "def"])).cells_drawn == 6
@@ -273,7 +192,7 @@ test "an empty grid needs no pixels" {
 
 // The work of going from one screen to another. Rows are separated by slashes.
 fn work_between(before: Str, after: Str) -> (Int, Int, Int) {
-  var rig = Rig.new(grid_of(before.split('/').list()))
+  var rig = Rig.showing(grid_of(before.split('/').list()))
   work = rig.show(grid_of(after.split('/').list()))
   (work.rows_moved, work.cells_moved, work.cells_drawn)
 }
@@ -293,23 +212,23 @@ test work_between {
 
 test "the costs decide whether a scroll is moved or drawn" {
   (before, after) = (grid_of(["abcdef", "ghijkl"]), grid_of(["ghijkl", "mnopqr"]))
-  var quick = Rig.new(before, Costs { draw_cell: 4, move_cell: 3, move_row: 5 })
-  var slow = Rig.new(before, Costs { draw_cell: 4, move_cell: 3, move_row: 6 })
+  var quick = Rig.showing(before, Costs { draw_cell: 4, move_cell: 3, move_row: 5 })
+  var slow = Rig.showing(before, Costs { draw_cell: 4, move_cell: 3, move_row: 6 })
   expect quick.show(after) == Work { cells_drawn: 6, cells_moved: 6, rows_moved: 1 }
   expect slow.show(after) == Work { cells_drawn: 12 }
 }
 
 test "a moved row's pixels are copied, and not drawn again" {
-  var rig = Rig.new(grid_of(["abc", "def"]))
+  var rig = Rig.showing(grid_of(["abc", "def"]))
   rig.pixels[2 * rig.stride] = 77
-  _ = rig.screen.update(grid_of(["def", "ghi"]), edit rig.pixels, rig.stride)
+  _ = rig.update(grid_of(["def", "ghi"]))
   expect rig.pixels[0] == 77
 }
 
 test "the spaces at the end of a moved row are filled in, and count as drawn" {
-  var rig = Rig.new(grid_of(["abcdef", "ghi"]))
+  var rig = Rig.showing(grid_of(["abcdef", "ghi"]))
   rig.pixels[2 * rig.stride + 5 * 5] = 77
-  work = rig.screen.update(grid_of(["ghi", "jklmno"]), edit rig.pixels, rig.stride)
+  work = rig.update(grid_of(["ghi", "jklmno"]))
   expect work == Work { cells_drawn: 9, cells_moved: 3, rows_moved: 1 }
   expect not rig.pixels.has(77)
 }
@@ -317,33 +236,30 @@ test "the spaces at the end of a moved row are filled in, and count as drawn" {
 test "the text of a moved row is only copied if that pays without its spaces" {
   // By the default costs, copying 12 cells costs just what drawing them does.
   text = "a".repeat(each(1, 12, 13))
-  var rig = Rig.new(grid_of(["x".repeat(40), text]), Costs {})
+  var rig = Rig.showing(grid_of(["x".repeat(40), text]), Costs {})
   rig.pixels[2 * rig.stride] = 77
-  work = rig.screen.update(grid_of([text, "y".repeat(40)]), edit rig.pixels, rig.stride)
+  work = rig.update(grid_of([text, "y".repeat(40)]))
   moved = if text.size > 12 { text.size } else { 0 }
   expect work == Work { cells_drawn: 80 - moved, cells_moved: moved, rows_moved: Int(moved > 0) }
   expect rig.pixels.has(77) == (text.size > 12)
 }
 
-// With these, a count of pixels is a count of cells.
-const dots = Setup { width: 1, height: 1 }
-
 test "text that scrolls up over blank rows is copied" {
   var grid = grid_of(["", "", "a".repeat(70), "b".repeat(70)])
-  rig = Rig.new(grid, Costs {}, dots)
+  rig = Rig.showing(grid, Costs {}, dots)
   grid.scroll(0, 4, 2)
   expect rig.writes_for(grid) == Writes { copied: 140, painted: 140 }
 }
 
 test "when a short line and a long one trade places, the long one is copied" {
   (short, long) = ("a".repeat(20), "b".repeat(70))
-  rig = Rig.new(grid_of([short, long]), Costs {}, dots)
+  rig = Rig.showing(grid_of([short, long]), Costs {}, dots)
   expect rig.writes_for(grid_of([long, short])) == Writes { copied: 70, painted: 70 }
 }
 
 test "a line is copied over one that has more to erase further right" {
   (line, note) = ("a".repeat(30), "x".repeat(40))
-  rig = Rig.new(grid_of(["b".repeat(30).pad_end(80) + note, line]), Costs {}, dots)
+  rig = Rig.showing(grid_of(["b".repeat(30).pad_end(80) + note, line]), Costs {}, dots)
   var next = Grid.new(120, 2)
   _ = next.write(0, 0, line)
   _ = next.write(0, 1, line)
@@ -354,7 +270,8 @@ test "a line is copied over one that has more to erase further right" {
 fn panes(left: Str, right: Str) -> Text { left.repeat(50) + right.repeat(30) }
 
 test "when two panes scroll by different amounts, one is moved and the other is drawn" {
-  var rig = Rig.new(grid_of([panes("a", "p"), panes("b", "q"), panes("c", "r")]), Costs {}, dots)
+  var rig =
+    Rig.showing(grid_of([panes("a", "p"), panes("b", "q"), panes("c", "r")]), Costs {}, dots)
   expect rig.show(grid_of([panes("b", "r"), panes("c", "s"), panes("d", "t")]))
     == Work { cells_drawn: 140, cells_moved: 100, rows_moved: 2 }
 }
@@ -362,13 +279,13 @@ test "when two panes scroll by different amounts, one is moved and the other is 
 test "where lines repeat, a scroll may draw a row that it could have moved" {
   var grid = Grid.new(80, 4)
   for row, char in "abba".char_list() { grid.fill(0, row, 60, char) }
-  var rig = Rig.new(grid, Costs {}, dots)
+  var rig = Rig.showing(grid, Costs {}, dots)
   grid.scroll(0, 4, 2)
   expect rig.show(grid) == Work { cells_drawn: 180, cells_moved: 60, rows_moved: 1 }
 }
 
 test "clearing the screen is reported as drawing, though a row was blank already" {
-  var rig = Rig.new(grid_of(["a".repeat(80), "b".repeat(80), ""]), Costs {})
+  var rig = Rig.showing(grid_of(["a".repeat(80), "b".repeat(80), ""]), Costs {})
   expect rig.show(Grid.new(80, 3)) == Work { cells_drawn: 160 }
 }
 
@@ -405,7 +322,7 @@ fn Rig.expect_page_to_move(edit self, grid: Grid) {
 test "lines that are padded by write have their letters copied" {
   var grid = Grid.new(80, 24)
   write_padded_page(edit grid, 12)
-  var rig = Rig.new(grid, Costs {}, dots)
+  var rig = Rig.showing(grid, Costs {}, dots)
   write_padded_page(edit grid, 0)
   rig.expect_page_to_move(grid)
 }
@@ -413,7 +330,7 @@ test "lines that are padded by write have their letters copied" {
 test "lines that have a put for every cell have their letters copied" {
   var grid = Grid.new(80, 24)
   put_padded_page(edit grid, 12)
-  var rig = Rig.new(grid, Costs {}, dots)
+  var rig = Rig.showing(grid, Costs {}, dots)
   put_padded_page(edit grid, 0)
   rig.expect_page_to_move(grid)
 }
@@ -421,7 +338,7 @@ test "lines that have a put for every cell have their letters copied" {
 test "clearing padded lines copies nothing" {
   var grid = Grid.new(80, 24)
   write_padded_page(edit grid, 0)
-  var rig = Rig.new(grid, Costs {}, dots)
+  var rig = Rig.showing(grid, Costs {}, dots)
   for row in 0..24 { _ = grid.write(0, row, " ".repeat(80)) }
   expect rig.writes_for(grid) == Writes { painted: 720 }
   expect rig.show(grid) == Work { cells_drawn: 720 }
@@ -434,7 +351,7 @@ test "lines on a filled background have their letters copied" {
     _ = grid.write(0, row, page_line(12, row), blue)
   }
 
-  var rig = Rig.new(grid, Costs {}, dots)
+  var rig = Rig.showing(grid, Costs {}, dots)
   grid.scroll(0, 24, 12, blue)
   rig.expect_page_to_move(grid)
 }
@@ -444,14 +361,14 @@ test "spaces in another pen than the blank end's are moved as text" {
   _ = grid.write(0, 1, "a".repeat(60))
   _ = grid.write(60, 1, " ".repeat(10), blue)
   _ = grid.write(70, 1, " ".repeat(10))
-  var rig = Rig.new(grid, Costs {}, dots)
+  var rig = Rig.showing(grid, Costs {}, dots)
   grid.scroll(0, 2, 1)
   expect rig.show(grid) == Work { cells_drawn: 70, cells_moved: 70, rows_moved: 1 }
 }
 
 test "a blank end is filled in, though another row has blanks there before more text" {
   clock = "12:00".pad_start(80)
-  var rig = Rig.new(grid_of(["a".repeat(70), clock]), Costs {}, dots)
+  var rig = Rig.showing(grid_of(["a".repeat(70), clock]), Costs {}, dots)
   expect rig.writes_for(grid_of(["", clock])) == Writes { painted: 70 }
   expect rig.show(grid_of(["", clock])) == Work { cells_drawn: 70 }
 }
@@ -470,7 +387,7 @@ fn closing_work(edge: Str, bottom: Str) -> Work {
 
   _ = before.write(0, 23, bottom)
   _ = after.write(0, 23, bottom)
-  var rig = Rig.new(before, Costs {}, dots)
+  var rig = Rig.showing(before, Costs {}, dots)
   rig.show(after)
 }
 
@@ -485,7 +402,7 @@ test "the band in which a blank end starts doesn't outweigh a band of text" {
   // ";".
   (line, other) = ("a".repeat(15) + ";", "b".repeat(15) + ";")
   (top, source) = (other.pad_end(480, '#'), line.pad_end(480, '#'))
-  var rig = Rig.new(grid_of([top, other, source]), Costs {}, dots)
+  var rig = Rig.showing(grid_of([top, other, source]), Costs {}, dots)
   expect rig.show(grid_of([line.pad_end(479) + each(" ", "|"), other, source]))
     == Work { cells_drawn: 464, cells_moved: 15, rows_moved: 1 }
 }
@@ -495,7 +412,7 @@ test "a cursor in a blank end doesn't make it text" {
   var grid = grid_of(["x".repeat(80), "a".repeat(20)])
   (column, shape) = (each(20, 50, 79, 80), each(CursorShape.all))
   grid.set_cursor(column, 1, shape)
-  var rig = Rig.new(grid, Costs {}, dots), next = grid_of(["a".repeat(20), "y".repeat(80)])
+  var rig = Rig.showing(grid, Costs {}, dots), next = grid_of(["a".repeat(20), "y".repeat(80)])
   next.set_cursor(column, 0, shape)
   expect rig.show(next) == Work { cells_drawn: 140, cells_moved: 20, rows_moved: 1 }
 }
@@ -503,7 +420,7 @@ test "a cursor in a blank end doesn't make it text" {
 test "a cursor in a blank end doesn't let it be copied into a longer row" {
   var grid = grid_of(["x".repeat(80), "a".repeat(20)])
   grid.set_cursor(each(20, 50, 80), 1, :block)
-  var rig = Rig.new(grid, Costs {}, dots)
+  var rig = Rig.showing(grid, Costs {}, dots)
   next = grid_of(["a".repeat(20).pad_end(79) + "z", "y".repeat(80)])
   expect rig.show(next) == Work { cells_drawn: 140, cells_moved: 20, rows_moved: 1 }
 }
@@ -511,7 +428,7 @@ test "a cursor in a blank end doesn't let it be copied into a longer row" {
 test "a cursor that stays while its row scrolls leaves no trace" {
   var grid = grid_of(["a".repeat(60), "b".repeat(60), "c".repeat(60)])
   grid.set_cursor(30, 1, each(CursorShape.all))
-  var rig = Rig.new(grid, Costs {})
+  var rig = Rig.showing(grid, Costs {})
   grid.scroll(0, 3, 1)
   expect rig.show(grid) == Work { cells_drawn: 62, cells_moved: 120, rows_moved: 2 }
 }
@@ -519,7 +436,7 @@ test "a cursor that stays while its row scrolls leaves no trace" {
 test "a cursor that scrolls with its row is copied with it" {
   var grid = grid_of(["a".repeat(60), "b".repeat(60), "c".repeat(60)])
   grid.set_cursor(30, 1, :block)
-  var rig = Rig.new(grid, Costs {})
+  var rig = Rig.showing(grid, Costs {})
   grid.scroll(0, 3, 1)
   grid.set_cursor(30, 0, :block)
   expect rig.show(grid) == Work { cells_drawn: 60, cells_moved: 120, rows_moved: 2 }
@@ -528,14 +445,14 @@ test "a cursor that scrolls with its row is copied with it" {
 test "a cursor that goes to an equal row is drawn, even if copying is free" {
   var grid = grid_of(["a日b", "a日b", "a日b"])
   grid.set_cursor(1, 0, :block)
-  var rig = Rig.new(grid, Costs { move_cell: 0, move_row: 0 })
+  var rig = Rig.showing(grid, Costs { move_cell: 0, move_row: 0 })
   grid.set_cursor(2, 1, :block)
   expect rig.show(grid) == Work { cells_drawn: 4 }
 }
 
 test "a long scroll is found on every frame, with the default costs" {
   var grid = Grid.new(70, 8)
-  var rig = Rig.new(grid, Costs {}, Setup { width: 1 })
+  var rig = Rig.showing(grid, Costs {}, Setup { width: 1 })
   for frame in 0..20 {
     grid.scroll(0, 8, 1)
 
@@ -552,99 +469,10 @@ test "a long scroll is found on every frame, with the default costs" {
 }
 
 test "signatures that mislead cost time, but don't spoil the picture" {
-  var rig = Rig.new(grid_of(["abcd", "efgh", "efgz"]))
+  var rig = Rig.showing(grid_of(["abcd", "efgh", "efgz"]))
   rig.screen.signatures.swap(1, 2)
   expect rig.show(grid_of(["efgh", "efgh", "efgz"]))
     == Work { cells_drawn: 1, cells_moved: 3, rows_moved: 1 }
-}
-
-const columns = 9
-const rows = 9  // A grid needs eight to be shared among cores.
-const letters = ['a', 'b', ' ', '日', '本', '┼', '?']
-
-const pens = [
-  Pen {},
-  Pen { foreground: 1 },
-  Pen { background: 2 },
-  Pen { style: Style { bold: true, underline: true } },
-]
-
-type Column = Int where 0 <= it < columns
-type CursorColumn = Int where 0 <= it <= columns
-type Row = Int where 0 <= it < rows
-data Mark { letter: u8, pen: u8 }
-
-type Edit =
-  | put(Column, Row, Mark)
-  | put_wide(Column, Row, Mark)
-  | fill(Column, Column, Row, Mark)
-  | write(Column, Row, Mark, Column)
-  | scroll(Row, Row, Row, Bool, Mark)
-  | copy_row(Row, Row)
-  | swap_rows(Row, Row)
-  | set_cursor(CursorColumn, Row, CursorShape)
-  | hide_cursor
-
-fn Mark.char(self) -> Char { letters[Int(@letter) % letters.size] }
-fn Mark.drawn_with(self) -> Pen { pens[Int(@pen) % pens.size] }
-
-fn copy_row(from: [Cell], edit grid: Grid, row: Size) {
-  for column, cell in from {
-    match cell.part() {
-      :whole => grid.put(column, row, cell.char(), cell.pen())
-      :left_half => grid.put_wide(column, row, cell.char(), cell.pen())
-      :right_half => {}
-    }
-  }
-}
-
-// The same cells, each set by a call of its own, and the same cursor.
-fn rebuilt(grid: Grid) -> Grid {
-  var twin = Grid.new(grid.columns, grid.rows(), Pen { background: 9 })
-  if grid.cursor is some(cursor) { twin.set_cursor(cursor.column, cursor.row, cursor.shape) }
-  for row in 0..grid.rows() { copy_row(grid.row(row), edit twin, row) }
-  twin
-}
-
-fn Edit.apply(self, edit grid: Grid) {
-  before = copy grid
-  match self {
-    :put(column, row, mark) => grid.put(column, row, mark.char(), mark.drawn_with())
-    :put_wide(column, row, mark) =>
-      grid.put_wide(min(column, columns - 2), row, mark.char(), mark.drawn_with())
-    :fill(a, b, row, mark) =>
-      grid.fill(min(a, b), row, (a - b).abs() + 1, mark.char(), mark.drawn_with())
-    :write(column, row, mark, padding) => {
-      _ = grid.write(column, row, "{mark.char()}" + " ".repeat(padding), mark.drawn_with())
-    }
-    :scroll(a, b, distance, is_up, mark) => grid.scroll(
-      min(a, b),
-      max(a, b) + 1,
-      if is_up { distance } else { -distance },
-      mark.drawn_with(),
-    )
-    :copy_row(from, to) => copy_row(before.row(from), edit grid, to)
-    :swap_rows(a, b) => {
-      copy_row(before.row(a), edit grid, b)
-      copy_row(before.row(b), edit grid, a)
-    }
-    :set_cursor(column, row, shape) => grid.set_cursor(column, row, shape)
-    :hide_cursor => grid.hide_cursor()
-  }
-}
-
-type Frames = List<List<Edit>> where it.size <= 12
-
-type Price = u16 where it <= 5
-
-fn count_differences(a: Grid, b: Grid) -> Int {
-  var count = 0
-  for row in 0..rows {
-    (before, after) = (plain_row(a, row), plain_row(b, row))
-    for column in 0..columns { count += Int(before[column] != after[column]) }
-  }
-
-  count
 }
 
 // Expects each frame to match a full redraw, to take the plain version's work, to cost no more than
@@ -652,7 +480,7 @@ fn count_differences(a: Grid, b: Grid) -> Int {
 fn play(frames: Frames, costs: Costs, setup: Setup) {
   text = "abcdefghi/日本jklmn/o日pq本rs/tuvwxyzab/cd/e日本日本/A ~! 123//┼─ Zero"
   var grid = grid_of(text.split('/').list())
-  var rig = Rig.new(grid, costs, setup)
+  var rig = Rig.showing(grid, costs, setup)
   for edits in frames {
     before = copy grid
     for change in edits { change.apply(edit grid) }
@@ -688,8 +516,9 @@ test "any costs keep the rules" (
 }
 
 test "equal grids have the same pixels copied, whichever calls made them" (frames: Frames) {
-  var grid = grid_of("abcdefghi/jklm/日本/n o  p/q///rstuvwx/yz".split('/').list())
-  var rig = Rig.new(grid, cheap_moves, dots), twin = Rig.new(rebuilt(grid), cheap_moves, dots)
+  var grid = ragged_grid()
+  var rig = Rig.showing(grid, cheap_moves, dots)
+  var twin = Rig.showing(rebuilt(grid), cheap_moves, dots)
   for edits in frames {
     for change in edits { change.apply(edit grid) }
     expect rig.markers_after(grid) == twin.markers_after(rebuilt(grid))
@@ -703,7 +532,7 @@ test "when only the cursor changes, just its cells are drawn, whatever the costs
   move_row: Price,
 ) {
   var grid = grid_of("a日本b/a日本b/a日本b///abcdefg日/abcdefg日/x/x".split('/').list())
-  var rig = Rig.new(grid, Costs { draw_cell: 9, move_cell, move_row }, dots)
+  var rig = Rig.showing(grid, Costs { draw_cell: 9, move_cell, move_row }, dots)
   for cursor in cursors {
     before = copy grid
     if cursor is some((column, row, shape)) {
@@ -736,7 +565,7 @@ test "any row is copied just as far as its blank end" (seed: u64) {
   grid.fill(0, 0, grid.columns, 'z')
 
   // With these costs, every cell that may be copied over the first row is worth copying.
-  var rig = Rig.new(grid, Costs { move_row: 0 }, dots)
+  var rig = Rig.showing(grid, Costs { move_row: 0 }, dots)
   for _ in 0..20 {
     edit_second_row(edit grid, edit rng)
     _ = rig.show(grid)
@@ -776,7 +605,7 @@ test "any scroll copies just the lines that are cheaper to copy than to draw" (
   worth_copying = on_both_pages.filter(
     length => length * costs.move_cell + costs.move_row < length * costs.draw_cell
   )
-  rig = Rig.new(page_of(lengths, top, height), costs, dots)
+  rig = Rig.showing(page_of(lengths, top, height), costs, dots)
   expect rig.writes_for(page_of(lengths, next_top, height)).copied == worth_copying.sum()
 }
 
@@ -804,7 +633,7 @@ test "any scroll is found as a side pane closes, whichever rows are blank or sho
     write_beside_pane(edit after, row, next_top + row, lengths[next_top + row], ' ', has_edge)
   }
 
-  rig = Rig.new(before, Costs {}, dots)
+  rig = Rig.showing(before, Costs {}, dots)
   expect rig.writes_for(after).copied == lengths[distance..height].sum()
 }
 
@@ -823,47 +652,9 @@ fn write_beside_pane(
   if has_edge { grid.put(grid.columns - 1, row, '|') }
 }
 
-// A terminal that shows a log. Its few letters and pens make cells, bands and lines repeat.
-type Terminal { grid: Grid, rng: Rng, top: Int = 0 }
-
-fn Terminal.write_line(edit self, row: Size, width: Size, number: Int) {
-  var rng = random.new(u64(number.floor_mod(50))), end: Size = 0
-  @grid.fill(0, row, width, ' ', pens[if rng.below(8) == 0 { 2 } else { 0 }])
-  for _ in 0..rng.between(0, 4) {
-    piece = ["a", "abc ", "the quick fox ", "  ", "日本", "x本y", "─"][rng.below(7)]
-    text = piece.repeat(rng.below(width / 3 + 2) / piece.size + 1)
-    if end + unicode.display_width(text) > width { break }
-    end = @grid.write(end, row, text, pens[rng.below(pens.size)]).0
-  }
-}
-
-// Floods the screen, pages it, scrolls a left pane, or types. Then it may set or hide the cursor.
-fn Terminal.advance(edit self) {
-  (width, height) = (@grid.columns, @grid.rows())
-  match @rng.below(4) {
-    0 => for _ in 0..@rng.between(1, height + 1) {
-      @grid.scroll(0, height, 1)
-      @top += 1
-      @write_line(height - 1, width, @top + height - 1)
-    }
-    1 | 2 => {
-      @top += @rng.between(-3, 3)
-      pane = if @rng.below(2) == 0 { width } else { width / 2 }
-      for row in 0..height { @write_line(row, pane, @top + row) }
-    }
-    else => @grid.put(@rng.below(width), @rng.below(height), 'z', pens[@rng.below(pens.size)])
-  }
-
-  match @rng.below(3) {
-    0 => @grid.set_cursor(@rng.below(width + 1), @rng.below(height), CursorShape.all[@rng.below(3)])
-    1 => @grid.hide_cursor()
-    else => {}
-  }
-}
-
 fn play_session(width: Size, height: Size, frames: Int, seed: u64, costs: Costs, setup: Setup) {
-  var terminal = Terminal { grid: Grid.new(width, height), rng: random.new(seed) }
-  var rig = Rig.new(terminal.grid, costs, setup)
+  var terminal = Terminal.new(width, height, seed)
+  var rig = Rig.showing(terminal.grid, costs, setup)
   for _ in 0..frames {
     before = copy terminal.grid
     terminal.advance()
@@ -882,9 +673,6 @@ test "runs of letters are shared among cores at heights that don't divide evenly
   setup = Setup { width: 2, height: each(1, 3, 7, 9, 13, 17, 19), has_ascii: true, is_shared: true }
   play_session(24, 11, 6, 5, cheap_moves, Setup { ..setup, has_margin: each(false, true) })
 }
-
-type Columns = Int where 1 <= it <= 140
-type Rows = Int where 1 <= it <= 10
 
 test "a session on any terminal takes the plain version's work" (
   width: Columns,
@@ -908,14 +696,14 @@ test "a session with cells of any size takes the plain version's work" (seed: u6
 fn Rig.show_with_reports(edit self, before: Grid, grid: Grid, limit: Limit) {
   (old_screen, old_pixels) = (copy @screen, copy @pixels)
   second_stride = grid.columns * @font.width + limit % 3
-  work = @screen.update(grid, edit @pixels, @stride)
+  work = @update(grid)
   for kind in ReportKind.all {
     for most in [none, some(limit)] {
       var screen = copy old_screen, pixels = copy old_pixels, display = copy old_pixels
       (same_work, report) = screen.update_with_report(grid, edit pixels, @stride, kind, most)
       expect same_work == work and pixels == @pixels
       expect (report.copies, report.rectangles)
-        == plain_report(before, grid, @font, @screen.costs, kind, most)
+        == plain_report(before, grid, @font, @costs, kind, most)
 
       carry_out_plainly(report, pixels, edit display, @stride)
       expect display == pixels
@@ -946,8 +734,8 @@ test "any run of frames has the plain version's reports" (
   has_margin: Bool,
 ) {
   set_time_limit(120s)
-  var grid = grid_of("abcdefghi/jklm/日本/n o  p/q///rstuvwx/yz".split('/').list())
-  var rig = Rig.new(grid, cheap_moves, Setup { width: 3, has_margin })
+  var grid = ragged_grid()
+  var rig = Rig.showing(grid, cheap_moves, Setup { width: 3, has_margin })
   for edits in frames {
     before = copy grid
     for change in edits { change.apply(edit grid) }
@@ -964,9 +752,9 @@ test "a session on any terminal has the plain version's reports" (
   is_shared: Bool,
 ) {
   set_time_limit(120s)
-  var terminal = Terminal { grid: Grid.new(width, height), rng: random.new(seed) }
+  var terminal = Terminal.new(width, height, seed)
   costs = if is_cheap { cheap_moves } else { Costs {} }
-  var rig = Rig.new(terminal.grid, costs, Setup { width: 1, is_shared })
+  var rig = Rig.showing(terminal.grid, costs, Setup { width: 1, is_shared })
   for _ in 0..5 {
     before = copy terminal.grid
     terminal.advance()
@@ -979,13 +767,13 @@ test "equal grids have equal reports, whichever calls made them and however they
   kind: ReportKind,
   limit: SmallLimit?,
 ) {
-  var grid = grid_of("abcdefghi/jklm/日本/n o  p/q///rstuvwx/yz".split('/').list())
-  var rig = Rig.new(grid, cheap_moves, dots)
+  var grid = ragged_grid()
+  var rig = Rig.showing(grid, cheap_moves, dots)
   var twin =
-    Rig.new(rebuilt(grid), cheap_moves, Setup { ..dots, is_shared: true, has_margin: false })
+    Rig.showing(rebuilt(grid), cheap_moves, Setup { ..dots, is_shared: true, has_margin: false })
   for edits in frames {
     for change in edits { change.apply(edit grid) }
-    expect rig.screen.update_with_report(grid, edit rig.pixels, rig.stride, kind, limit)
-      == twin.screen.update_with_report(rebuilt(grid), edit twin.pixels, twin.stride, kind, limit)
+    expect rig.update_with_report(grid, kind, limit)
+      == twin.update_with_report(rebuilt(grid), kind, limit)
   }
 }

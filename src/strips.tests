@@ -1,5 +1,5 @@
 import ./cells { Pen }
-import ./plain { noise_font }
+import ./testing/plain { noise_font }
 
 test "characters that share a slot of the cache keep their own masks" {
   var font = Font.new(8, 1)

@@ -1,11 +1,11 @@
 // The slow and obvious way to choose what to move and what to draw, for tests to compare with. It
 // compares cells one at a time, and has no hashes and no pixels.
-import ./cells { Cell }
-import ./grids { Grid }
-import ./moves { Costs, Span }
-import ./ordering { Move, safe_order }
+import ../cells { Cell }
+import ../grids { Grid }
+import ../moves { Costs, Span }
+import ../ordering { Move, safe_order }
+import ../screens { Work }
 import ./plain { plain_row }
-import ./screens { Work }
 
 const bands = 32
 const reach = 1024

@@ -2,11 +2,11 @@
 // with.
 import random
 import unicode
-import ./cells { Cell, Pen }
-import ./cursors { CursorShape }
-import ./fonts { CellSide, Font }
-import ./grids { Grid }
-import ./ink
+import ../cells { Cell, Pen }
+import ../cursors { CursorShape }
+import ../fonts { CellSide, Font }
+import ../grids { Grid }
+import ../ink
 
 // A pixel that no test's pen has, for telling which pixels were written.
 pub const unwritten: u32 = 0xdead_beef

@@ -1,6 +1,6 @@
 // The slow and obvious way to gather cells into rectangles, for tests to compare with. It follows
 // the rules word for word, a cell at a time.
-import ./rectangles { Limit, Rectangle }
+import ../rectangles { Limit, Rectangle }
 
 // `cells` says, row by row, whether each cell is to be sent.
 pub fn plain_rectangles(cells: [List<Bool>], limit: Limit?) -> List<Rectangle> {

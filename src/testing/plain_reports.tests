@@ -1,11 +1,11 @@
 // The slow and obvious way to make a report and to carry it out, for tests to compare with.
-import ./fonts { Font }
-import ./grids { Grid }
-import ./moves { Costs }
+import ../fonts { Font }
+import ../grids { Grid }
+import ../moves { Costs }
+import ../rectangles { Limit, Rectangle }
+import ../reports { Report, ReportKind, RowCopy }
 import ./plain_rectangles { plain_rectangles }
 import ./plain_screens { plain_moves, plain_wrong }
-import ./rectangles { Limit, Rectangle }
-import ./reports { Report, ReportKind, RowCopy }
 
 // The copies and the rectangles for going from one grid to another of the same size.
 pub fn plain_report(
