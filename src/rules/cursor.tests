@@ -1,8 +1,13 @@
-import ./cells { Pen, Style }
-import ./cursors { CursorShape }
-import ./fonts { Font }
-import ./screens { Work }
-import ./testing/rigs { Rig }
+// How the cursor looks, which cells it has drawn, and what it does to moves.
+import ../cells { Pen, Style }
+import ../cursors { Cursor, CursorShape }
+import ../fonts { Font }
+import ../grids { Grid }
+import ../moves { Costs }
+import ../screens { Work }
+import ../testing/edits { CursorColumn, Price, Row, count_differences }
+import ../testing/plain { grid_of }
+import ../testing/rigs { Rig, dots }
 
 const white = Pen {}.foreground
 const black = Pen {}.background
@@ -153,4 +158,66 @@ test "the cursor can't be seen on a cell whose two colors are the same" {
 test "a cursor in a row with no cells shows nowhere" {
   var scene = Scene.of(Grid.new(0, 2), Font.new(8, 16))
   expect scene.set(0, 1, each(CursorShape.all)) == 0
+}
+
+test "a cursor in a blank end doesn't make it text" {
+  // Both rows' blank ends would be worth copying, were they text.
+  var grid = grid_of(["x".repeat(80), "a".repeat(20)])
+  (column, shape) = (each(20, 50, 79, 80), each(CursorShape.all))
+  grid.set_cursor(column, 1, shape)
+  var rig = Rig.showing(grid, Costs {}, dots), next = grid_of(["a".repeat(20), "y".repeat(80)])
+  next.set_cursor(column, 0, shape)
+  expect rig.show(next) == Work { cells_drawn: 140, cells_moved: 20, rows_moved: 1 }
+}
+
+test "a cursor in a blank end doesn't let it be copied into a longer row" {
+  var grid = grid_of(["x".repeat(80), "a".repeat(20)])
+  grid.set_cursor(each(20, 50, 80), 1, :block)
+  var rig = Rig.showing(grid, Costs {}, dots)
+  next = grid_of(["a".repeat(20).pad_end(79) + "z", "y".repeat(80)])
+  expect rig.show(next) == Work { cells_drawn: 140, cells_moved: 20, rows_moved: 1 }
+}
+
+test "a cursor that stays while its row scrolls leaves no trace" {
+  var grid = grid_of(["a".repeat(60), "b".repeat(60), "c".repeat(60)])
+  grid.set_cursor(30, 1, each(CursorShape.all))
+  var rig = Rig.showing(grid, Costs {})
+  grid.scroll(0, 3, 1)
+  expect rig.show(grid) == Work { cells_drawn: 62, cells_moved: 120, rows_moved: 2 }
+}
+
+test "a cursor that scrolls with its row is copied with it" {
+  var grid = grid_of(["a".repeat(60), "b".repeat(60), "c".repeat(60)])
+  grid.set_cursor(30, 1, :block)
+  var rig = Rig.showing(grid, Costs {})
+  grid.scroll(0, 3, 1)
+  grid.set_cursor(30, 0, :block)
+  expect rig.show(grid) == Work { cells_drawn: 60, cells_moved: 120, rows_moved: 2 }
+}
+
+test "a cursor that goes to an equal row is drawn, even if copying is free" {
+  var grid = grid_of(["a日b", "a日b", "a日b"])
+  grid.set_cursor(1, 0, :block)
+  var rig = Rig.showing(grid, Costs { move_cell: 0, move_row: 0 })
+  grid.set_cursor(2, 1, :block)
+  expect rig.show(grid) == Work { cells_drawn: 4 }
+}
+
+test "when only the cursor changes, just its cells are drawn, whatever the costs" (
+  cursors: List<(CursorColumn, Row, CursorShape)?>,
+  move_cell: Price,
+  move_row: Price,
+) {
+  var grid = grid_of("a日本b/a日本b/a日本b///abcdefg日/abcdefg日/x/x".split('/').list())
+  var rig = Rig.showing(grid, Costs { draw_cell: 9, move_cell, move_row }, dots)
+  for cursor in cursors {
+    before = copy grid
+    if cursor is some((column, row, shape)) {
+      grid.set_cursor(column, row, shape)
+    } else {
+      grid.hide_cursor()
+    }
+
+    expect rig.show(grid) == Work { cells_drawn: count_differences(before, grid) }
+  }
 }

@@ -1,8 +1,18 @@
-import ./cells { Pen }
-import ./screens { Work }
-import ./testing/plain { ascii_font }
-import ./testing/plain_rectangles { measures_of }
-import ./testing/rigs { Rig }
+// What a report has in it, and what carrying it out does.
+import ../cells { Pen }
+import ../fonts { Font }
+import ../framebuffers { DoesNotFit }
+import ../grids { Grid }
+import ../moves { Costs }
+import ../rectangles { Limit }
+import ../reports { Report, ReportKind }
+import ../screens { Work }
+import ../testing/edits { Frames, ragged_grid, rebuilt }
+import ../testing/plain { ascii_font, unwritten }
+import ../testing/plain_rectangles { measures_of }
+import ../testing/plain_reports { carry_out_plainly, plain_report }
+import ../testing/rigs { Rig, Setup, cheap_moves, dots }
+import ../testing/terminals { Columns, Rows, Terminal }
 
 // A screen of 80 by 24 cells, each of 8 by 16 pixels.
 fn page_rig() -> Rig { Rig.blank(ascii_font(8, 16), 80, 24) }
@@ -236,4 +246,91 @@ test "only a report's rectangles and targets are written, and copies read the se
       u32(at)
     }
   })
+}
+
+// Updates the screen with no report, and copies of it with each kind of report. Expects the same
+// pixels and work from all of them, the plain version's reports, and a display that keeps up.
+fn Rig.show_with_reports(edit self, before: Grid, grid: Grid, limit: Limit) {
+  (old_screen, old_pixels) = (copy @screen, copy @pixels)
+  second_stride = grid.columns * @font.width + limit % 3
+  work = @update(grid)
+  for kind in ReportKind.all {
+    for most in [none, some(limit)] {
+      var screen = copy old_screen, pixels = copy old_pixels, display = copy old_pixels
+      (same_work, report) = screen.update_with_report(grid, edit pixels, @stride, kind, most)
+      expect same_work == work and pixels == @pixels
+      expect (report.copies, report.rectangles)
+        == plain_report(before, grid, @font, @costs, kind, most)
+
+      carry_out_plainly(report, pixels, edit display, @stride)
+      expect display == pixels
+
+      var second = @with_stride(old_pixels, grid, second_stride)
+      report.carry_out(pixels, @stride, edit second, second_stride)
+      expect second == @with_stride(pixels, grid, second_stride)
+    }
+  }
+}
+
+// A grid's pixels, in a buffer that has another stride.
+fn Rig.with_stride(self, pixels: [u32], grid: Grid, stride: Size) -> List<u32> {
+  (width, height) = (grid.columns * @font.width, grid.rows() * @font.height)
+  var buffer = List.filled(height * stride, unwritten)
+  for y in 0..height {
+    buffer[y * stride..][..width].copy_from(pixels[y * @stride..][..width])
+  }
+
+  buffer
+}
+
+type SmallLimit = Int where 1 <= it <= 6
+
+test "any run of frames has the plain version's reports" (
+  frames: Frames,
+  limit: SmallLimit,
+  has_margin: Bool,
+) {
+  set_time_limit(120s)
+  var grid = ragged_grid()
+  var rig = Rig.showing(grid, cheap_moves, Setup { width: 3, has_margin })
+  for edits in frames {
+    before = copy grid
+    for change in edits { change.apply(edit grid) }
+    rig.show_with_reports(before, grid, limit)
+  }
+}
+
+test "a session on any terminal has the plain version's reports" (
+  width: Columns,
+  height: Rows,
+  seed: u64,
+  limit: SmallLimit,
+  is_cheap: Bool,
+  is_shared: Bool,
+) {
+  set_time_limit(120s)
+  var terminal = Terminal.new(width, height, seed)
+  costs = if is_cheap { cheap_moves } else { Costs {} }
+  var rig = Rig.showing(terminal.grid, costs, Setup { width: 1, is_shared })
+  for _ in 0..5 {
+    before = copy terminal.grid
+    terminal.advance()
+    rig.show_with_reports(before, terminal.grid, limit)
+  }
+}
+
+test "equal grids have equal reports, whichever calls made them and however they're drawn" (
+  frames: Frames,
+  kind: ReportKind,
+  limit: SmallLimit?,
+) {
+  var grid = ragged_grid()
+  var rig = Rig.showing(grid, cheap_moves, dots)
+  var twin =
+    Rig.showing(rebuilt(grid), cheap_moves, Setup { ..dots, is_shared: true, has_margin: false })
+  for edits in frames {
+    for change in edits { change.apply(edit grid) }
+    expect rig.update_with_report(grid, kind, limit)
+      == twin.update_with_report(rebuilt(grid), kind, limit)
+  }
 }
