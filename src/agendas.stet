@@ -1,24 +1,16 @@
 // Turns a plan into a job for each row that has changed, and queues the cells that it will paint.
 import ./column_sets { Runs, has, range_bits, words_for }
 import ./frames { Frame, jobs_stay_right }
-import ./jobs { Job, Shift, are_safe, are_shifts_of, is_by_row, is_safe }
-import ./ordering { Move }
+import ./jobs { Job, are_moves_of, is_by_row, is_safe }
+import ./moves { Move }
+import ./ordering { are_safe }
 import ./painters { Painter, cover }
 import ./plans { Change, Plan, lists_changes }
 import ./views { RowView, View }
 
-// What's copied for each of a plan's moves.
-pub fn shifts_for(moves: [Move], plan: ProofOnly<Plan>) -> List<Shift> {
-  proved require ordering.is_safe(moves) and every move in moves { plan.moves.has(move) }
-  claim result.size == moves.size
-  claim are_safe(result) and every shift in result { plan.allows(shift) }
-
-  moves.map(move => Shift.of(move))
-}
-
-pub fn jobs_for(plan: Plan, shifts: [Shift], view: View, edit painter: Painter) -> List<Job> {
+pub fn jobs_for(plan: Plan, moves: [Move], view: View, edit painter: Painter) -> List<Job> {
   proved require plan.frame.grid == view.grid
-  proved require are_safe(shifts) and every shift in shifts { plan.allows(shift) }
+  proved require are_safe(moves) and every move in moves { plan.moves.has(move) }
   proved require lists_changes(
     plan.changes,
     plan.frame.shown,
@@ -26,30 +18,24 @@ pub fn jobs_for(plan: Plan, shifts: [Shift], view: View, edit painter: Painter) 
     0,
     plan.frame.shown.size,
   )
-  claim is_by_row(result) and are_shifts_of(shifts, result)
+  claim is_by_row(result) and are_moves_of(moves, result)
   claim plan.frame.is_done_by(result, painter.strokes) and identical(painter.font, old painter.font)
 
-  shift_into = by_target(shifts, view.grid.rows())
+  move_into = by_target(moves, view.grid.rows())
   var jobs = List<Job>(), wrong = List.filled(words_for(view.grid.columns), u64(0))
   jobs.reserve(plan.changes.size)
   for at, Change { row, .. } in plan.changes {
     invariant jobs.size == at and every done, job in jobs {
-      job.row == plan.changes[done].row and job.shift == (shift_into.get(job.row) else none)
+      job.row == plan.changes[done].row and job.move == (move_into.get(job.row) else none)
     }
 
     invariant identical(painter.font, old painter.font)
     invariant every job in jobs { plan.frame.is_right(job, painter.strokes) }
 
-    shift = shift_into.get(row) else none
-    plan.mark_wrong(
-      row,
-      shift?.start else 0,
-      shift?.end else 0,
-      edit wrong,
-      proof_only(shift?.from else row),
-    )
+    move = move_into.get(row) else none
+    plan.mark_wrong(row, move, edit wrong)
     spec before = painter.strokes
-    job = job_for(row, view.row(row), shift, wrong, edit painter)
+    job = job_for(row, view.row(row), move, wrong, edit painter)
     proof jobs_stay_right(plan.frame, jobs, before, painter.strokes)
     proof unfold plan.frame.is_right(job, painter.strokes)
     jobs.push(job)
@@ -59,17 +45,17 @@ pub fn jobs_for(plan: Plan, shifts: [Shift], view: View, edit painter: Painter) 
   jobs
 }
 
-// The shift into each row, or nothing if there are no shifts.
-pub fn by_target(shifts: [Shift], rows: Size) -> List<Shift?> {
-  proved require are_safe(shifts)
-  claim every shift in shifts { shift.to < result.size and result[shift.to] == shift }
+// The move into each row, or nothing if there are no moves.
+pub fn by_target(moves: [Move], rows: Size) -> List<Move?> {
+  proved require are_safe(moves)
+  claim every move in moves { move.to < result.size and result[move.to] == move }
   claim every row, slot in result {
-    if slot is some(shift) { shift.to == row and shifts.has(shift) }
+    if slot is some(move) { move.to == row and moves.has(move) }
   }
 
-  var shift_into = List<Shift?>.filled(if shifts.is_empty() { 0 } else { rows }, none)
-  for shift in shifts { shift_into[shift.to] = shift }
-  shift_into
+  var move_into = List<Move?>.filled(if moves.is_empty() { 0 } else { rows }, none)
+  for move in moves { move_into[move.to] = move }
+  move_into
 }
 
 // The jobs that draw every cell.
@@ -82,7 +68,7 @@ pub fn jobs_for_all(view: View, edit painter: Painter, frame: ProofOnly<Frame>) 
     List.filled_by(words_for(view.grid.columns), word => range_bits(word, 0, view.grid.columns))
   var jobs = List<Job>()
   for row in 0..view.grid.rows() {
-    invariant jobs.size == row and every at, job in jobs { job.row == at and job.shift is none }
+    invariant jobs.size == row and every at, job in jobs { job.row == at and job.move is none }
     invariant every job in jobs { frame.is_right(job, painter.strokes) }
 
     spec before = painter.strokes
@@ -95,10 +81,10 @@ pub fn jobs_for_all(view: View, edit painter: Painter, frame: ProofOnly<Frame>) 
   jobs
 }
 
-// Queues a set of a row's columns to be drawn, after a shift into that row.
-fn job_for(row: Size, line: RowView, shift: Shift?, set: [u64], edit painter: Painter) -> Job {
+// Queues a set of a row's columns to be drawn, after a move into that row.
+fn job_for(row: Size, line: RowView, move: Move?, set: [u64], edit painter: Painter) -> Job {
   claim terminates
-  claim result.row == row and result.shift == shift and result.cells == line.cells
+  claim result.row == row and result.move == move and result.cells == line.cells
   claim result.first_stroke == old painter.strokes.size
     and result.last_stroke == painter.strokes.size
   claim painter.extends(old painter, line.cells) and every column in 0..line.cells.size {
@@ -136,13 +122,13 @@ fn job_for(row: Size, line: RowView, shift: Shift?, set: [u64], edit painter: Pa
   }
 
   queue(line, start, end, edit painter)
-  width = (count + (shift?.end else 0) - (shift?.start else 0)) * painter.font.width
+  if move is some(Move { span, .. }) { count += span.end - span.start }
   Job {
     row,
-    shift,
+    move,
     first_stroke,
     last_stroke: painter.queued(),
-    width,
+    width: count * painter.font.width,
     cells: proof_only(line.cells),
   }
 }

@@ -1,7 +1,7 @@
 // Does an update's jobs. One core can't pull pixels through its cache nearly as fast as it can work
 // on them, so a large update is shared among a crew of cores.
 //
-// Each core takes the same few lines of every row. A shift keeps a pixel on its line, so no core
+// Each core takes the same few lines of every row. A move keeps a pixel on its line, so no core
 // ever needs another's pixels, however far rows move, and all of them have the same amount to do.
 //
 // A parallel loop can only cut up slices that it names, so it takes a window of eight rows at a
@@ -11,7 +11,8 @@ part proofs/crews
 
 import parallel
 import ./canvases { locate, x_of, y_of }
-import ./jobs { Job, Shift, is_safe }
+import ./jobs { Job, is_safe }
+import ./moves { Move }
 import ./painters { Lines, Painter }
 import ./replays { Replay, still_holds }
 
@@ -314,12 +315,12 @@ fn run_job(
     and turn.holds(source, turn.start_of(job.source(), lines.first))
   claim if was_right { turn.after(1).holds(target, start_of_target) }
 
-  if job.shift is some(Shift { from: _, to: _, start, end }) {
+  if job.move is some(Move { span, .. }) {
     copy_lines(
       source,
       edit target,
-      start * painter.font.width,
-      end * painter.font.width,
+      span.start * painter.font.width,
+      span.end * painter.font.width,
       lines,
       stride,
     )

@@ -1,7 +1,7 @@
 import ./cells { Cell, Pen }
 import ./jobs { in_sweeps }
 import ./moves { Span }
-import ./ordering { Move, safe_order }
+import ./ordering { safe_order }
 import ./testing/plain { draw_plainly, noise_font }
 
 const columns = 7
@@ -16,7 +16,7 @@ type Height = Int where 1 <= it <= 14
 fn expect_plain_pixels(tasks: [Task], height: Height, least_window: Size) {
   font = noise_font(5, height)
   (rows, stride) = (tasks.size, columns * font.width + 2)
-  var moves = List<Move>()
+  var wanted = List<Move>()
   for to, Task { from, a, b, painted: _ } in tasks {
     span = Span {
       start: min(a % columns, b % columns),
@@ -24,18 +24,17 @@ fn expect_plain_pixels(tasks: [Task], height: Height, least_window: Size) {
       saving: 1,
     }
 
-    if from % rows != to { moves.push(Move { from: from % rows, to, span }) }
+    if from % rows != to { wanted.push(Move { from: from % rows, to, span }) }
   }
 
-  shifts = safe_order(moves, rows)
-    .map(move => Shift { from: move.from, to: move.to, start: move.span.start, end: move.span.end })
+  moves = safe_order(wanted, rows)
 
   // The last line has no padding.
   var pixels = List.filled_by(rows * height * stride - 2, at => u32(at))
   var expected = copy pixels
-  for Shift { from, to, start, end } in shifts {
+  for Move { from, to, span } in moves {
     for y in 0..height {
-      for x in start * font.width..end * font.width {
+      for x in span.start * font.width..span.end * font.width {
         expected[(to * height + y) * stride + x] = expected[(from * height + y) * stride + x]
       }
     }
@@ -55,12 +54,12 @@ fn expect_plain_pixels(tasks: [Task], height: Height, least_window: Size) {
       )
     }
 
-    shift = shifts.find_where(other => other.to == row).map(at => shifts[at])
-    all.push(Job { row, shift, first_stroke, last_stroke: painter.queued(), width: 1 })
+    move = moves.find_where(other => other.to == row).map(at => moves[at])
+    all.push(Job { row, move, first_stroke, last_stroke: painter.queued(), width: 1 })
   }
 
   sharing = Sharing { least_update: 0, least_window }
-  run(in_sweeps(all, shifts, rows), painter, rows, sharing, edit pixels, stride)
+  run(in_sweeps(all, moves, rows), painter, rows, sharing, edit pixels, stride)
   expect pixels == expected
 }
 
@@ -76,7 +75,7 @@ test "a scroll of any distance is copied as the plain version copies it" {
   expect_plain_pixels(tasks, each(1, 5, 10), 0)
 }
 
-test "any shifts are copied as the plain version copies them" (
+test "any moves are copied as the plain version copies them" (
   tasks: Tasks,
   height: Height,
   least_window: u8,

@@ -7,7 +7,8 @@ import ./coverings { are_apart, are_tidy, are_within, covers, has_point, is_with
 import ./fonts { Font }
 import ./framebuffers { Spot, agree_with, grid_is_inside, has_room, has_room_for, show }
 import ./frames { Frame }
-import ./jobs { Shift, are_safe }
+import ./moves { Move }
+import ./ordering { are_safe }
 import ./rectangles { Rectangle }
 import ./reports { Report, RowCopy }
 import ./shown_rows { differ_at }
@@ -55,28 +56,28 @@ pub spec fn has_copied_lines(
   }
 }
 
-// Like `first_line`, for cells and shifts.
-pub spec fn first_row(shifts: [Shift], done: Int, column: Int, row: Int) -> Int {
+// Like `first_line`, for cells and moves.
+pub spec fn first_row(moves: [Move], done: Int, column: Int, row: Int) -> Int {
   decreases done
 
-  last = shifts.get(done - 1) else return row
-  is_copied = last.to == row and last.start <= column < last.end
-  first_row(shifts, done - 1, column, if is_copied { last.from } else { row })
+  last = moves.get(done - 1) else return row
+  is_copied = last.to == row and last.span.start <= column < last.span.end
+  first_row(moves, done - 1, column, if is_copied { last.from } else { row })
 }
 
-pub spec fn is_wrong_after(frame: Frame, shifts: [Shift], column: Int, row: Int) -> Bool {
-  differ_at(frame.now(first_row(shifts, shifts.size, column, row)), frame.wanted(row), column)
+pub spec fn is_wrong_after(frame: Frame, moves: [Move], column: Int, row: Int) -> Bool {
+  differ_at(frame.now(first_row(moves, moves.size, column, row)), frame.wanted(row), column)
 }
 
-// Whether some runs are just the cells that the shifts leave wrong, in the rows up to `bottom`.
+// Whether some runs are just the cells that the moves leave wrong, in the rows up to `bottom`.
 pub spec fn covers_wrong_cells(
   runs: [Rectangle],
   frame: Frame,
-  shifts: [Shift],
+  moves: [Move],
   bottom: Int,
 ) -> Bool {
   every column: Int, row: Int {
-    covers(runs, column, row) == (0 <= row < bottom and is_wrong_after(frame, shifts, column, row))
+    covers(runs, column, row) == (0 <= row < bottom and is_wrong_after(frame, moves, column, row))
   }
 }
 
@@ -102,18 +103,18 @@ pub spec fn are_scaled(pixels: [Rectangle], cells: [Rectangle], font: Font) -> B
   pixels.size == cells.size and every at in 0..cells.size { is_scaled(pixels[at], cells[at], font) }
 }
 
-// Whether a copy has just the pixels of a shift's cells.
-pub spec fn is_copy_for(row_copy: RowCopy, shift: Shift, font: Font) -> Bool {
-  row_copy.source.x == shift.start * font.width
-    and row_copy.source.x + row_copy.source.width == shift.end * font.width
-    and row_copy.source.y == shift.from * font.height
+// Whether a copy has just the pixels of a move's cells.
+pub spec fn is_copy_for(row_copy: RowCopy, move: Move, font: Font) -> Bool {
+  row_copy.source.x == move.span.start * font.width
+    and row_copy.source.x + row_copy.source.width == move.span.end * font.width
+    and row_copy.source.y == move.from * font.height
     and row_copy.source.height == font.height
-    and row_copy.y == shift.to * font.height
+    and row_copy.y == move.to * font.height
 }
 
-pub spec fn are_copies_for(copies: [RowCopy], shifts: [Shift], font: Font) -> Bool {
-  copies.size == shifts.size
-    and every at in 0..shifts.size { is_copy_for(copies[at], shifts[at], font) }
+pub spec fn are_copies_for(copies: [RowCopy], moves: [Move], font: Font) -> Bool {
+  copies.size == moves.size
+    and every at in 0..moves.size { is_copy_for(copies[at], moves[at], font) }
 }
 
 // Whether a point's cell is still wrong once some copies have been made. With no record of what's

@@ -2,10 +2,9 @@
 // bit sets and hashes that the code works with.
 import ./cells { Cell }
 import ./grids { Grid }
-import ./jobs { Job, Shift }
+import ./jobs { Job }
 import ./lines { is_blank_from }
-import ./moves { Costs }
-import ./ordering { Move }
+import ./moves { Costs, Move, Span }
 import ./painters { Stroke, are_in_row, cover }
 import ./shown_rows { ShownRow, differ_at, have_same_text, marks }
 import ./views { row_with_cursor }
@@ -122,7 +121,7 @@ pub spec fn Frame.is_right(self, job: Job, strokes: [Stroke]) -> Bool {
   job.row < @grid.rows()
     and job.cells == @wanted(job.row)
     and @now(job.row) != job.cells
-    and (if job.shift is some(Shift { from, to: _, start, end }) {
+    and (if job.move is some(Move { from, to: _, span: Span { start, end, .. } }) {
       from < @shown.size
         and start < end <= @grid.columns
         and @saving(from, job.row, start, end) > 0

@@ -1,22 +1,21 @@
 import ./moves { Span }
-import ./ordering { Move, safe_order }
+import ./ordering { safe_order }
 
 // The order of the jobs that give each row the contents of `sources[row]`, or paint it if that's
 // the row itself.
 fn swept(sources: [Size]) -> List<Job> {
   span = Span { start: 0, end: 1, saving: 1 }
-  moves = List.filled_by(sources.size, to => Move { from: sources[to], to, span })
-  shifts = safe_order(moves.filter(move => move.from != move.to), sources.size)
-    .map(move => Shift { from: move.from, to: move.to, start: 0, end: 1 })
+  wanted = List.filled_by(sources.size, to => Move { from: sources[to], to, span })
+  moves = safe_order(wanted.filter(move => move.from != move.to), sources.size)
   all = List.filled_by(sources.size, row => Job {
     row,
-    shift: shifts.find_where(shift => shift.to == row).map(at => shifts[at]),
+    move: moves.find_where(move => move.to == row).map(at => moves[at]),
     first_stroke: 0,
     last_stroke: 0,
     width: 1,
   })
 
-  in_sweeps(all, shifts, sources.size)
+  in_sweeps(all, moves, sources.size)
 }
 
 fn rows_in_order(sources: [Size]) -> List<Size> { swept(sources).map(job => job.row) }

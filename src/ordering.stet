@@ -1,13 +1,10 @@
 // Puts moves in an order in which no row is overwritten before it has been copied.
-import ./moves { Span }
-
-// Copies a span of one row to the same columns of another.
-pub data Move { from: Size, to: Size, span: Span }
+import ./moves { Move }
 
 // Each row may be the target of one move. Moves that form a cycle, as when two rows swap, have no
 // safe order, so the one that saves least is left out, and its row has to be drawn.
 pub fn safe_order(moves: [Move], rows: Size) -> List<Move> {
-  claim is_safe(result)
+  claim are_safe(result)
   claim every move in result { moves.has(move) }
 
   var queue = Queue.new(moves, rows)
@@ -23,18 +20,18 @@ pub fn safe_order(moves: [Move], rows: Size) -> List<Move> {
   queue.order
 }
 
-// No move reads or writes a row that an earlier one has written.
-pub spec fn is_safe(order: [Move]) -> Bool {
-  every later in 0..order.size {
-    every earlier in 0..later {
-      order[earlier].to != order[later].from and order[earlier].to != order[later].to
+// No move reads a row that it or an earlier one writes, and no two write the same row.
+pub spec fn are_safe(moves: [Move]) -> Bool {
+  every later in 0..moves.size {
+    moves[later].from != moves[later].to and every earlier in 0..later {
+      moves[earlier].to != moves[later].from and moves[earlier].to != moves[later].to
     }
   }
 }
 
 // `waiting` has the move into each row, and `readers` counts the waiting moves out of each row.
 type Queue { moves: [Move], waiting: List<Move?>, readers: List<Int>, order: List<Move> }
-  claim @readers.size == @waiting.size and is_safe(@order)
+  claim @readers.size == @waiting.size and are_safe(@order)
   claim every row, slot in @waiting {
     if slot is some(move) { @moves.has(move) and move.to == row }
   }

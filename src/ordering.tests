@@ -1,3 +1,5 @@
+import ./moves { Span }
+
 // The moves that give each row the contents of `sources[row]`. Lower rows save more.
 fn moves_for(sources: [Size]) -> List<Move> {
   all = List.filled_by(sources.size, to => Move {

@@ -7,9 +7,7 @@ import ./column_sets { bounds_of, count_before, count_in, has, keep_only, splice
 import ./frames { Frame, count_differences }
 import ./grids { Grid }
 import ./guesses { Guesser }
-import ./jobs { Shift }
-import ./moves { Choice, Costs, Span, best_span }
-import ./ordering { Move }
+import ./moves { Choice, Costs, Move, best_span }
 import ./shown_rows { ShownRow, differ_at, differ_only_in, marks }
 import ./signatures { Signature }
 import ./views { RowView, View, row_with_cursor }
@@ -223,12 +221,6 @@ inline fn best_move(
   Move { from, to, span }
 }
 
-// Whether a shift is one of the moves, and costs less than drawing would.
-pub spec fn Plan.allows(self, shift: Shift) -> Bool {
-  @frame.saving(shift.from, shift.to, shift.start, shift.end) > 0
-    and any move in @moves { shift == Shift.of(move) }
-}
-
 // How many fewer of a row's cells would be wrong once a move had been made.
 pub inline fn Plan.mended_by(self, move: Move) -> Int {
   proved require @moves.has(move)
@@ -253,29 +245,25 @@ pub inline fn Plan.mended_by(self, move: Move) -> Int {
   count_in(wrong, start, end) - count_in(wrong_there, start, end)
 }
 
-// Sets `set` to the columns in which a row is wrong once those from `start` up to `end` have been
-// copied to it. There it's wrong just where its source was.
-pub inline fn Plan.mark_wrong(
-  self,
-  row: Size,
-  start: Size,
-  end: Size,
-  edit set: [u64],
-  from: ProofOnly<Size>,
-) {
+// Sets `set` to the columns in which a row is wrong once any move into it has been made. Within the
+// span, it's wrong just where its source was.
+pub inline fn Plan.mark_wrong(self, row: Size, move: Move?, edit set: [u64]) {
   proved require set.size == @words and any change in @changes { change.row == row }
-  proved require start == end or @allows(Shift { from, to: row, start, end })
+  proved require if move is some(made) { made.to == row and @moves.has(made) }
   claim every column in 0..64 * set.size {
-    has(set, column) == differ_at(
-      @frame.now(if start <= column < end { from } else { row }),
-      @frame.wanted(row),
-      column,
-    )
+    from = if move is some(made) and made.span.start <= column < made.span.end {
+      made.from
+    } else {
+      row
+    }
+
+    has(set, column) == differ_at(@frame.now(from), @frame.wanted(row), column)
   }
 
-  (wrong, wrong_there) = (@wrong.chunk(row - @top, @words), @wrong_there.chunk(row - @top, @words))
+  wrong = @wrong.chunk(row - @top, @words)
   proof chunk_is_set(@wrong, row - @top, @words)
-  splice(wrong, wrong_there, start, end, edit set)
+  Move { span, .. } = move else return set.copy_from(wrong)
+  splice(wrong, @wrong_there.chunk(row - @top, @words), span.start, span.end, edit set)
 }
 
 // One of several sets that are kept end to end.

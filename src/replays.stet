@@ -40,7 +40,11 @@ pub spec fn Replay.is_sound(self) -> Bool {
 pub spec fn is_sound(job: Job, painter: Painter, stride: Int) -> Bool {
   are_in_row(painter.strokes, job.first_stroke, job.last_stroke, job.cells)
     and 0 < job.cells.size * painter.font.width <= stride
-    and if job.shift is some(shift) { shift.start <= shift.end <= job.cells.size } else { true }
+    and if job.move is some(move) {
+      move.span.start <= move.span.end <= job.cells.size
+    } else {
+      true
+    }
 }
 
 // Whether the jobs from `first` up to `last` are all for the rows from `top` up to `bottom`.

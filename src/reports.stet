@@ -11,7 +11,8 @@ import ./fonts { Font }
 import ./framebuffers { DoesNotFit, fits, has_room_for }
 import ./frames { Frame }
 import ./grids { Grid }
-import ./jobs { Shift, are_safe }
+import ./moves { Move }
+import ./ordering { are_safe }
 import ./plans { Change, Plan, lists_changes }
 import ./rectangles { Limit, Rectangle, add_runs, gather }
 
@@ -116,8 +117,8 @@ fn send(
   }
 }
 
-// What an update did. Its shifts are in a safe order.
-pub type Outcome = unchanged | redrawn | planned(Plan, List<Shift>)
+// What an update did. Its moves are in a safe order.
+pub type Outcome = unchanged | redrawn | planned(Plan, List<Move>)
 
 // Whether an update of this frame could have had this outcome.
 pub spec fn Outcome.is_for(self, frame: Frame) -> Bool {
@@ -126,20 +127,20 @@ pub spec fn Outcome.is_for(self, frame: Frame) -> Bool {
     :unchanged => not has_cells
       or every row in 0..frame.grid.rows() { frame.now(row) == frame.wanted(row) }
     :redrawn => has_cells and frame.shown.is_empty()
-    :planned(plan, shifts) => plan.frame == frame and is_followed(plan, shifts)
+    :planned(plan, moves) => plan.frame == frame and is_followed(plan, moves)
   }
 }
 
 pub spec fn Outcome.rows_moved(self) -> Int {
-  if self is :planned(_, shifts) { shifts.size } else { 0 }
+  if self is :planned(_, moves) { moves.size } else { 0 }
 }
 
-// Whether a plan has every row that changed, and these shifts are some of its moves, in a safe
+// Whether a plan has every row that changed, and these moves are some of its moves, in a safe
 // order.
-spec fn is_followed(plan: Plan, shifts: [Shift]) -> Bool {
+spec fn is_followed(plan: Plan, moves: [Move]) -> Bool {
   lists_changes(plan.changes, plan.frame.shown, plan.frame.grid, 0, plan.frame.shown.size)
-    and are_safe(shifts)
-    and every shift in shifts { plan.allows(shift) }
+    and are_safe(moves)
+    and every move in moves { plan.moves.has(move) }
 }
 
 internal fn Report.of(
@@ -167,24 +168,23 @@ internal fn Report.of(
       copies: [],
       rectangles: [Rectangle { x: 0, y: 0, width, height }],
     }
-    :planned(plan, shifts) =>
-      Report.after(plan, if kind is :copying { shifts } else { [] }, grid, font, limit)
+    :planned(plan, moves) =>
+      Report.after(plan, if kind is :copying { moves } else { [] }, grid, font, limit)
   }
 }
 
-// The report that copies these shifts, and sends the cells that they leave wrong.
-fn Report.after(plan: Plan, shifts: [Shift], grid: Grid, font: Font, limit: Limit?) -> Report {
-  proved require plan.frame.grid == grid and is_followed(plan, shifts)
+// The report that copies these moves, and sends the cells that they leave wrong.
+fn Report.after(plan: Plan, moves: [Move], grid: Grid, font: Font, limit: Limit?) -> Report {
+  proved require plan.frame.grid == grid and is_followed(plan, moves)
   claim result.width == grid.columns * font.width and result.height == grid.rows() * font.height
   claim if limit is some(most) { result.rectangles.size <= most }
-  claim result.copies.size == shifts.size
-    and sends_the_rest(result, plan.frame, font, limit is none)
+  claim result.copies.size == moves.size and sends_the_rest(result, plan.frame, font, limit is none)
 
-  cells = gather(runs_left(plan, shifts, grid), grid.columns, limit, proof_only(grid.rows()))
-  copies = shifts.map(shift => copy_for(shift, font))
+  cells = gather(runs_left(plan, moves, grid), grid.columns, limit, proof_only(grid.rows()))
+  copies = moves.map(move => copy_for(move, font))
   rectangles = cells.map(rectangle => in_pixels(rectangle, font))
   proof {
-    displays.copies_are_safe(copies, shifts, font, grid.columns, grid.rows())
+    displays.copies_are_safe(copies, moves, font, grid.columns, grid.rows())
 
     // Scaling to pixels keeps the rectangles apart and in order.
     displays.pixels_are_tidy(rectangles, cells, font, grid.columns, grid.rows())
@@ -197,20 +197,20 @@ fn Report.after(plan: Plan, shifts: [Shift], grid: Grid, font: Font, limit: Limi
       if is_wrong or limit is none { covers(rectangles, x, y) == is_wrong }
     }
   } by {
-    displays.point_is_as_its_cell(plan.frame, font, copies, shifts, x, y)
+    displays.point_is_as_its_cell(plan.frame, font, copies, moves, x, y)
     displays.pixels_cover_cells(rectangles, cells, font, x, y)
   }
 
   Report { width, height, copies, rectangles }
 }
 
-// The runs of cells that are still wrong once these shifts have been made.
-fn runs_left(plan: Plan, shifts: [Shift], grid: Grid) -> List<Rectangle> {
-  proved require plan.frame.grid == grid and is_followed(plan, shifts)
+// The runs of cells that are still wrong once these moves have been made.
+fn runs_left(plan: Plan, moves: [Move], grid: Grid) -> List<Rectangle> {
+  proved require plan.frame.grid == grid and is_followed(plan, moves)
   claim are_runs(result) and are_within(result, grid.columns, grid.rows())
-  claim covers_wrong_cells(result, plan.frame, shifts, grid.rows())
+  claim covers_wrong_cells(result, plan.frame, moves, grid.rows())
 
-  shift_into = by_target(shifts, grid.rows())
+  move_into = by_target(moves, grid.rows())
   var runs = List<Rectangle>(), wrong = List.filled(words_for(grid.columns), u64(0))
   spec var rows_done = 0
   for at, Change { row, .. } in plan.changes {
@@ -218,36 +218,36 @@ fn runs_left(plan: Plan, shifts: [Shift], grid: Grid) -> List<Rectangle> {
     invariant are_runs(runs) and are_within(runs, grid.columns, rows_done)
 
     // The rows that the plan passes over have no wrong cells, so they count as done too.
-    invariant covers_wrong_cells(runs, plan.frame, shifts, rows_done)
+    invariant covers_wrong_cells(runs, plan.frame, moves, rows_done)
 
-    proof displays.pass_right_rows(runs, plan.frame, shifts, rows_done, row)
-    shift = shift_into.get(row) else none
-    plan.mark_wrong(
-      row,
-      shift?.start else 0,
-      shift?.end else 0,
-      edit wrong,
-      proof_only(shift?.from else row),
-    )
+    proof displays.pass_right_rows(runs, plan.frame, moves, rows_done, row)
+    move = move_into.get(row) else none
+    plan.mark_wrong(row, move, edit wrong)
     prove every column: Int {
-      has(wrong, column) == is_wrong_after(plan.frame, shifts, column, row)
+      has(wrong, column) == is_wrong_after(plan.frame, moves, column, row)
     } by {
-      displays.shift_decides(shifts, shifts.size, column, row)
+      displays.move_decides(moves, moves.size, column, row)
     }
 
     add_runs(wrong, row, edit runs, proof_only(grid.columns))
     spec rows_done = row + 1
   }
 
-  proof displays.pass_right_rows(runs, plan.frame, shifts, rows_done, grid.rows())
+  proof displays.pass_right_rows(runs, plan.frame, moves, rows_done, grid.rows())
   runs
 }
 
-fn copy_for(shift: Shift, font: Font) -> RowCopy {
-  claim is_copy_for(result, shift, font)
+fn copy_for(move: Move, font: Font) -> RowCopy {
+  claim is_copy_for(result, move, font)
 
-  cells = Rectangle { x: shift.start, y: shift.from, width: shift.end - shift.start, height: 1 }
-  RowCopy { source: in_pixels(cells, font), y: shift.to * font.height }
+  cells = Rectangle {
+    x: move.span.start,
+    y: move.from,
+    width: move.span.end - move.span.start,
+    height: 1,
+  }
+
+  RowCopy { source: in_pixels(cells, font), y: move.to * font.height }
 }
 
 fn in_pixels(cells: Rectangle, font: Font) -> Rectangle {

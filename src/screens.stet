@@ -3,7 +3,7 @@
 // Each row is compared cell by cell with what it shows, and with the row that it's moved from, and
 // every cell that the move leaves wrong is drawn. So the choice of moves affects how long an update
 // takes, but not the picture.
-import ./agendas { jobs_for, jobs_for_all, shifts_for }
+import ./agendas { jobs_for, jobs_for_all }
 import ./crews { Sharing }
 import ./displays { leads_to, sends_the_rest }
 import ./fonts { Font }
@@ -11,8 +11,8 @@ import ./framebuffers { DoesNotFit, Spot, agree_with, fits, has_room, is_replay_
 import ./frames { Frame }
 import ./grids { Grid }
 import ./jobs { Job, in_sweeps, is_safe }
-import ./moves { Costs }
-import ./ordering { Move, safe_order }
+import ./moves { Costs, Move }
+import ./ordering { safe_order }
 import ./painters { Painter }
 import ./plans { Change, Plan, lists_changes }
 import ./rectangles { Limit }
@@ -186,13 +186,12 @@ inline fn Screen.draw(edit self, grid: Grid, edit pixels: [u32], stride: Size) -
   plan = Plan.of(@shown, @signatures, view, top, bottom, @costs)
   moves = if plan.moves.is_empty() { [] } else { safe_order(plan.moves, grid.rows()) }
   prove moves.is_empty() or frame.has_new_text(moves[0].to)
-  shifts = shifts_for(moves, proof_only(plan))
-  todo = jobs_for(plan, shifts, view, edit @painter)
-  order = if shifts.is_empty() { todo } else { in_sweeps(todo, shifts, grid.rows()) }
+  todo = jobs_for(plan, moves, view, edit @painter)
+  order = if moves.is_empty() { todo } else { in_sweeps(todo, moves, grid.rows()) }
   @run(order, edit pixels, proof_only(frame), proof_only(moves.size > 0))
   record(plan.changes, view, edit @shown, edit @signatures)
   work = work_of(plan, moves)
-  (work, :planned(plan, shifts))
+  (work, :planned(plan, moves))
 }
 
 // Makes the next update draw everything, for when something else has written to the framebuffer.
@@ -353,7 +352,7 @@ fn Screen.run(
   spec font = old @painter.font
   spec replay = Replay { jobs, painter: old @painter, pixels: old pixels, stride: old @stride }
   proved require is_replay_of(replay, frame) and @shown.size == frame.grid.rows()
-  proved require has_moves or every job in jobs { job.shift is none }
+  proved require has_moves or every job in jobs { job.move is none }
   claim identical(@painter.font, font)
   claim if agree_with(old pixels, frame.shown, font, @stride) {
     show(pixels, frame.grid, font, @stride)

@@ -114,8 +114,17 @@ proof fn job_is_done(
 
   require turn.is_next(job, painter, stride), turn.may_write(a, lines)
   require turn.holds(source, turn.start_of(job.source(), lines.first)), turn.holds(a, start)
-  require if job.shift is some(shift) {
-    is_copied(source, a, b, shift.start * width, shift.end * width, lines.first, lines.last, stride)
+  require if job.move is some(move) {
+    is_copied(
+      source,
+      a,
+      b,
+      move.span.start * width,
+      move.span.end * width,
+      lines.first,
+      lines.last,
+      stride,
+    )
   } else {
     a == b
   }
@@ -127,8 +136,8 @@ proof fn job_is_done(
   prove every at in 0..c.size { c[at] == turn.replay.after(turn.done + 1, start + at) } by {
     offset = lines.first * stride + at
     locate(offset, stride, lines.first)
-    if job.shift is some(shift) {
-      canvases.column_has_pixel(width, x_of(offset, stride), shift.start, shift.end)
+    if job.move is some(move) {
+      canvases.column_has_pixel(width, x_of(offset, stride), move.span.start, move.span.end)
     }
   }
 }

@@ -1,44 +1,44 @@
 part of displays
 
-// In a safe order, a shift finds its source as it was at the start.
-pub proof fn shift_decides(shifts: [Shift], done: Int, column: Int, row: Int) {
-  require are_safe(shifts), 0 <= done <= shifts.size
+// In a safe order, a move finds its source as it was at the start.
+pub proof fn move_decides(moves: [Move], done: Int, column: Int, row: Int) {
+  require are_safe(moves), 0 <= done <= moves.size
 
   claim every at in 0..done {
-    if shifts[at].to == row and shifts[at].start <= column < shifts[at].end {
-      first_row(shifts, done, column, row) == shifts[at].from
+    if moves[at].to == row and moves[at].span.start <= column < moves[at].span.end {
+      first_row(moves, done, column, row) == moves[at].from
     }
   }
 
-  claim first_row(shifts, done, column, row) == row or any at in 0..done {
-    shifts[at].to == row and shifts[at].start <= column < shifts[at].end
+  claim first_row(moves, done, column, row) == row or any at in 0..done {
+    moves[at].to == row and moves[at].span.start <= column < moves[at].span.end
   }
 
   decreases done
 
   if done > 0 {
-    shift_decides(shifts, done - 1, column, row)
-    shift_decides(shifts, done - 1, column, shifts[done - 1].from)
+    move_decides(moves, done - 1, column, row)
+    move_decides(moves, done - 1, column, moves[done - 1].from)
   }
 }
 
-// Nothing is shifted into a row that's already right, so it stays right.
+// Nothing is moved into a row that's already right, so it stays right.
 pub proof fn pass_right_rows(
   runs: [Rectangle],
   frame: Frame,
-  shifts: [Shift],
+  moves: [Move],
   top: Int,
   bottom: Int,
 ) {
-  require are_safe(shifts), every shift in shifts { frame.now(shift.to) != frame.wanted(shift.to) }
+  require are_safe(moves), every move in moves { frame.now(move.to) != frame.wanted(move.to) }
   require top <= bottom, every row in top..bottom { frame.now(row) == frame.wanted(row) }
-  require covers_wrong_cells(runs, frame, shifts, top)
-  claim covers_wrong_cells(runs, frame, shifts, bottom)
+  require covers_wrong_cells(runs, frame, moves, top)
+  claim covers_wrong_cells(runs, frame, moves, bottom)
 
   prove every column: Int, row: Int {
-    if top <= row < bottom { not is_wrong_after(frame, shifts, column, row) }
+    if top <= row < bottom { not is_wrong_after(frame, moves, column, row) }
   } by {
-    shift_decides(shifts, shifts.size, column, row)
+    move_decides(moves, moves.size, column, row)
   }
 }
 
@@ -66,46 +66,46 @@ pub proof fn pixels_cover_cells(
 
 pub proof fn copies_are_safe(
   copies: [RowCopy],
-  shifts: [Shift],
+  moves: [Move],
   font: Font,
   columns: Int,
   rows: Int,
 ) {
-  require are_copies_for(copies, shifts, font), are_safe(shifts)
-  require every shift in shifts {
-    shift.start < shift.end <= columns and max(shift.from, shift.to) < rows
+  require are_copies_for(copies, moves, font), are_safe(moves)
+  require every move in moves {
+    move.span.start < move.span.end <= columns and max(move.from, move.to) < rows
   }
 
   claim are_safe_copies(copies, columns * font.width, rows * font.height)
 }
 
-// Copies keep a pixel in its place in the cell that the shifts move.
+// Copies keep a pixel in its place in its cell, and take that cell where the moves do.
 proof fn copies_move_cells(
   copies: [RowCopy],
-  shifts: [Shift],
+  moves: [Move],
   font: Font,
   done: Int,
   x: Int,
   y: Int,
 ) {
-  require are_copies_for(copies, shifts, font), 0 <= done <= shifts.size, x >= 0, y >= 0
+  require are_copies_for(copies, moves, font), 0 <= done <= moves.size, x >= 0, y >= 0
 
   spec line = first_line(copies, done, x, y)
   claim line >= 0 and line % font.height == y % font.height
-  claim line / font.height == first_row(shifts, done, x / font.width, y / font.height)
+  claim line / font.height == first_row(moves, done, x / font.width, y / font.height)
 
   decreases done
 
   if done > 0 {
-    (last, shift) = (copies[done - 1], shifts[done - 1])
-    column_has_pixel(font.width, x, shift.start, shift.end)
-    column_has_pixel(font.height, y, shift.to, shift.to + 1)
+    (last, move) = (copies[done - 1], moves[done - 1])
+    column_has_pixel(font.width, x, move.span.start, move.span.end)
+    column_has_pixel(font.height, y, move.to, move.to + 1)
     if has_point(last.target(), x, y) {
       above = y - last.y + last.source.y
-      prove above / font.height == shift.from and above % font.height == y % font.height
-      copies_move_cells(copies, shifts, font, done - 1, x, above)
+      prove above / font.height == move.from and above % font.height == y % font.height
+      copies_move_cells(copies, moves, font, done - 1, x, above)
     } else {
-      copies_move_cells(copies, shifts, font, done - 1, x, y)
+      copies_move_cells(copies, moves, font, done - 1, x, y)
     }
   }
 }
@@ -114,21 +114,21 @@ pub proof fn point_is_as_its_cell(
   frame: Frame,
   font: Font,
   copies: [RowCopy],
-  shifts: [Shift],
+  moves: [Move],
   x: Int,
   y: Int,
 ) {
-  require frame.has_one_size(), are_copies_for(copies, shifts, font), are_safe(shifts)
-  require every shift in shifts { shift.from < frame.grid.rows() }
+  require frame.has_one_size(), are_copies_for(copies, moves, font), are_safe(moves)
+  require every move in moves { move.from < frame.grid.rows() }
   require 0 <= x < frame.grid.columns * font.width, 0 <= y < frame.grid.rows() * font.height
 
   spec column = x / font.width
   spec row = y / font.height
   claim 0 <= column < frame.grid.columns and 0 <= row < frame.grid.rows()
-  claim is_left_wrong(frame, font, copies, x, y) == is_wrong_after(frame, shifts, column, row)
+  claim is_left_wrong(frame, font, copies, x, y) == is_wrong_after(frame, moves, column, row)
 
-  copies_move_cells(copies, shifts, font, shifts.size, x, y)
-  shift_decides(shifts, shifts.size, column, row)
+  copies_move_cells(copies, moves, font, moves.size, x, y)
+  move_decides(moves, moves.size, column, row)
 }
 
 // A cell that isn't wrong has the right pixels.

@@ -81,7 +81,7 @@ pub proof fn pixel_is_spared(replay: Replay, frame: Frame, pixel: Int, has_moves
   spec spot = Spot.of(pixel, replay.painter.font, replay.stride)
 
   require is_replay_of(replay, frame), 0 <= pixel < replay.pixels.size
-  require has_moves or every job in replay.jobs { job.shift is none }
+  require has_moves or every job in replay.jobs { job.move is none }
   require spot.is_spared(frame, has_moves)
 
   claim replay.after(replay.jobs.size, pixel) == replay.pixels[pixel]

@@ -2,8 +2,8 @@
 // compares cells one at a time, and has no hashes and no pixels.
 import ../cells { Cell }
 import ../grids { Grid }
-import ../moves { Costs, Span }
-import ../ordering { Move, safe_order }
+import ../moves { Costs, Move, Span }
+import ../ordering { safe_order }
 import ../screens { Work }
 import ./plain { plain_row }
 
