@@ -92,36 +92,19 @@ fn job_for(row: Size, line: RowView, move: Move?, set: [u64], edit painter: Pain
   }
 
   first_stroke = painter.queued()
-  var count = 0, start: Size = 0, end: Size = 0
-  for word, bits in set {
-    invariant painter.extends(old painter, line.cells)
-    invariant is_queued_before(painter, first_stroke, line, set, start, end, 64 * word)
-
-    var runs = Runs.of(bits)
-    while runs.next() is some((first, last)) {
-      decreases 64 - runs.done
-      invariant is_queued_before(
-        painter,
-        first_stroke,
-        line,
-        set,
-        start,
-        end,
-        64 * word + runs.done,
-      )
-
-      // A run can go on from one word to the next.
-      if 64 * word + first > end {
-        queue(line, start, end, edit painter)
-        start = 64 * word + first
-      }
-
-      end = 64 * word + last
-      count += last - first
+  var runs = Runs.of(set), count = 0
+  while runs.next() is some((start, end)) {
+    decreases 64 * set.size - runs.done
+    invariant runs.set == set and painter.extends(old painter, line.cells)
+    invariant every column in 0..line.cells.size {
+      cover(painter.strokes, first_stroke, painter.strokes.size, column)
+        == (column < runs.done and has(set, column))
     }
+
+    queue(line, start, end, edit painter)
+    count += end - start
   }
 
-  queue(line, start, end, edit painter)
   if move is some(Move { span, .. }) { count += span.end - span.start }
   Job {
     row,
@@ -130,22 +113,6 @@ fn job_for(row: Size, line: RowView, move: Move?, set: [u64], edit painter: Pain
     last_stroke: painter.queued(),
     width: count * painter.font.width,
     cells: proof_only(line.cells),
-  }
-}
-
-// Whether a set's columns before `done` are those that are queued, and then `start` up to `end`.
-spec fn is_queued_before(
-  painter: Painter,
-  first_stroke: Int,
-  line: RowView,
-  set: [u64],
-  start: Int,
-  end: Int,
-  done: Int,
-) -> Bool {
-  start <= end <= done and every column in 0..line.cells.size {
-    (cover(painter.strokes, first_stroke, painter.strokes.size, column) or start <= column < end)
-      == (column < done and has(set, column))
   }
 }
 

@@ -99,19 +99,62 @@ inline fn bits_below(count: Int) -> u64 {
   if count >= 64 { u64.max_value() } else { (u64(1) << max(count, 0)) - 1 }
 }
 
-// The runs of bits in a word, from the lowest. `done` is where the last one that was taken ends.
-pub type Runs { pub readonly word: u64, pub readonly done: Size, rest: u64 }
-  claim @done <= 64
-  claim every k in 0..64 { has_bit(@rest, k) == (k >= @done and has_bit(@word, k)) }
+// The longest runs of columns in a set, from the left. `done` is where the last one that was taken
+// ends.
+pub type Runs { pub readonly set: [u64], pub readonly done: Size }
+  claim @done <= 64 * @set.size
 
-pub inline fn Runs.of(word: u64) -> Runs {
-  claim result.word == word and result.done == 0
+pub inline fn Runs.of(set: [u64]) -> Runs {
+  claim result.set == set and result.done == 0
 
-  Runs { word, done: 0, rest: word }
+  Runs { set, done: 0 }
 }
 
 // Returns the start and end of the next run.
 pub inline fn Runs.next(edit self) -> (Size, Size)? {
+  claim @set == old @set
+  claim if result is some((start, end)) {
+    old @done <= start < end
+      and end == @done
+      and not has(@set, end)
+      and every column in old @done..end { has(@set, column) == (column >= start) }
+  } else {
+    @done == old @done and every column in @done..64 * @set.size { not has(@set, column) }
+  }
+
+  start = try next_column(@set, @done, true)
+  @done = next_column(@set, start, false) else (64 * @set.size)
+  (start, @done)
+}
+
+// The first column from `start` on that's in a set, or if `is_in` is false, the first that isn't.
+inline fn next_column(set: [u64], start: Size, is_in: Bool) -> Size? {
+  claim if result is some(found) { start <= found < 64 * set.size and has(set, found) == is_in }
+  claim every column in start..(result else (64 * set.size)) { has(set, column) != is_in }
+
+  var from_start = ~bits_below(start % 64)
+  for word in start / 64..set.size {
+    bits = from_start & if is_in { set[word] } else { ~set[word] }
+    if bits != 0 { return 64 * word + bits.trailing_zeros() }
+    from_start = u64.max_value()
+  }
+
+  none
+}
+
+// The runs of bits in a word, from the lowest. `done` is where the last one that was taken ends.
+pub type WordRuns { pub readonly word: u64, pub readonly done: Size, rest: u64 }
+  claim @done <= 64
+  claim every k in 0..64 { has_bit(@rest, k) == (k >= @done and has_bit(@word, k)) }
+
+pub inline fn WordRuns.of(word: u64) -> WordRuns {
+  claim result.word == word and result.done == 0
+
+  WordRuns { word, done: 0, rest: word }
+}
+
+// Returns the start and end of the next run.
+pub inline fn WordRuns.next(edit self) -> (Size, Size)? {
   claim @word == old @word
   claim if result is some((start, end)) {
     old @done <= start < end

@@ -2,7 +2,7 @@
 
 part proofs/moves
 
-import ./column_sets { Runs, count_before, has, ones_before, range_bits }
+import ./column_sets { WordRuns, count_before, has, ones_before, range_bits }
 
 // What each kind of work costs, in any unit. The defaults were measured with 8 by 16 cells in
 // ordinary memory, where copying is only a little quicker than drawing. Reading video memory can be
@@ -43,7 +43,7 @@ pub simd fn best_span(wrong_there: [u64], wrong: [u64], costs: Costs) -> Span? {
     invariant mended - spoiled == choice.mended_before(64 * word)
 
     spoils = wrong_there[word] & ~wrong[word]
-    var runs = Runs.of(wrong[word] & ~wrong_there[word])
+    var runs = WordRuns.of(wrong[word] & ~wrong_there[word])
     spec var done = 0
     while runs.next() is some((first, last)) {
       decreases 64 - runs.done

@@ -31,27 +31,12 @@ pub fn add_runs(set: [u64], row: Size, edit runs: List<Rectangle>, columns: Proo
     covers(runs, x, y) == (covers(old runs, x, y) or (y == row and has(set, x)))
   }
 
-  for word, bits in set {
-    // The words before this one have been added.
-    invariant has_runs_before(old runs, runs, set, row, 64 * word)
-      and are_within(runs, columns, row + 1)
+  var in_row = Runs.of(set)
+  while in_row.next() is some((start, end)) {
+    invariant in_row.set == set and are_within(runs, columns, row + 1)
+    invariant has_runs_before(old runs, runs, set, row, in_row.done)
 
-    var in_word = Runs.of(bits)
-    while in_word.next() is some((first, last)) {
-      // Without this, the proof takes a long search.
-      invariant in_word.word == bits
-      invariant has_runs_before(old runs, runs, set, row, 64 * word + in_word.done)
-        and are_within(runs, columns, row + 1)
-
-      run = Rectangle { x: 64 * word + first, y: row, width: last - first, height: 1 }
-
-      // A run can go on from one word to the next.
-      if runs.last() is some(before) and before.y == row and before.right() == run.x {
-        runs[runs.size - 1].width += run.width
-      } else {
-        runs.push(run)
-      }
-    }
+    runs.push(Rectangle { x: start, y: row, width: end - start, height: 1 })
   }
 }
 
