@@ -2,40 +2,31 @@
 import ./column_sets { Runs, has, range_bits, words_for }
 import ./frames { Frame, jobs_stay_right }
 import ./jobs { Job, are_moves_of, is_by_row, is_safe }
+import ./leftovers { Leftovers }
 import ./moves { Move }
-import ./ordering { are_safe }
 import ./painters { Painter, cover }
-import ./plans { Change, Plan, lists_changes }
+import ./plans { Change, Plan }
 import ./views { RowView, View }
 
 pub fn jobs_for(plan: Plan, moves: [Move], view: View, edit painter: Painter) -> List<Job> {
-  proved require plan.frame.grid == view.grid
-  proved require are_safe(moves) and every move in moves { plan.moves.has(move) }
-  proved require lists_changes(
-    plan.changes,
-    plan.frame.shown,
-    plan.frame.grid,
-    0,
-    plan.frame.shown.size,
-  )
+  proved require plan.frame.grid == view.grid and plan.is_followed_by(moves)
   claim is_by_row(result) and are_moves_of(moves, result)
   claim plan.frame.is_done_by(result, painter.strokes) and identical(painter.font, old painter.font)
 
-  move_into = by_target(moves, view.grid.rows())
+  leftovers = Leftovers.after(plan, moves, view.grid.rows())
   var jobs = List<Job>(), wrong = List.filled(words_for(view.grid.columns), u64(0))
   jobs.reserve(plan.changes.size)
   for at, Change { row, .. } in plan.changes {
     invariant jobs.size == at and every done, job in jobs {
-      job.row == plan.changes[done].row and job.move == (move_into.get(job.row) else none)
+      job.row == plan.changes[done].row and job.move == leftovers.move_into(job.row)
     }
 
     invariant identical(painter.font, old painter.font)
     invariant every job in jobs { plan.frame.is_right(job, painter.strokes) }
 
-    move = move_into.get(row) else none
-    plan.mark_wrong(row, move, edit wrong)
+    leftovers.mark(row, edit wrong)
     spec before = painter.strokes
-    job = job_for(row, view.row(row), move, wrong, edit painter)
+    job = job_for(row, view.row(row), leftovers.move_into(row), wrong, edit painter)
     proof jobs_stay_right(plan.frame, jobs, before, painter.strokes)
     proof unfold plan.frame.is_right(job, painter.strokes)
     jobs.push(job)
@@ -43,19 +34,6 @@ pub fn jobs_for(plan: Plan, moves: [Move], view: View, edit painter: Painter) ->
 
   prove every at, change in plan.changes { jobs[at].row == change.row }
   jobs
-}
-
-// The move into each row, or nothing if there are no moves.
-pub fn by_target(moves: [Move], rows: Size) -> List<Move?> {
-  proved require are_safe(moves)
-  claim every move in moves { move.to < result.size and result[move.to] == move }
-  claim every row, slot in result {
-    if slot is some(move) { move.to == row and moves.has(move) }
-  }
-
-  var move_into = List<Move?>.filled(if moves.is_empty() { 0 } else { rows }, none)
-  for move in moves { move_into[move.to] = move }
-  move_into
 }
 
 // The jobs that draw every cell.

@@ -1,6 +1,7 @@
 // The terms in which an update's claims are stated. They speak of cells, and know nothing of the
 // bit sets and hashes that the code works with.
 import ./cells { Cell }
+import ./column_sets { has }
 import ./grids { Grid }
 import ./jobs { Job }
 import ./lines { is_blank_from }
@@ -111,6 +112,14 @@ pub spec fn Frame.marks_row(self, set: [u64], row: Int) -> Bool {
 // Whether a set has the columns that a move copies and leaves wrong.
 pub spec fn Frame.marks_move(self, set: [u64], move: Move) -> Bool {
   marks(set, @now(move.from), @wanted(move.to), move.span.start, move.span.end)
+}
+
+// Whether a set is just the columns in which a row is wrong once any move into it has been made.
+pub spec fn Frame.marks_after(self, set: [u64], row: Int, move: Move?) -> Bool {
+  every column in 0..64 * set.size {
+    from = if move is some(made) and made.copies(column) { made.from } else { row }
+    has(set, column) == differ_at(@now(from), @wanted(row), column)
+  }
 }
 
 // Whether a job's copy costs less than drawing would and reaches neither row's blank end, and its

@@ -18,9 +18,7 @@ pub data Job {
 // The row that it reads, or else its own.
 pub inline fn Job.source(self) -> Size { @move?.from else @row }
 
-pub spec fn Job.copies(self, column: Int) -> Bool {
-  @move is some(move) and move.span.start <= column < move.span.end
-}
+pub spec fn Job.copies(self, column: Int) -> Bool { @move is some(move) and move.copies(column) }
 
 // No job reads or writes a row that an earlier one has written.
 pub spec fn is_safe(order: [Job]) -> Bool {

@@ -20,6 +20,8 @@ pub data Span { start: Size, end: Size, saving: Int }
 // Copies a span of one row to the same columns of another.
 pub data Move { from: Size, to: Size, span: Span }
 
+pub spec fn Move.copies(self, column: Int) -> Bool { @span.start <= column < @span.end }
+
 // `wrong` has the columns in which a row differs from what it should show, and `wrong_there` those
 // in which another row does. Returns the span that it saves the most to copy from that row, or none
 // if drawing is at least as cheap.

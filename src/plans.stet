@@ -8,7 +8,8 @@ import ./frames { Frame, count_differences }
 import ./grids { Grid }
 import ./guesses { Guesser }
 import ./moves { Choice, Costs, Move, best_span }
-import ./shown_rows { ShownRow, differ_at, differ_only_in, marks }
+import ./ordering { are_safe }
+import ./shown_rows { ShownRow, differ_only_in, marks }
 import ./signatures { Signature }
 import ./views { RowView, View, row_with_cursor }
 
@@ -221,6 +222,13 @@ inline fn best_move(
   Move { from, to, span }
 }
 
+// Whether the plan has every row that changed, and these are some of its moves, in a safe order.
+pub spec fn Plan.is_followed_by(self, order: [Move]) -> Bool {
+  lists_changes(@changes, @frame.shown, @frame.grid, 0, @frame.shown.size)
+    and are_safe(order)
+    and every move in order { @moves.has(move) }
+}
+
 // How many fewer of a row's cells would be wrong once a move had been made.
 pub inline fn Plan.mended_by(self, move: Move) -> Int {
   proved require @moves.has(move)
@@ -250,15 +258,7 @@ pub inline fn Plan.mended_by(self, move: Move) -> Int {
 pub inline fn Plan.mark_wrong(self, row: Size, move: Move?, edit set: [u64]) {
   proved require set.size == @words and any change in @changes { change.row == row }
   proved require if move is some(made) { made.to == row and @moves.has(made) }
-  claim every column in 0..64 * set.size {
-    from = if move is some(made) and made.span.start <= column < made.span.end {
-      made.from
-    } else {
-      row
-    }
-
-    has(set, column) == differ_at(@frame.now(from), @frame.wanted(row), column)
-  }
+  claim @frame.marks_after(set, row, move)
 
   wrong = @wrong.chunk(row - @top, @words)
   proof chunk_is_set(@wrong, row - @top, @words)

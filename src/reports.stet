@@ -1,5 +1,4 @@
 // Says what an update changed, for a display that isn't the memory that's drawn in.
-import ./agendas { by_target }
 import ./canvases { x_of, y_of }
 import ./column_sets { has, words_for }
 import ./coverings { are_apart, are_runs, are_tidy, are_within, covers, has_point }
@@ -11,9 +10,10 @@ import ./fonts { Font }
 import ./framebuffers { DoesNotFit, fits, has_room_for }
 import ./frames { Frame }
 import ./grids { Grid }
+import ./leftovers { Leftovers }
 import ./moves { Move }
-import ./ordering { are_safe }
-import ./plans { Change, Plan, lists_changes }
+import ./outcomes { Outcome }
+import ./plans { Change, Plan }
 import ./rectangles { Limit, Rectangle, add_runs, gather }
 
 // A plain report has no copies, and sends every cell that changed. A copying one has a copy for
@@ -117,32 +117,6 @@ fn send(
   }
 }
 
-// What an update did. Its moves are in a safe order.
-pub type Outcome = unchanged | redrawn | planned(Plan, List<Move>)
-
-// Whether an update of this frame could have had this outcome.
-pub spec fn Outcome.is_for(self, frame: Frame) -> Bool {
-  has_cells = frame.grid.columns > 0 and frame.grid.rows() > 0
-  match self {
-    :unchanged => not has_cells
-      or every row in 0..frame.grid.rows() { frame.now(row) == frame.wanted(row) }
-    :redrawn => has_cells and frame.shown.is_empty()
-    :planned(plan, moves) => plan.frame == frame and is_followed(plan, moves)
-  }
-}
-
-pub spec fn Outcome.rows_moved(self) -> Int {
-  if self is :planned(_, moves) { moves.size } else { 0 }
-}
-
-// Whether a plan has every row that changed, and these moves are some of its moves, in a safe
-// order.
-spec fn is_followed(plan: Plan, moves: [Move]) -> Bool {
-  lists_changes(plan.changes, plan.frame.shown, plan.frame.grid, 0, plan.frame.shown.size)
-    and are_safe(moves)
-    and every move in moves { plan.moves.has(move) }
-}
-
 internal fn Report.of(
   outcome: Outcome,
   grid: Grid,
@@ -175,7 +149,7 @@ internal fn Report.of(
 
 // The report that copies these moves, and sends the cells that they leave wrong.
 fn Report.after(plan: Plan, moves: [Move], grid: Grid, font: Font, limit: Limit?) -> Report {
-  proved require plan.frame.grid == grid and is_followed(plan, moves)
+  proved require plan.frame.grid == grid and plan.is_followed_by(moves)
   claim result.width == grid.columns * font.width and result.height == grid.rows() * font.height
   claim if limit is some(most) { result.rectangles.size <= most }
   claim result.copies.size == moves.size and sends_the_rest(result, plan.frame, font, limit is none)
@@ -206,11 +180,11 @@ fn Report.after(plan: Plan, moves: [Move], grid: Grid, font: Font, limit: Limit?
 
 // The runs of cells that are still wrong once these moves have been made.
 fn runs_left(plan: Plan, moves: [Move], grid: Grid) -> List<Rectangle> {
-  proved require plan.frame.grid == grid and is_followed(plan, moves)
+  proved require plan.frame.grid == grid and plan.is_followed_by(moves)
   claim are_runs(result) and are_within(result, grid.columns, grid.rows())
   claim covers_wrong_cells(result, plan.frame, moves, grid.rows())
 
-  move_into = by_target(moves, grid.rows())
+  leftovers = Leftovers.after(plan, moves, grid.rows())
   var runs = List<Rectangle>(), wrong = List.filled(words_for(grid.columns), u64(0))
   spec var rows_done = 0
   for at, Change { row, .. } in plan.changes {
@@ -221,8 +195,7 @@ fn runs_left(plan: Plan, moves: [Move], grid: Grid) -> List<Rectangle> {
     invariant covers_wrong_cells(runs, plan.frame, moves, rows_done)
 
     proof displays.pass_right_rows(runs, plan.frame, moves, rows_done, row)
-    move = move_into.get(row) else none
-    plan.mark_wrong(row, move, edit wrong)
+    leftovers.mark(row, edit wrong)
     prove every column: Int {
       has(wrong, column) == is_wrong_after(plan.frame, moves, column, row)
     } by {

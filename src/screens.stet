@@ -13,11 +13,12 @@ import ./grids { Grid }
 import ./jobs { Job, in_sweeps, is_safe }
 import ./moves { Costs, Move }
 import ./ordering { safe_order }
+import ./outcomes { Outcome }
 import ./painters { Painter }
 import ./plans { Change, Plan, lists_changes }
 import ./rectangles { Limit }
 import ./replays { Replay }
-import ./reports { Outcome, Report, ReportKind }
+import ./reports { Report, ReportKind }
 import ./shown_rows { ShownRow }
 import ./signatures { Signature }
 import ./views { View, row_with_cursor }
