@@ -26,9 +26,15 @@ pub type Part = whole | left_half | right_half
 //
 // A grid's own cells never have a cursor. It's put in a copy of them, for the screen to show.
 pub type Cell { pub readonly shape: u64, pub readonly colors: u64 }
-  claim @shape % 4 != 3 and @shape < 4 * cursor_unit
-  claim @shape % cursor_unit / 128 < 0xd800 or 0xdfff < @shape % cursor_unit / 128 <= 0x10ffff
+  claim @shape % style_unit != 3 and @shape < 4 * cursor_unit
+  claim @shape % cursor_unit / char_unit < 0xd800
+    or 0xdfff < @shape % cursor_unit / char_unit <= 0x10ffff
 
+// The lowest bit of each of those. `inverse` is the style's highest. To other modules, `shape` and
+// `colors` are only words to compare and hash.
+const style_unit = 1 << 2
+const inverse_unit = 1 << 6
+const char_unit = 1 << 7
 const cursor_unit = 1 << 28
 
 pub Cell is Equal
@@ -38,20 +44,20 @@ pub fn Cell.new(char: Char, pen: Pen, part: Part = :whole) -> Cell {
   claim result.cursor() is none
 
   Cell {
-    shape: u64(Int(char) * 128 + pen.style.bits() * 4 + Int(part)),
+    shape: u64(Int(char) * char_unit + pen.style.bits() * style_unit + Int(part)),
     colors: u64(pen.foreground) * (1 << 32) + u64(pen.background),
   }
 }
 
 pub fn Cell.char(self) -> Char {
-  Char.of(u32(@shape % cursor_unit / 128)) else panic("a cell is only ever made from a Char")
+  Char.of(u32(@shape % cursor_unit / char_unit)) else panic("a cell is only ever made from a Char")
 }
 
 pub fn Cell.pen(self) -> Pen {
   Pen {
     foreground: @foreground(),
     background: @background(),
-    style: Style.from_bits(Int(@shape / 4 % 32)),
+    style: Style.from_bits(Int(@shape % char_unit / style_unit)),
   }
 }
 
@@ -60,17 +66,23 @@ internal fn Cell.background(self) -> u32 { u32(@colors % (1 << 32)) }
 
 // These two are for the quick ways of drawing, which know nothing of the cursor. So a cell that has
 // one has no character's code, and isn't a border.
-internal inline fn Cell.code(self) -> u32 { u32.wrap(@shape / 128) }
-internal inline fn Cell.is_border(self) -> Bool { @shape / 128 / 128 == 0x2500 / 128 }
+internal inline fn Cell.code(self) -> u32 { u32.wrap(@shape / char_unit) }
+internal inline fn Cell.is_border(self) -> Bool { @shape / char_unit / 128 == 0x2500 / 128 }
 
-// Like `colors`, but swapped if the style is `inverse`.
-internal inline fn Cell.shown_colors(self) -> u64 { @colors.rotate_left(Int(@shape & 64) / 2) }
+// The foreground and the background, but swapped if the style is `inverse`.
+internal inline fn Cell.shown_colors(self) -> (u32, u32) {
+  colors = @colors.rotate_left(Int(@shape & inverse_unit) / inverse_unit * 32)
+  (u32(colors >> 32), u32.wrap(colors))
+}
 
-// A number for the part and the style, apart from `inverse`.
-internal inline fn Cell.form(self) -> Int { Int(@shape % 64) }
+// A number for the part and the style.
+internal inline fn Cell.part_and_style(self) -> Int { Int(@shape % char_unit) }
+
+// The same, apart from `inverse`.
+internal inline fn Cell.form(self) -> Int { Int(@shape % inverse_unit) }
 
 pub fn Cell.part(self) -> Part {
-  match @shape % 4 {
+  match @shape % style_unit {
     0 => :whole
     1 => :left_half
     else => :right_half
@@ -106,11 +118,11 @@ internal inline fn Cell.text(self) -> Cell {
 internal fn Cell.blanked(self) -> Cell {
   claim result == Cell.new(' ', @pen())
 
-  Cell { ..self, shape: ' ' * 128 + @shape / 4 % 32 * 4 }
+  Cell { ..self, shape: ' ' * char_unit + @shape % char_unit / style_unit * style_unit }
 }
 
 // Whether this is a whole U+0000.
-internal spec fn Cell.is_empty(self) -> Bool { @shape < 128 and @shape % 4 == 0 }
+internal spec fn Cell.is_empty(self) -> Bool { @shape < char_unit and @shape % style_unit == 0 }
 
 // Another character in an empty cell's colors and style, so that a run of text only packs its pen
 // once.
@@ -118,13 +130,21 @@ internal inline fn Cell.with_char(self, char: Char, part: Part = :whole) -> Cell
   proved require @is_empty()
   claim result == Cell.new(char, @pen(), part)
 
-  Cell { ..self, shape: @shape | (u64(Int(char)) << 7) | u64(Int(part)) }
+  Cell { ..self, shape: @shape | (u64(Int(char)) * char_unit) | u64(Int(part)) }
 }
 
 // Whether this is a printable ASCII character in the same pen as a space. It has no branch. If the
 // part or the style differs, rotating moves that to the top bits.
 internal inline fn Cell.is_printable_like(self, space: Cell) -> Bool {
   (@colors == space.colors) & ((@shape -% space.shape).rotate_right(7) <= '~' - ' ')
+}
+
+internal proof fn printable_is_alike(cell: Cell, first: Cell) {
+  require first.part() is :whole, cell.is_printable_like(first.blanked())
+  claim ' ' <= cell.code() <= '~' and cell.char() == Char(u8.wrap(cell.code()))
+  claim cell.cursor() is none and cell.form() == first.form() and cell.pen() == first.pen()
+
+  prove cell.part_and_style() == first.part_and_style() and ' ' <= cell.shape / char_unit <= '~'
 }
 
 // Whether these are the two halves of one wide character.

@@ -1,7 +1,7 @@
 // Most text is runs of ASCII in one pen. Such a run is kept as a byte for each cell, and a line of
 // it takes a few instructions a cell to draw.
 import masks
-import ./cells { Cell }
+import ./cells { Cell, printable_is_alike }
 import ./fonts { Font }
 import ./looks { Probes, draw_line, has_looks, line_of, widest_cell }
 
@@ -81,15 +81,13 @@ pub simd fn append_run(edit letters: List<u8>, cells: [Cell], most: Size) -> Siz
   count = min(count, most)
   if count < shortest_run { return 0 }
 
-  prove every at in 0..count {
-    is_letter_of(u8.wrap(cells[at].shape >> 7), cells[at], first)
-  } by {
-    printable_is_letter(cells[at], first)
+  prove every at in 0..count { is_letter_of(u8.wrap(cells[at].code()), cells[at], first) } by {
+    printable_is_alike(cells[at], first)
   }
 
   letters.grow_by(count, 0)
   edit codes = letters[old_size..]
-  for at in 0..count { codes[at] = u8.wrap(cells[at].shape >> 7) }
+  for at in 0..count { codes[at] = u8.wrap(cells[at].code()) }
   count
 }
 
@@ -101,13 +99,6 @@ pub spec fn is_letter_of(letter: u8, cell: Cell, first: Cell) -> Bool {
     and cell.cursor() is none
     and cell.form() == first.form()
     and cell.pen() == first.pen()
-}
-
-proof fn printable_is_letter(cell: Cell, first: Cell) {
-  require first.part() is :whole, cell.is_printable_like(first.blanked())
-  claim is_letter_of(u8.wrap(cell.shape >> 7), cell, first)
-
-  prove cell.shape % 128 == first.shape % 128 and ' ' <= cell.shape / 128 <= '~'
 }
 
 // Draws one line of a run.

@@ -105,7 +105,7 @@ pub fn Painter.queue_equal(edit self, row: [Cell], start: Size, end: Size) {
     return @queue(row, start, end)
   }
 
-  color = u32.wrap(cell.shown_colors())
+  (_, color) = cell.shown_colors()
   proof space_is_solid(@font, cell)
   @push(Stroke { row: proof_only(row), column: start, count: end - start, paint: :solid(color) })
 }
@@ -165,13 +165,13 @@ inline fn Painter.queue_run(edit self, row: [Cell], start: Size, end: Size) -> S
   count = append_run(edit @letters, row[start..], end - start)
   if count == 0 { return 0 }
 
-  colors = row[start].shown_colors()
+  (foreground, background) = row[start].shown_colors()
 
   // This is why the first cell's look will do for the whole run.
   prove every column in start..start + count { look_alike(@font, row[start], row[column]) }
   look = @looks.look_for(@font, row[start], 1)
   proof strokes_stay_ready(@strokes, before, @supplies())
-  run = Run { foreground: u32(colors >> 32), background: u32.wrap(colors), look, first }
+  run = Run { foreground, background, look, first }
   stroke = Stroke { row: proof_only(row), column: start, count, paint: :ascii(run) }
   @push(stroke)
   count
@@ -240,10 +240,11 @@ inline fn glyph_stamp(font: Font, cell: Cell, edit looks: Looks) -> Stamp {
   proved require identical(font, looks.font) and is_from_font(font, cell)
   claim looks.extends(old looks) and result.is_glyph(cell, font, looks.probes)
 
-  (slot, colors) = (font.slot(cell.code()), cell.shown_colors())
+  slot = font.slot(cell.code())
+  (foreground, background) = cell.shown_colors()
   look = looks.look_for(font, cell, slot.columns())
   place = u64(slot.start()) * 512 + u64(look)
-  Stamp { foreground: u32(colors >> 32), background: u32.wrap(colors), place }
+  Stamp { foreground, background, place }
 }
 
 inline fn mask_stamp(font: Font, cell: Cell, edit masks: Masks) -> Stamp {

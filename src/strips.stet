@@ -13,13 +13,16 @@ import ./pictures { has_ink, has_plain_ink, is_under_cursor }
 
 const recent_size = 4096
 
+// How many slots apart a character's styles are. It's odd, so that no two of them share a slot.
+const style_gap = 1237
+
 // A byte's lowest bit is its strip's leftmost pixel.
 const lane_bits: [u32; 8] = [1, 2, 4, 8, 16, 32, 64, 128]
 
 // Where the mask for a cell's shape starts.
 data Recent { shape: u64, start: Size }
 
-// No cell has this shape, since its character would be out of range.
+// No cell has this shape.
 const unused = Recent { shape: u64.max_value(), start: 0 }
 
 pub type Masks {
@@ -46,7 +49,7 @@ pub inline fn Masks.start_of(edit self, font: Font, cell: Cell) -> Size {
   if @recent.is_empty() { @recent.grow_by(recent_size, unused) }
 
   // Neighboring characters of one style get neighboring slots.
-  slot = Int((cell.shape / 128 + cell.shape % 128 * 1237) % recent_size)
+  slot = (Int(cell.code()) + cell.part_and_style() * style_gap) % recent_size
   if @recent[slot].shape != cell.shape {
     @recent[slot] = Recent { shape: cell.shape, start: @find_or_make(font, cell) }
   }
