@@ -8,7 +8,7 @@ part proofs/looks
 
 import ./boxes { CellSize }
 import ./cells { Cell }
-import ./fonts { Font }
+import ./fonts { CellSide, Font }
 import ./ink { is_ruled, slant }
 import ./pictures {
   color_of, has_glyph_ink, has_ink, has_plain_ink, ink_color, paper_color, size_of,
@@ -20,21 +20,30 @@ pub const widest_cell = 16
 // strike it through.
 pub data Probes { bits: [u32; widest_cell], rule: u32 }
 
-const no_look = u16.max_value()
+// How a glyph is styled: which look's probes to use, and how many bytes each of its lines has.
+pub data Look { number: LookNumber, line_size: LineSize }
+
+pub type LookNumber = u8 where it < kinds
+pub type LineSize = u8 where 1 <= it <= 4
+
+// How many values `kind_of` has.
+const kinds = 128
+
+// Where a look's probes start, which are one for each line of a cell.
+pub inline fn Look.start(self, height: CellSide) -> Int { Int(@number) * height }
 
 // The looks that have been needed so far.
 pub type Looks {
   pub readonly font: ProofOnly<Font>,
   // Each look's probes, one after another.
   pub readonly probes: List<Probes> = [],
-  // The look for each style, part and width of glyph. From its lowest bit, it has one less than the
-  // bytes in each line of a glyph (2 bits), and its number (7 bits).
-  by_kind: [u16; 128] = [no_look; 128],
+  // The look for each style, part and width of glyph.
+  by_kind: [Look?; kinds] = [none; kinds],
 }
-  claim @probes.size == @font.height * @by_kind.count(look => look != no_look)
+  claim @probes.size == @font.height * @by_kind.count(look => look is not none)
   claim every cell: Cell {
-    look = @by_kind[kind_of(cell, @font.glyph_columns(cell.char()))]
-    if is_from_font(@font, cell) and look != no_look { has_look(@probes, @font, look, cell) }
+    slot = @by_kind[kind_of(cell, @font.glyph_columns(cell.char()))]
+    if is_from_font(@font, cell) and slot is some(look) { has_look(@probes, @font, look, cell) }
   }
 
 pub fn Looks.new(font: ProofOnly<Font>) -> Looks { Looks { font } }
@@ -67,7 +76,7 @@ pub spec fn look_alike(font: Font, a: Cell, b: Cell) -> Bool {
 }
 
 // Returns a cell's look, making it if need be.
-pub inline fn Looks.look_for(edit self, font: Font, cell: Cell, glyph_columns: Int) -> u16 {
+pub inline fn Looks.look_for(edit self, font: Font, cell: Cell, glyph_columns: Int) -> Look {
   proved require identical(font, @font)
     and is_from_font(font, cell)
     and glyph_columns == font.glyph_columns(cell.char())
@@ -76,21 +85,19 @@ pub inline fn Looks.look_for(edit self, font: Font, cell: Cell, glyph_columns: I
     if look_alike(font, cell, other) { has_look(@probes, font, result, other) }
   }
 
-  kind = kind_of(cell, glyph_columns)
-  if @by_kind[kind] == no_look { @add(font, cell, glyph_columns) }
-  @by_kind[kind]
+  @by_kind[kind_of(cell, glyph_columns)] else @add(font, cell, glyph_columns)
 }
 
-fn Looks.add(edit self, font: Font, cell: Cell, glyph_columns: Int) {
+fn Looks.add(edit self, font: Font, cell: Cell, glyph_columns: Int) -> Look {
   proved require identical(font, @font)
     and is_from_font(font, cell)
     and glyph_columns == font.glyph_columns(cell.char())
-  proved require @by_kind[kind_of(cell, glyph_columns)] == no_look
-  claim @extends(old self) and @by_kind[kind_of(cell, glyph_columns)] != no_look
+  proved require @by_kind[kind_of(cell, glyph_columns)] is none
+  claim @extends(old self) and @by_kind[kind_of(cell, glyph_columns)] == result
 
   number = @probes.size / font.height
-  prove number == @by_kind.count(look => look != no_look) and number < 128
-  look = u16(number * 4 + font.bytes_per_line(glyph_columns) - 1)
+  prove number == @by_kind.count(look => look is not none) and number < kinds
+  look = Look { number: u8(number), line_size: u8(font.bytes_per_line(glyph_columns)) }
   lines = List.filled_by(font.height, y => probes_for(font, cell, glyph_columns, y))
   proof looks_are_kept(@probes, lines, font)
   prove every other: Cell {
@@ -99,6 +106,7 @@ fn Looks.add(edit self, font: Font, cell: Cell, glyph_columns: Int) {
 
   @probes.append(lines)
   @by_kind[kind_of(cell, glyph_columns)] = look
+  look
 }
 
 // Whether every look that there was still draws what it did.
@@ -107,7 +115,7 @@ pub spec fn Looks.extends(self, before: Looks) -> Bool {
 }
 
 pub spec fn keeps_looks(before: [Probes], after: [Probes], font: Font) -> Bool {
-  every look: u16 {
+  every look: Look {
     every cell: Cell {
       if has_look(before, font, look, cell) { has_look(after, font, look, cell) }
     }
@@ -115,13 +123,12 @@ pub spec fn keeps_looks(before: [Probes], after: [Probes], font: Font) -> Bool {
 }
 
 // Whether a look draws each line of a cell.
-pub spec fn has_look(probes: [Probes], font: Font, look: u16, cell: Cell) -> Bool {
+pub spec fn has_look(probes: [Probes], font: Font, look: Look, cell: Cell) -> Bool {
   opaque
 
-  look < 512
-    and look % 4 + 1 == font.bytes_per_line(font.glyph_columns(cell.char()))
+  look.line_size == font.bytes_per_line(font.glyph_columns(cell.char()))
     and every y in 0..font.height {
-      probes.get(look / 4 * font.height + y) is some(line) and line.draw(font, cell, y)
+      probes.get(look.start(font.height) + y) is some(line) and line.draw(font, cell, y)
     }
 }
 

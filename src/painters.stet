@@ -18,18 +18,14 @@ import ./letters {
   shortest_run,
 }
 import ./looks {
-  Looks, Probes, draw_line, has_look, has_looks, is_from_font, look_alike, widest_cell,
+  Look, Looks, Probes, draw_line, has_look, has_looks, is_from_font, look_alike, widest_cell,
 }
 import ./pictures { color_of, has_ink, has_plain_ink, ink_color, paper_color }
+import ./stamps { GlyphStamp, MaskStamp }
 import ./strips { Masks, draw_strip, has_mask, strip_width }
 
-// How to draw one cell. For a mask, `place` is where it starts. For a glyph, from its lowest bit,
-// it has one less than the bytes in each line (2 bits), the number of a look (7 bits), and where
-// the glyph starts.
-data Stamp { foreground: u32, background: u32, place: u64 }
-
 // ASCII in one pen, whose letters are queued from `first` on.
-data Run { foreground: u32, background: u32, look: u16, first: Size }
+data Run { foreground: u32, background: u32, look: Look, first: Size }
 
 // Cells side by side are all one color, or a run, or else have a stamp each, from this one on.
 type Paint = solid(u32) | ascii(Run) | glyphs(Size) | masks(Size)
@@ -47,7 +43,8 @@ pub type Painter {
   masks: Masks,
   looks: Looks,
   pub readonly strokes: List<Stroke> = [],
-  stamps: List<Stamp> = [],
+  glyph_stamps: List<GlyphStamp> = [],
+  mask_stamps: List<MaskStamp> = [],
   letters: List<u8> = [],
 }
   claim identical(@masks.font, @font) and identical(@looks.font, @font)
@@ -60,7 +57,8 @@ pub type Painter {
       has_ascii: @ascii_lines.size > 0,
       masks: @masks.bytes,
       probes: @looks.probes,
-      stamps: @stamps,
+      glyph_stamps: @glyph_stamps,
+      mask_stamps: @mask_stamps,
       letters: @letters,
     })
   }
@@ -142,7 +140,8 @@ pub fn Painter.queued(self) -> Size { @strokes.size }
 
 pub fn Painter.clear_queue(edit self) {
   @strokes.clear()
-  @stamps.clear()
+  @glyph_stamps.clear()
+  @mask_stamps.clear()
   @letters.clear()
 }
 
@@ -184,16 +183,18 @@ inline fn Painter.queue_stamps(edit self, row: [Cell], start: Size, end: Size) -
   claim result > 0
   claim start + result <= end and @has_queued(old self, row, start, start + result)
 
-  (first, cells) = (@stamps.size, row[start..end])
+  cells = row[start..end]
   are_glyphs = is_from_font(@font, cells[0])
+  first = @count_stamps(are_glyphs)
+  paint = if are_glyphs { Paint.glyphs(first) } else { :masks(first) }
   var count = cells.size
   for at, cell in cells {
     invariant identical(@font, old @font)
       and @strokes == old @strokes
-      and @stamps.size == first + at
+      and @count_stamps(are_glyphs) == first + at
       and count == cells.size
     invariant every column in start..start + at {
-      @stamps[first + column - start].is_for(row[column], are_glyphs, @supplies())
+      @supplies().has_stamp(first + column - start, row[column], are_glyphs)
     }
 
     if at > 0
@@ -206,7 +207,6 @@ inline fn Painter.queue_stamps(edit self, row: [Cell], start: Size, end: Size) -
     @add_stamp(cell, are_glyphs)
   }
 
-  paint = if are_glyphs { Paint.glyphs(first) } else { :masks(first) }
   stroke = Stroke { row: proof_only(row), column: start, count, paint }
   @push(stroke)
   count
@@ -219,38 +219,22 @@ inline fn Painter.push(edit self, stroke: Stroke) {
   @strokes.push(stroke)
 }
 
+inline fn Painter.count_stamps(self, are_glyphs: Bool) -> Size {
+  if are_glyphs { @glyph_stamps.size } else { @mask_stamps.size }
+}
+
 inline fn Painter.add_stamp(edit self, cell: Cell, is_glyph: Bool) {
+  spec first = (old self).count_stamps(is_glyph)
   proved require if is_glyph { is_from_font(@font, cell) }
   claim @supplies().extend((old self).supplies()) and @strokes == old @strokes
-  claim @stamps.size == old @stamps.size + 1
-    and @stamps[old @stamps.size].is_for(cell, is_glyph, @supplies())
+  claim @count_stamps(is_glyph) == first + 1 and @supplies().has_stamp(first, cell, is_glyph)
 
   spec before = @supplies()
-  stamp = if is_glyph {
-    glyph_stamp(@font, cell, edit @looks)
+  if is_glyph {
+    @glyph_stamps.push(GlyphStamp.of(@font, cell, edit @looks))
   } else {
-    mask_stamp(@font, cell, edit @masks)
+    @mask_stamps.push(MaskStamp.of(@font, cell, edit @masks))
   }
 
-  @stamps.push(stamp)
   proof strokes_stay_ready(@strokes, before, @supplies())
-}
-
-inline fn glyph_stamp(font: Font, cell: Cell, edit looks: Looks) -> Stamp {
-  proved require identical(font, looks.font) and is_from_font(font, cell)
-  claim looks.extends(old looks) and result.is_glyph(cell, font, looks.probes)
-
-  slot = font.slot(cell.code())
-  (foreground, background) = cell.shown_colors()
-  look = looks.look_for(font, cell, slot.columns())
-  place = u64(slot.start()) * 512 + u64(look)
-  Stamp { foreground, background, place }
-}
-
-inline fn mask_stamp(font: Font, cell: Cell, edit masks: Masks) -> Stamp {
-  proved require identical(font, masks.font)
-  claim masks.extends(old masks) and result.is_mask(cell, font, masks.bytes)
-
-  place = u64(masks.start_of(font, cell))
-  Stamp { foreground: cell.foreground(), background: cell.background(), place }
 }

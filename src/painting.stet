@@ -98,8 +98,10 @@ inline fn Painter.paint_stroke(
       fill_lines(lines, count * @font.width, color, edit pixels, stride, site)
     }
     :ascii(run) => @paint_run(lines, run, count, edit pixels, stride, site)
-    :glyphs(start) => @paint_glyphs(lines, @stamps[start..start + count], edit pixels, stride, site)
-    :masks(start) => @paint_masks(lines, @stamps[start..start + count], edit pixels, stride, site)
+    :glyphs(start) =>
+      @paint_glyphs(lines, @glyph_stamps[start..start + count], edit pixels, stride, site)
+    :masks(start) =>
+      @paint_masks(lines, @mask_stamps[start..start + count], edit pixels, stride, site)
   }
 }
 
@@ -156,7 +158,7 @@ simd fn Painter.paint_run(
   letters = @letters[run.first..run.first + count]
   for y in lines.first..lines.last {
     line = @ascii_lines[y]
-    probes = @looks.probes[Int(run.look / 4) * @font.height + y]
+    probes = @looks.probes[run.look.start(@font.height) + y]
     spec before = pixels[..]
     draw_run(
       @font.width,
@@ -209,7 +211,7 @@ inline fn draw_run(
 simd fn Painter.paint_glyphs(
   self,
   lines: Lines,
-  stamps: [Stamp],
+  stamps: [GlyphStamp],
   edit pixels: [u32],
   stride: Size,
   site: ProofOnly<Site>,
@@ -241,7 +243,7 @@ simd fn Painter.paint_glyphs(
 inline fn paint_at_width<width>(
   painter: Painter,
   lines: Lines,
-  stamps: [Stamp],
+  stamps: [GlyphStamp],
   edit pixels: [u32],
   stride: Size,
   site: ProofOnly<Site>,
@@ -269,7 +271,7 @@ inline fn paint_at_width<width>(
 inline fn paint_lines<width, count>(
   painter: Painter,
   top: LineNumber,
-  stamps: [Stamp],
+  stamps: [GlyphStamp],
   edit pixels: [u32],
   stride: Size,
   site: ProofOnly<Site>,
@@ -283,10 +285,10 @@ inline fn paint_lines<width, count>(
 
   (bits, looks, height) =
     (painter.font.all_bits(), painter.looks.probes[top..], painter.font.height)
-  for column, Stamp { foreground, background, place } in stamps {
-    probes = looks[Int(place / 4 % 128) * height..][..count]
-    line_size = Int(place % 4) + 1
-    start = Int(place >> 9) + top * line_size
+  for column, stamp in stamps {
+    (foreground, background, look) = (stamp.foreground, stamp.background, stamp.look())
+    (probes, line_size) = (looks[look.start(height)..][..count], Int(look.line_size))
+    start = stamp.start() + top * line_size
     glyph = bits[start..start + padding]
     spec before_cell = pixels[..]
     proof cell_is_unpainted(site, pixels, column)
@@ -307,7 +309,7 @@ inline fn paint_lines<width, count>(
 fn Painter.paint_masks(
   self,
   lines: Lines,
-  stamps: [Stamp],
+  stamps: [MaskStamp],
   edit pixels: [u32],
   stride: Size,
   site: ProofOnly<Site>,
@@ -325,7 +327,7 @@ fn Painter.paint_masks(
 simd fn paint_strips<lanes>(
   painter: Painter,
   lines: Lines,
-  stamps: [Stamp],
+  stamps: [MaskStamp],
   edit pixels: [u32],
   stride: Size,
   site: ProofOnly<Site>,
@@ -340,9 +342,9 @@ simd fn paint_strips<lanes>(
   for column, stamp in stamps {
     spec before_cell = pixels[..]
     spec edge = site.edge(column)
-    var start = Int(stamp.place)
+    var start = stamp.start
     for strip in 0..strip_count {
-      invariant start == stamp.place + strip * height
+      invariant start == stamp.start + strip * height
       invariant site.canvas().paints(
         before_cell,
         pixels,
@@ -377,7 +379,7 @@ simd fn paint_strips<lanes>(
 // Paints a line for each byte, `left` pixels from the start of the stroke.
 inline fn paint_strip<lanes>(
   bytes: [u8],
-  stamp: Stamp,
+  stamp: MaskStamp,
   left: Int,
   edit pixels: [u32],
   stride: Size,

@@ -100,8 +100,8 @@ proof fn probes_draw(probes: Probes, font: Font, cell: Cell, other: Cell, y: Siz
   }
 }
 
-pub proof fn look_draws(probes: [Probes], font: Font, look: u16, cell: Cell, y: Int) {
+pub proof fn look_draws(probes: [Probes], font: Font, look: Look, cell: Cell, y: Int) {
   require has_look(probes, font, look, cell), 0 <= y < font.height
-  claim look % 4 + 1 == font.bytes_per_line(font.glyph_columns(cell.char()))
-  claim probes.get(look / 4 * font.height + y) is some(line) and line.draw(font, cell, y)
+  claim look.line_size == font.bytes_per_line(font.glyph_columns(cell.char()))
+  claim probes.get(look.start(font.height) + y) is some(line) and line.draw(font, cell, y)
 }

@@ -6,7 +6,8 @@ spec data Supplies {
   has_ascii: Bool,
   masks: List<u8>,
   probes: List<Probes>,
-  stamps: List<Stamp>,
+  glyph_stamps: List<GlyphStamp>,
+  mask_stamps: List<MaskStamp>,
   letters: List<u8>,
 }
 
@@ -16,7 +17,8 @@ spec fn Painter.supplies(self) -> Supplies {
     has_ascii: @ascii_lines.size > 0,
     masks: @masks.bytes,
     probes: @looks.probes,
-    stamps: @stamps,
+    glyph_stamps: @glyph_stamps,
+    mask_stamps: @mask_stamps,
     letters: @letters,
   }
 }
@@ -26,7 +28,8 @@ spec fn Supplies.extend(self, before: Supplies) -> Bool {
     and @has_ascii == before.has_ascii
     and strips.keeps_masks(before.masks, @masks, @font)
     and looks.keeps_looks(before.probes, @probes, @font)
-    and before.stamps.is_prefix_of(@stamps)
+    and before.glyph_stamps.is_prefix_of(@glyph_stamps)
+    and before.mask_stamps.is_prefix_of(@mask_stamps)
     and before.letters.is_prefix_of(@letters)
 }
 
@@ -45,10 +48,8 @@ spec fn Paint.is_for(self, cell: Cell, at: Int, supplies: Supplies) -> Bool {
     :ascii(run) => supplies.has_ascii
       and supplies.letters.get(run.first + at) is some(letter)
       and run.is_for(cell, letter, supplies.font, supplies.probes)
-    :glyphs(first) =>
-      supplies.stamps.get(first + at) is some(stamp) and stamp.is_for(cell, true, supplies)
-    :masks(first) =>
-      supplies.stamps.get(first + at) is some(stamp) and stamp.is_for(cell, false, supplies)
+    :glyphs(first) => supplies.has_stamp(first + at, cell, true)
+    :masks(first) => supplies.has_stamp(first + at, cell, false)
   }
 }
 
@@ -66,26 +67,12 @@ spec fn Run.is_for(self, cell: Cell, letter: u8, font: Font, probes: [Probes]) -
     and has_look(probes, font, @look, cell)
 }
 
-spec fn Stamp.is_for(self, cell: Cell, is_glyph: Bool, supplies: Supplies) -> Bool {
+spec fn Supplies.has_stamp(self, number: Int, cell: Cell, is_glyph: Bool) -> Bool {
   if is_glyph {
-    @is_glyph(cell, supplies.font, supplies.probes)
+    @glyph_stamps.get(number) is some(stamp) and stamp.is_for(cell, @font, @probes)
   } else {
-    @is_mask(cell, supplies.font, supplies.masks)
+    @mask_stamps.get(number) is some(stamp) and stamp.is_for(cell, @font, @masks)
   }
-}
-
-spec fn Stamp.is_glyph(self, cell: Cell, font: Font, probes: [Probes]) -> Bool {
-  @foreground == ink_color(cell)
-    and @background == paper_color(cell)
-    and @place / 512 == font.line_start(cell.char(), 0)
-    and has_look(probes, font, u16(@place % 512), cell)
-}
-
-spec fn Stamp.is_mask(self, cell: Cell, font: Font, masks: [u8]) -> Bool {
-  @foreground == cell.pen().foreground
-    and @background == cell.pen().background
-    and @place <= 1 << 56
-    and has_mask(masks, font, Int(@place), cell)
 }
 
 proof fn stroke_stays_ready(stroke: Stroke, before: Supplies, after: Supplies) {

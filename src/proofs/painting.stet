@@ -52,7 +52,7 @@ spec fn Site.is_solid(self, color: u32) -> Bool {
   }
 }
 
-spec fn Site.has_strip(self, bytes: [u8], stamp: Stamp, left: Int, lanes: Int) -> Bool {
+spec fn Site.has_strip(self, bytes: [u8], stamp: MaskStamp, left: Int, lanes: Int) -> Bool {
   every y, byte in bytes {
     every x in left..left + lanes {
       color_in(@font, @row, x, @top + y)
@@ -61,15 +61,15 @@ spec fn Site.has_strip(self, bytes: [u8], stamp: Stamp, left: Int, lanes: Int) -
   }
 }
 
-spec fn Painter.has_glyphs(self, stamps: [Stamp], site: Site) -> Bool {
+spec fn Painter.has_glyphs(self, stamps: [GlyphStamp], site: Site) -> Bool {
   every at, stamp in stamps {
-    site.row.get(site.column + at) is some(cell) and stamp.is_glyph(cell, @font, @looks.probes)
+    site.row.get(site.column + at) is some(cell) and stamp.is_for(cell, @font, @looks.probes)
   }
 }
 
-spec fn Painter.has_masks(self, stamps: [Stamp], site: Site) -> Bool {
+spec fn Painter.has_masks(self, stamps: [MaskStamp], site: Site) -> Bool {
   every at, stamp in stamps {
-    site.row.get(site.column + at) is some(cell) and stamp.is_mask(cell, @font, @masks.bytes)
+    site.row.get(site.column + at) is some(cell) and stamp.is_for(cell, @font, @masks.bytes)
   }
 }
 
@@ -201,7 +201,7 @@ proof fn site_is_solid(site: Site, color: u32) {
 }
 
 proof fn run_has_colors(painter: Painter, run: Run, site: Site, y: Int) {
-  spec number = run.look / 4 * site.font.height + y
+  spec number = run.look.start(site.font.height) + y
 
   require site.fits(),
     identical(site.font, painter.font),
@@ -238,18 +238,18 @@ proof fn run_has_colors(painter: Painter, run: Run, site: Site, y: Int) {
   }
 }
 
-proof fn glyphs_are_narrow(painter: Painter, stamps: [Stamp], site: Site) {
+proof fn glyphs_are_narrow(painter: Painter, stamps: [GlyphStamp], site: Site) {
   require site.fits(), stamps.size == site.count, painter.has_glyphs(stamps, site)
   claim painter.font.width <= widest_cell
 
-  (look, cell) = (u16(stamps[0].place % 512), site.row[site.column])
+  (look, cell) = (stamps[0].look(), site.row[site.column])
   looks.look_draws(painter.looks.probes, painter.font, look, cell, 0)
 }
 
 // This is how `paint_lines` finds a glyph's line and its probes.
 proof fn glyph_has_colors(
   painter: Painter,
-  stamps: [Stamp],
+  stamps: [GlyphStamp],
   site: Site,
   column: Int,
   y: Int,
@@ -263,12 +263,11 @@ proof fn glyph_has_colors(
   require 0 <= column < stamps.size, 0 <= y <= 1, site.top + y < site.font.height
 
   spec stamp = stamps[column]
-  spec line_size = Int(stamp.place % 4) + 1
-  spec start = Int(stamp.place >> 9) + site.top * line_size
+  spec line_size = Int(stamp.look().line_size)
+  spec start = stamp.start() + site.top * line_size
   spec bits = painter.font.all_bits()
 
-  require painter.looks.probes.get(site.top + Int(stamp.place / 4 % 128) * painter.font.height + y)
-    == probes
+  require painter.looks.probes.get(site.top + stamp.look().start(painter.font.height) + y) == probes
   require 0 <= start <= bits.size - padding,
     line == bits[start..start + padding].load_le32(y * line_size) | probes.rule
 
@@ -278,13 +277,12 @@ proof fn glyph_has_colors(
       == if (line & probes.bits[x]) != 0 { stamp.foreground } else { stamp.background }
   }
 
-  look = u16(stamp.place % 512)
-  looks.look_draws(painter.looks.probes, painter.font, look, cell, site.top + y)
+  looks.look_draws(painter.looks.probes, painter.font, stamp.look(), cell, site.top + y)
 }
 
 proof fn strip_has_colors(
   painter: Painter,
-  stamps: [Stamp],
+  stamps: [MaskStamp],
   site: Site,
   column: Int,
   strip: Int,
@@ -296,7 +294,7 @@ proof fn strip_has_colors(
   require 0 <= column < stamps.size, 0 <= strip < strips.strip_count(font.width)
 
   spec stamp = stamps[column]
-  spec start = stamp.place + strip * font.height
+  spec start = stamp.start + strip * font.height
   spec left = strips.strip_left(font.width, strip)
   spec edge = site.edge(column) + left
   claim edge + strip_width(font.width) <= site.stride
