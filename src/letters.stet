@@ -4,6 +4,7 @@ import masks
 import ./cells { Cell, printable_is_alike }
 import ./fonts { Font }
 import ./looks { Probes, draw_line, has_looks, line_of, widest_cell }
+import ./prefetching { run_distance }
 
 // One line of each ASCII character's glyph.
 pub type AsciiLine = [u32; 128]
@@ -120,7 +121,7 @@ pub inline fn draw_letters<width>(
   paper = if probes.rule == 0 { background } else { foreground }
   for column, letter in letters {
     at = column * width
-    pixels.prefetch(at + 96)
+    pixels.prefetch(at + run_distance)
     draw_line<width>(line[Int(letter % 128)], bits, foreground, paper, edit pixels[at..at + width])
   }
 }

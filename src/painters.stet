@@ -21,6 +21,7 @@ import ./looks {
   Look, Looks, Probes, draw_line, has_look, has_looks, is_from_font, look_alike, widest_cell,
 }
 import ./pictures { color_of, has_ink, has_plain_ink, ink_color, paper_color }
+import ./prefetching { fill_distance, glyph_distance }
 import ./stamps { GlyphStamp, MaskStamp }
 import ./strips { Masks, draw_strip, has_mask, strip_width }
 

@@ -134,7 +134,7 @@ inline fn fill_line(color: u32, edit line: [u32]) {
   vector = [color; 16]
   for x in 0..line.size by 16 {
     at = min(x, line.size - 16)
-    line.prefetch(min(at + 256, line.size - 16))
+    line.prefetch(min(at + fill_distance, line.size - 16))
     for k in 0..16 { line[at + k] = vector[k] }
   }
 }
@@ -294,7 +294,7 @@ inline fn paint_lines<width, count>(
     proof cell_is_unpainted(site, pixels, column)
     for y in 0..count {
       at = y * stride + column * width
-      pixels.prefetch(at + 64)
+      pixels.prefetch(at + glyph_distance)
       line = glyph.load_le32(y * line_size) | probes[y].rule
       spec before = pixels[..]
       draw_line<width>(line, probes[y].bits, foreground, background, edit pixels[at..at + width])
