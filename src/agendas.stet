@@ -60,12 +60,12 @@ pub fn jobs_for_all(view: View, edit painter: Painter, frame: ProofOnly<Frame>) 
 }
 
 // Queues a set of a row's columns to be drawn, after a move into that row.
-fn job_for(row: Size, line: RowView, move: Move?, set: [u64], edit painter: Painter) -> Job {
+fn job_for(row: Size, wanted: RowView, move: Move?, set: [u64], edit painter: Painter) -> Job {
   claim terminates
-  claim result.row == row and result.move == move and result.cells == line.cells
+  claim result.row == row and result.move == move and result.cells == wanted.cells
   claim result.first_stroke == old painter.strokes.size
     and result.last_stroke == painter.strokes.size
-  claim painter.extends(old painter, line.cells) and every column in 0..line.cells.size {
+  claim painter.extends(old painter, wanted.cells) and every column in 0..wanted.cells.size {
     cover(painter.strokes, result.first_stroke, result.last_stroke, column) == has(set, column)
   }
 
@@ -73,13 +73,13 @@ fn job_for(row: Size, line: RowView, move: Move?, set: [u64], edit painter: Pain
   var runs = Runs.of(set), count = 0
   while runs.next() is some((start, end)) {
     decreases 64 * set.size - runs.done
-    invariant runs.set == set and painter.extends(old painter, line.cells)
-    invariant every column in 0..line.cells.size {
+    invariant runs.set == set and painter.extends(old painter, wanted.cells)
+    invariant every column in 0..wanted.cells.size {
       cover(painter.strokes, first_stroke, painter.strokes.size, column)
         == (column < runs.done and has(set, column))
     }
 
-    queue(line, start, end, edit painter)
+    queue(wanted, start, end, edit painter)
     count += end - start
   }
 
@@ -90,14 +90,14 @@ fn job_for(row: Size, line: RowView, move: Move?, set: [u64], edit painter: Pain
     first_stroke,
     last_stroke: painter.queued(),
     width: count * painter.font.width,
-    cells: proof_only(line.cells),
+    cells: proof_only(wanted.cells),
   }
 }
 
-inline fn queue(line: RowView, start: Size, end: Size, edit painter: Painter) {
-  claim painter.has_queued(old painter, line.cells, start, end)
+inline fn queue(wanted: RowView, start: Size, end: Size, edit painter: Painter) {
+  claim painter.has_queued(old painter, wanted.cells, start, end)
 
-  tail = line.used.clamp(start, end)
-  if start < tail { painter.queue(line.cells, start, tail) }
-  if tail < end { painter.queue_equal(line.cells, tail, end) }
+  middle = wanted.tail.start.clamp(start, end)
+  if start < middle { painter.queue(wanted.cells, start, middle) }
+  if middle < end { painter.queue_equal(wanted.cells, middle, end) }
 }

@@ -108,7 +108,7 @@ internal fn Cell.with_cursor(self, cursor: CursorShape?) -> Cell {
 }
 
 // What the grid has in this cell.
-internal inline fn Cell.text(self) -> Cell {
+internal inline fn Cell.without_cursor(self) -> Cell {
   claim result == @with_cursor(none)
 
   Cell { ..self, shape: @shape % cursor_unit }

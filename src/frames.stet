@@ -4,10 +4,10 @@ import ./cells { Cell }
 import ./column_sets { has }
 import ./grids { Grid }
 import ./jobs { Job }
-import ./lines { is_blank_from }
 import ./moves { Costs, Move, Span }
 import ./painters { Stroke, are_in_row, cover }
-import ./shown_rows { ShownRow, differ_at, have_same_text, marks }
+import ./shown_rows { ShownRow, differ_at, are_same_but_for_cursor, marks }
+import ./tails { is_blank_from }
 import ./views { row_with_cursor }
 
 // What a screen shows, what it's asked to show, and what the work costs.
@@ -24,14 +24,14 @@ pub spec fn Frame.now(self, row: Int) -> [Cell] {
 pub spec fn Frame.wanted(self, row: Int) -> [Cell] { row_with_cursor(@grid, row) }
 
 // Whether more than the cursor has changed in a row.
-pub spec fn Frame.has_new_text(self, row: Int) -> Bool {
+pub spec fn Frame.is_edited(self, row: Int) -> Bool {
   opaque
 
   claim if result {
     0 <= row < max(@shown.size, @grid.rows()) and @now(row) != @wanted(row)
   }
 
-  not have_same_text(@now(row), @wanted(row))
+  not are_same_but_for_cursor(@now(row), @wanted(row))
 }
 
 pub spec fn count_differences(a: [Cell], b: [Cell], start: Int, end: Int) -> Int {
@@ -90,13 +90,13 @@ pub spec fn Frame.saves_at_most(self, from: Int, to: Int, most: Int) -> Bool {
   }
 }
 
-// Whether a move is into a row whose text has changed, and is within both rows' text, and saves
+// Whether a move is into a row that's been edited, and is within both rows' text, and saves
 // what it says, more than nothing, and no less than any other such span would.
 pub spec fn Frame.is_best(self, move: Move) -> Bool {
   Move { from, to, span } = move
   from != to
     and max(from, to) < @shown.size
-    and @has_new_text(to)
+    and @is_edited(to)
     and span.start < span.end <= @text_end(from, to) <= @grid.columns
     and @stops_in_text(from, to, span.end)
     and span.saving == @saving(from, to, span.start, span.end)
@@ -170,17 +170,17 @@ pub spec fn count_changes(before: Grid, after: Grid, rows: Int) -> Int {
   )
 }
 
-pub proof fn no_new_text(frame: Frame, before: Grid) {
+pub proof fn none_edited(frame: Frame, before: Grid) {
   require before.columns == frame.grid.columns, before.rows() == frame.grid.rows()
   require every row in 0..before.rows() {
     frame.now(row) == row_with_cursor(before, row) and before.row(row) == frame.grid.row(row)
   }
 
-  claim every row in 0..before.rows() { not frame.has_new_text(row) }
+  claim every row in 0..before.rows() { not frame.is_edited(row) }
 
   prove every row in 0..before.rows() {
     every column in 0..before.columns {
-      frame.now(row)[column].text() == frame.wanted(row)[column].text()
+      frame.now(row)[column].without_cursor() == frame.wanted(row)[column].without_cursor()
     }
   } by {
     views.cursor_keeps_its_place(before, column, row)

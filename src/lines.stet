@@ -5,15 +5,12 @@ part proofs/lines
 
 import unicode
 import ./cells { Cell, Pen, are_halves }
+import ./tails { Tail, is_text_end, text_end_of }
 
-// Most lines end in a long run of spaces. `used` says where it starts, at the latest, so that
-// nothing has to erase it again or compare it. That depends on the calls that made the line, so it
-// may save time, but mustn't decide what's moved or drawn.
-pub type Line { pub readonly cells: List<Cell>, pub readonly used: Size, pub readonly tail: Cell }
+pub type Line { pub readonly cells: List<Cell>, pub readonly tail: Tail }
   // Each half of a wide character has its other half beside it.
   claim every at in 0..@cells.size { is_complete(@cells, at) }
-  claim @used <= @cells.size and every at in @used..@cells.size { @cells[at] == @tail }
-  claim @tail.part() is :whole
+  claim @tail.ends(@cells) and @tail.cell.part() is :whole
   // The cursor is no part of the text.
   claim every cell in @cells { cell.cursor() is none }
 
@@ -29,39 +26,17 @@ pub spec fn is_complete(row: [Cell], at: Int) -> Bool {
   }
 }
 
-// Whether a row's blank end starts at this column. That's the longest run of one-cell spaces, all
-// in one pen, that ends the row, whether or not a cursor is over it. It may be empty.
-pub spec fn is_text_end(row: [Cell], column: Int) -> Bool {
-  is_blank_from(row, column) and not is_blank_from(row, column - 1)
-}
-
-pub spec fn is_blank_from(row: [Cell], column: Int) -> Bool {
-  0 <= column <= row.size
-    and every at in column..row.size { row[at].text() == Cell.new(' ', row[row.size - 1].pen()) }
-}
-
-// Where a row's blank end starts. The cells from `used` on are all equal, so they aren't searched.
-pub fn text_end_of(row: [Cell], used: Size) -> Size {
-  proved require used <= row.size and every at in used..row.size { row[at] == row[row.size - 1] }
-  claim is_text_end(row, result)
-
-  last = row.last()?.text() else return 0
-  if last != last.blanked() { return row.size }
-  before = row[..used].find_last_where(cell => cell.text() != last) else return 0
-  before + 1
-}
-
 pub fn Line.new(size: Size, pen: Pen) -> Line {
   claim result.cells.size == size
 
-  tail = Cell.new(' ', pen)
-  Line { cells: List.filled(size, tail), used: 0, tail }
+  tail = Tail.of_spaces(pen)
+  Line { cells: List.filled(size, tail.cell), tail }
 }
 
 pub fn Line.text_end(self) -> Size {
   claim is_text_end(@cells, result)
 
-  text_end_of(@cells, @used)
+  text_end_of(@cells, @tail)
 }
 
 pub fn Line.put(edit self, at: Size, char: Char, pen: Pen) {
@@ -71,7 +46,7 @@ pub fn Line.put(edit self, at: Size, char: Char, pen: Pen) {
 
   blank_cut_halves(edit @cells, at, at + 1)
   @cells[at] = Cell.new(char, pen)
-  @used = max(@used, at + 1)
+  @tail = @tail.after(at + 1)
 }
 
 // Sets the cells from `start` up to `end` to a narrow character.
@@ -82,14 +57,14 @@ pub fn Line.fill(edit self, start: Size, end: Size, char: Char, pen: Pen) {
 
   cell = Cell.new(char, pen)
   blank_cut_halves(edit @cells, start, end)
-  if cell == @tail and end >= @used {
-    if start < @used {
-      fill_cells(edit @cells[start..@used], cell)
-      @used = start
+  if cell == @tail.cell and end >= @tail.start {
+    if start < @tail.start {
+      fill_cells(edit @cells[start..@tail.start], cell)
+      @tail.start = start
     }
   } else {
     fill_cells(edit @cells[start..end], cell)
-    if end == @cells.size { (@used, @tail) = (start, cell) } else { @used = max(@used, end) }
+    @tail = if end == @cells.size { Tail { start, cell } } else { @tail.after(end) }
   }
 }
 
@@ -118,7 +93,7 @@ pub fn Line.put_wide(edit self, at: Size, char: Char, pen: Pen) {
   blank_cut_halves(edit @cells, at, at + 2)
   @cells[at] = Cell.new(char, pen, :left_half)
   @cells[at + 1] = Cell.new(char, pen, :right_half)
-  @used = max(@used, at + 2)
+  @tail = @tail.after(at + 2)
 }
 
 // Writes as much of `text` as fits, and returns the column after it and how many bytes that was.
@@ -137,7 +112,7 @@ pub fn Line.write(edit self, start: Size, text: Str, pen: Pen) -> (Size, Size) {
   (count, size) = write_cells(edit @cells[start..], text, Cell.new('\0', pen))
   if count > 0 {
     blank_cut_halves(edit @cells, start, start + count)
-    @used = max(@used, start + count)
+    @tail = @tail.after(start + count)
   }
 
   (start + count, size)

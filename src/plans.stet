@@ -84,7 +84,7 @@ pub simd fn Plan.of(
     wrong_count += count
 
     // If only its cursor has changed, a row is drawn, whatever a move would cost.
-    if shown[row].has_text_of(wanted, start, end) {
+    if shown[row].is_same_but_for_cursor(wanted, start, end) {
       changes.push(Change { row, start, end, signature: signatures[row] })
       continue
     }
@@ -174,7 +174,7 @@ inline fn best_move(
   bounds: ProofOnly<(Size, Size)>,
 ) -> Move? {
   proved require frame.has_one_size() and costs == frame.costs
-  proved require from != to and max(from, to) < frame.shown.size and frame.has_new_text(to)
+  proved require from != to and max(from, to) < frame.shown.size and frame.is_edited(to)
   proved require marks(wrong, frame.now(to), frame.wanted(to), 0, frame.text_end(from, to))
   proved require every column in frame.text_end(from, to)..64 * wrong.size {
     not has(wrong, column)

@@ -93,9 +93,9 @@ pub fn Screen.update(edit self, grid: Grid, edit pixels: [u32], stride: Size) ->
     result.is_thrifty(changed, old @costs)
   }
 
-  // Nothing is moved unless some text has changed.
+  // Nothing is moved unless more than the cursor has changed.
   claim if succeeds and result.rows_moved > 0 {
-    any row in 0..grid.rows() { frame.has_new_text(row) }
+    any row in 0..grid.rows() { frame.is_edited(row) }
   }
 
   @draw(grid, edit pixels, stride).0
@@ -186,7 +186,7 @@ inline fn Screen.draw(edit self, grid: Grid, edit pixels: [u32], stride: Size) -
   proof frames.only_wrong_between(frame, top, bottom, grid.rows())
   plan = Plan.of(@shown, @signatures, view, top, bottom, @costs)
   moves = if plan.moves.is_empty() { [] } else { safe_order(plan.moves, grid.rows()) }
-  prove moves.is_empty() or frame.has_new_text(moves[0].to)
+  prove moves.is_empty() or frame.is_edited(moves[0].to)
   todo = jobs_for(plan, moves, view, edit @painter)
   order = if moves.is_empty() { todo } else { in_sweeps(todo, moves, grid.rows()) }
   @run(order, edit pixels, proof_only(frame), proof_only(moves.size > 0))
@@ -222,7 +222,7 @@ spec fn Screen.frame_for(self, grid: Grid, stride: Size) -> Frame {
   Frame { shown: if @has_layout(grid, stride) { @shown } else { [] }, grid, costs: @costs }
 }
 
-// If a screen shows a grid's text already, the cells that are wrong are the cursor's.
+// If a screen shows a grid's rows already, the cells that are wrong are the cursor's.
 pub proof fn only_cursor_is_wrong(screen: Screen, before: Grid, grid: Grid, stride: Size) {
   require screen.is_showing(before, stride),
     before.columns == grid.columns,
@@ -231,9 +231,9 @@ pub proof fn only_cursor_is_wrong(screen: Screen, before: Grid, grid: Grid, stri
 
   spec frame = screen.frame_for(grid, stride)
   claim frame.count_wrong(0, grid.rows()) == frames.count_changes(before, grid, grid.rows())
-  claim every row in 0..grid.rows() { not frame.has_new_text(row) }
+  claim every row in 0..grid.rows() { not frame.is_edited(row) }
 
-  frames.no_new_text(frame, before)
+  frames.none_edited(frame, before)
 }
 
 spec fn spares(

@@ -2,15 +2,14 @@
 import masks
 import ./cells { Cell }
 import ./column_sets { add_block, add_if, has, keep_only, words_for }
-import ./lines { is_text_end, text_end_of }
+import ./tails { Tail, is_text_end, text_end_of }
 import ./views { RowView, View, row_with_cursor }
 
 // How many cells are compared at once.
 const block = 16
 
-// As in a Line, every cell from `used` on is `tail`.
-pub type ShownRow { pub readonly cells: List<Cell>, pub readonly used: Size, tail: Cell }
-  claim @used <= @cells.size and every at in @used..@cells.size { @cells[at] == @tail }
+pub type ShownRow { pub readonly cells: List<Cell>, tail: Tail }
+  claim @tail.ends(@cells)
 
 pub spec fn differ_at(a: [Cell], b: [Cell], column: Int) -> Bool {
   0 <= column < a.size and column < b.size and a[column] != b[column]
@@ -24,17 +23,17 @@ pub spec fn marks(set: [u64], a: [Cell], b: [Cell], start: Int, end: Int) -> Boo
   }
 }
 
-pub fn ShownRow.of(line: RowView) -> ShownRow {
-  claim result.cells == line.cells
+pub fn ShownRow.of(wanted: RowView) -> ShownRow {
+  claim result.cells == wanted.cells
 
-  ShownRow { cells: copy line.cells, used: line.used, tail: line.tail }
+  ShownRow { cells: copy wanted.cells, tail: wanted.tail }
 }
 
 // Where the row's blank end starts.
 pub fn ShownRow.text_end(self) -> Size {
   claim is_text_end(@cells, result)
 
-  text_end_of(@cells, @used)
+  text_end_of(@cells, @tail)
 }
 
 // Every update asks this of every row, so the cursor's row has a branch of its own.
@@ -46,63 +45,64 @@ pub inline fn ShownRow.shows_row(self, view: View, row: Size) -> Bool {
   @shows(RowView.of(view.grid.line(row)))
 }
 
-inline fn ShownRow.shows(self, line: RowView) -> Bool {
-  proved require @cells.size == line.cells.size
-  claim result == (@cells == line.cells)
+inline fn ShownRow.shows(self, wanted: RowView) -> Bool {
+  proved require @cells.size == wanted.cells.size
+  claim result == (@cells == wanted.cells)
 
-  size = min(@extent_with(line).round_up(block), @cells.size)
-  are_equal(@cells[..size], line.cells[..size])
+  size = min(@tail.shared_from(wanted.tail, @cells.size).round_up(block), @cells.size)
+  are_equal(@cells[..size], wanted.cells[..size])
 }
 
-// A column from which this row and a line are sure to be equal.
-inline fn ShownRow.extent_with(self, line: RowView) -> Size {
-  if @tail == line.tail { max(@used, line.used) } else { @cells.size }
-}
-
-// Whether nothing but the cursor has changed in a line, which only differs from `start` up to
+// Whether nothing but the cursor has changed in a row, which only differs from `start` up to
 // `end`.
-pub inline fn ShownRow.has_text_of(self, line: RowView, start: Size, end: Size) -> Bool {
-  proved require differ_only_in(@cells, line.cells, start, end)
-  claim result == have_same_text(@cells, line.cells)
+pub inline fn ShownRow.is_same_but_for_cursor(
+  self,
+  wanted: RowView,
+  start: Size,
+  end: Size,
+) -> Bool {
+  proved require differ_only_in(@cells, wanted.cells, start, end)
+  claim result == are_same_but_for_cursor(@cells, wanted.cells)
 
   for column in start..end {
-    if @cells[column].text() != line.cells[column].text() { return false }
+    if @cells[column].without_cursor() != wanted.cells[column].without_cursor() { return false }
   }
 
   true
 }
 
-pub spec fn have_same_text(a: [Cell], b: [Cell]) -> Bool {
-  a.size == b.size and every column in 0..a.size { a[column].text() == b[column].text() }
+pub spec fn are_same_but_for_cursor(a: [Cell], b: [Cell]) -> Bool {
+  a.size == b.size
+    and every column in 0..a.size { a[column].without_cursor() == b[column].without_cursor() }
 }
 
-// Becomes a record of this line, which only differs from `start` up to `end`.
-pub fn ShownRow.catch_up(edit self, line: RowView, start: Size, end: Size) {
-  proved require differ_only_in(@cells, line.cells, start, end)
-  claim @cells == line.cells
+// Becomes a record of the wanted row, which only differs from `start` up to `end`.
+pub fn ShownRow.catch_up(edit self, wanted: RowView, start: Size, end: Size) {
+  proved require differ_only_in(@cells, wanted.cells, start, end)
+  claim @cells == wanted.cells
 
-  @cells[start..end].copy_from(line.cells[start..end])
-  (@used, @tail) = (line.used, line.tail)
+  @cells[start..end].copy_from(wanted.cells[start..end])
+  @tail = wanted.tail
 }
 
 pub spec fn differ_only_in(a: [Cell], b: [Cell], start: Int, end: Int) -> Bool {
   a.size == b.size and every column in 0..a.size { start <= column < end or a[column] == b[column] }
 }
 
-// Sets `set` to the columns from `start` up to `end` in which a line differs from this row.
+// Sets `set` to the columns from `start` up to `end` in which the wanted row differs from this one.
 pub inline fn ShownRow.mark_differences(
   self,
-  line: RowView,
+  wanted: RowView,
   start: Size,
   end: Size,
   edit set: [u64],
 ) {
-  require @cells.size == line.cells.size, end <= @cells.size, set.size == words_for(@cells.size)
-  claim marks(set, @cells, line.cells, start, end)
+  require @cells.size == wanted.cells.size, end <= @cells.size, set.size == words_for(@cells.size)
+  claim marks(set, @cells, wanted.cells, start, end)
 
-  used = min(end, @extent_with(line))
-  size = min(used.round_up(block), @cells.size)
-  mark_cells(@cells[..size], line.cells[..size], start, edit set)
+  unsure_end = min(end, @tail.shared_from(wanted.tail, @cells.size))
+  size = min(unsure_end.round_up(block), @cells.size)
+  mark_cells(@cells[..size], wanted.cells[..size], start, edit set)
   if start > 0 or end < size { keep_only(edit set, start, end) }
 }
 

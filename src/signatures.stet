@@ -65,7 +65,7 @@ fn Signature.rehash(edit self, line: Line, start: Size, end: Size) {
   size = band_size(line.cells.size)
   for band in first..last {
     (left, right) = (band * size, min((band + 1) * size, line.cells.size))
-    repeats = band > first and left - size >= line.used and right - left == size
+    repeats = band > first and left - size >= line.tail.start and right - left == size
     @hashes[band] = if repeats { @hashes[band - 1] } else { hash_of(line.cells[left..right]) }
   }
 }

@@ -1,31 +1,28 @@
 // A grid as a screen is to show it, with the cursor in the cells that it covers. Those then differ
 // from the same cells without it, so they're compared, moved, drawn and reported as any others are.
-import ./cells { Cell }
+import ./cells { Cell, Pen }
 import ./cursors { Cursor }
 import ./fonts { Font }
 import ./grids { Grid }
 import ./lines { Line }
 import ./pictures { color_of }
+import ./tails { Tail }
 
 // Only the cursor's row is copied, and with no cursor nothing is.
 pub type View {
   pub readonly grid: read Grid,
   pub readonly cursor_row: Int,
   cells: List<Cell>,
-  used: Size,
+  tail: Tail,
 }
   claim every row in 0..@grid.rows() {
     row_with_cursor(@grid, row) == if row == @cursor_row { @cells } else { @grid.row(row) }
   }
-  claim if 0 <= @cursor_row < @grid.rows() { ends_in(@cells, @used, @grid.line(@cursor_row).tail) }
+  claim if 0 <= @cursor_row < @grid.rows() { @tail.ends(@cells) }
 
-// As in a Line, every cell from `used` on is `tail`.
-pub type RowView { pub readonly cells: [Cell], pub readonly used: Size, pub readonly tail: Cell }
-  claim ends_in(@cells, @used, @tail)
-
-spec fn ends_in(cells: [Cell], used: Int, tail: Cell) -> Bool {
-  0 <= used <= cells.size and every at in used..cells.size { cells[at] == tail }
-}
+// One row of a view.
+pub type RowView { pub readonly cells: [Cell], pub readonly tail: Tail }
+  claim @tail.ends(@cells)
 
 // The cells that a screen shows for one of a grid's rows.
 pub spec fn row_with_cursor(grid: Grid, row: Int) -> [Cell] {
@@ -58,12 +55,14 @@ pub fn View.of(grid: Grid) -> View {
   require grid.columns > 0
   claim identical(result.grid, grid)
 
-  cursor = grid.cursor else return View { grid, cursor_row: -1, cells: [], used: 0 }
+  cursor = grid.cursor
+    else return View { grid, cursor_row: -1, cells: [], tail: Tail.of_spaces(Pen {}) }
+
   line = grid.line(cursor.row)
   (start, end) = columns_under(cursor, line)
   var cells = copy line.cells
   for column in start..end { cells[column] = cells[column].with_cursor(cursor.shape) }
-  View { grid, cursor_row: cursor.row, cells, used: max(line.used, end) }
+  View { grid, cursor_row: cursor.row, cells, tail: line.tail.after(end) }
 }
 
 fn columns_under(cursor: Cursor, line: Line) -> (Size, Size) {
@@ -83,25 +82,22 @@ pub inline fn View.row(self, row: Size) -> RowView {
   require row < @grid.rows()
   claim result.cells == row_with_cursor(@grid, row)
 
-  line = @grid.line(row)
   if row == @cursor_row {
-    RowView { cells: @cells, used: @used, tail: line.tail }
+    RowView { cells: @cells, tail: @tail }
   } else {
-    RowView.of(line)
+    RowView.of(@grid.line(row))
   }
 }
 
-pub inline fn RowView.of(line: Line) -> RowView {
-  RowView { cells: line.cells, used: line.used, tail: line.tail }
-}
+pub inline fn RowView.of(line: Line) -> RowView { RowView { cells: line.cells, tail: line.tail } }
 
-// The cursor changes no cell's text, and is only ever at its own cell or the next one to either
-// side. With no cursor, a cell is shown as it is.
+// The cursor changes nothing else about a cell, and is only ever at its own cell or the next one to
+// either side. With no cursor, a cell is shown as it is.
 pub proof fn cursor_keeps_its_place(grid: Grid, column: Size, row: Size) {
   require column < grid.columns, row < grid.rows()
 
   spec shown = row_with_cursor(grid, row)[column]
-  claim shown.text() == grid.row(row)[column]
+  claim shown.without_cursor() == grid.row(row)[column]
   claim shown == grid.row(row)[column]
     or (grid.cursor is some(cursor)
       and cursor.row == row
