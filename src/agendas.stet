@@ -4,7 +4,7 @@ import ./frames { Frame, jobs_stay_right }
 import ./jobs { Job, are_moves_of, is_by_row, is_safe }
 import ./leftovers { Leftovers }
 import ./moves { Move }
-import ./painters { Painter, cover }
+import ./painters { Painter, has_stroke_at }
 import ./plans { Change, Plan }
 import ./views { RowView, View }
 
@@ -66,7 +66,8 @@ fn job_for(row: Size, wanted: RowView, move: Move?, set: [u64], edit painter: Pa
   claim result.first_stroke == old painter.strokes.size
     and result.last_stroke == painter.strokes.size
   claim painter.extends(old painter, wanted.cells) and every column in 0..wanted.cells.size {
-    cover(painter.strokes, result.first_stroke, result.last_stroke, column) == has(set, column)
+    has_stroke_at(painter.strokes, result.first_stroke, result.last_stroke, column)
+      == has(set, column)
   }
 
   first_stroke = painter.queued()
@@ -75,7 +76,7 @@ fn job_for(row: Size, wanted: RowView, move: Move?, set: [u64], edit painter: Pa
     decreases 64 * set.size - runs.done
     invariant runs.set == set and painter.extends(old painter, wanted.cells)
     invariant every column in 0..wanted.cells.size {
-      cover(painter.strokes, first_stroke, painter.strokes.size, column)
+      has_stroke_at(painter.strokes, first_stroke, painter.strokes.size, column)
         == (column < runs.done and has(set, column))
     }
 

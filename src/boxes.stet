@@ -1,9 +1,9 @@
 // Draws the box-drawing characters, U+2500 to U+257F, so that they join at any cell size.
 //
-// Each axis of a cell is cut into five zones, numbered -2 to 2. The middle three are each one
-// stroke thick. A light line covers zone 0, a heavy one all three, and a double one -1 and 1. So
-// most characters are a picture of 5 by 5 zones, and since every cell is cut alike, their lines
-// meet.
+// Each axis of a cell is cut into five zones, numbered -2 to 2. The middle three are each as
+// thick as a light line. A light line covers zone 0, a heavy one all three, and a double one -1
+// and 1. So most characters are a picture of 5 by 5 zones, and since every cell is cut alike, their
+// lines meet.
 import ./fonts { CellSide }
 
 pub type Weight = absent | light | heavy | double
@@ -72,7 +72,7 @@ fn weight_in(char: Char, light: Str, heavy: Str, double: Str) -> Weight {
 pub data CellSize { width: CellSide, height: CellSide }
 
 // The thickness of a light line.
-pub fn CellSize.stroke(self) -> CellSide { max(1, min(@width, @height) / 8) }
+pub fn CellSize.thickness(self) -> CellSide { max(1, min(@width, @height) / 8) }
 
 pub fn Figure.has_ink(self, cell: CellSize, x: Size, y: Size) -> Bool {
   require x < cell.width, y < cell.height
@@ -104,8 +104,8 @@ fn lines_have_ink(wanted: Arms, cell: CellSize, x: Size, y: Size) -> Bool {
   claim if wanted.meet_edge_at(cell, x, y) { result }
 
   Arms { up, down, left, right } = wanted.fitted_to(cell)
-  zone_x = zone(x, cell.width, cell.stroke())
-  zone_y = zone(y, cell.height, cell.stroke())
+  zone_x = zone(x, cell.width, cell.thickness())
+  zone_y = zone(y, cell.height, cell.thickness())
   on_arm(up, down, left, right, -zone_y, zone_x)
     or on_arm(down, up, left, right, zone_y, zone_x)
     or on_arm(left, right, up, down, -zone_x, zone_y)
@@ -145,15 +145,19 @@ pub spec fn Figure.is_clear_at(self, cell: CellSize, x: Int, y: Int) -> Bool {
 
 // Whether a plain line through the middle of a side that's `size` long covers the pixel at `at`.
 pub spec fn on_line(weight: Weight, cell: CellSize, at: Int, size: Int) -> Bool {
-  stroke = cell.stroke()
-  start = (size - stroke) / 2
-  in_middle = start <= at < start + stroke
-  in_band = start - stroke <= at < start + 2 * stroke
+  thickness = cell.thickness()
+  start = (size - thickness) / 2
+  in_middle = start <= at < start + thickness
+  in_heavy = start - thickness <= at < start + 2 * thickness
   match weight {
     :absent => false
     :light => in_middle
-    :heavy => in_band
-    :double => if cell.width < 3 or cell.height < 3 { in_middle } else { in_band and not in_middle }
+    :heavy => in_heavy
+    :double => if cell.width < 3 or cell.height < 3 {
+      in_middle
+    } else {
+      in_heavy and not in_middle
+    }
   }
 }
 
@@ -167,14 +171,14 @@ fn single(weight: Weight) -> Weight {
   if weight is :double { :light } else { weight }
 }
 
-fn middle_start(size: CellSide, stroke: CellSide) -> Int { (size - stroke) / 2 }
+fn middle_start(size: CellSide, thickness: CellSide) -> Int { (size - thickness) / 2 }
 
-fn zone(at: Size, size: CellSide, stroke: CellSide) -> Int {
-  offset = at - middle_start(size, stroke)
-  if offset < -stroke { return -2 }
+fn zone(at: Size, size: CellSide, thickness: CellSide) -> Int {
+  offset = at - middle_start(size, thickness)
+  if offset < -thickness { return -2 }
   if offset < 0 { return -1 }
-  if offset < stroke { return 0 }
-  if offset < 2 * stroke { 1 } else { 2 }
+  if offset < thickness { return 0 }
+  if offset < 2 * thickness { 1 } else { 2 }
 }
 
 // Whether one arm covers a zone. `along` grows toward the arm's edge, and `across` grows from the
@@ -222,29 +226,33 @@ fn in_gap(at: Size, size: CellSide, count: DashCount) -> Bool {
 fn arc_has_ink(arms: Arms, cell: CellSize, x: Size, y: Size) -> Bool {
   require x < cell.width, y < cell.height
 
-  stroke = cell.stroke()
-  (u, room_x) = from_corner(x, cell.width, stroke, arms.right is :light)
-  (v, room_y) = from_corner(y, cell.height, stroke, arms.down is :light)
+  thickness = cell.thickness()
+  (u, room_x) = from_corner(x, cell.width, thickness, arms.right is :light)
+  (v, room_y) = from_corner(y, cell.height, thickness, arms.down is :light)
   radius = min(room_x, room_y) - 1
-  if radius <= stroke or not (0 <= u < radius and 0 <= v < radius) {
+  if radius <= thickness or not (0 <= u < radius and 0 <= v < radius) {
     return lines_have_ink(arms, cell, x, y)
   }
 
   // These are in half pixels, from the circle's center to the pixel's.
   (dx, dy) = (2 * (radius - u) - 1, 2 * (radius - v) - 1)
-  (inner, outer) = (2 * (radius - stroke), 2 * radius)
+  (inner, outer) = (2 * (radius - thickness), 2 * radius)
   inner * inner <= dx * dx + dy * dy < outer * outer
 }
 
 // Returns how far a pixel is from the outside of a corner, in the direction of the corner's arm,
 // and how many pixels there are that way in all.
-fn from_corner(at: Size, size: CellSide, stroke: CellSide, is_forward: Bool) -> (Int, Int) {
-  start = middle_start(size, stroke)
-  if is_forward { (at - start, size - start) } else { (start + stroke - 1 - at, start + stroke) }
+fn from_corner(at: Size, size: CellSide, thickness: CellSide, is_forward: Bool) -> (Int, Int) {
+  start = middle_start(size, thickness)
+  if is_forward {
+    (at - start, size - start)
+  } else {
+    (start + thickness - 1 - at, start + thickness)
+  }
 }
 
 // Whether a pixel is on the line from the top left corner to the bottom right one.
 fn on_diagonal(cell: CellSize, x: Size, y: Size) -> Bool {
   distance = (2 * x + 1) * cell.height - (2 * y + 1) * cell.width
-  distance.abs() <= cell.stroke() * max(cell.width, cell.height)
+  distance.abs() <= cell.thickness() * max(cell.width, cell.height)
 }

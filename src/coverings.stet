@@ -35,7 +35,7 @@ pub spec fn are_tidy(rectangles: [Rectangle]) -> Bool {
 }
 
 // Whether each rectangle lies below those before it.
-pub spec fn are_bands(rectangles: [Rectangle]) -> Bool {
+pub spec fn are_slabs(rectangles: [Rectangle]) -> Bool {
   every later in 0..rectangles.size {
     every earlier in 0..later {
       rectangles[earlier].y + rectangles[earlier].height <= rectangles[later].y

@@ -1,6 +1,6 @@
 // Where the next letter will go, and how that's shown.
 
-// A block is the whole cell. An underline is a strip along its bottom edge, and a bar along its
+// A block is the whole cell. An underline lies along its bottom edge, and a bar along its
 // left.
 pub type CursorShape = block | underline | bar
 

@@ -8,7 +8,7 @@ import ./fonts { Font }
 import ./frames { Frame }
 import ./grids { Grid }
 import ./jobs { Job, is_safe }
-import ./painters { cover }
+import ./painters { has_stroke_at }
 import ./pictures { color_of }
 import ./replays { Replay }
 import ./shown_rows { ShownRow }

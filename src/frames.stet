@@ -5,7 +5,7 @@ import ./column_sets { has }
 import ./grids { Grid }
 import ./jobs { Job }
 import ./moves { Costs, Move, Span }
-import ./painters { Stroke, are_in_row, cover }
+import ./painters { Stroke, are_in_row, has_stroke_at }
 import ./shown_rows { ShownRow, differ_at, are_same_but_for_cursor, marks }
 import ./tails { is_blank_from }
 import ./views { row_with_cursor }
@@ -141,7 +141,8 @@ pub spec fn Frame.is_right(self, job: Job, strokes: [Stroke]) -> Bool {
     and are_in_row(strokes, job.first_stroke, job.last_stroke, job.cells)
     and every column, cell in job.cells {
       showing = @now(if job.copies(column) { job.source() } else { job.row })
-      cover(strokes, job.first_stroke, job.last_stroke, column) == (showing.get(column) != cell)
+      has_stroke_at(strokes, job.first_stroke, job.last_stroke, column)
+        == (showing.get(column) != cell)
     }
 }
 

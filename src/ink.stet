@@ -81,11 +81,11 @@ pub fn ink_of(
 
 fn on_cursor(cursor: CursorShape?, cell: CellSize, x: Size, y: Size) -> Bool {
   shape = cursor else return false
-  strip = 2 * cell.stroke()
+  thickness = 2 * cell.thickness()
   match shape {
     :block => true
-    :underline => cell.height - y <= strip
-    :bar => x < strip
+    :underline => cell.height - y <= thickness
+    :bar => x < thickness
   }
 }
 
@@ -112,7 +112,7 @@ spec fn Source.is_of(self, font: Font, char: Char) -> Bool {
 
 fn Letter.has_styled_ink(self, style: Style, x: Int, y: Size) -> Bool {
   spec shift = if style.italic and @source is not :box(_) { slant(@cell, y) } else { 0 }
-  spec extra = if style.bold and @source is not :box(_) { @cell.stroke() } else { 0 }
+  spec extra = if style.bold and @source is not :box(_) { @cell.thickness() } else { 0 }
   require 0 <= x < @columns * @cell.width, y < @cell.height
   claim (result != style.inverse)
     == (is_ruled(@cell, style, y)
@@ -121,7 +121,7 @@ fn Letter.has_styled_ink(self, style: Style, x: Int, y: Size) -> Bool {
   // A slanted or thickened border wouldn't meet its neighbors.
   is_text = @source is not :box(_)
   lean = if style.italic and is_text { slant(@cell, y) } else { 0 }
-  smear = if style.bold and is_text { @cell.stroke() } else { 0 }
+  smear = if style.bold and is_text { @cell.thickness() } else { 0 }
 
   // The column at each edge also has the ink that the slant would push past it.
   start = if x <= smear { 0 } else { x - smear - lean }
@@ -140,9 +140,9 @@ fn Letter.has_styled_ink(self, style: Style, x: Int, y: Size) -> Bool {
 
 // Whether an underline or a strikethrough covers this line.
 pub fn is_ruled(cell: CellSize, style: Style, y: Size) -> Bool {
-  stroke = cell.stroke()
-  (style.underline and y >= cell.height - stroke)
-    or (style.strikethrough and 0 <= y - (cell.height - stroke) / 2 < stroke)
+  thickness = cell.thickness()
+  (style.underline and y >= cell.height - thickness)
+    or (style.strikethrough and 0 <= y - (cell.height - thickness) / 2 < thickness)
 }
 
 // How far italics push a line to the right: a sixth of a cell at the top, and as far left at the

@@ -194,7 +194,7 @@ fn reach_of(size: CellSize, cell: Cell, x: Size, y: Size) -> (Int, Int) {
 
   (style, part) = (cell.pen().style, cell.part())
   lean = if style.italic { slant(size, y) } else { 0 }
-  smear = if style.bold { size.stroke() } else { 0 }
+  smear = if style.bold { size.thickness() } else { 0 }
   column = x + if part is :right_half { size.width } else { 0 }
   width = if part is :whole { size.width } else { 2 * size.width }
   (

@@ -112,7 +112,7 @@ pub fn Painter.queue_equal(edit self, row: [Cell], start: Size, end: Size) {
 // Whether all that's been queued since `before` is strokes for just these cells of a row.
 pub spec fn Painter.has_queued(self, before: Painter, row: [Cell], start: Int, end: Int) -> Bool {
   @extends(before, row) and every column in 0..row.size {
-    cover(@strokes, before.strokes.size, @strokes.size, column) == (start <= column < end)
+    has_stroke_at(@strokes, before.strokes.size, @strokes.size, column) == (start <= column < end)
   }
 }
 
@@ -124,7 +124,7 @@ pub spec fn Painter.extends(self, before: Painter, row: [Cell]) -> Bool {
 }
 
 // Whether any of the strokes from `first` up to `last` covers a column.
-pub spec fn cover(strokes: [Stroke], first: Int, last: Int, column: Int) -> Bool {
+pub spec fn has_stroke_at(strokes: [Stroke], first: Int, last: Int, column: Int) -> Bool {
   any at in max(0, first)..min(last, strokes.size) {
     0 <= column - strokes[at].column < strokes[at].count
   }

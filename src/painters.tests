@@ -37,7 +37,7 @@ test "any pen is drawn as the plain version draws it" (cells: List<(Pen, Part)>)
   expect_plain_pixels(noise_font(9, 3), row)
 }
 
-// Seventeen lines give a cell of 16 pixels a thicker stroke, and a last line with no pair.
+// Seventeen lines give a cell of 16 pixels thicker rules and bold, and a last line with no pair.
 test "every look is drawn as the plain version draws it" {
   style = Style { bold: each(false, true), italic: each(false, true), underline: each(false, true) }
   pen = Pen { style: Style { ..style, strikethrough: style.underline, inverse: style.bold } }
@@ -53,7 +53,7 @@ test "any cell is drawn under a cursor as the plain version draws it" (pen: Pen,
   expect_plain_pixels(ascii_font(9, 3), row)
 }
 
-test "a cursor's strip is drawn as the plain version draws it, at any size" {
+test "a cursor of any shape is drawn as the plain version draws it, at any size" {
   row = CursorShape.all.map(shape => Cell.new('a', Pen {}).with_cursor(shape))
   expect_plain_pixels(noise_font(each(1, 2, 3, 8, 15, 16, 25), each(1, 2, 3, 16, 33)), row)
 }

@@ -68,11 +68,12 @@ pub spec fn Painter.has_painted(
     pixel = lines.first * stride + at
     (x, y) = (x_of(pixel, stride), y_of(pixel, stride))
     after[at]
-      == if lines.first <= y < lines.last and cover(@strokes, first, last, x / @font.width) {
-        color_in(@font, row, x, y)
-      } else {
-        before[at]
-      }
+      == if lines.first <= y < lines.last
+          and has_stroke_at(@strokes, first, last, x / @font.width) {
+            color_in(@font, row, x, y)
+          } else {
+            before[at]
+          }
   }
 }
 

@@ -18,13 +18,13 @@ pub spec fn color_of(font: Font, cell: Cell, x: Int, y: Int) -> u32 {
   }
 }
 
-// A strip is twice as thick as a light line.
+// An underline or a bar is twice as thick as a light line.
 pub spec fn is_under_cursor(font: Font, cursor: CursorShape?, x: Int, y: Int) -> Bool {
   shape = cursor else return false
   match shape {
     :block => true
-    :underline => y >= font.height - 2 * size_of(font).stroke()
-    :bar => x < 2 * size_of(font).stroke()
+    :underline => y >= font.height - 2 * size_of(font).thickness()
+    :bar => x < 2 * size_of(font).thickness()
   }
 }
 
@@ -46,7 +46,7 @@ pub spec fn has_ink(font: Font, char: Char, style: Style, part: Part, x: Int, y:
   if not 0 <= y < font.height { return false }
   (cell, is_text) = (size_of(font), char is not '─'..='╿')
   lean = if style.italic and is_text { slant(cell, y) } else { 0 }
-  smear = if style.bold and is_text { cell.stroke() } else { 0 }
+  smear = if style.bold and is_text { cell.thickness() } else { 0 }
   column = x + if part is :right_half { font.width } else { 0 }
   is_ruled(cell, style, y)
     or has_slanted_ink(font, char, part is not :whole, lean, column - smear, column, y)
@@ -89,7 +89,7 @@ pub spec fn has_plain_ink(font: Font, char: Char, is_wide: Bool, x: Int, y: Int)
   on_hollow_box(width, font.height, x, y)
 }
 
-// Unicode's spaces, apart from U+1680, which is a stroke.
+// Unicode's spaces, apart from U+1680, which has ink.
 pub spec fn is_blank_space(char: Char) -> Bool {
   char is ' ' | '\u{a0}' | '\u{2000}'..='\u{200a}' | '\u{202f}' | '\u{205f}' | '\u{3000}'
 }
@@ -173,7 +173,7 @@ pub proof fn no_line_vanishes(weight: Weight, cell: CellSize, side: Int) {
   require weight is not :absent, side == cell.width or side == cell.height
   claim any at in 0..side { on_line(weight, cell, at, side) }
 
-  middle = (side - cell.stroke()) / 2
+  middle = (side - cell.thickness()) / 2
   prove on_line(weight, cell, middle, side)
     or (middle > 0 and on_line(weight, cell, middle - 1, side))
 }

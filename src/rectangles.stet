@@ -1,7 +1,7 @@
 // Gathers the cells that a display has to be sent into rectangles.
-import ./bands { at_most }
+import ./slabs { at_most }
 import ./column_sets { Runs, has }
-import ./coverings { are_bands, are_runs, are_tidy, are_within, covers, has_point, precedes }
+import ./coverings { are_slabs, are_runs, are_tidy, are_within, covers, has_point, precedes }
 
 // `x` and `y` are its top left corner. In a report it's measured in pixels, and until then in
 // cells.
@@ -76,8 +76,8 @@ pub fn gather(
   exact = stacked(runs, columns, rows)
   most = limit else return exact
   if exact.size <= most { return exact }
-  bands = stacked(one_for_each_row(runs, proof_only(columns), rows), columns, rows)
-  at_most(bands, most, proof_only(columns), rows)
+  slabs = stacked(one_for_each_row(runs, proof_only(columns), rows), columns, rows)
+  at_most(slabs, most, proof_only(columns), rows)
 }
 
 // Replaces each row's runs by one, from the first of them to the last.
@@ -87,7 +87,7 @@ fn one_for_each_row(
   rows: ProofOnly<Size>,
 ) -> List<Rectangle> {
   proved require are_runs(runs) and are_within(runs, columns, rows)
-  claim are_runs(result) and are_bands(result) and are_within(result, columns, rows)
+  claim are_runs(result) and are_slabs(result) and are_within(result, columns, rows)
   claim every x: Int, y: Int {
     if covers(runs, x, y) { covers(result, x, y) }
   }
@@ -109,7 +109,7 @@ fn one_for_each_row(
 fn stacked(runs: [Rectangle], columns: Size, rows: ProofOnly<Size>) -> List<Rectangle> {
   proved require are_runs(runs) and are_within(runs, columns, rows)
   claim are_tidy(result) and are_within(result, columns, rows)
-  claim if are_bands(runs) { are_bands(result) }
+  claim if are_slabs(runs) { are_slabs(result) }
   claim every x: Int, y: Int { covers(result, x, y) == covers(runs, x, y) }
 
   var stacks = List<Rectangle>()

@@ -1,7 +1,7 @@
 // What doing some jobs one after another leaves in each pixel, however they're really shared out.
 import ./canvases { color_in, x_of, y_of }
 import ./jobs { Job }
-import ./painters { Painter, are_in_row, cover }
+import ./painters { Painter, are_in_row, has_stroke_at }
 
 // `pixels` are as they were before the first job.
 pub spec data Replay { jobs: List<Job>, painter: Painter, pixels: List<u32>, stride: Int }
@@ -20,7 +20,7 @@ pub spec fn Replay.after(self, done: Int, pixel: Int) -> u32 {
   if not 0 <= offset < @row_size() { return @after(done - 1, pixel) }
   (x, y) = (x_of(offset, @stride), y_of(offset, @stride))
   column = x / @painter.font.width
-  if cover(@painter.strokes, job.first_stroke, job.last_stroke, column) {
+  if has_stroke_at(@painter.strokes, job.first_stroke, job.last_stroke, column) {
     return color_in(@painter.font, job.cells, x, y)
   }
 

@@ -33,7 +33,7 @@ pub spec fn row_with_cursor(grid: Grid, row: Int) -> [Cell] {
   if not 0 <= row < grid.rows() { return [] }
   cells = grid.row(row)
   range_list(0, cells.size).map(column => {
-    if grid.cursor is some(cursor) and cursor.row == row and covers(cursor, cells, column) {
+    if grid.cursor is some(cursor) and cursor.row == row and is_over(cursor, cells, column) {
       cells[column].with_cursor(cursor.shape)
     } else {
       cells[column]
@@ -42,7 +42,7 @@ pub spec fn row_with_cursor(grid: Grid, row: Int) -> [Cell] {
 }
 
 // A bar is in the first cell of the cursor's character, and another shape is in all of them.
-spec fn covers(cursor: Cursor, row: [Cell], column: Int) -> Bool {
+spec fn is_over(cursor: Cursor, row: [Cell], column: Int) -> Bool {
   first = first_cell_of(row, min(cursor.column, row.size - 1))
   first == if cursor.shape is :bar { column } else { first_cell_of(row, column) }
 }
@@ -69,7 +69,7 @@ fn columns_under(cursor: Cursor, line: Line) -> (Size, Size) {
   require line.cells.size > 0
   claim result.0 < result.1 <= line.cells.size
   claim every column in 0..line.cells.size {
-    covers(cursor, line.cells, column) == (result.0 <= column < result.1)
+    is_over(cursor, line.cells, column) == (result.0 <= column < result.1)
   }
 
   at = min(cursor.column, line.cells.size - 1)

@@ -64,7 +64,7 @@ proof fn job_decides(replay: Replay, number: Int, pixel: Int) {
 
   claim source >= 0 and Spot.of(source, font, replay.stride) == Spot { ..spot, row: job.source() }
   claim replay.after(replay.jobs.size, pixel)
-    == if cover(replay.painter.strokes, job.first_stroke, job.last_stroke, spot.column) {
+    == if has_stroke_at(replay.painter.strokes, job.first_stroke, job.last_stroke, spot.column) {
       color_in(font, job.cells, x_of(pixel, replay.stride), spot.y)
     } else {
       replay.pixels.get(if job.copies(spot.column) { source } else { pixel }) else 0

@@ -30,7 +30,7 @@ proof fn word_has_pixel(bytes: [u8], start: Size, x: Int) {
   claim ((bytes.load_le32(start) & bit_of(x)) != 0) == has_bit(bytes[start + x / 8], 7 - x % 8)
 }
 
-proof fn line_has_ink(font: Font, char: Char, is_wide: Bool, x: Int, y: Int) {
+proof fn bits_give_plain_ink(font: Font, char: Char, is_wide: Bool, x: Int, y: Int) {
   require has_looks(font),
     char is not '─'..='╿',
     font.glyph_columns(char) != 0,
@@ -78,7 +78,7 @@ proof fn probe_finds_ink(probe: u32, font: Font, cell: Cell, other: Cell, x: Siz
   prove every at in start..end {
     has_plain_ink(font, char, is_wide, at, y) == ((line & fitted_bits(at, is_wide, columns)) != 0)
   } by {
-    line_has_ink(font, char, is_wide, at, y)
+    bits_give_plain_ink(font, char, is_wide, at, y)
   }
 
   prove ((line & probe) != 0)

@@ -120,7 +120,7 @@ proof fn one_more_stroke(
     (x, y) = (x_of(canvas.origin + at, site.stride), y_of(canvas.origin + at, site.stride))
     c[at]
       == if lines.first <= y < lines.last
-          and cover(painter.strokes, first, number + 1, x / site.font.width) {
+          and has_stroke_at(painter.strokes, first, number + 1, x / site.font.width) {
             color_in(site.font, site.row, x, y)
           } else {
             a[at]

@@ -74,7 +74,7 @@ test "a block swaps a letter's colors, and leaves its row as it was" {
   expect scene.has_just([(8, 16, 4, 16, black), (12, 16, 4, 16, white)])
 }
 
-test "an underline and a bar are strips along a cell's edges" {
+test "an underline and a bar lie along a cell's edges" {
   var scene = Scene.new()
   expect scene.set(5, 0, :underline) == 1
   expect scene.has_just([(40, 14, 8, 2, white)])
@@ -120,13 +120,13 @@ test "a cursor just past the last column shows as it would on the last cell" {
   expect scene.has_just([(626, 0, 14, 1, white), (624, 1, 2, 15, white)])
 }
 
-test "a strip's thickness follows the cell's size" {
+test "an underline's thickness follows the cell's size" {
   var scene = Scene.of(Grid.new(80, 24), Font.new(16, 32))
   expect scene.set(0, 0, :underline) == 1
   expect scene.has_just([(0, 28, 16, 4, white)])
 }
 
-test "a strip is cut off at the cell's edge" {
+test "a cursor is cut off at the cell's edge" {
   var scene = Scene.of(Grid.new(80, 24), Font.new(1, 1))
   at = each(0, 1)
   expect scene.set(at, at, each(CursorShape.all)) == 1

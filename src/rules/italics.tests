@@ -69,7 +69,7 @@ test "italics move each pixel along its line, and no further than the character'
       for x in upright {
         (left, right) = (x / span * span, x / span * span + span - 1)
         moved = (x + slant(size, y)).clamp(left, right)
-        for at in moved..=min(moved + if bold { size.stroke() } else { 0 }, right) {
+        for at in moved..=min(moved + if bold { size.thickness() } else { 0 }, right) {
           expected.add(at)
         }
       }

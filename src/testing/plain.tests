@@ -27,9 +27,9 @@ pub fn draw_plainly(font: Font, cells: [Cell], edit pixels: [u32], stride: Size)
 
 // Draws a cursor over the cell that `pixels` starts with.
 fn swap_colors(font: Font, pen: Pen, shape: CursorShape, edit pixels: [u32], stride: Size) {
-  strip = 2 * max(1, min(font.width, font.height) / 8)
-  top = if shape is :underline { max(0, font.height - strip) } else { 0 }
-  width = if shape is :bar { min(strip, font.width) } else { font.width }
+  thickness = 2 * max(1, min(font.width, font.height) / 8)
+  top = if shape is :underline { max(0, font.height - thickness) } else { 0 }
+  width = if shape is :bar { min(thickness, font.width) } else { font.width }
   for y in top..font.height {
     for edit pixel in pixels[y * stride..][..width] {
       pixel = if pixel == pen.foreground { pen.background } else { pen.foreground }

@@ -1,56 +1,56 @@
-// Cuts down a list of bands, which are rectangles that each lie below the one before.
-import ./coverings { are_bands, are_within, covers }
+// Cuts down a list of slabs, which are rectangles that each lie below the one before.
+import ./coverings { are_slabs, are_within, covers }
 import ./rectangles { Limit, Rectangle }
 
-// While there are too many bands, replaces two neighbors by the smallest rectangle that holds both.
+// While there are too many slabs, replaces two neighbors by the smallest rectangle that holds both.
 // They're the pair for which that adds the fewest cells, and the topmost on a tie.
 pub fn at_most(
-  bands: [Rectangle],
+  slabs: [Rectangle],
   limit: Limit,
   columns: ProofOnly<Size>,
   rows: ProofOnly<Size>,
 ) -> List<Rectangle> {
-  proved require are_bands(bands) and are_within(bands, columns, rows)
-  claim result.size <= limit and are_bands(result) and are_within(result, columns, rows)
+  proved require are_slabs(slabs) and are_within(slabs, columns, rows)
+  claim result.size <= limit and are_slabs(result) and are_within(result, columns, rows)
   claim every x: Int, y: Int {
-    if covers(bands, x, y) { covers(result, x, y) }
+    if covers(slabs, x, y) { covers(result, x, y) }
   }
 
-  starts = group_starts(bands, limit)
+  starts = group_starts(slabs, limit)
   var joined = List<Rectangle>()
   for at, starts_group in starts {
     invariant joined.size == starts[..at].count_of(true)
 
     if starts_group {
-      joined.push(bands[at])
+      joined.push(slabs[at])
     } else {
-      joined[joined.size - 1] = joined[joined.size - 1].around(bands[at])
+      joined[joined.size - 1] = joined[joined.size - 1].around(slabs[at])
     }
   }
 
   joined
 }
 
-// The bands from `first` to `last`, which have been joined into `bounds`.
+// The slabs from `first` to `last`, which have been joined into `bounds`.
 data Group { first: Size, last: Size, bounds: Rectangle }
 
-// Joining the group that starts with the band `at` to the one above would add so many cells.
+// Joining the group that starts with the slab `at` to the one above would add so many cells.
 data Join { added: Int, at: Size }
 
-// Whether each band is the first of a group. A search of every pair for every join would take time
+// Whether each slab is the first of a group. A search of every pair for every join would take time
 // in the square of the rows, so the joins wait in a heap.
-fn group_starts(bands: [Rectangle], limit: Limit) -> List<Bool> {
-  claim result.size == bands.size and result.count_of(true) <= limit
+fn group_starts(slabs: [Rectangle], limit: Limit) -> List<Bool> {
+  claim result.size == slabs.size and result.count_of(true) <= limit
 
-  var starts = List.filled(bands.size, true), count = bands.size
+  var starts = List.filled(slabs.size, true), count = slabs.size
 
-  // A group is only kept up to date at its first band and its last.
-  var groups = List.filled_by(bands.size, at => Group { first: at, last: at, bounds: bands[at] })
+  // A group is only kept up to date at its first slab and its last.
+  var groups = List.filled_by(slabs.size, at => Group { first: at, last: at, bounds: slabs[at] })
   var joins = Heap<Join>()
-  for at in 1..bands.size { joins.push(join_at(groups, at), is_better) }
+  for at in 1..slabs.size { joins.push(join_at(groups, at), is_better) }
 
   while count > limit {
-    invariant starts.size == bands.size and count == starts.count_of(true)
+    invariant starts.size == slabs.size and count == starts.count_of(true)
 
     join = joins.pop(is_better) else panic("there's a join for each pair of neighbors")
 
@@ -62,7 +62,7 @@ fn group_starts(bands: [Rectangle], limit: Limit) -> List<Bool> {
     starts[join.at] = false
     count -= 1
     if both.first > 0 { joins.push(join_at(groups, both.first), is_better) }
-    if both.last + 1 < bands.size { joins.push(join_at(groups, both.last + 1), is_better) }
+    if both.last + 1 < slabs.size { joins.push(join_at(groups, both.last + 1), is_better) }
   }
 
   starts
