@@ -182,7 +182,7 @@ These hold for every call that returns. That no valid call panics is only tested
 ### Pixels
 - **An update leaves the pixels of a full redraw,** on any number of cores. Each pixel of the grid
   gets a color that depends only on the screen's font, its cell, any cursor over that cell, and its
-  place in the cell. src/pictures.stet defines that color, and src/views.stet which cells the cursor
+  place in the cell. src/specs/pictures.stet defines that color, and src/views.stet which cells the cursor
   is over. This needs the pixels to be as the last update left them, unless the update draws
   everything. It does when the screen is new or invalidated, or the grid's size or the stride has
   changed.
@@ -250,8 +250,8 @@ These hold for every call that returns. That no valid call panics is only tested
   the buffers, and then it changes nothing.
 
 The claims about a whole update are on `Screen.update` and `Screen.update_with_report`, and those
-that span several calls are in proved.stet. src/frames.stet says what each row's job has to do,
-src/displays.stet says what a display does, and the longer proofs are in src/proofs/.
+that span several calls are in proved.stet. src/specs/frames.stet says what each row's job has to do,
+src/specs/displays.stet says what a display does, and the longer proofs are in src/proofs/.
 
 ## What's only tested
 - That valid calls end, and don't panic. Generated runs of edits and of terminal sessions use cells of
@@ -273,7 +273,7 @@ src/displays.stet says what a display does, and the longer proofs are in src/pro
 - That `Work` agrees with the pixels that were really copied and drawn.
 - That a font holds the glyphs that it was given or read, and that a screen's font is the one that it
   was given, with a blank space added if need be.
-- That the colors in src/pictures.stet look right. It shares these with the code that draws: the slant
+- That the colors in src/specs/pictures.stet look right. It shares these with the code that draws: the slant
   of italics, the thickness of bold, where underlines go, the hollow box, the shapes of borders, and
   the thickness of a light line, which gives that of the cursor's strips.
 - Which arms each border character has (against Unicode's names), that whole frames have no gaps, and

@@ -1,12 +1,12 @@
 // The rules about reports and the cursor that take more than one call to state. Each function makes
 // the real calls, and is proved to return true.
 import ./src/cursors { Cursor }
-import ./src/displays { show_the_same }
-import ./src/frames { count_changes }
 import ./src/grids { Grid }
 import ./src/rectangles { Limit }
 import ./src/reports { ReportKind }
 import ./src/screens { Screen }
+import ./src/specs/displays { show_the_same }
+import ./src/specs/frames { count_changes }
 
 // Asking for a report changes neither the pixels nor the work, nor the screen for later updates,
 // nor whether the update is refused.

@@ -1,11 +1,11 @@
 // Turns a plan into a job for each row that has changed, and queues the cells that it will paint.
 import ./column_sets { Runs, has, range_bits, words_for }
-import ./frames { Frame, jobs_stay_right }
 import ./jobs { Job, are_moves_of, is_by_row, is_safe }
 import ./leftovers { Leftovers }
 import ./moves { Move }
 import ./painters { Painter, has_stroke_at }
 import ./plans { Change, Plan }
+import ./specs/frames { Frame, jobs_stay_right }
 import ./views { RowView, View }
 
 pub fn jobs_for(plan: Plan, moves: [Move], view: View, edit painter: Painter) -> List<Job> {

@@ -10,11 +10,11 @@
 part proofs/crews
 
 import parallel
-import ./canvases { locate, x_of, y_of }
 import ./jobs { Job, is_safe }
 import ./moves { Move }
 import ./painters { Lines, Painter }
-import ./replays { Replay, still_holds }
+import ./specs/canvases { locate, x_of, y_of }
+import ./specs/replays { Replay, still_holds }
 
 const crew_size = 8
 const window = 8

@@ -5,7 +5,7 @@ import ./boxes { CellSize, Figure, figure_of }
 import ./cells { Part, Style }
 import ./cursors { CursorShape }
 import ./fonts { Font, Glyph }
-import ./pictures { has_plain_ink, has_slanted_ink, is_blank_space, is_under_cursor, size_of }
+import ./specs/pictures { has_plain_ink, has_slanted_ink, is_blank_space, is_under_cursor, size_of }
 
 pub const replacement = '\u{fffd}'
 

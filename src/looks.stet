@@ -10,7 +10,7 @@ import ./boxes { CellSize }
 import ./cells { Cell }
 import ./fonts { CellSide, Font }
 import ./ink { is_ruled, slant }
-import ./pictures {
+import ./specs/pictures {
   color_of, has_glyph_ink, has_ink, has_plain_ink, ink_color, paper_color, size_of,
 }
 

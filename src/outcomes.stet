@@ -1,7 +1,7 @@
 // What an update did, in the form that a report can be made from.
-import ./frames { Frame }
 import ./moves { Move }
 import ./plans { Plan }
+import ./specs/frames { Frame }
 
 // A plan comes with those of its moves that were made, in a safe order.
 pub type Outcome = unchanged | redrawn | planned(Plan, List<Move>)

@@ -7,10 +7,6 @@
 
 part painting, proofs/painters, proofs/painting
 
-import ./canvases {
-  Canvas, cell_in_row, color_in, paints_across, paints_down, paints_line, paints_nothing, x_of,
-  y_of,
-}
 import ./cells { Cell }
 import ./fonts { Font, padding }
 import ./letters {
@@ -20,8 +16,12 @@ import ./letters {
 import ./looks {
   Look, Looks, Probes, draw_line, has_look, has_looks, is_from_font, look_alike, widest_cell,
 }
-import ./pictures { color_of, has_ink, has_plain_ink, ink_color, paper_color }
 import ./prefetching { fill_distance, glyph_distance }
+import ./specs/canvases {
+  Canvas, cell_in_row, color_in, paints_across, paints_down, paints_line, paints_nothing, x_of,
+  y_of,
+}
+import ./specs/pictures { color_of, has_ink, has_plain_ink, ink_color, paper_color }
 import ./stamps { GlyphStamp, MaskStamp }
 import ./strips { Masks, draw_strip, has_mask, strip_width }
 

@@ -4,13 +4,13 @@ part proofs/plans
 
 import ./cells { Cell }
 import ./column_sets { bounds_of, count_before, count_in, has, keep_only, splice, words_for }
-import ./frames { Frame, count_differences }
 import ./grids { Grid }
 import ./guesses { Guesser }
 import ./moves { Choice, Costs, Move, best_span }
 import ./ordering { are_safe }
 import ./shown_rows { ShownRow, differ_only_in, marks }
 import ./signatures { Signature }
+import ./specs/frames { Frame, count_differences }
 import ./views { RowView, View, row_with_cursor }
 
 // A row that differs from what's shown, though only from `start` up to `end`, with its new

@@ -1,7 +1,7 @@
 // Gathers the cells that a display has to be sent into rectangles.
-import ./slabs { at_most }
 import ./column_sets { Runs, has }
-import ./coverings { are_slabs, are_runs, are_tidy, are_within, covers, has_point, precedes }
+import ./slabs { at_most }
+import ./specs/coverings { are_slabs, are_runs, are_tidy, are_within, covers, has_point, precedes }
 
 // `x` and `y` are its top left corner. In a report it's measured in pixels, and until then in
 // cells.

@@ -1,20 +1,20 @@
 // Says what an update changed, for a display that isn't the memory that's drawn in.
-import ./canvases { x_of, y_of }
 import ./column_sets { has, words_for }
-import ./coverings { are_apart, are_runs, are_tidy, are_within, covers, has_point }
-import ./displays {
-  are_copies_for, are_safe_copies, covers_wrong_cells, has_copied_lines, is_carried_out,
-  is_copy_for, is_left_wrong, is_scaled, is_wrong_after, sends_the_rest,
-}
 import ./fonts { Font }
 import ./framebuffers { DoesNotFit, fits, has_room_for }
-import ./frames { Frame }
 import ./grids { Grid }
 import ./leftovers { Leftovers }
 import ./moves { Move }
 import ./outcomes { Outcome }
 import ./plans { Change, Plan }
 import ./rectangles { Limit, Rectangle, add_runs, gather }
+import ./specs/canvases { x_of, y_of }
+import ./specs/coverings { are_apart, are_runs, are_tidy, are_within, covers, has_point }
+import ./specs/displays {
+  are_copies_for, are_safe_copies, covers_wrong_cells, has_copied_lines, is_carried_out,
+  is_copy_for, is_left_wrong, is_scaled, is_wrong_after, sends_the_rest,
+}
+import ./specs/frames { Frame }
 
 // A plain report has no copies, and sends every cell that changed. A copying one has a copy for
 // each moved row, and sends the cells that were drawn.

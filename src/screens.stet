@@ -5,10 +5,8 @@
 // takes, but not the picture.
 import ./agendas { jobs_for, jobs_for_all }
 import ./crews { Sharing }
-import ./displays { leads_to, sends_the_rest }
 import ./fonts { Font }
-import ./framebuffers { DoesNotFit, Spot, agree_with, fits, has_room, is_replay_of, show }
-import ./frames { Frame }
+import ./framebuffers { DoesNotFit, fits, has_room }
 import ./grids { Grid }
 import ./jobs { Job, in_sweeps, is_safe }
 import ./moves { Costs, Move }
@@ -17,10 +15,13 @@ import ./outcomes { Outcome }
 import ./painters { Painter }
 import ./plans { Change, Plan, lists_changes }
 import ./rectangles { Limit }
-import ./replays { Replay }
 import ./reports { Report, ReportKind }
 import ./shown_rows { ShownRow }
 import ./signatures { Signature }
+import ./specs/displays { leads_to, sends_the_rest }
+import ./specs/frames { Frame }
+import ./specs/replays { Replay }
+import ./specs/spots { Spot, agree_with, is_replay_of, show }
 import ./views { View, row_with_cursor }
 
 pub type Screen {
@@ -361,18 +362,18 @@ fn Screen.run(
 
   claim spares(old pixels, pixels, frame, font, @stride, has_moves)
 
-  proof framebuffers.replay_is_sound(replay, frame)
+  proof spots.replay_is_sound(replay, frame)
   crews.run(jobs, @painter, @shown.size, @sharing, edit pixels, @stride)
   prove every at in 0..pixels.size {
     if Spot.of(at, font, @stride).is_spared(frame, has_moves) { pixels[at] == replay.pixels[at] }
   } by {
-    framebuffers.pixel_is_spared(replay, frame, at, has_moves)
+    spots.pixel_is_spared(replay, frame, at, has_moves)
   }
 
   prove if agree_with(replay.pixels, frame.shown, font, @stride) {
     show(pixels, frame.grid, font, @stride)
   } by {
-    framebuffers.pixels_are_right(replay, frame, pixels)
+    spots.pixels_are_right(replay, frame, pixels)
   }
 
   @painter.clear_queue()

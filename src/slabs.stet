@@ -1,6 +1,6 @@
 // Cuts down a list of slabs, which are rectangles that each lie below the one before.
-import ./coverings { are_slabs, are_within, covers }
 import ./rectangles { Limit, Rectangle }
+import ./specs/coverings { are_slabs, are_within, covers }
 
 // While there are too many slabs, replaces two neighbors by the smallest rectangle that holds both.
 // They're the pair for which that adds the fewest cells, and the topmost on a tie.

@@ -2,7 +2,7 @@
 import ./cells { Cell }
 import ./fonts { Font }
 import ./looks { Look, Looks, Probes, has_look, is_from_font }
-import ./pictures { ink_color, paper_color }
+import ./specs/pictures { ink_color, paper_color }
 import ./strips { Masks, has_mask }
 
 // A cell that's drawn straight from the font. So that it fits in two words, `packed` has, from its

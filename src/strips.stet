@@ -9,7 +9,7 @@ part proofs/strips
 import ./cells { Cell }
 import ./fonts { CellSide, Font }
 import ./ink
-import ./pictures { has_ink, has_plain_ink, is_under_cursor }
+import ./specs/pictures { has_ink, has_plain_ink, is_under_cursor }
 
 const recent_size = 4096
 

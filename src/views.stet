@@ -5,7 +5,7 @@ import ./cursors { Cursor }
 import ./fonts { Font }
 import ./grids { Grid }
 import ./lines { Line }
-import ./pictures { color_of }
+import ./specs/pictures { color_of }
 import ./tails { Tail }
 
 // Only the cursor's row is copied, and with no cursor nothing is.

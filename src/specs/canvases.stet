@@ -1,6 +1,6 @@
 // How the claims say which pixels of a slice have been painted, and that no others have changed.
-import ./cells { Cell }
-import ./fonts { Font }
+import ../cells { Cell }
+import ../fonts { Font }
 import ./pictures { color_of }
 
 // A slice of a row's pixels, from the pixel `origin` on, and the cells that it's to show.

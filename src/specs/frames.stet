@@ -1,14 +1,14 @@
 // The terms in which an update's claims are stated. They speak of cells, and know nothing of the
 // bit sets and hashes that the code works with.
-import ./cells { Cell }
-import ./column_sets { has }
-import ./grids { Grid }
-import ./jobs { Job }
-import ./moves { Costs, Move, Span }
-import ./painters { Stroke, are_in_row, has_stroke_at }
-import ./shown_rows { ShownRow, differ_at, are_same_but_for_cursor, marks }
-import ./tails { is_blank_from }
-import ./views { row_with_cursor }
+import ../cells { Cell }
+import ../column_sets { has }
+import ../grids { Grid }
+import ../jobs { Job }
+import ../moves { Costs, Move, Span }
+import ../painters { Stroke, are_in_row, has_stroke_at }
+import ../shown_rows { ShownRow, differ_at, are_same_but_for_cursor, marks }
+import ../tails { is_blank_from }
+import ../views { row_with_cursor }
 
 // What a screen shows, what it's asked to show, and what the work costs.
 pub spec data Frame { shown: List<ShownRow>, grid: Grid, costs: Costs }

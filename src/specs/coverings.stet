@@ -1,5 +1,5 @@
 // The terms in which claims about rectangles are stated.
-import ./rectangles { Rectangle }
+import ../rectangles { Rectangle }
 
 pub spec fn has_point(rectangle: Rectangle, x: Int, y: Int) -> Bool {
   rectangle.x <= x < rectangle.x + rectangle.width

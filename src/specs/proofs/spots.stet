@@ -1,4 +1,4 @@
-part of framebuffers
+part of spots
 
 pub proof fn replay_is_sound(replay: Replay, frame: Frame) {
   require is_replay_of(replay, frame)

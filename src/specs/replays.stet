@@ -1,7 +1,7 @@
 // What doing some jobs one after another leaves in each pixel, however they're really shared out.
+import ../jobs { Job }
+import ../painters { Painter, are_in_row, has_stroke_at }
 import ./canvases { color_in, x_of, y_of }
-import ./jobs { Job }
-import ./painters { Painter, are_in_row, has_stroke_at }
 
 // `pixels` are as they were before the first job.
 pub spec data Replay { jobs: List<Job>, painter: Painter, pixels: List<u32>, stride: Int }

@@ -1,10 +1,10 @@
 // What a cell looks like, a pixel at a time. The claims about drawing are all stated in these
 // terms, which know nothing of looks, masks or runs, or of what was drawn before.
-import ./boxes { CellSize, Weight, figure_of, on_line }
-import ./cells { Cell, Part, Style }
-import ./cursors { CursorShape }
-import ./fonts { Font }
-import ./ink { is_ruled, on_hollow_box, replacement, slant }
+import ../boxes { CellSize, Weight, figure_of, on_line }
+import ../cells { Cell, Part, Style }
+import ../cursors { CursorShape }
+import ../fonts { Font }
+import ../ink { is_ruled, on_hollow_box, replacement, slant }
 
 // The color of one of a cell's pixels. The cursor swaps its ink and its paper.
 pub spec fn color_of(font: Font, cell: Cell, x: Int, y: Int) -> u32 {

@@ -2,16 +2,17 @@
 
 part proofs/displays
 
+import ../fonts { Font }
+import ../framebuffers { has_room, has_room_for }
+import ../moves { Move }
+import ../ordering { are_safe }
+import ../rectangles { Rectangle }
+import ../reports { Report, RowCopy }
+import ../shown_rows { differ_at }
 import ./canvases { column_has_pixel, point_at, x_of, y_of }
 import ./coverings { are_apart, are_tidy, are_within, covers, has_point, is_within }
-import ./fonts { Font }
-import ./framebuffers { Spot, agree_with, grid_is_inside, has_room, has_room_for, show }
 import ./frames { Frame }
-import ./moves { Move }
-import ./ordering { are_safe }
-import ./rectangles { Rectangle }
-import ./reports { Report, RowCopy }
-import ./shown_rows { differ_at }
+import ./spots { Spot, agree_with, grid_is_inside, show }
 
 // The line that a point's pixel was on at the start, once so many copies have been made in turn.
 pub spec fn first_line(copies: [RowCopy], done: Int, x: Int, y: Int) -> Int {
