@@ -30,6 +30,7 @@ None.
 - Borders ignore the font's own glyphs, bold and italics. Block elements come from the font.
 - A light line is an eighth of the cell's shorter side, and at least a pixel. A heavy one is three times that.
 - A double line is drawn as a single one if a side of the cell is under 3 pixels, and a dashed line is solid if its gaps don't fit.
+- An underline or a bar cursor is twice as thick as a light line, and is cut off at the cell's edge.
 - In a grid with no columns, the cursor can be set at column 0 of any of its rows, and shows nowhere.
 
 ### Moving
@@ -40,7 +41,9 @@ None.
 - When rows trade places in a cycle, the one whose move saves least is drawn.
 
 ### Reports
-- The cells that joining two rectangles adds are those of the new one that were in neither of them.
-- A report's copies needn't be in order from top to bottom.
+- The rectangles are each row's longest runs of cells to send, joined where rows that touch have runs with the same columns. They're listed by top edge, and then by left edge.
+- If there are more rectangles than the limit, each row gets one run, from its first cell to send to its last, and those are joined in the same way. Then, while there are too many, two neighbors are replaced by the smallest rectangle that holds both. They're the pair for which that adds the fewest cells that were in neither, and the topmost on a tie.
+- Copies don't count toward the limit, and needn't be in order from top to bottom.
 - A limit below 1 is the caller's mistake, and panics before anything is drawn.
-- A cell counts as changed if the cursor has come, gone or changed shape there, even if its pixels come out the same.
+- A grid with no cells has an empty report.
+- A cell counts as changed, in the work and in reports, if the cursor has come, gone or changed shape there, even if its pixels come out the same.
