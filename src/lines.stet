@@ -46,7 +46,7 @@ pub fn Line.put(edit self, at: Size, char: Char, pen: Pen) {
 
   blank_cut_halves(edit @cells, at, at + 1)
   @cells[at] = Cell.new(char, pen)
-  @tail = @tail.after(at + 1)
+  @tail.cut(at + 1)
 }
 
 // Sets the cells from `start` up to `end` to a narrow character.
@@ -64,7 +64,7 @@ pub fn Line.fill(edit self, start: Size, end: Size, char: Char, pen: Pen) {
     }
   } else {
     fill_cells(edit @cells[start..end], cell)
-    @tail = if end == @cells.size { Tail { start, cell } } else { @tail.after(end) }
+    if end == @cells.size { @tail = Tail { start, cell } } else { @tail.cut(end) }
   }
 }
 
@@ -93,7 +93,7 @@ pub fn Line.put_wide(edit self, at: Size, char: Char, pen: Pen) {
   blank_cut_halves(edit @cells, at, at + 2)
   @cells[at] = Cell.new(char, pen, :left_half)
   @cells[at + 1] = Cell.new(char, pen, :right_half)
-  @tail = @tail.after(at + 2)
+  @tail.cut(at + 2)
 }
 
 // Writes as much of `text` as fits, and returns the column after it and how many bytes that was.
@@ -112,7 +112,7 @@ pub fn Line.write(edit self, start: Size, text: Str, pen: Pen) -> (Size, Size) {
   (count, size) = write_cells(edit @cells[start..], text, Cell.new('\0', pen))
   if count > 0 {
     blank_cut_halves(edit @cells, start, start + count)
-    @tail = @tail.after(start + count)
+    @tail.cut(start + count)
   }
 
   (start + count, size)

@@ -23,18 +23,20 @@ pub simd fn likely_source(
   if need.lacking == 0 { return none }
 
   (top, bottom) = (max(0, row - reach), min(shown.size, row + reach + 1))
-  var best: Size? = none, best_score = Score {}
+  var best: Size? = none, best_score = score_to_beat
   if shown.get(expected) is some(candidate) {
     if need.is_sure_of(candidate, shown[top..bottom], top <= expected < bottom) { return expected }
-    if need.mended_by(candidate) != 0 { (best, best_score) = (expected, need.score_of(candidate)) }
+    score = need.score_of(candidate)
+    if score > best_score { (best, best_score) = (expected, score) }
   }
 
   for at, candidate in shown[top..bottom] {
     // This is the score's first rule, and is all that it takes to rule out most rows.
-    if need.mended_by(candidate).count_ones() < max(1, best_score.mended) { continue }
-    if need.is_met_by(candidate) { return top + at }
+    if need.mended_by(candidate).count_ones() < best_score.mended { continue }
     score = need.score_of(candidate)
-    if score > best_score { (best, best_score) = (top + at, score) }
+    if score <= best_score { continue }
+    (best, best_score) = (top + at, score)
+    if need.is_met_by(candidate) { break }
   }
 
   best
@@ -53,6 +55,9 @@ data Score {
 }
 
 Score is Ordered
+
+// A row beats this just if it mends a band.
+const score_to_beat = Score { mended: 1 }
 
 // What a changed row is to show, and the bands of that text that it doesn't have yet.
 type Need { wanted: read Signature, lacking: BandSet }

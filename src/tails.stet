@@ -17,8 +17,8 @@ pub spec fn Tail.ends(self, row: [Cell]) -> Bool {
 // The tail of a row that's all spaces.
 pub inline fn Tail.of_spaces(pen: Pen) -> Tail { Tail { start: 0, cell: Cell.new(' ', pen) } }
 
-// What's left of the tail once some cells before `end` have changed.
-pub inline fn Tail.after(self, end: Size) -> Tail { Tail { ..self, start: max(@start, end) } }
+// Leaves out the cells before `end`, since some of them have changed.
+pub inline fn Tail.cut(edit self, end: Size) { @start = max(@start, end) }
 
 // A column from which two rows of this size are sure to be equal, given their tails.
 pub inline fn Tail.shared_from(self, other: Tail, columns: Size) -> Size {

@@ -60,9 +60,10 @@ pub fn View.of(grid: Grid) -> View {
 
   line = grid.line(cursor.row)
   (start, end) = columns_under(cursor, line)
-  var cells = copy line.cells
+  var cells = copy line.cells, tail = line.tail
   for column in start..end { cells[column] = cells[column].with_cursor(cursor.shape) }
-  View { grid, cursor_row: cursor.row, cells, tail: line.tail.after(end) }
+  tail.cut(end)
+  View { grid, cursor_row: cursor.row, cells, tail }
 }
 
 fn columns_under(cursor: Cursor, line: Line) -> (Size, Size) {
