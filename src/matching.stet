@@ -31,6 +31,9 @@ pub simd fn likely_source(
   }
 
   for at, candidate in shown[top..bottom] {
+    // The row itself mends nothing, so it's never the best.
+    invariant best != row and best_score.mended >= 1
+
     // This is the score's first rule, and is all that it takes to rule out most rows.
     if need.mended_by(candidate).count_ones() < best_score.mended { continue }
     score = need.score_of(candidate)
