@@ -66,8 +66,11 @@ pub simd fn Plan.of(
   changes.reserve(bottom - top)
   moves.reserve(bottom - top)
   for row in top..bottom {
+    // Each changed row so far is listed, and its wrong cells are counted.
     invariant lists_changes(changes, shown, grid, top, row)
     invariant wrong_count == frame.count_wrong(top, row)
+
+    // A row's set stays as it was made, since later rows only write their own.
     invariant every change in changes {
       frame.marks_row(set_at(all_wrong, change.row - top, words), change.row)
     }
@@ -148,6 +151,8 @@ inline fn compare(
 
   edit wrong = sets.chunk(number, words)
   shown.mark_differences(wanted, 0, wanted.cells.size, edit wrong)
+
+  // Counting the set's bits counts the cells that differ.
   proof count_marks(wrong, shown.cells, wanted.cells, 0, columns, 0, columns)
   (start, end) = try bounds_of(wrong)
   (start, end, count_in(wrong, 0, wanted.cells.size))

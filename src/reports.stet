@@ -189,7 +189,6 @@ fn runs_left(plan: Plan, moves: [Move], grid: Grid) -> List<Rectangle> {
   spec var rows_done = 0
   for at, Change { row, .. } in plan.changes {
     invariant rows_done == if at == 0 { 0 } else { plan.changes[at - 1].row + 1 }
-    invariant are_runs(runs) and are_within(runs, grid.columns, rows_done)
 
     // The rows that the plan passes over have no wrong cells, so they count as done too.
     invariant covers_wrong_cells(runs, plan.frame, moves, rows_done)

@@ -151,9 +151,6 @@ proof fn point_is_right(
     == frame.wanted(y / font.height).get(x / font.width)
   claim line < frame.grid.rows() * font.height
   claim after.get(y * stride + x) == before.get(line * stride + x)
-
-  column_has_pixel(font.width, x, 0, frame.grid.columns)
-  grid_is_inside(line * stride + x, after.size, frame.grid, font, stride)
 }
 
 pub proof fn cells_lead_to_pixels(
